@@ -1,0 +1,73 @@
+// Signed 256-bit integers, which live in registers and never allocate.
+//
+// The top limb is an Int, so a result that doesn't fit panics. It never wraps.
+import big
+
+pub type Wide { low: u64 = 0, second: u64 = 0, third: u64 = 0, top: Int = 0 }
+
+pub Wide is Equal
+
+pub spec fn Wide.value(self) -> Int {
+  @low + (1 << 64) * (@second + (1 << 64) * (@third + (1 << 64) * @top))
+}
+
+pub fn Wide.new(n: i128) -> Wide {
+  claim result.value() == n
+
+  (low, above_low) = split(n)
+  (second, above_second) = split(above_low)
+  (third, top) = split(above_second)
+  Wide { low, second, third, top }
+}
+
+// Returns the lowest limb of `n`, and what carries into the next.
+fn split(n: i128) -> (u64, Int) {
+  claim result.0 + (1 << 64) * result.1 == n
+
+  (u64.wrap(n), Int(n >> 64))
+}
+
+pub fn Wide.plus(self, other: Wide) -> Wide {
+  claim result.value() == @value() + other.value()
+
+  (low, carry_1) = split(i128(@low) + other.low)
+  (second, carry_2) = split(i128(@second) + other.second + carry_1)
+  (third, carry_3) = split(i128(@third) + other.third + carry_2)
+  Wide { low, second, third, top: Int(i128(@top) + other.top + carry_3) }
+}
+
+pub fn Wide.minus(self, other: Wide) -> Wide {
+  claim result.value() == @value() - other.value()
+
+  (low, carry_1) = split(i128(@low) - other.low)
+  (second, carry_2) = split(i128(@second) - other.second + carry_1)
+  (third, carry_3) = split(i128(@third) - other.third + carry_2)
+  Wide { low, second, third, top: Int(i128(@top) - other.top + carry_3) }
+}
+
+pub fn Wide.times(self, factor: Int) -> Wide {
+  claim result.value() == @value() * factor
+
+  (low, carry_1) = split(i128(@low) * factor)
+  (second, carry_2) = split(i128(@second) * factor + carry_1)
+  (third, carry_3) = split(i128(@third) * factor + carry_2)
+  Wide { low, second, third, top: Int(i128(@top) * factor + carry_3) }
+}
+
+// Returns the quotient, rounded down, and the remainder.
+pub fn Wide.divided(self, divisor: Int) -> (Wide, u64) {
+  require divisor > 0
+  claim result.0.value() * divisor + result.1 == @value()
+  claim result.1 < divisor
+
+  by = u64(divisor)
+  (third, rest_3) = u64(@top.floor_mod(divisor)).div_wide(@third, by)
+  (second, rest_2) = rest_3.div_wide(@second, by)
+  (low, remainder) = rest_2.div_wide(@low, by)
+  (Wide { low, second, third, top: @top.floor_div(divisor) }, remainder)
+}
+
+pub fn Wide.to_big(self) -> big.Integer {
+  limbs = big.Nat.from_limbs([@low, @second, @third]).to_integer()
+  if @top == 0 { limbs } else { big.Integer.from_int(@top).shl(192).add(limbs) }
+}
