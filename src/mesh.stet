@@ -1,0 +1,79 @@
+// A triangle mesh as a file gives it, before anything has checked that it's closed.
+
+// A position in the file's own coordinates, in micrometers. z is up.
+pub data Point { x: Int, y: Int, z: Int }
+
+pub Point is Shown {
+  fn text(self) -> Text { "({@x}, {@y}, {@z})" }
+}
+
+// With 31 bits for a length, every product that the program forms fits in a Wide.
+pub const max_span = (1 << 31) - 1
+
+pub type Offset = i32 where 0 <= it
+
+// A position relative to the low corner of the mesh's bounding box. All arithmetic uses these, so
+// it's the same wherever the hull lies.
+pub data Vertex { x: Offset, y: Offset, z: Offset }
+
+// Three indexes into a mesh's points.
+pub type Triangle = [u32; 3]
+
+pub type Mesh {
+  pub readonly points: List<Point>,        // No two are equal.
+  pub readonly triangles: List<Triangle>,  // These are in the file's order.
+  pub readonly origin: Point,              // This is the low corner of the bounding box.
+  pub readonly span: Vertex,               // This is its high corner.
+}
+
+pub table ShapeError | message: Str {
+  empty              | "the mesh has no triangles"
+  too_large          | "the mesh spans more than 2147.483647 m"
+}
+
+// A triangle with two corners in one place has no area, and its edges cancel. It's no part of the
+// hull, and only stays in the list so that the others keep their numbers.
+pub fn is_collapsed(triangle: Triangle) -> Bool {
+  triangle[0] == triangle[1] or triangle[1] == triangle[2] or triangle[2] == triangle[0]
+}
+
+// `index` has to be a corner of a triangle that isn't collapsed.
+pub fn Mesh.vertex(self, index: u32) -> Vertex { relative(@points[index], @origin) }
+
+pub fn Mesh.corners(self, triangle: Triangle) -> [Vertex; 3] {
+  [@vertex(triangle[0]), @vertex(triangle[1]), @vertex(triangle[2])]
+}
+
+fn relative(point: Point, origin: Point) -> Vertex {
+  Vertex { x: i32(point.x - origin.x), y: i32(point.y - origin.y), z: i32(point.z - origin.z) }
+}
+
+// Collects triangles, and gives points that are in the same place the same index.
+pub type Builder { indexes: Map<Point, u32>, triangles: List<Triangle> }
+
+pub fn Builder.new() -> Builder { Builder { indexes: Map(), triangles: [] } }
+
+pub fn Builder.add_point(edit self, point: Point) -> u32 {
+  next = u32(@indexes.size)
+  @indexes.get_or_insert(point, next)
+}
+
+pub fn Builder.add_triangle(edit self, triangle: Triangle) { @triangles.push(triangle) }
+
+pub fn Builder.finish(take self) -> Mesh {
+  points = @indexes.keys()
+  first = @triangles.first_where(triangle => not is_collapsed(triangle)) else fail ShapeError.empty
+  var low = points[first[0]], high = points[first[0]]
+  for triangle in @triangles {
+    if is_collapsed(triangle) { continue }
+    for index in triangle {
+      point = points[index]
+      low = Point { x: min(low.x, point.x), y: min(low.y, point.y), z: min(low.z, point.z) }
+      high = Point { x: max(high.x, point.x), y: max(high.y, point.y), z: max(high.z, point.z) }
+    }
+  }
+
+  longest = max(i128(high.x) - low.x, max(i128(high.y) - low.y, i128(high.z) - low.z))
+  if longest > max_span { fail ShapeError.too_large }
+  Mesh { points, triangles: take @triangles, origin: low, span: relative(high, low) }
+}

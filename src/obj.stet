@@ -1,0 +1,37 @@
+// Reads Wavefront OBJ, a line at a time.
+import ./mesh { Builder, Mesh }
+import ./syntax { Problem, next_word }
+
+pub type Parser {
+  builder: Builder,
+  vertices: List<u32>,  // This has the builder's index for each `v` line.
+}
+
+pub fn Parser.new() -> Parser { Parser { builder: Builder(), vertices: [] } }
+
+pub fn Parser.read_line(edit self, line: [u8]) {
+  var words = line[..line.find_or_end('#')].words()
+  match next_word(edit words) {
+    // A weight or a color may follow the coordinates.
+    "v" => @vertices.push(@builder.add_point(syntax.read_point(edit words)))
+    "f" => {
+      a = @read_corner(next_word(edit words))
+      b = @read_corner(next_word(edit words))
+      c = @read_corner(next_word(edit words))
+      if not next_word(edit words).is_empty() { fail Problem.not_a_triangle }
+      @builder.add_triangle([a, b, c])
+    }
+    "" | "vn" | "vt" | "vp" | "g" | "o" | "s" | "l" | "p" | "usemtl" | "mtllib" => {}
+    else => fail Problem.unknown_statement
+  }
+}
+
+// Reads a corner such as 7 or 7/2/5. A negative number counts back from the latest vertex.
+fn Parser.read_corner(self, word: [u8]) -> u32 {
+  if word.is_empty() { fail Problem.not_a_triangle }
+  number = word.to_int() else word.cut('/').0.to_int() else fail Problem.no_such_vertex
+  index = if number < 0 { @vertices.size + number } else { number - 1 }
+  @vertices.get(index) else fail Problem.no_such_vertex
+}
+
+pub fn Parser.finish(take self) -> Mesh { (take @builder).finish() }

@@ -1,0 +1,73 @@
+// What the readers of text formats share: coordinates, and the ways that a line can be wrong.
+import ./mesh { Point }
+
+pub table Problem   | message: Str {
+  not_a_number      | "expected three coordinates"
+  not_whole         | "a coordinate isn't a whole number of micrometers"
+  out_of_range      | "a coordinate doesn't fit in 64 bits"
+  not_a_triangle    | "a face doesn't have exactly three corners"
+  no_such_vertex    | "a face names a vertex that hasn't been given"
+  unknown_statement | "this isn't part of a triangle mesh"
+}
+
+pub data LineError { line_number: Int, problem: Problem }
+
+// Removes the first word from `line` and returns it. It's empty if the line has no more.
+pub fn next_word(edit line: ByteWordParts) -> [u8] { line.next() else [] }
+
+pub fn read_point(edit words: ByteWordParts) -> Point {
+  x = read_coordinate(next_word(edit words))
+  y = read_coordinate(next_word(edit words))
+  z = read_coordinate(next_word(edit words))
+  Point { x, y, z }
+}
+
+// Exporters also write whole numbers as 1200.000 or 1.2e+03. Those are read digit by digit, since a
+// float would round 1200.00000000000000001 to a whole number.
+fn read_coordinate(word: [u8]) -> Int {
+  if word.to_int() is some(plain) { return plain }
+
+  (mantissa, exponent_text) = word.cut_in(exponent_marks)
+  exponent = if exponent_text is some(text) {
+    text.to_int() else fail Problem.not_a_number
+  } else {
+    0
+  }
+
+  is_negative = mantissa.starts_with("-")
+  unsigned = if is_negative or mantissa.starts_with("+") { mantissa[1..] } else { mantissa }
+  (whole, after_point) = unsigned.cut('.')
+  fraction = after_point else []
+  if whole.size + fraction.size == 0 or not is_digits(whole) or not is_digits(fraction) {
+    fail Problem.not_a_number
+  }
+
+  // This counts the digits that are still to come before the true decimal point.
+  var remaining = i128(whole.size) + exponent, value = 0
+  for digits in [whole, fraction] {
+    for digit in digits {
+      if remaining > 0 {
+        value = append_digit(value, if is_negative { '0' - Int(digit) } else { Int(digit) - '0' })
+      } else if digit != '0' {
+        fail Problem.not_whole
+      }
+
+      remaining -= 1
+    }
+  }
+
+  while remaining > 0 and value != 0 {
+    value = append_digit(value, 0)
+    remaining -= 1
+  }
+
+  value
+}
+
+const exponent_marks = ascii_set("eE")
+
+fn is_digits(text: [u8]) -> Bool { text.all(byte => byte.is_digit()) }
+
+fn append_digit(value: Int, digit: Int) -> Int {
+  Int.of(i128(value) * 10 + digit) else fail Problem.out_of_range
+}
