@@ -1,0 +1,103 @@
+// Checks that a mesh is closed and consistently faced, which the volume formulas depend on.
+import sorted/numbers
+import ./mesh { Mesh, Point }
+
+pub table FaultKind | label: Str {
+  open              | "open edge"
+  facing            | "inconsistent facing at edge"
+}
+
+// Triangles are numbered from 1, in the file's order.
+pub data Fault { kind: FaultKind, from: Point, to: Point, triangle_numbers: List<Int> }
+
+pub Fault is Shown {
+  fn text(self) -> Text {
+    noun = if @triangle_numbers.size == 1 { "triangle" } else { "triangles" }
+    listed = @triangle_numbers.map(number => "{number}").join(", ")
+    "{@kind.label} {@from} to {@to}, in {noun} {listed}"
+  }
+}
+
+// Returns every faulty edge, in the order that the file gives their points.
+pub fn find_faults(surface: Mesh) -> List<Fault> {
+  var faults = List<Fault>()
+  each_edge(surface, edge => {
+    forward = edge.sides.count(side => is_forward(side))
+    if imbalance(forward, edge.sides.size - forward) is some(kind) {
+      faults.push(edge.fault(kind, surface))
+    }
+  })
+
+  faults
+}
+
+// Judges an edge by how many triangles run along it each way. Usually that's one each, but there
+// are more where two solids touch, or where a mirrored hull thins to nothing at its stem.
+fn imbalance(forward: Size, backward: Size) -> FaultKind? {
+  if forward == backward { none } else if (forward + backward) % 2 == 1 { :open } else { :facing }
+}
+
+// One triangle's use of an edge, packed so that sorting brings an edge's sides together. From the
+// top, it has 32 bits for the edge's higher point, 31 for the triangle, and one that's set if the
+// triangle runs from the lower point to the higher.
+type Side = u64
+
+fn pack_side(high: u32, triangle: Int, forward: Bool) -> Side {
+  require 0 <= triangle < 1 << 31
+
+  (u64(high) << 32) | (u64(triangle) << 1) | u64(Int(forward))
+}
+
+fn high_point(side: Side) -> u32 { u32(side >> 32) }
+fn triangle_index(side: Side) -> Int { Int((side & 0xffff_ffff) >> 1) }
+fn is_forward(side: Side) -> Bool { (side & 1) == 1 }
+
+type Edge { low: u32, high: u32, sides: [Side] }
+
+fn Edge.fault(self, kind: FaultKind, surface: Mesh) -> Fault {
+  Fault {
+    kind,
+    from: surface.points[@low],
+    to: surface.points[@high],
+    triangle_numbers: @sides.map(side => triangle_index(side) + 1),
+  }
+}
+
+// A counting sort groups the sides by their lower point, which leaves only a few to sort for each.
+fn each_edge(surface: Mesh, visit: fn(Edge)) {
+  var cursors = List.filled(surface.points.size, 0)
+  each_side(surface, (low, _) => { cursors[low] += 1 })
+  var total = 0
+  for edit cursor in cursors { total += replace(edit cursor, total) }
+
+  var sides = List.filled(total, u64(0))
+  each_side(surface, (low, side) => {
+    sides[cursors[low]] = side
+    cursors[low] += 1
+  })
+
+  // Each cursor is now at the end of its point's sides.
+  var start = 0
+  for low, end in cursors {
+    numbers.sort_u64s(edit sides[start..end])
+    while start < end {
+      high = high_point(sides[start])
+      var next = start + 1
+      while next < end and high_point(sides[next]) == high { next += 1 }
+      visit(Edge { low: u32(low), high, sides: sides[start..next] })
+      start = next
+    }
+  }
+}
+
+// Passes each side to `visit`, after its edge's lower point.
+fn each_side(surface: Mesh, visit: fn(u32, Side)) {
+  for index, triangle in surface.triangles {
+    if mesh.is_collapsed(triangle) { continue }
+    for corner in 0..3 {
+      from = triangle[corner]
+      to = triangle[(corner + 1) % 3]
+      visit(min(from, to), pack_side(max(from, to), index, from < to))
+    }
+  }
+}

@@ -1,0 +1,47 @@
+import ./shapes { Face, cube, flipped, point, to_mesh }
+
+fn faults_of(faces: [Face]) -> List<Fault> { find_faults(to_mesh(faces)) }
+
+test "closed solids have no faults, even where they touch" {
+  neighbor = each(cube(5, 0, 0, 2), cube(2, 2, 2, 2), cube(2, 2, 0, 2), cube(2, 0, 0, 2))
+  expect faults_of(cube(0, 0, 0, 2) + neighbor).is_empty()
+}
+
+test "a missing triangle leaves three open edges" {
+  var faces = cube(0, 0, 0, 2)
+  gone = faces.remove(each(0..12))
+  faults = faults_of(faces)
+  expect faults.size == 3
+  expect faults.all(fault => fault.kind == :open and gone.has(fault.from) and gone.has(fault.to))
+}
+
+test "a flipped triangle is named at each of its edges" {
+  var faces = cube(0, 0, 0, 2)
+  index = each(0..12)
+  faces[index] = flipped(faces[index])
+  faults = faults_of(faces)
+  expect faults.size == 3
+  expect faults.all(fault => fault.kind == :facing and fault.triangle_numbers.has(index + 1))
+}
+
+type Corner = Int where 0 <= it < 5
+
+fn runs_along(face: Face, from: Point, to: Point) -> Bool {
+  [0, 1, 2].any(i => face[i] == from and face[(i + 1) % 3] == to)
+}
+
+test "the unbalanced edges of any triangles are those that a plain count finds" (
+  picks: List<[Corner; 3]>,
+) {
+  points = [point(0, 0, 0), point(9, 0, 0), point(0, 9, 0), point(0, 0, 9), point(7, 7, 7)]
+  faces = (picks + [[0, 1, 2]]).map(pick => [points[pick[0]], points[pick[1]], points[pick[2]]])
+  faults = faults_of(faces)
+  for i, a in points {
+    for b in points[..i] {
+      forward = faces.count(face => runs_along(face, a, b))
+      backward = faces.count(face => runs_along(face, b, a))
+      named = faults.count(fault => [fault.from, fault.to].has(a) and [fault.from, fault.to].has(b))
+      expect named == Int(forward != backward)
+    }
+  }
+}
