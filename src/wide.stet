@@ -3,7 +3,7 @@
 // The top limb is an Int, so a result that doesn't fit panics. It never wraps.
 import big
 
-pub type Wide { low: u64 = 0, second: u64 = 0, third: u64 = 0, top: Int = 0 }
+pub type Wide { low: u64, second: u64, third: u64, top: Int }
 
 pub Wide is Equal
 
