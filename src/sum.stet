@@ -12,7 +12,9 @@ type Fraction { numerator: i128, denominator: i128 } where 0 < numerator < denom
 
 pub type Sum { whole: Wide, fractions: List<Fraction> = [] }
 
-pub fn Sum.new(whole: Wide) -> Sum { Sum { whole } }
+pub fn Sum.new() -> Sum { Sum { whole: Wide(0) } }
+
+pub fn Sum.add_whole(edit self, whole: Wide) { @whole = @whole.plus(whole) }
 
 // Adds numerator / divisor.
 pub fn Sum.add(edit self, numerator: Wide, divisor: Divisor) {
@@ -30,7 +32,7 @@ pub fn Sum.add_over_square(edit self, numerator: Wide, divisor: Divisor) {
 fn Sum.add_mixed(edit self, whole: Wide, numerator: i128, denominator: i128) {
   require 0 <= numerator < denominator
 
-  @whole = @whole.plus(whole)
+  @add_whole(whole)
   if numerator > 0 { @fractions.push(Fraction { numerator, denominator }) }
 }
 

@@ -1,7 +1,8 @@
 data Term { numerator: Int, factor: Int, divisor: Divisor, is_squared: Bool }
 
 test "the bounds enclose the exact sum, and are tight" (terms: List<Term>) {
-  var sum = Sum(Wide(7)), exact = Ratio(7)
+  var sum = Sum(), exact = Ratio(7)
+  sum.add_whole(Wide(7))
   for term in terms {
     numerator = Wide(term.numerator).times(term.factor)
     var value = Ratio(term.numerator, term.divisor).times(Ratio(term.factor))
@@ -32,7 +33,8 @@ fn settled(sum: Sum) -> (Int?, Precision) {
 }
 
 test "precision rises only as far as the digits need" {
-  var sum = Sum(Wide(4))
+  var sum = Sum()
+  sum.add_whole(Wide(4))
   sum.add(Wide(6), 3)
   expect settled(sum) == (6, :whole)
 

@@ -1,0 +1,48 @@
+import arrays
+import ./mesh { Vertex }
+import ./model { Exact, fraction, whole }
+import ./shapes { Face, point }
+
+fn exact(sum: Sum, scale: Int) -> Exact {
+  value = sum.bounds(:exact).low
+  fraction(value.numerator, value.denominator.mul_int(scale))
+}
+
+// The band is narrowed to the lowest and highest of the levels, and the water is at the other.
+fn expect_model(corners: [Vertex; 4], levels: [Offset; 3]) {
+  points = corners.map(corner => point(corner.x, corner.y, corner.z))
+  faces = shapes.tetrahedron(points[0], points[1], points[2], points[3])
+  facets = faces.map(face => {
+    Facet(arrays.map(face, p => Vertex { x: i32(p.x), y: i32(p.y), z: i32(p.z) }))
+  })
+
+  [bottom, waterline, top] = levels.sorted() else panic("there are three levels")
+  moments = Band(facets, mesh.max_span).narrowed(bottom, top).moments(waterline)
+  expected = model.solid_below(faces, waterline)
+  expect exact(moments.volume, 6) == expected.volume
+  expect [exact(moments.x, 24), exact(moments.y, 24), exact(moments.z, 24)] == expected.moments
+}
+
+test "any tetrahedron's moments are exactly the model's" (
+  corners: [Vertex; 4],
+  levels: [Offset; 3],
+) {
+  expect_model(corners, levels)
+}
+
+type Small = Offset where it <= 4
+
+test "so are they when corners and waterlines are often level" (
+  corners: [(Small, Small, Small); 4],
+  levels: [Small; 3],
+) {
+  expect_model(arrays.map(corners, ((x, y, z)) => Vertex { x, y, z }), arrays.map(levels, z => z))
+}
+
+test "the largest tetrahedra fit the integers" {
+  far: Offset = mesh.max_span
+  ends: [Offset; 2] = [0, far]
+  all = List.filled_by(8, i => Vertex { x: ends[i % 2], y: ends[i / 2 % 2], z: ends[i / 4] })
+  waterline = each(1, far / 2, far - 1, far)
+  expect_model([all[each(0..4)], all[each(3, 4)], all[5], all[6]], [0, waterline, far])
+}

@@ -1,0 +1,116 @@
+// What one triangle adds to a hull's volume and moments.
+//
+// Each triangle stands for the column of water between its wet part and the waterline. A column
+// counts as positive over a triangle that faces down, and negative over one that faces up, so
+// what's left is the inside of the hull. The waterplane has no column, and so never has to be
+// built.
+//
+// Volumes are kept times 6 and moments times 24, which makes them integers for a whole triangle.
+import ./mesh { Offset, Vertex }
+import ./sum { Divisor, Sum }
+import ./wide { Wide }
+
+// `shadow` is twice the area seen from below, and is negative if the triangle faces up.
+pub data Facet { low: Vertex, middle: Vertex, high: Vertex, shadow: Int }
+  where low.z <= middle.z <= high.z
+
+// The corners run counterclockwise when seen from the water.
+pub fn Facet.new(corners: [Vertex; 3]) -> Facet {
+  var [low, middle, high] = corners
+  if low.z > middle.z { swap(edit low, edit middle) }
+  if middle.z > high.z { swap(edit middle, edit high) }
+  if low.z > middle.z { swap(edit low, edit middle) }
+  Facet { low, middle, high, shadow: shadow(corners[0], corners[1], corners[2]) }
+}
+
+fn shadow(a: Vertex, b: Vertex, c: Vertex) -> Int {
+  Int(c.x - a.x) * (b.y - a.y) - Int(b.x - a.x) * (c.y - a.y)
+}
+
+// The small triangle that a waterline cuts from one corner of a facet. `shadow` is the facet's, and
+// is negated if the tip is to be taken away.
+pub data Tip { apex: Vertex, left: Vertex, right: Vertex, shadow: Int }
+
+pub type Wetting = dry | only(Tip) | all_but(Tip) | sunk
+
+pub fn Facet.wetting(self, waterline: Offset) -> Wetting {
+  if waterline <= @low.z {
+    :dry
+  } else if waterline >= @high.z {
+    :sunk
+  } else if waterline <= @middle.z {
+    :only(Tip { apex: @low, left: @middle, right: @high, shadow: @shadow })
+  } else {
+    :all_but(Tip { apex: @high, left: @low, right: @middle, shadow: -@shadow })
+  }
+}
+
+// A tip covers depth² / rise_product of its facet, where depth is that of its apex.
+pub fn Tip.rise_product(self) -> Divisor { Int(@left.z - @apex.z) * (@right.z - @apex.z) }
+
+// Six times a volume, and 24 times its first moment along each axis.
+pub data Moments { volume: Sum, x: Sum, y: Sum, z: Sum }
+
+// A tip's column is a tetrahedron, so its moments are its volume times the sums of its corners. The
+// largest numerator has 62 + 3 * 31 bits from the volume, and 96 from the corners.
+pub fn Moments.add_tip(edit self, tip: Tip, waterline: Offset) {
+  Tip { apex, left, right, shadow } = tip
+  depth: Int = waterline - apex.z
+  rises = tip.rise_product()
+  weight = Wide(i128(shadow) * (depth * depth)).times(depth)
+  @volume.add(weight, rises)
+  @z.add(weight.times(4 * Int(apex.z) + 3 * depth), rises)
+  @x.add_over_square(tip.sideways_moment(apex.x, left.x, right.x, depth), rises)
+  @y.add_over_square(tip.sideways_moment(apex.y, left.y, right.y, depth), rises)
+}
+
+// Takes the corners' positions along one level axis, and returns the moment times rise_product².
+fn Tip.sideways_moment(self, apex: Offset, left: Offset, right: Offset, depth: Int) -> Wide {
+  lean = Int(left - apex) * (@right.z - @apex.z) + Int(right - apex) * (@left.z - @apex.z)
+  corner_sum = i128(4 * Int(apex)) * @rise_product() + i128(lean) * depth
+  Wide(corner_sum).times(@shadow).times(depth * depth).times(depth)
+}
+
+// Totals over whole facets, from which their moments follow for any waterline. Each is a sum of
+// shadows, weighted by the corners' coordinates that its name lists.
+pub type Sunk {
+  pub readonly shadow: i128 = 0,
+  x: i128 = 0,
+  y: i128 = 0,
+  z: i128 = 0,
+  xz: Wide = Wide(0),
+  yz: Wide = Wide(0),
+  zz: Wide = Wide(0),
+}
+
+pub fn Sunk.new() -> Sunk { Sunk {} }
+
+pub fn Sunk.add(edit self, facet: Facet) {
+  xs = [Int(facet.low.x), facet.middle.x, facet.high.x]
+  ys = [Int(facet.low.y), facet.middle.y, facet.high.y]
+  zs = [Int(facet.low.z), facet.middle.z, facet.high.z]
+  @shadow += facet.shadow
+  @x += i128(facet.shadow) * total(xs)
+  @y += i128(facet.shadow) * total(ys)
+  @z += i128(facet.shadow) * total(zs)
+  @xz = @xz.plus(Wide(mean_product(xs, zs)).times(facet.shadow))
+  @yz = @yz.plus(Wide(mean_product(ys, zs)).times(facet.shadow))
+  @zz = @zz.plus(Wide(mean_product(zs, zs) / 2).times(facet.shadow))
+}
+
+fn total(values: [Int; 3]) -> Int { values[0] + values[1] + values[2] }
+
+// Returns 12 times the mean of u * v over a triangle, given their values at its corners. It's even
+// if u and v are the same.
+fn mean_product(u: [Int; 3], v: [Int; 3]) -> i128 {
+  i128(total(u)) * total(v) + u[0] * v[0] + u[1] * v[1] + u[2] * v[2]
+}
+
+// Adds the whole facets' columns to `moments`.
+pub fn Moments.add_sunk(edit self, sunk: Sunk, waterline: Offset) {
+  height: Int = waterline
+  @volume.add_whole(Wide(sunk.shadow).times(3 * height).minus(Wide(sunk.z)))
+  @x.add_whole(Wide(sunk.x).times(4 * height).minus(sunk.xz))
+  @y.add_whole(Wide(sunk.y).times(4 * height).minus(sunk.yz))
+  @z.add_whole(Wide(sunk.shadow).times(6 * height).times(height).minus(sunk.zz))
+}

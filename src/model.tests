@@ -1,0 +1,79 @@
+// A slow, plain way to the same answers, which shares no code with the program. It clips each
+// triangle at the waterline, and joins what's left to a point on the waterline by tetrahedra.
+import big { Integer }
+import ./shapes { Face }
+
+// This is always in lowest terms, so `==` compares values.
+pub data Exact { top: Integer, bottom: Integer }
+
+pub fn fraction(top: Integer, bottom: Integer) -> Exact {
+  common = top.magnitude.gcd(bottom.magnitude).to_integer().mul_int(bottom.sign())
+  Exact { top: floor_quotient(top, common), bottom: floor_quotient(bottom, common) }
+}
+
+fn floor_quotient(a: Integer, b: Integer) -> Integer {
+  a.div_rounded(b, :floor) else panic("the model divided by zero")
+}
+
+pub fn whole(n: Int) -> Exact {
+  Exact { top: Integer.from_int(n), bottom: Integer.from_int(1) }
+}
+
+pub fn Exact.add(self, o: Exact) -> Exact {
+  fraction(@top.mul(o.bottom).add(o.top.mul(@bottom)), @bottom.mul(o.bottom))
+}
+
+pub fn Exact.sub(self, o: Exact) -> Exact { @add(Exact { top: o.top.neg(), bottom: o.bottom }) }
+pub fn Exact.mul(self, o: Exact) -> Exact { fraction(@top.mul(o.top), @bottom.mul(o.bottom)) }
+pub fn Exact.div(self, o: Exact) -> Exact { fraction(@top.mul(o.bottom), @bottom.mul(o.top)) }
+
+type Place = List<Exact>
+
+// The volume is in cubic micrometers, and the moments are about the coordinates' zero.
+pub data Solid { volume: Exact, moments: List<Exact> }
+
+pub fn solid_below(faces: [Face], z: Int) -> Solid {
+  apex = [whole(0), whole(0), whole(z)]
+  var volume = whole(0), moments = List.filled(3, whole(0))
+  for face in faces {
+    wet = clipped(face, z)
+    for i in 2..wet.size {
+      corners = [wet[0], wet[i - 1], wet[i]]
+      piece = determinant(corners.map(corner => List.filled_by(3, k => corner[k].sub(apex[k]))))
+        .div(whole(6))
+      volume = volume.add(piece)
+      for k in 0..3 {
+        center = apex[k].add(corners[0][k]).add(corners[1][k]).add(corners[2][k]).div(whole(4))
+        moments[k] = moments[k].add(piece.mul(center))
+      }
+    }
+  }
+
+  Solid { volume, moments }
+}
+
+fn clipped(face: Face, z: Int) -> List<Place> {
+  places = face.map(corner => [corner.x, corner.y, corner.z].map(n => whole(n)))
+  var wet = List<Place>()
+  for i in 0..3 {
+    j = (i + 1) % 3
+    if face[i].z <= z { wet.push(places[i]) }
+    if (face[i].z <= z) != (face[j].z <= z) {
+      along = whole(z - face[i].z).div(whole(face[j].z - face[i].z))
+      wet.push(List.filled_by(3, k => places[i][k].add(places[j][k].sub(places[i][k]).mul(along))))
+    }
+  }
+
+  wet
+}
+
+fn determinant(rows: [Place]) -> Exact {
+  var total = whole(0)
+  for k in 0..3 {
+    (next, last) = ((k + 1) % 3, (k + 2) % 3)
+    minor = rows[1][next].mul(rows[2][last]).sub(rows[1][last].mul(rows[2][next]))
+    total = total.add(rows[0][k].mul(minor))
+  }
+
+  total
+}
