@@ -1,10 +1,12 @@
 // Checks that a mesh is closed and consistently faced, which the volume formulas depend on.
 import sorted/numbers
 import ./mesh { Mesh, Point }
+import ./shells { Shells }
 
 pub table FaultKind | label: Str {
   open              | "open edge"
   facing            | "inconsistent facing at edge"
+  inside_out        | "inside-out part with edge"
 }
 
 // Triangles are numbered from 1, in the file's order.
@@ -18,17 +20,32 @@ pub Fault is Shown {
   }
 }
 
-// Returns every faulty edge, in the order that the file gives their points.
+// Returns every faulty edge, in the order that the file gives their points. If the edges are
+// all sound but the mesh's parts face different ways, returns one edge of each part that's wrong.
 pub fn find_faults(surface: Mesh) -> List<Fault> {
-  var faults = List<Fault>()
+  var faults = List<Fault>(), parts = Shells(surface.triangles.size)
   each_edge(surface, edge => {
     forward = edge.sides.count(side => is_forward(side))
     if imbalance(forward, edge.sides.size - forward) is some(kind) {
       faults.push(edge.fault(kind, surface))
     }
+
+    for side in edge.sides[1..] {
+      parts.join(triangle_index(edge.sides[0]), triangle_index(side))
+    }
   })
 
-  faults
+  if not faults.is_empty() { return faults }
+
+  parts.find_inside_out(surface).map(index => {
+    [from, to, _] = surface.triangles[index]
+    Fault {
+      kind: :inside_out,
+      from: surface.points[from],
+      to: surface.points[to],
+      triangle_numbers: [index + 1],
+    }
+  })
 }
 
 // Judges an edge by how many triangles run along it each way. Usually that's one each, but there

@@ -24,6 +24,20 @@ test "a flipped triangle is named at each of its edges" {
   expect faults.all(fault => fault.kind == :facing and fault.triangle_numbers.has(index + 1))
 }
 
+test "a separate part that faces the other way is named" {
+  large = cube(0, 0, 0, 9)
+  small = each(cube(20, 0, 3, 2), cube(9, 9, 9, 2), cube(3, 3, 3, 2))
+  faces = each(large + shapes.inside_out(small), shapes.inside_out(large) + small)
+  [fault] = faults_of(faces) else panic("expected one fault")
+  expect fault.kind == :inside_out and fault.triangle_numbers == [13]
+  expect faces[12].has(fault.from) and faces[12].has(fault.to)
+}
+
+test "of two mirrored parts, the one that faces inward is named" {
+  faults = faults_of(shapes.inside_out(cube(0, 0, 0, 2)) + cube(0, 5, 0, 2))
+  expect faults.map(fault => fault.triangle_numbers) == [[1]]
+}
+
 type Corner = Int where 0 <= it < 5
 
 fn runs_along(face: Face, from: Point, to: Point) -> Bool {
@@ -35,7 +49,7 @@ test "the unbalanced edges of any triangles are those that a plain count finds" 
 ) {
   points = [point(0, 0, 0), point(9, 0, 0), point(0, 9, 0), point(0, 0, 9), point(7, 7, 7)]
   faces = (picks + [[0, 1, 2]]).map(pick => [points[pick[0]], points[pick[1]], points[pick[2]]])
-  faults = faults_of(faces)
+  faults = faults_of(faces).filter(fault => fault.kind is :open | :facing)
   for i, a in points {
     for b in points[..i] {
       forward = faces.count(face => runs_along(face, a, b))

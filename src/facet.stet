@@ -27,6 +27,9 @@ fn shadow(a: Vertex, b: Vertex, c: Vertex) -> Int {
   Int(c.x - a.x) * (b.y - a.y) - Int(b.x - a.x) * (c.y - a.y)
 }
 
+// Over a closed surface, these add up to six times its volume.
+pub fn Facet.volume_share(self) -> i128 { -i128(@shadow) * (Int(@low.z) + @middle.z + @high.z) }
+
 // The small triangle that a waterline cuts from one corner of a facet. `shadow` is the facet's, and
 // is negated if the tip is to be taken away.
 pub data Tip { apex: Vertex, left: Vertex, right: Vertex, shadow: Int }

@@ -2,9 +2,10 @@
 // can't be read, and 3 if output was lost.
 import cli
 import io
-import ./edges
+import ./hull { Hull }
 import ./input
 import ./mesh { Mesh }
+import ./report
 import ./syntax
 
 // Computes exact hull volumes from a closed triangle mesh in whole micrometers, with z up.
@@ -30,14 +31,13 @@ fn read_mesh(file: cli.FileOrDash) -> Mesh {
   }
 }
 
-fn check(file: cli.FileOrDash) {
+fn read_hull(file: cli.FileOrDash) -> Hull {
   surface = read_mesh(file)
-  faults = edges.find_faults(surface)
-  if not faults.is_empty() {
-    listed = faults.map(fault => "\n  {fault}").join("")
-    fail refusal("the mesh has {faults.size.with_noun("faulty edge", "faulty edges")}:{listed}")
-  }
+  Hull(surface) catch rejection { fail refusal(report.rejection_text(rejection)) }
+}
 
+fn check(file: cli.FileOrDash) {
+  _ = read_hull(file)
   io.write_stdout("the mesh is a sound hull\n") catch e {
     fail Stop { exit_code: 3, message: "the output is incomplete: {e}" }
   }

@@ -1,0 +1,41 @@
+// A mesh that has passed every check. Only a Hull can be measured.
+import ./band { Band }
+import ./edges { Fault }
+import ./facet { Facet }
+import ./mesh { Mesh, Offset, Point, Vertex }
+
+pub type Hull {
+  facets: List<Facet>,  // These face outward. Upright ones add nothing, and are left out.
+  pub readonly origin: Point,
+  pub readonly span: Vertex,
+}
+
+pub type Rejection = faulty_edges(List<Fault>) | no_volume
+
+pub fn Hull.new(surface: Mesh) -> Hull {
+  faults = edges.find_faults(surface)
+  if not faults.is_empty() { fail Rejection.faulty_edges(faults) }
+
+  var facets = List<Facet>(), volume: i128 = 0
+  for triangle in surface.triangles {
+    if mesh.is_collapsed(triangle) { continue }
+    next = Facet(surface.corners(triangle))
+    volume += next.volume_share()
+    if next.shadow != 0 { facets.push(next) }
+  }
+
+  if volume == 0 { fail Rejection.no_volume }
+
+  // Some programs list corners clockwise. That's still a consistent facing.
+  if volume < 0 {
+    for edit inward in facets { inward.shadow = -inward.shadow }
+  }
+
+  Hull { facets, origin: surface.origin, span: surface.span }
+}
+
+// This is the draft at which the hull goes under.
+pub fn Hull.height(self) -> Offset { @span.z }
+
+// Returns the band that reaches from the keel to the top.
+pub fn Hull.band(self) -> Band { Band(@facets, @height()) }
