@@ -1,11 +1,13 @@
 // Checks that a mesh is closed and consistently faced, which the volume formulas depend on.
 import sorted/numbers
+import ./fan
 import ./mesh { Mesh, Point }
 import ./shells { Shells }
 
 pub table FaultKind | label: Str {
   open              | "open edge"
   facing            | "inconsistent facing at edge"
+  overlap           | "doubled or inside-out part at edge"
   inside_out        | "inside-out part with edge"
 }
 
@@ -25,11 +27,7 @@ pub Fault is Shown {
 pub fn find_faults(surface: Mesh) -> List<Fault> {
   var faults = List<Fault>(), parts = Shells(surface.triangles.size)
   each_edge(surface, edge => {
-    forward = edge.sides.count(side => is_forward(side))
-    if imbalance(forward, edge.sides.size - forward) is some(kind) {
-      faults.push(edge.fault(kind, surface))
-    }
-
+    if edge.fault_kind(surface) is some(kind) { faults.push(edge.fault(kind, surface)) }
     for side in edge.sides[1..] {
       parts.join(triangle_index(edge.sides[0]), triangle_index(side))
     }
@@ -70,6 +68,21 @@ fn triangle_index(side: Side) -> Int { Int((side & 0xffff_ffff) >> 1) }
 fn is_forward(side: Side) -> Bool { (side & 1) == 1 }
 
 type Edge { low: u32, high: u32, sides: [Side] }
+
+fn Edge.fault_kind(self, surface: Mesh) -> FaultKind? {
+  forward = @sides.count(side => is_forward(side))
+  if imbalance(forward, @sides.size - forward) is some(kind) { return kind }
+  if @sides.size == 2 { return none }
+
+  blades = @sides.map(side => {
+    triangle = surface.triangles[triangle_index(side)]
+    third = triangle.first_where(index => index != @low and index != @high)
+      else panic("a collapsed triangle has no sides")
+    fan.Blade { corner: surface.vertex(third), is_forward: is_forward(side) }
+  })
+
+  if fan.alternates(surface.vertex(@low), surface.vertex(@high), blades) { none } else { :overlap }
+}
 
 fn Edge.fault(self, kind: FaultKind, surface: Mesh) -> Fault {
   Fault {

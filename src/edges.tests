@@ -1,3 +1,4 @@
+import arrays
 import ./shapes { Face, cube, flipped, point, to_mesh }
 
 fn faults_of(faces: [Face]) -> List<Fault> { find_faults(to_mesh(faces)) }
@@ -36,6 +37,33 @@ test "a separate part that faces the other way is named" {
 test "of two mirrored parts, the one that faces inward is named" {
   faults = faults_of(shapes.inside_out(cube(0, 0, 0, 2)) + cube(0, 5, 0, 2))
   expect faults.map(fault => fault.triangle_numbers) == [[1]]
+}
+
+test "a mesh that was exported twice is faulty at every edge" {
+  faults = faults_of(cube(0, 0, 0, 2) + cube(0, 0, 0, 2))
+  expect faults.size == 18 and faults.all(fault => fault.kind == :overlap)
+}
+
+// Shears the faces, so that no edge runs along an axis, and stretches them to nearly the limit.
+fn skewed(faces: [Face]) -> List<Face> {
+  faces.map(face => arrays.map(face, p => {
+    point((3 * p.x + p.y) << 26, (3 * p.y - p.z) << 26, (3 * p.z + p.x) << 26)
+  }))
+}
+
+test "parts that share an edge have to face the same way" {
+  first = cube(0, 0, 0, 2)
+  second = each(cube(2, 2, 0, 2), cube(0, 2, 2, 2), cube(2, 0, -2, 2), cube(2, 0, 0, 2))
+  expect faults_of(skewed(first + second)).is_empty()
+  for faces in [first + shapes.inside_out(second), skewed(first + shapes.inside_out(second))] {
+    faults = faults_of(faces)
+    expect not faults.is_empty() and faults.all(fault => fault.kind == :overlap)
+  }
+}
+
+test "a fin with no thickness is sound" {
+  fin: Face = [point(0, 0, 0), point(2, 0, 0), point(1, each(-1..=1), -3)]
+  expect faults_of(cube(0, 0, 0, 2) + [fin, flipped(fin)]).is_empty()
 }
 
 type Corner = Int where 0 <= it < 5
