@@ -34,6 +34,14 @@ pub fn Facet.volume_share(self) -> i128 { -i128(@shadow) * (Int(@low.z) + @middl
 // is negated if the tip is to be taken away.
 pub data Tip { apex: Vertex, left: Vertex, right: Vertex, shadow: Int }
 
+pub fn Facet.low_tip(self) -> Tip {
+  Tip { apex: @low, left: @middle, right: @high, shadow: @shadow }
+}
+
+pub fn Facet.high_tip(self) -> Tip {
+  Tip { apex: @high, left: @low, right: @middle, shadow: -@shadow }
+}
+
 pub type Wetting = dry | only(Tip) | all_but(Tip) | sunk
 
 pub fn Facet.wetting(self, waterline: Offset) -> Wetting {
@@ -42,9 +50,9 @@ pub fn Facet.wetting(self, waterline: Offset) -> Wetting {
   } else if waterline >= @high.z {
     :sunk
   } else if waterline <= @middle.z {
-    :only(Tip { apex: @low, left: @middle, right: @high, shadow: @shadow })
+    :only(@low_tip())
   } else {
-    :all_but(Tip { apex: @high, left: @low, right: @middle, shadow: -@shadow })
+    :all_but(@high_tip())
   }
 }
 

@@ -3,6 +3,7 @@ import ./band { Band }
 import ./edges { Fault }
 import ./facet { Facet }
 import ./mesh { Mesh, Offset, Point, Vertex }
+import ./waterplane
 
 pub type Hull {
   facets: List<Facet>,  // These face outward. Upright ones add nothing, and are left out.
@@ -10,7 +11,10 @@ pub type Hull {
   pub readonly span: Vertex,
 }
 
-pub type Rejection = faulty_edges(List<Fault>) | no_volume
+pub type Rejection =
+  | faulty_edges(List<Fault>)
+  | no_volume
+  | folded(bottom: Int, top: Int)  // The volume would fall somewhere between these values of z.
 
 pub fn Hull.new(surface: Mesh) -> Hull {
   faults = edges.find_faults(surface)
@@ -29,6 +33,10 @@ pub fn Hull.new(surface: Mesh) -> Hull {
   // Some programs list corners clockwise. That's still a consistent facing.
   if volume < 0 {
     for edit inward in facets { inward.shadow = -inward.shadow }
+  }
+
+  if waterplane.find_negative(Band(facets, surface.span.z)) is some(slab) {
+    fail Rejection.folded(surface.origin.z + slab.bottom, surface.origin.z + slab.top)
   }
 
   Hull { facets, origin: surface.origin, span: surface.span }

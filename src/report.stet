@@ -8,5 +8,7 @@ pub fn rejection_text(rejection: Rejection) -> Text {
       "the mesh has {faults.size.with_noun("faulty edge", "faulty edges")}:{listed}"
     }
     :no_volume => "the mesh encloses no volume"
+    :folded(bottom, top) =>
+      "the mesh passes through itself, and is inside out between z = {bottom} and z = {top}"
   }
 }

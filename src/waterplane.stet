@@ -1,0 +1,100 @@
+// Checks that a hull's volume never falls as the waterline rises.
+//
+// Sound edges don't ensure that, since a surface that passes through itself can turn inside out on
+// the way. Volume grows at the rate of the waterplane's area, so this looks at every height for a
+// negative area. Areas here are doubled, as shadows are.
+import ./band { Band }
+import ./bounds { Ratio }
+import ./facet { Facet, Tip }
+import ./mesh { Offset }
+import ./sum { Sum }
+import ./wide { Wide }
+
+// Two heights above the keel, with no corner of the hull between them.
+pub data Slab { bottom: Offset, top: Offset }
+
+// Returns the lowest slab in which the area is negative anywhere.
+pub fn find_negative(band: Band) -> Slab? {
+  if band.bottom == band.top or area_floor(band) >= 0 { return none }
+
+  if central_corner(band) is some(height) {
+    return find_negative(band.narrowed(band.bottom, height))
+      else find_negative(band.narrowed(height, band.top))
+  }
+
+  if is_sound_slab(band) { none } else { Slab { bottom: band.bottom, top: band.top } }
+}
+
+// Returns a quick lower bound on the area throughout the band, which clears most of a real hull.
+// A facet only gets wetter as the water rises, so each adds least at one end or the other.
+fn area_floor(band: Band) -> i128 {
+  var area = band.sunk.shadow
+  for facet in band.crossing {
+    waterline = if facet.shadow > 0 { band.bottom } else { band.top }
+    area += match facet.wetting(waterline) {
+      :dry => 0
+      :only(tip) => tip_floor(tip, waterline)
+      :all_but(tip) => facet.shadow + tip_floor(tip, waterline)
+      :sunk => facet.shadow
+    }
+  }
+
+  area
+}
+
+fn tip_floor(tip: Tip, waterline: Offset) -> i128 {
+  tip_numerator(tip, waterline, waterline).floor_div(tip.rise_product())
+}
+
+// With both heights at the waterline, this is the tip's area times its rise product.
+fn tip_numerator(tip: Tip, first: Offset, second: Offset) -> i128 {
+  i128(tip.shadow) * (Int(first - tip.apex.z) * (second - tip.apex.z))
+}
+
+// Returns the height of the corner that's nearest the band's middle, of those strictly inside it.
+fn central_corner(band: Band) -> Offset? {
+  middle = band.bottom + (band.top - band.bottom) / 2
+  var best: Offset? = none
+  for facet in band.crossing {
+    for height in [facet.low.z, facet.middle.z, facet.high.z] {
+      if not band.bottom < height < band.top { continue }
+      if best is some(known) and (known - middle).abs() <= (height - middle).abs() { continue }
+      best = height
+    }
+  }
+
+  best
+}
+
+// With no corner inside the band, the area is one quadratic in the waterline's height.
+fn is_sound_slab(band: Band) -> Bool {
+  start = coefficient(band, band.bottom, band.bottom)
+  control = coefficient(band, band.bottom, band.top)
+  end = coefficient(band, band.top, band.top)
+  sum.settle(precision => {
+    (a, b, c) = (start.bounds(precision), control.bounds(precision), end.bounds(precision))
+    if is_never_negative(a.low, b.low, c.low) { return true }
+    if not is_never_negative(a.high, b.high, c.high) { return false }
+    none
+  })
+}
+
+// Returns one of the three coefficients of the slab's area, written as a Bézier curve.
+fn coefficient(band: Band, first: Offset, second: Offset) -> Sum {
+  var area = Sum()
+  area.add_whole(Wide(band.sunk.shadow))
+  for facet in band.crossing {
+    is_past_middle = facet.middle.z < band.top
+    if is_past_middle { area.add_whole(Wide(facet.shadow)) }
+    tip = if is_past_middle { facet.high_tip() } else { facet.low_tip() }
+    area.add(Wide(tip_numerator(tip, first, second)), tip.rise_product())
+  }
+
+  area
+}
+
+// Whether start (1 - t)² + 2 control t (1 - t) + end t² is at least 0 for every t from 0 to 1.
+fn is_never_negative(start: Ratio, control: Ratio, end: Ratio) -> Bool {
+  if start.sign() < 0 or end.sign() < 0 { return false }
+  control.sign() >= 0 or control.times(control).compare(start.times(end)) <= 0
+}
