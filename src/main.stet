@@ -2,6 +2,8 @@
 // can't be read, and 3 if output was lost.
 import cli
 import io
+import ./drafts { Draft, Row }
+import ./gauge { Density, Gauge }
 import ./hull { Hull }
 import ./input
 import ./mesh { Mesh }
@@ -9,10 +11,17 @@ import ./report
 import ./syntax
 
 // Computes exact hull volumes from a closed triangle mesh in whole micrometers, with z up.
-data Options { command: Command }
+data Options {
+  density: Density = 1.025,  // of the water, in tonnes per cubic meter
+  places: Places = 6,        // how many decimal places to print
+  command: Command,
+}
 
 type Command =
-  | check(mesh: cli.FileOrDash)  // say whether the mesh is a sound hull
+  | check(mesh: cli.FileOrDash)             // say whether the mesh is a sound hull
+  | at(mesh: cli.FileOrDash, draft: Draft)  // print the volume and center at one draft, in meters
+
+type Places = Int where 0 <= it <= 100
 
 Options is cli.Cli { command as "COMMAND" }
 
@@ -36,20 +45,34 @@ fn read_hull(file: cli.FileOrDash) -> Hull {
   Hull(surface) catch rejection { fail refusal(report.rejection_text(rejection)) }
 }
 
-fn check(file: cli.FileOrDash) {
-  _ = read_hull(file)
-  io.write_stdout("the mesh is a sound hull\n") catch e {
-    fail Stop { exit_code: 3, message: "the output is incomplete: {e}" }
+fn print_row(ship: Hull, scale: Gauge, row: Row) {
+  layout = report.Layout(ship, scale, row)
+  io.write_stdout(layout.heading() + layout.row(row))
+}
+
+fn run(options: Options) {
+  file = match options.command {
+    :check(file) | :at(file, _) => file
+  }
+
+  ship = read_hull(file)
+  scale = Gauge(ship.origin, options.density, options.places)
+  match options.command {
+    :check(_) => io.write_stdout("the mesh is a sound hull\n")
+    :at(_, draft) => print_row(ship, scale, drafts.measure(ship, scale, draft))
   }
 }
 
 fn main() -> u8 {
   options = cli.read<Options>("hull") catch e { return cli.report(e) }
-  match options.command {
-    :check(file) => check(file) catch stop {
-      io.print_error("hull: {stop.message}")
-      return stop.exit_code
+  run(options) catch e {
+    stop = match e {
+      Stop(stop) => stop
+      io.Error(error) => Stop { exit_code: 3, message: "the output is incomplete: {error}" }
     }
+
+    io.print_error("hull: {stop.message}")
+    return stop.exit_code
   }
 
   0

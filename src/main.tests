@@ -51,3 +51,23 @@ test "a file that isn't a mesh is refused" with scenarios {
       == CommandResult { exit_code: 2, stderr: "hull: \"x\": no such file or folder\n" }
   })
 }
+
+test "one draft is measured" with scenarios {
+  with_barge(() => {
+    expect run_command("at barge.obj 1.5") == printed("""
+       draft_m  volume_m3  displacement_t  center_x_m  center_y_m      kb_m
+      1.500000  60.000000       61.500000    5.000000    0.000000  0.750000
+      """)
+    expect run_command("at barge.obj 99 --places 1 --density 0.9995") == printed("""
+        draft_m  volume_m3  displacement_t  center_x_m  center_y_m  kb_m
+      99.000000       80.0            80.0         5.0         0.0   1.0
+      """)
+  })
+}
+
+test "a number that's out of range is a wrong option" with scenarios {
+  options = each("-1", "0.0000001", "deep", "1 --density 0", "1 --places -1", "1 --places 101")
+  with_barge(() => {
+    expect run_command("at barge.obj {options}") is CommandResult { exit_code: 2, stdout: "", .. }
+  })
+}

@@ -77,3 +77,10 @@ fn determinant(rows: [Place]) -> Exact {
 
   total
 }
+
+// Returns `value` over 10 to the power `shift`, in units of the last of `places` decimal places.
+pub fn digits(value: Exact, shift: Size, places: Size) -> Integer {
+  ten = Integer.from_int(10)
+  raised = value.mul(fraction(ten.pow(places), ten.pow(shift))).add(whole(1).div(whole(2)))
+  floor_quotient(raised.top, raised.bottom)
+}

@@ -1,5 +1,8 @@
 // The text that the program prints.
-import ./hull { Rejection }
+import big { Integer }
+import ./drafts { Row }
+import ./gauge { Gauge }
+import ./hull { Hull, Rejection }
 
 pub fn rejection_text(rejection: Rejection) -> Text {
   match rejection {
@@ -12,3 +15,63 @@ pub fn rejection_text(rejection: Rejection) -> Text {
       "the mesh passes through itself, and is inside out between z = {bottom} and z = {top}"
   }
 }
+
+const headings = ["draft_m", "volume_m3", "displacement_t", "center_x_m", "center_y_m", "kb_m"]
+
+// A table's column widths. They're chosen first, so that rows can be printed as they're worked out.
+pub type Layout { places: Size, widths: List<Int> }
+
+// No row has a longer draft, volume or displacement than the deepest, and centers lie in the
+// hull's bounding box.
+pub fn Layout.new(ship: Hull, scale: Gauge, deepest: Row) -> Layout {
+  places = scale.places
+  sizes = [
+    deepest.draft.text().size,
+    fixed_point(deepest.reading.volume, places).size,
+    fixed_point(deepest.reading.displacement, places).size,
+    coordinate_width(ship.origin.x, ship.span.x, places),
+    coordinate_width(ship.origin.y, ship.span.y, places),
+    coordinate_width(0, ship.span.z, places),
+  ]
+
+  Layout { places, widths: List.filled_by(headings.size, i => max(headings[i].size, sizes[i])) }
+}
+
+// The ends are rounded outward to whole meters.
+fn coordinate_width(low: Int, span: Int, places: Size) -> Int {
+  ends = [low.floor_div(1_000_000), (low + span).ceil_div(1_000_000)]
+  max("{ends[0]}".size, "{ends[1]}".size) + 1 + places
+}
+
+pub fn Layout.heading(self) -> Text { @line(headings.map(heading => Text(heading))) }
+
+pub fn Layout.row(self, row: Row) -> Text {
+  var cells: List<Text> = [
+    row.draft.text(),
+    fixed_point(row.reading.volume, @places),
+    fixed_point(row.reading.displacement, @places),
+  ]
+
+  if row.reading.center is some(center) {
+    for value in [center.x, center.y, center.above_keel] { cells.push(fixed_point(value, @places)) }
+  } else {
+    cells.grow_to(headings.size, "-")
+  }
+
+  @line(cells)
+}
+
+fn Layout.line(self, cells: [Text]) -> Text {
+  List.filled_by(cells.size, i => cells[i].pad_start(@widths[i])).join("  ") + "\n"
+}
+
+// Writes a count of units of the last place as a decimal number.
+fn fixed_point(units: Integer, places: Size) -> Text {
+  var text = units.magnitude.decimal().pad_start(places + 1, '0')
+  if places > 0 { text.insert(text.size - places, ".") }
+  if units.negative { "-{text}" } else { text }
+}
+
+expect fixed_point(Integer.from_int(-5), 3) == "-0.005"
+expect fixed_point(Integer.from_int(12345), 2) == "123.45"
+expect fixed_point(Integer.from_int(0), 0) == "0"

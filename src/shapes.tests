@@ -1,4 +1,6 @@
 // Meshes for the tests, as plain lists of faces.
+import arrays
+import random
 import ./mesh { Builder, Mesh, Point }
 
 pub type Face = [Point; 3]
@@ -53,4 +55,41 @@ pub fn cuboid(low: Point, high: Point) -> List<Face> {
 
 pub fn cube(x: Int, y: Int, z: Int, size: Int) -> List<Face> {
   cuboid(point(x, y, z), point(x + size, y + size, z + size))
+}
+
+pub fn moved(faces: [Face], x: Int, y: Int, z: Int) -> List<Face> {
+  faces.map(face => arrays.map(face, p => point(p.x + x, p.y + y, p.z + z)))
+}
+
+// Returns a lumpy hull with its keel at z = 0, and about four times `size` across. Each of its
+// rings has a corner in each quarter around the upright axis, and each ring is above the last.
+pub fn lumpy_hull(seed: u64, size: Int) -> List<Face> {
+  var rng = random.new(seed), rings = List<List<Point>>()
+  ring_count = 1 + rng.below(3)
+  rise = max(size / 2, 1)
+  for level in 0..ring_count {
+    var ring = List<Point>()
+    for (x, y) in [(1, 0), (0, 1), (-1, 0), (0, -1)] {
+      reach = size + rng.below(size)
+      ring.push(point(x * reach, y * reach, (2 * level + 1) * rise + rng.below(rise)))
+    }
+
+    rings.push(ring)
+  }
+
+  keel = point(rng.below(rise), 0, 0)
+  peak = point(0, -rng.below(rise), (2 * ring_count + 1) * rise)
+  var faces = List<Face>()
+  for i in 0..4 {
+    next = (i + 1) % 4
+    faces.push([keel, rings[0][next], rings[0][i]])
+    faces.push([peak, rings[ring_count - 1][i], rings[ring_count - 1][next]])
+    for level in 1..ring_count {
+      (below, above) = (rings[level - 1], rings[level])
+      faces.push([below[i], below[next], above[next]])
+      faces.push([below[i], above[next], above[i]])
+    }
+  }
+
+  faces
 }

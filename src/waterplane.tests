@@ -18,7 +18,7 @@ fn falls_after(faces: [Face], z: Int) -> Bool {
   first = v[1].sub(v[0])
   second = v[2].sub(v[1]).sub(first)
   third = v[3].sub(v[0]).sub(v[2].sub(v[1]).mul(whole(3)))
-  var places = [whole(0), whole(3)].map(t => t)
+  var places: List<Exact> = [whole(0), whole(3)]
   if third != whole(0) { places.push(whole(1).sub(second.div(third))) }
   places.any(t => {
     bend = t.mul(t).div(whole(2)).sub(t).add(whole(1).div(whole(3)))

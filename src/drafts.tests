@@ -1,0 +1,92 @@
+import arrays
+import random
+import ./gauge { Center }
+import ./model { digits, whole }
+import ./shapes { Face, lumpy_hull, moved, point, to_mesh }
+
+// Tiny hulls have many ties, and the largest nearly fill the integers.
+table Scale | size: Int {
+  tiny      | 3
+  model     | 40_000
+  ship      | 9_000_000
+  largest   | 500_000_000
+}
+
+type Places = Int where 0 <= it <= 60
+
+fn reading_of(faces: [Face], draft: Int, places: Places) -> Reading {
+  ship = Hull(to_mesh(faces))
+  measure(ship, Gauge(ship.origin, 1.025, places), Meters.units(draft)).reading
+}
+
+fn model_reading(faces: [Face], keel: Int, draft: Int, places: Places) -> Reading {
+  solid = model.solid_below(faces, keel + draft)
+  volume = digits(solid.volume, 18, places)
+  displacement = digits(solid.volume.mul(whole(1025)), 21, places)
+  if solid.volume == whole(0) { return Reading { volume, displacement, center: none } }
+
+  at = solid.moments.map(moment => moment.div(solid.volume))
+  center = Center {
+    x: digits(at[0], 6, places),
+    y: digits(at[1], 6, places),
+    above_keel: digits(at[2].sub(whole(keel)), 6, places),
+  }
+
+  Reading { volume, displacement, center }
+}
+
+test "every digit is the model's" (
+  seed: u64,
+  scale: Scale,
+  depth: u32,
+  shift: [i32; 3],
+  places: Places,
+) {
+  faces = moved(lumpy_hull(seed, scale.size), shift[0], shift[1], shift[2])
+  draft = Int(depth) % (4 * scale.size)
+  expect reading_of(faces, draft, places) == model_reading(faces, shift[2], draft, places)
+}
+
+test "a center that's exactly halfway between two digits rounds up" {
+  // The center is at (-1.5, 1.5, 0.5) micrometers, and the slanted sides give it in sevenths.
+  faces = shapes.cuboid(point(0, 0, 0), point(2, 3, 7))
+    .map(face => { arrays.map(face, p => point(p.x - 3 + p.z, p.y, p.z)) })
+
+  center = reading_of(faces, 1, 6).center else panic("the hull is in the water")
+  expect [center.x, center.y, center.above_keel].map(n => "{n}") == ["-1", "2", "1"]
+}
+
+type Shift = Int where -(1 << 62) <= it <= 1 << 62
+
+test "reordering and shifting change no digit, but for the center's shift" (
+  seed: u64,
+  scale: Scale,
+  depth: u32,
+  x: Shift,
+  y: Shift,
+) {
+  faces = lumpy_hull(seed, scale.size)
+  var rng = random.new(seed), changed = moved(faces, x, y, 0)
+  rng.shuffle(edit changed)
+  for edit face in changed {
+    if rng.below(2) == 0 { face = [face[1], face[2], face[0]] }
+  }
+
+  draft = Int(depth) % (4 * scale.size)
+  expect reading_of(changed, draft, 40).volume == reading_of(faces, draft, 40).volume
+  expect reading_of(changed, draft, 6).center == reading_of(faces, draft, 6).center.map(center => {
+    Center { ..center, x: center.x.add_int(x), y: center.y.add_int(y) }
+  })
+}
+
+test "a micrometer more never gives less volume" (
+  seed: u64,
+  scale: Scale,
+  depth: u32,
+  places: Places,
+) {
+  faces = lumpy_hull(seed, scale.size)
+  draft = Int(depth) % (4 * scale.size)
+  lower = reading_of(faces, draft, places).volume
+  expect lower.compare(reading_of(faces, draft + 1, places).volume) <= 0
+}
