@@ -90,3 +90,33 @@ test "a micrometer more never gives less volume" (
   lower = reading_of(faces, draft, places).volume
   expect lower.compare(reading_of(faces, draft + 1, places).volume) <= 0
 }
+
+test "a table's rows are those of its drafts, one by one" (
+  seed: u64,
+  scale: Scale,
+  start: u8,
+  length: u8,
+  stride: u8,
+) {
+  ship = Hull(to_mesh(lumpy_hull(seed, scale.size)))
+  unit = scale.size.ceil_div(64)
+  (first, last, step) = (start * unit, (Int(start) + length) * unit, (Int(stride) + 8) * unit - 7)
+  series = Series { first: Meters.units(first), last: Meters.units(last), step: Meters.units(step) }
+  sea = Gauge(ship.origin, 1.025, 24)
+  var rows = List<Row>(), expected = List<Row>(), draft = first
+  each_row(ship, sea, series, row => rows.push(row))
+  while draft < last {
+    expected.push(measure(ship, sea, Meters.units(draft)))
+    draft += step
+  }
+
+  expect rows == expected + [measure(ship, sea, series.last)]
+}
+
+test "the usual step is a round one" {
+  expect round_step(0) == 0.000001
+  expect round_step(2) == 0.1
+  expect round_step(2.000001) == 0.2
+  expect round_step(6.25) == 0.5
+  expect round_step(Meters.units(Int.max_value())) == 500_000_000_000
+}

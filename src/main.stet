@@ -2,8 +2,8 @@
 // can't be read, and 3 if output was lost.
 import cli
 import io
-import ./drafts { Draft, Row }
-import ./gauge { Density, Gauge }
+import ./drafts { Draft, Row, Step }
+import ./gauge { Density, Gauge, Meters }
 import ./hull { Hull }
 import ./input
 import ./mesh { Mesh }
@@ -19,7 +19,14 @@ data Options {
 
 type Command =
   | check(mesh: cli.FileOrDash)             // say whether the mesh is a sound hull
+  | table(mesh: cli.FileOrDash, Range)      // print the volume and center of buoyancy by draft
   | at(mesh: cli.FileOrDash, draft: Draft)  // print the volume and center at one draft, in meters
+
+data Range {
+  from: Draft = 0,  // the first draft, in meters
+  to: Draft?,       // the last draft (the hull's height by default)
+  step: Step?,      // meters between rows (by default, a round step that gives about 20)
+} where if to is some(last) { from <= last }, "--from is above --to"
 
 type Places = Int where 0 <= it <= 100
 
@@ -50,15 +57,27 @@ fn print_row(ship: Hull, scale: Gauge, row: Row) {
   io.write_stdout(layout.heading() + layout.row(row))
 }
 
+fn print_table(ship: Hull, scale: Gauge, range: Range) {
+  last = range.to else max(range.from, Meters.units(ship.height()))
+  step = range.step else drafts.round_step(last - range.from)
+  series = drafts.Series { first: range.from, last, step }
+  layout = report.Layout(ship, scale, drafts.measure(ship, scale, last))
+  io.with_stdout(add => {
+    add(layout.heading())
+    drafts.each_row(ship, scale, series, row => add(layout.row(row)))
+  })
+}
+
 fn run(options: Options) {
   file = match options.command {
-    :check(file) | :at(file, _) => file
+    :check(file) | :table(file, _) | :at(file, _) => file
   }
 
   ship = read_hull(file)
   scale = Gauge(ship.origin, options.density, options.places)
   match options.command {
     :check(_) => io.write_stdout("the mesh is a sound hull\n")
+    :table(_, range) => print_table(ship, scale, range)
     :at(_, draft) => print_row(ship, scale, drafts.measure(ship, scale, draft))
   }
 }

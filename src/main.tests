@@ -71,3 +71,26 @@ test "a number that's out of range is a wrong option" with scenarios {
     expect run_command("at barge.obj {options}") is CommandResult { exit_code: 2, stdout: "", .. }
   })
 }
+
+test "a table runs from the keel to the top" with scenarios {
+  with_barge(() => {
+    expect run_command("table barge.obj --step 0.75 --places 3") == printed("""
+       draft_m  volume_m3  displacement_t  center_x_m  center_y_m   kb_m
+      0.000000      0.000           0.000           -           -      -
+      0.750000     30.000          30.750       5.000       0.000  0.375
+      1.500000     60.000          61.500       5.000       0.000  0.750
+      2.000000     80.000          82.000       5.000       0.000  1.000
+      """)
+    expect run_command("table barge.obj").stdout.lines().size == 22
+  })
+}
+
+test "a table may have its own ends" with scenarios {
+  with_barge(() => {
+    expect run_command("table barge.obj --from 1.5 --to 1.5") == run_command("at barge.obj 1.5")
+    expect run_command("table barge.obj --from 3") == run_command("at barge.obj 3")
+    expect run_command("table barge.obj --to 9223372036854.775807").stdout.lines().size == 21
+    expect run_command("table barge.obj --from 2 --to 1").exit_code == 2
+    expect run_command("table barge.obj --step 0").exit_code == 2
+  })
+}
