@@ -1,8 +1,10 @@
 // Measures a hull at drafts, which are heights of the waterline above its lowest point.
 import ./band { Band }
-import ./gauge { Gauge, Meters, Reading }
+import ./bounds { Ratio }
+import ./gauge { Density, Gauge, Meters, Reading, Tonnes }
 import ./hull { Hull }
 import ./mesh { Offset }
+import ./sum
 
 pub type Draft = Meters where it >= 0, "can't be negative"
 
@@ -58,4 +60,31 @@ fn Sweep.visit_rows<E>(self, outer: Band, first: Int, last: Int, visit: fn(Row) 
   middle = first + (last - first) / 2
   @visit_rows(inner, first, middle, visit)
   @visit_rows(inner, middle + 1, last, visit)
+}
+
+// Returns the least whole number of micrometers at which the hull displaces `load`, or none if it
+// sinks. Bisection finds it because a Hull's volume never falls.
+pub fn for_load(ship: Hull, load: Tonnes, density: Density) -> Draft? {
+  if load == 0 { return Meters.units(0) }
+
+  needed = gauge.volume_to_carry(load, density)
+  var range = ship.band()
+  if not displaces(range, range.top, needed) { return none }
+
+  // The hull displaces too little at the bottom of the range, and enough at its top.
+  while range.top - range.bottom > 1 {
+    middle = range.bottom + (range.top - range.bottom) / 2
+    if displaces(range, middle, needed) {
+      range = range.narrowed(range.bottom, middle)
+    } else {
+      range = range.narrowed(middle, range.top)
+    }
+  }
+
+  Meters.units(range.top)
+}
+
+fn displaces(range: Band, level: Offset, needed: Ratio) -> Bool {
+  volume = range.moments(level).volume
+  sum.settle(precision => volume.bounds(precision).is_at_least(needed))
 }

@@ -120,3 +120,34 @@ test "the usual step is a round one" {
   expect round_step(6.25) == 0.5
   expect round_step(Meters.units(Int.max_value())) == 500_000_000_000
 }
+
+type Share = Int where 0 <= it <= 1100
+
+test "the draft for a load carries it, and a micrometer less doesn't" (
+  seed: u64,
+  scale: Scale,
+  thousandths: Share,
+  density: u16,
+) {
+  faces = lumpy_hull(seed, scale.size)
+  grams_per_cubic_meter = 1000 * Int(density) + 1
+  grams_per_unit = whole(grams_per_cubic_meter).div(whole(1_000_000_000_000_000_000))
+  capacity = model.solid_below(faces, 4 * scale.size).volume.mul(grams_per_unit)
+  grams = digits(capacity.mul(whole(thousandths)), 3, 0).to_int() else panic("the load fits")
+  found = for_load(Hull(to_mesh(faces)), Tonnes.units(grams), Density.units(grams_per_cubic_meter))
+  expect (found is none) == capacity.sub(whole(grams)).top.negative
+  if found is some(draft) {
+    carried = model.solid_below(faces, draft.units).volume.mul(grams_per_unit)
+    shallower = model.solid_below(faces, draft.units - 1).volume.mul(grams_per_unit)
+    expect not carried.sub(whole(grams)).top.negative
+    expect draft == 0 or shallower.sub(whole(grams)).top.negative
+  }
+}
+
+test "where several drafts carry a load exactly, the least is found" {
+  ship = Hull(to_mesh(shapes.cube(0, 0, 0, 1_000_000) + shapes.cube(0, 0, 5_000_000, 1_000_000)))
+  expect for_load(ship, 1.025, 1.025) == 1
+  expect for_load(ship, 1.025001, 1.025) == 5.000001
+  expect for_load(ship, 2.05, 1.025) == 6
+  expect for_load(ship, 2.050001, 1.025) is none
+}

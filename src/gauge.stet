@@ -11,6 +11,8 @@ pub type Meters = Decimal(6)
 // This is in tonnes per cubic meter.
 pub type Density = Decimal(6) where it > 0, "has to be more than 0"
 
+pub type Tonnes = Decimal(6) where it >= 0, "can't be negative"
+
 // Each number is rounded to the gauge's decimal places, and counts units of the last one.
 pub data Reading {
   volume: Integer,        // This is in cubic meters.
@@ -34,6 +36,11 @@ const million = 1_000_000
 
 // A sum of volumes is six times a number of cubic micrometers.
 const sum_per_cubic_meter = 6 * million * million * million
+
+// Returns the sum of volumes that displaces `load`.
+pub fn volume_to_carry(load: Tonnes, density: Density) -> Ratio {
+  Ratio(i128(load.units) * sum_per_cubic_meter, density.units)
+}
 
 pub fn Gauge.new(origin: Point, density: Density, places: Size) -> Gauge {
   unit = Ratio { numerator: Integer.from_int(10).pow(places), denominator: Integer.from_int(1) }

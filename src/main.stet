@@ -1,9 +1,9 @@
-// The command line. It exits with 1 if the mesh is refused, 2 for a wrong option or a file that
-// can't be read, and 3 if output was lost.
+// The command line. It exits with 1 if the mesh is refused or the hull sinks, 2 for a wrong option
+// or a file that can't be read, and 3 if output was lost.
 import cli
 import io
-import ./drafts { Draft, Row, Step }
-import ./gauge { Density, Gauge, Meters }
+import ./drafts { Draft, Step }
+import ./gauge { Density, Gauge, Meters, Tonnes }
 import ./hull { Hull }
 import ./input
 import ./mesh { Mesh }
@@ -18,9 +18,10 @@ data Options {
 }
 
 type Command =
-  | check(mesh: cli.FileOrDash)             // say whether the mesh is a sound hull
-  | table(mesh: cli.FileOrDash, Range)      // print the volume and center of buoyancy by draft
+  | check(mesh: cli.FileOrDash)  // say whether the mesh is a sound hull
+  | table(mesh: cli.FileOrDash, Range)  // print the volume and center of buoyancy by draft
   | at(mesh: cli.FileOrDash, draft: Draft)  // print the volume and center at one draft, in meters
+  | draft(mesh: cli.FileOrDash, load: Tonnes)  // find the draft for a total weight, in tonnes
 
 data Range {
   from: Draft = 0,  // the first draft, in meters
@@ -52,7 +53,8 @@ fn read_hull(file: cli.FileOrDash) -> Hull {
   Hull(surface) catch rejection { fail refusal(report.rejection_text(rejection)) }
 }
 
-fn print_row(ship: Hull, scale: Gauge, row: Row) {
+fn print_row(ship: Hull, scale: Gauge, draft: Draft) {
+  row = drafts.measure(ship, scale, draft)
   layout = report.Layout(ship, scale, row)
   io.write_stdout(layout.heading() + layout.row(row))
 }
@@ -70,7 +72,7 @@ fn print_table(ship: Hull, scale: Gauge, range: Range) {
 
 fn run(options: Options) {
   file = match options.command {
-    :check(file) | :table(file, _) | :at(file, _) => file
+    :check(file) | :table(file, _) | :at(file, _) | :draft(file, _) => file
   }
 
   ship = read_hull(file)
@@ -78,7 +80,15 @@ fn run(options: Options) {
   match options.command {
     :check(_) => io.write_stdout("the mesh is a sound hull\n")
     :table(_, range) => print_table(ship, scale, range)
-    :at(_, draft) => print_row(ship, scale, drafts.measure(ship, scale, draft))
+    :at(_, draft) => print_row(ship, scale, draft)
+    :draft(_, load) => {
+      draft = drafts.for_load(ship, load, options.density) else {
+        submerged = drafts.measure(ship, scale, Meters.units(ship.height()))
+        fail refusal(report.sinking_text(submerged, options.places))
+      }
+
+      print_row(ship, scale, draft)
+    }
   }
 }
 

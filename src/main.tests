@@ -94,3 +94,25 @@ test "a table may have its own ends" with scenarios {
     expect run_command("table barge.obj --step 0").exit_code == 2
   })
 }
+
+test "the draft is found for a load" with scenarios {
+  with_barge(() => {
+    expect run_command("draft barge.obj 61.5") == run_command("at barge.obj 1.5")
+    expect run_command("draft barge.obj 61.500001") == run_command("at barge.obj 1.500001")
+    expect run_command("draft barge.obj 0") == run_command("at barge.obj 0")
+    expect run_command("draft barge.obj 60 --density 1")
+      == run_command("at barge.obj 1.5 --density 1")
+    expect run_command("draft barge.obj 9223372036854.775807") == refused(
+      "the hull sinks under that load: it displaces about 82.000000 t when it's fully under"
+    )
+    expect run_command("draft barge.obj -1").exit_code == 2
+  })
+}
+
+test "no command measures an open mesh" with scenarios {
+  command = each("table -", "at - 1", "draft - 1")
+  with_barge(() => {
+    expect run_command(command, input: to_obj(barge()[1..]))
+      is CommandResult { exit_code: 1, stdout: "", .. }
+  })
+}

@@ -16,6 +16,12 @@ pub fn rejection_text(rejection: Rejection) -> Text {
   }
 }
 
+// `submerged` is the row for the hull's full height.
+pub fn sinking_text(submerged: Row, places: Size) -> Text {
+  capacity = fixed_point(submerged.reading.displacement, places)
+  "the hull sinks under that load: it displaces about {capacity} t when it's fully under"
+}
+
 const headings = ["draft_m", "volume_m3", "displacement_t", "center_x_m", "center_y_m", "kb_m"]
 
 // A table's column widths. They're chosen first, so that rows can be printed as they're worked out.
