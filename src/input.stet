@@ -1,13 +1,47 @@
 // Reads a mesh from a file or a pipe, without holding its text in memory.
 import io
-import ./mesh { Mesh }
+import ./mesh { Builder, Mesh }
 import ./obj
+import ./stl
 import ./syntax { LineError, Problem }
 
+pub data RecordError { triangle_number: Int, problem: Problem }
+
+const sample_size = 512
+
+// The format is told from the first bytes. A binary STL file may begin with "solid" too, but it has
+// zero bytes, and text doesn't.
 pub fn read_mesh(take reader: io.Reader) -> Mesh {
+  _ = reader.fill(sample_size)
+  sample = reader.buffered().first_items(sample_size)
+  if sample.has(0) { return read_binary_stl(reader) }
+
+  if (sample.strip_prefix("\u{feff}") else sample).trim_start().starts_with("solid") {
+    var parser = stl.TextParser()
+    each_numbered_line(reader, line => parser.read_line(line))
+    return parser.finish()
+  }
+
   var parser = obj.Parser()
   each_numbered_line(reader, line => parser.read_line(line))
   parser.finish()
+}
+
+fn read_binary_stl(take reader: io.Reader) -> Mesh {
+  count = stl.triangle_count(reader.buffered())
+  reader.skip(stl.header_size)
+  var builder = Builder()
+  for triangle_number in 1..=Int(count) {
+    if reader.fill(stl.record_size) < stl.record_size { fail stl.LengthError.cut_short }
+    stl.add_record(edit builder, reader.buffered()[..stl.record_size]) catch problem {
+      fail RecordError { triangle_number, problem }
+    }
+
+    reader.skip(stl.record_size)
+  }
+
+  if reader.fill(1) > 0 { fail stl.LengthError.too_long }
+  builder.finish()
 }
 
 // Adds the line's number to any problem that `handle` finds.

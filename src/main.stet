@@ -8,9 +8,10 @@ import ./hull { Hull }
 import ./input
 import ./mesh { Mesh }
 import ./report
+import ./stl
 import ./syntax
 
-// Computes exact hull volumes from a closed triangle mesh in whole micrometers, with z up.
+// Computes exact hull volumes from a closed OBJ or STL mesh in whole micrometers, with z up.
 data Options {
   density: Density = 1.025,  // of the water, in tonnes per cubic meter
   places: Places = 6,        // how many decimal places to print
@@ -43,6 +44,9 @@ fn read_mesh(file: cli.FileOrDash) -> Mesh {
     fail match e {
       io.Error(error) => Stop { exit_code: 2, message: "{error}" }
       syntax.LineError(error) => refusal("line {error.line_number}: {error.problem.message}")
+      input.RecordError(error) =>
+        refusal("triangle {error.triangle_number}: {error.problem.message}")
+      stl.LengthError(error) => refusal(error.message)
       mesh.ShapeError(error) => refusal(error.message)
     }
   }

@@ -1,5 +1,5 @@
 // These tests run the real main on a simulated machine.
-import server/scenarios { CommandResult, run_command }
+import server/scenarios { CommandResult, run_command, write_file }
 import ./shapes { Face, point, to_obj }
 
 // This is 10 m long, 4 m wide and 2 m deep.
@@ -114,5 +114,59 @@ test "no command measures an open mesh" with scenarios {
   with_barge(() => {
     expect run_command(command, input: to_obj(barge()[1..]))
       is CommandResult { exit_code: 1, stdout: "", .. }
+  })
+}
+
+fn barge_files() -> List<List<u8>> {
+  [
+    to_obj(barge()).into_bytes(),
+    shapes.to_text_stl(barge()).into_bytes(),
+    shapes.to_binary_stl(barge()),
+  ]
+}
+
+test "each format gives the same table" with scenarios {
+  with_barge(() => {
+    write_file("hull", each(barge_files()))
+    expect run_command("table hull") == run_command("table barge.obj")
+  })
+}
+
+test "a damaged STL file is refused" with scenarios {
+  binary = shapes.to_binary_stl(barge())
+  text = shapes.to_text_stl(barge())
+  var fractional = shapes.to_binary_stl(barge())
+  fractional.store_le32(84 + 50 + 12, F32(0.25).bits())
+  cases: List<(List<u8>, Str)> = [
+    (copy binary[..83 + each(0, 1, 600)], "the STL file is cut short"),
+    (binary + [0], "the STL file goes on after its last triangle"),
+    (fractional, "triangle 2: a coordinate isn't a whole number of micrometers"),
+    (copy text.cut_text("endsolid").0.bytes, "the STL file is cut short"),
+    (
+      text.replace("endloop", "vertex 1 1 1").into_bytes(),
+      "line 8: a face doesn't have exactly three corners",
+    ),
+  ]
+  with_barge(() => {
+    for (contents, message) in cases {
+      write_file("hull", contents)
+      expect run_command("check hull") == refused(message)
+    }
+  })
+}
+
+// Changes one byte of a sound file, or cuts the file there.
+test "damaged input is measured or refused, and never panics" (position: u16, new_byte: u8?)
+    with scenarios {
+  with_barge(() => {
+    for original in barge_files() {
+      var contents = copy original
+      index = Int(position) % contents.size
+      if new_byte is some(byte) { contents[index] = byte } else { contents.truncate(index) }
+      write_file("hull", contents)
+      result = run_command("at hull 1")
+      expect result is CommandResult { exit_code: 0, stderr: "", .. }
+        | CommandResult { exit_code: 1, stdout: "", .. }
+    }
   })
 }

@@ -93,3 +93,32 @@ pub fn lumpy_hull(seed: u64, size: Int) -> List<Face> {
 
   faces
 }
+
+pub fn to_text_stl(faces: [Face]) -> Text {
+  var text = "solid test hull\n"
+  for face in faces {
+    text.add("  facet normal 0 0 0\n    outer loop\n")
+    for corner in face {
+      text.add("      vertex {corner.x}.0 {corner.y}e+00 {corner.z}\n")
+    }
+
+    text.add("    endloop\n  endfacet\n")
+  }
+
+  text + "endsolid test hull\n"
+}
+
+pub fn to_binary_stl(faces: [Face]) -> List<u8> {
+  var bytes = copy "solid, but binary".pad_end(80).bytes
+  bytes.put_le32(u32(faces.size))
+  for face in faces {
+    bytes.grow_by(12, 0)
+    for corner in face {
+      for value in [corner.x, corner.y, corner.z] { bytes.put_le32(F32(value).bits()) }
+    }
+
+    bytes.put_le16(0)
+  }
+
+  bytes
+}
