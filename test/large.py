@@ -1,0 +1,144 @@
+#!/usr/bin/env python3
+"""Runs $PROGRAM on large meshes, and compares its digits with Python's exact fractions.
+
+An argument sets roughly how many triangles each mesh has.
+"""
+import math
+import os
+import random
+import subprocess
+import sys
+import time
+from fractions import Fraction
+
+TRIANGLES = int(sys.argv[1]) if len(sys.argv) > 1 else 500_000
+
+
+def ship(triangles):
+    """A 300 m hull with a sheer line. Its two sides meet at the keel, the stem and the stern."""
+    rows = math.isqrt(triangles // 16)
+    stations = 4 * rows
+    points, faces = [], []
+    for side in (1, -1):
+        for i in range(stations + 1):
+            along = 2 * i / stations - 1
+            for j in range(rows + 1):
+                breadth = 22e6 * (1 - along**2) * (1 - (1 - j / rows) ** 2) * (1 + along / 5)
+                height = j / rows * (24e6 + 3e6 * (along + 0.1) ** 2)
+                points.append((round(150e6 * along), side * round(breadth), round(height)))
+
+    mirror = len(points) // 2
+    for i in range(stations):
+        for j in range(rows):
+            a = i * (rows + 1) + j
+            b = a + rows + 1
+            for face in ((a, a + 1, b + 1), (a, b + 1, b)):
+                faces += [face, tuple(corner + mirror for corner in reversed(face))]
+        a, b = a + 1, b + 1
+        faces += [(a, a + mirror, b + mirror), (a, b + mirror, b)]
+    return points, faces
+
+
+def leaning_tube(triangles):
+    """A prism that nearly fills the 2,147 m limit. Most waterlines cut half of its triangles."""
+    count = triangles // 4
+    rim = []
+    for i in range(count):
+        angle = 2 * math.pi * i / count
+        x, y = round(5e8 * math.cos(angle)), round(5e8 * math.sin(angle))
+        rim.append((x, y, x // 50 + y // 70))
+    bottom = rim + [(0, 0, 0)]
+    points = bottom + [(x + 1_100_000_000, y, z + 2_100_000_003) for x, y, z in bottom]
+    up = count + 1
+    faces = []
+    for a in range(count):
+        b = (a + 1) % count
+        faces += [(a, b, b + up), (a, b + up, a + up), (count, b, a), (count + up, a + up, b + up)]
+    return points, faces
+
+
+def save(name, points, faces):
+    with open(name, "w") as file:
+        file.writelines(f"v {x} {y} {z}\n" for x, y, z in points)
+        file.writelines(f"f {a + 1} {b + 1} {c + 1}\n" for a, b, c in faces)
+
+
+def run(*arguments, code=0):
+    start = time.monotonic()
+    done = subprocess.run([os.environ["PROGRAM"], *arguments], capture_output=True, text=True)
+    print(f"{time.monotonic() - start:6.2f} s  {' '.join(arguments)}")
+    assert done.returncode == code, done.stderr[:1000]
+    return [line.split() for line in done.stdout.splitlines()[1:]] if code == 0 else done.stderr
+
+
+def exact_row(points, faces, draft):
+    """Returns the volume and the center, from tetrahedra that meet on the waterline."""
+    level = min(z for _, _, z in points) + draft
+    points = [(x, y, z - level) for x, y, z in points]
+    whole, cut = [0] * 4, [Fraction(0)] * 4
+    for face in faces:
+        corners = [points[index] for index in face]
+        wet = []
+        for p, q in zip(corners, corners[1:] + corners[:1]):
+            if p[2] <= 0:
+                wet.append(p)
+            if (p[2] <= 0) != (q[2] <= 0):
+                wet.append(tuple(s + (t - s) * Fraction(p[2], p[2] - q[2]) for s, t in zip(p, q)))
+        sums = whole if wet == corners else cut
+        for b, c in zip(wet[1:], wet[2:]):
+            a = wet[0]
+            six = sum(a[k] * (b[k - 2] * c[k - 1] - b[k - 1] * c[k - 2]) for k in range(3))
+            sums[0] += six
+            for k in range(3):
+                sums[k + 1] += six * (a[k] + b[k] + c[k])
+    six, x, y, z = (one + other for one, other in zip(whole, cut))
+    center = [x / six / 4, y / six / 4, z / six / 4 + draft]
+    return [six / 6 / 10**18] + [length / 10**6 for length in center]
+
+
+def micrometers(meters):
+    return int(Fraction(meters) * 10**6)
+
+
+def expect_rising(rows):
+    volumes = [Fraction(row[1]) for row in rows]
+    assert all(lower < higher for lower, higher in zip(volumes, volumes[1:]))
+
+
+def check_ship():
+    points, faces = ship(TRIANGLES)
+    save("ship.obj", points, faces)
+    table = run("table", "ship.obj", "--step", "0.1", "--places", "20")
+    expect_rising(table)
+    expect_rising(run("table", "ship.obj", "--from", "9", "--to", "9.001", "--step", "0.000001"))
+
+    [row] = run("draft", "ship.obj", "40000", "--places", "30")
+    for printed, exact in zip(row[1:2] + row[3:], exact_row(points, faces, micrometers(row[0]))):
+        assert Fraction(printed) * 10**30 == math.floor(exact * 10**30 + Fraction(1, 2)), printed
+    [shallower] = run("at", "ship.obj", f"{(micrometers(row[0]) - 1) / 1e6:.6f}")
+    assert Fraction(shallower[2]) < 40000 <= Fraction(row[2])
+
+    random.Random(1).shuffle(faces)
+    save("moved.obj", [(x + 10**17 + 1, y - 10**15, z) for x, y, z in points], faces)
+    moved = run("table", "moved.obj", "--step", "0.1", "--places", "20")
+    assert [row[:3] for row in moved] == [row[:3] for row in table]
+
+    save("open.obj", points, faces[1:])
+    assert run("check", "open.obj", code=1).count("open edge") == 3
+
+
+def check_tube():
+    points, faces = leaning_tube(TRIANGLES)
+    save("tube.obj", points, faces)
+    table = run("table", "tube.obj")
+    expect_rising(table)
+
+    # The tube is a prism, so its volume is its plan's area times the distance between its ends.
+    # They're tilted only a little, so that product is within 2%.
+    assert abs(Fraction(table[-1][1]) / Fraction(math.pi * 500**2 * 2100) - 1) < 0.02
+    [row] = run("draft", "tube.obj", table[5][2])
+    assert abs(micrometers(row[0]) - micrometers(table[5][0])) <= 1
+
+
+check_ship()
+check_tube()
