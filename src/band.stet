@@ -5,6 +5,7 @@
 import ./facet { Facet, Moments, Sunk }
 import ./mesh { Offset }
 import ./sum { Sum }
+import ./wide { Wide }
 
 pub type Band {
   pub readonly bottom: Offset,
@@ -53,4 +54,21 @@ pub fn Band.moments(self, waterline: Offset) -> Moments {
 
   moments.add_sunk(sunk, waterline)
   moments
+}
+
+// This is the same as the volume that `moments` gives, for a quarter of the work.
+pub fn Band.volume(self, waterline: Offset) -> Sum {
+  require @bottom <= waterline <= @top
+
+  var volume = Sum()
+  volume.add_whole(@sunk.volume(waterline))
+  for facet in @crossing {
+    wetting = facet.wetting(waterline)
+    if wetting is :sunk | :all_but(_) { volume.add_whole(Wide(facet.column(waterline))) }
+    if wetting is :only(tip) | :all_but(tip) {
+      volume.add(tip.weight(waterline), tip.rise_product())
+    }
+  }
+
+  volume
 }

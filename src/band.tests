@@ -17,8 +17,10 @@ fn expect_model(corners: [Vertex; 4], levels: [Offset; 3]) {
   })
 
   [bottom, waterline, top] = levels.sorted() else panic("there are three levels")
-  moments = Band(facets, mesh.max_span).narrowed(bottom, top).moments(waterline)
+  range = Band(facets, mesh.max_span).narrowed(bottom, top)
+  moments = range.moments(waterline)
   expected = model.solid_below(faces, waterline)
+  expect exact(range.volume(waterline), 6) == expected.volume
   expect exact(moments.volume, 6) == expected.volume
   expect [exact(moments.x, 24), exact(moments.y, 24), exact(moments.z, 24)] == expected.moments
 }

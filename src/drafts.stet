@@ -1,4 +1,5 @@
 // Measures a hull at drafts, which are heights of the waterline above its lowest point.
+import parallel
 import ./band { Band }
 import ./bounds { Ratio }
 import ./gauge { Density, Gauge, Meters, Reading, Tonnes }
@@ -50,16 +51,33 @@ type Sweep { ship: read Hull, scale: read Gauge, series: Series }
 
 fn Sweep.waterline(self, index: Int) -> Offset { waterline(@ship, @series.draft(index)) }
 
+// A batch of rows is worked out on all cores, and a long table is never in memory all at once.
+const batch_size = 1024
+
 fn Sweep.visit_rows<E>(self, outer: Band, first: Int, last: Int, visit: fn(Row) fails E) fails E {
-  if first == last {
-    reading = @scale.read(outer.moments(@waterline(first)))
-    return visit(Row { draft: @series.draft(first), reading })
+  if last - first < batch_size {
+    for row in @rows(outer, first, last) { visit(row) }
+    return
   }
 
   inner = outer.narrowed(@waterline(first), @waterline(last))
   middle = first + (last - first) / 2
   @visit_rows(inner, first, middle, visit)
   @visit_rows(inner, middle + 1, last, visit)
+}
+
+fn Sweep.rows(self, outer: Band, first: Int, last: Int) -> List<Row> {
+  if first == last {
+    reading = @scale.read(outer.moments(@waterline(first)))
+    return [Row { draft: @series.draft(first), reading }]
+  }
+
+  inner = outer.narrowed(@waterline(first), @waterline(last))
+  middle = first + (last - first) / 2
+  (shallow, deep) =
+    parallel.both_complete(() => @rows(inner, first, middle), () => @rows(inner, middle + 1, last))
+
+  shallow + deep
 }
 
 // Returns the least whole number of micrometers at which the hull displaces `load`, or none if it
@@ -85,6 +103,6 @@ pub fn for_load(ship: Hull, load: Tonnes, density: Density) -> Draft? {
 }
 
 fn displaces(range: Band, level: Offset, needed: Ratio) -> Bool {
-  volume = range.moments(level).volume
+  volume = range.volume(level)
   sum.settle(precision => volume.bounds(precision).is_at_least(needed))
 }

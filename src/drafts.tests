@@ -151,3 +151,15 @@ test "where several drafts carry a load exactly, the least is found" {
   expect for_load(ship, 2.05, 1.025) == 6
   expect for_load(ship, 2.050001, 1.025) is none
 }
+
+test "a table of several batches has every row, in order" {
+  ship = Hull(to_mesh(lumpy_hull(1, 2000)))
+  sea = Gauge(ship.origin, 1.025, 18)
+  var count = 0
+  each_row(ship, sea, Series { first: 0, last: 0.0025, step: 0.000001 }, row => {
+    expect row == measure(ship, sea, Meters.units(count))
+    count += 1
+  })
+
+  expect count == 2501
+}

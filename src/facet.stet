@@ -27,8 +27,11 @@ fn shadow(a: Vertex, b: Vertex, c: Vertex) -> Int {
   Int(c.x - a.x) * (b.y - a.y) - Int(b.x - a.x) * (c.y - a.y)
 }
 
-// Over a closed surface, these add up to six times its volume.
-pub fn Facet.volume_share(self) -> i128 { -i128(@shadow) * (Int(@low.z) + @middle.z + @high.z) }
+// Returns six times the whole facet's column, in which any part above the waterline is negative.
+// Over a closed surface, these add up to six times its volume, wherever the waterline is.
+pub fn Facet.column(self, waterline: Offset) -> i128 {
+  i128(@shadow) * (3 * Int(waterline) - @low.z - @middle.z - @high.z)
+}
 
 // The small triangle that a waterline cuts from one corner of a facet. `shadow` is the facet's, and
 // is negated if the tip is to be taken away.
@@ -59,16 +62,22 @@ pub fn Facet.wetting(self, waterline: Offset) -> Wetting {
 // A tip covers depth² / rise_product of its facet, where depth is that of its apex.
 pub fn Tip.rise_product(self) -> Divisor { Int(@left.z - @apex.z) * (@right.z - @apex.z) }
 
+// Returns six times the tip's column, times its rise product.
+pub fn Tip.weight(self, waterline: Offset) -> Wide {
+  depth: Int = waterline - @apex.z
+  Wide(i128(@shadow) * (depth * depth)).times(depth)
+}
+
 // Six times a volume, and 24 times its first moment along each axis.
 pub data Moments { volume: Sum, x: Sum, y: Sum, z: Sum }
 
 // A tip's column is a tetrahedron, so its moments are its volume times the sums of its corners. The
 // largest numerator has 62 + 3 * 31 bits from the volume, and 96 from the corners.
 pub fn Moments.add_tip(edit self, tip: Tip, waterline: Offset) {
-  Tip { apex, left, right, shadow } = tip
+  Tip { apex, left, right, .. } = tip
   depth: Int = waterline - apex.z
   rises = tip.rise_product()
-  weight = Wide(i128(shadow) * (depth * depth)).times(depth)
+  weight = tip.weight(waterline)
   @volume.add(weight, rises)
   @z.add(weight.times(4 * Int(apex.z) + 3 * depth), rises)
   @x.add_over_square(tip.sideways_moment(apex.x, left.x, right.x, depth), rises)
@@ -117,10 +126,15 @@ fn mean_product(u: [Int; 3], v: [Int; 3]) -> i128 {
   i128(total(u)) * total(v) + u[0] * v[0] + u[1] * v[1] + u[2] * v[2]
 }
 
+// Returns six times the whole facets' columns.
+pub fn Sunk.volume(self, waterline: Offset) -> Wide {
+  Wide(@shadow).times(3 * Int(waterline)).minus(Wide(@z))
+}
+
 // Adds the whole facets' columns to `moments`.
 pub fn Moments.add_sunk(edit self, sunk: Sunk, waterline: Offset) {
   height: Int = waterline
-  @volume.add_whole(Wide(sunk.shadow).times(3 * height).minus(Wide(sunk.z)))
+  @volume.add_whole(sunk.volume(waterline))
   @x.add_whole(Wide(sunk.x).times(4 * height).minus(sunk.xz))
   @y.add_whole(Wide(sunk.y).times(4 * height).minus(sunk.yz))
   @z.add_whole(Wide(sunk.shadow).times(6 * height).times(height).minus(sunk.zz))

@@ -24,7 +24,7 @@ pub fn Hull.new(surface: Mesh) -> Hull {
   for triangle in surface.triangles {
     if mesh.is_collapsed(triangle) { continue }
     next = Facet(surface.corners(triangle))
-    volume += next.volume_share()
+    volume += next.column(0)
     if next.shadow != 0 { facets.push(next) }
   }
 

@@ -33,7 +33,7 @@ pub fn Shells.find_inside_out(edit self, surface: Mesh) -> List<Int> {
   var volumes = Map<u32, i128>(), total: i128 = 0
   for index, triangle in surface.triangles {
     if mesh.is_collapsed(triangle) { continue }
-    share = Facet(surface.corners(triangle)).volume_share()
+    share = Facet(surface.corners(triangle)).column(0)
     volumes.get_or_insert(@root(index), 0) += share
     total += share
   }
