@@ -100,6 +100,12 @@ def micrometers(meters):
     return int(Fraction(meters) * 10**6)
 
 
+def expect_exact(row, points, faces):
+    """The row has to have 30 places."""
+    for printed, exact in zip(row[1:2] + row[3:], exact_row(points, faces, micrometers(row[0]))):
+        assert Fraction(printed) * 10**30 == math.floor(exact * 10**30 + Fraction(1, 2)), printed
+
+
 def expect_rising(rows):
     volumes = [Fraction(row[1]) for row in rows]
     assert all(lower < higher for lower, higher in zip(volumes, volumes[1:]))
@@ -113,8 +119,7 @@ def check_ship():
     expect_rising(run("table", "ship.obj", "--from", "9", "--to", "9.001", "--step", "0.000001"))
 
     [row] = run("draft", "ship.obj", "40000", "--places", "30")
-    for printed, exact in zip(row[1:2] + row[3:], exact_row(points, faces, micrometers(row[0]))):
-        assert Fraction(printed) * 10**30 == math.floor(exact * 10**30 + Fraction(1, 2)), printed
+    expect_exact(row, points, faces)
     [shallower] = run("at", "ship.obj", f"{(micrometers(row[0]) - 1) / 1e6:.6f}")
     assert Fraction(shallower[2]) < 40000 <= Fraction(row[2])
 
@@ -133,9 +138,7 @@ def check_tube():
     table = run("table", "tube.obj")
     expect_rising(table)
 
-    # The tube is a prism, so its volume is its plan's area times the distance between its ends.
-    # They're tilted only a little, so that product is within 2%.
-    assert abs(Fraction(table[-1][1]) / Fraction(math.pi * 500**2 * 2100) - 1) < 0.02
+    expect_exact(run("at", "tube.obj", "2147", "--places", "30")[0], points, faces)
     [row] = run("draft", "tube.obj", table[5][2])
     assert abs(micrometers(row[0]) - micrometers(table[5][0])) <= 1
 
