@@ -4,6 +4,20 @@ import big { Integer }
 // Nothing reduces a Ratio, so use `compare` and not `==`.
 pub data Ratio { numerator: Integer, denominator: Integer } where denominator.sign() > 0
 
+// These compare a Ratio with n / d, where d is positive.
+pub spec fn Ratio.is_at_most(self, n: Int, d: Int) -> Bool {
+  @numerator.value() * d <= n * @denominator.value()
+}
+
+pub spec fn Ratio.is_at_least(self, n: Int, d: Int) -> Bool {
+  @numerator.value() * d >= n * @denominator.value()
+}
+
+// Whether n / d is at least `integer` - 1/2, and less than `integer` + 1/2.
+spec fn rounds_to(n: Int, d: Int, integer: Int) -> Bool {
+  (2 * integer - 1) * d <= 2 * n < (2 * integer + 1) * d
+}
+
 pub fn Ratio.new(numerator: i128, denominator: i128 = 1) -> Ratio {
   require denominator > 0
 
@@ -42,6 +56,8 @@ fn Ratio.over(self, other: Ratio) -> Ratio {
 // Returns the nearest integer. A tie goes to the higher one, whatever the sign, so that moving a
 // hull moves its printed center by just as much.
 fn Ratio.rounded(self) -> Integer {
+  claim rounds_to(@numerator.value(), @denominator.value(), result.value())
+
   division = @numerator.mul_int(2).add(@denominator).div_rem_floor(@denominator.mul_int(2))
     else panic("a denominator is positive")
   division.quotient
@@ -49,6 +65,10 @@ fn Ratio.rounded(self) -> Integer {
 
 // A number that's at least `low` and at most `high`.
 pub data Bounds { low: Ratio, high: Ratio }
+
+pub spec fn Bounds.encloses(self, n: Int, d: Int) -> Bool {
+  d > 0 and @low.is_at_most(n, d) and @high.is_at_least(n, d)
+}
 
 pub fn Bounds.plus(self, offset: Ratio) -> Bounds {
   Bounds { low: @low.plus(offset), high: @high.plus(offset) }
@@ -78,4 +98,73 @@ pub fn Bounds.rounded(self) -> Integer? {
 // Returns none if the bounds are too far apart to tell.
 pub fn Bounds.is_at_least(self, target: Ratio) -> Bool? {
   if @low.compare(target) >= 0 { true } else if @high.compare(target) < 0 { false } else { none }
+}
+
+// Digits that are given are right for every number between the bounds.
+pub proof fn digits_are_certain(bounds: Bounds, n: Int, d: Int) {
+  require bounds.encloses(n, d)
+  claim if bounds.rounded() is some(integer) { rounds_to(n, d, integer.value()) }
+}
+
+// So is the answer to a comparison.
+pub proof fn comparison_is_certain(bounds: Bounds, target: Ratio, n: Int, d: Int) {
+  require bounds.encloses(n, d)
+  claim if bounds.is_at_least(target) is some(answer) { answer == target.is_at_most(n, d) }
+}
+
+// Equal bounds always give an answer.
+pub proof fn exact_value_is_settled(value: Ratio, target: Ratio) {
+  claim Bounds { low: value, high: value }.rounded() is not none
+  claim Bounds { low: value, high: value }.is_at_least(target) is not none
+}
+
+pub proof fn sum_is_enclosed(bounds: Bounds, offset: Ratio, n: Int, d: Int) {
+  require bounds.encloses(n, d)
+  claim bounds.plus(offset).encloses(
+    n * offset.denominator.value() + offset.numerator.value() * d,
+    d * offset.denominator.value(),
+  )
+}
+
+pub proof fn product_is_enclosed(bounds: Bounds, factor: Ratio, n: Int, d: Int) {
+  require bounds.encloses(n, d), factor.numerator.value() > 0
+  claim bounds.times(factor).encloses(n * factor.numerator.value(), d * factor.denominator.value())
+}
+
+pub proof fn quotient_is_enclosed(top: Bounds, bottom: Bounds, n: Int, d: Int, m: Int, e: Int) {
+  require top.encloses(n, d), bottom.encloses(m, e)
+  claim if top.over(bottom) is some(quotient) { quotient.encloses(n * e, d * m) }
+
+  (a, b) = (top.low.numerator.value(), top.low.denominator.value())
+  (c, f) = (top.high.numerator.value(), top.high.denominator.value())
+  (p, q) = (bottom.low.numerator.value(), bottom.low.denominator.value())
+  (r, s) = (bottom.high.numerator.value(), bottom.high.denominator.value())
+  if p > 0 and r > 0 {
+    prove m > 0
+    if a < 0 {
+      quotient_order(a, b, n, d, p, q, m, e)
+    } else {
+      quotient_order(a, b, n, d, r, s, m, e)
+    }
+
+    if c < 0 {
+      quotient_order(-c, f, -n, d, r, s, m, e)
+    } else {
+      quotient_order(-c, f, -n, d, p, q, m, e)
+    }
+  }
+}
+
+// If a/b is at most n/d, then (a/b) / (p/q) is at most (n/d) / (m/e), as long as dividing a/b by
+// p/q gives no more than dividing it by m/e.
+proof fn quotient_order(a: Int, b: Int, n: Int, d: Int, p: Int, q: Int, m: Int, e: Int) {
+  require b > 0, d > 0, p > 0, q > 0, m > 0, e > 0
+  require a * d <= n * b
+  require (a <= 0 and p * e <= m * q) or (a >= 0 and p * e >= m * q)
+  claim (a * q) * (d * m) <= (n * e) * (b * p)
+
+  prove a * (m * q) <= a * (p * e)
+
+  mul_monotonic(a * (m * q), a * (p * e), d)
+  mul_monotonic(a * d, n * b, p * e)
 }

@@ -59,6 +59,8 @@ type Side = u64
 
 fn pack_side(high: u32, triangle: Int, forward: Bool) -> Side {
   require 0 <= triangle < 1 << 31
+  claim high_point(result) == high and triangle_index(result) == triangle
+  claim is_forward(result) == forward
 
   (u64(high) << 32) | (u64(triangle) << 1) | u64(Int(forward))
 }

@@ -10,8 +10,10 @@ import ./mesh { Offset, Vertex }
 import ./sum { Divisor, Sum }
 import ./wide { Wide }
 
-// `shadow` is twice the area seen from below, and is negative if the triangle faces up.
-pub data Facet { low: Vertex, middle: Vertex, high: Vertex, shadow: Int }
+// Twice a triangle's area as seen from below, which is negative if it faces up.
+pub type Shadow = Int where -(1 << 62) <= it <= 1 << 62
+
+pub data Facet { low: Vertex, middle: Vertex, high: Vertex, shadow: Shadow }
   where low.z <= middle.z <= high.z
 
 // The corners run counterclockwise when seen from the water.
@@ -23,7 +25,9 @@ pub fn Facet.new(corners: [Vertex; 3]) -> Facet {
   Facet { low, middle, high, shadow: shadow(corners[0], corners[1], corners[2]) }
 }
 
-fn shadow(a: Vertex, b: Vertex, c: Vertex) -> Int {
+fn shadow(a: Vertex, b: Vertex, c: Vertex) -> Shadow {
+  claim never panics
+
   Int(c.x - a.x) * (b.y - a.y) - Int(b.x - a.x) * (c.y - a.y)
 }
 
@@ -35,7 +39,7 @@ pub fn Facet.column(self, waterline: Offset) -> i128 {
 
 // The small triangle that a waterline cuts from one corner of a facet. `shadow` is the facet's, and
 // is negated if the tip is to be taken away.
-pub data Tip { apex: Vertex, left: Vertex, right: Vertex, shadow: Int }
+pub data Tip { apex: Vertex, left: Vertex, right: Vertex, shadow: Shadow }
 
 pub fn Facet.low_tip(self) -> Tip {
   Tip { apex: @low, left: @middle, right: @high, shadow: @shadow }
@@ -64,6 +68,8 @@ pub fn Tip.rise_product(self) -> Divisor { Int(@left.z - @apex.z) * (@right.z - 
 
 // Returns six times the tip's column, times its rise product.
 pub fn Tip.weight(self, waterline: Offset) -> Wide {
+  claim never panics
+
   depth: Int = waterline - @apex.z
   Wide(i128(@shadow) * (depth * depth)).times(depth)
 }

@@ -16,14 +16,29 @@ pub fn Sum.new() -> Sum { Sum { whole: Wide(0) } }
 
 pub fn Sum.add_whole(edit self, whole: Wide) { @whole = @whole.plus(whole) }
 
+// Whether `after` is `before` plus exactly n / d, with any remainder as one more fraction.
+spec fn has_gained(after: Sum, before: Sum, n: Int, d: Int) -> Bool {
+  rest = n - (after.whole.value() - before.whole.value()) * d
+  if rest == 0 { return after.fractions == before.fractions }
+  count = before.fractions.size
+  after.fractions.size == count + 1
+    and after.fractions[..count] == before.fractions
+    and after.fractions[count].numerator == rest
+    and after.fractions[count].denominator == d
+}
+
 // Adds numerator / divisor.
 pub fn Sum.add(edit self, numerator: Wide, divisor: Divisor) {
+  claim has_gained(self, old self, numerator.value(), divisor)
+
   (quotient, remainder) = numerator.divided(divisor)
   @add_mixed(quotient, remainder, divisor)
 }
 
 // Adds numerator / divisor².
 pub fn Sum.add_over_square(edit self, numerator: Wide, divisor: Divisor) {
+  claim has_gained(self, old self, numerator.value(), divisor * divisor)
+
   (halfway, low_remainder) = numerator.divided(divisor)
   (quotient, high_remainder) = halfway.divided(divisor)
   @add_mixed(quotient, i128(high_remainder) * divisor + low_remainder, i128(divisor) * divisor)

@@ -68,6 +68,8 @@ pub fn Wide.divided(self, divisor: Int) -> (Wide, u64) {
 }
 
 pub fn Wide.to_big(self) -> big.Integer {
+  claim result.value() == @value()
+
   limbs = big.Nat.from_limbs([@low, @second, @third]).to_integer()
   if @top == 0 { limbs } else { big.Integer.from_int(@top).shl(192).add(limbs) }
 }
