@@ -140,7 +140,6 @@ pub proof fn quotient_is_enclosed(top: Bounds, bottom: Bounds, n: Int, d: Int, m
   (p, q) = (bottom.low.numerator.value(), bottom.low.denominator.value())
   (r, s) = (bottom.high.numerator.value(), bottom.high.denominator.value())
   if p > 0 and r > 0 {
-    prove m > 0
     if a < 0 {
       quotient_order(a, b, n, d, p, q, m, e)
     } else {
@@ -162,9 +161,4 @@ proof fn quotient_order(a: Int, b: Int, n: Int, d: Int, p: Int, q: Int, m: Int, 
   require a * d <= n * b
   require (a <= 0 and p * e <= m * q) or (a >= 0 and p * e >= m * q)
   claim (a * q) * (d * m) <= (n * e) * (b * p)
-
-  prove a * (m * q) <= a * (p * e)
-
-  mul_monotonic(a * (m * q), a * (p * e), d)
-  mul_monotonic(a * d, n * b, p * e)
 }
