@@ -5,6 +5,11 @@
 - **Where is draft measured from?** From the mesh's lowest point, and not from z = 0.
 - **How large can a hull be?** The integers have a fixed width, so a hull may span up to 2,147 m
   along each axis. It may lie anywhere that 64-bit coordinates reach.
+- **Should parts that overlap be merged?** They aren't. If a rudder is a separate solid that's pushed
+  into the hull, the space that they share counts twice. Likewise, a fold that turns a little of the
+  hull inside out is subtracted, and is refused only if it would make the volume fall.
+- **May a hull have a sealed cavity?** It displaces no less water for having one, so a surface that
+  faces inward inside the hull is refused as an inside-out part.
 
 ## Rules that must always hold
 1. Every digit that's printed is right: it's the exact answer, rounded once.
@@ -13,3 +18,21 @@
 4. A mesh with an open edge or inconsistent facing gets no numbers, and its faulty edges are named.
 5. The draft found for a load carries that load, and a micrometer less doesn't.
 6. A coordinate is never rounded. One that isn't a whole number of micrometers is refused.
+
+## Other rules
+- A tie rounds toward the higher number, even below zero, so a center moves exactly as its hull does.
+- Drafts, loads and densities may have up to six decimal places. More are refused, and not rounded.
+- A draft above the hull's top gives the whole hull. A row with no volume has `-` for its center.
+- A table always ends with its last draft, so its last step may be short.
+- A mesh that faces inward throughout is consistent, and is measured as if it faced outward.
+- A mesh that encloses no volume is refused.
+- Corners in the same place are one point, whatever their numbers in the file.
+- A triangle with two corners in one place is ignored, as is a vertex that no triangle uses.
+- An edge may have more than two triangles, if as many run each way and they lead into and out of
+  the hull by turns. The turns aren't checked if one of them has its three corners in line.
+- A faulty edge is named by its ends, and by its triangles' numbers, from 1 in the file's order. An
+  inside-out part that shares no edge with the rest is named by one of its edges.
+- A file's format is told from its contents. STL normals are ignored.
+- An OBJ face has to be a triangle, and to come after its vertices. Free-form surfaces are refused.
+- A coordinate may be written as `1200.0` or `1.2e3`, if it's exactly whole. Binary STL's floats
+  can't hold every micrometer beyond 16.7 m, and are taken as they stand.

@@ -170,3 +170,15 @@ test "damaged input is measured or refused, and never panics" (position: u16, ne
     }
   })
 }
+
+const skiff: [u8] = embed "../examples/skiff.obj"
+
+test "the README's skiff floats at its draft" with scenarios {
+  with_barge(() => {
+    write_file("skiff.obj", skiff)
+    expect run_command("draft skiff.obj 1.2") == printed("""
+       draft_m  volume_m3  displacement_t  center_x_m  center_y_m      kb_m
+      0.363433   1.170738        1.200006    2.073309    0.000000  0.253888
+      """)
+  })
+}
