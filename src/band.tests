@@ -1,4 +1,3 @@
-import arrays
 import ./mesh { Vertex }
 import ./model { Exact, fraction, whole }
 import ./shapes { Face, point }
@@ -9,12 +8,10 @@ fn exact(sum: Sum, scale: Int) -> Exact {
 }
 
 // The band is narrowed to the lowest and highest of the levels, and the water is at the other.
-fn expect_model(corners: [Vertex; 4], levels: [Offset; 3]) {
+fn expect_model(corners: [Vertex], levels: [Offset; 3]) {
   points = corners.map(corner => point(corner.x, corner.y, corner.z))
   faces = shapes.tetrahedron(points[0], points[1], points[2], points[3])
-  facets = faces.map(face => {
-    Facet(arrays.map(face, p => Vertex { x: i32(p.x), y: i32(p.y), z: i32(p.z) }))
-  })
+  facets = faces.map(face => Facet(shapes.to_vertices(face)))
 
   [bottom, waterline, top] = levels.sorted() else panic("there are three levels")
   range = Band(facets, mesh.max_span).narrowed(bottom, top)
@@ -38,7 +35,7 @@ test "so are they when corners and waterlines are often level" (
   corners: [(Small, Small, Small); 4],
   levels: [Small; 3],
 ) {
-  expect_model(arrays.map(corners, ((x, y, z)) => Vertex { x, y, z }), arrays.map(levels, z => z))
+  expect_model(corners.map(((x, y, z)) => Vertex { x, y, z }), [levels[0], levels[1], levels[2]])
 }
 
 test "the largest tetrahedra fit the integers" {

@@ -1,4 +1,3 @@
-import arrays
 import random
 import ./gauge { Center }
 import ./model { digits, whole }
@@ -49,8 +48,9 @@ test "every digit is the model's" (
 
 test "a center that's exactly halfway between two digits rounds up" {
   // The center is at (-1.5, 1.5, 0.5) micrometers, and the slanted sides give it in sevenths.
-  faces = shapes.cuboid(point(0, 0, 0), point(2, 3, 7))
-    .map(face => { arrays.map(face, p => point(p.x - 3 + p.z, p.y, p.z)) })
+  faces = shapes.cuboid(point(0, 0, 0), point(2, 3, 7)).map(face => {
+    shapes.map_corners(face, p => point(p.x - 3 + p.z, p.y, p.z))
+  })
 
   center = reading_of(faces, 1, 6).center else panic("the hull is in the water")
   expect [center.x, center.y, center.above_keel].map(n => "{n}") == ["-1", "2", "1"]

@@ -1,4 +1,3 @@
-import arrays
 import ./shapes { Face, cube, flipped, point, to_mesh }
 
 fn faults_of(faces: [Face]) -> List<Fault> { find_faults(to_mesh(faces)) }
@@ -46,7 +45,7 @@ test "a mesh that was exported twice is faulty at every edge" {
 
 // Shears the faces, so that no edge runs along an axis, and stretches them to nearly the limit.
 fn skewed(faces: [Face]) -> List<Face> {
-  faces.map(face => arrays.map(face, p => {
+  faces.map(face => shapes.map_corners(face, p => {
     point((3 * p.x + p.y) << 26, (3 * p.y - p.z) << 26, (3 * p.z + p.x) << 26)
   }))
 }

@@ -1,4 +1,3 @@
-import arrays
 import ./shapes { Face, cube, inside_out, point, to_mesh }
 
 test "a hull that faces inward throughout is turned outward" {
@@ -16,7 +15,7 @@ test "a sheet with two sides is closed, but isn't a hull" {
 fn dented_box(z: Int) -> List<Face> {
   corner = point(0, 0, 100)
   cube(0, 0, 0, 100)
-    .map(face => arrays.map(face, p => if p == corner { point(1, 1, z) } else { p }))
+    .map(face => shapes.map_corners(face, p => if p == corner { point(1, 1, z) } else { p }))
 }
 
 test "a hull whose edges are sound is rejected if its volume would fall" {

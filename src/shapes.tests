@@ -1,11 +1,18 @@
 // Meshes for the tests, as plain lists of faces.
-import arrays
 import random
-import ./mesh { Builder, Mesh, Point }
+import ./mesh { Builder, Mesh, Point, Vertex }
 
 pub type Face = [Point; 3]
 
 pub fn point(x: Int, y: Int, z: Int) -> Point { Point { x, y, z } }
+
+pub fn map_corners<T>(face: Face, f: fn(Point) -> T) -> [T; 3] {
+  [f(face[0]), f(face[1]), f(face[2])]
+}
+
+pub fn to_vertices(face: Face) -> [Vertex; 3] {
+  map_corners(face, p => Vertex { x: i32(p.x), y: i32(p.y), z: i32(p.z) })
+}
 
 pub fn to_mesh(faces: [Face]) -> Mesh {
   var builder = Builder()
@@ -58,7 +65,7 @@ pub fn cube(x: Int, y: Int, z: Int, size: Int) -> List<Face> {
 }
 
 pub fn moved(faces: [Face], x: Int, y: Int, z: Int) -> List<Face> {
-  faces.map(face => arrays.map(face, p => point(p.x + x, p.y + y, p.z + z)))
+  faces.map(face => map_corners(face, p => point(p.x + x, p.y + y, p.z + z)))
 }
 
 // Returns a lumpy hull with its keel at z = 0, and about four times `size` across. Each of its

@@ -1,12 +1,9 @@
-import arrays
 import ./mesh { Vertex }
 import ./model { Exact, whole }
 import ./shapes { Face, point }
 
 fn negative_slab(faces: [Face], height: Offset) -> Slab? {
-  facets = faces.map(face => {
-    Facet(arrays.map(face, p => Vertex { x: i32(p.x), y: i32(p.y), z: i32(p.z) }))
-  })
+  facets = faces.map(face => Facet(shapes.to_vertices(face)))
 
   find_negative(Band(facets, height))
 }
