@@ -42,8 +42,8 @@ pub fn round_step(length: Draft) -> Step {
   }
 }
 
-// Passes each row to `visit`, from the shallowest draft to the deepest.
-pub fn each_row<E>(ship: Hull, scale: Gauge, series: Series, visit: fn(Row) fails E) {
+// Passes the rows to `visit` in batches, from the shallowest draft to the deepest.
+pub fn each_batch<E>(ship: Hull, scale: Gauge, series: Series, visit: fn([Row]) fails E) {
   Sweep { ship, scale, series }.visit_rows(ship.band(), 0, series.last_index(), visit)
 }
 
@@ -54,9 +54,9 @@ fn Sweep.waterline(self, index: Int) -> Offset { waterline(@ship, @series.draft(
 // A batch of rows is worked out on all cores, and a long table is never in memory all at once.
 const batch_size = 1024
 
-fn Sweep.visit_rows<E>(self, outer: Band, first: Int, last: Int, visit: fn(Row) fails E) fails E {
+fn Sweep.visit_rows<E>(self, outer: Band, first: Int, last: Int, visit: fn([Row]) fails E) fails E {
   if last - first < batch_size {
-    for row in @rows(outer, first, last) { visit(row) }
+    visit(@rows(outer, first, last))
     return
   }
 

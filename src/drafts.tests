@@ -104,7 +104,7 @@ test "a table's rows are those of its drafts, one by one" (
   series = Series { first: Meters.units(first), last: Meters.units(last), step: Meters.units(step) }
   sea = Gauge(ship.origin, 1.025, 24)
   var rows = List<Row>(), expected = List<Row>(), draft = first
-  each_row(ship, sea, series, row => rows.push(row))
+  each_batch(ship, sea, series, batch => rows.extend(batch))
   while draft < last {
     expected.push(measure(ship, sea, Meters.units(draft)))
     draft += step
@@ -156,9 +156,11 @@ test "a table of several batches has every row, in order" {
   ship = Hull(to_mesh(lumpy_hull(1, 2000)))
   sea = Gauge(ship.origin, 1.025, 18)
   var count = 0
-  each_row(ship, sea, Series { first: 0, last: 0.0025, step: 0.000001 }, row => {
-    expect row == measure(ship, sea, Meters.units(count))
-    count += 1
+  each_batch(ship, sea, Series { first: 0, last: 0.0025, step: 0.000001 }, batch => {
+    for row in batch {
+      expect row == measure(ship, sea, Meters.units(count))
+      count += 1
+    }
   })
 
   expect count == 2501

@@ -68,9 +68,11 @@ fn print_table(ship: Hull, scale: Gauge, range: Range) {
   step = range.step else drafts.round_step(last - range.from)
   series = drafts.Series { first: range.from, last, step }
   layout = report.Layout(ship, scale, drafts.measure(ship, scale, last))
-  io.with_stdout(add => {
-    add(layout.heading())
-    drafts.each_row(ship, scale, series, row => add(layout.row(row)))
+
+  // With `io.with_stdout`, a closed pipe would end the program before it could exit with 3.
+  io.write_stdout(layout.heading())
+  drafts.each_batch(ship, scale, series, rows => {
+    io.write_stdout(rows.map(row => layout.row(row)).join(""))
   })
 }
 

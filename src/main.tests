@@ -1,5 +1,5 @@
 // These tests run the real main on a simulated machine.
-import server/scenarios { CommandResult, run_command, write_file }
+import server/scenarios { CommandResult, run_command, start_command, write_file }
 import ./shapes { Face, point, to_obj }
 
 // This is 10 m long, 4 m wide and 2 m deep.
@@ -114,6 +114,18 @@ test "no command measures an open mesh" with scenarios {
   with_barge(() => {
     expect run_command(command, input: to_obj(barge()[1..]))
       is CommandResult { exit_code: 1, stdout: "", .. }
+  })
+}
+
+test "each command exits with 3 if nobody is reading its output" with scenarios {
+  command = each("check -", "table -", "at - 1", "draft - 1")
+  with_barge(() => {
+    process = start_command(command)
+    process.close_output()
+    process.type_text(to_obj(barge()))
+    process.close_input()
+    expect process.wait_for_exit(10s) == 3
+    expect process.stderr().starts_with("hull: the output is incomplete")
   })
 }
 

@@ -33,3 +33,22 @@ expect_text err 'no such file or folder'
 
 expect_exit 0 "$PROGRAM" --help
 expect_text out usage
+
+to_full_disk() {
+  "$@" > /dev/full
+}
+
+for command in 'check wedge.obj' 'table wedge.obj' 'at wedge.obj 1' 'draft wedge.obj 1'; do
+  expect_exit 3 to_full_disk "$PROGRAM" $command
+  expect_text err 'the output is incomplete'
+done
+
+# The reader leaves after a few batches of rows. This has the exit code of the writer.
+to_early_exit() {
+  { "$@" && echo 0 > code || echo $? > code; } | head -n 3000
+  return "$(cat code)"
+}
+
+expect_exit 3 to_early_exit "$PROGRAM" table wedge.obj --step 0.00001
+expect_text out 0.029980
+expect_text err 'the output is incomplete'
