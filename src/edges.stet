@@ -28,8 +28,11 @@ pub fn find_faults(surface: Mesh) -> List<Fault> {
   var faults = List<Fault>(), parts = Shells(surface.triangles.size)
   each_edge(surface, edge => {
     if edge.fault_kind(surface) is some(kind) { faults.push(edge.fault(kind, surface)) }
-    for side in edge.sides[1..] {
-      parts.join(triangle_index(edge.sides[0]), triangle_index(side))
+    if edge.sides is [one, other] {
+      join(edit parts, one, other)
+    } else {
+      rest = edge.pair_off_sheets(surface, edit parts)
+      for side in rest { join(edit parts, rest[0], side) }
     }
   })
 
@@ -44,6 +47,10 @@ pub fn find_faults(surface: Mesh) -> List<Fault> {
       triangle_numbers: [index + 1],
     }
   })
+}
+
+fn join(edit parts: Shells, one: Side, other: Side) {
+  parts.join(triangle_index(one), triangle_index(other))
 }
 
 // Judges an edge by how many triangles run along it each way. Usually that's one each, but there
@@ -77,13 +84,33 @@ fn Edge.fault_kind(self, surface: Mesh) -> FaultKind? {
   if @sides.size == 2 { return none }
 
   blades = @sides.map(side => {
-    triangle = surface.triangles[triangle_index(side)]
-    third = triangle.first_where(index => index != @low and index != @high)
-      else panic("a collapsed triangle has no sides")
-    fan.Blade { corner: surface.vertex(third), is_forward: is_forward(side) }
+    fan.Blade { corner: surface.vertex(@third_point(side, surface)), is_forward: is_forward(side) }
   })
 
   if fan.alternates(surface.vertex(@low), surface.vertex(@high), blades) { none } else { :overlap }
+}
+
+fn Edge.third_point(self, side: Side, surface: Mesh) -> u32 {
+  surface.triangles[triangle_index(side)].first_where(index => index != @low and index != @high)
+    else panic("a collapsed triangle has no sides")
+}
+
+// A triangle and its reverse are a closed sheet, which mustn't make one part of those that it
+// touches. This joins each such pair, and returns the sides that are left. Sides are in the order
+// of their triangles, so all three edges choose the same pairs.
+fn Edge.pair_off_sheets(self, surface: Mesh, edit parts: Shells) -> List<Side> {
+  var unpaired = Map<u32, List<Side>>()
+  for side in @sides {
+    edit copies = unpaired.get_or_insert(@third_point(side, surface), [])
+    if copies.last() is some(twin) and is_forward(twin) != is_forward(side) {
+      join(edit parts, twin, side)
+      _ = copies.pop()
+    } else {
+      copies.push(side)
+    }
+  }
+
+  unpaired.values().flatten()
 }
 
 fn Edge.fault(self, kind: FaultKind, surface: Mesh) -> Fault {

@@ -86,3 +86,10 @@ test "the unbalanced edges of any triangles are those that a plain count finds" 
     }
   }
 }
+
+test "an inside-out part is named though a fin joins it to the hull" {
+  fin: Face = [point(0, 0, 0), point(9, 0, 0), point(0, -2, 0)]
+  faces = cube(0, 0, 0, 9) + shapes.inside_out(cube(-2, -2, -2, 2)) + [fin, flipped(fin)]
+  expect faults_of(faces).map(fault => (fault.kind, fault.triangle_numbers))
+    == [(:inside_out, [13])]
+}

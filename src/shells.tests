@@ -1,0 +1,121 @@
+import random
+import ./edges { Fault }
+import ./mesh { Point }
+import ./shapes { Face, point }
+
+// One of the six tetrahedra that fill a unit cube. Its corners are a walk from the cube's low
+// corner to its high one, so neighbors share whole faces and edges.
+data Cell { cube: [Int; 3], walk: Walk }
+type Walk = Int where 0 <= it < 6
+
+fn Cell.corners(self) -> List<Point> {
+  var at = @cube, corners: List<Point> = [point(at[0], at[1], at[2])]
+  for axis in [[0, 1, 2], [1, 2, 0], [2, 0, 1], [0, 2, 1], [1, 0, 2], [2, 1, 0]][@walk] {
+    at[axis] += 1
+    corners.push(point(at[0], at[1], at[2]))
+  }
+
+  corners
+}
+
+// Parts are drawn from four cubes, so that they often touch or coincide.
+data Part { is_aft: Bool, is_high: Bool, walk: Walk, facing: Facing }
+
+// A part's weight is how many times its volume counts.
+table Facing | weight: Int {
+  outward    | 1
+  inward     | -1
+  doubled    | 2
+  two_sided  | 0
+}
+
+fn Part.cell(self) -> Cell { Cell { cube: [Int(@is_aft), 0, Int(@is_high)], walk: @walk } }
+
+fn Part.faces(self) -> List<Face> {
+  [a, b, c, d] = @cell().corners() else panic("a tetrahedron has four corners")
+  outward = if @walk < 3 { shapes.tetrahedron(a, b, c, d) } else { shapes.tetrahedron(a, c, b, d) }
+  match @facing {
+    :outward => outward
+    :inward => shapes.inside_out(outward)
+    :doubled => outward + outward
+    :two_sided => outward + shapes.inside_out(outward)
+  }
+}
+
+fn weight(parts: [Part], cell: Cell) -> Int {
+  parts.sum(piece => if piece.cell() == cell { piece.facing.weight } else { 0 })
+}
+
+// An edge is faulty if two of the cells around it differ in weight by more than one.
+fn is_faulty(parts: [Part], from: Point, to: Point) -> Bool {
+  near = List.filled_by(48, i => {
+    Cell { cube: [from.x - i % 2, from.y - i / 2 % 2, from.z - i / 4 % 2], walk: i / 8 }
+  })
+
+  around = near.filter(cell => cell.corners().has(from) and cell.corners().has(to))
+  around.any(one => around.any(other => weight(parts, one) - weight(parts, other) > 1))
+}
+
+// Skews a point by a map that the seed chooses, which never flattens or mirrors. With a `size` of
+// 2^26, the four cubes nearly reach the limit on a hull's span.
+fn skewed(p: Point, seed: u64, size: Int) -> Point {
+  var rng = random.new(seed)
+  slant = List.filled_by(6, _ => rng.below(6 * size + 1) - 3 * size)
+  point(
+    10 * size * p.x + slant[0] * p.y + slant[1] * p.z,
+    10 * size * p.y + slant[2] * p.z + slant[3] * p.x,
+    10 * size * p.z + slant[4] * p.x + slant[5] * p.y,
+  )
+}
+
+fn scrambled_faults(faces: [Face], seed: u64, size: Int) -> List<Fault> {
+  var rng = random.new(seed)
+  var changed = faces.map(face => shapes.map_corners(face, p => skewed(p, seed, size)))
+  rng.shuffle(edit changed)
+  edges.find_faults(shapes.to_mesh(changed))
+}
+
+fn expect_faults_by_weight(parts: [Part], seed: u64, size: Int) {
+  faults = scrambled_faults(parts.flat_map(piece => piece.faces()), seed, size)
+  var expected = Set<(Point, Point)>()
+  for piece in parts {
+    corners = piece.cell().corners()
+    for i, from in corners {
+      for to in corners[..i].filter(other => is_faulty(parts, from, other)) {
+        (a, b) = (skewed(from, seed, size), skewed(to, seed, size))
+        expected.extend([(a, b), (b, a)])
+      }
+    }
+  }
+
+  if not expected.is_empty() {
+    expect 2 * faults.size == expected.size and faults.all(fault => fault.kind == :overlap)
+    expect Set.of(faults.flat_map(fault => [(fault.from, fault.to), (fault.to, fault.from)]))
+      == expected
+    return
+  }
+
+  // The edges are sound, so the parts at fault are those that face the other way from the whole.
+  wrong_weight = if parts.sum(piece => piece.facing.weight) < 0 { 1 } else { -1 }
+  wrong = parts
+    .filter(piece => weight(parts, piece.cell()) == wrong_weight)
+    .map(piece => piece.cell().corners().map(p => skewed(p, seed, size)))
+  expect faults.is_empty() == wrong.is_empty()
+  expect faults.all(fault => {
+    fault.kind == :inside_out and wrong.any(ends => ends.has(fault.from) and ends.has(fault.to))
+  })
+}
+
+type Parts = List<Part> where 1 <= it.size <= 6
+
+test "the faults of any parts are those that their weights show" (parts: Parts, seed: u64) {
+  for size in [1, 1 << 26] {
+    expect_faults_by_weight(parts, seed, size)
+    expect_faults_by_weight(parts.map(piece => Part { ..piece, facing: :outward }), seed, size)
+  }
+}
+
+test "a sheet between two parts doesn't hide that one is inside out" (parts: [Part; 3], seed: u64) {
+  facings = [Facing.outward, :two_sided, :inward]
+  expect_faults_by_weight(List.filled_by(3, i => Part { ..parts[i], facing: facings[i] }), seed, 1)
+}
