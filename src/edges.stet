@@ -25,18 +25,24 @@ pub Fault is Shown {
 // Returns every faulty edge, in the order that the file gives their points. If the edges are
 // all sound but the mesh's parts face different ways, returns one edge of each part that's wrong.
 pub fn find_faults(surface: Mesh) -> List<Fault> {
-  var faults = List<Fault>(), parts = Shells(surface.triangles.size)
+  var faults = List<Fault>(), parts = Shells(surface.triangles.size), junctions = List<List<Side>>()
   each_edge(surface, edge => {
     if edge.fault_kind(surface) is some(kind) { faults.push(edge.fault(kind, surface)) }
     if edge.sides is [one, other] {
       join(edit parts, one, other)
     } else {
       rest = edge.pair_off_sheets(surface, edit parts)
-      for side in rest { join(edit parts, rest[0], side) }
+      if rest is [one, other] { join(edit parts, one, other) }
+      if rest.size > 2 { junctions.push(rest) }
     }
   })
 
   if not faults.is_empty() { return faults }
+
+  // All of these are found before any is joined, so that the order of the edges can't matter.
+  for ends in junctions.map(sides => loose_ends(edit parts, sides)) {
+    for side in ends { join(edit parts, ends[0], side) }
+  }
 
   parts.find_inside_out(surface).map(index => {
     [from, to, _] = surface.triangles[index]
@@ -51,6 +57,18 @@ pub fn find_faults(surface: Mesh) -> List<Fault> {
 
 fn join(edit parts: Shells, one: Side, other: Side) {
   parts.join(triangle_index(one), triangle_index(other))
+}
+
+// Of the sides at one edge, returns those whose surface isn't closed there without the others. One
+// that is closed only touches them, and may be a part of its own.
+fn loose_ends(edit parts: Shells, sides: [Side]) -> List<Side> {
+  var balances = Map<u32, Int>()
+  for side in sides {
+    root = parts.root(triangle_index(side))
+    balances.get_or_insert(root, 0) += if is_forward(side) { 1 } else { -1 }
+  }
+
+  sides.filter(side => balances[parts.root(triangle_index(side))] != 0)
 }
 
 // Judges an edge by how many triangles run along it each way. Usually that's one each, but there

@@ -93,3 +93,25 @@ test "an inside-out part is named though a fin joins it to the hull" {
   expect faults_of(faces).map(fault => (fault.kind, fault.triangle_numbers))
     == [(:inside_out, [13])]
 }
+
+test "so is one that's joined by a fin whose two sides have different triangles" {
+  [a, b, c, d] = [point(0, 0, 0), point(9, 0, 0), point(2, 0, -3), point(0, 0, -3)]
+  fin: List<Face> = [[a, b, c], [a, c, d], [b, a, d], [b, d, c]]
+  expect_judged_apart(cube(0, 0, 0, 9) + fin, cube(0, 0, -5, 2))
+}
+
+test "so is one that meets the hull along a sliver" {
+  var faces = shapes.cuboid(point(0, 0, 0), point(2, 9, 9))
+  [from, far, to] = faces.remove(0)
+  middle = point(1, 0, 0)
+  faces += [[from, far, middle], [middle, far, to], [from, middle, to]]
+  expect_judged_apart(faces, cube(0, -2, -2, 2))
+}
+
+fn expect_judged_apart(body: [Face], bulb: [Face]) {
+  expect faults_of(body + bulb).is_empty()
+  expect faults_of(shapes.inside_out(body + bulb)).is_empty()
+  faults = faults_of(body + shapes.inside_out(bulb))
+  expect faults.map(fault => (fault.kind, fault.triangle_numbers))
+    == [(:inside_out, [body.size + 1])]
+}

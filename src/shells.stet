@@ -1,7 +1,7 @@
 // The separate closed surfaces of a mesh, such as a catamaran's two hulls.
 //
-// They share no edge, so one can be inside out while every edge is sound. Its volume would then be
-// taken from the hull's instead of added.
+// One can be inside out while every edge is sound. Its volume would then be taken from the hull's
+// instead of added.
 import ./facet { Facet }
 import ./mesh { Mesh }
 
@@ -18,7 +18,7 @@ pub fn Shells.join(edit self, a: Int, b: Int) {
   @parents[max(root_a, root_b)] = min(root_a, root_b)
 }
 
-fn Shells.root(edit self, triangle: Int) -> u32 {
+pub fn Shells.root(edit self, triangle: Int) -> u32 {
   var at = u32(triangle)
   while @parents[at] != at {
     @parents[at] = @parents[@parents[at]]
