@@ -13,6 +13,10 @@ pub spec fn Ratio.is_at_least(self, n: Int, d: Int) -> Bool {
   @numerator.value() * d >= n * @denominator.value()
 }
 
+pub spec fn Ratio.is_exactly(self, n: Int, d: Int) -> Bool {
+  @numerator.value() * d == n * @denominator.value()
+}
+
 // Whether n / d is at least `integer` - 1/2, and less than `integer` + 1/2.
 spec fn rounds_to(n: Int, d: Int, integer: Int) -> Bool {
   (2 * integer - 1) * d <= 2 * n < (2 * integer + 1) * d

@@ -8,6 +8,8 @@ pub type Wide { low: u64, second: u64, third: u64, top: Int }
 pub Wide is Equal
 
 pub spec fn Wide.value(self) -> Int {
+  opaque
+
   @low + (1 << 64) * (@second + (1 << 64) * (@third + (1 << 64) * @top))
 }
 
