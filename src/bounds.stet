@@ -18,17 +18,25 @@ pub spec fn Ratio.is_exactly(self, n: Int, d: Int) -> Bool {
 }
 
 // Whether n / d is at least `integer` - 1/2, and less than `integer` + 1/2.
-spec fn rounds_to(n: Int, d: Int, integer: Int) -> Bool {
+pub spec fn rounds_to(n: Int, d: Int, integer: Int) -> Bool {
+  opaque
+
   (2 * integer - 1) * d <= 2 * n < (2 * integer + 1) * d
 }
 
 pub fn Ratio.new(numerator: i128, denominator: i128 = 1) -> Ratio {
   require denominator > 0
+  claim result.numerator.value() == numerator and result.denominator.value() == denominator
 
   Ratio { numerator: Integer.from_i128(numerator), denominator: Integer.from_i128(denominator) }
 }
 
-pub fn Ratio.sign(self) -> Int { @numerator.sign() }
+pub fn Ratio.sign(self) -> Int {
+  claim (result < 0) == (@numerator.value() < 0) and (result > 0) == (@numerator.value() > 0)
+
+  prove @numerator.magnitude.is_zero() == (@numerator.value() == 0)
+  @numerator.sign()
+}
 
 pub fn Ratio.compare(self, other: Ratio) -> Int {
   @numerator.mul(other.denominator).compare(other.numerator.mul(@denominator))
@@ -71,6 +79,8 @@ fn Ratio.rounded(self) -> Integer {
 pub data Bounds { low: Ratio, high: Ratio }
 
 pub spec fn Bounds.encloses(self, n: Int, d: Int) -> Bool {
+  opaque
+
   d > 0 and @low.is_at_most(n, d) and @high.is_at_least(n, d)
 }
 
@@ -95,6 +105,8 @@ pub fn Bounds.over(self, divisor: Bounds) -> Bounds? {
 
 // Returns the nearest integer, or none if the bounds are too far apart to be certain of it.
 pub fn Bounds.rounded(self) -> Integer? {
+  claim if @low == @high { result is not none }
+
   lowest = @low.rounded()
   if lowest.compare(@high.rounded()) == 0 { lowest } else { none }
 }
@@ -108,6 +120,21 @@ pub fn Bounds.is_at_least(self, target: Ratio) -> Bool? {
 pub proof fn digits_are_certain(bounds: Bounds, n: Int, d: Int) {
   require bounds.encloses(n, d)
   claim if bounds.rounded() is some(integer) { rounds_to(n, d, integer.value()) }
+}
+
+// So are they after it's scaled.
+pub proof fn scaled_digits_are_certain(bounds: Bounds, factor: Ratio, n: Int, d: Int) {
+  require bounds.encloses(n, d), factor.numerator.value() > 0
+  claim if bounds.times(factor).rounded() is some(integer) {
+    rounds_to(n * factor.numerator.value(), d * factor.denominator.value(), integer.value())
+  }
+
+  product_is_enclosed(bounds, factor, n, d)
+  digits_are_certain(
+    bounds.times(factor),
+    n * factor.numerator.value(),
+    d * factor.denominator.value(),
+  )
 }
 
 // So is the answer to a comparison.
@@ -133,6 +160,24 @@ pub proof fn sum_is_enclosed(bounds: Bounds, offset: Ratio, n: Int, d: Int) {
 pub proof fn product_is_enclosed(bounds: Bounds, factor: Ratio, n: Int, d: Int) {
   require bounds.encloses(n, d), factor.numerator.value() > 0
   claim bounds.times(factor).encloses(n * factor.numerator.value(), d * factor.denominator.value())
+
+  both = factor.numerator.value() * factor.denominator.value()
+
+  // Each side of each comparison grows by this much.
+  mul_monotonic(bounds.low.numerator.value() * d, n * bounds.low.denominator.value(), both)
+  mul_monotonic(n * bounds.high.denominator.value(), bounds.high.numerator.value() * d, both)
+}
+
+pub proof fn sign_is_certain(bounds: Bounds, n: Int, d: Int) {
+  require bounds.encloses(n, d)
+  claim if bounds.low.sign() > 0 { n > 0 }
+  claim if bounds.high.sign() <= 0 { n <= 0 }
+  claim if bounds.high.sign() < 0 { n < 0 }
+}
+
+pub proof fn common_factor_cancels(bounds: Bounds, n: Int, d: Int, factor: Int) {
+  require factor > 0, bounds.encloses(n * factor, factor * d)
+  claim d > 0 and bounds.encloses(n, d)
 }
 
 pub proof fn quotient_is_enclosed(top: Bounds, bottom: Bounds, n: Int, d: Int, m: Int, e: Int) {

@@ -77,6 +77,13 @@ pub fn Tip.weight(self, waterline: Offset) -> Wide {
 // Six times a volume, and 24 times its first moment along each axis.
 pub data Moments { volume: Sum, x: Sum, y: Sum, z: Sum }
 
+// The exact values of those four, in grains.
+pub spec data Solid { volume: Int, x: Int, y: Int, z: Int }
+
+pub spec fn Moments.solid(self) -> Solid {
+  Solid { volume: @volume.value(), x: @x.value(), y: @y.value(), z: @z.value() }
+}
+
 // A tip's column is a tetrahedron, so its moments are its volume times the sums of its corners. The
 // largest numerator has 62 + 3 * 31 bits from the volume, and 96 from the corners.
 pub fn Moments.add_tip(edit self, tip: Tip, waterline: Offset) {

@@ -1,0 +1,42 @@
+// Digits that are taken from bounds on the sums are those of the exact sums.
+part of gauge
+
+proof fn bulk_is_certain(scale: Gauge, bulk: Bounds, v: Int) {
+  require bulk.encloses(v, one())
+  claim if bulk.times(scale.volume_scale).rounded() is some(digits) { scale.is_volume(digits, v) }
+  claim if bulk.times(scale.displacement_scale).rounded() is some(digits) {
+    scale.is_displacement(digits, v)
+  }
+
+  bounds.scaled_digits_are_certain(bulk, scale.volume_scale, v, one())
+  bounds.scaled_digits_are_certain(bulk, scale.displacement_scale, v, one())
+}
+
+proof fn center_is_certain(
+  scale: Gauge,
+  moment: Bounds,
+  volume: Bounds,
+  origin: Int,
+  m: Int,
+  v: Int,
+) {
+  require moment.encloses(m, one()), volume.encloses(v, one())
+  claim if scale.coordinate(moment, volume, origin) is some(digits) {
+    v > 0 and scale.is_center(digits, m, v, origin)
+  }
+
+  bounds.quotient_is_enclosed(moment, volume, m, one(), v, one())
+  if moment.over(volume) is some(quotient) {
+    bounds.common_factor_cancels(quotient, m, v, one())
+    bounds.product_is_enclosed(quotient, Ratio(1, 4), m, v)
+    offset = quotient.times(Ratio(1, 4))
+    prove offset.encloses(m, 4 * v)
+    bounds.sum_is_enclosed(offset, Ratio(origin), m, 4 * v)
+    center = offset.plus(Ratio(origin))
+    bounds.scaled_digits_are_certain(center, scale.length_scale, m + 4 * v * origin, 4 * v)
+    prove scale.coordinate(moment, volume, origin) == center.times(scale.length_scale).rounded()
+    prove if center.times(scale.length_scale).rounded() is some(digits) {
+      scale.is_center(digits, m, v, origin)
+    }
+  }
+}
