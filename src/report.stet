@@ -4,6 +4,8 @@ import ./drafts { Row }
 import ./gauge { Gauge }
 import ./hull { Hull, Rejection }
 
+part proofs/report
+
 pub fn rejection_text(rejection: Rejection) -> Text {
   match rejection {
     :faulty_edges(faults) => {
@@ -52,27 +54,55 @@ fn coordinate_width(low: Int, span: Int, places: Size) -> Int {
 pub fn Layout.heading(self) -> Text { @line(headings.map(heading => Text(heading))) }
 
 pub fn Layout.row(self, row: Row) -> Text {
+  claim result == @spaced(cells_of(row, @places))
+
+  @line(cells_of(row, @places))
+}
+
+fn cells_of(row: Row, places: Size) -> List<Text> {
+  // Each number is written in full, in the column that its heading names.
+  claim result.size == 6 and result[0] == fixed_point_text(row.draft.units, 6)
+  claim result[1] == fixed_point_text(row.reading.volume.value(), places)
+  claim result[2] == fixed_point_text(row.reading.displacement.value(), places)
+  claim if row.reading.center is some(center) {
+    result[3] == fixed_point_text(center.x.value(), places)
+      and result[4] == fixed_point_text(center.y.value(), places)
+      and result[5] == fixed_point_text(center.above_keel.value(), places)
+  } else {
+    every cell in result[3..] { cell == "-" }
+  }
+
   var cells: List<Text> = [
     row.draft.text(),
-    fixed_point(row.reading.volume, @places),
-    fixed_point(row.reading.displacement, @places),
+    fixed_point(row.reading.volume, places),
+    fixed_point(row.reading.displacement, places),
   ]
 
   if row.reading.center is some(center) {
-    for value in [center.x, center.y, center.above_keel] { cells.push(fixed_point(value, @places)) }
+    for value in [center.x, center.y, center.above_keel] { cells.push(fixed_point(value, places)) }
   } else {
     cells.grow_to(headings.size, "-")
   }
 
-  @line(cells)
+  cells
+}
+
+spec fn Layout.spaced(self, cells: [Text]) -> [u8] {
+  range_list(0, cells.size).map(i => cells[i].pad_start(@widths.get(i) else 0, ' ')).join("  ")
+    + "\n"
 }
 
 fn Layout.line(self, cells: [Text]) -> Text {
+  claim result == @spaced(cells)
+
   List.filled_by(cells.size, i => cells[i].pad_start(@widths[i])).join("  ") + "\n"
 }
 
 // Writes a count of units of the last place as a decimal number.
 fn fixed_point(units: Integer, places: Size) -> Text {
+  claim result == fixed_point_text(units.value(), places)
+
+  proof point_splits_digits(units.magnitude.value(), places)
   var text = units.magnitude.decimal().pad_start(places + 1, '0')
   if places > 0 { text.insert(text.size - places, ".") }
   if units.negative { "-{text}" } else { text }
