@@ -52,6 +52,8 @@ pub fn Facet.high_tip(self) -> Tip {
 pub type Wetting = dry | only(Tip) | all_but(Tip) | sunk
 
 pub fn Facet.wetting(self, waterline: Offset) -> Wetting {
+  claim if result is :only(tip) | :all_but(tip) { tip.is_pointed() }
+
   if waterline <= @low.z {
     :dry
   } else if waterline >= @high.z {
@@ -62,6 +64,9 @@ pub fn Facet.wetting(self, waterline: Offset) -> Wetting {
     :all_but(@high_tip())
   }
 }
+
+// Whether the other corners are both above the apex, or both below it.
+pub spec fn Tip.is_pointed(self) -> Bool { (@left.z - @apex.z) * (@right.z - @apex.z) > 0 }
 
 // A tip covers depth² / rise_product of its facet, where depth is that of its apex.
 pub fn Tip.rise_product(self) -> Divisor { Int(@left.z - @apex.z) * (@right.z - @apex.z) }
@@ -87,20 +92,37 @@ pub spec fn Moments.solid(self) -> Solid {
 // A tip's column is a tetrahedron, so its moments are its volume times the sums of its corners. The
 // largest numerator has 62 + 3 * 31 bits from the volume, and 96 from the corners.
 pub fn Moments.add_tip(edit self, tip: Tip, waterline: Offset) {
+  proved require tip.is_pointed()
+
   Tip { apex, left, right, .. } = tip
   depth: Int = waterline - apex.z
   rises = tip.rise_product()
   weight = tip.weight(waterline)
   @volume.add(weight, rises)
   @z.add(weight.times(4 * Int(apex.z) + 3 * depth), rises)
-  @x.add_over_square(tip.sideways_moment(apex.x, left.x, right.x, depth), rises)
-  @y.add_over_square(tip.sideways_moment(apex.y, left.y, right.y, depth), rises)
+  @x.add_over_square(tip.sideways_moment(apex.x, left.x, right.x, waterline), rises)
+  @y.add_over_square(tip.sideways_moment(apex.y, left.y, right.y, waterline), rises)
 }
 
 // Takes the corners' positions along one level axis, and returns the moment times rise_product².
-fn Tip.sideways_moment(self, apex: Offset, left: Offset, right: Offset, depth: Int) -> Wide {
+fn Tip.sideways_moment(self, apex: Offset, left: Offset, right: Offset, waterline: Offset) -> Wide {
+  // This is the program's widest number. It fits for any corners within the limit: the products
+  // because `Wide.times` requires it, and the rest by this claim.
+  proved require @is_pointed()
+  claim never panics except [Wide.times]
+
+  depth: Int = waterline - @apex.z
   lean = Int(left - apex) * (@right.z - @apex.z) + Int(right - apex) * (@left.z - @apex.z)
   corner_sum = i128(4 * Int(apex)) * @rise_product() + i128(lean) * depth
+  proof {
+    wide.product_is_within(depth, depth, 1 << 31, 1 << 31)
+    wide.product_is_within(4 * apex, @rise_product(), 1 << 33, 1 << 63)
+    wide.product_is_within(lean, depth, 1 << 63, 1 << 31)
+    wide.product_is_within(corner_sum, @shadow, 1 << 97, 1 << 62)
+    wide.product_is_within(corner_sum * @shadow, depth * depth, 1 << 159, 1 << 62)
+    wide.product_is_within(corner_sum * @shadow * (depth * depth), depth, 1 << 221, 1 << 31)
+  }
+
   Wide(corner_sum).times(@shadow).times(depth * depth).times(depth)
 }
 

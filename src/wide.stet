@@ -1,6 +1,8 @@
 // Signed 256-bit integers, which live in registers and never allocate.
 //
-// The top limb is an Int, so a result that doesn't fit panics. It never wraps.
+// A product is proved to fit. A sum that doesn't fit panics, and never wraps.
+must only panic explicitly
+
 import big
 
 pub type Wide { low: u64, second: u64, third: u64, top: Int }
@@ -29,13 +31,15 @@ fn split(n: i128) -> (u64, Int) {
   (u64.wrap(n), Int(n >> 64))
 }
 
+fn top_of_sum(n: i128) -> Int { Int.of(n) else panic("a sum fits in 256 bits") }
+
 pub fn Wide.plus(self, other: Wide) -> Wide {
   claim result.value() == @value() + other.value()
 
   (low, carry_1) = split(i128(@low) + other.low)
   (second, carry_2) = split(i128(@second) + other.second + carry_1)
   (third, carry_3) = split(i128(@third) + other.third + carry_2)
-  Wide { low, second, third, top: Int(i128(@top) + other.top + carry_3) }
+  Wide { low, second, third, top: top_of_sum(i128(@top) + other.top + carry_3) }
 }
 
 pub fn Wide.minus(self, other: Wide) -> Wide {
@@ -44,16 +48,21 @@ pub fn Wide.minus(self, other: Wide) -> Wide {
   (low, carry_1) = split(i128(@low) - other.low)
   (second, carry_2) = split(i128(@second) - other.second + carry_1)
   (third, carry_3) = split(i128(@third) - other.third + carry_2)
-  Wide { low, second, third, top: Int(i128(@top) - other.top + carry_3) }
+  Wide { low, second, third, top: top_of_sum(i128(@top) - other.top + carry_3) }
 }
 
 pub fn Wide.times(self, factor: Int) -> Wide {
+  // Every caller has to prove that its product fits.
+  proved require -(1 << 255) <= @value() * factor < 1 << 255
   claim result.value() == @value() * factor
 
   (low, carry_1) = split(i128(@low) * factor)
   (second, carry_2) = split(i128(@second) * factor + carry_1)
   (third, carry_3) = split(i128(@third) * factor + carry_2)
-  Wide { low, second, third, top: Int(i128(@top) * factor + carry_3) }
+  top = i128(@top) * factor + carry_3
+  prove @value() * factor == low + (1 << 64) * (second + (1 << 64) * (third + (1 << 64) * top))
+  prove -(1 << 63) <= top < 1 << 63
+  Wide { low, second, third, top: Int(top) }
 }
 
 // Returns the quotient, rounded down, and the remainder.
@@ -74,4 +83,11 @@ pub fn Wide.to_big(self) -> big.Integer {
 
   limbs = big.Nat.from_limbs([@low, @second, @third]).to_integer()
   if @top == 0 { limbs } else { big.Integer.from_int(@top).shl(192).add(limbs) }
+}
+
+pub proof fn product_is_within(a: Int, b: Int, limit_a: Int, limit_b: Int) {
+  require -limit_a <= a <= limit_a, -limit_b <= b <= limit_b
+  claim -limit_a * limit_b <= a * b <= limit_a * limit_b
+
+  product_grows(max(a, -a), max(b, -b), limit_a, limit_b)
 }
