@@ -130,3 +130,7 @@ pub spec fn determinant(u: Place, v: Place, w: Place) -> Int {
 pub spec fn Place.minus(self, other: Place) -> Place {
   Place { x: @x - other.x, y: @y - other.y, z: @z - other.z }
 }
+
+pub proof fn Solid.times_distributes(self, other: Solid, n: Int) {
+  claim @plus(other).times(n) == @times(n).plus(other.times(n))
+}

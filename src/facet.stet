@@ -6,9 +6,15 @@
 // built.
 //
 // Volumes are kept times 6 and moments times 24, which makes them integers for a whole triangle.
+import ./column { Face, Solid }
+import ./grains { one, one_over }
 import ./mesh { Offset, Vertex }
+import ./proofs/prism { shadow_of, tip_moment, tip_volume, unit_prism, unit_tip }
+import ./proofs/wet { unit_column }
 import ./sum { Divisor, Sum }
 import ./wide { Wide }
+
+part proofs/facet
 
 // Twice a triangle's area as seen from below, which is negative if it faces up.
 pub type Shadow = Int where -(1 << 62) <= it <= 1 << 62
@@ -16,8 +22,33 @@ pub type Shadow = Int where -(1 << 62) <= it <= 1 << 62
 pub data Facet { low: Vertex, middle: Vertex, high: Vertex, shadow: Shadow }
   where low.z <= middle.z <= high.z
 
+// What the facet adds to a hull's volume and moments, in grains.
+pub spec fn Facet.solid(self, waterline: Int) -> Solid {
+  opaque
+
+  unit_column(@low.place(), @middle.place(), @high.place(), waterline).times(@shadow)
+}
+
+// What it would add if it weren't clipped.
+pub spec fn Facet.whole(self, waterline: Int) -> Solid {
+  opaque
+
+  unit_prism(@low.place(), @middle.place(), @high.place(), waterline).times(@shadow).times(one())
+}
+
+pub spec fn face_of(corners: [Vertex; 3]) -> Face {
+  Face { a: corners[0].place(), b: corners[1].place(), c: corners[2].place() }
+}
+
 // The corners run counterclockwise when seen from the water.
 pub fn Facet.new(corners: [Vertex; 3]) -> Facet {
+  // A triangle adds the exact volume and moments of the column over its wet part.
+  claim every waterline: Offset {
+    result.solid(waterline).in_cubic_grains() == face_of(corners).wet_column(waterline)
+  } by {
+    sorting_keeps_column(corners, result.low, result.middle, result.high, waterline)
+  }
+
   var [low, middle, high] = corners
   if low.z > middle.z { swap(edit low, edit middle) }
   if middle.z > high.z { swap(edit middle, edit high) }
@@ -27,6 +58,7 @@ pub fn Facet.new(corners: [Vertex; 3]) -> Facet {
 
 fn shadow(a: Vertex, b: Vertex, c: Vertex) -> Shadow {
   claim never panics
+  claim result == shadow_of(a.place(), b.place(), c.place())
 
   Int(c.x - a.x) * (b.y - a.y) - Int(b.x - a.x) * (c.y - a.y)
 }
@@ -34,12 +66,20 @@ fn shadow(a: Vertex, b: Vertex, c: Vertex) -> Shadow {
 // Returns six times the whole facet's column, in which any part above the waterline is negative.
 // Over a closed surface, these add up to six times its volume, wherever the waterline is.
 pub fn Facet.column(self, waterline: Offset) -> i128 {
+  claim result * one() == @whole(waterline).volume
+
   i128(@shadow) * (3 * Int(waterline) - @low.z - @middle.z - @high.z)
 }
 
 // The small triangle that a waterline cuts from one corner of a facet. `shadow` is the facet's, and
 // is negated if the tip is to be taken away.
 pub data Tip { apex: Vertex, left: Vertex, right: Vertex, shadow: Shadow }
+
+pub spec fn Tip.solid(self, waterline: Int) -> Solid {
+  opaque
+
+  unit_tip(@apex.place(), @left.place(), @right.place(), waterline).times(@shadow)
+}
 
 pub fn Facet.low_tip(self) -> Tip {
   Tip { apex: @low, left: @middle, right: @high, shadow: @shadow }
@@ -74,6 +114,8 @@ pub fn Tip.rise_product(self) -> Divisor { Int(@left.z - @apex.z) * (@right.z - 
 // Returns six times the tip's column, times its rise product.
 pub fn Tip.weight(self, waterline: Offset) -> Wide {
   claim never panics
+  claim result.value() * one_over((@left.z - @apex.z) * (@right.z - @apex.z))
+    == @solid(waterline).volume
 
   depth: Int = waterline - @apex.z
   Wide(i128(@shadow) * (depth * depth)).times(depth)
@@ -83,8 +125,6 @@ pub fn Tip.weight(self, waterline: Offset) -> Wide {
 pub data Moments { volume: Sum, x: Sum, y: Sum, z: Sum }
 
 // The exact values of those four, in grains.
-pub spec data Solid { volume: Int, x: Int, y: Int, z: Int }
-
 pub spec fn Moments.solid(self) -> Solid {
   Solid { volume: @volume.value(), x: @x.value(), y: @y.value(), z: @z.value() }
 }
@@ -93,6 +133,7 @@ pub spec fn Moments.solid(self) -> Solid {
 // largest numerator has 62 + 3 * 31 bits from the volume, and 96 from the corners.
 pub fn Moments.add_tip(edit self, tip: Tip, waterline: Offset) {
   proved require tip.is_pointed()
+  claim @solid() == (old self).solid().plus(tip.solid(waterline))
 
   Tip { apex, left, right, .. } = tip
   depth: Int = waterline - apex.z
@@ -106,10 +147,15 @@ pub fn Moments.add_tip(edit self, tip: Tip, waterline: Offset) {
 
 // Takes the corners' positions along one level axis, and returns the moment times rise_product².
 fn Tip.sideways_moment(self, apex: Offset, left: Offset, right: Offset, waterline: Offset) -> Wide {
+  spec p = @left.z - @apex.z
+  spec q = @right.z - @apex.z
+
   // This is the program's widest number. It fits for any corners within the limit: the products
   // because `Wide.times` requires it, and the rest by this claim.
   proved require @is_pointed()
   claim never panics except [Wide.times]
+  claim result.value() * one_over((p * q) * (p * q))
+    == tip_moment(waterline - @apex.z, p, q, apex, left - apex, right - apex) * @shadow
 
   depth: Int = waterline - @apex.z
   lean = Int(left - apex) * (@right.z - @apex.z) + Int(right - apex) * (@left.z - @apex.z)
@@ -138,9 +184,37 @@ pub type Sunk {
   zz: Wide = Wide(0),
 }
 
-pub fn Sunk.new() -> Sunk { Sunk {} }
+pub spec fn Sunk.solid(self, waterline: Int) -> Solid {
+  opaque
+
+  @whole_units(waterline).times(one())
+}
+
+spec fn Sunk.whole_units(self, waterline: Int) -> Solid {
+  Solid {
+    volume: 3 * waterline * @shadow - @z,
+    x: 4 * waterline * @x - @xz.value(),
+    y: 4 * waterline * @y - @yz.value(),
+    z: 6 * waterline * waterline * @shadow - @zz.value(),
+  }
+}
+
+pub fn Sunk.new() -> Sunk {
+  claim every waterline: Offset { result.solid(waterline) == Solid {} }
+
+  Sunk {}
+}
 
 pub fn Sunk.add(edit self, facet: Facet) {
+  claim every waterline: Offset {
+    @solid(waterline) == (old self).solid(waterline).plus(facet.whole(waterline))
+  } by {
+    unit = unit_prism(facet.low.place(), facet.middle.place(), facet.high.place(), waterline)
+    prove @whole_units(waterline)
+      == (old self).whole_units(waterline).plus(unit.times(facet.shadow))
+    sunk_gains(old self, self, facet, waterline)
+  }
+
   xs = [Int(facet.low.x), facet.middle.x, facet.high.x]
   ys = [Int(facet.low.y), facet.middle.y, facet.high.y]
   zs = [Int(facet.low.z), facet.middle.z, facet.high.z]
@@ -163,11 +237,15 @@ fn mean_product(u: [Int; 3], v: [Int; 3]) -> i128 {
 
 // Returns six times the whole facets' columns.
 pub fn Sunk.volume(self, waterline: Offset) -> Wide {
+  claim result.value() * one() == @solid(waterline).volume
+
   Wide(@shadow).times(3 * Int(waterline)).minus(Wide(@z))
 }
 
 // Adds the whole facets' columns to `moments`.
 pub fn Moments.add_sunk(edit self, sunk: Sunk, waterline: Offset) {
+  claim @solid() == (old self).solid().plus(sunk.solid(waterline))
+
   height: Int = waterline
   @volume.add_whole(sunk.volume(waterline))
   @x.add_whole(Wide(sunk.x).times(4 * height).minus(sunk.xz))

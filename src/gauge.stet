@@ -1,7 +1,8 @@
 // Turns a waterline's sums into the digits that are printed.
 import big { Integer }
 import ./bounds { Bounds, Ratio, rounds_to }
-import ./facet { Moments, Solid }
+import ./column { Solid }
+import ./facet { Moments }
 import ./grains { one }
 import ./mesh { Point }
 import ./sum { Precision }

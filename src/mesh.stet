@@ -1,4 +1,5 @@
 // A triangle mesh as a file gives it, before anything has checked that it's closed.
+import ./column { Place }
 
 // A position in the file's own coordinates, in micrometers. z is up.
 pub data Point { x: Int, y: Int, z: Int }
@@ -15,6 +16,8 @@ pub type Offset = i32 where 0 <= it
 // A position relative to the low corner of the mesh's bounding box. All arithmetic uses these, so
 // it's the same wherever the hull lies.
 pub data Vertex { x: Offset, y: Offset, z: Offset }
+
+pub spec fn Vertex.place(self) -> Place { Place { x: @x, y: @y, z: @z } }
 
 // Three indexes into a mesh's points.
 pub type Triangle = [u32; 3]

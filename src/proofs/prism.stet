@@ -130,7 +130,7 @@ proof fn tip_by_shares(a: Place, b: Place, c: Place, level: Int) {
   unfold shared_moment(level - a.z, s, t, a.y, b.y - a.y, c.y - a.y)
 }
 
-proof fn level_edge(a: Place, b: Place, c: Place) {
+pub proof fn level_edge(a: Place, b: Place, c: Place) {
   require b.z == c.z
   claim unit_prism(a, b, c, b.z)
     == Solid { volume: 1, x: 2 * a.x + b.x + c.x, y: 2 * a.y + b.y + c.y, z: a.z + 3 * b.z }.times(
