@@ -2,6 +2,7 @@
 //
 // Facets below the range are folded into a few totals, and those above it are dropped. So halving
 // a range halves the work that's left, and a single waterline costs only the facets that it cuts.
+import ./column { Solid }
 import ./facet { Facet, Moments, Sunk }
 import ./mesh { Offset }
 import ./sum { Sum }
@@ -14,21 +15,65 @@ pub type Band {
   pub readonly crossing: List<read Facet>,
 }
 
+pub spec fn total(facets: [Facet], waterline: Int) -> Solid {
+  opaque
+
+  claim if waterline <= 0 { result == Solid {} }
+
+  last = facets.last() else return Solid {}
+  total(facets[..facets.size - 1], waterline).plus(last.solid(waterline))
+}
+
+// The exact volume and moments below a waterline in the band, in grains.
+pub spec fn Band.solid(self, waterline: Int) -> Solid {
+  opaque
+
+  @sunk.solid(waterline).plus(total(@crossing, waterline))
+}
+
 pub fn Band.new(facets: [Facet], top: Offset) -> Band {
+  claim result.bottom == 0 and result.top == top
+  claim every waterline in 0..=top { result.solid(waterline) == total(facets, waterline) }
+
   var band = Band { bottom: 0, top, sunk: Sunk(), crossing: [] }
-  for facet in facets { band.sort_in(facet) }
+  for done, facet in facets {
+    invariant band.bottom == 0 and band.top == top
+    invariant every waterline in 0..=top {
+      band.solid(waterline) == total(facets[..done], waterline)
+    }
+
+    band.sort_in(facet)
+  }
+
   band
 }
 
 pub fn Band.narrowed(self, bottom: Offset, top: Offset) -> Band {
   require @bottom <= bottom <= top <= @top
+  claim result.bottom == bottom and result.top == top
+  claim every waterline in bottom..=top { result.solid(waterline) == @solid(waterline) }
 
   var band = Band { bottom, top, sunk: @sunk, crossing: [] }
-  for facet in @crossing { band.sort_in(facet) }
+  for done, facet in @crossing {
+    invariant band.bottom == bottom and band.top == top
+    invariant every waterline in bottom..=top {
+      band.solid(waterline) == @sunk.solid(waterline).plus(total(@crossing[..done], waterline))
+    }
+
+    band.sort_in(facet)
+  }
+
   band
 }
 
 fn Band.sort_in(edit self, facet: read Facet) {
+  claim @bottom == old @bottom and @top == old @top
+  claim every waterline in @bottom..=@top {
+    @solid(waterline) == (old self).solid(waterline).plus(facet.solid(waterline))
+  } by {
+    facet.solid_when_sunk(waterline)
+  }
+
   if facet.high.z <= @bottom {
     @sunk.add(facet)
   } else if facet.low.z < @top {
@@ -38,9 +83,14 @@ fn Band.sort_in(edit self, facet: read Facet) {
 
 pub fn Band.moments(self, waterline: Offset) -> Moments {
   require @bottom <= waterline <= @top
+  claim result.solid() == @solid(waterline)
 
   var moments = Moments { volume: Sum(), x: Sum(), y: Sum(), z: Sum() }, sunk = @sunk
-  for facet in @crossing {
+  for done, facet in @crossing {
+    invariant moments.solid().plus(sunk.solid(waterline))
+      == @sunk.solid(waterline).plus(total(@crossing[..done], waterline))
+
+    proof facet.solid_by_wetting(waterline)
     match facet.wetting(waterline) {
       :dry => {}
       :only(tip) => moments.add_tip(tip, waterline)
@@ -59,10 +109,15 @@ pub fn Band.moments(self, waterline: Offset) -> Moments {
 // This is the same as the volume that `moments` gives, for a quarter of the work.
 pub fn Band.volume(self, waterline: Offset) -> Sum {
   require @bottom <= waterline <= @top
+  claim result.value() == @solid(waterline).volume
 
   var volume = Sum()
   volume.add_whole(@sunk.volume(waterline))
-  for facet in @crossing {
+  for done, facet in @crossing {
+    invariant volume.value()
+      == @sunk.solid(waterline).plus(total(@crossing[..done], waterline)).volume
+
+    proof facet.solid_by_wetting(waterline)
     wetting = facet.wetting(waterline)
     if wetting is :sunk | :all_but(_) { volume.add_whole(Wide(facet.column(waterline))) }
     if wetting is :only(tip) | :all_but(tip) {

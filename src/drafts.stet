@@ -3,6 +3,7 @@ import parallel
 import ./band { Band }
 import ./bounds { Ratio }
 import ./gauge { Density, Gauge, Meters, Reading, Tonnes }
+import ./grains { one }
 import ./hull { Hull }
 import ./mesh { Offset }
 import ./sum
@@ -14,7 +15,14 @@ pub data Row { draft: Draft, reading: Reading }
 // Once the hull is under, deeper water changes nothing.
 fn waterline(ship: Hull, draft: Draft) -> Offset { i32(min(draft.units, Int(ship.height()))) }
 
+// Whether each number in the row is the hull's exact one at that draft, rounded once.
+pub spec fn Row.is_right(self, ship: Hull, scale: Gauge) -> Bool {
+  scale.is_right(@reading, ship.solid(min(@draft.units, Int(ship.height()))))
+}
+
 pub fn measure(ship: Hull, scale: Gauge, draft: Draft) -> Row {
+  claim result.draft == draft and result.is_right(ship, scale)
+
   Row { draft, reading: scale.read(ship.band().moments(waterline(ship, draft))) }
 }
 
@@ -55,6 +63,8 @@ fn Sweep.waterline(self, index: Int) -> Offset { waterline(@ship, @series.draft(
 const batch_size = 1024
 
 fn Sweep.visit_rows<E>(self, outer: Band, first: Int, last: Int, visit: fn([Row]) fails E) fails E {
+  proved require @ship.has_band(outer)
+
   if last - first < batch_size {
     visit(@rows(outer, first, last))
     return
@@ -67,6 +77,9 @@ fn Sweep.visit_rows<E>(self, outer: Band, first: Int, last: Int, visit: fn([Row]
 }
 
 fn Sweep.rows(self, outer: Band, first: Int, last: Int) -> List<Row> {
+  proved require @ship.has_band(outer)
+  claim every row in result { row.is_right(@ship, @scale) }
+
   if first == last {
     reading = @scale.read(outer.moments(@waterline(first)))
     return [Row { draft: @series.draft(first), reading }]
@@ -80,17 +93,38 @@ fn Sweep.rows(self, outer: Band, first: Int, last: Int) -> List<Row> {
   shallow + deep
 }
 
+// Whether the water that the hull displaces at this waterline weighs at least `load`.
+pub spec fn carries(ship: Hull, level: Int, load: Tonnes, density: Density) -> Bool {
+  opaque
+
+  ship.solid(level).volume * density.units >= load.units * 6_000_000_000_000_000_000 * one()
+}
+
 // Returns the least whole number of micrometers at which the hull displaces `load`, or none if it
 // sinks. Bisection finds it because a Hull's volume never falls.
 pub fn for_load(ship: Hull, load: Tonnes, density: Density) -> Draft? {
+  // The draft that's found carries the load, and a micrometer less doesn't.
+  claim if result is some(draft) {
+    draft.units <= ship.height()
+      and carries(ship, draft.units, load, density)
+      and (draft == 0 or not carries(ship, draft.units - 1, load, density))
+  }
+
+  // The hull only sinks if it can't carry the load when it's fully under.
+  claim if result is none { not carries(ship, ship.height(), load, density) }
+
   if load == 0 { return Meters.units(0) }
 
   needed = gauge.volume_to_carry(load, density)
   var range = ship.band()
   if not displaces(range, range.top, needed) { return none }
 
-  // The hull displaces too little at the bottom of the range, and enough at its top.
   while range.top - range.bottom > 1 {
+    // The hull displaces too little at the bottom of the range, and enough at its top.
+    invariant not carries(ship, range.bottom, load, density)
+      and carries(ship, range.top, load, density)
+    invariant range.bottom <= range.top <= ship.height() and ship.has_band(range)
+
     middle = range.bottom + (range.top - range.bottom) / 2
     if displaces(range, middle, needed) {
       range = range.narrowed(range.bottom, middle)
@@ -103,6 +137,11 @@ pub fn for_load(ship: Hull, load: Tonnes, density: Density) -> Draft? {
 }
 
 fn displaces(range: Band, level: Offset, needed: Ratio) -> Bool {
+  claim result == needed.is_at_most(range.solid(level).volume, one())
+
   volume = range.volume(level)
-  sum.settle(precision => volume.bounds(precision).is_at_least(needed))
+  sum.settle(precision => {
+    proof bounds.comparison_is_certain(volume.bounds(precision), needed, volume.value(), one())
+    volume.bounds(precision).is_at_least(needed)
+  })
 }

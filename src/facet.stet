@@ -26,6 +26,8 @@ pub data Facet { low: Vertex, middle: Vertex, high: Vertex, shadow: Shadow }
 pub spec fn Facet.solid(self, waterline: Int) -> Solid {
   opaque
 
+  claim if waterline <= @low.z { result == Solid {} }
+
   unit_column(@low.place(), @middle.place(), @high.place(), waterline).times(@shadow)
 }
 

@@ -88,6 +88,8 @@ const sum_per_cubic_meter = 6 * million * million * million
 
 // Returns the sum of volumes that displaces `load`.
 pub fn volume_to_carry(load: Tonnes, density: Density) -> Ratio {
+  claim has_terms(result, load.units * 6_000_000_000_000_000_000, density.units)
+
   Ratio(i128(load.units) * sum_per_cubic_meter, density.units)
 }
 

@@ -1,5 +1,6 @@
 // A mesh that has passed every check. Only a Hull can be measured.
 import ./band { Band }
+import ./column { Solid }
 import ./edges { Fault }
 import ./facet { Facet }
 import ./mesh { Mesh, Offset, Point, Vertex }
@@ -10,6 +11,9 @@ pub type Hull {
   pub readonly origin: Point,
   pub readonly span: Vertex,
 }
+
+// The exact volume and moments below a waterline, in grains.
+pub spec fn Hull.solid(self, waterline: Int) -> Solid { band.total(@facets, waterline) }
 
 pub type Rejection =
   | faulty_edges(List<Fault>)
@@ -46,4 +50,12 @@ pub fn Hull.new(surface: Mesh) -> Hull {
 pub fn Hull.height(self) -> Offset { @span.z }
 
 // Returns the band that reaches from the keel to the top.
-pub fn Hull.band(self) -> Band { Band(@facets, @height()) }
+pub fn Hull.band(self) -> Band {
+  claim result.bottom == 0 and result.top == @height() and @has_band(result)
+
+  Band(@facets, @height())
+}
+
+pub spec fn Hull.has_band(self, range: Band) -> Bool {
+  every waterline in range.bottom..=range.top { range.solid(waterline) == @solid(waterline) }
+}

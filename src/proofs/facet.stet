@@ -40,7 +40,7 @@ pub proof fn Facet.solid_by_wetting(self, waterline: Offset) {
     :sunk => @whole(waterline)
   }
 
-  @solid_at_ends(waterline)
+  @solid_when_sunk(waterline)
   @solid_when_cut(waterline)
 }
 
@@ -60,8 +60,7 @@ pub proof fn Facet.solid_when_cut(self, waterline: Int) {
   }
 }
 
-pub proof fn Facet.solid_at_ends(self, waterline: Int) {
-  claim if waterline <= @low.z { @solid(waterline) == Solid {} }
+pub proof fn Facet.solid_when_sunk(self, waterline: Int) {
   claim if waterline >= @high.z { @solid(waterline) == @whole(waterline) }
 
   if waterline >= @high.z {
