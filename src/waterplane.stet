@@ -3,12 +3,16 @@
 // Sound edges don't ensure that, since a surface that passes through itself can turn inside out on
 // the way. Volume grows at the rate of the waterplane's area, so this looks at every height for a
 // negative area. Areas here are doubled, as shadows are.
-import ./band { Band }
+import ./band { Band, total }
 import ./bounds { Ratio }
 import ./facet { Facet, Tip }
+import ./grains { one, one_over }
 import ./mesh { Offset }
+import ./proofs/wetness { Heights }
 import ./sum { Sum }
 import ./wide { Wide }
+
+part proofs/waterplane
 
 // Two heights above the keel, with no corner of the hull between them.
 pub data Slab { bottom: Offset, top: Offset }
@@ -28,21 +32,43 @@ pub fn find_negative(band: Band) -> Slab? {
 // Returns a quick lower bound on the area throughout the band, which clears most of a real hull.
 // A facet only gets wetter as the water rises, so each adds least at one end or the other.
 fn area_floor(band: Band) -> i128 {
+  claim every w in band.bottom..band.top { 3 * result * one() <= gain(band, band.crossing.size, w) }
+
   var area = band.sunk.shadow
-  for facet in band.crossing {
-    waterline = if facet.shadow > 0 { band.bottom } else { band.top }
-    area += match facet.wetting(waterline) {
-      :dry => 0
-      :only(tip) => tip_floor(tip, waterline)
-      :all_but(tip) => facet.shadow + tip_floor(tip, waterline)
-      :sunk => facet.shadow
+  for done, facet in band.crossing {
+    invariant every w in band.bottom..band.top { 3 * area * one() <= gain(band, done, w) }
+
+    least = facet_floor(facet, if facet.shadow > 0 { band.bottom } else { band.top })
+    prove every w in band.bottom..band.top { 3 * least * one() <= facet_gain(facet, w) } by {
+      least_gain(facet, least, band.bottom, w, band.top)
     }
+
+    area += least
   }
 
   area
 }
 
+fn facet_floor(facet: Facet, waterline: Offset) -> i128 {
+  claim result * one() <= facet.shadow * heights(facet).wet_share(waterline)
+
+  match facet.wetting(waterline) {
+    :dry => 0
+    :only(tip) => tip_floor(tip, waterline)
+    :all_but(tip) => facet.shadow + tip_floor(tip, waterline)
+    :sunk => facet.shadow
+  }
+}
+
+// The tip's area in grains, with its two factors at their own heights.
+spec fn tip_area(tip: Tip, first: Int, second: Int) -> Int {
+  tip.shadow * ((first - tip.apex.z) * (second - tip.apex.z))
+    * one_over((tip.left.z - tip.apex.z) * (tip.right.z - tip.apex.z))
+}
+
 fn tip_floor(tip: Tip, waterline: Offset) -> i128 {
+  claim result * one() <= tip_area(tip, waterline, waterline)
+
   tip_numerator(tip, waterline, waterline).floor_div(tip.rise_product())
 }
 
