@@ -14,6 +14,7 @@ pub type Band {
   pub readonly sunk: Sunk,
   pub readonly crossing: List<read Facet>,
 }
+  claim every facet in @crossing { facet.low.z < @top and facet.high.z > @bottom }
 
 pub spec fn total(facets: [Facet], waterline: Int) -> Solid {
   opaque

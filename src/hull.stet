@@ -11,6 +11,10 @@ pub type Hull {
   pub readonly origin: Point,
   pub readonly span: Vertex,
 }
+  // The volume never falls as the waterline rises.
+  claim every w in 0..@span.z {
+    band.total(@facets, w).volume <= band.total(@facets, w + 1).volume
+  }
 
 // The exact volume and moments below a waterline, in grains.
 pub spec fn Hull.solid(self, waterline: Int) -> Solid { band.total(@facets, waterline) }

@@ -8,6 +8,7 @@ import ./bounds { Ratio }
 import ./facet { Facet, Tip }
 import ./grains { one, one_over }
 import ./mesh { Offset }
+import ./proofs/curve { blend, is_safe_curve }
 import ./proofs/wetness { Heights }
 import ./sum { Sum }
 import ./wide { Wide }
@@ -17,8 +18,15 @@ part proofs/waterplane
 // Two heights above the keel, with no corner of the hull between them.
 pub data Slab { bottom: Offset, top: Offset }
 
+pub spec fn never_falls(band: Band) -> Bool {
+  every w in band.bottom..band.top { band.solid(w).volume <= band.solid(w + 1).volume }
+}
+
 // Returns the lowest slab in which the area is negative anywhere.
 pub fn find_negative(band: Band) -> Slab? {
+  claim if result is none { never_falls(band) }
+
+  proof gains_are_rises(band)
   if band.bottom == band.top or area_floor(band) >= 0 { return none }
 
   if central_corner(band) is some(height) {
@@ -79,9 +87,15 @@ fn tip_numerator(tip: Tip, first: Offset, second: Offset) -> i128 {
 
 // Returns the height of the corner that's nearest the band's middle, of those strictly inside it.
 fn central_corner(band: Band) -> Offset? {
+  claim if result is none { is_slab(band) }
+
   middle = band.bottom + (band.top - band.bottom) / 2
   var best: Offset? = none
-  for facet in band.crossing {
+  for done, facet in band.crossing {
+    invariant if best is none {
+      every seen in band.crossing[..done] { has_no_corner_in(seen, band) }
+    }
+
     for height in [facet.low.z, facet.middle.z, facet.high.z] {
       if not band.bottom < height < band.top { continue }
       if best is some(known) and (known - middle).abs() <= (height - middle).abs() { continue }
@@ -94,12 +108,19 @@ fn central_corner(band: Band) -> Offset? {
 
 // With no corner inside the band, the area is one quadratic in the waterline's height.
 fn is_sound_slab(band: Band) -> Bool {
+  proved require is_slab(band)
+  claim if result { never_loses(band) }
+
   start = coefficient(band, band.bottom, band.bottom)
   control = coefficient(band, band.bottom, band.top)
   end = coefficient(band, band.top, band.top)
   sum.settle(precision => {
     (a, b, c) = (start.bounds(precision), control.bounds(precision), end.bounds(precision))
-    if is_never_negative(a.low, b.low, c.low) { return true }
+    if is_never_negative(a.low, b.low, c.low) {
+      proof slab_never_loses(band, a.low, b.low, c.low)
+      return true
+    }
+
     if not is_never_negative(a.high, b.high, c.high) { return false }
     none
   })
@@ -107,20 +128,33 @@ fn is_sound_slab(band: Band) -> Bool {
 
 // Returns one of the three coefficients of the slab's area, written as a Bézier curve.
 fn coefficient(band: Band, first: Offset, second: Offset) -> Sum {
+  claim result.value() == slab_area(band, band.crossing.size, first, second)
+
   var area = Sum()
   area.add_whole(Wide(band.sunk.shadow))
-  for facet in band.crossing {
-    is_past_middle = facet.middle.z < band.top
-    if is_past_middle { area.add_whole(Wide(facet.shadow)) }
-    tip = if is_past_middle { facet.high_tip() } else { facet.low_tip() }
-    area.add(Wide(tip_numerator(tip, first, second)), tip.rise_product())
+  for done, facet in band.crossing {
+    invariant area.value() == slab_area(band, done, first, second)
+
+    add_area(edit area, facet, band.top, first, second)
   }
 
   area
 }
 
+fn add_area(edit area: Sum, facet: Facet, top: Offset, first: Offset, second: Offset) {
+  claim area.value() == (old area).value() + facet_area(facet, top, first, second)
+
+  proof facet_area_by_tips(facet, top, first, second)
+  is_past_middle = facet.middle.z < top
+  if is_past_middle { area.add_whole(Wide(facet.shadow)) }
+  tip = if is_past_middle { facet.high_tip() } else { facet.low_tip() }
+  area.add(Wide(tip_numerator(tip, first, second)), tip.rise_product())
+}
+
 // Whether start (1 - t)² + 2 control t (1 - t) + end t² is at least 0 for every t from 0 to 1.
 fn is_never_negative(start: Ratio, control: Ratio, end: Ratio) -> Bool {
+  claim result == is_safe_curve(start, control, end)
+
   if start.sign() < 0 or end.sign() < 0 { return false }
   control.sign() >= 0 or control.times(control).compare(start.times(end)) <= 0
 }
