@@ -30,6 +30,24 @@ pub spec fn Solid.in_cubic_grains(self) -> Solid {
   Solid { ..@times(one() * one() * one()), volume: @volume * (one() * one()) }
 }
 
+// The columns of all the faces, with positions and the waterline measured from `origin`. If the
+// faces are closed, that's the solid below the waterline.
+pub spec fn wet_columns(faces: [Face], origin: Place, waterline: Int) -> Solid {
+  opaque
+
+  columns = faces.map(face => face.seen_from(origin).wet_column(waterline))
+  Solid {
+    volume: columns.sum(each => each.volume),
+    x: columns.sum(each => each.x),
+    y: columns.sum(each => each.y),
+    z: columns.sum(each => each.z),
+  }
+}
+
+pub spec fn Face.seen_from(self, origin: Place) -> Face {
+  Face { a: @a.minus(origin), b: @b.minus(origin), c: @c.minus(origin) }
+}
+
 // The column over the face's wet part, in cubic grains. It's negative if the face looks up.
 pub spec fn Face.wet_column(self, waterline: Int) -> Solid {
   opaque

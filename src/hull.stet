@@ -1,10 +1,12 @@
 // A mesh that has passed every check. Only a Hull can be measured.
 import ./band { Band }
-import ./column { Solid }
+import ./column { Solid, wet_columns }
 import ./edges { Fault }
 import ./facet { Facet }
 import ./mesh { Mesh, Offset, Point, Vertex }
 import ./waterplane
+
+part proofs/hull
 
 pub type Hull {
   facets: List<Facet>,  // These face outward. Upright ones add nothing, and are left out.
@@ -24,30 +26,66 @@ pub type Rejection =
   | no_volume
   | folded(bottom: Int, top: Int)  // The volume would fall somewhere between these values of z.
 
+// Whether the hull's volume and moments are those of the mesh's columns, or of their opposites, as
+// they are if the mesh faces inward.
+pub spec fn Hull.is_made_of(self, surface: Mesh) -> Bool {
+  @origin == surface.origin and @span == surface.span and every w: Offset {
+    columns = wet_columns(surface.faces(), surface.origin.place(), w)
+    @solid(w).in_cubic_grains() == columns or @solid(w).times(-1).in_cubic_grains() == columns
+  }
+}
+
 pub fn Hull.new(surface: Mesh) -> Hull {
+  claim if succeeds { result.is_made_of(surface) }
+
   faults = edges.find_faults(surface)
   if not faults.is_empty() { fail Rejection.faulty_edges(faults) }
 
-  var facets = List<Facet>(), volume: i128 = 0
-  for triangle in surface.triangles {
-    if mesh.is_collapsed(triangle) { continue }
-    next = Facet(surface.corners(triangle))
-    volume += next.column(0)
-    if next.shadow != 0 { facets.push(next) }
-  }
-
+  var facets = facets_of(surface), volume: i128 = 0
+  for each in facets { volume += each.column(0) }
   if volume == 0 { fail Rejection.no_volume }
 
   // Some programs list corners clockwise. That's still a consistent facing.
-  if volume < 0 {
-    for edit inward in facets { inward.shadow = -inward.shadow }
-  }
+  if volume < 0 { turn_over(edit facets) }
 
   if waterplane.find_negative(Band(facets, surface.span.z)) is some(slab) {
     fail Rejection.folded(surface.origin.z + slab.bottom, surface.origin.z + slab.top)
   }
 
   Hull { facets, origin: surface.origin, span: surface.span }
+}
+
+fn facets_of(surface: Mesh) -> List<Facet> {
+  claim adds_up_to(result, surface.faces(), surface.origin)
+
+  var facets = List<Facet>()
+  proof nothing_adds_up(surface.origin)
+  for done, triangle in surface.triangles {
+    spec seen = mesh.faces_of(surface.points, surface.triangles[..done])
+
+    invariant adds_up_to(facets, seen, surface.origin)
+
+    if mesh.is_collapsed(triangle) { continue }
+    next = Facet(surface.corners(triangle))
+    proof one_more_adds_up(
+      facets,
+      seen,
+      surface.origin,
+      next,
+      mesh.face_at(surface.points, triangle),
+    )
+    if next.shadow != 0 { facets.push(next) }
+  }
+
+  facets
+}
+
+fn turn_over(edit facets: List<Facet>) {
+  claim every w: Offset { band.total(facets, w).times(-1) == band.total(old facets, w) } by {
+    turning_negates(old facets, facets, w)
+  }
+
+  for edit inward in facets { inward.shadow = -inward.shadow }
 }
 
 // This is the draft at which the hull goes under.

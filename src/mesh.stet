@@ -1,5 +1,5 @@
 // A triangle mesh as a file gives it, before anything has checked that it's closed.
-import ./column { Place }
+import ./column { Face, Place }
 
 // A position in the file's own coordinates, in micrometers. z is up.
 pub data Point { x: Int, y: Int, z: Int }
@@ -7,6 +7,8 @@ pub data Point { x: Int, y: Int, z: Int }
 pub Point is Shown {
   fn text(self) -> Text { "({@x}, {@y}, {@z})" }
 }
+
+pub spec fn Point.place(self) -> Place { Place { x: @x, y: @y, z: @z } }
 
 // With 31 bits for a length, every product that the program forms fits in a Wide.
 pub const max_span = (1 << 31) - 1
@@ -27,6 +29,29 @@ pub type Mesh {
   pub readonly triangles: List<Triangle>,  // These are in the file's order.
   pub readonly origin: Point,              // This is the low corner of the bounding box.
   pub readonly span: Vertex,               // This is its high corner.
+}
+
+// The triangles that aren't collapsed, in the file's own coordinates.
+pub spec fn Mesh.faces(self) -> [Face] { faces_of(@points, @triangles) }
+
+pub spec fn faces_of(points: [Point], triangles: [Triangle]) -> [Face] {
+  opaque
+
+  last = triangles.last() else return []
+  earlier = faces_of(points, triangles[..triangles.size - 1])
+  if is_collapsed(last) { earlier } else { earlier + [face_at(points, last)] }
+}
+
+pub spec fn face_at(points: [Point], triangle: Triangle) -> Face {
+  Face {
+    a: place_at(points, triangle[0]),
+    b: place_at(points, triangle[1]),
+    c: place_at(points, triangle[2]),
+  }
+}
+
+spec fn place_at(points: [Point], index: u32) -> Place {
+  (points.get(index) else Point { x: 0, y: 0, z: 0 }).place()
 }
 
 pub table ShapeError | message: Str {

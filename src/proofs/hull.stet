@@ -1,0 +1,63 @@
+// A Hull's facets add up to its mesh's columns.
+part of hull
+
+spec fn adds_up_to(facets: [Facet], faces: [column.Face], origin: Point) -> Bool {
+  opaque
+
+  every w: Offset {
+    band.total(facets, w).in_cubic_grains() == wet_columns(faces, origin.place(), w)
+  }
+}
+
+proof fn nothing_adds_up(origin: Point) { claim adds_up_to([], [], origin) }
+
+proof fn one_more_adds_up(
+  facets: [Facet],
+  faces: [column.Face],
+  origin: Point,
+  next: Facet,
+  face: column.Face,
+) {
+  require adds_up_to(facets, faces, origin)
+  require every w: Offset {
+    next.solid(w).in_cubic_grains() == face.seen_from(origin.place()).wet_column(w)
+  }
+
+  claim adds_up_to(facets + [next], faces + [face], origin)
+  claim if next.shadow == 0 { adds_up_to(facets, faces + [face], origin) }
+
+  unfold adds_up_to(facets, faces, origin)
+  prove every w: Offset {
+    band.total(facets + [next], w).in_cubic_grains()
+      == wet_columns(faces + [face], origin.place(), w)
+  } by {
+    prove band.total(facets + [next], w) == band.total(facets, w).plus(next.solid(w))
+    sum_converts(band.total(facets, w), next.solid(w))
+    one_more_column(faces, origin, face, w)
+  }
+
+  prove if next.shadow == 0 {
+    every w: Offset { band.total(facets + [next], w) == band.total(facets, w) }
+  }
+}
+
+proof fn sum_converts(a: Solid, b: Solid) {
+  claim a.plus(b).in_cubic_grains() == a.in_cubic_grains().plus(b.in_cubic_grains())
+}
+
+proof fn one_more_column(faces: [column.Face], origin: Point, face: column.Face, w: Int) {
+  claim wet_columns(faces + [face], origin.place(), w)
+    == wet_columns(faces, origin.place(), w).plus(face.seen_from(origin.place()).wet_column(w))
+}
+
+proof fn turning_negates(before: [Facet], after: [Facet], w: Int) {
+  require after.size == before.size
+  require every i, each in before { after[i] == Facet { ..each, shadow: -each.shadow } }
+  claim band.total(after, w).times(-1) == band.total(before, w)
+
+  if before.size > 0 {
+    last = before.size - 1
+    turning_negates(before[..last], after[..last], w)
+    prove after[last].solid(w).times(-1) == before[last].solid(w)
+  }
+}
