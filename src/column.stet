@@ -149,6 +149,18 @@ pub spec fn Place.minus(self, other: Place) -> Place {
   Place { x: @x - other.x, y: @y - other.y, z: @z - other.z }
 }
 
+pub spec fn Place.least(self, other: Place) -> Place {
+  Place { x: min(@x, other.x), y: min(@y, other.y), z: min(@z, other.z) }
+}
+
+pub spec fn Place.most(self, other: Place) -> Place {
+  Place { x: max(@x, other.x), y: max(@y, other.y), z: max(@z, other.z) }
+}
+
+// The corners of the face's bounding box.
+pub spec fn Face.low(self) -> Place { @a.least(@b).least(@c) }
+pub spec fn Face.high(self) -> Place { @a.most(@b).most(@c) }
+
 pub proof fn Solid.times_distributes(self, other: Solid, n: Int) {
   claim @plus(other).times(n) == @times(n).plus(other.times(n))
 }

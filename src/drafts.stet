@@ -2,11 +2,15 @@
 import parallel
 import ./band { Band }
 import ./bounds { Ratio }
-import ./gauge { Density, Gauge, Meters, Reading, Tonnes }
+import ./column { Place }
+import ./gauge { Density, Gauge, Meters, Reading, Tonnes, rounding_keeps_order }
 import ./grains { one }
 import ./hull { Hull }
-import ./mesh { Offset }
+import ./mesh { Mesh, Offset }
+import ./proofs/moving
 import ./sum
+
+part promises
 
 pub type Draft = Meters where it >= 0, "can't be negative"
 

@@ -30,6 +30,36 @@ pub type Mesh {
   pub readonly origin: Point,              // This is the low corner of the bounding box.
   pub readonly span: Vertex,               // This is its high corner.
 }
+  claim is_bounding_box(@origin.place(), @far_corner(), @faces())
+
+pub spec fn Mesh.far_corner(self) -> Place {
+  Place { x: @origin.x + @span.x, y: @origin.y + @span.y, z: @origin.z + @span.z }
+}
+
+// Whether the box holds every face, and has a corner of one on each of its six sides.
+pub spec fn is_bounding_box(low: Place, high: Place, faces: [Face]) -> Bool {
+  opaque
+
+  (every face in faces { is_within(low, face.low()) and is_within(face.high(), high) })
+    and (any face in faces { face.low().x == low.x })
+    and (any face in faces { face.low().y == low.y })
+    and (any face in faces { face.low().z == low.z })
+    and (any face in faces { face.high().x == high.x })
+    and (any face in faces { face.high().y == high.y })
+    and (any face in faces { face.high().z == high.z })
+}
+
+spec fn is_within(a: Place, b: Place) -> Bool { a.x <= b.x and a.y <= b.y and a.z <= b.z }
+
+proof fn box_grows(low: Place, high: Place, faces: [Face], face: Face) {
+  require if faces.size == 0 {
+    low == face.a and high == face.a
+  } else {
+    is_bounding_box(low, high, faces)
+  }
+
+  claim is_bounding_box(low.least(face.low()), high.most(face.high()), faces + [face])
+}
 
 // The triangles that aren't collapsed, in the file's own coordinates.
 pub spec fn Mesh.faces(self) -> [Face] { faces_of(@points, @triangles) }
@@ -90,10 +120,19 @@ pub fn Builder.add_triangle(edit self, triangle: Triangle) { @triangles.push(tri
 
 pub fn Builder.finish(take self) -> Mesh {
   points = @indexes.keys()
-  first = @triangles.first_where(triangle => not is_collapsed(triangle)) else fail ShapeError.empty
-  var low = points[first[0]], high = points[first[0]]
-  for triangle in @triangles {
+  first = @triangles.find_where(triangle => not is_collapsed(triangle)) else fail ShapeError.empty
+  start = points[@triangles[first][0]]
+  var low = start, high = start
+  for done, triangle in @triangles {
+    spec seen = faces_of(points, @triangles[..done])
+
+    invariant if done <= first { seen.size == 0 and low == start and high == start }
+    invariant if done > first {
+      seen.size > 0 and is_bounding_box(low.place(), high.place(), seen)
+    }
+
     if is_collapsed(triangle) { continue }
+    proof box_grows(low.place(), high.place(), seen, face_at(points, triangle))
     for index in triangle {
       point = points[index]
       low = Point { x: min(low.x, point.x), y: min(low.y, point.y), z: min(low.z, point.z) }

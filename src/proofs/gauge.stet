@@ -40,3 +40,31 @@ proof fn center_is_certain(
     }
   }
 }
+
+pub proof fn rounding_keeps_order(
+  a: Gauge,
+  less: Reading,
+  small: Solid,
+  b: Gauge,
+  more: Reading,
+  large: Solid,
+) {
+  require a.is_right(less, small), b.is_right(more, large), a.places == b.places
+  require small.volume <= large.volume
+  claim less.volume.value() <= more.volume.value()
+
+  unit = big.power(10, a.places)
+  prove a.is_volume(less.volume, small.volume) and b.is_volume(more.volume, large.volume)
+  rounds_in_order(
+    small.volume * unit,
+    large.volume * unit,
+    one() * 6_000_000_000_000_000_000,
+    less.volume.value(),
+    more.volume.value(),
+  )
+}
+
+proof fn rounds_in_order(m: Int, n: Int, d: Int, i: Int, j: Int) {
+  require d > 0, m <= n, rounds_to(m, d, i), rounds_to(n, d, j)
+  claim i <= j
+}

@@ -61,3 +61,11 @@ proof fn turning_negates(before: [Facet], after: [Facet], w: Int) {
     prove after[last].solid(w).times(-1) == before[last].solid(w)
   }
 }
+
+pub proof fn Hull.volume_never_falls(self, low: Int, high: Int) {
+  require 0 <= low <= high <= @span.z
+  decreases high - low
+  claim @solid(low).volume <= @solid(high).volume
+
+  if low < high { @volume_never_falls(low + 1, high) }
+}

@@ -1,0 +1,82 @@
+// The spec's promises that compare two measurements.
+part of drafts
+
+// Reordering the triangles and shifting the hull, in any direction, never change a volume's digits.
+// - This is about two meshes that are both accepted.
+pub proof fn moving_changes_no_volume(
+  original: Mesh,
+  moved: Mesh,
+  shift: Place,
+  draft: Draft,
+  density: Density,
+  places: Size,
+) {
+  require moving.is_moved(moved.faces(), original.faces(), shift)
+  claim if Hull(original) returns a
+      and Hull(moved) returns b
+      and Gauge(a.origin, density, places) returns scale_a
+      and Gauge(b.origin, density, places) returns scale_b
+      and measure(a, scale_a, draft) returns row_a
+      and measure(b, scale_b, draft) returns row_b {
+    row_a.reading.volume.value() == row_b.reading.volume.value()
+  }
+
+  if Hull(original) returns a
+      and Hull(moved) returns b
+      and Gauge(a.origin, density, places) returns scale_a
+      and Gauge(b.origin, density, places) returns scale_b
+      and measure(a, scale_a, draft) returns row_a
+      and measure(b, scale_b, draft) returns row_b {
+    level = min(draft.units, Int(a.height()))
+    moving.volume_stays(a, original, b, moved, shift, level)
+    rounding_keeps_order(
+      scale_a,
+      row_a.reading,
+      a.solid(level),
+      scale_b,
+      row_b.reading,
+      b.solid(level),
+    )
+    rounding_keeps_order(
+      scale_b,
+      row_b.reading,
+      b.solid(level),
+      scale_a,
+      row_a.reading,
+      a.solid(level),
+    )
+  }
+}
+
+// The volume that's printed never falls as the waterline rises.
+pub proof fn volume_never_falls(ship: Hull, scale: Gauge, shallow: Row, deep: Row) {
+  require shallow.is_right(ship, scale), deep.is_right(ship, scale), shallow.draft <= deep.draft
+  claim shallow.reading.volume.value() <= deep.reading.volume.value()
+
+  (low, high) = (waterline(ship, shallow.draft), waterline(ship, deep.draft))
+  ship.volume_never_falls(low, high)
+  rounding_keeps_order(
+    scale,
+    shallow.reading,
+    ship.solid(low),
+    scale,
+    deep.reading,
+    ship.solid(high),
+  )
+}
+
+// No lesser draft carries the load than the one that's found, and none does if the hull sinks.
+pub proof fn draft_is_the_least(ship: Hull, load: Tonnes, density: Density, level: Offset) {
+  require level <= ship.height(), carries(ship, level, load, density)
+  claim if for_load(ship, load, density) returns found {
+    found is some(draft) and draft.units <= level
+  }
+
+  if for_load(ship, load, density) returns found {
+    too_low = if found is some(draft) { draft.units - 1 } else { Int(ship.height()) }
+    if level <= too_low {
+      ship.volume_never_falls(level, too_low)
+      prove carries(ship, too_low, load, density)
+    }
+  }
+}

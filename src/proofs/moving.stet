@@ -1,0 +1,81 @@
+// Reordering a mesh's triangles and shifting it leave its volume as it was.
+import ../column { Face, Place, Solid, wet_columns }
+import ../hull { Hull }
+import ../mesh { Mesh, is_bounding_box }
+
+// Whether `moved` has the same faces as `original`, in any order, with `shift` added to each
+// corner.
+pub spec fn is_moved(moved: [Face], original: [Face], shift: Place) -> Bool {
+  is_permutation(moved.map(face => face.seen_from(shift)), original)
+}
+
+pub proof fn volume_stays(a: Hull, from_a: Mesh, b: Hull, from_b: Mesh, shift: Place, w: Int) {
+  require a.is_made_of(from_a),
+    b.is_made_of(from_b),
+    is_moved(from_b.faces(), from_a.faces(), shift)
+  require 0 <= w <= a.span.z
+  claim a.span == b.span and a.solid(w).volume == b.solid(w).volume
+
+  box_moves(from_a, from_b, shift)
+  columns_stay(from_b.faces(), from_a.faces(), shift, from_b.origin.place(), w)
+  a.volume_never_falls(0, w)
+  b.volume_never_falls(0, w)
+  columns = wet_columns(from_a.faces(), from_a.origin.place(), w)
+  sign_is_settled(a.solid(w), b.solid(w), columns)
+}
+
+proof fn box_moves(original: Mesh, moved: Mesh, shift: Place) {
+  require is_moved(moved.faces(), original.faces(), shift)
+  claim moved.origin.place().minus(shift) == original.origin.place() and moved.span == original.span
+
+  (low, high) = (moved.origin.place(), moved.far_corner())
+  back = moved.faces().map(face => face.seen_from(shift))
+  box_shifts(moved.faces(), low, high, shift)
+  box_is_unique(
+    back,
+    low.minus(shift),
+    high.minus(shift),
+    original.faces(),
+    original.origin.place(),
+    original.far_corner(),
+  )
+}
+
+proof fn box_shifts(faces: [Face], low: Place, high: Place, shift: Place) {
+  require is_bounding_box(low, high, faces)
+  claim is_bounding_box(
+    low.minus(shift),
+    high.minus(shift),
+    faces.map(face => face.seen_from(shift)),
+  )
+}
+
+proof fn box_is_unique(
+  a: [Face],
+  low_a: Place,
+  high_a: Place,
+  b: [Face],
+  low_b: Place,
+  high_b: Place,
+) {
+  require is_permutation(a, b), is_bounding_box(low_a, high_a, a), is_bounding_box(low_b, high_b, b)
+  claim low_a == low_b and high_a == high_b
+}
+
+proof fn columns_stay(moved: [Face], original: [Face], shift: Place, origin: Place, w: Int) {
+  require is_moved(moved, original, shift)
+  claim wet_columns(moved, origin, w) == wet_columns(original, origin.minus(shift), w)
+
+  back = moved.map(face => face.seen_from(shift))
+  prove moved.map(face => face.seen_from(origin).wet_column(w))
+    == back.map(face => face.seen_from(origin.minus(shift)).wet_column(w))
+  permutation_map(back, original, face => face.seen_from(origin.minus(shift)).wet_column(w))
+}
+
+// A hull's sums are its columns or their opposites, and its volume isn't negative.
+proof fn sign_is_settled(a: Solid, b: Solid, columns: Solid) {
+  require a.volume >= 0, b.volume >= 0
+  require a.in_cubic_grains() == columns or a.times(-1).in_cubic_grains() == columns
+  require b.in_cubic_grains() == columns or b.times(-1).in_cubic_grains() == columns
+  claim a.volume == b.volume
+}
