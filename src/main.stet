@@ -58,6 +58,10 @@ fn read_hull(file: cli.FileOrDash) -> Hull {
 }
 
 fn print_row(ship: Hull, scale: Gauge, draft: Draft) {
+  claim before report.Layout.row(layout, row) {
+    row.draft == draft and row.is_right(ship, scale) and layout.places == scale.places
+  }
+
   row = drafts.measure(ship, scale, draft)
   layout = report.Layout(ship, scale, row)
   io.write_stdout(layout.heading() + layout.row(row))

@@ -1,5 +1,7 @@
 // These tests run the real main on a simulated machine.
+import big
 import server/scenarios { CommandResult, run_command, start_command, write_file }
+import ./model { Exact, whole }
 import ./shapes { Face, point, to_obj }
 
 // This is 10 m long, 4 m wide and 2 m deep.
@@ -106,6 +108,68 @@ test "the draft is found for a load" with scenarios {
       "the hull sinks under that load: it displaces about 82.000000 t when it's fully under"
     )
     expect run_command("draft barge.obj -1").exit_code == 2
+  })
+}
+
+// Checks each printed cell against the model, for a hull whose lowest point is at `keel`.
+fn expect_model_row(line: Str, faces: [Face], keel: Int, density: Density, places: Places) {
+  cells = line.words().list()
+  draft = cells[0].replace(".", "").to_int() else panic("a draft is a number")
+  solid = model.solid_below(faces, keel + draft)
+  expect_cell(cells[1], solid.volume, 18, places)
+  expect_cell(cells[2], solid.volume.mul(whole(density.units)), 24, places)
+  if solid.volume == whole(0) {
+    expect cells[3..] == ["-", "-", "-"]
+    return
+  }
+
+  for axis, zero in [0, 0, keel] {
+    expect_cell(cells[3 + axis], solid.moments[axis].div(solid.volume).sub(whole(zero)), 6, places)
+  }
+}
+
+fn expect_cell(cell: Str, value: Exact, shift: Size, places: Places) {
+  expect cell.cut('.').1?.size == if places == 0 { none } else { places }
+  expect big.Integer.parse_decimal(cell.replace(".", "")) == model.digits(value, shift, places)
+}
+
+test "each command prints the model's digits, for any options" (
+  seed: u64,
+  shift: [i32; 3],
+  is_inward: Bool,
+  grams_per_liter: u16,
+  places: Places,
+) with scenarios {
+  faces = shapes.moved(shapes.lumpy_hull(seed, 2_000_000), shift[0], shift[1], shift[2])
+  text = to_obj(if is_inward { shapes.inside_out(faces) } else { faces })
+  density: Density = Density.units(1000 * Int(grams_per_liter) + 1)
+  with_barge(() => {
+    for command in ["table - --step 1.700001", "at - 1.234567", "draft - {density}"] {
+      result = run_command("{command} --density {density} --places {places}", input: text)
+      lines = result.stdout.lines()
+      expect result.exit_code == 0 and lines.size >= 2
+      for line in lines[1..] { expect_model_row(line, faces, shift[2], density, places) }
+    }
+  })
+}
+
+test "doubled and inside-out parts are named, and no command measures them" with scenarios {
+  command = each("check -", "table -", "at - 1", "draft - 1")
+  bulb = shapes.tetrahedron(point(0, 0, -9), point(4, 0, -9), point(0, 4, -9), point(0, 0, -5))
+  with_barge(() => {
+    expect run_command(command, input: to_obj(barge() + shapes.inside_out(bulb))) == refused("""
+      the mesh has 1 faulty edge:
+        inside-out part with edge (0, 0, -9) to (4, 0, -9), in triangle 13
+      """)
+    expect run_command(command, input: to_obj(bulb + bulb + barge())) == refused("""
+      the mesh has 6 faulty edges:
+        doubled or inside-out part at edge (0, 0, -9) to (0, 4, -9), in triangles 1, 4, 5, 8
+        doubled or inside-out part at edge (0, 0, -9) to (4, 0, -9), in triangles 1, 2, 5, 6
+        doubled or inside-out part at edge (0, 0, -9) to (0, 0, -5), in triangles 2, 4, 6, 8
+        doubled or inside-out part at edge (0, 4, -9) to (4, 0, -9), in triangles 1, 3, 5, 7
+        doubled or inside-out part at edge (0, 4, -9) to (0, 0, -5), in triangles 3, 4, 7, 8
+        doubled or inside-out part at edge (4, 0, -9) to (0, 0, -5), in triangles 2, 3, 6, 7
+      """)
   })
 }
 

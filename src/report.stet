@@ -27,7 +27,7 @@ pub fn sinking_text(submerged: Row, places: Size) -> Text {
 const headings = ["draft_m", "volume_m3", "displacement_t", "center_x_m", "center_y_m", "kb_m"]
 
 // A table's column widths. They're chosen first, so that rows can be printed as they're worked out.
-pub type Layout { places: Size, widths: List<Int> }
+pub type Layout { pub readonly places: Size, widths: List<Int> }
 
 // No row has a longer draft, volume or displacement than the deepest, and centers lie in the
 // hull's bounding box.
