@@ -9,7 +9,8 @@
   into the hull, the space that they share counts twice. Likewise, a fold that turns a little of the
   hull inside out is subtracted, and is refused only if it would make the volume fall.
 - **May a hull have a sealed cavity?** It displaces no less water for having one, so a surface that
-  faces inward inside the hull is refused as an inside-out part.
+  faces inward inside the hull is refused as an inside-out part. So is a space that touching solids
+  seal, if they share their triangles. If they don't, it goes unnoticed and isn't counted.
 
 ## Rules that must always hold
 1. Every digit that's printed is right: it's the exact answer, rounded once.

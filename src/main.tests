@@ -173,6 +173,29 @@ test "doubled and inside-out parts are named, and no command measures them" with
   })
 }
 
+test "a sheet and a folded hull are refused, each with its reason" with scenarios {
+  sheet = barge()[0]
+  folded = shapes.cube(0, 0, 0, 100).map(face => {
+    shapes.map_corners(face, p => if p == point(0, 0, 100) { point(1, 1, -20) } else { p })
+  })
+
+  with_barge(() => {
+    expect run_command("check -", input: to_obj([sheet, shapes.flipped(sheet)]))
+      == refused("the mesh encloses no volume")
+    expect run_command("check -", input: to_obj(folded))
+      == refused("the mesh passes through itself, and is inside out between z = -20 and z = 0")
+  })
+}
+
+test "a collapsed triangle or a byte-order mark changes no row" with scenarios {
+  far = point(0, 0, -(1 << 50))
+  text =
+    each(to_obj(barge() + [[far, far, barge()[0][0]]]), "\u{feff}" + shapes.to_text_stl(barge()))
+  with_barge(() => {
+    expect run_command("table -", input: text) == run_command("table barge.obj")
+  })
+}
+
 test "no command measures an open mesh" with scenarios {
   command = each("table -", "at - 1", "draft - 1")
   with_barge(() => {

@@ -119,3 +119,13 @@ test "a sheet between two parts doesn't hide that one is inside out" (parts: [Pa
   facings = [Facing.outward, :two_sided, :inward]
   expect_faults_by_weight(List.filled_by(3, i => Part { ..parts[i], facing: facings[i] }), seed, 1)
 }
+
+test "a cavity is refused if it's sealed by solids that share their triangles" {
+  block = List
+    .filled_by(6, walk => Part { is_aft: false, is_high: false, walk, facing: :outward })
+    .flat_map(piece => piece.faces())
+  blocks = List.filled_by(27, i => shapes.moved(block, i % 3, i / 3 % 3, i / 9))
+  hollow = blocks[..13] + blocks[14..]
+  expect scrambled_faults(blocks.flatten(), 0, 1).is_empty()
+  expect scrambled_faults(hollow.flatten(), 0, 1).map(fault => fault.kind) == [:inside_out]
+}
