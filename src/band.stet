@@ -37,14 +37,7 @@ pub fn Band.new(facets: [Facet], top: Offset) -> Band {
   claim every waterline in 0..=top { result.solid(waterline) == total(facets, waterline) }
 
   var band = Band { bottom: 0, top, sunk: Sunk(), crossing: [] }
-  for done, facet in facets {
-    invariant band.bottom == 0 and band.top == top
-    invariant every waterline in 0..=top {
-      band.solid(waterline) == total(facets[..done], waterline)
-    }
-
-    band.sort_in(facet)
-  }
+  for facet in facets { band.sort_in(facet) }
 
   band
 }
@@ -55,11 +48,8 @@ pub fn Band.narrowed(self, bottom: Offset, top: Offset) -> Band {
   claim every waterline in bottom..=top { result.solid(waterline) == @solid(waterline) }
 
   var band = Band { bottom, top, sunk: @sunk, crossing: [] }
-  for done, facet in @crossing {
+  for facet in @crossing {
     invariant band.bottom == bottom and band.top == top
-    invariant every waterline in bottom..=top {
-      band.solid(waterline) == @sunk.solid(waterline).plus(total(@crossing[..done], waterline))
-    }
 
     band.sort_in(facet)
   }

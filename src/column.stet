@@ -160,7 +160,3 @@ pub spec fn Place.most(self, other: Place) -> Place {
 // The corners of the face's bounding box.
 pub spec fn Face.low(self) -> Place { @a.least(@b).least(@c) }
 pub spec fn Face.high(self) -> Place { @a.most(@b).most(@c) }
-
-pub proof fn Solid.times_distributes(self, other: Solid, n: Int) {
-  claim @plus(other).times(n) == @times(n).plus(other.times(n))
-}

@@ -9,7 +9,7 @@
 import ./column { Face, Solid }
 import ./grains { one, one_over }
 import ./mesh { Offset, Vertex }
-import ./proofs/prism { shadow_of, tip_moment, tip_volume, unit_prism, unit_tip }
+import ./proofs/prism { shadow_of, tip_moment, unit_prism, unit_tip }
 import ./proofs/wet { unit_column }
 import ./sum { Divisor, Sum }
 import ./wide { Wide }
@@ -162,6 +162,8 @@ fn Tip.sideways_moment(self, apex: Offset, left: Offset, right: Offset, waterlin
   depth: Int = waterline - @apex.z
   lean = Int(left - apex) * (@right.z - @apex.z) + Int(right - apex) * (@left.z - @apex.z)
   corner_sum = i128(4 * Int(apex)) * @rise_product() + i128(lean) * depth
+
+  // These count the bits of each product, which come to at most 252.
   proof {
     wide.product_is_within(depth, depth, 1 << 31, 1 << 31)
     wide.product_is_within(4 * apex, @rise_product(), 1 << 33, 1 << 63)

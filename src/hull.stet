@@ -63,6 +63,7 @@ fn facets_of(surface: Mesh) -> List<Facet> {
   for done, triangle in surface.triangles {
     spec seen = mesh.faces_of(surface.points, surface.triangles[..done])
 
+    // The facets so far stand for the faces so far, though upright ones are left out.
     invariant adds_up_to(facets, seen, surface.origin)
 
     if mesh.is_collapsed(triangle) { continue }

@@ -74,9 +74,6 @@ pub proof fn draft_is_the_least(ship: Hull, load: Tonnes, density: Density, leve
 
   if for_load(ship, load, density) returns found {
     too_low = if found is some(draft) { draft.units - 1 } else { Int(ship.height()) }
-    if level <= too_low {
-      ship.volume_never_falls(level, too_low)
-      prove carries(ship, too_low, load, density)
-    }
+    if level <= too_low { ship.volume_never_falls(level, too_low) }
   }
 }

@@ -61,8 +61,6 @@ pub fn Sum.add_over_square(edit self, numerator: Wide, divisor: Divisor) {
 
   (halfway, low_remainder) = numerator.divided(divisor)
   (quotient, high_remainder) = halfway.divided(divisor)
-  prove numerator.value()
-    == quotient.value() * (divisor * divisor) + high_remainder * divisor + low_remainder
   @add_mixed(quotient, i128(high_remainder) * divisor + low_remainder, i128(divisor) * divisor)
 }
 

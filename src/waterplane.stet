@@ -43,9 +43,7 @@ fn area_floor(band: Band) -> i128 {
   claim every w in band.bottom..band.top { 3 * result * one() <= gain(band, band.crossing.size, w) }
 
   var area = band.sunk.shadow
-  for done, facet in band.crossing {
-    invariant every w in band.bottom..band.top { 3 * area * one() <= gain(band, done, w) }
-
+  for facet in band.crossing {
     least = facet_floor(facet, if facet.shadow > 0 { band.bottom } else { band.top })
     prove every w in band.bottom..band.top { 3 * least * one() <= facet_gain(facet, w) } by {
       least_gain(facet, least, band.bottom, w, band.top)
@@ -91,11 +89,7 @@ fn central_corner(band: Band) -> Offset? {
 
   middle = band.bottom + (band.top - band.bottom) / 2
   var best: Offset? = none
-  for done, facet in band.crossing {
-    invariant if best is none {
-      every seen in band.crossing[..done] { has_no_corner_in(seen, band) }
-    }
-
+  for facet in band.crossing {
     for height in [facet.low.z, facet.middle.z, facet.high.z] {
       if not band.bottom < height < band.top { continue }
       if best is some(known) and (known - middle).abs() <= (height - middle).abs() { continue }
@@ -132,11 +126,7 @@ fn coefficient(band: Band, first: Offset, second: Offset) -> Sum {
 
   var area = Sum()
   area.add_whole(Wide(band.sunk.shadow))
-  for done, facet in band.crossing {
-    invariant area.value() == slab_area(band, done, first, second)
-
-    add_area(edit area, facet, band.top, first, second)
-  }
+  for facet in band.crossing { add_area(edit area, facet, band.top, first, second) }
 
   area
 }

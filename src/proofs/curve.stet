@@ -29,10 +29,7 @@ pub proof fn lower_bounds_suffice(
 
   (a, b, c) = (start.numerator.value(), control.numerator.value(), end.numerator.value())
   (p, q, r) = (start.denominator.value(), control.denominator.value(), end.denominator.value())
-  prove s >= 0 and e >= 0
   if m < 0 {
-    prove b < 0
-    product_grows(a * d, c * d, s * p, e * r)
     product_grows(-m * q, -m * q, -b * d, -b * d)
     fractions_chain(m * m, b * b, q * q, a * c, p * r, s * e, d * d)
   }
@@ -44,9 +41,6 @@ proof fn fractions_chain(low: Int, a: Int, p: Int, b: Int, q: Int, high: Int, d:
   claim low <= high
 
   mul_monotonic(low * p, a * d, q)
-  mul_monotonic(a * q, b * p, d)
-  mul_monotonic(b * d, high * q, p)
-  prove low * (p * q) <= high * (p * q)
 }
 
 // The value at (u, v) of the curve with these three coefficients, times (top - bottom)².
@@ -80,8 +74,9 @@ pub proof fn step_is_not_negative(
       + blend(s, m, e, bottom, top, w + 1, w + 1)
   claim gain >= 0
 
-  // This is Simpson's rule, which takes the curve at w, w + 1/2 and w + 1.
   (x, y) = (top - w, w - bottom)
+
+  // This is Simpson's rule, which takes the curve at w, w + 1/2 and w + 1.
   prove 2 * gain * ((top - bottom) * (top - bottom))
     == height(s, m, e, x, y) + height(s, m, e, 2 * x - 1, 2 * y + 1) + height(s, m, e, x - 1, y + 1)
   is_not_negative(s, m, e, x, y)
@@ -104,10 +99,7 @@ proof fn is_not_negative(s: Int, m: Int, e: Int, x: Int, y: Int) {
   require is_safe(s, m, e), x >= 0, y >= 0
   claim height(s, m, e, x, y) >= 0
 
-  unfold is_safe(s, m, e)
   if m < 0 {
-    prove s > 0
-    prove s * height(s, m, e, x, y) == (x * s + y * m) * (x * s + y * m) + y * y * (s * e - m * m)
     squares_suffice(s, height(s, m, e, x, y), x * s + y * m, y, s * e - m * m)
   }
 }

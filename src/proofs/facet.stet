@@ -51,9 +51,6 @@ pub proof fn Facet.solid_when_cut(self, waterline: Int) {
   }
 
   (a, b, c) = (@low.place(), @middle.place(), @high.place())
-  prove if a.z < waterline <= b.z {
-    unit_column(a, b, c, waterline) == unit_tip(a, b, c, waterline)
-  }
 
   prove if b.z < waterline <= c.z {
     unit_column(a, b, c, waterline) == wet.without_tip(a, b, c, waterline)
@@ -75,6 +72,4 @@ proof fn sunk_gains(before: Sunk, after: Sunk, facet: Facet, waterline: Int) {
     == before.whole_units(waterline).plus(unit.times(facet.shadow))
 
   claim after.solid(waterline) == before.solid(waterline).plus(facet.whole(waterline))
-
-  before.whole_units(waterline).times_distributes(unit.times(facet.shadow), one())
 }

@@ -54,7 +54,6 @@ pub proof fn rounding_keeps_order(
   claim less.volume.value() <= more.volume.value()
 
   unit = big.power(10, a.places)
-  prove a.is_volume(less.volume, small.volume) and b.is_volume(more.volume, large.volume)
   rounds_in_order(
     small.volume * unit,
     large.volume * unit,

@@ -31,9 +31,7 @@ proof fn one_more_adds_up(
     band.total(facets + [next], w).in_cubic_grains()
       == wet_columns(faces + [face], origin.place(), w)
   } by {
-    prove band.total(facets + [next], w) == band.total(facets, w).plus(next.solid(w))
     sum_converts(band.total(facets, w), next.solid(w))
-    one_more_column(faces, origin, face, w)
   }
 
   prove if next.shadow == 0 {
@@ -45,11 +43,6 @@ proof fn sum_converts(a: Solid, b: Solid) {
   claim a.plus(b).in_cubic_grains() == a.in_cubic_grains().plus(b.in_cubic_grains())
 }
 
-proof fn one_more_column(faces: [column.Face], origin: Point, face: column.Face, w: Int) {
-  claim wet_columns(faces + [face], origin.place(), w)
-    == wet_columns(faces, origin.place(), w).plus(face.seen_from(origin.place()).wet_column(w))
-}
-
 proof fn turning_negates(before: [Facet], after: [Facet], w: Int) {
   require after.size == before.size
   require every i, each in before { after[i] == Facet { ..each, shadow: -each.shadow } }
@@ -58,7 +51,6 @@ proof fn turning_negates(before: [Facet], after: [Facet], w: Int) {
   if before.size > 0 {
     last = before.size - 1
     turning_negates(before[..last], after[..last], w)
-    prove after[last].solid(w).times(-1) == before[last].solid(w)
   }
 }
 

@@ -147,11 +147,6 @@ proof fn shares_by_rises(a: Place, b: Place, c: Place, level: Int) {
   tip_algebra(level - a.z, b.z - a.z, c.z - a.z, s, t, a.x, b.x - a.x, c.x - a.x)
   tip_algebra(level - a.z, b.z - a.z, c.z - a.z, s, t, a.y, b.y - a.y, c.y - a.y)
   (fine, coarse) = (shared_tip(a, b, c, level, s, t), unit_tip(a, b, c, level))
-  prove fine.volume == coarse.volume * (one() * one())
-  prove fine.x == coarse.x * (one() * one() * one())
-  prove fine.y == coarse.y * (one() * one() * one())
-  prove fine.z == fine.volume * (a.z + 3 * level) * one()
-  prove coarse.z == coarse.volume * (a.z + 3 * level)
   prove fine.z == coarse.z * (one() * one() * one())
 }
 
@@ -162,7 +157,6 @@ proof fn tip_algebra(d: Int, p: Int, q: Int, s: Int, t: Int, x: Int, e: Int, f: 
   claim shared_moment(d, s, t, x, e, f) == tip_moment(d, p, q, x, e, f) * (one() * one() * one())
 
   (share, square) = (one_over(p * q), one_over((p * q) * (p * q)))
-  wide.product_is_within(p, q, 1 << 31, 1 << 31)
   prove one() == share * (p * q)
   one_over_square(p * q)
   cancel(s, d * q * share, p)
@@ -175,10 +169,6 @@ proof fn tip_algebra(d: Int, p: Int, q: Int, s: Int, t: Int, x: Int, e: Int, f: 
 proof fn one_over_square(d: Int) {
   require 0 < d <= 1 << 62
   claim one_over(d) == one_over(d * d) * d
-
-  product_grows(d, d, 1 << 62, 1 << 62)
-  prove one_over(d * d) * (d * d) == one()
-  cancel(one_over(d), one_over(d * d) * d, d)
 }
 
 proof fn cancel(a: Int, b: Int, factor: Int) {
@@ -193,12 +183,12 @@ pub proof fn two_wet_formula(a: Place, b: Place, c: Place, level: Int) {
 
   (p, q, r, top) = (in_grains(a), in_grains(b), in_grains(c), level * one())
   (m, n) = (cut(c, b, level), cut(c, a, level))
+
+  // The triangle is split at one cut, and its dry corner's half is split again at the other.
   cut_is_on_edge(c, b, level)
   cut_is_on_edge(c, a, level)
   prism_splits(p, q, r, m, part_way(c, b, level), top)
   prism_splits(m, r, p, n, one() - part_way(c, a, level), top)
-  prism_turns(p, m, r, top)
-  prism_turns(m, r, n, top)
   prism_turns(p, m, n, top)
 }
 
@@ -221,8 +211,6 @@ proof fn prism_splits(a: Place, b: Place, c: Place, m: Place, along: Int, level:
   shadow_splits(a, b, c, m, along)
   unit_prism_splits(a, b, c, m, along, level)
   prism_formula(a, b, m, level)
-  prism_formula(a, m, c, level)
-  prism_formula(a, b, c, level)
   weighted_mean(
     unit_prism(a, b, m, level),
     unit_prism(a, m, c, level),
@@ -266,5 +254,4 @@ pub proof fn prism_turns(a: Place, b: Place, c: Place, level: Int) {
   prove unit_prism(a, b, c, level) == unit_prism(b, c, a, level)
 
   prism_formula(a, b, c, level)
-  prism_formula(b, c, a, level)
 }

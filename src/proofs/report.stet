@@ -12,7 +12,6 @@ proof fn point_splits_digits(n: Int, places: Int) {
   }
 
   digits_are_chars(n)
-  prove padded == zero_padded(n, places + 1)
   if places > 0 { digits_join(n / pow10(places), n % pow10(places), places) }
 }
 
@@ -29,10 +28,7 @@ proof fn digits_join(whole: Int, rest: Int, places: Int) {
   claim zero_padded(rest, places).size == places
 
   last_digit(whole * pow10(places - 1) + rest / 10, rest % 10, places)
-  if places > 1 {
-    digits_join(whole, rest / 10, places - 1)
-    last_digit(rest / 10, rest % 10, places - 1)
-  }
+  if places > 1 { digits_join(whole, rest / 10, places - 1) }
 }
 
 proof fn last_digit(tens: Int, digit: Int, width: Int) {

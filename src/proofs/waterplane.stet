@@ -29,7 +29,6 @@ proof fn pieces_by_heights(facet: Facet, w: Int) {
   d = w - facet.high.z
   prove facet.high_tip().solid(w).volume
     == -facet.shadow * (d * d * d * heights(facet).high_scale())
-  unfold heights(facet).cubic(true, w)
 }
 
 proof fn total_gains(facets: [Facet], w: Int) {
@@ -39,8 +38,6 @@ proof fn total_gains(facets: [Facet], w: Int) {
   if facets.last() is some(last) {
     total_gains(facets[..facets.size - 1], w)
     volume_by_heights(last, w)
-    volume_by_heights(last, w + 1)
-    prove last.solid(w + 1).volume - last.solid(w).volume == facet_gain(last, w)
   }
 }
 
@@ -55,7 +52,6 @@ proof fn band_gains(band: Band, w: Int) {
   claim band.solid(w + 1).volume - band.solid(w).volume == gain(band, band.crossing.size, w)
 
   total_gains(band.crossing, w)
-  prove band.sunk.solid(w + 1).volume - band.sunk.solid(w).volume == 3 * band.sunk.shadow * one()
 }
 
 proof fn least_gain(facet: Facet, floor: Int, bottom: Int, w: Int, top: Int) {
@@ -65,11 +61,6 @@ proof fn least_gain(facet: Facet, floor: Int, bottom: Int, w: Int, top: Int) {
   claim 3 * floor * one() <= facet_gain(facet, w)
 
   heights(facet).gain_is_between_ends(bottom, w, top)
-  if facet.shadow > 0 {
-    mul_monotonic(3 * heights(facet).wet_share(bottom), heights(facet).gain(w), facet.shadow)
-  } else {
-    mul_monotonic(heights(facet).gain(w), 3 * heights(facet).wet_share(top), -facet.shadow)
-  }
 }
 
 spec fn never_loses(band: Band) -> Bool {
@@ -172,8 +163,6 @@ proof fn facet_by_coefficients(facet: Facet, b: Int, t: Int, u: Int, v: Int) {
     u,
     v,
   )
-
-  cases facet.middle.z < t
 }
 
 // It's enough for lower bounds on the three coefficients to make a curve that's never negative.

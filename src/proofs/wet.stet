@@ -29,16 +29,11 @@ pub proof fn wet_column_formula(a: Place, b: Place, c: Place, level: Int) {
   claim Face { a, b, c }.wet_column(level)
     == unit_column(a, b, c, level).times(shadow_of(a, b, c)).in_cubic_grains()
 
-  prove shadow_of(a, b, c) == shadow_of(b, c, a) and shadow_of(a, b, c) == shadow_of(c, a, b)
-
   cut_at_corner(a, b, c, level)
   cut_at_corner(b, c, a, level)
   cut_at_corner(c, a, b, level)
   prism.all_wet_formula(a, b, c, level)
   ends_convert(unit_prism(a, b, c, level), shadow_of(a, b, c))
-  unfold Face { a, b, c }.wet_column(level)
-  unfold unit_column(a, b, c, level)
-  cases a.z < level, b.z < level, c.z < level
 }
 
 proof fn ends_convert(whole: Solid, shadow: Int) {
@@ -58,7 +53,6 @@ proof fn cut_at_corner(a: Place, b: Place, c: Place, level: Int) {
   }
 
   if (a.z < b.z and a.z < c.z) or (a.z > b.z and a.z > c.z) {
-    prove shadow_of(a, b, c) == shadow_of(b, c, a)
     prism.one_wet_formula(a, b, c, level)
     prism.two_wet_formula(b, c, a, level)
     prism.all_wet_formula(b, c, a, level)
@@ -109,7 +103,5 @@ proof fn whole_tip(d: Int, x: Int, e: Int, f: Int) {
   claim prism.tip_volume(d, d, d) == d * one()
   claim prism.tip_moment(d, d, d, x, e, f) == (4 * x + e + f) * d * one()
 
-  product_grows(d, d, 1 << 31, 1 << 31)
   product_grows(d * d, d * d, 1 << 62, 1 << 62)
-  prove one_over((d * d) * (d * d)) * ((d * d) * (d * d)) == one()
 }

@@ -63,12 +63,6 @@ pub proof fn Heights.gain_when_cut(self, w: Int) {
 
   @piece_reaches_its_ends(past, w)
   @piece_reaches_its_ends(past, w + 1)
-  @cubic_steps(past, w)
-}
-
-proof fn Heights.cubic_steps(self, past: Bool, w: Int) {
-  claim @cubic(past, w + 1) - @cubic(past, w)
-    == @quadratic(past, w, w) + @quadratic(past, w, w + 1) + @quadratic(past, w + 1, w + 1)
 }
 
 // Neither the volume nor the wet share jumps at a corner.
@@ -92,8 +86,6 @@ proof fn Heights.pieces_meet(self) {
   claim @quadratic(true, @middle, @middle) == @quadratic(false, @middle, @middle)
 
   (p, r) = (@middle - @low, @high - @middle)
-  product_grows(p, p + r, 1 << 31, 1 << 31)
-  product_grows(r, p + r, 1 << 31, 1 << 31)
   tips_meet(p, r, @low_scale(), @high_scale(), one())
 }
 
@@ -113,9 +105,6 @@ proof fn Heights.gain_is_between_shares(self, w: Int) {
     @gain_when_cut(w)
     @piece_reaches_its_ends(past, w)
     @piece_reaches_its_ends(past, w + 1)
-    prove @quadratic(past, w, w) <= @quadratic(past, w, w + 1) <= @quadratic(past, w + 1, w + 1)
-  } else if w + 1 == @low {
-    prove @volume(w + 1) == 0
   }
 }
 
