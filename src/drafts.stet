@@ -21,7 +21,7 @@ fn waterline(ship: Hull, draft: Draft) -> Offset { i32(min(draft.units, Int(ship
 
 // Whether each number in the row is the hull's exact one at that draft, rounded once.
 pub spec fn Row.is_right(self, ship: Hull, scale: Gauge) -> Bool {
-  scale.is_right(@reading, ship.solid(min(@draft.units, Int(ship.height()))))
+  scale.is_right(@reading, ship.solid(min(@draft.units, Int(ship.span.z))))
 }
 
 pub fn measure(ship: Hull, scale: Gauge, draft: Draft) -> Row {
@@ -109,13 +109,13 @@ pub spec fn carries(ship: Hull, level: Int, load: Tonnes, density: Density) -> B
 pub fn for_load(ship: Hull, load: Tonnes, density: Density) -> Draft? {
   // The draft that's found carries the load, and a micrometer less doesn't.
   claim if result is some(draft) {
-    draft.units <= ship.height()
+    draft.units <= ship.span.z
       and carries(ship, draft.units, load, density)
       and (draft == 0 or not carries(ship, draft.units - 1, load, density))
   }
 
   // The hull only sinks if it can't carry the load when it's fully under.
-  claim if result is none { not carries(ship, ship.height(), load, density) }
+  claim if result is none { not carries(ship, ship.span.z, load, density) }
 
   if load == 0 { return Meters.units(0) }
 

@@ -69,7 +69,8 @@ pub spec fn faces_of(points: [Point], triangles: [Triangle]) -> [Face] {
 
   last = triangles.last() else return []
   earlier = faces_of(points, triangles[..triangles.size - 1])
-  if is_collapsed(last) { earlier } else { earlier + [face_at(points, last)] }
+  [a, b, c] = last
+  if a != b and b != c and c != a { earlier + [face_at(points, last)] } else { earlier }
 }
 
 pub spec fn face_at(points: [Point], triangle: Triangle) -> Face {

@@ -67,7 +67,7 @@ pub proof fn volume_never_falls(ship: Hull, scale: Gauge, shallow: Row, deep: Ro
 
 // No lesser draft carries the load than the one that's found, and none does if the hull sinks.
 pub proof fn draft_is_the_least(ship: Hull, load: Tonnes, density: Density, level: Offset) {
-  require level <= ship.height(), carries(ship, level, load, density)
+  require level <= ship.span.z, carries(ship, level, load, density)
   claim if for_load(ship, load, density) returns found {
     found is some(draft) and draft.units <= level
   }
