@@ -50,20 +50,40 @@ On four cores, a 300 m hull of two million triangles takes about 0.7 s and 400 M
 table, and 1.2 s for 2,700 rows.
 
 ## What's proved, and what's tested
-**Proved:**
-- The 256-bit sums, differences, products and quotients are exact whenever they return.
-- Adding a fraction to a sum loses nothing of it.
-- If bounds enclose a number, they still do after it's scaled, shifted or divided.
-- Digits that are taken from bounds are the correct rounding of every number between them, and a
-  comparison that's decided from bounds holds for every such number. Equal bounds always decide.
+"Exact" here means what src/column.stet defines: each triangle is clipped at the waterline, and the
+column over it is split into tetrahedra. src/promises.stet has the rules that compare two answers.
 
-**Checked at run time:** No integer wraps. One that didn't fit would stop the program. A mesh is
-measured only after its edges have been checked, and its waterplane's area at every height, which is
-what keeps the volume from falling.
+**Proved,** for every mesh that's accepted, once it has been read:
+- Each triangle adds the exact volume and moments of its column, and none is lost or counted twice.
+- A sum's bounds enclose its exact value at every precision.
+- Each number in a row is the exact one at that row's draft, rounded once, and the row's text spells
+  those numbers in order. A draft above the hull's top is measured at the top.
+- Reordering the triangles or shifting the hull changes no digit of a volume, if both meshes are
+  accepted.
+- Neither the exact volume nor the printed one falls as the draft rises.
+- The draft found for a load carries it, and no lesser whole number of micrometers does. A hull is
+  said to sink only if no draft carries the load.
+- The 256-bit arithmetic is exact, and every product in it fits, including the widest numerator, on
+  any hull within the 2,147 m limit.
 
-**Only tested:** The formulas for a triangle, the bounds that are taken from a sum, the checks on a
-mesh, the search for a draft, reading files and writing digits. So the whole program's promises are
-tested and not proved: that the digits are right, that reordering and shifting change nothing, that
-volume never falls, and that faulty edges are named. The tests compare generated hulls, from a few
-micrometers to 2 km across, with a plain model in exact fractions, and test/large.py compares meshes
-of half a million triangles with another in Python.
+**Where the proofs stop:** They're about runs that finish. They take it from geometry that the
+columns of a closed, consistently faced mesh add up to its inside. They don't say which meshes are
+accepted, so they'd hold even if a sound one were refused or an open one let through.
+
+**Checked at run time:** The running totals over a mesh's triangles never wrap. One that didn't fit
+would stop the program. A mesh is measured only after its edges have been checked, and its
+waterplane's area at every height. The proof that volume never falls rests on that second check: it
+shows that any mesh whose volume would fall is refused.
+
+**Only tested:**
+- That open edges, inconsistent facing, and doubled or inside-out parts are refused and named, and
+  that sound meshes are accepted, in any order. The tests compare generated triangles with a plain
+  count of their edges, and generated clusters of solids with how often each space is enclosed.
+- Reading files, and that no coordinate is rounded.
+- That each command uses the options that it was given, and that a table prints each of its drafts
+  once, in order.
+- That it doesn't matter which corner a triangle starts at, and that a center moves with its hull.
+- The exit codes, including 3 for a full disk or a closed pipe.
+
+The tests also compare generated hulls, from a few micrometers to 2 km across, with a plain model in
+exact fractions, and test/large.py compares meshes of half a million triangles with another in Python.
