@@ -33,8 +33,8 @@
   the hull by turns. The turns aren't checked if one of them has its three corners in line.
 - A faulty edge is named by its ends, and by its triangles' numbers, from 1 in the file's order. An
   inside-out part whose edges are all sound is named by one of them.
-- A part is a surface that's closed by itself. A fin or a sliver between two parts doesn't make them
-  one, and a triangle and its reverse belong to neither.
+- A part is a surface that's closed by itself. Pieces that need others to close them at an edge are
+  one part, and are judged by their total volume. A triangle and its reverse belong to no part.
 - A file's format is told from its contents. STL normals are ignored.
 - An OBJ face has to be a triangle, and to come after its vertices. Free-form surfaces are refused.
 - A coordinate may be written as `1200.0` or `1.2e3`, if it's exactly whole. Binary STL's floats
