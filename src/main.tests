@@ -231,6 +231,29 @@ test "each format gives the same table" with scenarios {
   })
 }
 
+fn twin_barge() -> List<Face> { shapes.moved(barge(), 0, 9_000_000, 0) }
+
+test "a second hull is measured though its lines end with CR alone" with scenarios {
+  text = each(
+    to_obj(barge()) + to_obj(twin_barge()).replace("\n", "\r"),
+    shapes.to_text_stl(twin_barge()).replace("\n", "\r") + shapes.to_text_stl(barge()),
+  )
+
+  with_barge(() => {
+    expect run_command("at - 1", input: text)
+      == run_command("at - 1", input: to_obj(barge() + twin_barge()))
+  })
+}
+
+test "a second hull with each facet on one line is refused, and not left out" with scenarios {
+  text = shapes.to_text_stl(barge())
+    + shapes.to_text_stl(twin_barge()).replace("\n   ", "").replace("\n  endfacet", " endfacet")
+  with_barge(() => {
+    expect run_command("at - 1", input: text)
+      == refused("line 88: each statement needs a line of its own")
+  })
+}
+
 test "a damaged STL file is refused" with scenarios {
   binary = shapes.to_binary_stl(barge())
   text = shapes.to_text_stl(barge())
