@@ -254,6 +254,43 @@ test "a second hull with each facet on one line is refused, and not left out" wi
   })
 }
 
+table Gap | text: Str {
+  lf      | "\n"
+  cr_lf   | "\r\n"
+  cr      | "\r"
+  space   | " "
+}
+
+type Gaps = List<Gap> where 1 <= it.size <= 7
+
+// Ends the lines of `text` with each of the gaps in turn.
+fn laid_out(text: Str, gaps: Gaps) -> Text {
+  var output = ""
+  for index, line in text.lines() { output.add("{line}{gaps[index % gaps.size].text}") }
+  output
+}
+
+test "however its lines end, a file is read in full, or refused for running them together" (
+  first: Gaps,
+  second: Gaps,
+) with scenarios {
+  files = [
+    [to_obj(barge()), to_obj(twin_barge())],
+    [shapes.to_text_stl(barge()), shapes.to_text_stl(twin_barge())],
+  ]
+
+  with_barge(() => {
+    for file in files {
+      result = run_command("at - 1", input: laid_out(file[0], first) + laid_out(file[1], second))
+      if result is CommandResult { exit_code: 1, stdout: "", .. } {
+        expect first.has(:space) or second.has(:space)
+      } else {
+        expect result == run_command("at - 1", input: file[0] + file[1])
+      }
+    }
+  })
+}
+
 test "a damaged STL file is refused" with scenarios {
   binary = shapes.to_binary_stl(barge())
   text = shapes.to_text_stl(barge())
