@@ -36,6 +36,7 @@
 - A part is a surface that's closed by itself. Pieces that need others to close them at an edge are
   one part, and are judged by their total volume. A triangle and its reverse belong to no part.
 - A file's format is told from its contents. STL normals are ignored.
+- A line may end with LF, CR LF or CR, and holds one statement.
 - An OBJ face has to be a triangle, and to come after its vertices. Free-form surfaces are refused.
 - A coordinate may be written as `1200.0` or `1.2e3`, if it's exactly whole. Binary STL's floats
   can't hold every micrometer beyond 16.7 m, and are taken as they stand.

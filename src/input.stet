@@ -44,11 +44,13 @@ fn read_binary_stl(take reader: io.Reader) -> Mesh {
   builder.finish()
 }
 
-// Adds the line's number to any problem that `handle` finds.
+// Adds the line's number to any problem that `handle` finds. A CR alone ends a line too.
 fn each_numbered_line(take reader: io.Reader, handle: fn([u8]) fails Problem) {
   var line_number = 0
-  reader.each_line(line => {
-    line_number += 1
-    handle(line) catch problem { fail LineError { line_number, problem } }
+  reader.each_line(text => {
+    for line in text.split('\r') {
+      line_number += 1
+      handle(line) catch problem { fail LineError { line_number, problem } }
+    }
   })
 }

@@ -12,8 +12,12 @@ pub fn Parser.new() -> Parser { Parser { builder: Builder(), vertices: [] } }
 pub fn Parser.read_line(edit self, line: [u8]) {
   var words = line[..line.find_or_end('#')].words()
   match next_word(edit words) {
-    // A weight or a color may follow the coordinates.
-    "v" => @vertices.push(@builder.add_point(syntax.read_point(edit words)))
+    "v" => {
+      @vertices.push(@builder.add_point(syntax.read_point(edit words)))
+
+      // A weight or a color may follow the coordinates.
+      if (copy words).any(word => word is "v" | "f") { fail Problem.run_together }
+    }
     "f" => {
       a = @read_corner(next_word(edit words))
       b = @read_corner(next_word(edit words))

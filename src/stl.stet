@@ -34,6 +34,9 @@ pub fn TextParser.read_line(edit self, line: [u8]) {
     "" | "facet" | "outer" | "endloop" => {}
     else => fail Problem.unknown_statement
   }
+
+  // The rest is a name or a normal. If a whole solid were skipped with it, no edge would be open.
+  if (copy words).any(word => word == "endfacet") { fail Problem.run_together }
 }
 
 pub fn TextParser.finish(take self) -> Mesh {

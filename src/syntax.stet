@@ -7,6 +7,7 @@ pub table Problem   | message: Str {
   out_of_range      | "a coordinate doesn't fit in 64 bits"
   not_a_triangle    | "a face doesn't have exactly three corners"
   no_such_vertex    | "a face names a vertex that hasn't been given"
+  run_together      | "each statement needs a line of its own"
   unknown_statement | "this isn't part of a triangle mesh"
 }
 
