@@ -38,7 +38,8 @@ to_full_disk() {
   "$@" > /dev/full
 }
 
-for command in 'check wedge.obj' 'table wedge.obj' 'at wedge.obj 1' 'draft wedge.obj 1'; do
+for command in 'check wedge.obj' 'table wedge.obj' 'at wedge.obj 1' 'draft wedge.obj 1' \
+  --help 'table --help'; do
   expect_exit 3 to_full_disk "$PROGRAM" $command
   expect_text err 'the output is incomplete'
 done
