@@ -38,7 +38,7 @@ mesh's own coordinates, and `kb_m` is its height above the lowest point. `--dens
 1.025 t/m³ by default, and `--places` sets the decimal places, 6 by default and up to 100.
 
 The exit code is 1 if the mesh is refused or the hull sinks, 2 for a wrong option or a file that
-can't be read, and 3 if a command's output was lost, as to a full disk or a closed pipe.
+can't be read, and 3 if output was lost, as to a full disk or a closed pipe.
 
 ## How it works
 Each triangle adds the signed column between its wet part and the waterline (src/facet.stet). Whole

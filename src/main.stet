@@ -102,9 +102,9 @@ fn run(options: Options) {
   }
 }
 
-fn main() -> u8 {
-  options = cli.read<Options>("hull") catch e { return cli.report(e) }
-  run(options) catch e {
+// Reports any failure of `work`, and returns the exit code.
+fn run_to_exit(work: fn() fails Stop | io.Error) -> u8 {
+  work() catch e {
     stop = match e {
       Stop(stop) => stop
       io.Error(error) => Stop { exit_code: 3, message: "the output is incomplete: {error}" }
@@ -115,4 +115,13 @@ fn main() -> u8 {
   }
 
   0
+}
+
+fn main() -> u8 {
+  options = cli.read<Options>("hull", prints_help: false) catch e {
+    if e.reason is not :help { return cli.report(e) }
+    return run_to_exit(() => io.write_stdout(e.help.map(line => "{line}\n").join("")))
+  }
+
+  run_to_exit(() => run(options))
 }
