@@ -115,3 +115,10 @@ fn expect_judged_apart(body: [Face], bulb: [Face]) {
   expect faults.map(fault => (fault.kind, fault.triangle_numbers))
     == [(:inside_out, [body.size + 1])]
 }
+
+test "an inside-out part is named though a sleeve with no thickness joins it to the hull" {
+  body = shapes.cuboid(point(0, 0, 0), point(9, 2, 2)) + shapes.moved(shapes.sleeve(2), 9, 0, 0)
+  expect faults_of(body + cube(11, 0, 0, 2)).is_empty()
+  expect faults_of(body + shapes.inside_out(cube(11, 0, 0, 2))).map(fault => fault.kind)
+    == [:inside_out]
+}

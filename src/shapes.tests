@@ -64,6 +64,18 @@ pub fn cube(x: Int, y: Int, z: Int, size: Int) -> List<Face> {
   cuboid(point(x, y, z), point(x + size, y + size, z + size))
 }
 
+// This is the same cube as `cube(0, 0, 0, size)`, but four of its sides have the other diagonal.
+pub fn mirrored_cube(size: Int) -> List<Face> {
+  inside_out(cube(0, 0, 0, size).map(face => map_corners(face, p => point(size - p.x, p.y, p.z))))
+}
+
+// A square tube along x with no thickness, whose inside and outside have different triangles.
+pub fn sleeve(size: Int) -> List<Face> {
+  (cube(0, 0, 0, size) + inside_out(mirrored_cube(size))).filter(
+    face => face.any(p => p.x != face[0].x)
+  )
+}
+
 pub fn moved(faces: [Face], x: Int, y: Int, z: Int) -> List<Face> {
   faces.map(face => map_corners(face, p => point(p.x + x, p.y + y, p.z + z)))
 }
