@@ -120,6 +120,59 @@ test "a sheet between two parts doesn't hide that one is inside out" (parts: [Pa
   expect_faults_by_weight(List.filled_by(3, i => Part { ..parts[i], facing: facings[i] }), seed, 1)
 }
 
+// Cuts some of the triangles into three, which changes no surface. Their corners have to be
+// multiples of 3.
+fn recut(faces: [Face], seed: u64) -> List<Face> {
+  var rng = random.new(seed), pieces = List<Face>()
+  for [a, b, c] in faces {
+    center = point((a.x + b.x + c.x) / 3, (a.y + b.y + c.y) / 3, (a.z + b.z + c.z) / 3)
+    if rng.below(2) == 0 {
+      pieces.push([a, b, c])
+    } else {
+      pieces.extend([[a, b, center], [b, c, center], [c, a, center]])
+    }
+  }
+
+  pieces
+}
+
+// Blocks stand in rows of four, which meet along an edge.
+fn block_faces(facing: Facing, index: Int) -> List<Face> {
+  plain = shapes.cube(0, 0, 0, 12)
+  faces = match facing {
+    :outward => plain
+    :inward => shapes.inside_out(plain)
+    :doubled => plain + shapes.mirrored_cube(12)
+    :two_sided => shapes.sleeve(12)
+  }
+
+  shapes.moved(faces, 12 * (index % 4), 12 * (index / 4), 12 * (index / 4))
+}
+
+type Facings = List<Facing> where 1 <= it.size <= 6
+
+fn expect_sound_if_alike(facings: [Facing], seed: u64) {
+  faces = List.filled_by(facings.size, i => block_faces(facings[i], i)).flatten()
+  is_sound = not facings.has(:doubled) and not (facings.has(:outward) and facings.has(:inward))
+  for cut in [faces, recut(faces, seed)] {
+    expect scrambled_faults(cut, seed, 1 << 21).is_empty() == is_sound
+  }
+}
+
+test "blocks are sound just when all count once and face one way, however they're cut" (
+  facings: Facings,
+  seed: u64,
+) {
+  expect_sound_if_alike(facings, seed)
+  for kept in [Facing.outward, :inward] {
+    expect_sound_if_alike(
+      [Facing.outward, :two_sided]
+        + facings.map(facing => if facing is :two_sided { facing } else { kept }),
+      seed,
+    )
+  }
+}
+
 test "a cavity is refused if it's sealed by solids that share their triangles" {
   block = List
     .filled_by(6, walk => Part { is_aft: false, is_high: false, walk, facing: :outward })
