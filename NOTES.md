@@ -10,7 +10,8 @@
   hull inside out is subtracted, and is refused only if it would make the volume fall.
 - **May a hull have a sealed cavity?** It displaces no less water for having one, so a surface that
   faces inward inside the hull is refused as an inside-out part. So is a space that touching solids
-  seal, if they share their triangles. If they don't, it goes unnoticed and isn't counted.
+  seal, if they meet face to face and share those faces' outlines. If they only meet along edges, or
+  share none, it goes unnoticed and isn't counted.
 
 ## Rules that must always hold
 1. Every digit that's printed is right: it's the exact answer, rounded once.
@@ -34,7 +35,8 @@
 - A faulty edge is named by its ends, and by its triangles' numbers, from 1 in the file's order. An
   inside-out part whose edges are all sound is named by one of them.
 - A part is a surface that's closed by itself. Pieces that need others to close them at an edge are
-  one part, and are judged by their total volume. A triangle and its reverse belong to no part.
+  one part, and are judged by their total volume. Triangles that lie back to back at an edge close
+  each other there, and join no part.
 - A file's format is told from its contents. STL normals are ignored.
 - A line may end with LF, CR LF or CR, and holds one statement.
 - An OBJ face has to be a triangle, and to come after its vertices. Free-form surfaces are refused.

@@ -1,6 +1,6 @@
 // Checks that a mesh is closed and consistently faced, which the volume formulas depend on.
 import sorted/numbers
-import ./fan
+import ./fan { Blade, Fan }
 import ./mesh { Mesh, Point }
 import ./shells { Shells }
 
@@ -25,26 +25,22 @@ pub Fault is Shown {
 // Returns every faulty edge, in the order that the file gives their points. If the edges are
 // all sound but the mesh's parts face different ways, returns one edge of each part that's wrong.
 pub fn find_faults(surface: Mesh) -> List<Fault> {
-  var faults = List<Fault>(), parts = Shells(surface.triangles.size), junctions = List<List<Side>>()
+  var survey = Survey { surface, parts: Shells(surface.triangles.size) }
   each_edge(surface, edge => {
-    if edge.fault_kind(surface) is some(kind) { faults.push(edge.fault(kind, surface)) }
-    if edge.sides is [one, other] {
-      join(edit parts, one, other)
+    forward = edge.sides.count(side => is_forward(side))
+    if imbalance(forward, edge.sides.size - forward) is some(kind) {
+      survey.add_fault(kind, edge.fan(surface))
+    } else if edge.sides is [one, other] {
+      survey.parts.join(triangle_index(one), triangle_index(other))
     } else {
-      rest = edge.pair_off_sheets(surface, edit parts)
-      if rest is [one, other] { join(edit parts, one, other) }
-      if rest.size > 2 { junctions.push(rest) }
+      survey.add_fan(edge.fan(surface))
     }
   })
 
-  if not faults.is_empty() { return faults }
+  if not survey.faults.is_empty() { return take survey.faults }
 
-  // All of these are found before any is joined, so that the order of the edges can't matter.
-  for ends in junctions.map(sides => loose_ends(edit parts, sides)) {
-    for side in ends { join(edit parts, ends[0], side) }
-  }
-
-  parts.find_inside_out(surface).map(index => {
+  survey.join_loose_ends()
+  survey.parts.find_inside_out(surface).map(index => {
     [from, to, _] = surface.triangles[index]
     Fault {
       kind: :inside_out,
@@ -55,20 +51,68 @@ pub fn find_faults(surface: Mesh) -> List<Fault> {
   })
 }
 
-fn join(edit parts: Shells, one: Side, other: Side) {
-  parts.join(triangle_index(one), triangle_index(other))
+// What the edges have shown so far.
+type Survey {
+  surface: read Mesh,
+  parts: Shells,
+  faults: List<Fault> = [],
+  junctions: List<Fan> = [],  // At these, it isn't known yet which blades belong to one part.
 }
 
-// Of the sides at one edge, returns those whose surface isn't closed there without the others. One
-// that is closed only touches them, and may be a part of its own.
-fn loose_ends(edit parts: Shells, sides: [Side]) -> List<Side> {
-  var balances = Map<u32, Int>()
-  for side in sides {
-    root = parts.root(triangle_index(side))
-    balances.get_or_insert(root, 0) += if is_forward(side) { 1 } else { -1 }
+fn Survey.add_fault(edit self, kind: FaultKind, around: Fan) {
+  @faults.push(Fault {
+    kind,
+    from: @surface.points[around.from],
+    to: @surface.points[around.to],
+    triangle_numbers: around.blades.map(blade => blade.triangle + 1),
+  })
+}
+
+// As many of the blades have to run each way.
+fn Survey.add_fan(edit self, around: Fan) {
+  if not around.alternates(@surface) { @add_fault(:overlap, around) }
+  rest = @pair_off_sheets(around.blades)
+  if rest.size > 2 { @junctions.push(Fan { ..around, blades: rest }) } else { @join(rest) }
+}
+
+fn Survey.join(edit self, blades: [Blade]) {
+  for blade in blades { @parts.join(blades[0].triangle, blade.triangle) }
+}
+
+// A triangle and its reverse are a closed sheet, which mustn't make one part of those that it
+// touches. This joins each such pair, and returns the blades that are left. An edge's blades are in
+// the order of their triangles, so all three edges choose the same pairs.
+fn Survey.pair_off_sheets(edit self, blades: [Blade]) -> List<Blade> {
+  var unpaired = Map<u32, List<Blade>>()
+  for blade in blades {
+    edit copies = unpaired.get_or_insert(blade.corner, [])
+    if copies.last() is some(twin) and twin.is_forward != blade.is_forward {
+      @parts.join(twin.triangle, blade.triangle)
+      _ = copies.pop()
+    } else {
+      copies.push(blade)
+    }
   }
 
-  sides.filter(side => balances[parts.root(triangle_index(side))] != 0)
+  unpaired.values().flatten()
+}
+
+fn Survey.join_loose_ends(edit self) {
+  // All of these are found before any is joined, so that the order of the edges can't matter.
+  for ends in @junctions.map(around => loose_ends(edit @parts, around)) {
+    for group in ends.closed_groups(@surface) { @join(group) }
+  }
+}
+
+// Keeps the blades whose surface isn't closed at this edge without the others. One that is closed
+// only touches them, and may be a part of its own.
+fn loose_ends(edit parts: Shells, around: Fan) -> Fan {
+  var balances = Map<u32, Int>()
+  for blade in around.blades {
+    balances.get_or_insert(parts.root(blade.triangle), 0) += blade.sign()
+  }
+
+  Fan { ..around, blades: around.blades.filter(blade => balances[parts.root(blade.triangle)] != 0) }
 }
 
 // Judges an edge by how many triangles run along it each way. Usually that's one each, but there
@@ -96,48 +140,15 @@ fn is_forward(side: Side) -> Bool { (side & 1) == 1 }
 
 type Edge { low: u32, high: u32, sides: [Side] }
 
-fn Edge.fault_kind(self, surface: Mesh) -> FaultKind? {
-  forward = @sides.count(side => is_forward(side))
-  if imbalance(forward, @sides.size - forward) is some(kind) { return kind }
-  if @sides.size == 2 { return none }
-
+fn Edge.fan(self, surface: Mesh) -> Fan {
   blades = @sides.map(side => {
-    fan.Blade { corner: surface.vertex(@third_point(side, surface)), is_forward: is_forward(side) }
+    triangle = triangle_index(side)
+    corner = surface.triangles[triangle].first_where(index => index != @low and index != @high)
+      else panic("a collapsed triangle has no sides")
+    Blade { triangle, corner, is_forward: is_forward(side) }
   })
 
-  if fan.alternates(surface.vertex(@low), surface.vertex(@high), blades) { none } else { :overlap }
-}
-
-fn Edge.third_point(self, side: Side, surface: Mesh) -> u32 {
-  surface.triangles[triangle_index(side)].first_where(index => index != @low and index != @high)
-    else panic("a collapsed triangle has no sides")
-}
-
-// A triangle and its reverse are a closed sheet, which mustn't make one part of those that it
-// touches. This joins each such pair, and returns the sides that are left. Sides are in the order
-// of their triangles, so all three edges choose the same pairs.
-fn Edge.pair_off_sheets(self, surface: Mesh, edit parts: Shells) -> List<Side> {
-  var unpaired = Map<u32, List<Side>>()
-  for side in @sides {
-    edit copies = unpaired.get_or_insert(@third_point(side, surface), [])
-    if copies.last() is some(twin) and is_forward(twin) != is_forward(side) {
-      join(edit parts, twin, side)
-      _ = copies.pop()
-    } else {
-      copies.push(side)
-    }
-  }
-
-  unpaired.values().flatten()
-}
-
-fn Edge.fault(self, kind: FaultKind, surface: Mesh) -> Fault {
-  Fault {
-    kind,
-    from: surface.points[@low],
-    to: surface.points[@high],
-    triangle_numbers: @sides.map(side => triangle_index(side) + 1),
-  }
+  Fan { from: @low, to: @high, blades }
 }
 
 // A counting sort groups the sides by their lower point, which leaves only a few to sort for each.

@@ -2,32 +2,62 @@
 //
 // Going around such an edge should lead into the hull and out again by turns. If it leads in twice,
 // a part was doubled, or is inside out, and some volume would be counted wrongly.
-import ./mesh { Vertex }
+import ./mesh { Mesh, Vertex }
 
-// A triangle's third corner, and whether the triangle runs forward along the edge.
-pub data Blade { corner: Vertex, is_forward: Bool }
+// `from` and `to` are the indexes of the edge's points.
+pub data Fan { from: u32, to: u32, blades: List<Blade> }
 
-type Direction { u: Int, v: Int }
+// A triangle, its third corner, and whether it runs forward along the edge.
+pub data Blade { triangle: Int, corner: u32, is_forward: Bool }
 
-pub fn alternates(from: Vertex, to: Vertex, blades: [Blade]) -> Bool {
-  var around = blades.map(blade => (direction(from, to, blade.corner), blade.is_forward))
+// These add up to 0 over the blades of a closed surface.
+pub fn Blade.sign(self) -> Int {
+  if @is_forward { 1 } else { -1 }
+}
 
-  // A sliver with its corners in line has no direction, so the order can't be known.
-  if around.any(((heading, _)) => heading.u == 0 and heading.v == 0) { return true }
-
-  around.sort_with((a, b) => a.0.precedes(b.0))
+pub fn Fan.alternates(self, surface: Mesh) -> Bool {
+  stacks = @stacks(surface) else return true
   var depth = 0, least = 0, most = 0
-  for i, (heading, is_forward) in around {
-    depth += if is_forward { 1 } else { -1 }
-
-    // There's no space between triangles that lie on one another.
-    if i + 1 < around.size and not heading.precedes(around[i + 1].0) { continue }
+  for stack in stacks {
+    depth += stack.sum(blade => blade.sign())
     least = min(least, depth)
     most = max(most, depth)
   }
 
   most - least <= 1
 }
+
+// Groups the blades that close each other. Those that lie back to back need no others, and would
+// make one part of any solids that they run between.
+pub fn Fan.closed_groups(self, surface: Mesh) -> List<List<Blade>> {
+  stacks = @stacks(surface) else return [@blades]
+  var groups = List<List<Blade>>(), rest = List<Blade>()
+  for stack in stacks {
+    if stack.sum(blade => blade.sign()) == 0 { groups.push(stack) } else { rest.extend(stack) }
+  }
+
+  groups + [rest]
+}
+
+// Groups the blades that lie on one another, in order around the edge.
+fn Fan.stacks(self, surface: Mesh) -> List<List<Blade>>? {
+  (from, to) = (surface.vertex(@from), surface.vertex(@to))
+  var around = @blades.map(blade => (direction(from, to, surface.vertex(blade.corner)), blade))
+
+  // A sliver with its corners in line has no direction, so the order can't be known.
+  if around.any(((heading, _)) => heading.u == 0 and heading.v == 0) { return none }
+
+  around.sort_with((a, b) => a.0.precedes(b.0))
+  var stacks = List<List<Blade>>()
+  for i, (heading, blade) in around {
+    if i == 0 or around[i - 1].0.precedes(heading) { stacks.push([]) }
+    stacks[stacks.size - 1].push(blade)
+  }
+
+  stacks
+}
+
+type Direction { u: Int, v: Int }
 
 // Returns the triangle's normal, without an axis along which the edge runs. That flattens the
 // normals of all the edge's triangles onto a plane, and keeps their order around the edge.

@@ -173,11 +173,18 @@ test "blocks are sound just when all count once and face one way, however they'r
   }
 }
 
-test "a cavity is refused if it's sealed by solids that share their triangles" {
+test "a cavity is refused if it's sealed by solids that meet face to face" {
   block = List
     .filled_by(6, walk => Part { is_aft: false, is_high: false, walk, facing: :outward })
     .flat_map(piece => piece.faces())
   blocks = List.filled_by(27, i => shapes.moved(block, i % 3, i / 3 % 3, i / 9))
+  hollow = blocks[..13] + blocks[14..]
+  expect scrambled_faults(blocks.flatten(), 0, 1).is_empty()
+  expect scrambled_faults(hollow.flatten(), 0, 1).map(fault => fault.kind) == [:inside_out]
+}
+
+test "so is one whose solids cut those faces into different triangles" {
+  blocks = List.filled_by(27, i => shapes.cube(i % 3, i / 3 % 3, i / 9, 1))
   hollow = blocks[..13] + blocks[14..]
   expect scrambled_faults(blocks.flatten(), 0, 1).is_empty()
   expect scrambled_faults(hollow.flatten(), 0, 1).map(fault => fault.kind) == [:inside_out]
