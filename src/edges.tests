@@ -122,3 +122,14 @@ test "an inside-out part is named though a sleeve with no thickness joins it to 
   expect faults_of(body + shapes.inside_out(cube(11, 0, 0, 2))).map(fault => fault.kind)
     == [:inside_out]
 }
+
+test "an inside-out part is named though each edge that it shares has a sliver" {
+  [a, b, c] = [point(0, 0, 0), point(0, 2, 0), point(0, 0, 2)]
+  body = shapes.tetrahedron(a, b, c, point(9, 0, 0))
+  mended = body[..1] + body[1..].flat_map(face => shapes.with_sliver(face))
+  bulb = shapes.tetrahedron(a, c, b, point(-2, 0, 0))
+  expect faults_of(mended + bulb).is_empty()
+  faults = faults_of(mended + shapes.inside_out(bulb))
+  expect faults.size == 6
+  expect faults.all(fault => fault.kind == :overlap and fault.from.x == 0 and fault.to.x == 0)
+}

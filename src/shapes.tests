@@ -76,6 +76,14 @@ pub fn sleeve(size: Int) -> List<Face> {
   )
 }
 
+// Halves a triangle's first edge, and closes the gap with a sliver, as a mesh repair tool might.
+// That edge's ends have to be even.
+pub fn with_sliver(face: Face) -> List<Face> {
+  [a, b, c] = face
+  middle = point((a.x + b.x) / 2, (a.y + b.y) / 2, (a.z + b.z) / 2)
+  [[a, middle, c], [middle, b, c], [a, b, middle]]
+}
+
 pub fn moved(faces: [Face], x: Int, y: Int, z: Int) -> List<Face> {
   faces.map(face => map_corners(face, p => point(p.x + x, p.y + y, p.z + z)))
 }
