@@ -136,6 +136,21 @@ fn recut(faces: [Face], seed: u64) -> List<Face> {
   pieces
 }
 
+// Adds slivers along some of the edges, and along those of some slivers. The corners have to be
+// multiples of 4.
+fn slivered(faces: [Face], seed: u64) -> List<Face> {
+  var rng = random.new(seed), pieces = copy faces
+  for _ in 0..2 {
+    pieces = pieces.flat_map(face => {
+      first = rng.below(4)
+      if first == 3 { return [face] }
+      shapes.with_sliver([face[first], face[(first + 1) % 3], face[(first + 2) % 3]])
+    })
+  }
+
+  pieces
+}
+
 // Blocks stand in rows of four, which meet along an edge.
 fn block_faces(facing: Facing, index: Int) -> List<Face> {
   plain = shapes.cube(0, 0, 0, 12)
@@ -154,7 +169,12 @@ type Facings = List<Facing> where 1 <= it.size <= 6
 fn expect_sound_if_alike(facings: [Facing], seed: u64) {
   faces = List.filled_by(facings.size, i => block_faces(facings[i], i)).flatten()
   is_sound = not facings.has(:doubled) and not (facings.has(:outward) and facings.has(:inward))
-  for cut in [faces, recut(faces, seed)] {
+  for cut in [
+    faces,
+    recut(faces, seed),
+    slivered(faces, seed),
+    slivered(recut(faces, seed), seed),
+  ] {
     expect scrambled_faults(cut, seed, 1 << 21).is_empty() == is_sound
   }
 }
@@ -170,6 +190,17 @@ test "blocks are sound just when all count once and face one way, however they'r
         + facings.map(facing => if facing is :two_sided { facing } else { kept }),
       seed,
     )
+  }
+}
+
+test "slivers don't change whether any parts are sound" (parts: Parts, seed: u64) {
+  for chosen in [copy parts, parts.map(piece => Part { ..piece, facing: :outward })] {
+    faces = chosen.flat_map(piece => piece.faces()).map(face => {
+      shapes.map_corners(face, p => point(4 * p.x, 4 * p.y, 4 * p.z))
+    })
+
+    expect scrambled_faults(slivered(faces, seed), seed, 1 << 24).is_empty()
+      == scrambled_faults(faces, seed, 1).is_empty()
   }
 }
 
