@@ -31,7 +31,8 @@
 - Corners in the same place are one point, whatever their numbers in the file.
 - A triangle with two corners in one place is ignored, as is a vertex that no triangle uses.
 - An edge may have more than two triangles, if as many run each way and they lead into and out of
-  the hull by turns. The turns aren't checked if one of them has its three corners in line.
+  the hull by turns. Where slivers with their corners in line join several edges, that's checked on
+  each stretch between two of their points, and a faulty stretch is named as an edge.
 - A faulty edge is named by its ends, and by its triangles' numbers, from 1 in the file's order. An
   inside-out part whose edges are all sound is named by one of them.
 - A part is a surface that's closed by itself. Pieces that need others to close them at an edge are

@@ -1,7 +1,8 @@
 // Checks that a mesh is closed and consistently faced, which the volume formulas depend on.
 import sorted/numbers
 import ./fan { Blade, Fan }
-import ./mesh { Mesh, Point }
+import ./mesh { Mesh, Point, Triangle }
+import ./seams
 import ./shells { Shells }
 
 pub table FaultKind | label: Str {
@@ -25,17 +26,25 @@ pub Fault is Shown {
 // Returns every faulty edge, in the order that the file gives their points. If the edges are
 // all sound but the mesh's parts face different ways, returns one edge of each part that's wrong.
 pub fn find_faults(surface: Mesh) -> List<Fault> {
-  var survey = Survey { surface, parts: Shells(surface.triangles.size) }
+  var survey = Survey { surface, parts: Shells(surface.triangles.size) }, stitched = List<Fan>()
+  is_sliver = surface.triangles.map(triangle => seams.is_sliver(surface, triangle))
   each_edge(surface, edge => {
     forward = edge.sides.count(side => is_forward(side))
     if imbalance(forward, edge.sides.size - forward) is some(kind) {
       survey.add_fault(kind, edge.fan(surface))
+    } else if edge.sides.any(side => is_sliver[triangle_index(side)]) {
+      stitched.push(edge.fan(surface))
     } else if edge.sides is [one, other] {
       survey.parts.join(triangle_index(one), triangle_index(other))
     } else {
       survey.add_fan(edge.fan(surface))
     }
   })
+
+  // A seam's triangles only balance if each of its edges does.
+  if survey.faults.all(fault => fault.kind is :overlap) {
+    seams.each_stretch(surface, stitched, around => survey.add_fan(around))
+  }
 
   if not survey.faults.is_empty() { return take survey.faults }
 
@@ -83,9 +92,11 @@ fn Survey.join(edit self, blades: [Blade]) {
 // touches. This joins each such pair, and returns the blades that are left. An edge's blades are in
 // the order of their triangles, so all three edges choose the same pairs.
 fn Survey.pair_off_sheets(edit self, blades: [Blade]) -> List<Blade> {
-  var unpaired = Map<u32, List<Blade>>()
+  var unpaired = Map<Triangle, List<Blade>>()
   for blade in blades {
-    edit copies = unpaired.get_or_insert(blade.corner, [])
+    var corners = copy @surface.triangles[blade.triangle]
+    corners.sort()
+    edit copies = unpaired.get_or_insert(corners, [])
     if copies.last() is some(twin) and twin.is_forward != blade.is_forward {
       @parts.join(twin.triangle, blade.triangle)
       _ = copies.pop()

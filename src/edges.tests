@@ -105,7 +105,11 @@ test "so is one that meets the hull along a sliver" {
   [from, far, to] = faces.remove(0)
   middle = point(1, 0, 0)
   faces += [[from, far, middle], [middle, far, to], [from, middle, to]]
-  expect_judged_apart(faces, cube(0, -2, -2, 2))
+  bulb = cube(0, -2, -2, 2)
+  expect faults_of(faces + bulb).is_empty()
+  expect faults_of(shapes.inside_out(faces + bulb)).is_empty()
+  expect faults_of(faces + shapes.inside_out(bulb)).map(fault => (fault.kind, fault.from, fault.to))
+    == [(:overlap, from, middle), (:overlap, middle, to)]
 }
 
 fn expect_judged_apart(body: [Face], bulb: [Face]) {
@@ -132,4 +136,11 @@ test "an inside-out part is named though each edge that it shares has a sliver" 
   faults = faults_of(mended + shapes.inside_out(bulb))
   expect faults.size == 6
   expect faults.all(fault => fault.kind == :overlap and fault.from.x == 0 and fault.to.x == 0)
+}
+
+test "a doubled face is refused, even if a reverse face with other triangles cancels one copy" {
+  [a, b, c, d] = [point(0, 0, 2), point(2, 0, 2), point(2, 2, 2), point(0, 2, 2)]
+  mat: List<Face> = [[a, b, c], [a, c, d], [b, a, d], [b, d, c]]
+  expect faults_of(cube(0, 0, 0, 2) + mat).map(fault => (fault.kind, fault.triangle_numbers))
+    == [(:overlap, [11, 12, 13, 14])]
 }

@@ -15,10 +15,15 @@ pub fn Blade.sign(self) -> Int {
   if @is_forward { 1 } else { -1 }
 }
 
+// Returns the same triangles, around the edge from `to` to `from`.
+pub fn Fan.reversed(self) -> Fan {
+  blades = @blades.map(blade => Blade { ..blade, is_forward: not blade.is_forward })
+  Fan { from: @to, to: @from, blades }
+}
+
 pub fn Fan.alternates(self, surface: Mesh) -> Bool {
-  stacks = @stacks(surface) else return true
   var depth = 0, least = 0, most = 0
-  for stack in stacks {
+  for stack in @stacks(surface) {
     depth += stack.sum(blade => blade.sign())
     least = min(least, depth)
     most = max(most, depth)
@@ -30,23 +35,18 @@ pub fn Fan.alternates(self, surface: Mesh) -> Bool {
 // Groups the blades that close each other. Those that lie back to back need no others, and would
 // make one part of any solids that they run between.
 pub fn Fan.closed_groups(self, surface: Mesh) -> List<List<Blade>> {
-  stacks = @stacks(surface) else return [@blades]
   var groups = List<List<Blade>>(), rest = List<Blade>()
-  for stack in stacks {
+  for stack in @stacks(surface) {
     if stack.sum(blade => blade.sign()) == 0 { groups.push(stack) } else { rest.extend(stack) }
   }
 
   groups + [rest]
 }
 
-// Groups the blades that lie on one another, in order around the edge.
-fn Fan.stacks(self, surface: Mesh) -> List<List<Blade>>? {
+// Groups the blades that lie on one another, in order around the edge. None may be a sliver.
+fn Fan.stacks(self, surface: Mesh) -> List<List<Blade>> {
   (from, to) = (surface.vertex(@from), surface.vertex(@to))
   var around = @blades.map(blade => (direction(from, to, surface.vertex(blade.corner)), blade))
-
-  // A sliver with its corners in line has no direction, so the order can't be known.
-  if around.any(((heading, _)) => heading.u == 0 and heading.v == 0) { return none }
-
   around.sort_with((a, b) => a.0.precedes(b.0))
   var stacks = List<List<Blade>>()
   for i, (heading, blade) in around {
@@ -55,6 +55,10 @@ fn Fan.stacks(self, surface: Mesh) -> List<List<Blade>>? {
   }
 
   stacks
+}
+
+pub fn is_in_line(corners: [Vertex; 3]) -> Bool {
+  direction(corners[0], corners[1], corners[2]) == Direction { u: 0, v: 0 }
 }
 
 type Direction { u: Int, v: Int }

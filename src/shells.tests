@@ -199,9 +199,31 @@ test "slivers don't change whether any parts are sound" (parts: Parts, seed: u64
       shapes.map_corners(face, p => point(4 * p.x, 4 * p.y, 4 * p.z))
     })
 
-    expect scrambled_faults(slivered(faces, seed), seed, 1 << 24).is_empty()
-      == scrambled_faults(faces, seed, 1).is_empty()
+    faults = scrambled_faults(slivered(faces, seed), seed, 1 << 24)
+    if scrambled_faults(faces, seed, 1).is_empty() {
+      large = faces.map(face => shapes.map_corners(face, p => skewed(p, seed, 1 << 24)))
+      expect faults.all(fault => is_doubled_cut(fault, large))
+    } else {
+      expect not faults.is_empty()
+    }
   }
+}
+
+// Where three faces coincide, two that face one way may be cut alike, and the other not. The new
+// edge then has only the doubled triangles, and is refused.
+fn is_doubled_cut(fault: Fault, faces: [Face]) -> Bool {
+  fault.kind == :overlap
+    and faces.any(face => faces.count(other => other.all(p => face.has(p))) >= 3)
+    and not faces.any(face => [0, 1, 2].any(i => {
+      stops = quarter_points(face[i], face[(i + 1) % 3])
+      stops.has(fault.from) and stops.has(fault.to)
+    }))
+}
+
+fn quarter_points(a: Point, b: Point) -> List<Point> {
+  List.filled_by(5, i => {
+    point(a.x + (b.x - a.x) / 4 * i, a.y + (b.y - a.y) / 4 * i, a.z + (b.z - a.z) / 4 * i)
+  })
 }
 
 test "a cavity is refused if it's sealed by solids that meet face to face" {
