@@ -13,6 +13,9 @@ from fractions import Fraction
 
 TRIANGLES = int(sys.argv[1]) if len(sys.argv) > 1 else 500_000
 
+# A run takes a second or so. One whose time grew with the square of the mesh would take hours.
+TIME_LIMIT = 40
+
 
 def ship(triangles):
     """A 300 m hull with a sheer line. Its two sides meet at the keel, the stem and the stern."""
@@ -57,6 +60,20 @@ def leaning_tube(triangles):
     return points, faces
 
 
+def sailboat(triangles):
+    """A tetrahedron, and above it a slanted sail of long triangles, with no thickness."""
+    rng = random.Random(1)
+    points = [(0, 0, 0), (6_000_000, 0, 0), (0, 6_000_000, 0), (0, 0, 6_000_000)]
+    faces = [(0, 2, 1), (0, 1, 3), (1, 2, 3), (2, 0, 3)]
+    for i in range(triangles // 2):
+        y, z = (3_000_000, 30_000_000) if i % 2 else (0, 7_000_000)
+        points.append((100 * i, y + rng.randrange(1000), z + rng.randrange(1_000_000)))
+    for a in range(4, len(points) - 3, 2):
+        for face in ((a, a + 2, a + 3), (a, a + 3, a + 1)):
+            faces += [face, face[::-1]]
+    return points, faces
+
+
 def save(name, points, faces):
     with open(name, "w") as file:
         file.writelines(f"v {x} {y} {z}\n" for x, y, z in points)
@@ -65,7 +82,8 @@ def save(name, points, faces):
 
 def run(*arguments, code=0):
     start = time.monotonic()
-    done = subprocess.run([os.environ["PROGRAM"], *arguments], capture_output=True, text=True)
+    command = [os.environ["PROGRAM"], *arguments]
+    done = subprocess.run(command, capture_output=True, text=True, timeout=TIME_LIMIT)
     print(f"{time.monotonic() - start:6.2f} s  {' '.join(arguments)}")
     assert done.returncode == code, done.stderr[:1000]
     return [line.split() for line in done.stdout.splitlines()[1:]] if code == 0 else done.stderr
@@ -143,5 +161,12 @@ def check_tube():
     assert abs(micrometers(row[0]) - micrometers(table[5][0])) <= 1
 
 
+def check_sail():
+    save("sail.obj", *sailboat(TRIANGLES))
+    [row] = run("at", "sail.obj", "20")
+    assert row[1:] == ["36.000000", "36.900000", "1.500000", "1.500000", "1.500000"]
+
+
 check_ship()
 check_tube()
+check_sail()
