@@ -60,17 +60,24 @@ def leaning_tube(triangles):
     return points, faces
 
 
-def sailboat(triangles):
-    """A tetrahedron, and above it a slanted sail of long triangles, with no thickness."""
+def sailboat(triangles, rows, thickness):
+    """A tetrahedron, and above it a wrinkled, slanted sail, whose two sides meet at its edge."""
     rng = random.Random(1)
+    columns = triangles // (4 * rows)
     points = [(0, 0, 0), (6_000_000, 0, 0), (0, 6_000_000, 0), (0, 0, 6_000_000)]
     faces = [(0, 2, 1), (0, 1, 3), (1, 2, 3), (2, 0, 3)]
-    for i in range(triangles // 2):
-        y, z = (3_000_000, 30_000_000) if i % 2 else (0, 7_000_000)
-        points.append((100 * i, y + rng.randrange(1000), z + rng.randrange(1_000_000)))
-    for a in range(4, len(points) - 3, 2):
-        for face in ((a, a + 2, a + 3), (a, a + 3, a + 1)):
-            faces += [face, face[::-1]]
+    for i in range(columns + 1):
+        for j in range(rows + 1):
+            y = 3_000_000 * j // rows + rng.randrange(1000)
+            z = 7_000_000 + (23_000_000 * j + rng.randrange(1_000_000)) // rows
+            is_inside = 0 < i < columns and 0 < j < rows
+            points += [(200 * i, y, z), (200 * i, y + thickness * is_inside, z)]
+    for i in range(columns):
+        for j in range(rows):
+            a = 4 + 2 * (i * (rows + 1) + j)
+            b = a + 2 * (rows + 1)
+            for face in ((a, b, b + 2), (a, b + 2, a + 2)):
+                faces += [face, tuple(corner + 1 for corner in reversed(face))]
     return points, faces
 
 
@@ -161,12 +168,17 @@ def check_tube():
     assert abs(micrometers(row[0]) - micrometers(table[5][0])) <= 1
 
 
-def check_sail():
-    save("sail.obj", *sailboat(TRIANGLES))
-    [row] = run("at", "sail.obj", "20")
-    assert row[1:] == ["36.000000", "36.900000", "1.500000", "1.500000", "1.500000"]
+def check_sails():
+    for rows, thickness in ((1, 0), (300, 0), (2, 1), (300, 1)):
+        save("sail.obj", *sailboat(TRIANGLES // 2, rows, thickness))
+        table = run("table", "sail.obj", "--from", "6", "--step", "5")
+        if thickness:
+            expect_rising(table[:-1])
+        else:
+            assert all(row[1:] == ["36.000000", "36.900000"] + 3 * ["1.500000"] for row in table)
+        assert run("draft", "sail.obj", "36.9") == table[:1]
 
 
 check_ship()
 check_tube()
-check_sail()
+check_sails()
