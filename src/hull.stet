@@ -48,7 +48,7 @@ pub fn Hull.new(surface: Mesh) -> Hull {
   // Some programs list corners clockwise. That's still a consistent facing.
   if volume < 0 { turn_over(edit facets) }
 
-  if waterplane.find_negative(Band(facets, surface.span.z)) is some(slab) {
+  if waterplane.find_fall(facets, surface.span.z) is some(slab) {
     fail Rejection.folded(surface.origin.z + slab.bottom, surface.origin.z + slab.top)
   }
 

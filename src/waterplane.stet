@@ -5,7 +5,7 @@
 // negative area. Areas here are doubled, as shadows are.
 import ./band { Band, total }
 import ./bounds { Ratio }
-import ./facet { Facet, Tip }
+import ./facet { Facet, Shadow, Tip }
 import ./grains { one, one_over }
 import ./mesh { Offset }
 import ./proofs/curve { blend, is_safe_curve }
@@ -23,7 +23,44 @@ pub spec fn never_falls(band: Band) -> Bool {
 }
 
 // Returns the lowest slab in which the area is negative anywhere.
-pub fn find_negative(band: Band) -> Slab? {
+pub fn find_fall(facets: [Facet], top: Offset) -> Slab? {
+  claim if result is none {
+    every w in 0..top { total(facets, w).volume <= total(facets, w + 1).volume }
+  }
+
+  fewer = merged(facets)
+  proof volumes_rise_alike(fewer, facets)
+  find_negative(Band(fewer, top))
+}
+
+// A facet's area depends only on its shadow and its corners' heights, so one can stand for all that
+// have those heights. A sheet's two sides then cancel once, and not in each slab that they cross.
+fn merged(facets: [Facet]) -> List<Facet> {
+  claim gain_alike(result, facets)
+
+  var kept = List<Facet>(), indexes = Map<(Offset, Offset, Offset), Int>()
+  for done, facet in facets {
+    invariant gain_alike(kept, facets[..done])
+    invariant every key, index in indexes { 0 <= index < kept.size and levels(kept[index]) == key }
+
+    if indexes.get(levels(facet)) is some(index)
+        and Shadow.of(i128(kept[index].shadow) + facet.shadow) is some(both) {
+      proof shadows_add(kept[index], facet, both)
+      kept[index].shadow = both
+    } else {
+      indexes[levels(facet)] = kept.size
+      kept.push(facet)
+    }
+  }
+
+  proof shadowless_gain_nothing(kept)
+  kept.retain(facet => facet.shadow != 0)
+  kept
+}
+
+fn levels(facet: Facet) -> (Offset, Offset, Offset) { (facet.low.z, facet.middle.z, facet.high.z) }
+
+fn find_negative(band: Band) -> Slab? {
   claim if result is none { never_falls(band) }
 
   proof gains_are_rises(band)

@@ -5,7 +5,7 @@ import ./shapes { Face, point }
 fn negative_slab(faces: [Face], height: Offset) -> Slab? {
   facets = faces.map(face => Facet(shapes.to_vertices(face)))
 
-  find_negative(Band(facets, height))
+  find_fall(facets, height)
 }
 
 // Fits a cubic to the model's volumes at `z` and the next three heights, and looks for a negative
@@ -55,4 +55,12 @@ test "an area that dips below zero between two corners is found, and one that to
 test "a slanted fin with no thickness is sound, though its area is only ever rounded" {
   fin: Face = [point(0, 0, 0), point(11, 3, 7), point(2, 13, 23)]
   expect negative_slab([fin, shapes.flipped(fin)], 23) is none
+}
+
+test "facets with the same heights all count, though their shadows are too large to add" {
+  far = mesh.max_span
+  floor: Face = [point(0, 0, 0), point(0, far, 0), point(far, 0, 1)]
+  floors = List.filled(3, floor)
+  expect negative_slab(floors + shapes.inside_out(floors), 1) is none
+  expect negative_slab(floors + shapes.inside_out(floors + [floor]), 1) is not none
 }

@@ -171,12 +171,13 @@ def check_tube():
 def check_sails():
     for rows, thickness in ((1, 0), (300, 0), (2, 1), (300, 1)):
         save("sail.obj", *sailboat(TRIANGLES // 2, rows, thickness))
-        table = run("table", "sail.obj", "--from", "6", "--step", "5")
+        table = run("table", "sail.obj", "--from", "6", "--step", "5", "--places", "20")
         if thickness:
             expect_rising(table[:-1])
         else:
-            assert all(row[1:] == ["36.000000", "36.900000"] + 3 * ["1.500000"] for row in table)
-        assert run("draft", "sail.obj", "36.9") == table[:1]
+            assert all(row[1:] == table[0][1:] for row in table)
+        assert [cell.rstrip("0") for cell in table[0][1:]] == ["36.", "36.9", "1.5", "1.5", "1.5"]
+        assert run("draft", "sail.obj", "36.9", "--places", "20") == table[:1]
 
 
 check_ship()

@@ -41,6 +41,33 @@ proof fn total_gains(facets: [Facet], w: Int) {
   }
 }
 
+spec fn gain_alike(a: [Facet], b: [Facet]) -> Bool {
+  every w: Offset {
+    a.sum(facet => facet_gain(facet, w)) == b.sum(facet => facet_gain(facet, w))
+  }
+}
+
+proof fn volumes_rise_alike(a: [Facet], b: [Facet]) {
+  require gain_alike(a, b)
+  claim every w: Offset {
+    total(a, w + 1).volume - total(a, w).volume == total(b, w + 1).volume - total(b, w).volume
+  } by {
+    total_gains(a, w)
+    total_gains(b, w)
+  }
+}
+
+proof fn shadows_add(first: Facet, second: Facet, both: Shadow) {
+  require heights(first) == heights(second), both == first.shadow + second.shadow
+  claim every w: Offset {
+    facet_gain(Facet { ..first, shadow: both }, w) == facet_gain(first, w) + facet_gain(second, w)
+  }
+}
+
+proof fn shadowless_gain_nothing(facets: [Facet]) {
+  claim gain_alike(facets.filter(facet => facet.shadow != 0), facets)
+}
+
 // What the sunk facets and the first `count` others add in the micrometer above w.
 spec fn gain(band: Band, count: Int, w: Int) -> Int {
   require 0 <= count <= band.crossing.size
