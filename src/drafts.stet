@@ -25,6 +25,8 @@ pub spec fn Row.is_right(self, ship: Hull, scale: Gauge) -> Bool {
 }
 
 pub fn measure(ship: Hull, scale: Gauge, draft: Draft) -> Row {
+  // With another origin, a row would be right for its gauge, but its center wouldn't be the hull's.
+  proved require scale.origin == ship.origin
   claim result.draft == draft and result.is_right(ship, scale)
 
   Row { draft, reading: scale.read(ship.band().moments(waterline(ship, draft))) }
@@ -56,7 +58,14 @@ pub fn round_step(length: Draft) -> Step {
 
 // Passes the rows to `visit` in batches, from the shallowest draft to the deepest.
 pub fn each_batch<E>(ship: Hull, scale: Gauge, series: Series, visit: fn([Row]) fails E) {
-  Sweep { ship, scale, series }.visit_rows(ship.band(), 0, series.last_index(), visit)
+  proved require scale.origin == ship.origin
+
+  sweep = Sweep { ship, scale, series }
+  whole = ship.band()
+  for batch in 0..=series.last_index() / batch_size {
+    first = batch * batch_size
+    visit(sweep.rows(whole, first, first + min(series.last_index() - first, batch_size - 1)))
+  }
 }
 
 type Sweep { ship: read Hull, scale: read Gauge, series: Series }
@@ -65,20 +74,6 @@ fn Sweep.waterline(self, index: Int) -> Offset { waterline(@ship, @series.draft(
 
 // A batch of rows is worked out on all cores, and a long table is never in memory all at once.
 const batch_size = 1024
-
-fn Sweep.visit_rows<E>(self, outer: Band, first: Int, last: Int, visit: fn([Row]) fails E) fails E {
-  proved require @ship.has_band(outer)
-
-  if last - first < batch_size {
-    visit(@rows(outer, first, last))
-    return
-  }
-
-  inner = outer.narrowed(@waterline(first), @waterline(last))
-  middle = first + (last - first) / 2
-  @visit_rows(inner, first, middle, visit)
-  @visit_rows(inner, middle + 1, last, visit)
-}
 
 fn Sweep.rows(self, outer: Band, first: Int, last: Int) -> List<Row> {
   proved require @ship.has_band(outer)

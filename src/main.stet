@@ -58,6 +58,7 @@ fn read_hull(file: cli.FileOrDash) -> Hull {
 }
 
 fn print_row(ship: Hull, scale: Gauge, draft: Draft) {
+  proved require scale.origin == ship.origin
   claim before report.Layout.row(layout, row) {
     row.draft == draft and row.is_right(ship, scale) and layout.places == scale.places
   }
@@ -68,6 +69,11 @@ fn print_row(ship: Hull, scale: Gauge, draft: Draft) {
 }
 
 fn print_table(ship: Hull, scale: Gauge, range: Range) {
+  proved require scale.origin == ship.origin
+  claim before report.Layout.row(layout, row) {
+    row.is_right(ship, scale) and layout.places == scale.places
+  }
+
   last = range.to else max(range.from, Meters.units(ship.height()))
   step = range.step else drafts.round_step(last - range.from)
   series = drafts.Series { first: range.from, last, step }
