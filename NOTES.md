@@ -5,9 +5,13 @@
 - **Where is draft measured from?** From the mesh's lowest point, and not from z = 0.
 - **How large can a hull be?** The integers have a fixed width, so a hull may span up to 2,147 m
   along each axis. It may lie anywhere that 64-bit coordinates reach.
-- **Should parts that overlap be merged?** They aren't. If a rudder is a separate solid that's pushed
-  into the hull, the space that they share counts twice. Likewise, a fold that turns a little of the
-  hull inside out is subtracted, and is refused only if it would make the volume fall.
+- **Should a mesh that passes through itself be refused, or its parts merged?** Neither is done,
+  unless they share a faulty edge. If a rudder or a tank is a separate solid in the hull, the space
+  that they share counts twice. Where a hull's sides cross over, what's inside out is subtracted, and
+  it's refused only if that would make the volume fall. Either remedy needs an exact test of every
+  pair of triangles that meet, and refusing would turn away a rudder that's pushed in by a hair.
+- **May three faces coincide?** If two that face one way share an edge that the third lacks, as a
+  sheet lying on the deck may, they're refused as doubled, though the volume would be right.
 - **May a hull have a sealed cavity?** It displaces no less water for having one, so a surface that
   faces inward inside the hull is refused as an inside-out part. So is a space that touching solids
   seal, if they meet face to face and share those faces' outlines. If they only meet along edges, or

@@ -40,14 +40,19 @@ mesh's own coordinates, and `kb_m` is its height above the lowest point. `--dens
 The exit code is 1 if the mesh is refused or the hull sinks, 2 for a wrong option or a file that
 can't be read, and 3 if output was lost, as to a full disk or a closed pipe.
 
+`check` doesn't look for triangles that pass through each other. Space that two solids share counts
+twice, and space where a hull's sides cross over is subtracted, so make one surface of them first.
+
 ## How it works
 Each triangle adds the signed column between its wet part and the waterline (src/facet.stet). Whole
 triangles give integers, which are summed in up to 256 bits. Cut ones give fractions, whose sum is
 bounded first by their count, then to 64 and 512 binary places, and only then found exactly
 (src/sum.stet). A number is printed as soon as both bounds round to the same digits.
 
-On four cores, a 300 m hull of two million triangles takes about 0.7 s and 400 MB for the usual
-table, and 1.2 s for 2,700 rows.
+On four cores, a 300 m hull of two million triangles takes about 1 s and 470 MB for the usual table.
+One shape is slow: a flat, slanted sheet with no thickness, whose two sides have different triangles,
+at heights where there's no hull. 4,000 long triangles of that take 15 s, and the time grows with
+their square.
 
 ## What's proved, and what's tested
 "Exact" here means what src/column.stet defines: each triangle is clipped at the waterline, and the
@@ -78,7 +83,8 @@ shows that any mesh whose volume would fall is refused.
 **Only tested:**
 - That open edges, inconsistent facing, and doubled or inside-out parts are refused and named, and
   that sound meshes are accepted, in any order. The tests compare generated triangles with a plain
-  count of their edges, and generated clusters of solids with how often each space is enclosed.
+  count of their edges, and generated clusters of solids, sheets and slivers with how often each
+  space is enclosed.
 - Reading files, and that no coordinate is rounded.
 - That each command uses the options that it was given, and that a table prints each of its drafts
   once, in order.

@@ -23,8 +23,9 @@ pub Fault is Shown {
   }
 }
 
-// Returns every faulty edge, in the order that the file gives their points. If the edges are
-// all sound but the mesh's parts face different ways, returns one edge of each part that's wrong.
+// Returns every faulty edge, in the order that the file gives their points, and then any faulty
+// stretches of seams. If those are all sound but the mesh's parts face different ways, returns one
+// edge of each part that's wrong.
 pub fn find_faults(surface: Mesh) -> List<Fault> {
   var survey = Survey { surface, parts: Shells(surface.triangles.size) }, stitched = List<Fan>()
   is_sliver = surface.triangles.map(triangle => seams.is_sliver(surface, triangle))

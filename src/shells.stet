@@ -5,8 +5,8 @@
 import ./facet { Facet }
 import ./mesh { Mesh }
 
-// This is a disjoint-set forest of triangles. A parent never comes after its child, so a shell's
-// root is its first triangle.
+// This is a disjoint-set forest of triangles, or of a seam's edges. A parent never comes after its
+// child, so a shell's root is its first triangle.
 pub type Shells { parents: List<u32> }
 
 pub fn Shells.new(triangle_count: Size) -> Shells {
