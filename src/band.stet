@@ -48,11 +48,7 @@ pub fn Band.narrowed(self, bottom: Offset, top: Offset) -> Band {
   claim every waterline in bottom..=top { result.solid(waterline) == @solid(waterline) }
 
   var band = Band { bottom, top, sunk: @sunk, crossing: [] }
-  for facet in @crossing {
-    invariant band.bottom == bottom and band.top == top
-
-    band.sort_in(facet)
-  }
+  for facet in @crossing { band.sort_in(facet) }
 
   band
 }

@@ -59,7 +59,6 @@ fn facets_of(surface: Mesh) -> List<Facet> {
   claim adds_up_to(result, surface.faces(), surface.origin)
 
   var facets = List<Facet>()
-  proof nothing_adds_up(surface.origin)
   for done, triangle in surface.triangles {
     spec seen = mesh.faces_of(surface.points, surface.triangles[..done])
 

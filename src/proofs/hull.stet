@@ -9,8 +9,6 @@ spec fn adds_up_to(facets: [Facet], faces: [column.Face], origin: Point) -> Bool
   }
 }
 
-proof fn nothing_adds_up(origin: Point) { claim adds_up_to([], [], origin) }
-
 proof fn one_more_adds_up(
   facets: [Facet],
   faces: [column.Face],

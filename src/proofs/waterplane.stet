@@ -52,6 +52,7 @@ proof fn volumes_rise_alike(a: [Facet], b: [Facet]) {
   claim every w: Offset {
     total(a, w + 1).volume - total(a, w).volume == total(b, w + 1).volume - total(b, w).volume
   } by {
+    // Each side is the sum of its facets' gains.
     total_gains(a, w)
     total_gains(b, w)
   }
