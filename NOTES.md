@@ -1,21 +1,7 @@
 # Notes
 
 ## Open questions about the spec
-- **Which mesh formats?** The spec names none. The program reads Wavefront OBJ and STL, with z up.
-- **Where is draft measured from?** From the mesh's lowest point, and not from z = 0.
-- **How large can a hull be?** The integers have a fixed width, so a hull may span up to 2,147 m
-  along each axis. It may lie anywhere that 64-bit coordinates reach.
-- **Should a mesh that passes through itself be refused, or its parts merged?** Neither is done,
-  unless they share a faulty edge. If a rudder or a tank is a separate solid in the hull, the space
-  that they share counts twice. Where a hull's sides cross over, what's inside out is subtracted, and
-  it's refused only if that would make the volume fall. Either remedy needs an exact test of every
-  pair of triangles that meet, and refusing would turn away a rudder that's pushed in by a hair.
-- **May three faces coincide?** If two that face one way share an edge that the third lacks, as a
-  sheet lying on the deck may, they're refused as doubled, though the volume would be right.
-- **May a hull have a sealed cavity?** It displaces no less water for having one, so a surface that
-  faces inward inside the hull is refused as an inside-out part. So is a space that touching solids
-  seal, if they meet face to face and share those faces' outlines. If they only meet along edges, or
-  share none, it goes unnoticed and isn't counted.
+None.
 
 ## Rules that must always hold
 1. Every digit that's printed is right: it's the exact answer, rounded once.
@@ -26,6 +12,7 @@
 6. A coordinate is never rounded. One that isn't a whole number of micrometers is refused.
 
 ## Other rules
+- A hull may span up to 2,147 m along each axis, and may lie anywhere that 64-bit coordinates reach.
 - A tie rounds toward the higher number, even below zero, so a center moves exactly as its hull does.
 - Drafts, loads and densities may have up to six decimal places. More are refused, and not rounded.
 - A draft above the hull's top gives the whole hull. A row with no volume has `-` for its center.
@@ -42,6 +29,15 @@
 - A part is a surface that's closed by itself. Pieces that need others to close them at an edge are
   one part, and are judged by their total volume. Triangles that lie back to back at an edge close
   each other there, and join no part.
+- Parts that overlap are neither merged nor refused, unless they share a faulty edge. Their volumes
+  are added.
+- Where a part's sides cross over, what's inside out is subtracted. That's refused only if it would
+  make the volume fall.
+- Where three faces coincide, as when a sheet lies on the deck, two that face one way are refused as
+  doubled if they share an edge that the third lacks.
+- A surface that faces inward inside the hull is refused as an inside-out part. So is a cavity that
+  touching solids seal, if they meet face to face and share those faces' outlines. If they only meet
+  along edges, or share none, it goes unnoticed and isn't counted.
 - A file's format is told from its contents. STL normals are ignored.
 - A line may end with LF, CR LF or CR, and holds one statement.
 - An OBJ face has to be a triangle, and to come after its vertices. Free-form surfaces are refused.
