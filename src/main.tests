@@ -254,6 +254,16 @@ test "a second hull with each facet on one line is refused, and not left out" wi
   })
 }
 
+test "a second hull on the line of a normal is refused, and not left out" with scenarios {
+  text = to_obj(barge())
+    + "vn 0 0 1 v 0 6000000 0 v 2000000 6000000 0 v 0 8000000 0 v 0 6000000 2000000 "
+    + "f -4 -2 -3 f -4 -3 -1 f -4 -1 -2 f -3 -2 -1\n"
+  with_barge(() => {
+    expect run_command("at - 2", input: text)
+      == refused("line 49: each statement needs a line of its own")
+  })
+}
+
 table Gap | text: Str {
   lf      | "\n"
   cr_lf   | "\r\n"
