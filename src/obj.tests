@@ -40,3 +40,36 @@ test "a mesh has to have a triangle, and to fit the integers" {
   far = each("2147483653 0 10", "5 2147483647 10", "5 0 -9223372036854775808")
   expect parse("{three}v {far}\nf 1 2 4") fails mesh.ShapeError.too_large
 }
+
+// A comment or a name takes the rest of its line, and here has the words of other statements.
+table Statement | text: Str        | takes_rest: Bool {
+  vertex        | "v 1 2 3"        | false
+  face          | "f 1 2 3"        | false
+  normal        | "vn 0 0 1"       | false
+  texture       | "vt 0.5 0.5"     | false
+  parameter     | "vp 0.5"         | false
+  smoothing     | "s off"          | false
+  polyline      | "l 1 2"          | false
+  points        | "p 1"            | false
+  comment       | "# v f"          | true
+  group         | "g v f"          | true
+  object        | "o f"            | true
+  material      | "usemtl v"       | true
+  library       | "mtllib v f.mtl" | true
+}
+
+type Line = List<Statement> where 1 <= it.size <= 4
+
+test "each vertex and face on a line is read, or the line is refused" (line: Line) {
+  meant = line[..line.find_where(statement => statement.takes_rest) else line.size]
+  var parser = Parser()
+  for earlier in "{three}f 1 2 3".lines() { parser.read_line(earlier) }
+  parser.read_line(line.map(statement => statement.text).join(" ")) catch problem {
+    expect line.size > 1 and not meant.is_empty() and line[1] != :comment
+    expect problem == if line[0] is :face { Problem.not_a_triangle } else { Problem.run_together }
+    return
+  }
+
+  expect parser.vertices.size == 3 + meant.count(statement => statement is :vertex)
+  expect parser.finish().triangles.size == 1 + meant.count(statement => statement is :face)
+}
