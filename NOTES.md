@@ -39,7 +39,8 @@ None.
   touching solids seal, if they meet face to face and share those faces' outlines. If they only meet
   along edges, or share none, it goes unnoticed and isn't counted.
 - A file's format is told from its contents. STL normals are ignored.
-- A line may end with LF, CR LF or CR, and holds one statement.
+- A line may end with LF, CR LF or CR, and holds one statement. In OBJ, a comment or a name runs to
+  the end of its line, whatever words it has. A `v` or an `f` after any other statement is refused.
 - An OBJ face has to be a triangle, and to come after its vertices. Free-form surfaces are refused.
 - A coordinate may be written as `1200.0` or `1.2e3`, if it's exactly whole. Binary STL's floats
   can't hold every micrometer beyond 16.7 m, and are taken as they stand.

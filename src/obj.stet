@@ -14,9 +14,7 @@ pub fn Parser.read_line(edit self, line: [u8]) {
   match next_word(edit words) {
     "v" => {
       @vertices.push(@builder.add_point(syntax.read_point(edit words)))
-
-      // A weight or a color may follow the coordinates.
-      if (copy words).any(word => word is "v" | "f") { fail Problem.run_together }
+      skip_rest(words)  // A weight or a color may follow the coordinates.
     }
     "f" => {
       a = @read_corner(next_word(edit words))
@@ -25,9 +23,15 @@ pub fn Parser.read_line(edit self, line: [u8]) {
       if not next_word(edit words).is_empty() { fail Problem.not_a_triangle }
       @builder.add_triangle([a, b, c])
     }
-    "" | "vn" | "vt" | "vp" | "g" | "o" | "s" | "l" | "p" | "usemtl" | "mtllib" => {}
+    "vn" | "vt" | "vp" | "s" | "l" | "p" => skip_rest(words)
+    "" | "g" | "o" | "usemtl" | "mtllib" => {}  // A name may have any words.
     else => fail Problem.unknown_statement
   }
+}
+
+// If a whole solid were skipped with the rest of a line, no edge would be open to show it.
+fn skip_rest(words: ByteWordParts) {
+  if (copy words).any(word => word is "v" | "f") { fail Problem.run_together }
 }
 
 // Reads a corner such as 7 or 7/2/5. A negative number counts back from the latest vertex.
