@@ -173,16 +173,18 @@ test "doubled and inside-out parts are named, and no command measures them" with
   })
 }
 
-test "a sheet and a folded hull are refused, each with its reason" with scenarios {
-  sheet = barge()[0]
-  folded = shapes.cube(0, 0, 0, 100).map(face => {
+fn folded_box() -> List<Face> {
+  shapes.cube(0, 0, 0, 100).map(face => {
     shapes.map_corners(face, p => if p == point(0, 0, 100) { point(1, 1, -20) } else { p })
   })
+}
 
+test "a sheet and a folded hull are refused, each with its reason" with scenarios {
+  sheet = barge()[0]
   with_barge(() => {
     expect run_command("check -", input: to_obj([sheet, shapes.flipped(sheet)]))
       == refused("the mesh encloses no volume")
-    expect run_command("check -", input: to_obj(folded))
+    expect run_command("check -", input: to_obj(folded_box()))
       == refused("the mesh passes through itself, and is inside out between z = -20 and z = 0")
   })
 }
@@ -349,5 +351,122 @@ test "the README's skiff floats at its draft" with scenarios {
        draft_m  volume_m3  displacement_t  center_x_m  center_y_m      kb_m
       0.363433   1.170738        1.200006    2.073309    0.000000  0.253888
       """)
+  })
+}
+
+fn warning(part_count: Int) -> Text {
+  "hull: warning: {part_count} parts may overlap, and any space that they share counts twice "
+    + "(see check)\n"
+}
+
+test "a tank inside the skiff is warned of" with scenarios {
+  tank = shapes.cuboid(point(2_000_000, -300_000, 150_000), point(3_000_000, 300_000, 450_000))
+  with_barge(() => {
+    write_file("skiff.obj", concat([skiff, to_obj(tank)]))
+    result = run_command("draft skiff.obj 1.2")
+    expect result.exit_code == 0 and result.stdout.lines()[1].starts_with("0.344673")
+    expect result.stderr == warning(2)
+    expect run_command("check skiff.obj") == printed("""
+      the mesh is closed, but 2 parts may overlap:
+        part with triangle 1: 5.626667 m3, from (0, -1000000, 0) to (6000000, 1000000, 1100000)
+        part with triangle 19: 0.180000 m3, from (2000000, -300000, 150000) to (3000000, 300000, 450000)
+      """)
+  })
+}
+
+// This is the barge, with its starboard side at y = 0.
+fn pontoon() -> List<Face> { shapes.moved(barge(), 0, 2_000_000, 0) }
+
+fn keel(top: Int) -> List<Face> {
+  shapes.cuboid(point(4_000_000, 1_000_000, -1_000_000), point(6_000_000, 2_000_000, top))
+}
+
+test "check lists a tank, and a keel that's pushed in by a hair" with scenarios {
+  tank = shapes.cuboid(point(1_000_000, 1_000_000, 500_000), point(2_000_000, 2_000_000, 1_000_000))
+  with_barge(() => {
+    expect run_command("check -", input: to_obj(pontoon() + tank)) == printed("""
+      the mesh is closed, but 2 parts may overlap:
+        part with triangle 1: 80.000000 m3, from (0, 0, 0) to (10000000, 4000000, 2000000)
+        part with triangle 13: 0.500000 m3, from (1000000, 1000000, 500000) to (2000000, 2000000, 1000000)
+      """)
+    expect run_command("check -", input: to_obj(pontoon() + keel(1))) == printed("""
+      the mesh is closed, but 2 parts may overlap:
+        part with triangle 1: 80.000000 m3, from (0, 0, 0) to (10000000, 4000000, 2000000)
+        part with triangle 13: 2.000002 m3, from (4000000, 1000000, -1000000) to (6000000, 2000000, 1)
+      """)
+  })
+}
+
+test "check lists only the parts that may overlap, with positive volumes" with scenarios {
+  rudder = shapes.cuboid(point(9_000_000, -250_000, -500_000), point(9_250_000, 250_000, 500_000))
+  faces = shapes.inside_out(shapes.cube(-5_000_000, 0, 0, 1_000_000) + barge() + rudder)
+  with_barge(() => {
+    expect run_command("check - --places 2", input: to_obj(faces)) == printed("""
+      the mesh is closed, but 2 parts may overlap:
+        part with triangle 13: 80.00 m3, from (0, -2000000, 0) to (10000000, 2000000, 2000000)
+        part with triangle 25: 0.13 m3, from (9000000, -250000, -500000) to (9250000, 250000, 500000)
+      """)
+  })
+}
+
+test "parts may overlap if only their boxes do" with scenarios {
+  wedge = shapes.tetrahedron(
+    point(0, 0, 0),
+    point(3_000_000, 0, 0),
+    point(0, 3_000_000, 0),
+    point(0, 0, 3_000_000),
+  )
+
+  block = shapes.cube(2_000_000, 2_000_000, 2_000_000, 2_000_000)
+  with_barge(() => {
+    expect run_command("check -", input: to_obj(wedge + block)) == printed("""
+      the mesh is closed, but 2 parts may overlap:
+        part with triangle 1: 4.500000 m3, from (0, 0, 0) to (3000000, 3000000, 3000000)
+        part with triangle 5: 8.000000 m3, from (2000000, 2000000, 2000000) to (4000000, 4000000, 4000000)
+      """)
+  })
+}
+
+test "a keel that only touches, a second hull and a sail overlap nothing" with scenarios {
+  sail: Face = [
+    point(2_000_000, 1_000_000, 1_000_000),
+    point(6_000_000, 2_000_000, 1_000_000),
+    point(4_000_000, 3_000_000, 8_000_000),
+  ]
+
+  extra = each(keel(0) + shapes.moved(pontoon(), 0, 6_000_000, 0), [sail, shapes.flipped(sail)])
+  with_barge(() => {
+    expect run_command("check -", input: to_obj(pontoon() + extra))
+      == printed("the mesh is a sound hull")
+  })
+}
+
+test "parts that overlap still get their row, and a warning comes before a sinking" with scenarios {
+  post =
+    shapes.cuboid(point(1_000_000, 1_000_000, -1_000_000), point(2_000_000, 2_000_000, 1_000_000))
+  row = printed("""
+     draft_m  volume_m3  displacement_t  center_x_m  center_y_m      kb_m
+    3.000000  82.000000       84.050000    4.914634    1.987805  1.975610
+    """)
+  with_barge(() => {
+    write_file("hull.obj", to_obj(pontoon() + post))
+    for command in ["at hull.obj 3", "table hull.obj --from 3", "draft hull.obj 84.05"] {
+      expect run_command(command) == CommandResult { ..row, stderr: warning(2) }
+    }
+
+    sinking = refused(
+      "the hull sinks under that load: it displaces about 84.050000 t when it's fully under"
+    )
+
+    expect run_command("draft hull.obj 85")
+      == CommandResult { ..sinking, stderr: warning(2) + sinking.stderr }
+  })
+}
+
+test "a mesh that's refused gets no warning" with scenarios {
+  command = each("check -", "table -", "at - 1", "draft - 1")
+  with_barge(() => {
+    expect run_command(command, input: to_obj(folded_box() + shapes.cube(50, 50, 50, 10)))
+      == refused("the mesh passes through itself, and is inside out between z = -20 and z = 0")
   })
 }
