@@ -1,6 +1,8 @@
 // These tests run the real main on a simulated machine.
 import big
+import random
 import server/scenarios { CommandResult, run_command, start_command, write_file }
+import ./mesh { Point }
 import ./model { Exact, whole }
 import ./shapes { Face, point, to_obj }
 
@@ -468,5 +470,101 @@ test "a mesh that's refused gets no warning" with scenarios {
   with_barge(() => {
     expect run_command(command, input: to_obj(folded_box() + shapes.cube(50, 50, 50, 10)))
       == refused("the mesh passes through itself, and is inside out between z = -20 and z = 0")
+  })
+}
+
+// A shape that fills a box on a coarse grid, so that boxes often touch, nest or just miss.
+data Piece { shape: Shape, low: [GridLine; 3], size: [GridSize; 3] }
+type GridLine = Int where 0 <= it < 5
+type GridSize = Int where 1 <= it <= 3
+
+// A shape encloses this many sixths of its box.
+table Shape | sixths: Int {
+  block     | 6
+  wedge     | 1
+  sail      | 0
+  sleeve    | 0
+}
+
+// The grid's lines are a meter apart, and its zero is at `shift`.
+fn Piece.place(self, unit: Point, shift: [i32; 3]) -> Point {
+  point(
+    shift[0] + 1_000_000 * (@low[0] + unit.x * @size[0]),
+    shift[1] + 1_000_000 * (@low[1] + unit.y * @size[1]),
+    shift[2] + 1_000_000 * (@low[2] + unit.z * @size[2]),
+  )
+}
+
+fn Piece.faces(self, shift: [i32; 3]) -> List<Face> {
+  slope: Face = [point(1, 0, 0), point(0, 1, 0), point(0, 0, 1)]
+  unit_faces: List<Face> = match @shape {
+    :block => shapes.cube(0, 0, 0, 1)
+    :wedge => shapes.tetrahedron(point(0, 0, 0), slope[0], slope[1], slope[2])
+    :sail => [slope, shapes.flipped(slope)]
+    :sleeve => shapes.sleeve(1)
+  }
+
+  unit_faces.map(face => shapes.map_corners(face, unit => @place(unit, shift)))
+}
+
+fn Piece.corners(self) -> Set<Point> { Set.of(@faces([0, 0, 0]).flat_map(face => copy face[..])) }
+
+// The grid's cubes that are in the box of a piece that encloses anything.
+fn Piece.cubes(self) -> Set<[Int; 3]> {
+  [long, wide, high] = @size
+  Set.of(List.filled_by(if @shape.sixths == 0 { 0 } else { long * wide * high }, i => {
+    [@low[0] + i % long, @low[1] + i / long % wide, @low[2] + i / long / wide]
+  }))
+}
+
+// Pieces with an edge in common could be one part, or be refused. shells.tests has those.
+fn with_no_edge_in_common(pieces: [Piece]) -> List<Piece> {
+  var kept = List<Piece>()
+  for piece in pieces {
+    if kept.all(other => other.corners().intersection(piece.corners()).size < 2) {
+      kept.push(piece)
+    }
+  }
+
+  kept
+}
+
+type Pieces = List<Piece> where 1 <= it.size <= 12
+
+test "every command tells of just the parts whose boxes share space, in any order and place" (
+  drawn: Pieces,
+  seed: u64,
+  shift: [i32; 3],
+  is_inward: Bool,
+) with scenarios {
+  pieces = with_no_edge_in_common([Piece { ..drawn[0], shape: :block }] + drawn[1..])
+  var rng = random.new(seed), owned = List<(Int, Face)>(), lines = List<Text>(), seen = Set<Int>()
+  for owner, piece in pieces { owned.extend(piece.faces(shift).map(face => (owner, face))) }
+  rng.shuffle(edit owned)
+  for index, (owner, _) in owned {
+    piece = pieces[owner]
+    if not seen.has(owner) and pieces.count(other => other.cubes().has_any(piece.cubes())) > 1 {
+      volume = (piece.cubes().size * piece.shape.sixths + 3) / 6
+      (low, high) = (piece.place(point(0, 0, 0), shift), piece.place(point(1, 1, 1), shift))
+      lines.push("\n  part with triangle {index + 1}: {volume} m3, from {low} to {high}")
+    }
+
+    seen.add(owner)
+  }
+
+  text = to_obj(owned.map(((_, face)) => if is_inward { shapes.flipped(face) } else { face }))
+  with_barge(() => {
+    expect run_command("check - --places 0", input: text)
+      == if lines.is_empty() {
+        printed("the mesh is a sound hull")
+      } else {
+        printed("the mesh is closed, but {lines.size} parts may overlap:{lines.join("")}")
+      }
+
+    for command in ["table - --step 9", "at - 1", "draft - 1"] {
+      result = run_command(command, input: text)
+      expect result.exit_code == 0
+      expect result.stderr == if lines.is_empty() { "" } else { warning(lines.size) }
+    }
   })
 }
