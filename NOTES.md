@@ -10,6 +10,9 @@ None.
 4. A mesh with an open edge or inconsistent facing gets no numbers, and its faulty edges are named.
 5. The draft found for a load carries that load, and a micrometer less doesn't.
 6. A coordinate is never rounded. One that isn't a whole number of micrometers is refused.
+7. Space that two parts share is never counted twice without a warning.
+8. Reordering the triangles or shifting the hull never changes which parts may overlap, or their
+   volumes.
 
 ## Other rules
 - A hull may span up to 2,147 m along each axis, and may lie anywhere that 64-bit coordinates reach.
@@ -28,9 +31,15 @@ None.
   inside-out part whose edges are all sound is named by one of them.
 - A part is a surface that's closed by itself. Pieces that need others to close them at an edge are
   one part, and are judged by their total volume. Triangles that lie back to back at an edge close
-  each other there, and join no part.
+  each other there, and join no part. Nor does a sliver, so it never gives a part its number.
 - Parts that overlap are neither merged nor refused, unless they share a faulty edge. Their volumes
   are added.
+- Two parts may overlap if their boxes share some volume, whether or not the parts do. A part's box
+  is the smallest that holds it and has its edges along the axes. A part that encloses no volume is
+  left out.
+- `check` lists each part that may overlap once, by its lowest triangle number and in that order,
+  with its whole volume, which is never negative. The other commands warn before they print anything
+  else, even if the hull then sinks. A mesh that's refused gets no warning.
 - Where a part's sides cross over, what's inside out is subtracted. That's refused only if it would
   make the volume fall.
 - Where three faces coincide, as when a sheet lies on the deck, two that face one way are refused as

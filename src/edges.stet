@@ -3,7 +3,7 @@ import sorted/numbers
 import ./fan { Blade, Fan }
 import ./mesh { Mesh, Point, Triangle }
 import ./seams
-import ./shells { Shells }
+import ./shells { Shell, Shells }
 
 pub table FaultKind | label: Str {
   open              | "open edge"
@@ -23,10 +23,13 @@ pub Fault is Shown {
   }
 }
 
-// Returns every faulty edge, in the order that the file gives their points, and then any faulty
-// stretches of seams. If those are all sound but the mesh's parts face different ways, returns one
+// The parts are only known once every edge is sound.
+pub data Findings { faults: List<Fault>, parts: List<Shell> = [] }
+
+// Finds every faulty edge, in the order that the file gives their points, and then any faulty
+// stretches of seams. If those are all sound but the mesh's parts face different ways, names one
 // edge of each part that's wrong.
-pub fn find_faults(surface: Mesh) -> List<Fault> {
+pub fn inspect(surface: Mesh) -> Findings {
   var survey = Survey { surface, parts: Shells(surface.triangles.size) }, stitched = List<Fan>()
   is_sliver = surface.triangles.map(triangle => seams.is_sliver(surface, triangle))
   each_edge(surface, edge => {
@@ -47,18 +50,21 @@ pub fn find_faults(surface: Mesh) -> List<Fault> {
     seams.each_stretch(surface, stitched, around => survey.add_fan(around))
   }
 
-  if not survey.faults.is_empty() { return take survey.faults }
+  if not survey.faults.is_empty() { return Findings { faults: take survey.faults } }
 
   survey.join_loose_ends()
-  survey.parts.find_inside_out(surface).map(index => {
-    [from, to, _] = surface.triangles[index]
+  parts = survey.parts.measure(surface)
+  faults = shells.find_inside_out(parts).map(shell => {
+    [from, to, _] = surface.triangles[shell.first_triangle]
     Fault {
       kind: :inside_out,
       from: surface.points[from],
       to: surface.points[to],
-      triangle_numbers: [index + 1],
+      triangle_numbers: [shell.first_triangle + 1],
     }
   })
+
+  Findings { faults, parts }
 }
 
 // What the edges have shown so far.

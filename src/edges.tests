@@ -1,6 +1,6 @@
 import ./shapes { Face, cube, flipped, point, to_mesh }
 
-fn faults_of(faces: [Face]) -> List<Fault> { find_faults(to_mesh(faces)) }
+fn faults_of(faces: [Face]) -> List<Fault> { inspect(to_mesh(faces)).faults }
 
 test "closed solids have no faults, even where they touch" {
   neighbor = each(cube(5, 0, 0, 2), cube(2, 2, 2, 2), cube(2, 2, 0, 2), cube(2, 0, 0, 2))

@@ -114,6 +114,11 @@ pub fn Gauge.read(self, moments: Moments) -> Reading {
   sum.settle(precision => @try_to_read(moments, precision))
 }
 
+// Takes six times a number of cubic micrometers, and rounds it as a reading's volume is rounded.
+pub fn Gauge.read_volume(self, volume: i128) -> Integer {
+  Ratio(volume).times(@volume_scale).rounded()
+}
+
 // Returns none if any digit is uncertain at this precision.
 fn Gauge.try_to_read(self, moments: Moments, precision: Precision) -> Reading? {
   claim if result is some(reading) { @is_right(reading, moments.solid()) }

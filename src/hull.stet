@@ -1,9 +1,11 @@
 // A mesh that has passed every check. Only a Hull can be measured.
 import ./band { Band }
 import ./column { Solid, wet_columns }
-import ./edges { Fault }
+import ./edges { Fault, Findings }
 import ./facet { Facet }
 import ./mesh { Mesh, Offset, Point, Vertex }
+import ./overlap
+import ./shells { Shell }
 import ./waterplane
 
 part proofs/hull
@@ -12,6 +14,7 @@ pub type Hull {
   facets: List<Facet>,  // These face outward. Upright ones add nothing, and are left out.
   pub readonly origin: Point,
   pub readonly span: Vertex,
+  pub readonly overlapping: List<Shell>,  // Any space that these parts share counts twice.
 }
   // The volume never falls as the waterline rises.
   claim every w in 0..@span.z {
@@ -38,7 +41,7 @@ pub spec fn Hull.is_made_of(self, surface: Mesh) -> Bool {
 pub fn Hull.new(surface: Mesh) -> Hull {
   claim if succeeds { result.is_made_of(surface) }
 
-  faults = edges.find_faults(surface)
+  Findings { faults, parts } = edges.inspect(surface)
   if not faults.is_empty() { fail Rejection.faulty_edges(faults) }
 
   var facets = facets_of(surface), volume: i128 = 0
@@ -52,7 +55,7 @@ pub fn Hull.new(surface: Mesh) -> Hull {
     fail Rejection.folded(surface.origin.z + slab.bottom, surface.origin.z + slab.top)
   }
 
-  Hull { facets, origin: surface.origin, span: surface.span }
+  Hull { facets, origin: surface.origin, span: surface.span, overlapping: overlap.find(parts) }
 }
 
 fn facets_of(surface: Mesh) -> List<Facet> {

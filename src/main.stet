@@ -92,9 +92,13 @@ fn run(options: Options) {
   }
 
   ship = read_hull(file)
+  if options.command is not :check(_) and not ship.overlapping.is_empty() {
+    io.print_error("hull: {report.overlap_warning(ship.overlapping.size)}")
+  }
+
   scale = Gauge(ship.origin, options.density, options.places)
   match options.command {
-    :check(_) => io.write_stdout("the mesh is a sound hull\n")
+    :check(_) => io.write_stdout(report.verdict_text(ship, scale))
     :table(_, range) => print_table(ship, scale, range)
     :at(_, draft) => print_row(ship, scale, draft)
     :draft(_, load) => {

@@ -107,6 +107,11 @@ fn relative(point: Point, origin: Point) -> Vertex {
   Vertex { x: i32(point.x - origin.x), y: i32(point.y - origin.y), z: i32(point.z - origin.z) }
 }
 
+// Returns a vertex's position in the file's own coordinates.
+pub fn Point.plus(self, offset: Vertex) -> Point {
+  Point { x: @x + offset.x, y: @y + offset.y, z: @z + offset.z }
+}
+
 // Collects triangles, and gives points that are in the same place the same index.
 pub type Builder { indexes: Map<Point, u32>, triangles: List<Triangle> }
 

@@ -3,6 +3,7 @@ import big { Integer }
 import ./drafts { Row }
 import ./gauge { Gauge }
 import ./hull { Hull, Rejection }
+import ./shells { Shell }
 
 part proofs/report
 
@@ -16,6 +17,23 @@ pub fn rejection_text(rejection: Rejection) -> Text {
     :folded(bottom, top) =>
       "the mesh passes through itself, and is inside out between z = {bottom} and z = {top}"
   }
+}
+
+// What `check` says of a mesh that's accepted.
+pub fn verdict_text(ship: Hull, scale: Gauge) -> Text {
+  if ship.overlapping.is_empty() { return "the mesh is a sound hull\n" }
+  listed = ship.overlapping.map(shell => "  {part_text(shell, scale)}\n").join("")
+  "the mesh is closed, but {ship.overlapping.size} parts may overlap:\n{listed}"
+}
+
+fn part_text(shell: Shell, scale: Gauge) -> Text {
+  volume = fixed_point(scale.read_volume(shell.volume.abs()), scale.places)
+  (low, high) = (scale.origin.plus(shell.extent.low), scale.origin.plus(shell.extent.high))
+  "part with triangle {shell.first_triangle + 1}: {volume} m3, from {low} to {high}"
+}
+
+pub fn overlap_warning(part_count: Size) -> Text {
+  "warning: {part_count} parts may overlap, and any space that they share counts twice (see check)"
 }
 
 // `submerged` is the row for the hull's full height.

@@ -2,6 +2,7 @@
 //
 // One can be inside out while every edge is sound. Its volume would then be taken from the hull's
 // instead of added.
+import ./extent { Extent }
 import ./facet { Facet }
 import ./mesh { Mesh }
 
@@ -28,16 +29,36 @@ pub fn Shells.root(edit self, triangle: Int) -> u32 {
   at
 }
 
-// Returns the first triangle of each shell that faces the other way from the mesh as a whole.
-pub fn Shells.find_inside_out(edit self, surface: Mesh) -> List<Int> {
-  var volumes = Map<u32, i128>(), total: i128 = 0
+// Returns the shells in the order of their first triangles.
+pub fn Shells.measure(edit self, surface: Mesh) -> List<Shell> {
+  var members = Map<u32, List<u32>>()
   for index, triangle in surface.triangles {
-    if mesh.is_collapsed(triangle) { continue }
-    share = Facet(surface.corners(triangle)).column(0)
-    volumes.get_or_insert(@root(index), 0) += share
-    total += share
+    if not mesh.is_collapsed(triangle) { members.get_or_insert(@root(index), []).push(u32(index)) }
   }
 
-  wrong_sign = if total < 0 { 1 } else { -1 }
-  volumes.filter_map((root, volume) => if volume.sign() == wrong_sign { Int(root) } else { none })
+  members.map((_, triangles) => Shell(surface, triangles))
+}
+
+pub data Shell {
+  first_triangle: Int,  // This is an index into the mesh's triangles.
+  volume: i128,         // This is times 6, and is negative if the shell faces inward.
+  extent: Extent,
+}
+
+// Takes the indexes of its triangles, from the lowest up.
+fn Shell.new(surface: Mesh, triangles: [u32]) -> Shell {
+  var volume: i128 = 0, box = Extent.at(surface.vertex(surface.triangles[triangles[0]][0]))
+  for index in triangles {
+    corners = surface.corners(surface.triangles[index])
+    volume += Facet(corners).column(0)
+    for corner in corners { box = box.joined(Extent.at(corner)) }
+  }
+
+  Shell { first_triangle: triangles[0], volume, extent: box }
+}
+
+// Returns the shells that face the other way from the mesh as a whole.
+pub fn find_inside_out(parts: [Shell]) -> List<Shell> {
+  wrong_sign = if parts.sum(shell => shell.volume) < 0 { 1 } else { -1 }
+  parts.filter(shell => shell.volume.sign() == wrong_sign)
 }

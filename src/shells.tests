@@ -72,7 +72,7 @@ fn scrambled_faults(faces: [Face], seed: u64, size: Int) -> List<Fault> {
   var rng = random.new(seed)
   var changed = faces.map(face => shapes.map_corners(face, p => skewed(p, seed, size)))
   rng.shuffle(edit changed)
-  edges.find_faults(shapes.to_mesh(changed))
+  edges.inspect(shapes.to_mesh(changed)).faults
 }
 
 fn expect_faults_by_weight(parts: [Part], seed: u64, size: Int) {
