@@ -1,19 +1,51 @@
 // Boxes whose edges run along the axes.
-import ./mesh { Vertex }
+import ./mesh { Axis, Offset, Vertex, max_span }
 
+// A box is empty if its ends are the wrong way around on any axis.
 pub data Extent { low: Vertex, high: Vertex }
 
+pub const everywhere = Extent {
+  low: Vertex { x: 0, y: 0, z: 0 },
+  high: Vertex { x: max_span, y: max_span, z: max_span },
+}
+
 pub fn Extent.at(corner: Vertex) -> Extent { Extent { low: corner, high: corner } }
+
+pub fn Extent.length(self, axis: Axis) -> Int { @high.along(axis) - @low.along(axis) }
 
 // Returns the smallest box that holds both.
 pub fn Extent.joined(self, other: Extent) -> Extent {
   Extent { low: least(@low, other.low), high: most(@high, other.high) }
 }
 
+pub fn Extent.common(self, other: Extent) -> Extent {
+  Extent { low: most(@low, other.low), high: least(@high, other.high) }
+}
+
+pub fn Extent.has_volume(self) -> Bool {
+  @low.x < @high.x and @low.y < @high.y and @low.z < @high.z
+}
+
 // Boxes that only touch share none.
-pub fn Extent.shares_volume(self, other: Extent) -> Bool {
-  (low, high) = (most(@low, other.low), least(@high, other.high))
-  low.x < high.x and low.y < high.y and low.z < high.z
+pub fn Extent.shares_volume(self, other: Extent) -> Bool { @common(other).has_volume() }
+
+pub fn Extent.spans(self, other: Extent, axis: Axis) -> Bool {
+  @low.along(axis) <= other.low.along(axis) and other.high.along(axis) <= @high.along(axis)
+}
+
+pub fn Extent.cut(self, axis: Axis, middle: Offset) -> [Extent; 2] {
+  [
+    Extent { low: @low, high: moved_to(@high, axis, middle) },
+    Extent { low: moved_to(@low, axis, middle), high: @high },
+  ]
+}
+
+fn moved_to(corner: Vertex, axis: Axis, position: Offset) -> Vertex {
+  match axis {
+    :x => Vertex { ..corner, x: position }
+    :y => Vertex { ..corner, y: position }
+    :z => Vertex { ..corner, z: position }
+  }
 }
 
 fn least(a: Vertex, b: Vertex) -> Vertex {

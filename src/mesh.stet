@@ -21,6 +21,16 @@ pub data Vertex { x: Offset, y: Offset, z: Offset }
 
 pub spec fn Vertex.place(self) -> Place { Place { x: @x, y: @y, z: @z } }
 
+pub type Axis = x | y | z
+
+pub fn Vertex.along(self, axis: Axis) -> Offset {
+  match axis {
+    :x => @x
+    :y => @y
+    :z => @z
+  }
+}
+
 // Three indexes into a mesh's points.
 pub type Triangle = [u32; 3]
 

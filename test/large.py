@@ -3,6 +3,7 @@
 
 An argument sets roughly how many triangles each mesh has.
 """
+import itertools
 import math
 import os
 import random
@@ -81,16 +82,58 @@ def sailboat(triangles, rows, thickness):
     return points, faces
 
 
+def wedges(boxes):
+    """A tetrahedron in each box. No two of these boxes may have an edge in common."""
+    points, faces = [], []
+    for (x, y, z), (long, wide, high) in boxes:
+        a = len(points)
+        points += [(x, y, z), (x + long, y, z), (x, y + wide, z), (x, y, z + high)]
+        faces += [(a, a + 2, a + 1), (a, a + 1, a + 3), (a + 1, a + 2, a + 3), (a + 2, a, a + 3)]
+    return points, faces
+
+
+def crowds(count):
+    """Yields boxes as corners and sizes, with how many overlap. Each crowd defeats some search."""
+    rng = random.Random(1)
+    side, rods = round(count ** (1 / 3)), math.isqrt(count // 3)
+    grid = [(point, (9, 9, 9)) for point in itertools.product(range(0, 9 * side, 9), repeat=3)]
+    yield "grid", grid, 0
+    yield "cargo", grid + [((-1, -1, -1), (10**6,) * 3)], len(grid) + 1
+    yield "nest", [((i, i, i), (10**6,) * 3) for i in range(count)], count
+
+    def turned(box, turns):
+        return tuple(triple[turns:] + triple[:turns] for triple in box)
+
+    for turns in range(3):
+        plates = [
+            ((rng.randrange(10**9), rng.randrange(10**9), i), (10**9, 10**9, 1)) for i in range(count)
+        ]
+        yield "plates", [turned(box, turns) for box in plates + [((10**9, 10**9, 7), (1, 1, 1))]], 2
+
+    lattice = [
+        turned(((0, 4 * i, 4 * j + 2), (4 * rods, 1, 1)), turns)
+        for i, j, turns in itertools.product(range(rods), range(rods), range(3))
+    ]
+    yield "lattice", lattice, 0
+
+    # Plates face three ways, each inside the last. The wide wedge keeps the waterplane check quick.
+    onion = [((-2 * 10**9, 0, 0), (10**9,) * 3)]
+    for i in range(count):
+        size = (1, rng.randrange(10**6, 10**7), rng.randrange(10**6, 10**7))
+        onion.append(turned(((i, i, i), size), i % 3))
+    yield "onion", onion, 0
+
+
 def save(name, points, faces):
     with open(name, "w") as file:
         file.writelines(f"v {x} {y} {z}\n" for x, y, z in points)
         file.writelines(f"f {a + 1} {b + 1} {c + 1}\n" for a, b, c in faces)
 
 
-def run(*arguments, code=0):
+def run(*arguments, code=0, time_limit=TIME_LIMIT):
     start = time.monotonic()
     command = [os.environ["PROGRAM"], *arguments]
-    done = subprocess.run(command, capture_output=True, text=True, timeout=TIME_LIMIT)
+    done = subprocess.run(command, capture_output=True, text=True, timeout=time_limit)
     print(f"{time.monotonic() - start:6.2f} s  {' '.join(arguments)}")
     assert done.returncode == code, done.stderr[:1000]
     return [line.split() for line in done.stdout.splitlines()[1:]] if code == 0 else done.stderr
@@ -180,6 +223,14 @@ def check_sails():
         assert run("draft", "sail.obj", "36.9", "--places", "20") == table[:1]
 
 
+def check_crowds():
+    for name, boxes, overlapping in crowds(TRIANGLES // 4):
+        random.Random(1).shuffle(boxes)
+        save(f"{name}.obj", *wedges(boxes))
+        assert len(run("check", f"{name}.obj", time_limit=TIME_LIMIT / 4)) == overlapping
+
+
 check_ship()
 check_tube()
 check_sails()
+check_crowds()
