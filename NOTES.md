@@ -36,7 +36,7 @@ None.
   are added.
 - Two parts may overlap if their boxes share some volume, whether or not the parts do. A part's box
   is the smallest that holds it and has its edges along the axes. A part that encloses no volume is
-  left out.
+  left out, but not a twisted one whose halves only cancel, since it can still share space.
 - `check` lists each part that may overlap once, by its lowest triangle number and in that order,
   with its whole volume, which is never negative. The other commands warn before they print anything
   else, even if the hull then sinks. A mesh that's refused gets no warning.

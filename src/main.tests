@@ -568,3 +568,16 @@ test "every command tells of just the parts whose boxes share space, in any orde
     }
   })
 }
+
+test "a twisted part whose halves cancel still encloses space, and is warned of" with scenarios {
+  twisted = shapes.moved(shapes.twisted_cube(1_000_000), 1_000_000, 1_000_000, 500_000)
+  with_barge(() => {
+    expect run_command("check -", input: to_obj(pontoon() + twisted)) == printed("""
+      the mesh is closed, but 2 parts may overlap:
+        part with triangle 1: 80.000000 m3, from (0, 0, 0) to (10000000, 4000000, 2000000)
+        part with triangle 13: 0.000000 m3, from (1000000, 1000000, 500000) to (2000000, 2000000, 1500000)
+      """)
+    result = run_command("at - 1", input: to_obj(pontoon() + twisted))
+    expect result.stdout.contains("40.250000") and result.stderr == warning(2)
+  })
+}

@@ -9,7 +9,7 @@ import ./shells { Shell }
 
 // Keeps the parts in their order.
 pub fn find(parts: [Shell]) -> List<Shell> {
-  solids = parts.filter(shell => shell.volume != 0)
+  solids = parts.filter(shell => not shell.is_sheet)
   var search = Search {
     boxes: solids.map(shell => shell.extent),
     is_found: List.filled(solids.size, false),

@@ -76,6 +76,12 @@ pub fn sleeve(size: Int) -> List<Face> {
   )
 }
 
+// A cube whose sides cross over halfway up. Its upper half is inside out, so its total volume is 0.
+pub fn twisted_cube(size: Int) -> List<Face> {
+  cube(0, 0, 0, size)
+    .map(face => map_corners(face, p => if p.z == 0 { p } else { point(p.x, size - p.y, p.z) }))
+}
+
 // Halves a triangle's first edge, and closes the gap with a sliver, as a mesh repair tool might.
 // That edge's ends have to be even.
 pub fn with_sliver(face: Face) -> List<Face> {

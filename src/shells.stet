@@ -5,6 +5,7 @@
 import ./extent { Extent }
 import ./facet { Facet }
 import ./mesh { Mesh }
+import ./sheet
 
 // This is a disjoint-set forest of triangles, or of a seam's edges. A parent never comes after its
 // child, so a shell's root is its first triangle.
@@ -43,6 +44,7 @@ pub data Shell {
   first_triangle: Int,  // This is an index into the mesh's triangles.
   volume: i128,         // This is times 6, and is negative if the shell faces inward.
   extent: Extent,
+  is_sheet: Bool = false,  // A sheet encloses no volume.
 }
 
 // Takes the indexes of its triangles, from the lowest up.
@@ -54,7 +56,8 @@ fn Shell.new(surface: Mesh, triangles: [u32]) -> Shell {
     for corner in corners { box = box.joined(Extent.at(corner)) }
   }
 
-  Shell { first_triangle: triangles[0], volume, extent: box }
+  is_sheet = volume == 0 and sheet.is_sheet(surface, triangles)
+  Shell { first_triangle: triangles[0], volume, extent: box, is_sheet }
 }
 
 // Returns the shells that face the other way from the mesh as a whole.

@@ -1,6 +1,7 @@
 import random
 import ./edges { Fault }
 import ./mesh { Point }
+import ./overlap
 import ./shapes { Face, point }
 
 // One of the six tetrahedra that fill a unit cube. Its corners are a walk from the cube's low
@@ -241,4 +242,49 @@ test "so is one whose solids cut those faces into different triangles" {
   hollow = blocks[..13] + blocks[14..]
   expect scrambled_faults(blocks.flatten(), 0, 1).is_empty()
   expect scrambled_faults(hollow.flatten(), 0, 1).map(fault => fault.kind) == [:inside_out]
+}
+
+// Each part's volume, box and whether it's a sheet, in an order that isn't the file's.
+fn summary(parts: [Shell]) -> List<Text> {
+  parts.map(shell => "{shell.volume} {shell.extent} {shell.is_sheet}").sorted()
+}
+
+fn parts_of(faces: [Face]) -> List<Shell> { edges.inspect(shapes.to_mesh(faces)).parts }
+
+test "a sleeve is a sheet and a twisted cube isn't, however they're cut" (seed: u64) {
+  for (faces, is_sheet) in [(shapes.sleeve(12), true), (shapes.twisted_cube(12), false)] {
+    for size in [1, 1 << 23] {
+      cut = slivered(recut(faces, seed), seed)
+      parts = parts_of(cut.map(face => shapes.map_corners(face, p => skewed(p, seed, size))))
+      expect not parts.is_empty() and parts.all(shell => shell.volume == 0)
+      expect parts.count(shell => not shell.is_sheet) == Int(not is_sheet)
+    }
+  }
+}
+
+test "reordering and shifting change no part, even where solids and sheets touch" (
+  cells: Parts,
+  facings: Facings,
+  seed: u64,
+  shift: [i32; 3],
+) {
+  tetrahedra = cells
+    .flat_map(piece => Part { ..piece, facing: sound(piece.facing) }.faces())
+    .map(face => shapes.map_corners(face, p => point(12 * p.x, 12 * p.y, 12 * p.z)))
+  blocks = List.filled_by(facings.size, i => block_faces(sound(facings[i]), i)).flatten()
+  var rng = random.new(seed)
+  for whole in [tetrahedra, blocks] {
+    for cut in [whole, recut(whole, seed), slivered(whole, seed)] {
+      faces = cut.map(face => shapes.map_corners(face, p => skewed(p, seed, 1)))
+      var moved = shapes.moved(faces, shift[0], shift[1], shift[2])
+      rng.shuffle(edit moved)
+      (before, after) = (parts_of(faces), parts_of(moved))
+      expect summary(after) == summary(before)
+      expect summary(overlap.find(after)) == summary(overlap.find(before))
+    }
+  }
+}
+
+fn sound(facing: Facing) -> Facing {
+  if facing is :two_sided { facing } else { :outward }
 }
