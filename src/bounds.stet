@@ -67,7 +67,7 @@ fn Ratio.over(self, other: Ratio) -> Ratio {
 
 // Returns the nearest integer. A tie goes to the higher one, whatever the sign, so that moving a
 // hull moves its printed center by just as much.
-pub fn Ratio.rounded(self) -> Integer {
+fn Ratio.rounded(self) -> Integer {
   claim rounds_to(@numerator.value(), @denominator.value(), result.value())
 
   division = @numerator.mul_int(2).add(@denominator).div_rem_floor(@denominator.mul_int(2))

@@ -1,4 +1,5 @@
 // Boxes whose edges run along the axes.
+import ./column { Place }
 import ./mesh { Axis, Offset, Vertex, max_span }
 
 // A box is empty if its ends are the wrong way around on any axis.
@@ -7,6 +8,26 @@ pub data Extent { low: Vertex, high: Vertex }
 pub const everywhere = Extent {
   low: Vertex { x: 0, y: 0, z: 0 },
   high: Vertex { x: max_span, y: max_span, z: max_span },
+}
+
+pub spec fn Extent.holds(self, corner: Place) -> Bool {
+  @low.x <= corner.x <= @high.x and @low.y <= corner.y <= @high.y and @low.z <= corner.z <= @high.z
+}
+
+// Whether the box holds the cubic micrometer whose lowest corner is `cube`.
+pub spec fn Extent.holds_cube(self, cube: Vertex) -> Bool {
+  @low.x <= cube.x < @high.x and @low.y <= cube.y < @high.y and @low.z <= cube.z < @high.z
+}
+
+// Whether all three boxes hold the same cubic micrometer. If any is in all, the lowest is.
+pub spec fn meet(a: Extent, b: Extent, c: Extent) -> Bool {
+  cube = Vertex {
+    x: max(a.low.x, max(b.low.x, c.low.x)),
+    y: max(a.low.y, max(b.low.y, c.low.y)),
+    z: max(a.low.z, max(b.low.z, c.low.z)),
+  }
+
+  a.holds_cube(cube) and b.holds_cube(cube) and c.holds_cube(cube)
 }
 
 pub fn Extent.at(corner: Vertex) -> Extent { Extent { low: corner, high: corner } }

@@ -116,7 +116,11 @@ pub fn Gauge.read(self, moments: Moments) -> Reading {
 
 // Takes six times a number of cubic micrometers, and rounds it as a reading's volume is rounded.
 pub fn Gauge.read_volume(self, volume: i128) -> Integer {
-  Ratio(volume).times(@volume_scale).rounded()
+  claim @is_volume(result, volume * one())
+
+  exact = Bounds { low: Ratio(volume), high: Ratio(volume) }
+  proof bulk_is_certain(self, exact, volume * one())
+  exact.times(@volume_scale).rounded() else panic("equal bounds leave no digit uncertain")
 }
 
 // Returns none if any digit is uncertain at this precision.

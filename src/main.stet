@@ -87,6 +87,10 @@ fn print_table(ship: Hull, scale: Gauge, range: Range) {
 }
 
 fn run(options: Options) {
+  // No row is printed for parts that may overlap until the warning has been.
+  claim before print_row(ship, _, _) { ship.overlapping.is_empty() or io.print_error called }
+  claim before print_table(ship, _, _) { ship.overlapping.is_empty() or io.print_error called }
+
   file = match options.command {
     :check(file) | :table(file, _) | :at(file, _) | :draft(file, _) => file
   }

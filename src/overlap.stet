@@ -4,26 +4,57 @@
 // be in both halves, so they're searched apart, and never cut along that axis again. That keeps it
 // quick among crossing rods and stacked plates, where a sweep or a tree of nested boxes is slow.
 import ./extent { Extent }
-import ./mesh { Axis, Offset }
+import ./mesh { Axis, Offset, Vertex }
 import ./shells { Shell }
 
-// Keeps the parts in their order.
+part proofs/overlap
+
+// The rule, for the part at `index`.
+pub spec fn may_overlap(parts: [Shell], index: Int) -> Bool {
+  parts.get(index) is some(one) and not one.is_sheet and any j, other in parts {
+    j != index and not other.is_sheet and extent.meet(one.extent, other.extent, extent.everywhere)
+  }
+}
+
 pub fn find(parts: [Shell]) -> List<Shell> {
-  solids = parts.filter(shell => not shell.is_sheet)
+  // Each part that may overlap is listed once, in order, and no other is.
+  claim result == range_list(0, parts.size).filter(i => may_overlap(parts, i)).map(i => parts[i])
+
+  everyone = List.filled_by(parts.size, index => index)
+  solids = everyone.filter(i => not parts[i].is_sheet)
   var search = Search {
-    boxes: solids.map(shell => shell.extent),
-    is_found: List.filled(solids.size, false),
+    boxes: parts.map(shell => shell.extent),
+    is_found: List.filled(parts.size, false),
   }
 
-  everyone = List.filled_by(solids.size, index => index)
-  search.look(everyone, everyone, extent.everywhere)
+  search.look(solids, solids, extent.everywhere)
+  proof {
+    prove everyone == range_list(0, parts.size)
+    prove every i in 0..parts.size { solids.has(i) == not parts[i].is_sheet }
+    prove every i in 0..parts.size {
+      if search.is_found[i] { may_overlap(parts, i) }
+    }
 
-  var found = List<Shell>()
-  for index, shell in solids {
-    if search.is_found[index] { found.push(shell) }
+    prove every i in 0..parts.size {
+      if may_overlap(parts, i) { search.is_found[i] }
+    }
+
+    filter_same(everyone, i => search.has_found(i), i => may_overlap(parts, i))
   }
 
-  found
+  everyone.filter(i => search.is_found[i]).map(i => parts[i])
+}
+
+// If even one cubic micrometer is in the boxes of two solid parts, it's told of.
+pub proof fn shared_space_is_found(parts: [Shell], i: Int, j: Int, cube: Vertex) {
+  require 0 <= i < parts.size, 0 <= j < parts.size, i != j
+  require not parts[i].is_sheet, parts[i].extent.holds_cube(cube)
+  require not parts[j].is_sheet, parts[j].extent.holds_cube(cube)
+  claim if find(parts) returns found { found.has(parts[i]) }
+
+  prove may_overlap(parts, i)
+  prove range_list(0, parts.size)[i] == i
+  prove range_list(0, parts.size).filter(k => may_overlap(parts, k)).has(i)
 }
 
 type Search { boxes: List<Extent>, is_found: List<Bool> }
@@ -33,30 +64,64 @@ const few = 32
 
 // Finds each seeker that shares some of `cell` with a target. Both are indexes of boxes.
 fn Search.look(edit self, all_seekers: [Int], all_targets: [Int], cell: Extent) {
+  claim @follows(old self, all_seekers, all_targets)
+  claim @has_covered(all_seekers, all_targets, cell)
+
   // One target is enough for a seeker, and there can be far more pairs than boxes.
   seekers = all_seekers.filter(i => not @is_found[i] and @boxes[i].shares_volume(cell))
   targets = all_targets.filter(i => @boxes[i].shares_volume(cell))
-  if min(seekers.size, targets.size) <= few { return @compare(seekers, targets) }
+  if min(seekers.size, targets.size) > few and @best_axis(seekers, targets, cell) is some(axis) {
+    @divide(seekers, targets, cell, axis)
+  } else {
+    // There are few, or no axis parts them, so that each seeker soon meets a target.
+    @compare(seekers, targets)
+  }
 
-  // If no axis can part them, each seeker meets the first target that isn't itself.
-  axis = @best_axis(seekers, targets, cell) else return @compare(seekers, targets)
+  proof rest_needs_no_search(old self, self, all_seekers, all_targets, seekers, targets, cell)
+}
+
+fn Search.divide(edit self, seekers: [Int], targets: [Int], cell: Extent, axis: Axis) {
+  claim @follows(old self, seekers, targets) and @has_covered(seekers, targets, cell)
+
   (long_seekers, short_seekers) = @by_length(seekers, cell, axis)
   (long_targets, short_targets) = @by_length(targets, cell, axis)
-  if not long_targets.is_empty() { @look(seekers, long_targets, cell) }
-  if not long_seekers.is_empty() { @look(long_seekers, short_targets, cell) }
-
   middle = median_end(@sample(short_seekers) + @sample(short_targets), cell, axis)
-  for half in cell.cut(axis, middle) { @look(short_seekers, short_targets, half) }
+  [lower, upper] = cell.cut(axis, middle)
+  @look(seekers, long_targets, cell)
+  spec first = self
+  @look(long_seekers, short_targets, cell)
+  spec second = self
+  @look(short_seekers, short_targets, lower)
+  spec third = self
+  @look(short_seekers, short_targets, upper)
+
+  proof {
+    one_more_step(old self, old self, first, seekers, targets, seekers, long_targets)
+    one_more_step(old self, first, second, seekers, targets, long_seekers, short_targets)
+    one_more_step(old self, second, third, seekers, targets, short_seekers, short_targets)
+    one_more_step(old self, third, self, seekers, targets, short_seekers, short_targets)
+    stays_covered(first, self, seekers, long_targets, cell)
+    stays_covered(second, self, long_seekers, short_targets, cell)
+    stays_covered(third, self, short_seekers, short_targets, lower)
+    halves_cover(self, short_seekers, short_targets, cell, axis, middle)
+  }
 }
 
 fn Search.compare(edit self, seekers: [Int], targets: [Int]) {
-  for i in seekers {
+  claim @follows(old self, seekers, targets) and @has_covered(seekers, targets, extent.everywhere)
+
+  for done, i in seekers {
+    invariant @follows(old self, seekers, targets)
+    invariant @has_covered(seekers[..done], targets, extent.everywhere)
+
     if targets.any(j => i != j and @boxes[i].shares_volume(@boxes[j])) { @is_found[i] = true }
   }
 }
 
 // Returns the boxes that run right through the cell, and then the others.
 fn Search.by_length(self, indexes: [Int], cell: Extent, axis: Axis) -> (List<Int>, List<Int>) {
+  claim every i: Int { indexes.has(i) == (result.0.has(i) or result.1.has(i)) }
+
   (
     indexes.filter(i => @boxes[i].spans(cell, axis)),
     indexes.filter(i => not @boxes[i].spans(cell, axis)),

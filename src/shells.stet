@@ -49,8 +49,12 @@ pub data Shell {
 
 // Takes the indexes of its triangles, from the lowest up.
 fn Shell.new(surface: Mesh, triangles: [u32]) -> Shell {
+  claim every index in triangles { holds(result.extent, surface, index) }
+
   var volume: i128 = 0, box = Extent.at(surface.vertex(surface.triangles[triangles[0]][0]))
-  for index in triangles {
+  for done, index in triangles {
+    invariant every earlier in triangles[..done] { holds(box, surface, earlier) }
+
     corners = surface.corners(surface.triangles[index])
     volume += Facet(corners).column(0)
     for corner in corners { box = box.joined(Extent.at(corner)) }
@@ -58,6 +62,14 @@ fn Shell.new(surface: Mesh, triangles: [u32]) -> Shell {
 
   is_sheet = volume == 0 and sheet.is_sheet(surface, triangles)
   Shell { first_triangle: triangles[0], volume, extent: box, is_sheet }
+}
+
+// Whether the box holds the triangle at `index`.
+spec fn holds(box: Extent, surface: Mesh, index: u32) -> Bool {
+  surface.triangles.get(index) is some(triangle) and every corner in triangle {
+    surface.points.get(corner) is some(point)
+      and box.holds(point.place().minus(surface.origin.place()))
+  }
 }
 
 // Returns the shells that face the other way from the mesh as a whole.
