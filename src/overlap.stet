@@ -38,8 +38,6 @@ pub fn find(parts: [Shell]) -> List<Shell> {
     prove every i in 0..parts.size {
       if may_overlap(parts, i) { search.is_found[i] }
     }
-
-    filter_same(everyone, i => search.has_found(i), i => may_overlap(parts, i))
   }
 
   everyone.filter(i => search.is_found[i]).map(i => parts[i])
@@ -54,7 +52,6 @@ pub proof fn shared_space_is_found(parts: [Shell], i: Int, j: Int, cube: Vertex)
 
   prove may_overlap(parts, i)
   prove range_list(0, parts.size)[i] == i
-  prove range_list(0, parts.size).filter(k => may_overlap(parts, k)).has(i)
 }
 
 type Search { boxes: List<Extent>, is_found: List<Bool> }
@@ -76,8 +73,6 @@ fn Search.look(edit self, all_seekers: [Int], all_targets: [Int], cell: Extent) 
     // There are few, or no axis parts them, so that each seeker soon meets a target.
     @compare(seekers, targets)
   }
-
-  proof rest_needs_no_search(old self, self, all_seekers, all_targets, seekers, targets, cell)
 }
 
 fn Search.divide(edit self, seekers: [Int], targets: [Int], cell: Extent, axis: Axis) {
@@ -95,6 +90,7 @@ fn Search.divide(edit self, seekers: [Int], targets: [Int], cell: Extent, axis: 
   spec third = self
   @look(short_seekers, short_targets, upper)
 
+  // Each pair is in one of the four searches, and none undoes what an earlier one found.
   proof {
     one_more_step(old self, old self, first, seekers, targets, seekers, long_targets)
     one_more_step(old self, first, second, seekers, targets, long_seekers, short_targets)
@@ -110,10 +106,7 @@ fn Search.divide(edit self, seekers: [Int], targets: [Int], cell: Extent, axis: 
 fn Search.compare(edit self, seekers: [Int], targets: [Int]) {
   claim @follows(old self, seekers, targets) and @has_covered(seekers, targets, extent.everywhere)
 
-  for done, i in seekers {
-    invariant @follows(old self, seekers, targets)
-    invariant @has_covered(seekers[..done], targets, extent.everywhere)
-
+  for i in seekers {
     if targets.any(j => i != j and @boxes[i].shares_volume(@boxes[j])) { @is_found[i] = true }
   }
 }

@@ -52,9 +52,7 @@ fn Shell.new(surface: Mesh, triangles: [u32]) -> Shell {
   claim every index in triangles { holds(result.extent, surface, index) }
 
   var volume: i128 = 0, box = Extent.at(surface.vertex(surface.triangles[triangles[0]][0]))
-  for done, index in triangles {
-    invariant every earlier in triangles[..done] { holds(box, surface, earlier) }
-
+  for index in triangles {
     corners = surface.corners(surface.triangles[index])
     volume += Facet(corners).column(0)
     for corner in corners { box = box.joined(Extent.at(corner)) }

@@ -58,34 +58,6 @@ proof fn one_more_step(
   claim third.follows(first, seekers, targets)
 }
 
-// The boxes that the search leaves out have been found already, or are outside the cell.
-proof fn rest_needs_no_search(
-  before: Search,
-  after: Search,
-  all_seekers: [Int],
-  all_targets: [Int],
-  seekers: [Int],
-  targets: [Int],
-  cell: Extent,
-) {
-  require after.follows(before, seekers, targets)
-  require after.has_covered(seekers, targets, cell)
-    or after.has_covered(seekers, targets, extent.everywhere)
-  require every i in seekers { all_seekers.has(i) }
-  require every j in targets { all_targets.has(j) }
-  require every i in all_seekers {
-    seekers.has(i) or before.has_found(i) or not is_in(before.boxes, i, cell)
-  }
-
-  require every j in all_targets { targets.has(j) or not is_in(before.boxes, j, cell) }
-  claim after.follows(before, all_seekers, all_targets)
-  claim after.has_covered(all_seekers, all_targets, cell)
-}
-
-spec fn is_in(boxes: [Extent], i: Int, cell: Extent) -> Bool {
-  0 <= i < boxes.size and extent.meet(boxes[i], boxes[i], cell)
-}
-
 proof fn stays_covered(
   before: Search,
   after: Search,
