@@ -581,3 +581,16 @@ test "a twisted part whose halves cancel still encloses space, and is warned of"
     expect result.stdout.contains("40.250000") and result.stderr == warning(2)
   })
 }
+
+test "solids that share a face are one part, with one box and one volume" with scenarios {
+  faces = shapes.cube(0, 0, 0, 2_000_000)
+    + shapes.cube(2_000_000, 0, 0, 2_000_000)
+    + shapes.cube(1_500_000, 500_000, 500_000, 1_000_000)
+  with_barge(() => {
+    expect run_command("check - --places 0", input: to_obj(faces)) == printed("""
+      the mesh is closed, but 2 parts may overlap:
+        part with triangle 1: 16 m3, from (0, 0, 0) to (4000000, 2000000, 2000000)
+        part with triangle 25: 1 m3, from (1500000, 500000, 500000) to (2500000, 1500000, 1500000)
+      """)
+  })
+}
