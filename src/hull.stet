@@ -40,6 +40,9 @@ pub spec fn Hull.is_made_of(self, surface: Mesh) -> Bool {
 
 pub fn Hull.new(surface: Mesh) -> Hull {
   claim if succeeds { result.is_made_of(surface) }
+  claim if succeeds and edges.inspect(surface) returns findings {
+    if overlap.find(findings.parts) returns listed { result.overlapping == listed }
+  }
 
   Findings { faults, parts } = edges.inspect(surface)
   if not faults.is_empty() { fail Rejection.faulty_edges(faults) }
