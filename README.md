@@ -30,7 +30,7 @@ Build it with `stet build -o tmp/hull`.
 | `table MESH [--from M] [--to M] [--step M]` | A row for each draft, by default from the keel to the top in up to 20 round steps |
 | `at MESH DRAFT` | The row for one draft |
 | `draft MESH LOAD` | The row for the least draft, in whole micrometers, that carries a total weight |
-| `check MESH` | Whether the mesh is a sound hull. The other commands check that too |
+| `check MESH` | Whether the mesh is a sound hull, and any parts that may overlap. The other commands check that too |
 
 MESH is an OBJ or STL file in whole micrometers with z up, or `-` for standard input. Drafts are in
 meters above the mesh's lowest point, and loads are in tonnes. The center's x and y are in the
@@ -40,8 +40,24 @@ mesh's own coordinates, and `kb_m` is its height above the lowest point. `--dens
 The exit code is 1 if the mesh is refused or the hull sinks, 2 for a wrong option or a file that
 can't be read, and 3 if output was lost, as to a full disk or a closed pipe.
 
-`check` doesn't look for triangles that pass through each other. Space that two solids share counts
-twice, and space where a hull's sides cross over is subtracted, so make one surface of them first.
+## Parts that may overlap
+A mesh may have several parts, such as a hull, a keel and a tank. Their volumes are added, so any
+space that they share counts twice. If two parts' bounding boxes share some volume, `table`, `at` and
+`draft` warn of it on standard error, and `check` lists the parts. No exit code changes. For a barge
+with a tank in it, `check` prints:
+
+    the mesh is closed, but 2 parts may overlap:
+      part with triangle 1: 80.000000 m3, from (0, 0, 0) to (10000000, 4000000, 2000000)
+      part with triangle 13: 0.500000 m3, from (1000000, 1000000, 500000) to (2000000, 2000000, 1000000)
+
+Boxes that only touch don't count, and nor does a part that encloses no volume, such as a two-sided
+sail. The limits are:
+- Only boxes are compared, so parts that are listed may share no space.
+- A single part that passes through itself gets no warning. Space that it encloses twice counts
+  twice, and space where its sides cross over is subtracted. Solids that meet face to face and share
+  that face's outline are a single part.
+- A cavity may go unnoticed, if the solids that seal it only meet along edges or share no outlines.
+  It then isn't counted as displaced. Other cavities are refused.
 
 ## How it works
 Each triangle adds the signed column between its wet part and the waterline (src/facet.stet). Whole
@@ -50,9 +66,13 @@ bounded first by their count, then to 64 and 512 binary places, and only then fo
 (src/sum.stet). A number is printed as soon as both bounds round to the same digits.
 
 On four cores, a 300 m hull of two million triangles takes about 1 s and 470 MB for the usual table.
-One shape is slow: a flat, slanted sheet with no thickness, whose two sides have different triangles,
-at heights where there's no hull. 4,000 long triangles of that take 15 s, and the time grows with
-their square.
+Comparing the boxes of 100,000 parts (src/overlap.stet) adds 0.1 to 0.2 s, or up to 1 s if they're
+long and interwoven.
+
+Two shapes are slow, at heights where there's no hull. One is a flat, slanted sheet with no
+thickness, whose two sides have different triangles. 4,000 long triangles of that take 15 s, and the
+time grows with their square. The other is a crowd of tall, thin parts that taper, each at its own
+heights. 100,000 of those can take 50 s.
 
 ## What's proved, and what's tested
 "Exact" here means what src/column.stet defines: each triangle is clipped at the waterline, and the
@@ -68,6 +88,9 @@ column over it is split into tetrahedra. src/promises.stet has the rules that co
 - Neither the exact volume nor the printed one falls as the draft rises.
 - The draft found for a load carries it, and no lesser whole number of micrometers does. A hull is
   said to sink only if no draft carries the load.
+- Each part's box holds all of its triangles. Of the parts that were found, those that are kept as
+  overlapping are just the ones whose boxes share volume with another's, leaving out sheets. Each is
+  kept once, in order. If there are any, something is written to standard error before any row.
 - The 256-bit arithmetic is exact, and every product in it fits, including the widest numerator, on
   any hull within the 2,147 m limit.
 
@@ -85,6 +108,9 @@ shows that any mesh whose volume would fall is refused.
   that sound meshes are accepted, in any order. The tests compare generated triangles with a plain
   count of their edges, and generated clusters of solids, sheets and slivers with how often each
   space is enclosed.
+- Which triangles make a part, whether it's a sheet, its volume, that its box is the smallest, and
+  that reordering and shifting change none of those. So is the text of the warning and of `check`'s
+  list. The tests compare it with the cubes that generated solids cover on a grid.
 - Reading files, and that no coordinate is rounded.
 - That each command uses the options that it was given, and that a table prints each of its drafts
   once, in order.

@@ -19,7 +19,7 @@ data Options {
 }
 
 type Command =
-  | check(mesh: cli.FileOrDash)  // say whether the mesh is a sound hull
+  | check(mesh: cli.FileOrDash)  // say whether the mesh is sound, and which parts may overlap
   | table(mesh: cli.FileOrDash, Range)  // print the volume and center of buoyancy by draft
   | at(mesh: cli.FileOrDash, draft: Draft)  // print the volume and center at one draft, in meters
   | draft(mesh: cli.FileOrDash, load: Tonnes)  // find the draft for a total weight, in tonnes
