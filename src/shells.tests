@@ -252,14 +252,36 @@ fn summary(parts: [Shell]) -> List<Text> {
 fn parts_of(faces: [Face]) -> List<Shell> { edges.inspect(shapes.to_mesh(faces)).parts }
 
 test "a sleeve is a sheet and a twisted cube isn't, however they're cut" (seed: u64) {
+  expect_sheet_and_twist(seed)
+}
+
+test "so it is with a cut right along the twist" { expect_sheet_and_twist(25769803780) }
+
+fn expect_sheet_and_twist(seed: u64) {
   for (faces, is_sheet) in [(shapes.sleeve(12), true), (shapes.twisted_cube(12), false)] {
+    cut = slivered(recut(faces, seed), seed)
     for size in [1, 1 << 23] {
-      cut = slivered(recut(faces, seed), seed)
-      parts = parts_of(cut.map(face => shapes.map_corners(face, p => skewed(p, seed, size))))
-      expect not parts.is_empty() and parts.all(shell => shell.volume == 0)
-      expect parts.count(shell => not shell.is_sheet) == Int(not is_sheet)
+      found = edges.inspect(
+        shapes.to_mesh(cut.map(face => shapes.map_corners(face, p => skewed(p, seed, size))))
+      )
+
+      if not is_sheet and shares_edge_at_twist(cut) {
+        expect not found.faults.is_empty() and found.faults.all(fault => fault.kind == :overlap)
+      } else {
+        expect not found.parts.is_empty() and found.parts.all(shell => shell.volume == 0)
+        expect found.parts.count(shell => not shell.is_sheet) == Int(not is_sheet)
+      }
     }
   }
+}
+
+// If both sides of a twisted cube have the same edge where they cross, it shows the inside-out
+// half.
+fn shares_edge_at_twist(faces: [Face]) -> Bool {
+  ends = faces
+    .map(face => face.filter(p => p.y == 6 and p.z == 6).map(p => p.x).sorted())
+    .filter(xs => xs is [from, to] and from != to)
+  ends.any(xs => ends.count(other => other == xs) == 4)
 }
 
 test "reordering and shifting change no part, even where solids and sheets touch" (
