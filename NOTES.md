@@ -13,12 +13,27 @@ None.
 7. Space that two parts share is never counted twice without a warning.
 8. Reordering the triangles or shifting the hull never changes which parts may overlap, or their
    volumes.
+9. With `--kg`, there's a warning if and only if some row with volume isn't stable. That's judged by
+   the exact values, and a hull that's exactly neutral isn't stable.
+10. Reordering the triangles or shifting the hull changes no digit of the waterplane or stability
+    columns, except that the center of flotation moves with the hull.
 
 ## Other rules
 - A hull may span up to 2,147 m along each axis, and may lie anywhere that 64-bit coordinates reach.
 - A tie rounds toward the higher number, even below zero, so a center moves exactly as its hull does.
-- Drafts, loads and densities may have up to six decimal places. More are refused, and not rounded.
+- Drafts, loads, densities, `--kg` and `--length` may have up to six decimal places. More are refused,
+  and not rounded.
 - A draft above the hull's top gives the whole hull. A row with no volume has `-` for its center.
+- The waterplane is the section that the water reaches from below, so a level face at the waterline
+  is dry. There's none at draft 0, or above the hull's top.
+- With no waterplane area, the center of flotation is `-` and the KMs are KB, even where a twisted
+  part's areas only cancel. With no volume, the KMs, GMs and `mct_tm` are `-`, and the row isn't
+  judged for stability. An area or a volume that only rounds to 0 still counts.
+- All parts make one waterplane. Area counts twice where they overlap, and not at all for a sail.
+- The default `--length` is the whole mesh's span along x, including any sail.
+- `check` refuses `--waterplane`, `--kg` and `--length` as wrong options, since it judges no stability.
+- The stability warning names the row's own draft, even above the hull's top. It isn't given if the
+  rows couldn't all be written.
 - A table always ends with its last draft, so its last step may be short.
 - A mesh that faces inward throughout is consistent, and is measured as if it faced outward.
 - A mesh that encloses no volume is refused.
