@@ -235,7 +235,7 @@ fn total(values: [Int; 3]) -> Int { values[0] + values[1] + values[2] }
 
 // Returns 12 times the mean of u * v over a triangle, given their values at its corners. It's even
 // if u and v are the same.
-fn mean_product(u: [Int; 3], v: [Int; 3]) -> i128 {
+pub fn mean_product(u: [Int; 3], v: [Int; 3]) -> i128 {
   i128(total(u)) * total(v) + u[0] * v[0] + u[1] * v[1] + u[2] * v[2]
 }
 

@@ -5,6 +5,7 @@ import ./edges { Fault, Findings }
 import ./facet { Facet }
 import ./mesh { Mesh, Offset, Point, Vertex }
 import ./overlap
+import ./section { Slicer }
 import ./shells { Shell }
 import ./waterplane
 
@@ -107,3 +108,6 @@ pub fn Hull.band(self) -> Band {
 pub spec fn Hull.has_band(self, range: Band) -> Bool {
   every waterline in range.bottom..=range.top { range.solid(waterline) == @solid(waterline) }
 }
+
+// Returns the slicer that reaches from the keel to the top.
+pub fn Hull.slicer(self) -> Slicer { Slicer(@facets, @height()) }

@@ -78,6 +78,65 @@ fn determinant(rows: [Place]) -> Exact {
   total
 }
 
+// In micrometers. The last three are the integrals of y², x² and xy, measured from the center.
+pub data Waterplane { area: Exact, center: List<Exact>?, it: Exact, il: Exact, ixy: Exact }
+
+// This joins each stretch of the waterline's outline to one point, and adds up those triangles.
+pub fn waterplane_at(faces: [Face], z: Int) -> Waterplane {
+  outline = faces.filter_map(face => stretch(face, z))
+  var area = whole(0), moments = List.filled(2, whole(0))
+  for (a, b) in outline {
+    area = area.add(fan_area(a, b))
+    for k in 0..2 {
+      moments[k] = moments[k].add(fan_area(a, b).mul(a[k].add(b[k])).div(whole(3)))
+    }
+  }
+
+  if area == whole(0) {
+    return Waterplane { area, center: none, it: area, il: area, ixy: area }
+  }
+
+  center = moments.map(moment => moment.div(area))
+  centered = outline.map(((a, b)) => (measured_from(a, center), measured_from(b, center)))
+  Waterplane {
+    area,
+    center,
+    it: inertia(centered, 1, 1),
+    il: inertia(centered, 0, 0),
+    ixy: inertia(centered, 0, 1),
+  }
+}
+
+// Returns where the face's edges go into the water and come out. A corner at the waterline is dry.
+fn stretch(face: Face, z: Int) -> (Place, Place)? {
+  down = try [0, 1, 2].find_where(i => face[i].z >= z and face[(i + 1) % 3].z < z)
+  up = try [0, 1, 2].find_where(i => face[i].z < z and face[(i + 1) % 3].z >= z)
+  (edge_at(face, down, z), edge_at(face, up, z))
+}
+
+fn edge_at(face: Face, edge: Int, z: Int) -> Place {
+  (a, b) = (face[edge], face[(edge + 1) % 3])
+  along = whole(z - a.z).div(whole(b.z - a.z))
+  [whole(a.x).add(whole(b.x - a.x).mul(along)), whole(a.y).add(whole(b.y - a.y).mul(along))]
+}
+
+fn measured_from(place: Place, zero: Place) -> Place {
+  List.filled_by(2, k => place[k].sub(zero[k]))
+}
+
+fn fan_area(a: Place, b: Place) -> Exact { a[0].mul(b[1]).sub(a[1].mul(b[0])).div(whole(2)) }
+
+fn inertia(outline: [(Place, Place)], j: Int, k: Int) -> Exact {
+  var total = whole(0)
+  for (a, b) in outline {
+    alike = a[j].mul(a[k]).add(b[j].mul(b[k])).div(whole(6))
+    mixed = a[j].mul(b[k]).add(b[j].mul(a[k])).div(whole(12))
+    total = total.add(fan_area(a, b).mul(alike.add(mixed)))
+  }
+
+  total
+}
+
 // Returns `value` over 10 to the power `shift`, in units of the last of `places` decimal places.
 pub fn digits(value: Exact, shift: Size, places: Size) -> Integer {
   ten = Integer.from_int(10)

@@ -59,9 +59,17 @@ pub fn Sum.add_over_square(edit self, numerator: Wide, divisor: Divisor) {
   claim has_gained(self, old self, numerator.value(), divisor * divisor)
   claim @value() == (old self).value() + numerator.value() * one_over(divisor * divisor)
 
-  (halfway, low_remainder) = numerator.divided(divisor)
-  (quotient, high_remainder) = halfway.divided(divisor)
-  @add_mixed(quotient, i128(high_remainder) * divisor + low_remainder, i128(divisor) * divisor)
+  @add_over_product(numerator, divisor, divisor)
+}
+
+// Adds numerator / (first * second).
+pub fn Sum.add_over_product(edit self, numerator: Wide, first: Divisor, second: Divisor) {
+  claim has_gained(self, old self, numerator.value(), first * second)
+  claim @value() == (old self).value() + numerator.value() * one_over(first * second)
+
+  (halfway, low_remainder) = numerator.divided(first)
+  (quotient, high_remainder) = halfway.divided(second)
+  @add_mixed(quotient, i128(high_remainder) * first + low_remainder, i128(first) * second)
 }
 
 fn Sum.add_mixed(edit self, whole: Wide, numerator: i128, denominator: i128) {
