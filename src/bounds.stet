@@ -94,6 +94,29 @@ pub fn Bounds.times(self, factor: Ratio) -> Bounds {
   Bounds { low: @low.times(factor), high: @high.times(factor) }
 }
 
+pub fn Bounds.sum(self, other: Bounds) -> Bounds {
+  Bounds { low: @low.plus(other.low), high: @high.plus(other.high) }
+}
+
+// This is `times`, for a factor of either sign.
+pub fn Bounds.scaled(self, factor: Ratio) -> Bounds {
+  (low, high) = (@low.times(factor), @high.times(factor))
+  if factor.sign() < 0 { Bounds { low: high, high: low } } else { Bounds { low, high } }
+}
+
+pub fn Bounds.product(self, other: Bounds) -> Bounds {
+  first = @scaled(other.low)
+
+  // Exact values can be very long, so this saves comparing them.
+  if other.low == other.high { return first }
+
+  second = @scaled(other.high)
+  Bounds {
+    low: if first.low.compare(second.low) <= 0 { first.low } else { second.low },
+    high: if first.high.compare(second.high) >= 0 { first.high } else { second.high },
+  }
+}
+
 // Returns none unless the divisor is certain to be positive.
 pub fn Bounds.over(self, divisor: Bounds) -> Bounds? {
   if divisor.low.sign() <= 0 or divisor.high.sign() <= 0 { return none }
