@@ -8,15 +8,21 @@ import ./grains { one }
 import ./hull { Hull }
 import ./mesh { Mesh, Offset }
 import ./proofs/moving
+import ./section { Section, Slicer }
+import ./stability { Stability }
 import ./sum
 
 part promises
 
 pub type Draft = Meters where it >= 0, "can't be negative"
 
-pub data Row { draft: Draft, reading: Reading }
+pub data Row {
+  draft: Draft,
+  reading: Reading,
+  stability: Stability?,  // This is none unless the gauge's columns call for it.
+}
 
-// Once the hull is under, deeper water changes nothing.
+// Once the hull is under, deeper water changes no volume.
 fn waterline(ship: Hull, draft: Draft) -> Offset { i32(min(draft.units, Int(ship.height()))) }
 
 // Whether each number in the row is the hull's exact one at that draft, rounded once.
@@ -29,7 +35,23 @@ pub fn measure(ship: Hull, scale: Gauge, draft: Draft) -> Row {
   proved require scale.origin == ship.origin
   claim result.draft == draft and result.is_right(ship, scale)
 
-  Row { draft, reading: scale.read(ship.band().moments(waterline(ship, draft))) }
+  row_at(ship, scale, ship.band(), slicer_for(ship, scale), draft)
+}
+
+// The basic columns need no slicer, and don't pay for one.
+fn slicer_for(ship: Hull, scale: Gauge) -> Slicer? {
+  if scale.columns is :basic { none } else { ship.slicer() }
+}
+
+fn row_at(ship: Hull, scale: Gauge, range: Band, slicer: Slicer?, draft: Draft) -> Row {
+  level = waterline(ship, draft)
+  moments = range.moments(level)
+  reading = scale.read(moments)
+  some(facets) = slicer else return Row { draft, reading, stability: none }
+
+  // A deck is still the waterplane at its own height, but not above that.
+  cut = if draft.units > ship.height() { Section {} } else { facets.section(level) }
+  Row { draft, reading, stability: Stability(scale, moments, cut) }
 }
 
 pub type Step = Meters where it > 0, "has to be more than 0"
@@ -61,10 +83,12 @@ pub fn each_batch<E>(ship: Hull, scale: Gauge, series: Series, visit: fn([Row]) 
   proved require scale.origin == ship.origin
 
   sweep = Sweep { ship, scale, series }
-  whole = ship.band()
+  (whole, slicer) = (ship.band(), slicer_for(ship, scale))
   for batch in 0..=series.last_index() / batch_size {
     first = batch * batch_size
-    visit(sweep.rows(whole, first, first + min(series.last_index() - first, batch_size - 1)))
+    visit(
+      sweep.rows(whole, slicer, first, first + min(series.last_index() - first, batch_size - 1))
+    )
   }
 }
 
@@ -75,19 +99,21 @@ fn Sweep.waterline(self, index: Int) -> Offset { waterline(@ship, @series.draft(
 // A batch of rows is worked out on all cores, and a long table is never in memory all at once.
 const batch_size = 1024
 
-fn Sweep.rows(self, outer: Band, first: Int, last: Int) -> List<Row> {
+fn Sweep.rows(self, outer: Band, slicer: Slicer?, first: Int, last: Int) -> List<Row> {
   proved require @ship.has_band(outer)
   claim every row in result { row.is_right(@ship, @scale) }
 
   if first == last {
-    reading = @scale.read(outer.moments(@waterline(first)))
-    return [Row { draft: @series.draft(first), reading }]
+    return [row_at(@ship, @scale, outer, slicer, @series.draft(first))]
   }
 
   inner = outer.narrowed(@waterline(first), @waterline(last))
+  finer = slicer.map(wider => wider.narrowed(inner.bottom, inner.top))
   middle = first + (last - first) / 2
-  (shallow, deep) =
-    parallel.both_complete(() => @rows(inner, first, middle), () => @rows(inner, middle + 1, last))
+  (shallow, deep) = parallel.both_complete(
+    () => @rows(inner, finer, first, middle),
+    () => @rows(inner, finer, middle + 1, last),
+  )
 
   shallow + deep
 }

@@ -17,6 +17,9 @@ pub type Density = Decimal(6) where it > 0, "has to be more than 0"
 
 pub type Tonnes = Decimal(6) where it >= 0, "can't be negative"
 
+// Which columns a row has, beyond its volume and center.
+pub type Columns = basic | waterplane
+
 // Each number is rounded to the gauge's decimal places, and counts units of the last one.
 pub data Reading {
   volume: Integer,        // This is in cubic meters.
@@ -32,6 +35,7 @@ pub type Gauge {
   pub readonly places: Size,
   pub readonly origin: Point,
   pub readonly density: Density,
+  pub readonly columns: Columns,
   volume_scale: Ratio,
   displacement_scale: Ratio,
   length_scale: Ratio,
@@ -93,8 +97,14 @@ pub fn volume_to_carry(load: Tonnes, density: Density) -> Ratio {
   Ratio(i128(load.units) * sum_per_cubic_meter, density.units)
 }
 
-pub fn Gauge.new(origin: Point, density: Density, places: Size) -> Gauge {
+pub fn Gauge.new(
+  origin: Point,
+  density: Density,
+  places: Size,
+  columns: Columns = :basic,
+) -> Gauge {
   claim result.origin == origin and result.density == density and result.places == places
+  claim result.columns == columns
 
   unit = Ratio { numerator: Integer.from_int(10).pow(places), denominator: Integer.from_int(1) }
   volume_scale = unit.times(Ratio(1, sum_per_cubic_meter))
@@ -102,6 +112,7 @@ pub fn Gauge.new(origin: Point, density: Density, places: Size) -> Gauge {
     places,
     origin,
     density,
+    columns,
     volume_scale,
     displacement_scale: volume_scale.times(Ratio(density.units, million)),
     length_scale: unit.times(Ratio(1, million)),

@@ -3,7 +3,7 @@
 import cli
 import io
 import ./drafts { Draft, Step }
-import ./gauge { Density, Gauge, Meters, Tonnes }
+import ./gauge { Columns, Density, Gauge, Meters, Tonnes }
 import ./hull { Hull }
 import ./input
 import ./mesh { Mesh }
@@ -15,7 +15,14 @@ import ./syntax
 data Options {
   density: Density = 1.025,  // of the water, in tonnes per cubic meter
   places: Places = 6,        // how many decimal places to print
+  waterplane: Bool,          // add the waterplane, tonnes per centimeter and the KMs to each row
   command: Command,
+}
+  where not (command is :check(_) and waterplane),
+    "check prints no rows, so it takes no --waterplane"
+
+fn Options.columns(self) -> Columns {
+  if @waterplane { :waterplane } else { :basic }
 }
 
 type Command =
@@ -100,7 +107,7 @@ fn run(options: Options) {
     io.print_error("hull: {report.overlap_warning(ship.overlapping.size)}")
   }
 
-  scale = Gauge(ship.origin, options.density, options.places)
+  scale = Gauge(ship.origin, options.density, options.places, options.columns())
   match options.command {
     :check(_) => io.write_stdout(report.verdict_text(ship, scale))
     :table(_, range) => print_table(ship, scale, range)

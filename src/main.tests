@@ -443,15 +443,17 @@ test "a keel that only touches, a second hull and a sail overlap nothing" with s
   })
 }
 
+fn post() -> List<Face> {
+  shapes.cuboid(point(1_000_000, 1_000_000, -1_000_000), point(2_000_000, 2_000_000, 1_000_000))
+}
+
 test "parts that overlap still get their row, and a warning comes before a sinking" with scenarios {
-  post =
-    shapes.cuboid(point(1_000_000, 1_000_000, -1_000_000), point(2_000_000, 2_000_000, 1_000_000))
   row = printed("""
      draft_m  volume_m3  displacement_t  center_x_m  center_y_m      kb_m
     3.000000  82.000000       84.050000    4.914634    1.987805  1.975610
     """)
   with_barge(() => {
-    write_file("hull.obj", to_obj(pontoon() + post))
+    write_file("hull.obj", to_obj(pontoon() + post()))
     for command in ["at hull.obj 3", "table hull.obj --from 3", "draft hull.obj 84.05"] {
       expect run_command(command) == CommandResult { ..row, stderr: warning(2) }
     }
@@ -592,5 +594,105 @@ test "solids that share a face are one part, with one box and one volume" with s
         part with triangle 1: 16 m3, from (0, 0, 0) to (4000000, 2000000, 2000000)
         part with triangle 25: 1 m3, from (1500000, 500000, 500000) to (2500000, 1500000, 1500000)
       """)
+  })
+}
+
+test "a barge has no waterplane at draft 0, all of it at its deck, and none above" with scenarios {
+  table = printed("""
+     draft_m  volume_m3  displacement_t  center_x_m  center_y_m      kb_m  waterplane_m2  flotation_x_m  flotation_y_m         tpc_t         kmt_m         kml_m
+    0.000000   0.000000        0.000000           -           -         -       0.000000              -              -      0.000000             -             -
+    1.000000  40.000000       41.000000    5.000000    2.000000  0.500000      40.000000       5.000000       2.000000      0.410000      1.833333      8.833333
+    2.000000  80.000000       82.000000    5.000000    2.000000  1.000000      40.000000       5.000000       2.000000      0.410000      1.666667      5.166667
+    3.000000  80.000000       82.000000    5.000000    2.000000  1.000000       0.000000              -              -      0.000000      1.000000      1.000000
+    """)
+  with_barge(() => {
+    expect run_command("table - --step 1 --to 3 --waterplane", input: to_obj(pontoon())) == table
+  })
+}
+
+test "area counts twice where parts overlap, with the same warning" with scenarios {
+  table = printed("""
+     draft_m  volume_m3  displacement_t  center_x_m  center_y_m    kb_m  waterplane_m2  flotation_x_m  flotation_y_m       tpc_t       kmt_m       kml_m
+    1.000000     1.0000          1.0250      1.5000      1.5000  0.5000         1.0000         1.5000         1.5000      0.0103      0.5833      0.5833
+    2.000000    42.0000         43.0500      4.8333      1.9762  1.4762        41.0000         4.9146         1.9878      0.4203      2.7538      9.6992
+    3.000000    82.0000         84.0500      4.9146      1.9878  1.9756        40.0000         5.0000         2.0000      0.4100      2.6260      6.0407
+    """)
+  with_barge(() => {
+    write_file("hull.obj", to_obj(pontoon() + post()))
+    expect run_command("table hull.obj --from 1 --step 1 --places 4 --waterplane")
+      == CommandResult { ..table, stderr: warning(2) }
+  })
+}
+
+// A lumpy hull that lies askew, which may have a box beside it or in it, and a sail through both.
+data Craft { seed: u64, scale: Scale, float_at: GridLine?, has_sail: Bool }
+
+// Tiny hulls have many ties, and the largest nearly fill the integers.
+table Scale | size: Int {
+  tiny      | 3
+  boat      | 2_000_000
+  largest   | 300_000_000
+}
+
+// Its lowest point is at z = 0.
+fn Craft.faces(self) -> List<Face> {
+  size = @scale.size
+  var faces = shapes.lumpy_hull(@seed, size)
+    .map(face => shapes.map_corners(face, p => point(p.x + p.y, p.y, p.z)))
+  if @float_at is some(y) { faces += shapes.cube(0, y * size, size, size) }
+  if not @has_sail { return faces }
+
+  sail: Face = [point(0, 1, 0), point(size, 4 * size, 3 * size + 1), point(-size, 2, 6 * size)]
+  shapes.moved(faces, 0, 0, size) + [sail, shapes.flipped(sail)]
+}
+
+// Checks the columns that --waterplane adds, for a hull whose lowest point is at `keel`.
+fn expect_model_waterplane(line: Str, faces: [Face], keel: Int, density: Density, places: Places) {
+  cells = line.words().list()
+  draft = cells[0].replace(".", "").to_int() else panic("a draft is a number")
+  plane = model.waterplane_at(faces, keel + draft)
+  expect_cell(cells[6], plane.area, 12, places)
+  expect_cell(cells[9], plane.area.mul(whole(density.units)), 20, places)
+  if plane.center is some(center) {
+    for axis, value in center { expect_cell(cells[7 + axis], value, 6, places) }
+  } else {
+    expect cells[7..9] == ["-", "-"]
+  }
+
+  if model.afloat(faces, keel, draft) is some(afloat) {
+    expect_cell(cells[10], afloat.kmt, 6, places)
+    expect_cell(cells[11], afloat.kml, 6, places)
+  } else {
+    expect cells[10..].all(cell => cell == "-")
+  }
+}
+
+type Shift = Int where -(1 << 62) <= it <= 1 << 62
+
+fn shuffled_obj(faces: [Face], seed: u64, is_inward: Bool) -> Text {
+  var rng = random.new(seed), mixed = if is_inward { shapes.inside_out(faces) } else { copy faces }
+  rng.shuffle(edit mixed)
+  to_obj(mixed)
+}
+
+test "the waterplane's digits are the model's, in any order and place, facing in or out" (
+  craft: Craft,
+  shift: [Shift; 3],
+  is_inward: Bool,
+  grams_per_liter: u16,
+  places: Places,
+) with scenarios {
+  faces = shapes.moved(craft.faces(), shift[0], shift[1], shift[2])
+  text = shuffled_obj(faces, craft.seed, is_inward)
+  density: Density = Density.units(1000 * Int(grams_per_liter) + 1)
+  step = Meters.units(craft.scale.size)
+  with_barge(() => {
+    options = "--step {step} --to {step * 7} --density {density} --places {places}"
+    result = run_command("table - {options} --waterplane", input: text)
+    lines = result.stdout.lines()
+    expect result.exit_code == 0 and lines.size == 9 and not result.stderr.contains("stable")
+    for line in lines[1..] {
+      expect_model_waterplane(line, faces, shift[2], density, places)
+    }
   })
 }

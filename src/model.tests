@@ -137,6 +137,24 @@ fn inertia(outline: [(Place, Place)], j: Int, k: Int) -> Exact {
   total
 }
 
+// In micrometers.
+pub data Afloat { volume: Exact, kmt: Exact, kml: Exact, ixy: Exact }
+
+// Returns none if nothing is under water.
+pub fn afloat(faces: [Face], keel: Int, draft: Int) -> Afloat? {
+  Solid { volume, moments } = solid_below(faces, keel + draft)
+  if volume == whole(0) { return none }
+
+  plane = waterplane_at(faces, keel + draft)
+  kb = moments[2].div(volume).sub(whole(keel))
+  Afloat {
+    volume,
+    kmt: kb.add(plane.it.div(volume)),
+    kml: kb.add(plane.il.div(volume)),
+    ixy: plane.ixy,
+  }
+}
+
 // Returns `value` over 10 to the power `shift`, in units of the last of `places` decimal places.
 pub fn digits(value: Exact, shift: Size, places: Size) -> Integer {
   ten = Integer.from_int(10)

@@ -1,9 +1,10 @@
 // The text that the program prints.
 import big { Integer }
 import ./drafts { Row }
-import ./gauge { Gauge }
+import ./gauge { Columns, Gauge }
 import ./hull { Hull, Rejection }
 import ./shells { Shell }
+import ./stability { Stability }
 
 part proofs/report
 
@@ -44,8 +45,19 @@ pub fn sinking_text(submerged: Row, places: Size) -> Text {
 
 const headings = ["draft_m", "volume_m3", "displacement_t", "center_x_m", "center_y_m", "kb_m"]
 
+const waterplane_headings: List<Text> = [
+  "waterplane_m2", "flotation_x_m", "flotation_y_m", "tpc_t", "kmt_m", "kml_m",
+]
+
+fn added_headings(columns: Columns) -> List<Text> {
+  match columns {
+    :basic => []
+    :waterplane => waterplane_headings
+  }
+}
+
 // A table's column widths. They're chosen first, so that rows can be printed as they're worked out.
-pub type Layout { pub readonly places: Size, widths: List<Int> }
+pub type Layout { pub readonly places: Size, pub readonly columns: Columns, widths: List<Int> }
 
 // No row has a longer draft, volume or displacement than the deepest, and centers lie in the
 // hull's bounding box.
@@ -60,7 +72,11 @@ pub fn Layout.new(ship: Hull, scale: Gauge, deepest: Row) -> Layout {
     coordinate_width(0, ship.span.z, places),
   ]
 
-  Layout { places, widths: List.filled_by(headings.size, i => max(headings[i].size, sizes[i])) }
+  widths = List.filled_by(headings.size, i => max(headings[i].size, sizes[i]))
+
+  // The deepest row sets no limit on the added columns, so a long number pushes its row along.
+  added = added_headings(scale.columns).map(heading => max(heading.size, places + 6))
+  Layout { places, columns: scale.columns, widths: widths + added }
 }
 
 // The ends are rounded outward to whole meters.
@@ -69,12 +85,14 @@ fn coordinate_width(low: Int, span: Int, places: Size) -> Int {
   max("{ends[0]}".size, "{ends[1]}".size) + 1 + places
 }
 
-pub fn Layout.heading(self) -> Text { @line(headings.map(heading => Text(heading))) }
+pub fn Layout.heading(self) -> Text {
+  @line(headings.map(heading => Text(heading)) + added_headings(@columns))
+}
 
 pub fn Layout.row(self, row: Row) -> Text {
-  claim result == @spaced(cells_of(row, @places))
+  claim result == @spaced(cells_of(row, @places) + @added_cells(row))
 
-  @line(cells_of(row, @places))
+  @line(cells_of(row, @places) + @added_cells(row))
 }
 
 fn cells_of(row: Row, places: Size) -> List<Text> {
@@ -103,6 +121,22 @@ fn cells_of(row: Row, places: Size) -> List<Text> {
   }
 
   cells
+}
+
+fn Layout.added_cells(self, row: Row) -> List<Text> {
+  some(Stability { plane, metacenters }) = row.stability else return []
+  [
+    @cell(plane.area),
+    @cell(plane.flotation?.x),
+    @cell(plane.flotation?.y),
+    @cell(plane.tpc),
+    @cell(metacenters?.kmt),
+    @cell(metacenters?.kml),
+  ]
+}
+
+fn Layout.cell(self, number: Integer?) -> Text {
+  if number is some(units) { fixed_point(units, @places) } else { "-" }
 }
 
 spec fn Layout.spaced(self, cells: [Text]) -> [u8] {

@@ -1,0 +1,119 @@
+// Turns a waterline's sums into the digits of its waterplane and initial stability.
+import big { Integer }
+import ./bounds { Ratio }
+import ./estimate { Estimate }
+import ./facet { Moments }
+import ./gauge { Gauge }
+import ./section { Section }
+import ./sum { Precision, Sum }
+
+// Each number is rounded to the gauge's decimal places, and counts units of the last one. Lengths
+// are in meters, and weights in tonnes.
+pub data Stability {
+  plane: Plane,
+  metacenters: Metacenters?,  // This is none if nothing is under water.
+}
+
+pub data Plane {
+  area: Integer,
+  tpc: Integer,
+  flotation: Flotation?,  // This is none if there's no area.
+}
+
+// This is in the mesh's own coordinates.
+pub data Flotation { x: Integer, y: Integer }
+
+pub data Metacenters { kmt: Integer, kml: Integer }
+
+pub fn Stability.new(scale: Gauge, solid: Moments, cut: Section) -> Stability {
+  // These are settled apart, so that a tie in one doesn't call for the other's exact sums.
+  plane = sum.settle(precision => try_plane(scale, cut, precision))
+  has_volume = sum.settle(precision => volume_of(solid, precision).is_positive())
+  if not has_volume { return Stability { plane, metacenters: none } }
+
+  metacenters = sum.settle(precision => try_metacenters(scale, solid, cut, precision))
+  Stability { plane, metacenters }
+}
+
+// This and the functions below return none if anything is uncertain at this precision.
+fn try_plane(scale: Gauge, cut: Section, precision: Precision) -> Plane? {
+  area = area_of(cut, precision)
+  tpc = try area.times(millionths(scale.density.units)).over(Estimate(Ratio(100)))
+  var plane = Plane {
+    area: try area.rounded(scale.places),
+    tpc: try tpc.rounded(scale.places),
+    flotation: none,
+  }
+
+  if try area.is_positive() {
+    x = (try in_m3(cut.x, precision).over(area)).plus(millionths(scale.origin.x))
+    y = (try in_m3(cut.y, precision).over(area)).plus(millionths(scale.origin.y))
+    plane.flotation = Flotation { x: try x.rounded(scale.places), y: try y.rounded(scale.places) }
+  }
+
+  plane
+}
+
+fn try_metacenters(
+  scale: Gauge,
+  solid: Moments,
+  cut: Section,
+  precision: Precision,
+) -> Metacenters? {
+  upright = try try_upright(solid, cut, precision)
+  Metacenters {
+    kmt: try upright.kmt.rounded(scale.places),
+    kml: try upright.kml.rounded(scale.places),
+  }
+}
+
+data Upright { kmt: Estimate, kml: Estimate }
+
+fn try_upright(solid: Moments, cut: Section, precision: Precision) -> Upright? {
+  volume = volume_of(solid, precision)
+  kb = try in_m4(solid.z, precision).over(volume)
+  inertia = try try_inertia(cut, precision)
+  Upright { kmt: kb.plus(try inertia.yy.over(volume)), kml: kb.plus(try inertia.xx.over(volume)) }
+}
+
+// The waterplane's second moments about its center.
+data Inertia { xx: Estimate, yy: Estimate }
+
+fn try_inertia(cut: Section, precision: Precision) -> Inertia? {
+  area = area_of(cut, precision)
+  if not (try area.is_positive()) {
+    zero = Estimate(Ratio(0))
+    return Inertia { xx: zero, yy: zero }
+  }
+
+  (x, y) = (in_m3(cut.x, precision), in_m3(cut.y, precision))
+  Inertia {
+    xx: in_m4(cut.xx, precision).minus(try x.times(x).over(area)),
+    yy: in_m4(cut.yy, precision).minus(try y.times(y).over(area)),
+  }
+}
+
+const million: i128 = 1_000_000
+
+fn millionths(count: Int) -> Estimate { Estimate(Ratio(count, million)) }
+
+// These convert the sums to meters, from 6 or 24 times as many micrometers.
+fn volume_of(solid: Moments, precision: Precision) -> Estimate {
+  divided(solid.volume, 6 * million * million * million, precision)
+}
+
+fn area_of(cut: Section, precision: Precision) -> Estimate {
+  divided(cut.area, 24 * million * million, precision)
+}
+
+fn in_m3(moment: Sum, precision: Precision) -> Estimate {
+  divided(moment, 24 * million * million * million, precision)
+}
+
+fn in_m4(moment: Sum, precision: Precision) -> Estimate {
+  divided(moment, 24 * million * million * million * million, precision)
+}
+
+fn divided(total: Sum, divisor: i128, precision: Precision) -> Estimate {
+  Estimate.of(total, precision).times(Estimate(Ratio(1, divisor)))
+}
