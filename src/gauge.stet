@@ -18,7 +18,12 @@ pub type Density = Decimal(6) where it > 0, "has to be more than 0"
 pub type Tonnes = Decimal(6) where it >= 0, "can't be negative"
 
 // Which columns a row has, beyond its volume and center.
-pub type Columns = basic | waterplane
+pub type Columns = basic | waterplane | loaded(Loading)
+
+// The center of gravity's height above the lowest point, and the length that trim is measured over.
+pub data Loading { kg: Meters, length: Length }
+
+pub type Length = Meters where it > 0, "has to be more than 0"
 
 // Each number is rounded to the gauge's decimal places, and counts units of the last one.
 pub data Reading {

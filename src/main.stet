@@ -3,7 +3,7 @@
 import cli
 import io
 import ./drafts { Draft, Step }
-import ./gauge { Columns, Density, Gauge, Meters, Tonnes }
+import ./gauge { Columns, Density, Gauge, Length, Loading, Meters, Tonnes }
 import ./hull { Hull }
 import ./input
 import ./mesh { Mesh }
@@ -14,15 +14,19 @@ import ./syntax
 // Computes exact hull volumes from a closed OBJ or STL mesh in whole micrometers, with z up.
 data Options {
   density: Density = 1.025,  // of the water, in tonnes per cubic meter
-  places: Places = 6,        // how many decimal places to print
-  waterplane: Bool,          // add the waterplane, tonnes per centimeter and the KMs to each row
+  places: Places = 6,  // how many decimal places to print
+  waterplane: Bool,  // add the waterplane, tonnes per centimeter and the KMs to each row
+  kg: Meters?,  // add those, the GMs and MCT, for a center of gravity this far above the keel
+  length: Length?,  // for MCT, in meters (the hull's span along x by default)
   command: Command,
 }
-  where not (command is :check(_) and waterplane),
-    "check prints no rows, so it takes no --waterplane"
+  where length is none or kg is not none, "--length needs --kg",
+    command is not :check(_) or (not waterplane and kg is none),
+    "check takes neither --waterplane nor --kg"
 
-fn Options.columns(self) -> Columns {
-  if @waterplane { :waterplane } else { :basic }
+fn Options.columns(self, ship: Hull) -> Columns {
+  some(kg) = @kg else return if @waterplane { :waterplane } else { :basic }
+  :loaded(Loading { kg, length: @length else Meters.units(ship.span.x) })
 }
 
 type Command =
@@ -107,7 +111,7 @@ fn run(options: Options) {
     io.print_error("hull: {report.overlap_warning(ship.overlapping.size)}")
   }
 
-  scale = Gauge(ship.origin, options.density, options.places, options.columns())
+  scale = Gauge(ship.origin, options.density, options.places, options.columns(ship))
   match options.command {
     :check(_) => io.write_stdout(report.verdict_text(ship, scale))
     :table(_, range) => print_table(ship, scale, range)

@@ -624,6 +624,69 @@ test "area counts twice where parts overlap, with the same warning" with scenari
   })
 }
 
+test "the README's skiff has its stability at the draft that's found" with scenarios {
+  row = printed("""
+     draft_m  volume_m3  displacement_t  center_x_m  center_y_m      kb_m  waterplane_m2  flotation_x_m  flotation_y_m         tpc_t         kmt_m         kml_m         gmt_m         gml_m        mct_tm
+    0.363433   1.170738        1.200006    2.073309    0.000000  0.253888       6.276411       2.064650       0.000000      0.064333      1.295663      7.523235      0.695663      6.923235      0.015105
+    """)
+  with_barge(() => {
+    write_file("skiff.obj", skiff)
+    expect run_command("draft skiff.obj 1.2 --kg 0.6 --length 5.5") == row
+  })
+}
+
+test "a catamaran has one waterplane, and may have ballast below its keels" with scenarios {
+  float = shapes.cuboid(
+    point(-1_000_000_000, 7_000_000, -3_000_000),
+    point(-988_000_000, 8_000_000, -1_000_000),
+  )
+  text = to_obj(shapes.inside_out(float + shapes.moved(float, 0, 5_000_000, 0)))
+  row = printed("""
+     draft_m        volume_m3   displacement_t          center_x_m       center_y_m            kb_m       waterplane_m2       flotation_x_m       flotation_y_m               tpc_t               kmt_m               kml_m               gmt_m               gml_m              mct_tm
+    0.500000  12.000000000000  12.000000000000   -994.000000000000  10.000000000000  0.250000000000     24.000000000000   -994.000000000000     10.000000000000      0.240000000000     12.916666666667     24.250000000000     13.166666666667     24.500000000000      0.245000000000
+    """)
+  with_barge(() => {
+    expect run_command("at - 0.5 --density 1 --places 12 --kg -0.25", input: text) == row
+  })
+}
+
+test "the largest hull's numbers are printed whole, and push their row along" with scenarios {
+  faces = shapes.tetrahedron(
+    point(2_147_483_647, 2_147_483_647, 0),
+    point(2_147_483_647, 7, 2_147_483_645),
+    point(11, 2_147_483_647, 2_147_483_629),
+    point(0, 0, 2_147_483_647),
+  )
+
+  row = printed("""
+        draft_m                        volume_m3                   displacement_t                 center_x_m                 center_y_m                       kb_m               waterplane_m2               flotation_x_m               flotation_y_m                       tpc_t                       kmt_m                       kml_m                       gmt_m                       gml_m                      mct_tm
+    2000.000001  1333333335.33333334445255372888  1366666668.71666667806386757210  1147.48364487018547918812  1147.48364766415322047773  1500.00000075000000000000  2000000.00200000001567883059    814.15031082691397225082    814.15031455220429397030  20500.00002050000016070801   1833.33333347389785482185   1833.33333533654301741632    333.33333347389785482185    333.33333533654301741632  2121345.88132027250950522573
+    """)
+  with_barge(() => {
+    expect run_command("at - 2000.000001 --places 20 --kg 1500", input: to_obj(faces)) == row
+  })
+}
+
+test "a stability option that's out of range or out of place is named" with scenarios {
+  cases = [
+    ("at barge.obj 1 --waterplane --length 10", "--kg"),
+    ("table barge.obj --length 10", "--kg"),
+    ("at barge.obj 1 --kg 0.0000001", "--kg"),
+    ("at barge.obj 1 --kg 1 --length 0", "--length"),
+    ("at barge.obj 1 --kg 1 --length -1", "--length"),
+    ("at barge.obj 1 --kg 1 --length 1.0000001", "--length"),
+    ("check barge.obj --kg 1", "--kg"),
+    ("check barge.obj --waterplane", "--waterplane"),
+  ]
+  with_barge(() => {
+    for (command, option) in cases {
+      result = run_command(command)
+      expect result is CommandResult { exit_code: 2, stdout: "", .. }
+      expect result.stderr.lines()[0].contains(option)
+    }
+  })
+}
+
 // A lumpy hull that lies askew, which may have a box beside it or in it, and a sail through both.
 data Craft { seed: u64, scale: Scale, float_at: GridLine?, has_sail: Bool }
 
@@ -693,6 +756,40 @@ test "the waterplane's digits are the model's, in any order and place, facing in
     expect result.exit_code == 0 and lines.size == 9 and not result.stderr.contains("stable")
     for line in lines[1..] {
       expect_model_waterplane(line, faces, shift[2], density, places)
+    }
+  })
+}
+
+test "the GMs and the moment to trim are the model's, for any loading" (
+  craft: Craft,
+  shift: [Shift; 3],
+  is_inward: Bool,
+  kg: Meters,
+  length: Length?,
+  density: Density,
+  places: Places,
+) with scenarios {
+  faces = craft.faces()
+  text = shuffled_obj(shapes.moved(faces, shift[0], shift[1], shift[2]), craft.seed, is_inward)
+  xs = faces.flat_map(face => face.map(corner => corner.x)).sorted()
+  span = whole(length?.units else (xs[xs.size - 1] - xs[0]))
+  step = Meters.units(craft.scale.size)
+  options = "--step {step} --to {step * 7} --density {density} --places {places} --kg {kg}"
+    + if length is some(meters) { " --length {meters}" } else { "" }
+  with_barge(() => {
+    lines = run_command("table - {options}", input: text).stdout.lines()
+    expect lines.size == 9
+    for index, line in lines[1..] {
+      cells = line.words().list()
+      afloat = model.afloat(faces, 0, index * step.units) else {
+        expect cells[12..] == ["-", "-", "-"]
+        continue
+      }
+
+      gml = afloat.kml.sub(whole(kg.units))
+      expect_cell(cells[12], afloat.kmt.sub(whole(kg.units)), 6, places)
+      expect_cell(cells[13], gml, 6, places)
+      expect_cell(cells[14], afloat.volume.mul(whole(density.units)).mul(gml).div(span), 26, places)
     }
   })
 }

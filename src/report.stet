@@ -53,6 +53,7 @@ fn added_headings(columns: Columns) -> List<Text> {
   match columns {
     :basic => []
     :waterplane => waterplane_headings
+    :loaded(_) => waterplane_headings + ["gmt_m", "gml_m", "mct_tm"]
   }
 }
 
@@ -125,7 +126,7 @@ fn cells_of(row: Row, places: Size) -> List<Text> {
 
 fn Layout.added_cells(self, row: Row) -> List<Text> {
   some(Stability { plane, metacenters }) = row.stability else return []
-  [
+  cells: List<Text> = [
     @cell(plane.area),
     @cell(plane.flotation?.x),
     @cell(plane.flotation?.y),
@@ -133,6 +134,11 @@ fn Layout.added_cells(self, row: Row) -> List<Text> {
     @cell(metacenters?.kmt),
     @cell(metacenters?.kml),
   ]
+
+  if @columns is not :loaded(_) { return cells }
+
+  margins = metacenters?.margins
+  cells + [@cell(margins?.gmt), @cell(margins?.gml), @cell(margins?.mct)]
 }
 
 fn Layout.cell(self, number: Integer?) -> Text {

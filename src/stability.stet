@@ -3,7 +3,7 @@ import big { Integer }
 import ./bounds { Ratio }
 import ./estimate { Estimate }
 import ./facet { Moments }
-import ./gauge { Gauge }
+import ./gauge { Gauge, Loading }
 import ./section { Section }
 import ./sum { Precision, Sum }
 
@@ -23,7 +23,13 @@ pub data Plane {
 // This is in the mesh's own coordinates.
 pub data Flotation { x: Integer, y: Integer }
 
-pub data Metacenters { kmt: Integer, kml: Integer }
+pub data Metacenters {
+  kmt: Integer,
+  kml: Integer,
+  margins: Margins?,  // This is none unless the gauge has a loading.
+}
+
+pub data Margins { gmt: Integer, gml: Integer, mct: Integer }
 
 pub fn Stability.new(scale: Gauge, solid: Moments, cut: Section) -> Stability {
   // These are settled apart, so that a tie in one doesn't call for the other's exact sums.
@@ -61,19 +67,43 @@ fn try_metacenters(
   precision: Precision,
 ) -> Metacenters? {
   upright = try try_upright(solid, cut, precision)
-  Metacenters {
+  var metacenters = Metacenters {
     kmt: try upright.kmt.rounded(scale.places),
     kml: try upright.kml.rounded(scale.places),
+    margins: none,
+  }
+
+  if scale.columns is :loaded(loading) {
+    metacenters.margins = try try_margins(scale, upright, loading)
+  }
+
+  metacenters
+}
+
+fn try_margins(scale: Gauge, upright: Upright, loading: Loading) -> Margins? {
+  kg = millionths(loading.kg.units)
+  (gmt, gml) = (upright.kmt.minus(kg), upright.kml.minus(kg))
+  displacement = upright.volume.times(millionths(scale.density.units))
+  mct = try displacement.times(gml)
+    .over(Estimate(Ratio(100)).times(millionths(loading.length.units)))
+  Margins {
+    gmt: try gmt.rounded(scale.places),
+    gml: try gml.rounded(scale.places),
+    mct: try mct.rounded(scale.places),
   }
 }
 
-data Upright { kmt: Estimate, kml: Estimate }
+data Upright { volume: Estimate, kmt: Estimate, kml: Estimate }
 
 fn try_upright(solid: Moments, cut: Section, precision: Precision) -> Upright? {
   volume = volume_of(solid, precision)
   kb = try in_m4(solid.z, precision).over(volume)
   inertia = try try_inertia(cut, precision)
-  Upright { kmt: kb.plus(try inertia.yy.over(volume)), kml: kb.plus(try inertia.xx.over(volume)) }
+  Upright {
+    volume,
+    kmt: kb.plus(try inertia.yy.over(volume)),
+    kml: kb.plus(try inertia.xx.over(volume)),
+  }
 }
 
 // The waterplane's second moments about its center.
