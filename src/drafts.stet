@@ -22,6 +22,11 @@ pub data Row {
   stability: Stability?,  // This is none unless the gauge's columns call for it.
 }
 
+// Only a row with volume and a loading is judged.
+pub fn Row.is_unstable(self) -> Bool {
+  @stability?.metacenters?.margins is some(margins) and not margins.is_stable
+}
+
 // Once the hull is under, deeper water changes no volume.
 fn waterline(ship: Hull, draft: Draft) -> Offset { i32(min(draft.units, Int(ship.height()))) }
 

@@ -68,6 +68,8 @@ fn read_hull(file: cli.FileOrDash) -> Hull {
   Hull(surface) catch rejection { fail refusal(report.rejection_text(rejection)) }
 }
 
+fn warn_unstable(draft: Draft) { io.print_error("hull: {report.stability_warning(draft)}") }
+
 fn print_row(ship: Hull, scale: Gauge, draft: Draft) {
   proved require scale.origin == ship.origin
   claim before report.Layout.row(layout, row) {
@@ -77,6 +79,7 @@ fn print_row(ship: Hull, scale: Gauge, draft: Draft) {
   row = drafts.measure(ship, scale, draft)
   layout = report.Layout(ship, scale, row)
   io.write_stdout(layout.heading() + layout.row(row))
+  if row.is_unstable() { warn_unstable(draft) }
 }
 
 fn print_table(ship: Hull, scale: Gauge, range: Range) {
@@ -92,9 +95,13 @@ fn print_table(ship: Hull, scale: Gauge, range: Range) {
 
   // With `io.with_stdout`, a closed pipe would end the program before it could exit with 3.
   io.write_stdout(layout.heading())
+  var first_unstable: Draft? = none
   drafts.each_batch(ship, scale, series, rows => {
     io.write_stdout(rows.map(row => layout.row(row)).join(""))
+    first_unstable = first_unstable else rows.first_where(row => row.is_unstable())?.draft
   })
+
+  if first_unstable is some(draft) { warn_unstable(draft) }
 }
 
 fn run(options: Options) {

@@ -155,6 +155,11 @@ pub fn afloat(faces: [Face], keel: Int, draft: Int) -> Afloat? {
   }
 }
 
+pub fn Afloat.is_stable(self, kg: Int) -> Bool {
+  (gmt, gml, slant) = (@kmt.sub(whole(kg)), @kml.sub(whole(kg)), @ixy.div(@volume))
+  gmt.top.sign() > 0 and gmt.mul(gml).sub(slant.mul(slant)).top.sign() > 0
+}
+
 // Returns `value` over 10 to the power `shift`, in units of the last of `places` decimal places.
 pub fn digits(value: Exact, shift: Size, places: Size) -> Integer {
   ten = Integer.from_int(10)

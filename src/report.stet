@@ -1,6 +1,6 @@
 // The text that the program prints.
 import big { Integer }
-import ./drafts { Row }
+import ./drafts { Draft, Row }
 import ./gauge { Columns, Gauge }
 import ./hull { Hull, Rejection }
 import ./shells { Shell }
@@ -35,6 +35,10 @@ fn part_text(shell: Shell, scale: Gauge) -> Text {
 
 pub fn overlap_warning(part_count: Size) -> Text {
   "warning: {part_count} parts may overlap, and any space that they share counts twice (see check)"
+}
+
+pub fn stability_warning(draft: Draft) -> Text {
+  "warning: not stable upright, first at a draft of {draft} m"
 }
 
 // `submerged` is the row for the hull's full height.

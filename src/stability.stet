@@ -29,7 +29,12 @@ pub data Metacenters {
   margins: Margins?,  // This is none unless the gauge has a loading.
 }
 
-pub data Margins { gmt: Integer, gml: Integer, mct: Integer }
+pub data Margins {
+  gmt: Integer,
+  gml: Integer,
+  mct: Integer,
+  is_stable: Bool,  // This is judged before any rounding.
+}
 
 pub fn Stability.new(scale: Gauge, solid: Moments, cut: Section) -> Stability {
   // These are settled apart, so that a tie in one doesn't call for the other's exact sums.
@@ -90,10 +95,21 @@ fn try_margins(scale: Gauge, upright: Upright, loading: Loading) -> Margins? {
     gmt: try gmt.rounded(scale.places),
     gml: try gml.rounded(scale.places),
     mct: try mct.rounded(scale.places),
+    is_stable: try try_is_stable(gmt, gml, upright.coupling),
   }
 }
 
-data Upright { volume: Estimate, kmt: Estimate, kml: Estimate }
+// With both GMs positive, a hull that lies askew may still roll about a slanted axis.
+fn try_is_stable(gmt: Estimate, gml: Estimate, coupling: Estimate) -> Bool? {
+  (try gmt.is_positive()) and (try gmt.times(gml).minus(coupling.times(coupling)).is_positive())
+}
+
+data Upright {
+  volume: Estimate,
+  kmt: Estimate,
+  kml: Estimate,
+  coupling: Estimate,  // This is Ixy / volume.
+}
 
 fn try_upright(solid: Moments, cut: Section, precision: Precision) -> Upright? {
   volume = volume_of(solid, precision)
@@ -103,23 +119,25 @@ fn try_upright(solid: Moments, cut: Section, precision: Precision) -> Upright? {
     volume,
     kmt: kb.plus(try inertia.yy.over(volume)),
     kml: kb.plus(try inertia.xx.over(volume)),
+    coupling: try inertia.xy.over(volume),
   }
 }
 
 // The waterplane's second moments about its center.
-data Inertia { xx: Estimate, yy: Estimate }
+data Inertia { xx: Estimate, yy: Estimate, xy: Estimate }
 
 fn try_inertia(cut: Section, precision: Precision) -> Inertia? {
   area = area_of(cut, precision)
   if not (try area.is_positive()) {
     zero = Estimate(Ratio(0))
-    return Inertia { xx: zero, yy: zero }
+    return Inertia { xx: zero, yy: zero, xy: zero }
   }
 
   (x, y) = (in_m3(cut.x, precision), in_m3(cut.y, precision))
   Inertia {
     xx: in_m4(cut.xx, precision).minus(try x.times(x).over(area)),
     yy: in_m4(cut.yy, precision).minus(try y.times(y).over(area)),
+    xy: in_m4(cut.xy, precision).minus(try x.times(y).over(area)),
   }
 }
 

@@ -53,3 +53,10 @@ to_early_exit() {
 expect_exit 3 to_early_exit "$PROGRAM" table wedge.obj --step 0.00001
 expect_text out 0.029980
 expect_text err 'the output is incomplete'
+
+# The stability warning comes after the last row, even if both go to one file.
+for command in 'table wedge.obj --from 1' 'at wedge.obj 1'; do
+  "$PROGRAM" $command --kg 9 > both 2>&1
+  tail -n 1 both > out
+  expect_text out 'hull: warning: not stable upright, first at a draft of 1.000000 m'
+done
