@@ -1,7 +1,7 @@
 // Exact fractions, and pairs of them that enclose a number whose exact value would be costly.
 import big { Integer }
 
-// Nothing reduces a Ratio, so use `compare` and not `==`.
+// A Ratio needn't be in lowest terms, so use `compare` and not `==`.
 pub data Ratio { numerator: Integer, denominator: Integer } where denominator.sign() > 0
 
 // These compare a Ratio with n / d, where d is positive.
@@ -54,6 +54,14 @@ pub fn Ratio.times(self, other: Ratio) -> Ratio {
     numerator: @numerator.mul(other.numerator),
     denominator: @denominator.mul(other.denominator),
   }
+}
+
+// Returns the same value, over 1 if it's a whole number.
+pub fn Ratio.shortened(take self) -> Ratio {
+  division = @numerator.div_rem_floor(@denominator) else panic("a denominator is positive")
+  if not division.remainder.is_zero() { return self }
+
+  Ratio { numerator: division.quotient, denominator: Integer.from_int(1) }
 }
 
 fn Ratio.over(self, other: Ratio) -> Ratio {

@@ -171,12 +171,14 @@ fn tally(edit numerators: Map<i128, Wide>, fraction: Fraction) {
 }
 
 // Adding by halves multiplies numbers of like size, which is far quicker than a running total.
+// A sail's two sides make each group whole, and its denominator then needn't be carried along.
 fn add_in_halves(groups: [Group]) -> Ratio {
   claim result.is_exactly(tallied(groups), one())
 
   match groups {
     [] => Ratio(0)
-    [only] => Ratio { numerator: only.value.to_big(), denominator: Integer.from_i128(only.key) }
+    [only] =>
+      Ratio { numerator: only.value.to_big(), denominator: Integer.from_i128(only.key) }.shortened()
     else => add_in_halves(groups[..groups.size / 2]).plus(add_in_halves(groups[groups.size / 2..]))
   }
 }

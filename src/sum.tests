@@ -47,3 +47,13 @@ test "precision rises only as far as the digits need" {
   sum.add_over_square(Wide(-1), Int.max_value())
   expect settled(sum) == (6, :bits(512))
 }
+
+test "fractions that cancel in pairs leave no denominator" {
+  var sum = Sum()
+  for divisor in 2..50 {
+    sum.add(Wide(1), divisor)
+    sum.add(Wide(-1), divisor)
+  }
+
+  expect sum.bounds(:exact).low == Ratio(0)
+}
