@@ -130,12 +130,13 @@ def save(name, points, faces):
         file.writelines(f"f {a + 1} {b + 1} {c + 1}\n" for a, b, c in faces)
 
 
-def run(*arguments, code=0, time_limit=TIME_LIMIT):
+def run(*arguments, code=0, time_limit=TIME_LIMIT, stderr=None):
     start = time.monotonic()
     command = [os.environ["PROGRAM"], *arguments]
     done = subprocess.run(command, capture_output=True, text=True, timeout=time_limit)
     print(f"{time.monotonic() - start:6.2f} s  {' '.join(arguments)}")
     assert done.returncode == code, done.stderr[:1000]
+    assert stderr in (None, done.stderr), done.stderr[:1000]
     return [line.split() for line in done.stdout.splitlines()[1:]] if code == 0 else done.stderr
 
 
@@ -168,10 +169,15 @@ def micrometers(meters):
     return int(Fraction(meters) * 10**6)
 
 
-def expect_exact(row, points, faces):
-    """The row has to have 30 places."""
-    for printed, exact in zip(row[1:2] + row[3:], exact_row(points, faces, micrometers(row[0]))):
+def expect_digits(cells, values):
+    """The cells have to have 30 places."""
+    assert len(cells) == len(values)
+    for printed, exact in zip(cells, values):
         assert Fraction(printed) * 10**30 == math.floor(exact * 10**30 + Fraction(1, 2)), printed
+
+
+def expect_exact(row, points, faces):
+    expect_digits(row[1:2] + row[3:], exact_row(points, faces, micrometers(row[0])))
 
 
 def expect_rising(rows):
@@ -230,7 +236,8 @@ def check_crowds():
         assert len(run("check", f"{name}.obj", time_limit=TIME_LIMIT / 4)) == overlapping
 
 
-check_ship()
-check_tube()
-check_sails()
-check_crowds()
+if __name__ == "__main__":
+    check_ship()
+    check_tube()
+    check_sails()
+    check_crowds()
