@@ -9,8 +9,10 @@
 import ./column { Face, Solid }
 import ./grains { one, one_over }
 import ./mesh { Offset, Vertex }
+import ./plan
 import ./proofs/prism { shadow_of, tip_moment, unit_prism, unit_tip }
 import ./proofs/wet { unit_column }
+import ./section { Integrand }
 import ./sum { Divisor, Sum }
 import ./wide { Wide }
 
@@ -49,6 +51,16 @@ pub fn Facet.new(corners: [Vertex; 3]) -> Facet {
     result.solid(waterline).in_cubic_grains() == face_of(corners).wet_column(waterline)
   } by {
     sorting_keeps_column(corners, result.low, result.middle, result.high, waterline)
+  }
+
+  // It adds the exact integrals over that part's shadow to a section.
+  claim every k: Integrand {
+    every w: Offset {
+      plan.in_quartic_grains(section.wet_integral(result, k, w))
+        == plan.wet_shadow(face_of(corners), k, w)
+    }
+  } by {
+    section.sorting_keeps_shadow(corners, result, k, w)
   }
 
   var [low, middle, high] = corners

@@ -5,7 +5,8 @@ import ./edges { Fault, Findings }
 import ./facet { Facet }
 import ./mesh { Mesh, Offset, Point, Vertex }
 import ./overlap
-import ./section { Slicer }
+import ./plan { in_quartic_grains, wet_shadows }
+import ./section { Integrand, Slicer }
 import ./shells { Shell }
 import ./waterplane
 
@@ -25,6 +26,11 @@ pub type Hull {
 // The exact volume and moments below a waterline, in grains.
 pub spec fn Hull.solid(self, waterline: Int) -> Solid { band.total(@facets, waterline) }
 
+// An exact integral over the section at a waterline, in grains.
+pub spec fn Hull.integral(self, integrand: Integrand, waterline: Int) -> Int {
+  section.total(@facets, integrand, waterline)
+}
+
 pub type Rejection =
   | faulty_edges(List<Fault>)
   | no_volume
@@ -39,8 +45,30 @@ pub spec fn Hull.is_made_of(self, surface: Mesh) -> Bool {
   }
 }
 
+// Whether its sections are those of the mesh's shadows, facing the same way as its volume does.
+pub spec fn Hull.has_sections_of(self, surface: Mesh) -> Bool {
+  opaque
+
+  faces_alike(@facets, surface, 1) or faces_alike(@facets, surface, -1)
+}
+
+spec fn faces_alike(facets: [Facet], surface: Mesh, sign: Int) -> Bool {
+  opaque
+
+  (faces, origin) = (surface.faces(), surface.origin.place())
+  (every w: Offset {
+    band.total(facets, w).times(sign).in_cubic_grains() == wet_columns(faces, origin, w)
+  })
+    and every k: Integrand {
+      every w: Offset {
+        in_quartic_grains(section.total(facets, k, w) * sign) == wet_shadows(faces, origin, k, w)
+      }
+    }
+}
+
 pub fn Hull.new(surface: Mesh) -> Hull {
   claim if succeeds { result.is_made_of(surface) }
+  claim if succeeds { result.has_sections_of(surface) }
   claim if succeeds and edges.inspect(surface) returns findings {
     if overlap.find(findings.parts) returns listed { result.overlapping == listed }
   }
@@ -54,6 +82,7 @@ pub fn Hull.new(surface: Mesh) -> Hull {
 
   // Some programs list corners clockwise. That's still a consistent facing.
   if volume < 0 { turn_over(edit facets) }
+  prove if volume < 0 { faces_alike(facets, surface, -1) } else { faces_alike(facets, surface, 1) }
 
   if waterplane.find_fall(facets, surface.span.z) is some(slab) {
     fail Rejection.folded(surface.origin.z + slab.bottom, surface.origin.z + slab.top)
@@ -64,6 +93,7 @@ pub fn Hull.new(surface: Mesh) -> Hull {
 
 fn facets_of(surface: Mesh) -> List<Facet> {
   claim adds_up_to(result, surface.faces(), surface.origin)
+  claim shadows_add_up_to(result, surface.faces(), surface.origin)
 
   var facets = List<Facet>()
   for done, triangle in surface.triangles {
@@ -71,10 +101,18 @@ fn facets_of(surface: Mesh) -> List<Facet> {
 
     // The facets so far stand for the faces so far, though upright ones are left out.
     invariant adds_up_to(facets, seen, surface.origin)
+    invariant shadows_add_up_to(facets, seen, surface.origin)
 
     if mesh.is_collapsed(triangle) { continue }
     next = Facet(surface.corners(triangle))
     proof one_more_adds_up(
+      facets,
+      seen,
+      surface.origin,
+      next,
+      mesh.face_at(surface.points, triangle),
+    )
+    proof one_more_shadow(
       facets,
       seen,
       surface.origin,
@@ -90,6 +128,14 @@ fn facets_of(surface: Mesh) -> List<Facet> {
 fn turn_over(edit facets: List<Facet>) {
   claim every w: Offset { band.total(facets, w).times(-1) == band.total(old facets, w) } by {
     turning_negates(old facets, facets, w)
+  }
+
+  claim every k: Integrand {
+    every w: Offset {
+      section.total(facets, k, w) == -section.total(old facets, k, w)
+    }
+  } by {
+    turning_negates_shadows(old facets, facets, k, w)
   }
 
   for edit inward in facets { inward.shadow = -inward.shadow }
@@ -110,4 +156,14 @@ pub spec fn Hull.has_band(self, range: Band) -> Bool {
 }
 
 // Returns the slicer that reaches from the keel to the top.
-pub fn Hull.slicer(self) -> Slicer { Slicer(@facets, @height()) }
+pub fn Hull.slicer(self) -> Slicer {
+  claim @has_slicer(result)
+
+  Slicer(@facets, @height())
+}
+
+pub spec fn Hull.has_slicer(self, slicer: Slicer) -> Bool {
+  every k: Integrand {
+    every w in slicer.bottom..=slicer.top { slicer.integral(k, w) == @integral(k, w) }
+  }
+}

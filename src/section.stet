@@ -2,10 +2,17 @@
 //
 // The section closes the wet surface. So seen from below, it's what is left of the wet facets'
 // shadows when those that face up are taken from those that face down.
+import ./column { Place }
 import ./facet { Facet, Tip, mean_product }
-import ./mesh { Offset, Vertex }
-import ./sum { Sum }
+import ./grains { one, one_over }
+import ./mesh { Offset, Vertex, max_span }
+import ./plan
+import ./proofs/prism
+import ./proofs/shadows
+import ./sum { Divisor, Sum }
 import ./wide { Wide }
+
+part proofs/section
 
 // 24 times the integrals of 1, x, y, x², y² and xy, which makes them integers for a whole facet.
 pub data Section {
@@ -15,6 +22,18 @@ pub data Section {
   xx: Sum = Sum(),
   yy: Sum = Sum(),
   xy: Sum = Sum(),
+}
+
+// The exact value of one of them, in grains.
+pub spec fn Section.integral(self, integrand: Integrand) -> Int {
+  match integrand {
+    :area => @area.value()
+    :x => @x.value()
+    :y => @y.value()
+    :xx => @xx.value()
+    :yy => @yy.value()
+    :xy => @xy.value()
+  }
 }
 
 pub type Factor = unit | x | y
@@ -37,6 +56,33 @@ fn Factor.at(self, corner: Vertex) -> Offset {
   }
 }
 
+// Returns the corner with the two factors in place of its x and y.
+fn Integrand.factors(self, corner: Vertex) -> Vertex {
+  claim result.place() == @place(corner)
+
+  Vertex { x: @u.at(corner), y: @v.at(corner), z: corner.z }
+}
+
+spec fn Integrand.place(self, corner: Vertex) -> Place { shadows.factored(corner.place(), self, 1) }
+
+// What a facet adds to a section, in grains.
+pub spec fn wet_integral(facet: Facet, integrand: Integrand, waterline: Int) -> Int {
+  opaque
+
+  claim if facet.shadow == 0 { result == 0 }
+
+  Facet { low, middle, high, shadow } = facet
+  shadows.unit_wet(integrand.place(low), integrand.place(middle), integrand.place(high), waterline)
+    * shadow
+}
+
+pub spec fn total(facets: [Facet], integrand: Integrand, waterline: Int) -> Int {
+  opaque
+
+  last = facets.last() else return 0
+  total(facets[..facets.size - 1], integrand, waterline) + wet_integral(last, integrand, waterline)
+}
+
 // A hull's facets, sorted out for a range of waterlines, as a Band's are. A Band won't do, since
 // it counts a level facet at its bottom as sunk, and here that's dry until the water is over it.
 pub type Slicer {
@@ -45,8 +91,21 @@ pub type Slicer {
   sunk: [Wide; 6],  // This has a total for each integrand.
   crossing: List<read Facet>,
 }
+  claim every facet in @crossing { facet.low.z < @top and facet.high.z >= @bottom }
+
+// The exact integral at a waterline in the range, in grains.
+pub spec fn Slicer.integral(self, integrand: Integrand, waterline: Int) -> Int {
+  opaque
+
+  @sunk[Int(integrand)].value() * one() + total(@crossing, integrand, waterline)
+}
 
 pub fn Slicer.new(facets: [Facet], top: Offset) -> Slicer {
+  claim result.bottom == 0 and result.top == top
+  claim every k: Integrand {
+    every w in 0..=top { result.integral(k, w) == total(facets, k, w) }
+  }
+
   var slicer = Slicer { bottom: 0, top, sunk: [Wide(0); 6], crossing: [] }
   for facet in facets { slicer.sort_in(facet) }
 
@@ -55,25 +114,55 @@ pub fn Slicer.new(facets: [Facet], top: Offset) -> Slicer {
 
 pub fn Slicer.narrowed(self, bottom: Offset, top: Offset) -> Slicer {
   require @bottom <= bottom <= top <= @top
+  claim result.bottom == bottom and result.top == top
+  claim every k: Integrand {
+    every w in bottom..=top { result.integral(k, w) == @integral(k, w) }
+  }
 
   var slicer = Slicer { bottom, top, sunk: @sunk, crossing: [] }
-  for facet in @crossing { slicer.sort_in(facet) }
+  for done, facet in @crossing {
+    invariant every k: Integrand {
+      every w in bottom..=top {
+        slicer.integral(k, w) == @sunk[Int(k)].value() * one() + total(@crossing[..done], k, w)
+      }
+    }
+
+    slicer.sort_in(facet)
+  }
 
   slicer
 }
 
 fn Slicer.sort_in(edit self, facet: read Facet) {
-  if facet.high.z < @bottom {
-    for index, edit total in @sunk {
-      total = total.plus(whole_integral(facet, Integrand.all[index]))
+  claim @bottom == old @bottom and @top == old @top
+  claim every k: Integrand {
+    every w in @bottom..=@top {
+      @integral(k, w) == (old self).integral(k, w) + wet_integral(facet, k, w)
     }
+  } by {
+    integral_by_heights(facet, k, w)
+  }
+
+  if facet.high.z < @bottom {
+    add_whole(edit @sunk, facet)
   } else if facet.low.z < @top {
     @crossing.push(facet)
   }
 }
 
+fn add_whole(edit totals: [Wide; 6], facet: Facet) {
+  claim every k: Integrand {
+    totals[Int(k)].value() == (old totals)[Int(k)].value() + whole_value(facet, k)
+  }
+
+  for index, edit each in totals {
+    each = each.plus(whole_integral(facet, Integrand.all[index]))
+  }
+}
+
 pub fn Slicer.section(self, waterline: Offset) -> Section {
   require @bottom <= waterline <= @top
+  claim every k: Integrand { result.integral(k) == @integral(k, waterline) }
 
   cut = @narrowed(waterline, waterline)
   Section {
@@ -88,10 +177,15 @@ pub fn Slicer.section(self, waterline: Offset) -> Section {
 
 fn Slicer.integrate(self, integrand: Integrand) -> Sum {
   require @bottom == @top
+  claim result.value() == @integral(integrand, @top)
 
   var sum = Sum()
   sum.add_whole(@sunk[Int(integrand)])
-  for facet in @crossing {
+  for done, facet in @crossing {
+    invariant sum.value()
+      == @sunk[Int(integrand)].value() * one() + total(@crossing[..done], integrand, @top)
+
+    proof integral_by_heights(facet, integrand, @top)
     if @top <= facet.middle.z {
       add_tip(edit sum, facet.low_tip(), integrand, @top)
     } else {
@@ -103,52 +197,90 @@ fn Slicer.integrate(self, integrand: Integrand) -> Sum {
   sum
 }
 
-fn whole_integral(facet: Facet, integrand: Integrand) -> Wide {
-  Facet { low, middle, high, shadow } = facet
-  (u, v) = (integrand.u, integrand.v)
-  mean = mean_product([u.at(low), u.at(middle), u.at(high)], [v.at(low), v.at(middle), v.at(high)])
-  Wide(mean).times(shadow)
+spec fn whole_value(facet: Facet, k: Integrand) -> Int {
+  opaque
+
+  shadows.mean(k.place(facet.low), k.place(facet.middle), k.place(facet.high)) * facet.shadow
 }
 
-// A factor's value at a tip's apex, and how much it grows along one of the facet's edges.
-data Run { start: Offset, growth: i32 }
+fn whole_integral(facet: Facet, integrand: Integrand) -> Wide {
+  claim result.value() == whole_value(facet, integrand)
 
-fn Factor.run(self, from: Vertex, to: Vertex) -> Run {
-  Run { start: @at(from), growth: @at(to) - @at(from) }
+  (a, b, c) =
+    (integrand.factors(facet.low), integrand.factors(facet.middle), integrand.factors(facet.high))
+  Wide(mean_product([a.x, b.x, c.x], [a.y, b.y, c.y])).times(facet.shadow)
+}
+
+spec fn tip_value(tip: Tip, k: Integrand, waterline: Int) -> Int {
+  opaque
+
+  shadows.unit_tip(k.place(tip.apex), k.place(tip.left), k.place(tip.right), waterline) * tip.shadow
+}
+
+type Difference = Int where -max_span <= it <= max_span
+
+// The way from a tip's apex to another corner of its facet.
+data Edge { x: Difference, y: Difference, z: Difference }
+
+spec fn Edge.place(self) -> Place { Place { x: @x, y: @y, z: @z } }
+
+fn Edge.new(from: Vertex, to: Vertex) -> Edge {
+  Edge { x: to.x - from.x, y: to.y - from.y, z: to.z - from.z }
 }
 
 // As one fraction, a tip's integral would need over 300 bits. So it's added as three, over p²q²,
 // p³q and pq³, where its edges rise by p and q. Each numerator has at most 252 bits.
 fn add_tip(edit sum: Sum, tip: Tip, integrand: Integrand, waterline: Offset) {
-  Tip { apex, left, right, shadow } = tip
-  (depth, p, q) = (waterline - apex.z, left.z - apex.z, right.z - apex.z)
-  (u_left, u_right) = (integrand.u.run(apex, left), integrand.u.run(apex, right))
-  (v_left, v_right) = (integrand.v.run(apex, left), integrand.v.run(apex, right))
-  rises = tip.rise_product()
+  proved require tip.is_pointed()
+  claim sum.value() == (old sum).value() + tip_value(tip, integrand, waterline)
 
-  mixed = Int(u_left.growth) * v_right.growth + Int(u_right.growth) * v_left.growth
-  both = Wide(12 * i128(rises))
-    .times(Int(u_left.start) * v_left.start)
-    .plus(Wide(i128(mixed) * (Int(depth) * depth)))
-  sum.add_over_product(weighted(both, shadow, depth), rises, rises)
-  sum.add_over_product(
-    weighted(edge_term(u_left, v_left, p, depth), shadow, depth),
-    rises,
-    Int(p) * p,
-  )
-  sum.add_over_product(
-    weighted(edge_term(u_right, v_right, q, depth), shadow, depth),
-    rises,
-    Int(q) * q,
-  )
+  apex = integrand.factors(tip.apex)
+  (left, right) =
+    (Edge(apex, integrand.factors(tip.left)), Edge(apex, integrand.factors(tip.right)))
+  (depth, rises) = (Int(waterline - apex.z), left.z * right.z)
+  add_term(edit sum, both_edges(apex, left, right, depth), tip, depth, rises)
+  add_term(edit sum, one_edge(apex, left, depth), tip, depth, left.z * left.z)
+  add_term(edit sum, one_edge(apex, right, depth), tip, depth, right.z * right.z)
+  proof tip_by_terms(tip, integrand, waterline, left.place(), right.place())
 }
 
-// What one edge alone adds to 12 times the tip's mean of u * v, times rise².
-fn edge_term(u: Run, v: Run, rise: i32, depth: i32) -> Wide {
-  linear = Int(u.start) * v.growth + Int(v.start) * u.growth
-  Wide(4 * i128(linear) * rise + 2 * i128(Int(u.growth) * v.growth) * depth).times(depth)
+// 12 times the tip's mean of x * y is this over pq, plus `one_edge` over p², and the other's over
+// q².
+fn both_edges(apex: Vertex, left: Edge, right: Edge, depth: Difference) -> Wide {
+  claim result.value() == shadows.both_edges(apex.place(), left.place(), right.place(), depth)
+  claim -(1 << 128) <= result.value() <= 1 << 128
+
+  mixed = left.x * right.y + right.x * left.y
+  Wide(12 * i128(left.z * right.z))
+    .times(Int(apex.x) * apex.y)
+    .plus(Wide(i128(mixed) * (depth * depth)))
 }
 
-fn weighted(term: Wide, shadow: facet.Shadow, depth: i32) -> Wide {
-  term.times(shadow).times(Int(depth) * depth)
+fn one_edge(apex: Vertex, edge: Edge, depth: Difference) -> Wide {
+  claim result.value() == shadows.one_edge(apex.place(), edge.place(), depth)
+  claim -(1 << 128) <= result.value() <= 1 << 128
+
+  linear = apex.x * edge.y + apex.y * edge.x
+  Wide(4 * i128(linear) * edge.z + 2 * i128(edge.x * edge.y) * depth).times(depth)
+}
+
+// Adds term / divisor, times the tip's share of its facet's shadow.
+fn add_term(edit sum: Sum, term: Wide, tip: Tip, depth: Difference, divisor: Divisor) {
+  proved require -(1 << 128) <= term.value() <= 1 << 128
+  claim sum.value()
+    == (old sum).value()
+      + shadows.unit_term(
+        term.value(),
+        depth,
+        (tip.left.z - tip.apex.z) * (tip.right.z - tip.apex.z),
+        divisor,
+      ) * tip.shadow
+
+  proof {
+    wide.product_is_within(depth, depth, 1 << 31, 1 << 31)
+    wide.product_is_within(term.value(), tip.shadow, 1 << 128, 1 << 62)
+    wide.product_is_within(term.value() * tip.shadow, depth * depth, 1 << 190, 1 << 62)
+  }
+
+  sum.add_over_product(term.times(tip.shadow).times(depth * depth), tip.rise_product(), divisor)
 }

@@ -171,7 +171,7 @@ proof fn one_over_square(d: Int) {
   claim one_over(d) == one_over(d * d) * d
 }
 
-proof fn cancel(a: Int, b: Int, factor: Int) {
+pub proof fn cancel(a: Int, b: Int, factor: Int) {
   require factor != 0, a * factor == b * factor
   claim a == b
 }
