@@ -3,7 +3,10 @@ data Rough { value: i8, below: u8, above: u8 }
 
 fn Rough.estimate(self) -> Estimate {
   tenths = 10 * Int(@value)
-  Estimate { bounds: Bounds { low: Ratio(tenths - @below, 10), high: Ratio(tenths + @above, 10) } }
+  Estimate {
+    bounds: Bounds { low: Ratio(tenths - @below, 10), high: Ratio(tenths + @above, 10) },
+    exact: proof_only(Rational { n: @value }),
+  }
 }
 
 fn Estimate.has(self, value: Ratio) -> Bool {
