@@ -6,6 +6,7 @@ import ./column { Place }
 import ./gauge { Density, Gauge, Meters, Reading, Tonnes, rounding_keeps_order }
 import ./grains { one }
 import ./hull { Hull }
+import ./hydrostatics { Afloat }
 import ./mesh { Mesh, Offset }
 import ./proofs/moving
 import ./section { Section, Slicer }
@@ -33,6 +34,25 @@ fn waterline(ship: Hull, draft: Draft) -> Offset { i32(min(draft.units, Int(ship
 // Whether each number in the row is the hull's exact one at that draft, rounded once.
 pub spec fn Row.is_right(self, ship: Hull, scale: Gauge) -> Bool {
   scale.is_right(@reading, ship.solid(min(@draft.units, Int(ship.span.z))))
+    and (@stability is none) == (scale.columns is :basic)
+    and if @stability is some(added) { added.is_right(scale, afloat(ship, @draft)) }
+}
+
+// The hull's exact sums at a draft. Above its top, it has no section.
+pub spec fn afloat(ship: Hull, draft: Draft) -> Afloat {
+  opaque
+
+  level = draft.units
+  if level > ship.span.z { return Afloat { solid: ship.solid(ship.span.z) } }
+  Afloat {
+    solid: ship.solid(level),
+    unit: ship.integral(:area, level),
+    x: ship.integral(:x, level),
+    y: ship.integral(:y, level),
+    xx: ship.integral(:xx, level),
+    yy: ship.integral(:yy, level),
+    xy: ship.integral(:xy, level),
+  }
 }
 
 pub fn measure(ship: Hull, scale: Gauge, draft: Draft) -> Row {
@@ -45,10 +65,20 @@ pub fn measure(ship: Hull, scale: Gauge, draft: Draft) -> Row {
 
 // The basic columns need no slicer, and don't pay for one.
 fn slicer_for(ship: Hull, scale: Gauge) -> Slicer? {
+  claim is_slicer_for(result, ship, scale)
+
   if scale.columns is :basic { none } else { ship.slicer() }
 }
 
+spec fn is_slicer_for(slicer: Slicer?, ship: Hull, scale: Gauge) -> Bool {
+  (slicer is none) == (scale.columns is :basic)
+    and if slicer is some(facets) { ship.has_slicer(facets) }
+}
+
 fn row_at(ship: Hull, scale: Gauge, range: Band, slicer: Slicer?, draft: Draft) -> Row {
+  proved require ship.has_band(range), is_slicer_for(slicer, ship, scale)
+  claim result.draft == draft and result.is_right(ship, scale)
+
   level = waterline(ship, draft)
   moments = range.moments(level)
   reading = scale.read(moments)
@@ -105,7 +135,7 @@ fn Sweep.waterline(self, index: Int) -> Offset { waterline(@ship, @series.draft(
 const batch_size = 1024
 
 fn Sweep.rows(self, outer: Band, slicer: Slicer?, first: Int, last: Int) -> List<Row> {
-  proved require @ship.has_band(outer)
+  proved require @ship.has_band(outer), is_slicer_for(slicer, @ship, @scale)
   claim every row in result { row.is_right(@ship, @scale) }
 
   if first == last {

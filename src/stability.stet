@@ -4,6 +4,8 @@ import ./bounds { Ratio }
 import ./estimate { Estimate }
 import ./facet { Moments }
 import ./gauge { Gauge, Loading }
+import ./hydrostatics { Afloat, in_units, is_stiff }
+import ./rational { Rational }
 import ./section { Section }
 import ./sum { Precision, Sum }
 
@@ -36,7 +38,54 @@ pub data Margins {
   is_stable: Bool,  // This is judged before any rounding.
 }
 
+// Whether each number is the exact one, rounded once, and the verdict is that of the exact values.
+pub spec fn Stability.is_right(self, scale: Gauge, exact: Afloat) -> Bool {
+  opaque
+
+  @plane.is_right(scale, exact)
+    and (@metacenters is not none) == exact.volume().is_positive()
+    and if @metacenters is some(metacenters) { metacenters.is_right(scale, exact) }
+}
+
+spec fn Plane.is_right(self, scale: Gauge, exact: Afloat) -> Bool {
+  exact.area().has_digits(@area, scale.places)
+    and exact.tpc(scale.density).has_digits(@tpc, scale.places)
+    and (@flotation is not none) == exact.area().is_positive()
+    and if @flotation is some(center) {
+      exact.flotation_x(scale.origin).has_digits(center.x, scale.places)
+        and exact.flotation_y(scale.origin).has_digits(center.y, scale.places)
+    }
+}
+
+spec fn Metacenters.is_right(self, scale: Gauge, exact: Afloat) -> Bool {
+  exact.kmt().has_digits(@kmt, scale.places)
+    and exact.kml().has_digits(@kml, scale.places)
+    and if scale.columns is :loaded(loading) {
+      @margins is some(margins)
+        and exact.gmt(loading.kg).has_digits(margins.gmt, scale.places)
+        and exact.gml(loading.kg).has_digits(margins.gml, scale.places)
+        and exact.mct(loading, scale.density).has_digits(margins.mct, scale.places)
+        and margins.is_stable == exact.is_stable(loading.kg)
+    } else {
+      @margins is none
+    }
+}
+
+pub spec fn afloat(solid: Moments, cut: Section) -> Afloat {
+  Afloat {
+    solid: solid.solid(),
+    unit: cut.integral(:area),
+    x: cut.integral(:x),
+    y: cut.integral(:y),
+    xx: cut.integral(:xx),
+    yy: cut.integral(:yy),
+    xy: cut.integral(:xy),
+  }
+}
+
 pub fn Stability.new(scale: Gauge, solid: Moments, cut: Section) -> Stability {
+  claim result.is_right(scale, afloat(solid, cut))
+
   // These are settled apart, so that a tie in one doesn't call for the other's exact sums.
   plane = sum.settle(precision => try_plane(scale, cut, precision))
   has_volume = sum.settle(precision => volume_of(solid, precision).is_positive())
@@ -48,6 +97,10 @@ pub fn Stability.new(scale: Gauge, solid: Moments, cut: Section) -> Stability {
 
 // This and the functions below return none if anything is uncertain at this precision.
 fn try_plane(scale: Gauge, cut: Section, precision: Precision) -> Plane? {
+  claim if result is some(found) {
+    every solid: Moments { found.is_right(scale, afloat(solid, cut)) }
+  }
+
   area = area_of(cut, precision)
   tpc = try area.times(millionths(scale.density.units)).over(Estimate(Ratio(100)))
   var plane = Plane {
@@ -71,6 +124,8 @@ fn try_metacenters(
   cut: Section,
   precision: Precision,
 ) -> Metacenters? {
+  claim if result is some(found) { found.is_right(scale, afloat(solid, cut)) }
+
   upright = try try_upright(solid, cut, precision)
   var metacenters = Metacenters {
     kmt: try upright.kmt.rounded(scale.places),
@@ -101,6 +156,8 @@ fn try_margins(scale: Gauge, upright: Upright, loading: Loading) -> Margins? {
 
 // With both GMs positive, a hull that lies askew may still roll about a slanted axis.
 fn try_is_stable(gmt: Estimate, gml: Estimate, coupling: Estimate) -> Bool? {
+  claim if result is some(verdict) { verdict == is_stiff(gmt.exact, gml.exact, coupling.exact) }
+
   (try gmt.is_positive()) and (try gmt.times(gml).minus(coupling.times(coupling)).is_positive())
 }
 
@@ -112,6 +169,15 @@ data Upright {
 }
 
 fn try_upright(solid: Moments, cut: Section, precision: Precision) -> Upright? {
+  spec exact = afloat(solid, cut)
+
+  claim if result is some(found) {
+    found.volume.exact == exact.volume()
+      and found.kmt.exact == exact.kmt()
+      and found.kml.exact == exact.kml()
+      and found.coupling.exact == exact.coupling()
+  }
+
   volume = volume_of(solid, precision)
   kb = try in_m4(solid.z, precision).over(volume)
   inertia = try try_inertia(cut, precision)
@@ -143,7 +209,11 @@ fn try_inertia(cut: Section, precision: Precision) -> Inertia? {
 
 const million: i128 = 1_000_000
 
-fn millionths(count: Int) -> Estimate { Estimate(Ratio(count, million)) }
+fn millionths(count: Int) -> Estimate {
+  claim result.exact == Rational { n: count, d: 1_000_000 }
+
+  Estimate(Ratio(count, million))
+}
 
 // These convert the sums to meters, from 6 or 24 times as many micrometers.
 fn volume_of(solid: Moments, precision: Precision) -> Estimate {
@@ -163,5 +233,7 @@ fn in_m4(moment: Sum, precision: Precision) -> Estimate {
 }
 
 fn divided(total: Sum, divisor: i128, precision: Precision) -> Estimate {
+  claim result.exact == in_units(total.value(), divisor)
+
   Estimate.of(total, precision).times(Estimate(Ratio(1, divisor)))
 }
