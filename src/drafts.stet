@@ -36,6 +36,7 @@ pub spec fn Row.is_right(self, ship: Hull, scale: Gauge) -> Bool {
   scale.is_right(@reading, ship.solid(min(@draft.units, Int(ship.span.z))))
     and (@stability is none) == (scale.columns is :basic)
     and if @stability is some(added) { added.is_right(scale, afloat(ship, @draft)) }
+    and @is_unstable() == tips_over(ship, scale, @draft)
 }
 
 // The hull's exact sums at a draft. Above its top, it has no section.
@@ -53,6 +54,16 @@ pub spec fn afloat(ship: Hull, draft: Draft) -> Afloat {
     yy: ship.integral(:yy, level),
     xy: ship.integral(:xy, level),
   }
+}
+
+// Whether there's a loading, and the hull has volume at this draft but isn't stable there.
+pub spec fn tips_over(ship: Hull, scale: Gauge, draft: Draft) -> Bool {
+  opaque
+
+  exact = afloat(ship, draft)
+  scale.columns is :loaded(loading)
+    and exact.volume().is_positive()
+    and not exact.is_stable(loading.kg)
 }
 
 pub fn measure(ship: Hull, scale: Gauge, draft: Draft) -> Row {
@@ -113,21 +124,31 @@ pub fn round_step(length: Draft) -> Step {
   }
 }
 
-// Passes the rows to `visit` in batches, from the shallowest draft to the deepest.
-pub fn each_batch<E>(ship: Hull, scale: Gauge, series: Series, visit: fn([Row]) fails E) {
+// Gives a series' rows in batches, from the shallowest draft to the deepest.
+pub type Sweep {
+  pub readonly ship: read Hull,
+  pub readonly scale: read Gauge,
+  series: Series,
+  whole: Band,
+  slicer: Slicer?,
+}
+  claim @ship.has_band(@whole) and is_slicer_for(@slicer, @ship, @scale)
+
+pub fn Sweep.new(ship: Hull, scale: Gauge, series: Series) -> Sweep {
   proved require scale.origin == ship.origin
 
-  sweep = Sweep { ship, scale, series }
-  (whole, slicer) = (ship.band(), slicer_for(ship, scale))
-  for batch in 0..=series.last_index() / batch_size {
-    first = batch * batch_size
-    visit(
-      sweep.rows(whole, slicer, first, first + min(series.last_index() - first, batch_size - 1))
-    )
-  }
+  Sweep { ship, scale, series, whole: ship.band(), slicer: slicer_for(ship, scale) }
 }
 
-type Sweep { ship: read Hull, scale: read Gauge, series: Series }
+pub fn Sweep.batch_count(self) -> Int { @series.last_index() / batch_size + 1 }
+
+// Without `inline`, the prover can't follow this call from a claim about what's printed.
+pub inline fn Sweep.batch(self, index: Int) -> List<Row> {
+  claim every row in result { row.is_right(@ship, @scale) }
+
+  first = index * batch_size
+  @rows(@whole, @slicer, first, first + min(@series.last_index() - first, batch_size - 1))
+}
 
 fn Sweep.waterline(self, index: Int) -> Offset { waterline(@ship, @series.draft(index)) }
 

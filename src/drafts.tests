@@ -91,6 +91,11 @@ test "a micrometer more never gives less volume" (
   expect lower.compare(reading_of(faces, draft + 1, places).volume) <= 0
 }
 
+fn each_batch(ship: Hull, scale: Gauge, series: Series, visit: fn([Row])) {
+  sweep = Sweep(ship, scale, series)
+  for index in 0..sweep.batch_count() { visit(sweep.batch(index)) }
+}
+
 test "a table's rows are those of its drafts, one by one" (
   seed: u64,
   scale: Scale,

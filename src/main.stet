@@ -68,13 +68,33 @@ fn read_hull(file: cli.FileOrDash) -> Hull {
   Hull(surface) catch rejection { fail refusal(report.rejection_text(rejection)) }
 }
 
-fn warn_unstable(draft: Draft) { io.print_error("hull: {report.stability_warning(draft)}") }
+fn warn_unstable(draft: Draft) {
+  claim io.print_error called
+
+  io.print_error("hull: {report.stability_warning(draft)}")
+}
+
+// Whether `unstable` names a row so far that isn't stable, or is none because there's no such row.
+spec fn sums_up_rows(unstable: Draft?, ship: Hull, scale: Gauge) -> Bool {
+  if unstable is some(draft) {
+    drafts.tips_over(ship, scale, draft)
+      and any report.Layout.row(_, row) returned _ { row.draft == draft }
+  } else {
+    every report.Layout.row(_, row) returned _ { not drafts.tips_over(ship, scale, row.draft) }
+  }
+}
 
 fn print_row(ship: Hull, scale: Gauge, draft: Draft) {
   proved require scale.origin == ship.origin
   claim before report.Layout.row(layout, row) {
-    row.draft == draft and row.is_right(ship, scale) and layout.places == scale.places
+    row.draft == draft and row.is_right(ship, scale) and layout.is_for(scale)
   }
+
+  // There's a warning if and only if some row isn't stable, and it comes last.
+  claim before warn_unstable(named) { sums_up_rows(named, ship, scale) }
+  claim if succeeds { warn_unstable called or sums_up_rows(none, ship, scale) }
+  claim warn_unstable.calls.size <= 1
+  claim before io.write_stdout(_) { warn_unstable never called }
 
   row = drafts.measure(ship, scale, draft)
   layout = report.Layout(ship, scale, row)
@@ -84,9 +104,13 @@ fn print_row(ship: Hull, scale: Gauge, draft: Draft) {
 
 fn print_table(ship: Hull, scale: Gauge, range: Range) {
   proved require scale.origin == ship.origin
-  claim before report.Layout.row(layout, row) {
-    row.is_right(ship, scale) and layout.places == scale.places
-  }
+  claim before report.Layout.row(layout, row) { row.is_right(ship, scale) and layout.is_for(scale) }
+
+  // There's a warning if and only if some row isn't stable, and it comes last.
+  claim before warn_unstable(named) { sums_up_rows(named, ship, scale) }
+  claim if succeeds { warn_unstable called or sums_up_rows(none, ship, scale) }
+  claim warn_unstable.calls.size <= 1
+  claim before io.write_stdout(_) { warn_unstable never called }
 
   last = range.to else max(range.from, Meters.units(ship.height()))
   step = range.step else drafts.round_step(last - range.from)
@@ -96,10 +120,20 @@ fn print_table(ship: Hull, scale: Gauge, range: Range) {
   // With `io.with_stdout`, a closed pipe would end the program before it could exit with 3.
   io.write_stdout(layout.heading())
   var first_unstable: Draft? = none
-  drafts.each_batch(ship, scale, series, rows => {
-    io.write_stdout(rows.map(row => layout.row(row)).join(""))
-    first_unstable = first_unstable else rows.first_where(row => row.is_unstable())?.draft
-  })
+  sweep = drafts.Sweep(ship, scale, series)
+  for index in 0..sweep.batch_count() {
+    invariant sums_up_rows(first_unstable, ship, scale)
+
+    var text = ""
+    for row in sweep.batch(index) {
+      invariant sums_up_rows(first_unstable, ship, scale)
+
+      text.add(layout.row(row))
+      if first_unstable is none and row.is_unstable() { first_unstable = row.draft }
+    }
+
+    io.write_stdout(text)
+  }
 
   if first_unstable is some(draft) { warn_unstable(draft) }
 }

@@ -62,7 +62,7 @@ fn added_headings(columns: Columns) -> List<Text> {
 }
 
 // A table's column widths. They're chosen first, so that rows can be printed as they're worked out.
-pub type Layout { pub readonly places: Size, pub readonly columns: Columns, widths: List<Int> }
+pub type Layout { pub readonly places: Size, columns: Columns, widths: List<Int> }
 
 // No row has a longer draft, volume or displacement than the deepest, and centers lie in the
 // hull's bounding box.
@@ -82,6 +82,10 @@ pub fn Layout.new(ship: Hull, scale: Gauge, deepest: Row) -> Layout {
   // The deepest row sets no limit on the added columns, so a long number pushes its row along.
   added = added_headings(scale.columns).map(heading => max(heading.size, places + 6))
   Layout { places, columns: scale.columns, widths: widths + added }
+}
+
+pub spec fn Layout.is_for(self, scale: Gauge) -> Bool {
+  @places == scale.places and @columns == scale.columns
 }
 
 // The ends are rounded outward to whole meters.
@@ -129,6 +133,24 @@ fn cells_of(row: Row, places: Size) -> List<Text> {
 }
 
 fn Layout.added_cells(self, row: Row) -> List<Text> {
+  // Each number is written in full, in the column that its heading names.
+  claim if row.stability is some(Stability { plane, metacenters }) {
+    result.size == (if @columns is :loaded(_) { 9 } else { 6 })
+      and @spells(result[0], plane.area)
+      and @spells(result[1], plane.flotation?.x)
+      and @spells(result[2], plane.flotation?.y)
+      and @spells(result[3], plane.tpc)
+      and @spells(result[4], metacenters?.kmt)
+      and @spells(result[5], metacenters?.kml)
+      and if @columns is :loaded(_) {
+        @spells(result[6], metacenters?.margins?.gmt)
+          and @spells(result[7], metacenters?.margins?.gml)
+          and @spells(result[8], metacenters?.margins?.mct)
+      }
+  } else {
+    result.is_empty()
+  }
+
   some(Stability { plane, metacenters }) = row.stability else return []
   cells: List<Text> = [
     @cell(plane.area),
@@ -145,7 +167,13 @@ fn Layout.added_cells(self, row: Row) -> List<Text> {
   cells + [@cell(margins?.gmt), @cell(margins?.gml), @cell(margins?.mct)]
 }
 
+spec fn Layout.spells(self, cell: Text, number: Integer?) -> Bool {
+  if number is some(units) { cell == fixed_point_text(units.value(), @places) } else { cell == "-" }
+}
+
 fn Layout.cell(self, number: Integer?) -> Text {
+  claim @spells(result, number)
+
   if number is some(units) { fixed_point(units, @places) } else { "-" }
 }
 
