@@ -47,9 +47,11 @@ pub spec fn Hull.is_made_of(self, surface: Mesh) -> Bool {
 
 // Whether its sections are those of the mesh's shadows, facing the same way as its volume does.
 pub spec fn Hull.has_sections_of(self, surface: Mesh) -> Bool {
-  opaque
+  @faces_like(surface, 1) or @faces_like(surface, -1)
+}
 
-  faces_alike(@facets, surface, 1) or faces_alike(@facets, surface, -1)
+pub spec fn Hull.faces_like(self, surface: Mesh, sign: Int) -> Bool {
+  faces_alike(@facets, surface, sign)
 }
 
 spec fn faces_alike(facets: [Facet], surface: Mesh, sign: Int) -> Bool {

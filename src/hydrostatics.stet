@@ -78,3 +78,63 @@ pub spec fn Afloat.is_stable(self, kg: Meters) -> Bool { is_stiff(@gmt(kg), @gml
 pub spec fn is_stiff(gmt: Rational, gml: Rational, coupling: Rational) -> Bool {
   gmt.is_positive() and gmt.times(gml).minus(coupling.times(coupling)).is_positive()
 }
+
+// This has the sign of the work that it takes to tilt a hull slightly, by any mix of roll and
+// pitch. It's GMt roll² - 2 coupling roll pitch + GMl pitch², times the three denominators.
+spec fn tilting_work(
+  gmt: Rational,
+  gml: Rational,
+  coupling: Rational,
+  roll: Int,
+  pitch: Int,
+) -> Int {
+  quadratic(
+    gmt.n * gml.d * coupling.d,
+    coupling.n * gmt.d * gml.d,
+    gml.n * gmt.d * coupling.d,
+    roll,
+    pitch,
+  )
+}
+
+spec fn quadratic(a: Int, b: Int, c: Int, x: Int, y: Int) -> Int {
+  opaque
+
+  a * x * x - 2 * b * x * y + c * y * y
+}
+
+// A hull that passes the rule rights itself, whichever way it's tilted.
+pub proof fn stable_hull_resists_every_tilt(
+  gmt: Rational,
+  gml: Rational,
+  coupling: Rational,
+  roll: Int,
+  pitch: Int,
+) {
+  require gmt.d > 0, gml.d > 0, coupling.d > 0
+  require is_stiff(gmt, gml, coupling), roll != 0 or pitch != 0
+  claim tilting_work(gmt, gml, coupling, roll, pitch) > 0
+
+  margin = gmt.times(gml).minus(coupling.times(coupling))
+  (a, b, c) = (gmt.n * gml.d * coupling.d, coupling.n * gmt.d * gml.d, gml.n * gmt.d * coupling.d)
+  prove margin.d > 0
+  prove margin.n
+    == gmt.n * gml.n * (coupling.d * coupling.d) - coupling.n * coupling.n * (gmt.d * gml.d)
+  prove a * c - b * b == margin.n * (gmt.d * gml.d)
+  quadratic_is_positive(a, b, c, roll, pitch)
+}
+
+proof fn quadratic_is_positive(a: Int, b: Int, c: Int, x: Int, y: Int) {
+  require a > 0, a * c - b * b > 0, x != 0 or y != 0
+  claim quadratic(a, b, c, x, y) > 0
+
+  prove a * quadratic(a, b, c, x, y)
+    == (a * x - b * y) * (a * x - b * y) + (a * c - b * b) * (y * y)
+
+  squares_are_positive(a * x - b * y, a * c - b * b, y)
+}
+
+proof fn squares_are_positive(u: Int, weight: Int, v: Int) {
+  require weight > 0, u != 0 or v != 0
+  claim u * u + weight * (v * v) > 0
+}

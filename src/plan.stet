@@ -12,7 +12,7 @@ import ./section { Integrand }
 pub spec fn wet_shadows(faces: [Face], origin: Place, integrand: Integrand, waterline: Int) -> Int {
   opaque
 
-  faces.sum(face => wet_shadow(face.seen_from(origin), integrand, waterline))
+  faces.map(face => wet_shadow(face.seen_from(origin), integrand, waterline)).sum()
 }
 
 // The code's sums are in grains. Here an integral is a product of four lengths, and each of them

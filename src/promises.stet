@@ -10,12 +10,13 @@ pub proof fn moving_changes_no_volume(
   draft: Draft,
   density: Density,
   places: Size,
+  columns: gauge.Columns,
 ) {
   require moving.is_moved(moved.faces(), original.faces(), shift)
   claim if Hull(original) returns a
       and Hull(moved) returns b
-      and Gauge(a.origin, density, places) returns scale_a
-      and Gauge(b.origin, density, places) returns scale_b
+      and Gauge(a.origin, density, places, columns) returns scale_a
+      and Gauge(b.origin, density, places, columns) returns scale_b
       and measure(a, scale_a, draft) returns row_a
       and measure(b, scale_b, draft) returns row_b {
     row_a.reading.volume.value() == row_b.reading.volume.value()
@@ -23,8 +24,8 @@ pub proof fn moving_changes_no_volume(
 
   if Hull(original) returns a
       and Hull(moved) returns b
-      and Gauge(a.origin, density, places) returns scale_a
-      and Gauge(b.origin, density, places) returns scale_b
+      and Gauge(a.origin, density, places, columns) returns scale_a
+      and Gauge(b.origin, density, places, columns) returns scale_b
       and measure(a, scale_a, draft) returns row_a
       and measure(b, scale_b, draft) returns row_b {
     level = min(draft.units, Int(a.height()))
@@ -45,6 +46,23 @@ pub proof fn moving_changes_no_volume(
       row_a.reading,
       a.solid(level),
     )
+  }
+}
+
+// Nor do they change the exact sums behind the waterplane and stability of a row that has volume,
+// or the default length. Only the origin moves, and the center of flotation with it.
+pub proof fn moving_changes_no_stability(original: Mesh, moved: Mesh, shift: Place, draft: Draft) {
+  require moving.is_moved(moved.faces(), original.faces(), shift)
+  claim if Hull(original) returns a
+      and Hull(moved) returns b
+      and afloat(a, draft).solid.volume > 0 {
+    afloat(a, draft) == afloat(b, draft)
+      and a.span == b.span
+      and b.origin.place().minus(shift) == a.origin.place()
+  }
+
+  if Hull(original) returns a and Hull(moved) returns b and afloat(a, draft).solid.volume > 0 {
+    moving.sums_stay(a, original, b, moved, shift, min(draft.units, Int(a.height())))
   }
 }
 

@@ -1,7 +1,9 @@
-// Reordering a mesh's triangles and shifting it leave its volume as it was.
+// Reordering a mesh's triangles and shifting it leave its sums as they were.
 import ../column { Face, Place, Solid, wet_columns }
 import ../hull { Hull }
 import ../mesh { Mesh, is_bounding_box }
+import ../plan { in_quartic_grains, wet_shadow, wet_shadows }
+import ../section { Integrand }
 
 // Whether `moved` has the same faces as `original`, in any order, with `shift` added to each
 // corner.
@@ -78,4 +80,64 @@ proof fn sign_is_settled(a: Solid, b: Solid, columns: Solid) {
   require a.in_cubic_grains() == columns or a.times(-1).in_cubic_grains() == columns
   require b.in_cubic_grains() == columns or b.times(-1).in_cubic_grains() == columns
   claim a.volume == b.volume
+}
+
+pub proof fn sums_stay(a: Hull, from_a: Mesh, b: Hull, from_b: Mesh, shift: Place, w: Int) {
+  require a.has_sections_of(from_a),
+    b.has_sections_of(from_b),
+    is_moved(from_b.faces(), from_a.faces(), shift)
+  require 0 <= w <= a.span.z, a.solid(w).volume > 0, a.span == from_a.span, b.span == from_b.span
+  claim a.span == b.span and from_b.origin.place().minus(shift) == from_a.origin.place()
+  claim a.solid(w) == b.solid(w) and every k: Integrand { a.integral(k, w) == b.integral(k, w) }
+
+  (sign_a, sign_b) =
+    (if a.faces_like(from_a, 1) { 1 } else { -1 }, if b.faces_like(from_b, 1) { 1 } else { -1 })
+  box_moves(from_a, from_b, shift)
+  columns_stay(from_b.faces(), from_a.faces(), shift, from_b.origin.place(), w)
+  b.volume_never_falls(0, w)
+  sums_at(a, from_a, sign_a, :area, w)
+  sums_at(b, from_b, sign_b, :area, w)
+  facings_agree(a.solid(w), sign_a, b.solid(w), sign_b)
+  prove every k: Integrand { a.integral(k, w) == b.integral(k, w) } by {
+    shadows_stay(from_b.faces(), from_a.faces(), shift, from_b.origin.place(), k, w)
+    sums_at(a, from_a, sign_a, k, w)
+    sums_at(b, from_b, sign_b, k, w)
+    grains_cancel(a.integral(k, w), b.integral(k, w), sign_a)
+  }
+}
+
+proof fn sums_at(ship: Hull, surface: Mesh, sign: Int, k: Integrand, w: Int) {
+  require ship.faces_like(surface, sign), 0 <= w <= ship.span.z
+  claim ship.solid(w).times(sign).in_cubic_grains()
+    == wet_columns(surface.faces(), surface.origin.place(), w)
+  claim in_quartic_grains(ship.integral(k, w) * sign)
+    == wet_shadows(surface.faces(), surface.origin.place(), k, w)
+}
+
+proof fn shadows_stay(
+  moved: [Face],
+  original: [Face],
+  shift: Place,
+  origin: Place,
+  k: Integrand,
+  w: Int,
+) {
+  require is_moved(moved, original, shift)
+  claim wet_shadows(moved, origin, k, w) == wet_shadows(original, origin.minus(shift), k, w)
+
+  back = moved.map(face => face.seen_from(shift))
+  prove moved.map(face => wet_shadow(face.seen_from(origin), k, w))
+    == back.map(face => wet_shadow(face.seen_from(origin.minus(shift)), k, w))
+  permutation_map(back, original, face => wet_shadow(face.seen_from(origin.minus(shift)), k, w))
+}
+
+proof fn facings_agree(a: Solid, sign_a: Int, b: Solid, sign_b: Int) {
+  require a.volume > 0, b.volume >= 0, sign_a == 1 or sign_a == -1, sign_b == 1 or sign_b == -1
+  require a.times(sign_a).in_cubic_grains() == b.times(sign_b).in_cubic_grains()
+  claim sign_a == sign_b and a == b
+}
+
+proof fn grains_cancel(a: Int, b: Int, sign: Int) {
+  require sign == 1 or sign == -1, in_quartic_grains(a * sign) == in_quartic_grains(b * sign)
+  claim a == b
 }
