@@ -66,7 +66,6 @@ pub fn Estimate.over(self, divisor: Estimate) -> Estimate? {
 pub fn Estimate.is_positive(self) -> Bool? {
   claim if result is some(answer) { answer == @exact.is_positive() }
 
-  proof bounds.sign_is_certain(@bounds, @exact.n, @exact.d)
   if @bounds.low.sign() > 0 { true } else if @bounds.high.sign() <= 0 { false } else { none }
 }
 

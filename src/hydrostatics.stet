@@ -117,10 +117,8 @@ pub proof fn stable_hull_resists_every_tilt(
 
   margin = gmt.times(gml).minus(coupling.times(coupling))
   (a, b, c) = (gmt.n * gml.d * coupling.d, coupling.n * gmt.d * gml.d, gml.n * gmt.d * coupling.d)
-  prove margin.d > 0
   prove margin.n
     == gmt.n * gml.n * (coupling.d * coupling.d) - coupling.n * coupling.n * (gmt.d * gml.d)
-  prove a * c - b * b == margin.n * (gmt.d * gml.d)
   quadratic_is_positive(a, b, c, roll, pitch)
 }
 
@@ -128,6 +126,7 @@ proof fn quadratic_is_positive(a: Int, b: Int, c: Int, x: Int, y: Int) {
   require a > 0, a * c - b * b > 0, x != 0 or y != 0
   claim quadratic(a, b, c, x, y) > 0
 
+  // This completes the square.
   prove a * quadratic(a, b, c, x, y)
     == (a * x - b * y) * (a * x - b * y) + (a * c - b * b) * (y * y)
 

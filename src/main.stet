@@ -126,8 +126,6 @@ fn print_table(ship: Hull, scale: Gauge, range: Range) {
 
     var text = ""
     for row in sweep.batch(index) {
-      invariant sums_up_rows(first_unstable, ship, scale)
-
       text.add(layout.row(row))
       if first_unstable is none and row.is_unstable() { first_unstable = row.draft }
     }

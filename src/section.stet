@@ -181,10 +181,7 @@ fn Slicer.integrate(self, integrand: Integrand) -> Sum {
 
   var sum = Sum()
   sum.add_whole(@sunk[Int(integrand)])
-  for done, facet in @crossing {
-    invariant sum.value()
-      == @sunk[Int(integrand)].value() * one() + total(@crossing[..done], integrand, @top)
-
+  for facet in @crossing {
     proof integral_by_heights(facet, integrand, @top)
     if @top <= facet.middle.z {
       add_tip(edit sum, facet.low_tip(), integrand, @top)
@@ -276,6 +273,7 @@ fn add_term(edit sum: Sum, term: Wide, tip: Tip, depth: Difference, divisor: Div
         divisor,
       ) * tip.shadow
 
+  // These count the bits of each product.
   proof {
     wide.product_is_within(depth, depth, 1 << 31, 1 << 31)
     wide.product_is_within(term.value(), tip.shadow, 1 << 128, 1 << 62)

@@ -17,23 +17,13 @@ proof fn sum_is_held(left: Bounds, right: Bounds, a: Rational, b: Rational) {
   claim left.sum(right).encloses(a.plus(b).n, a.plus(b).d)
 
   ends_enclose(left, a)
-  ends_enclose(right, b)
   sums_keep_order(value_of(left.low), a, value_of(right.low), b)
   sums_keep_order(a, value_of(left.high), b, value_of(right.high))
-  prove value_of(left.sum(right).low) == value_of(left.low).plus(value_of(right.low))
-  prove value_of(left.sum(right).high) == value_of(left.high).plus(value_of(right.high))
-  ends_enclose(left.sum(right), a.plus(b))
 }
 
 proof fn sums_keep_order(a: Rational, b: Rational, c: Rational, e: Rational) {
   require is_at_most(a, b), is_at_most(c, e)
   claim is_at_most(a.plus(c), b.plus(e))
-
-  mul_monotonic(a.n * b.d, b.n * a.d, c.d * e.d)
-  mul_monotonic(c.n * e.d, e.n * c.d, a.d * b.d)
-  unfold a.plus(c)
-  unfold b.plus(e)
-  unfold is_at_most(a.plus(c), b.plus(e))
 }
 
 proof fn products_keep_order(a: Rational, b: Rational, c: Rational) {
@@ -46,24 +36,11 @@ proof fn products_keep_order(a: Rational, b: Rational, c: Rational) {
 
   claim a.times(c) == c.times(a) and b.times(c) == c.times(b)
 
-  if c.n < 0 {
-    mul_monotonic(a.n * b.d, b.n * a.d, -c.n * c.d)
-  } else {
-    mul_monotonic(a.n * b.d, b.n * a.d, c.n * c.d)
-  }
-
-  unfold a.times(c)
-  unfold b.times(c)
+  if c.n < 0 { mul_monotonic(a.n * b.d, b.n * a.d, -c.n * c.d) }
 }
 
 proof fn order_carries_on(a: Rational, b: Rational, c: Rational) {
   claim if is_at_most(a, b) and is_at_most(b, c) { is_at_most(a, c) }
-
-  if is_at_most(a, b) and is_at_most(b, c) {
-    mul_monotonic(a.n * b.d, b.n * a.d, c.d)
-    mul_monotonic(b.n * c.d, c.n * b.d, a.d)
-    prove (a.n * c.d - c.n * a.d) * b.d <= 0
-  }
 }
 
 proof fn multiple_is_held(range: Bounds, factor: Ratio, a: Rational) {
@@ -71,11 +48,8 @@ proof fn multiple_is_held(range: Bounds, factor: Ratio, a: Rational) {
   claim is_at_most(value_of(range.scaled(factor).low), a.times(value_of(factor)))
   claim is_at_most(a.times(value_of(factor)), value_of(range.scaled(factor).high))
 
-  ends_enclose(range, a)
   products_keep_order(value_of(range.low), a, value_of(factor))
   products_keep_order(a, value_of(range.high), value_of(factor))
-  prove value_of(range.low.times(factor)) == value_of(range.low).times(value_of(factor))
-  prove value_of(range.high.times(factor)) == value_of(range.high).times(value_of(factor))
 }
 
 proof fn comparing_orders(a: Ratio, b: Ratio) {

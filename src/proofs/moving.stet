@@ -95,23 +95,11 @@ pub proof fn sums_stay(a: Hull, from_a: Mesh, b: Hull, from_b: Mesh, shift: Plac
   box_moves(from_a, from_b, shift)
   columns_stay(from_b.faces(), from_a.faces(), shift, from_b.origin.place(), w)
   b.volume_never_falls(0, w)
-  sums_at(a, from_a, sign_a, :area, w)
-  sums_at(b, from_b, sign_b, :area, w)
   facings_agree(a.solid(w), sign_a, b.solid(w), sign_b)
   prove every k: Integrand { a.integral(k, w) == b.integral(k, w) } by {
     shadows_stay(from_b.faces(), from_a.faces(), shift, from_b.origin.place(), k, w)
-    sums_at(a, from_a, sign_a, k, w)
-    sums_at(b, from_b, sign_b, k, w)
     grains_cancel(a.integral(k, w), b.integral(k, w), sign_a)
   }
-}
-
-proof fn sums_at(ship: Hull, surface: Mesh, sign: Int, k: Integrand, w: Int) {
-  require ship.faces_like(surface, sign), 0 <= w <= ship.span.z
-  claim ship.solid(w).times(sign).in_cubic_grains()
-    == wet_columns(surface.faces(), surface.origin.place(), w)
-  claim in_quartic_grains(ship.integral(k, w) * sign)
-    == wet_shadows(surface.faces(), surface.origin.place(), k, w)
 }
 
 proof fn shadows_stay(

@@ -28,7 +28,6 @@ pub proof fn sorting_keeps_shadow(
   shadows.corners_commute(p, q, r, waterline)
   shadows.corners_commute(q, r, p, waterline)
   shadows.corners_commute(r, p, q, waterline)
-  unfold wet_integral(sorted, k, waterline)
 }
 
 proof fn integral_by_heights(facet: Facet, k: Integrand, waterline: Int) {

@@ -90,18 +90,13 @@ pub proof fn wet_shadow_formula(a: Place, b: Place, c: Place, k: Integrand, leve
   all_wet_formula(a, b, c, k)
   all_wet_turns(a, b, c, k)
   all_wet_turns(b, c, a, k)
-  unfold wet_shadow(Face { a, b, c }, k, level)
-  unfold unit_wet(factored(a, k, 1), factored(b, k, 1), factored(c, k, 1), level)
 }
 
 proof fn all_wet_turns(a: Place, b: Place, c: Place, k: Integrand) {
   claim all_wet(a, b, c, k) == all_wet(b, c, a, k) and shadow_of(a, b, c) == shadow_of(b, c, a)
 
-  prove shadow_of(a, b, c) == shadow_of(b, c, a)
-
   all_wet_formula(a, b, c, k)
   all_wet_formula(b, c, a, k)
-  formulas_commute(factored(a, k, 1), factored(b, k, 1), factored(c, k, 1), 0)
 }
 
 proof fn triangle_formula(a: Place, b: Place, c: Place, k: Integrand) {
@@ -129,7 +124,6 @@ proof fn all_wet_formula(a: Place, b: Place, c: Place, k: Integrand) {
   factors_are_linear(c, c, k, 0)
   grains_scale(a, b, c)
   grains_scale(p, q, r)
-  unfold all_wet(a, b, c, k)
 }
 
 proof fn grains_scale(a: Place, b: Place, c: Place) {
@@ -191,8 +185,6 @@ proof fn one_wet_by_shares(a: Place, b: Place, c: Place, k: Integrand, level: In
   shadows_by_shares(a, b, c, level)
   shares_stay(a, b, k, level)
   shares_stay(a, c, k, level)
-  unfold one_wet(a, b, c, k, level)
-  unfold shared_tip(factored(a, k, 1), factored(b, k, 1), factored(c, k, 1), level)
 }
 
 proof fn two_wet_by_shares(a: Place, b: Place, c: Place, k: Integrand, level: Int) {
@@ -209,8 +201,6 @@ proof fn two_wet_by_shares(a: Place, b: Place, c: Place, k: Integrand, level: In
   shadows_by_shares(a, b, c, level)
   shares_stay(a, b, k, level)
   shares_stay(a, c, k, level)
-  unfold two_wet(b, c, a, k, level)
-  unfold shared_rest(factored(a, k, 1), factored(b, k, 1), factored(c, k, 1), level)
 }
 
 proof fn shares_stay(a: Place, b: Place, k: Integrand, level: Int) {
@@ -221,9 +211,6 @@ proof fn shares_add_up(a: Place, b: Place, c: Place, level: Int) {
   claim shared_tip(a, b, c, level) + shared_rest(a, b, c, level)
     == in_quartic_grains(mean(a, b, c) * one())
 
-  unfold shared_tip(a, b, c, level)
-  unfold shared_rest(a, b, c, level)
-  unfold mean(a, b, c)
   unfold mean(in_grains(a), cut(a, b, level), cut(a, c, level))
   unfold mean(in_grains(b), in_grains(c), cut(a, c, level))
   unfold mean(in_grains(b), cut(a, c, level), cut(a, b, level))
@@ -239,7 +226,6 @@ proof fn shares_by_rises(a: Place, b: Place, c: Place, level: Int) {
   both_edges_by_rises(a, e, f, d, s, t)
   one_edge_by_rises(a, e, f.z, d, s, t)
   one_edge_by_rises(a, f, e.z, d, t, s)
-  unfold unit_tip(a, b, c, level)
 }
 
 spec fn shared_both(a: Place, e: Place, f: Place, s: Int, t: Int) -> Int {
@@ -330,7 +316,6 @@ pub proof fn corners_commute(a: Place, b: Place, c: Place, level: Int) {
 
   formulas_commute(a, b, c, level)
   formulas_commute(b, c, a, level)
-  formulas_commute(c, a, b, level)
 }
 
 proof fn formulas_commute(a: Place, b: Place, c: Place, level: Int) {
