@@ -20,7 +20,9 @@ pub type Draft = Meters where it >= 0, "can't be negative"
 pub data Row {
   draft: Draft,
   reading: Reading,
-  stability: Stability?,  // This is none unless the gauge's columns call for it.
+
+  // This is none unless the gauge's columns call for it. Held in place, it would slow basic tables.
+  stability: Frozen<Stability>?,
 }
 
 // Only a row with volume and a loading is judged.
@@ -97,7 +99,7 @@ fn row_at(ship: Hull, scale: Gauge, range: Band, slicer: Slicer?, draft: Draft) 
 
   // A deck is still the waterplane at its own height, but not above that.
   cut = if draft.units > ship.height() { Section {} } else { facets.section(level) }
-  Row { draft, reading, stability: Stability(scale, moments, cut) }
+  Row { draft, reading, stability: Frozen.of(Stability(scale, moments, cut)) }
 }
 
 pub type Step = Meters where it > 0, "has to be more than 0"

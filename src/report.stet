@@ -101,7 +101,8 @@ pub fn Layout.heading(self) -> Text {
 pub fn Layout.row(self, row: Row) -> Text {
   claim result == @spaced(cells_of(row, @places) + @added_cells(row))
 
-  @line(cells_of(row, @places) + @added_cells(row))
+  cells = cells_of(row, @places)
+  if row.stability is none { @line(cells) } else { @line(cells + @added_cells(row)) }
 }
 
 fn cells_of(row: Row, places: Size) -> List<Text> {
