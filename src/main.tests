@@ -927,3 +927,16 @@ test "the warning is the model's, on either side of the closest call" (
     }
   })
 }
+
+test "a waterplane whose halves only cancel has no center, and leaves the KMs at KB"
+    with scenarios {
+  bow_tie = shapes.cube(0, 0, 3_000_000, 1_000_000).map(face => {
+    shapes.map_corners(face, p => if p.x == 0 { p } else { point(p.x, 1_000_000 - p.y, p.z) })
+  })
+
+  with_barge(() => {
+    result = run_command("at - 3.5 --waterplane --places 3", input: to_obj(barge() + bow_tie))
+    expect result.stdout.lines()[1].words().list()[5..]
+      == ["1.000", "0.000", "-", "-", "0.000", "1.000", "1.000"]
+  })
+}
