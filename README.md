@@ -3,6 +3,7 @@
 `hull` computes a triangle hull's volume and center of buoyancy below any level waterline, and finds
 the draft for a load. It works in wide integers and exact fractions, so each number that it prints
 is the exact answer, rounded once. Moving the hull or reordering its triangles changes no volume.
+It can also give the waterplane and initial stability.
 
 Build it with `stet build -o tmp/hull`.
 
@@ -40,11 +41,44 @@ mesh's own coordinates, and `kb_m` is its height above the lowest point. `--dens
 The exit code is 1 if the mesh is refused or the hull sinks, 2 for a wrong option or a file that
 can't be read, and 3 if output was lost, as to a full disk or a closed pipe.
 
+## The waterplane and initial stability
+`table`, `at` and `draft` print the rest of a hydrostatic table if you ask for it:
+
+    $ tmp/hull table examples/skiff.obj --step 0.25 --places 3 --kg 0.6
+     draft_m  volume_m3  displacement_t  center_x_m  center_y_m   kb_m  waterplane_m2  flotation_x_m  flotation_y_m      tpc_t      kmt_m      kml_m      gmt_m      gml_m     mct_tm
+    0.000000      0.000           0.000           -           -      -          0.000              -              -      0.000          -          -          -          -          -
+    0.250000      0.503           0.516       2.138       0.000  0.182          5.092          2.033          0.000      0.052      1.685     12.193      1.085     11.593      0.010
+    0.500000      2.076           2.128       2.097       0.000  0.332          6.975          2.187          0.000      0.071      1.037      5.483      0.437      4.883      0.017
+    0.750000      3.966           4.065       2.185       0.000  0.473          8.109          2.361          0.000      0.083      0.955      4.228      0.355      3.628      0.025
+    1.000000      5.592           5.731       2.317       0.000  0.583          1.051          4.853          0.000      0.011      0.597      0.607     -0.003      0.007      0.000
+    1.100000      5.627           5.767       2.334       0.000  0.585          0.000              -              -      0.000      0.585      0.585     -0.015     -0.015      0.000
+    hull: warning: not stable upright, first at a draft of 1.000000 m
+
+| Option | Column | What it is |
+|-|-|-|
+| `--waterplane` | `waterplane_m2` | The area of the hull's section at the waterline |
+| | `flotation_x_m`, `flotation_y_m` | That area's center, in the mesh's own coordinates |
+| | `tpc_t` | Tonnes per centimeter of immersion, area × density / 100 |
+| | `kmt_m`, `kml_m` | The metacenters' heights, KB + It / volume and KB + Il / volume |
+| `--kg M` | `gmt_m`, `gml_m` | Each KM less KG |
+| | `mct_tm` | The moment to change trim by a centimeter, displacement × GMl / (100 × length) |
+
+The hull's length runs along x. It, Il and Ixy are the integrals of y², x² and xy over the
+waterplane, measured from its center. `--kg` is the center of gravity's height above the lowest
+point, may be negative, and implies `--waterplane`. `--length M` needs `--kg`, and is the hull's
+span along x by default. A barge has no waterplane at draft 0, all of it at its deck's height, and
+none above that.
+
+With `--kg`, a row that has volume is stable if GMt > 0 and GMt × GMl > (Ixy / volume)², by the
+exact values. The first row that isn't is named on standard error after the last row, and the exit
+code is still 0. **This is stability at small angles only, with the center of gravity straight above
+or below the center of buoyancy.**
+
 ## Parts that may overlap
-A mesh may have several parts, such as a hull, a keel and a tank. Their volumes are added, so any
-space that they share counts twice. If two parts' bounding boxes share some volume, `table`, `at` and
-`draft` warn of it on standard error, and `check` lists the parts. No exit code changes. For a barge
-with a tank in it, `check` prints:
+A mesh may have several parts, such as a hull, a keel and a tank. Their volumes and waterplanes are
+added, so any space that they share counts twice. If two parts' bounding boxes share some volume,
+`table`, `at` and `draft` warn of it on standard error, and `check` lists the parts. No exit code
+changes. For a barge with a tank in it, `check` prints:
 
     the mesh is closed, but 2 parts may overlap:
       part with triangle 1: 80.000000 m3, from (0, 0, 0) to (10000000, 4000000, 2000000)
@@ -64,10 +98,14 @@ Each triangle adds the signed column between its wet part and the waterline (src
 triangles give integers, which are summed in up to 256 bits. Cut ones give fractions, whose sum is
 bounded first by their count, then to 64 and 512 binary places, and only then found exactly
 (src/sum.stet). A number is printed as soon as both bounds round to the same digits.
+The waterplane is summed in the same way, from the shadows of the triangles' wet parts
+(src/section.stet), and its bounds are carried through each formula (src/stability.stet).
 
 On four cores, a 300 m hull of two million triangles takes about 1 s and 470 MB for the usual table.
 Comparing the boxes of 100,000 parts (src/overlap.stet) adds 0.1 to 0.2 s, or up to 1 s if they're
-long and interwoven.
+long and interwoven. With `--waterplane` or `--kg`, that hull's table takes about 2.5 s and 850 MB.
+A tie or an exactly neutral row needs the exact sums, which can take 10 s where the waterline cuts
+40,000 triangles that all have different heights.
 
 Two shapes are slow, at heights where there's no hull. One is a flat, slanted sheet with no
 thickness, whose two sides have different triangles. 4,000 long triangles of that take 15 s, and the
@@ -76,15 +114,22 @@ heights. 100,000 of those can take 50 s.
 
 ## What's proved, and what's tested
 "Exact" here means what src/column.stet defines: each triangle is clipped at the waterline, and the
-column over it is split into tetrahedra. src/promises.stet has the rules that compare two answers.
+column over it is split into tetrahedra. src/plan.stet does the same for the waterplane's integrals,
+and src/hydrostatics.stet defines the numbers that follow from them. src/promises.stet has the rules
+that compare two answers.
 
 **Proved,** for every mesh that's accepted, once it has been read:
-- Each triangle adds the exact volume and moments of its column, and none is lost or counted twice.
+- Each triangle adds the exact volume and moments of its column, and the exact integrals over its wet
+  shadow. None is lost or counted twice.
 - A sum's bounds enclose its exact value at every precision.
 - Each number in a row is the exact one at that row's draft, rounded once, and the row's text spells
-  those numbers in order. A draft above the hull's top is measured at the top.
+  those numbers in order. A draft above the hull's top is measured at the top, with no waterplane.
 - Reordering the triangles or shifting the hull changes no digit of a volume, if both meshes are
-  accepted.
+  accepted. In a row with volume, it changes none of the exact sums behind the waterplane and
+  stability either, which are measured from the hull's own box.
+- With `--kg`, a run that writes all of its rows gives the stability warning if and only if one of
+  them has volume and isn't stable, by the exact values. It's given once, for such a row, and no row
+  follows it. GMs and an Ixy that pass the rule resist every mix of roll and pitch.
 - Neither the exact volume nor the printed one falls as the draft rises.
 - The draft found for a load carries it, and no lesser whole number of micrometers does. A hull is
   said to sink only if no draft carries the load.
@@ -95,8 +140,9 @@ column over it is split into tetrahedra. src/promises.stet has the rules that co
   any hull within the 2,147 m limit.
 
 **Where the proofs stop:** They're about runs that finish. They take it from geometry that the
-columns of a closed, consistently faced mesh add up to its inside. They don't say which meshes are
-accepted, so they'd hold even if a sound one were refused or an open one let through.
+columns of a closed, consistently faced mesh add up to its inside, and its wet shadows to its
+waterplane. They don't say which meshes are accepted, so they'd hold even if a sound one were
+refused or an open one let through.
 
 **Checked at run time:** The running totals over a mesh's triangles never wrap. One that didn't fit
 would stop the program. A mesh is measured only after its edges have been checked, and its
@@ -114,8 +160,11 @@ shows that any mesh whose volume would fall is refused.
 - Reading files, and that no coordinate is rounded.
 - That each command uses the options that it was given, and that a table prints each of its drafts
   once, in order.
+- That the stability warning names the first such row, its wording, and the columns' headings and
+  widths.
 - That it doesn't matter which corner a triangle starts at, and that a center moves with its hull.
 - The exit codes, including 3 for a full disk or a closed pipe.
 
 The tests also compare generated hulls, from a few micrometers to 2 km across, with a plain model in
-exact fractions, and test/large.py compares meshes of half a million triangles with another in Python.
+exact fractions. test/large.py and test/stability.py compare meshes of half a million triangles with
+another in Python.
