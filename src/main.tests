@@ -702,11 +702,31 @@ fn Craft.faces(self) -> List<Face> {
   size = @scale.size
   var faces = shapes.lumpy_hull(@seed, size)
     .map(face => shapes.map_corners(face, p => point(p.x + p.y, p.y, p.z)))
-  if @float_at is some(y) { faces += shapes.cube(0, y * size, size, size) }
+  if @float_at is some(y) {
+    // A box that has an edge in common with the hull, and overlaps it there, would be refused.
+    float = shapes.cube(0, y * size, size, size)
+    if not edges_of(faces).has_any(edges_of(float)) { faces += float }
+  }
+
   if not @has_sail { return faces }
 
   sail: Face = [point(0, 1, 0), point(size, 4 * size, 3 * size + 1), point(-size, 2, 6 * size)]
   shapes.moved(faces, 0, 0, size) + [sail, shapes.flipped(sail)]
+}
+
+fn edges_of(faces: [Face]) -> Set<(Point, Point)> {
+  Set.of(faces.flat_map(face => List.filled_by(3, i => (face[i], face[(i + 1) % 3]))))
+}
+
+test "a box that overlaps the hull at an edge of both gets no waterplane" with scenarios {
+  bare = Craft { seed: 65535, scale: :tiny, float_at: none, has_sail: false }
+  text = shuffled_obj(bare.faces() + shapes.cube(0, 0, 3, 3), bare.seed, false)
+  with_barge(() => {
+    expect run_command("table - --waterplane", input: text) == refused("""
+      the mesh has 1 faulty edge:
+        doubled or inside-out part at edge (3, 0, 3) to (3, 3, 3), in triangles 5, 11, 22, 28
+      """)
+  })
 }
 
 // Checks the columns that --waterplane adds, for a hull whose lowest point is at `keel`.
