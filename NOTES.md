@@ -1,7 +1,11 @@
 # Notes
 
 ## Open questions about the spec
-None.
+- **May a binary STL's floats be rounded to the nearest micrometer?** `--units` is meant to take
+  exports as they come, but a float can't hold 0.85, and stores 0.85000002384... in its place. That
+  isn't a whole number of micrometers, so rule 6 refuses it, and with it most binary STL files in
+  meters, and those in millimeters with fractions such as 0.1. Accepting them means giving up rule 6
+  for such files, which is the owner's decision. Until then, export those as OBJ or text STL.
 
 ## Rules that must always hold
 1. Every digit that's printed is right: it's the exact answer, rounded once.
@@ -9,7 +13,8 @@ None.
 3. Volume never falls as the waterline rises.
 4. A mesh with an open edge or inconsistent facing gets no numbers, and its faulty edges are named.
 5. The draft found for a load carries that load, and a micrometer less doesn't.
-6. A coordinate is never rounded. One that isn't a whole number of micrometers is refused.
+6. A coordinate is never rounded. One that isn't a whole number of micrometers is refused, in any
+   unit and format.
 7. Space that two parts share is never counted twice without a warning.
 8. Reordering the triangles or shifting the hull never changes which parts may overlap, or their
    volumes.
@@ -17,9 +22,12 @@ None.
    the exact values, and a hull that's exactly neutral isn't stable.
 10. Reordering the triangles or shifting the hull changes no digit of the waterplane or stability
     columns, except that the center of flotation moves with the hull.
+11. A hull gets the same rows, warnings and exit code, whichever unit its file is in.
 
 ## Other rules
-- A hull may span up to 2,147 m along each axis, and may lie anywhere that 64-bit coordinates reach.
+- A hull may span up to 2,147 m along each axis, and may lie anywhere that 64 bits of micrometers
+  reach, whatever its file's unit.
+- The heights between which a mesh is said to be inside out are in the file's units, as points are.
 - A tie rounds toward the higher number, even below zero, so a center moves exactly as its hull does.
 - Drafts, loads, densities, `--kg` and `--length` may have up to six decimal places. More are refused,
   and not rounded.
@@ -66,5 +74,7 @@ None.
 - A line may end with LF, CR LF or CR, and holds one statement. In OBJ, a comment or a name runs to
   the end of its line, whatever words it has. A `v` or an `f` after any other statement is refused.
 - An OBJ face has to be a triangle, and to come after its vertices. Free-form surfaces are refused.
-- A coordinate may be written as `1200.0` or `1.2e3`, if it's exactly whole. Binary STL's floats
-  can't hold every micrometer beyond 16.7 m, and are taken as they stand.
+- A coordinate may have any number of digits and an exponent, if it comes to exactly whole
+  micrometers. Binary STL's floats are taken as they stand, at their exact values. In micrometers
+  they can't hold every whole number beyond 16.7 m. In millimeters only multiples of 1/8 are whole
+  micrometers, and in meters only multiples of 1/64.
