@@ -4,6 +4,7 @@ import ./mesh { Builder, Mesh }
 import ./obj
 import ./stl
 import ./syntax { LineError, Problem }
+import ./units { Unit }
 
 pub data RecordError { triangle_number: Int, problem: Problem }
 
@@ -11,29 +12,29 @@ const sample_size = 512
 
 // The format is told from the first bytes. A binary STL file may begin with "solid" too, but it has
 // zero bytes, and text doesn't.
-pub fn read_mesh(take reader: io.Reader) -> Mesh {
+pub fn read_mesh(take reader: io.Reader, unit: Unit) -> Mesh {
   _ = reader.fill(sample_size)
   sample = reader.buffered().first_items(sample_size)
-  if sample.has(0) { return read_binary_stl(reader) }
+  if sample.has(0) { return read_binary_stl(reader, unit) }
 
   if (sample.strip_prefix("\u{feff}") else sample).trim_start().starts_with("solid") {
-    var parser = stl.TextParser()
+    var parser = stl.TextParser(unit)
     each_numbered_line(reader, line => parser.read_line(line))
     return parser.finish()
   }
 
-  var parser = obj.Parser()
+  var parser = obj.Parser(unit)
   each_numbered_line(reader, line => parser.read_line(line))
   parser.finish()
 }
 
-fn read_binary_stl(take reader: io.Reader) -> Mesh {
+fn read_binary_stl(take reader: io.Reader, unit: Unit) -> Mesh {
   count = stl.triangle_count(reader.buffered())
   reader.skip(stl.header_size)
   var builder = Builder()
   for triangle_number in 1..=Int(count) {
     if reader.fill(stl.record_size) < stl.record_size { fail stl.LengthError.cut_short }
-    stl.add_record(edit builder, reader.buffered()[..stl.record_size]) catch problem {
+    stl.add_record(edit builder, reader.buffered()[..stl.record_size], unit) catch problem {
       fail RecordError { triangle_number, problem }
     }
 

@@ -10,9 +10,11 @@ import ./mesh { Mesh }
 import ./report
 import ./stl
 import ./syntax
+import ./units { Unit }
 
-// Computes exact hull volumes from a closed OBJ or STL mesh in whole micrometers, with z up.
+// Computes exact hull volumes from a closed OBJ or STL mesh, with z up.
 data Options {
+  units: Unit = :um,  // of the mesh's coordinates alone, which have to come to whole micrometers
   density: Density = 1.025,  // of the water, in tonnes per cubic meter
   places: Places = 6,  // how many decimal places to print
   waterplane: Bool,  // add the waterplane, tonnes per centimeter and the KMs to each row
@@ -43,15 +45,15 @@ data Range {
 
 type Places = Int where 0 <= it <= 100
 
-Options is cli.Cli { command as "COMMAND" }
+Options is cli.Cli { units as "--units", command as "COMMAND" }
 
 // Why a run ended early. The message may have several lines.
 type Stop { exit_code: u8, message: Text }
 
 fn refusal(message: Str) -> Stop { Stop { exit_code: 1, message } }
 
-fn read_mesh(file: cli.FileOrDash) -> Mesh {
-  input.read_mesh(io.reader_or_stdin(file.path())) catch e {
+fn read_mesh(file: cli.FileOrDash, unit: Unit) -> Mesh {
+  input.read_mesh(io.reader_or_stdin(file.path()), unit) catch e {
     fail match e {
       io.Error(error) => Stop { exit_code: 2, message: "{error}" }
       syntax.LineError(error) => refusal("line {error.line_number}: {error.problem.message}")
@@ -63,8 +65,8 @@ fn read_mesh(file: cli.FileOrDash) -> Mesh {
   }
 }
 
-fn read_hull(file: cli.FileOrDash) -> Hull {
-  surface = read_mesh(file)
+fn read_hull(file: cli.FileOrDash, unit: Unit) -> Hull {
+  surface = read_mesh(file, unit)
   Hull(surface) catch rejection { fail refusal(report.rejection_text(rejection)) }
 }
 
@@ -145,7 +147,7 @@ fn run(options: Options) {
     :check(file) | :table(file, _) | :at(file, _) | :draft(file, _) => file
   }
 
-  ship = read_hull(file)
+  ship = read_hull(file, options.units)
   if options.command is not :check(_) and not ship.overlapping.is_empty() {
     io.print_error("hull: {report.overlap_warning(ship.overlapping.size)}")
   }

@@ -1,9 +1,11 @@
 // These tests run the real main on a simulated machine.
+import arrays
 import big
 import random
 import server/scenarios { CommandResult, run_command, start_command, write_file }
 import ./mesh { Point }
 import ./model { Exact, whole }
+import ./obj
 import ./shapes { Face, point, to_obj }
 
 // This is 10 m long, 4 m wide and 2 m deep.
@@ -220,13 +222,15 @@ test "each command exits with 3 if nobody is reading its output" with scenarios 
   })
 }
 
-fn barge_files() -> List<List<u8>> {
+fn in_each_format(faces: [Face], unit: Unit) -> List<List<u8>> {
   [
-    to_obj(barge()).into_bytes(),
-    shapes.to_text_stl(barge()).into_bytes(),
-    shapes.to_binary_stl(barge()),
+    to_obj(faces, unit).into_bytes(),
+    shapes.to_text_stl(faces, unit).into_bytes(),
+    shapes.to_binary_stl(faces, unit),
   ]
 }
+
+fn barge_files() -> List<List<u8>> { in_each_format(barge(), :um) }
 
 test "each format gives the same table" with scenarios {
   with_barge(() => {
@@ -958,5 +962,139 @@ test "a waterplane whose halves only cancel has no center, and leaves the KMs at
     result = run_command("at - 3.5 --waterplane --places 3", input: to_obj(barge() + bow_tie))
     expect result.stdout.lines()[1].words().list()[5..]
       == ["1.000", "0.000", "-", "-", "0.000", "1.000", "1.000"]
+  })
+}
+
+const metric_skiff: [u8] = embed "../examples/skiff_m.obj"
+
+test "the skiff in meters has the skiff's table" with scenarios {
+  with_barge(() => {
+    write_file("skiff_m.obj", metric_skiff)
+    expect run_command("table skiff_m.obj --units m --step 0.25") == printed("""
+       draft_m  volume_m3  displacement_t  center_x_m  center_y_m      kb_m
+      0.000000   0.000000        0.000000           -           -         -
+      0.250000   0.503087        0.515664    2.138490    0.000000  0.181630
+      0.500000   2.076208        2.128113    2.097331    0.000000  0.331965
+      0.750000   3.965576        4.064716    2.184898    0.000000  0.473069
+      1.000000   5.591650        5.731441    2.316741    0.000000  0.582588
+      1.100000   5.626667        5.767333    2.334308    0.000000  0.585341
+      """)
+  })
+}
+
+test "the units are never guessed" with scenarios {
+  with_barge(() => {
+    expect run_command("check -", input: metric_skiff.utf8_lossy())
+      == refused("line 3: a coordinate isn't a whole number of micrometers")
+    expect run_command("draft - 1.2", input: to_obj(barge(), :mm)) == refused(
+      "the hull sinks under that load: it displaces about 0.000000 t when it's fully under"
+    )
+  })
+}
+
+fn skiff_faces() -> List<Face> {
+  surface = obj_mesh(skiff)
+  surface.triangles.map(triangle => arrays.map(triangle, index => surface.points[index]))
+}
+
+fn obj_mesh(text: [u8]) -> Mesh {
+  var parser = obj.Parser(:um)
+  for line in text.split('\n') { parser.read_line(line) }
+  parser.finish()
+}
+
+test "loads, --kg and --length keep their units" with scenarios {
+  text = shapes.to_text_stl(shapes.moved(skiff_faces(), -1_250_500, 125, -300_250), :mm)
+  row = printed("""
+     draft_m  volume_m3  displacement_t  center_x_m  center_y_m      kb_m  waterplane_m2  flotation_x_m  flotation_y_m         tpc_t         kmt_m         kml_m         gmt_m         gml_m        mct_tm
+    0.363433   1.170738        1.200006    0.822809    0.000125  0.253888       6.276411       0.814150       0.000125      0.064333      1.295663      7.523235      0.695663      6.923235      0.015105
+    """)
+  with_barge(() => {
+    expect run_command("draft - 1.2 --kg 0.6 --length 5.5 --units mm", input: text) == row
+  })
+}
+
+test "a hull in whole meters is exactly neutral" with scenarios {
+  text = to_obj(deep_barge(), :m).replace(".000000", "")
+  row = printed("""
+     draft_m  volume_m3  displacement_t  center_x_m  center_y_m      kb_m  waterplane_m2  flotation_x_m  flotation_y_m         tpc_t         kmt_m         kml_m         gmt_m         gml_m        mct_tm
+    1.000000  72.000000       73.800000    6.000000    3.000000  0.500000      72.000000       6.000000       3.000000      0.738000      3.500000     12.500000      0.000000      9.000000      0.553500
+    """)
+  with_barge(() => {
+    expect run_command("at - 1 --kg 3.5 --units m", input: text)
+      == CommandResult { ..row, stderr: unstable_at(1) }
+  })
+}
+
+test "each command reads each format in each unit" with scenarios {
+  unit = each(Unit.all)
+
+  // A float holds a 64th of a meter exactly in all three.
+  faces = shapes.moved(pontoon() + post(), -15_625, 31_250, -46_875)
+  with_barge(() => {
+    for command in ["table hull --from 0.5 --to 2 --step 0.7", "at hull 2 --kg 9", "draft hull 9"] {
+      write_file("hull", to_obj(faces))
+      expected = run_command(command)
+      expect expected.exit_code == 0
+      for contents in in_each_format(faces, unit) {
+        write_file("hull", contents)
+        expect run_command("{command} --units {unit.name}") == expected
+      }
+    }
+  })
+}
+
+test "a hull gets the same rows, warnings and exit code in any unit" (
+  craft: Craft,
+  shift: [Shift; 3],
+  kg: Meters,
+  places: Places,
+) with scenarios {
+  faces = shapes.moved(craft.faces(), shift[0], shift[1], shift[2])
+  step = Meters.units(craft.scale.size)
+  with_barge(() => {
+    for command in ["table - --step {step} --kg {kg}", "draft - 20"] {
+      expected = run_command("{command} --places {places}", input: to_obj(faces))
+      for unit in Unit.all {
+        for text in [to_obj(faces, unit), shapes.to_text_stl(faces, unit)] {
+          expect run_command("{command} --places {places} --units {unit.name}", input: text)
+            == expected
+        }
+      }
+    }
+  })
+}
+
+test "a binary STL's floats aren't rounded to micrometers" with scenarios {
+  with_barge(() => {
+    write_file("skiff.obj", skiff)
+    write_file("mm.stl", shapes.to_binary_stl(skiff_faces(), :mm))
+    write_file("m.stl", shapes.to_binary_stl(skiff_faces(), :m))
+    expect run_command("table mm.stl --units mm") == run_command("table skiff.obj")
+    expect run_command("table m.stl --units m")
+      == refused("triangle 1: a coordinate isn't a whole number of micrometers")
+  })
+}
+
+test "the limit on a hull's span is the same length in any unit" with scenarios {
+  unit = each(Unit.all)
+  longest = to_obj(shapes.cuboid(point(0, 0, 0), point(2_147_483_647, 1, 1)), unit)
+  too_long = to_obj(shapes.cuboid(point(0, 0, 0), point(2_147_483_648, 1, 1)), unit)
+  with_barge(() => {
+    expect run_command("check - --units {unit.name}", input: longest)
+      == printed("the mesh is a sound hull")
+    expect run_command("check - --units {unit.name}", input: too_long)
+      == refused("the mesh spans more than 2147.483647 m")
+  })
+}
+
+test "any other unit is a wrong option" with scenarios {
+  command = each("check barge.obj", "table barge.obj", "at barge.obj 1", "draft barge.obj 1")
+  with_barge(() => {
+    for option in ["--units ft", "--units cm", "--units M", "--units 1", "--units=", "--units"] {
+      result = run_command("{command} {option}")
+      expect result is CommandResult { exit_code: 2, stdout: "", .. }
+      expect result.stderr.lines()[0].contains("--units")
+    }
   })
 }

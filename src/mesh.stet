@@ -1,7 +1,7 @@
 // A triangle mesh as a file gives it, before anything has checked that it's closed.
 import ./column { Face, Place }
 
-// A position in the file's own coordinates, in micrometers. z is up.
+// A position in the file's own coordinates, but in micrometers whatever its unit. z is up.
 pub data Point { x: Int, y: Int, z: Int }
 
 pub Point is Shown {

@@ -1,19 +1,21 @@
 // Reads Wavefront OBJ, a line at a time.
 import ./mesh { Builder, Mesh }
 import ./syntax { Problem, next_word }
+import ./units { Unit }
 
 pub type Parser {
+  unit: Unit,
   builder: Builder,
   vertices: List<u32>,  // This has the builder's index for each `v` line.
 }
 
-pub fn Parser.new() -> Parser { Parser { builder: Builder(), vertices: [] } }
+pub fn Parser.new(unit: Unit) -> Parser { Parser { unit, builder: Builder(), vertices: [] } }
 
 pub fn Parser.read_line(edit self, line: [u8]) {
   var words = line[..line.find_or_end('#')].words()
   match next_word(edit words) {
     "v" => {
-      @vertices.push(@builder.add_point(syntax.read_point(edit words)))
+      @vertices.push(@builder.add_point(syntax.read_point(edit words, @unit)))
       skip_rest(words)  // A weight or a color may follow the coordinates.
     }
     "f" => {

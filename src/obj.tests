@@ -1,7 +1,7 @@
 import ./mesh { Point, Vertex }
 
 fn parse(text: Str) -> Mesh {
-  var parser = Parser()
+  var parser = Parser(:um)
   for line in text.lines() { parser.read_line(line) }
   parser.finish()
 }
@@ -62,7 +62,7 @@ type Line = List<Statement> where 1 <= it.size <= 4
 
 test "each vertex and face on a line is read, or the line is refused" (line: Line) {
   meant = line[..line.find_where(statement => statement.takes_rest) else line.size]
-  var parser = Parser()
+  var parser = Parser(:um)
   for earlier in "{three}f 1 2 3".lines() { parser.read_line(earlier) }
   parser.read_line(line.map(statement => statement.text).join(" ")) catch problem {
     expect line.size > 1 and not meant.is_empty() and line[1] != :comment

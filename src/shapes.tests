@@ -1,6 +1,7 @@
 // Meshes for the tests, as plain lists of faces.
 import random
 import ./mesh { Builder, Mesh, Point, Vertex }
+import ./units { Unit }
 
 pub type Face = [Point; 3]
 
@@ -26,10 +27,25 @@ pub fn to_mesh(faces: [Face]) -> Mesh {
   builder.finish()
 }
 
-pub fn to_obj(faces: [Face]) -> Text {
+// Writes micrometers in `unit`, with every decimal place, as in -0.850000.
+pub fn in_full(length: Int, unit: Unit) -> Text {
+  match unit {
+    :um => "{length}"
+    :mm => Thousandths.units(length).text()
+    :m => Millionths.units(length).text()
+  }
+}
+
+type Thousandths = Decimal(3)
+type Millionths = Decimal(6)
+
+pub fn to_obj(faces: [Face], unit: Unit = :um) -> Text {
   var text = ""
   for face in faces {
-    for corner in face { text.add("v {corner.x} {corner.y} {corner.z}\n") }
+    for corner in face {
+      text.add("v {in_full(corner.x, unit)} {in_full(corner.y, unit)} {in_full(corner.z, unit)}\n")
+    }
+
     text.add("f -3 -2 -1\n")
   }
 
@@ -127,12 +143,13 @@ pub fn lumpy_hull(seed: u64, size: Int) -> List<Face> {
   faces
 }
 
-pub fn to_text_stl(faces: [Face]) -> Text {
+pub fn to_text_stl(faces: [Face], unit: Unit = :um) -> Text {
+  shift = if unit is :um { "" } else { "e-{unit.places}" }
   var text = "solid test hull\n"
   for face in faces {
     text.add("  facet normal 0 0 0\n    outer loop\n")
     for corner in face {
-      text.add("      vertex {corner.x}.0 {corner.y}e+00 {corner.z}\n")
+      text.add("      vertex {corner.x}.0{shift} {in_full(corner.y, unit)}e+00 {corner.z}{shift}\n")
     }
 
     text.add("    endloop\n  endfacet\n")
@@ -141,13 +158,15 @@ pub fn to_text_stl(faces: [Face]) -> Text {
   text + "endsolid test hull\n"
 }
 
-pub fn to_binary_stl(faces: [Face]) -> List<u8> {
+pub fn to_binary_stl(faces: [Face], unit: Unit = :um) -> List<u8> {
   var bytes = copy "solid, but binary".pad_end(80).bytes
   bytes.put_le32(u32(faces.size))
   for face in faces {
     bytes.grow_by(12, 0)
     for corner in face {
-      for value in [corner.x, corner.y, corner.z] { bytes.put_le32(F32(value).bits()) }
+      for value in [corner.x, corner.y, corner.z] {
+        bytes.put_le32(F32(F64(value) / F64(unit.micrometers)).bits())
+      }
     }
 
     bytes.put_le16(0)

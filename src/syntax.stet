@@ -1,5 +1,6 @@
 // What the readers of text formats share: coordinates, and the ways that a line can be wrong.
 import ./mesh { Point }
+import ./units { Unit }
 
 pub table Problem   | message: Str {
   not_a_number      | "expected three coordinates"
@@ -16,17 +17,19 @@ pub data LineError { line_number: Int, problem: Problem }
 // Removes the first word from `line` and returns it. It's empty if the line has no more.
 pub fn next_word(edit line: ByteWordParts) -> [u8] { line.next() else [] }
 
-pub fn read_point(edit words: ByteWordParts) -> Point {
-  x = read_coordinate(next_word(edit words))
-  y = read_coordinate(next_word(edit words))
-  z = read_coordinate(next_word(edit words))
+pub fn read_point(edit words: ByteWordParts, unit: Unit) -> Point {
+  x = read_coordinate(next_word(edit words), unit)
+  y = read_coordinate(next_word(edit words), unit)
+  z = read_coordinate(next_word(edit words), unit)
   Point { x, y, z }
 }
 
-// Exporters also write whole numbers as 1200.000 or 1.2e+03. Those are read digit by digit, since a
-// float would round 1200.00000000000000001 to a whole number.
-fn read_coordinate(word: [u8]) -> Int {
-  if word.to_int() is some(plain) { return plain }
+// Returns micrometers. A number such as 0.85 or 1.2e+03 is read digit by digit, since a float can't
+// hold 0.85, and would round 1200.00000000000000001 to a whole number.
+fn read_coordinate(word: [u8], unit: Unit) -> Int {
+  if word.to_int() is some(plain) {
+    return plain.checked_mul(unit.micrometers) else fail Problem.out_of_range
+  }
 
   (mantissa, exponent_text) = word.cut_in(exponent_marks)
   exponent = if exponent_text is some(text) {
@@ -43,8 +46,8 @@ fn read_coordinate(word: [u8]) -> Int {
     fail Problem.not_a_number
   }
 
-  // This counts the digits that are still to come before the true decimal point.
-  var remaining = i128(whole.size) + exponent, value = 0
+  // This counts the digits that are still to come before the decimal point, in micrometers.
+  var remaining = i128(whole.size) + exponent + unit.places, value = 0
   for digits in [whole, fraction] {
     for digit in digits {
       if remaining > 0 {
