@@ -4,6 +4,7 @@ import ./fan { Blade, Fan }
 import ./mesh { Mesh, Point, Triangle }
 import ./seams
 import ./shells { Shell, Shells }
+import ./units { Unit }
 
 pub table FaultKind | label: Str {
   open              | "open edge"
@@ -15,12 +16,10 @@ pub table FaultKind | label: Str {
 // Triangles are numbered from 1, in the file's order.
 pub data Fault { kind: FaultKind, from: Point, to: Point, triangle_numbers: List<Int> }
 
-pub Fault is Shown {
-  fn text(self) -> Text {
-    noun = if @triangle_numbers.size == 1 { "triangle" } else { "triangles" }
-    listed = @triangle_numbers.map(number => "{number}").join(", ")
-    "{@kind.label} {@from} to {@to}, in {noun} {listed}"
-  }
+pub fn Fault.text(self, unit: Unit) -> Text {
+  noun = if @triangle_numbers.size == 1 { "triangle" } else { "triangles" }
+  listed = @triangle_numbers.map(number => "{number}").join(", ")
+  "{@kind.label} {@from.text(unit)} to {@to.text(unit)}, in {noun} {listed}"
 }
 
 // The parts are only known once every edge is sound.

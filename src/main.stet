@@ -67,7 +67,7 @@ fn read_mesh(file: cli.FileOrDash, unit: Unit) -> Mesh {
 
 fn read_hull(file: cli.FileOrDash, unit: Unit) -> Hull {
   surface = read_mesh(file, unit)
-  Hull(surface) catch rejection { fail refusal(report.rejection_text(rejection)) }
+  Hull(surface) catch rejection { fail refusal(report.rejection_text(rejection, unit)) }
 }
 
 fn warn_unstable(draft: Draft) {
@@ -154,7 +154,7 @@ fn run(options: Options) {
 
   scale = Gauge(ship.origin, options.density, options.places, options.columns(ship))
   match options.command {
-    :check(_) => io.write_stdout(report.verdict_text(ship, scale))
+    :check(_) => io.write_stdout(report.verdict_text(ship, scale, options.units))
     :table(_, range) => print_table(ship, scale, range)
     :at(_, draft) => print_row(ship, scale, draft)
     :draft(_, load) => {

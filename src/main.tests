@@ -537,6 +537,8 @@ fn with_no_edge_in_common(pieces: [Piece]) -> List<Piece> {
 
 type Pieces = List<Piece> where 1 <= it.size <= 12
 
+fn named(corner: Point) -> Text { "({corner.x}, {corner.y}, {corner.z})" }
+
 test "every command tells of just the parts whose boxes share space, in any order and place" (
   drawn: Pieces,
   seed: u64,
@@ -552,7 +554,9 @@ test "every command tells of just the parts whose boxes share space, in any orde
     if not seen.has(owner) and pieces.count(other => other.cubes().has_any(piece.cubes())) > 1 {
       volume = (piece.cubes().size * piece.shape.sixths + 3) / 6
       (low, high) = (piece.place(point(0, 0, 0), shift), piece.place(point(1, 1, 1), shift))
-      lines.push("\n  part with triangle {index + 1}: {volume} m3, from {low} to {high}")
+      lines.push(
+        "\n  part with triangle {index + 1}: {volume} m3, from {named(low)} to {named(high)}"
+      )
     }
 
     seen.add(owner)
@@ -1096,5 +1100,61 @@ test "any other unit is a wrong option" with scenarios {
       expect result is CommandResult { exit_code: 2, stdout: "", .. }
       expect result.stderr.lines()[0].contains("--units")
     }
+  })
+}
+
+test "faulty edges are named in the file's units, whatever --places is" with scenarios {
+  command = each("check -", "table - --places 0", "at - 1 --places 20", "draft - 1")
+  open = skiff_faces()[..17]
+  with_barge(() => {
+    expect run_command("{command} --units m", input: to_obj(open, :m)) == refused("""
+      the mesh has 3 faulty edges:
+        open edge (3.5, 0, 0) to (3.5, -0.8, 0.25), in triangle 13
+        open edge (3.5, 0, 0) to (6, 0, 1.1), in triangle 14
+        open edge (3.5, -0.8, 0.25) to (6, 0, 1.1), in triangle 17
+      """)
+    expect run_command("{command} --units mm", input: to_obj(open, :mm)) == refused("""
+      the mesh has 3 faulty edges:
+        open edge (3500, 0, 0) to (3500, -800, 250), in triangle 13
+        open edge (3500, 0, 0) to (6000, 0, 1100), in triangle 14
+        open edge (3500, -800, 250) to (6000, 0, 1100), in triangle 17
+      """)
+  })
+}
+
+test "a part's box is in the file's units, and its volume in m3" with scenarios {
+  tank = shapes.cuboid(point(1_000_500, -250, 500_001), point(2_000_500, 999_750, 1_000_001))
+  with_barge(() => {
+    for contents in [to_obj(barge() + tank, :mm), shapes.to_text_stl(barge() + tank, :mm)] {
+      expect run_command("check - --units mm --places 2", input: contents) == printed("""
+        the mesh is closed, but 2 parts may overlap:
+          part with triangle 1: 80.00 m3, from (0, -2000, 0) to (10000, 2000, 2000)
+          part with triangle 13: 0.50 m3, from (1000.5, -0.25, 500.001) to (2000.5, 999.75, 1000.001)
+        """)
+    }
+  })
+}
+
+test "each format names a point alike" with scenarios {
+  faces = shapes.moved(pontoon() + post(), -15_625, 31_250, -46_875)
+  with_barge(() => {
+    write_file("hull", each(in_each_format(faces, :m)))
+    expect run_command("check hull --units m --places 0") == printed("""
+      the mesh is closed, but 2 parts may overlap:
+        part with triangle 1: 80 m3, from (-0.015625, 0.03125, -0.046875) to (9.984375, 4.03125, 1.953125)
+        part with triangle 13: 2 m3, from (0.984375, 1.03125, -1.046875) to (1.984375, 2.03125, 0.953125)
+      """)
+  })
+}
+
+test "a fold's heights are in the file's units" with scenarios {
+  with_barge(() => {
+    expect run_command(
+      "check - --units mm",
+      input: to_obj(shapes.moved(folded_box(), 0, 0, 5), :mm),
+    )
+      == refused(
+        "the mesh passes through itself, and is inside out between z = -0.015 and z = 0.005"
+      )
   })
 }

@@ -1,11 +1,12 @@
 // A triangle mesh as a file gives it, before anything has checked that it's closed.
 import ./column { Face, Place }
+import ./units { Unit }
 
 // A position in the file's own coordinates, but in micrometers whatever its unit. z is up.
 pub data Point { x: Int, y: Int, z: Int }
 
-pub Point is Shown {
-  fn text(self) -> Text { "({@x}, {@y}, {@z})" }
+pub fn Point.text(self, unit: Unit) -> Text {
+  "({unit.spell(@x)}, {unit.spell(@y)}, {unit.spell(@z)})"
 }
 
 pub spec fn Point.place(self) -> Place { Place { x: @x, y: @y, z: @z } }

@@ -5,31 +5,34 @@ import ./gauge { Columns, Gauge }
 import ./hull { Hull, Rejection }
 import ./shells { Shell }
 import ./stability { Stability }
+import ./units { Unit }
 
 part proofs/report
 
-pub fn rejection_text(rejection: Rejection) -> Text {
+// `unit` is the file's, so that a place can be found in the model.
+pub fn rejection_text(rejection: Rejection, unit: Unit) -> Text {
   match rejection {
     :faulty_edges(faults) => {
-      listed = faults.map(fault => "\n  {fault}").join("")
+      listed = faults.map(fault => "\n  {fault.text(unit)}").join("")
       "the mesh has {faults.size.with_noun("faulty edge", "faulty edges")}:{listed}"
     }
     :no_volume => "the mesh encloses no volume"
-    :folded(bottom, top) =>
-      "the mesh passes through itself, and is inside out between z = {bottom} and z = {top}"
+    :folded(bottom, top) => "the mesh passes through itself, and is inside out "
+      + "between z = {unit.spell(bottom)} and z = {unit.spell(top)}"
   }
 }
 
 // What `check` says of a mesh that's accepted.
-pub fn verdict_text(ship: Hull, scale: Gauge) -> Text {
+pub fn verdict_text(ship: Hull, scale: Gauge, unit: Unit) -> Text {
   if ship.overlapping.is_empty() { return "the mesh is a sound hull\n" }
-  listed = ship.overlapping.map(shell => "  {part_text(shell, scale)}\n").join("")
+  listed = ship.overlapping.map(shell => "  {part_text(shell, scale, unit)}\n").join("")
   "the mesh is closed, but {ship.overlapping.size} parts may overlap:\n{listed}"
 }
 
-fn part_text(shell: Shell, scale: Gauge) -> Text {
+fn part_text(shell: Shell, scale: Gauge, unit: Unit) -> Text {
   volume = fixed_point(scale.read_volume(shell.volume.abs()), scale.places)
-  (low, high) = (scale.origin.plus(shell.extent.low), scale.origin.plus(shell.extent.high))
+  low = scale.origin.plus(shell.extent.low).text(unit)
+  high = scale.origin.plus(shell.extent.high).text(unit)
   "part with triangle {shell.first_triangle + 1}: {volume} m3, from {low} to {high}"
 }
 

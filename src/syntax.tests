@@ -82,3 +82,20 @@ test "a coordinate reaches as far in any unit" {
     :mm,
   ) fails :out_of_range
 }
+
+test "a coordinate in a message is a plain decimal that reads back" (
+  n: Int,
+  zeros: u8,
+  unit: Unit,
+) {
+  round = Int(ten_to(zeros % 9))
+  length = n / round * round
+  text = unit.spell(length)
+  expect read_coordinate(text, unit) == length
+
+  (whole, after_point) = text.trim_prefix("-").cut('.')
+  expect whole == "{whole.to_u64() else panic("only digits come before the point")}"
+  if after_point is some(fraction) {
+    expect is_digits(fraction) and not fraction.is_empty() and not fraction.ends_with("0")
+  }
+}
