@@ -6,6 +6,8 @@ import ./units { Unit }
 pub data Point { x: Int, y: Int, z: Int }
 
 pub fn Point.text(self, unit: Unit) -> Text {
+  // This saves three allocations, which shows in a list of a million faulty edges.
+  if unit is :um { return "({@x}, {@y}, {@z})" }
   "({unit.spell(@x)}, {unit.spell(@y)}, {unit.spell(@z)})"
 }
 

@@ -72,6 +72,8 @@ const exponent_marks = ascii_set("eE")
 
 fn is_digits(text: [u8]) -> Bool { text.all(byte => byte.is_digit()) }
 
+// `digit` has the sign of `value`, so it can't bring a product that overflows back into range.
 fn append_digit(value: Int, digit: Int) -> Int {
-  Int.of(i128(value) * 10 + digit) else fail Problem.out_of_range
+  tens = value.checked_mul(10) else fail Problem.out_of_range
+  tens.checked_add(digit) else fail Problem.out_of_range
 }
