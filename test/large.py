@@ -202,6 +202,11 @@ def check_ship():
     moved = run("table", "moved.obj", "--step", "0.1", "--places", "20")
     assert [row[:3] for row in moved] == [row[:3] for row in table]
 
+    for unit, write in (("mm", lambda n: f"{n / 1e3:.6f}"), ("m", lambda n: f"{n / 1e6:.8e}")):
+        save(f"{unit}.obj", [map(write, point) for point in points], faces)
+        scaled = run("table", f"{unit}.obj", "--step", "0.1", "--places", "20", "--units", unit)
+        assert scaled == table
+
     save("open.obj", points, faces[1:])
     assert run("check", "open.obj", code=1).count("open edge") == 3
 
