@@ -33,13 +33,40 @@ Build it with `stet build -o tmp/hull`.
 | `draft MESH LOAD` | The row for the least draft, in whole micrometers, that carries a total weight |
 | `check MESH` | Whether the mesh is a sound hull, and any parts that may overlap. The other commands check that too |
 
-MESH is an OBJ or STL file in whole micrometers with z up, or `-` for standard input. Drafts are in
-meters above the mesh's lowest point, and loads are in tonnes. The center's x and y are in the
-mesh's own coordinates, and `kb_m` is its height above the lowest point. `--density` is the water's,
-1.025 t/m³ by default, and `--places` sets the decimal places, 6 by default and up to 100.
+MESH is an OBJ or STL file with z up, or `-` for standard input. It's in micrometers unless `--units`
+says otherwise. Drafts are in meters above the mesh's lowest point, and loads are in tonnes. The
+center's x and y are in meters from the mesh's own origin, and `kb_m` is its height above the lowest
+point. `--density` is the water's, 1.025 t/m³ by default, and `--places` sets the decimal places, 6
+by default and up to 100.
 
 The exit code is 1 if the mesh is refused or the hull sinks, 2 for a wrong option or a file that
 can't be read, and 3 if output was lost, as to a full disk or a closed pipe.
+
+## Meshes in millimeters and meters
+`--units` says what the mesh's coordinates are in: `um` (the default), `mm` or `m`. It works with
+every command and format, and is never guessed from the file. Here is the same skiff in meters:
+
+    $ tmp/hull draft examples/skiff_m.obj 1.2 --units m
+     draft_m  volume_m3  displacement_t  center_x_m  center_y_m      kb_m
+    0.363433   1.170738        1.200006    2.073309    0.000000  0.253888
+
+    $ sed '$d' examples/skiff_m.obj | tmp/hull check - --units m
+    hull: the mesh has 3 faulty edges:
+      open edge (3.5, 0, 0) to (3.5, -0.8, 0.25), in triangle 13
+      open edge (3.5, 0, 0) to (6, 0, 1.1), in triangle 14
+      open edge (3.5, -0.8, 0.25) to (6, 0, 1.1), in triangle 17
+
+It applies to the mesh alone, and to the points that a message names. Drafts, loads, the other
+options, every column and the 2,147 m limit on a hull's span keep their units.
+
+A coordinate may be written as `-0.85`, `3.500000` or `8.5e-01`. **It's never rounded, so it has to
+come to a whole number of micrometers,** or the mesh is refused. Have your exporter write at most six
+decimal places in meters, or three in millimeters.
+
+**So most binary STL files in meters are refused.** Their floats can't hold 0.85, and store
+0.85000002384... in its place. The only floats that are whole micrometers are multiples of 1/64 m or
+of 1/8 mm, which include whole millimeters in a file that's in millimeters. Export any other mesh as
+OBJ or text STL.
 
 ## The waterplane and initial stability
 `table`, `at` and `draft` print the rest of a hydrostatic table if you ask for it:
@@ -57,7 +84,7 @@ can't be read, and 3 if output was lost, as to a full disk or a closed pipe.
 | Option | Column | What it is |
 |-|-|-|
 | `--waterplane` | `waterplane_m2` | The area of the hull's section at the waterline |
-| | `flotation_x_m`, `flotation_y_m` | That area's center, in the mesh's own coordinates |
+| | `flotation_x_m`, `flotation_y_m` | That area's center, from the mesh's own origin |
 | | `tpc_t` | Tonnes per centimeter of immersion, area × density / 100 |
 | | `kmt_m`, `kml_m` | The metacenters' heights, KB + It / volume and KB + Il / volume |
 | `--kg M` | `gmt_m`, `gml_m` | Each KM less KG |
@@ -157,7 +184,8 @@ shows that any mesh whose volume would fall is refused.
 - Which triangles make a part, whether it's a sheet, its volume, that its box is the smallest, and
   that reordering and shifting change none of those. So is the text of the warning and of `check`'s
   list. The tests compare it with the cubes that generated solids cover on a grid.
-- Reading files, and that no coordinate is rounded.
+- Reading files, and that no coordinate is rounded. That includes `--units`: that a hull gets the
+  same answers in each unit, and that messages name points in the file's units.
 - That each command uses the options that it was given, and that a table prints each of its drafts
   once, in order.
 - That the stability warning names the first such row, its wording, and the columns' headings and
