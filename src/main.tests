@@ -1,5 +1,4 @@
 // These tests run the real main on a simulated machine.
-import arrays
 import big
 import random
 import server/scenarios { CommandResult, run_command, start_command, write_file }
@@ -998,7 +997,7 @@ test "the units are never guessed" with scenarios {
 
 fn skiff_faces() -> List<Face> {
   surface = obj_mesh(skiff)
-  surface.triangles.map(triangle => arrays.map(triangle, index => surface.points[index]))
+  surface.triangles.map(([a, b, c]) => [surface.points[a], surface.points[b], surface.points[c]])
 }
 
 fn obj_mesh(text: [u8]) -> Mesh {
