@@ -140,36 +140,40 @@ time grows with their square. The other is a crowd of tall, thin parts that tape
 heights. 100,000 of those can take 50 s.
 
 ## What's proved, and what's tested
-"Exact" here means what src/column.stet defines: each triangle is clipped at the waterline, and the
-column over it is split into tetrahedra. src/plan.stet does the same for the waterplane's integrals,
-and src/hydrostatics.stet defines the numbers that follow from them. src/promises.stet has the rules
+The "exact" volume here is the sum of the columns between each triangle's wet part and the waterline
+(src/column.stet). The exact waterplane is the sum of those parts' shadows (src/plan.stet), and
+src/hydrostatics.stet defines the numbers that follow from the two. src/promises.stet has the rules
 that compare two answers.
 
 **Proved,** for every mesh that's accepted, once it has been read:
-- Each triangle adds the exact volume and moments of its column, and the exact integrals over its wet
-  shadow. None is lost or counted twice.
+- Each triangle adds its exact share of the volume, the waterplane and their moments. No triangle is
+  lost or counted twice.
 - A sum's bounds enclose its exact value at every precision.
 - Each number in a row is the exact one at that row's draft, rounded once, and the row's text spells
   those numbers in order. A draft above the hull's top is measured at the top, with no waterplane.
 - Reordering the triangles or shifting the hull changes no digit of a volume, if both meshes are
-  accepted. In a row with volume, it changes none of the exact sums behind the waterplane and
-  stability either, which are measured from the hull's own box.
-- With `--kg`, a run that writes all of its rows gives the stability warning if and only if one of
-  them has volume and isn't stable, by the exact values. It's given once, for such a row, and no row
-  follows it. GMs and an Ixy that pass the rule resist every mix of roll and pitch.
+  accepted. In a row with volume, it doesn't change the waterplane or stability either, except that
+  the center of flotation moves with the hull.
+- With `--kg`, a run that writes all of its rows sends the stability warning if and only if one of
+  them has volume and isn't stable, by the exact values. It's sent once, after the last row.
+- A hull that passes the stability rule resists every small tilt, in any mix of roll and pitch.
 - Neither the exact volume nor the printed one falls as the draft rises.
 - The draft found for a load carries it, and no lesser whole number of micrometers does. A hull is
   said to sink only if no draft carries the load.
-- Each part's box holds all of its triangles. Of the parts that were found, those that are kept as
-  overlapping are just the ones whose boxes share volume with another's, leaving out sheets. Each is
-  kept once, in order. If there are any, something is written to standard error before any row.
+- Once the mesh is divided into parts, the search for overlaps finds just those whose boxes share
+  volume, leaving out sheets such as sails. Each box holds all of its part's triangles. If any are
+  found, a message is sent to standard error before any row.
 - The 256-bit arithmetic is exact, and every product in it fits, including the widest numerator, on
   any hull within the 2,147 m limit.
 
 **Where the proofs stop:** They're about runs that finish. They take it from geometry that the
 columns of a closed, consistently faced mesh add up to its inside, and its wet shadows to its
 waterplane. They don't say which meshes are accepted, so they'd hold even if a sound one were
-refused or an open one let through.
+refused or an open one let through. And they leave two ways to miss a warning (see REVIEWS.md):
+- Dividing the mesh into parts is only tested. Solids that touch along a closed ring of edges can be
+  taken for one part, and any space that they share then counts twice with no warning.
+- A warning is proved to be sent, but not to arrive. If standard error can't be written, the warning
+  is lost and the exit code doesn't show it.
 
 **Checked at run time:** The running totals over a mesh's triangles never wrap. One that didn't fit
 would stop the program. A mesh is measured only after its edges have been checked, and its
@@ -186,12 +190,12 @@ shows that any mesh whose volume would fall is refused.
   list. The tests compare it with the cubes that generated solids cover on a grid.
 - Reading files, and that no coordinate is rounded. That includes `--units`: that a hull gets the
   same answers in each unit, and that messages name points in the file's units.
-- That each command uses the options that it was given, and that a table prints each of its drafts
-  once, in order.
+- That each command uses the options that it was given, that `draft` prints the draft that it found,
+  and that a table prints each of its drafts once, in order.
 - That the stability warning names the first such row, its wording, and the columns' headings and
   widths.
 - That it doesn't matter which corner a triangle starts at, and that a center moves with its hull.
-- The exit codes, including 3 for a full disk or a closed pipe.
+- The exit codes, including 3 when standard output goes to a full disk or a closed pipe.
 
 The tests also compare generated hulls, from a few micrometers to 2 km across, with a plain model in
 exact fractions. test/large.py and test/stability.py compare meshes of half a million triangles with
