@@ -1,20 +1,13 @@
 # Notes
 
-## Open questions about the spec
-- **May a binary STL's floats be rounded to the nearest micrometer?** `--units` is meant to take
-  exports as they come, but a float can't hold 0.85, and stores 0.85000002384... in its place. That
-  isn't a whole number of micrometers, so rule 6 refuses it, and with it most binary STL files in
-  meters, and those in millimeters with fractions such as 0.1. Accepting them means giving up rule 6
-  for such files, which is the owner's decision. Until then, export those as OBJ or text STL.
-
 ## Rules that must always hold
 1. Every digit that's printed is right: it's the exact answer, rounded once.
 2. Reordering the triangles or shifting the hull sideways never changes a volume's digits.
 3. Volume never falls as the waterline rises.
 4. A mesh with an open edge or inconsistent facing gets no numbers, and its faulty edges are named.
 5. The draft found for a load carries that load, and a micrometer less doesn't.
-6. A coordinate is never rounded. One that isn't a whole number of micrometers is refused, in any
-   unit and format.
+6. A coordinate is never rounded, since that could weld an open edge shut. One that isn't a whole
+   number of micrometers is refused, in any unit and format, even binary STL.
 7. Space that two parts share is never counted twice without a warning.
 8. Reordering the triangles or shifting the hull never changes which parts may overlap, or their
    volumes.
