@@ -60,3 +60,9 @@ for command in 'table wedge.obj --from 1' 'at wedge.obj 1'; do
   tail -n 1 both > out
   expect_text out 'hull: warning: not stable upright, first at a draft of 1.000000 m'
 done
+
+errors_to_full_disk() {
+  "$@" 2> /dev/full
+}
+
+expect_exit 3 errors_to_full_disk "$PROGRAM" at wedge.obj 1 --kg 9
