@@ -48,7 +48,7 @@ type Places = Int where 0 <= it <= 100
 Options is cli.Cli { units as "--units", command as "COMMAND" }
 
 // Why a run ended early. The message may have several lines.
-type Stop { exit_code: u8, message: Text }
+type Stop { exit_code: u8, message: Text } where exit_code != 0
 
 fn refusal(message: Str) -> Stop { Stop { exit_code: 1, message } }
 
@@ -71,7 +71,7 @@ fn read_hull(file: cli.FileOrDash, unit: Unit) -> Hull {
 }
 
 fn warn_unstable(draft: Draft) {
-  claim io.print_error called
+  claim if succeeds { Stderr.write returned :done }
 
   io.print_error("hull: {report.stability_warning(draft)}")
 }
@@ -139,9 +139,16 @@ fn print_table(ship: Hull, scale: Gauge, range: Range) {
 }
 
 fn run(options: Options) {
+  // A run that succeeds has lost nothing that it sent to standard error.
+  claim if succeeds {
+    every Stderr.write(_) returned outcome { outcome is :done }
+  }
+
   // No row is printed for parts that may overlap until the warning has been.
-  claim before print_row(ship, _, _) { ship.overlapping.is_empty() or io.print_error called }
-  claim before print_table(ship, _, _) { ship.overlapping.is_empty() or io.print_error called }
+  claim before print_row(ship, _, _) { ship.overlapping.is_empty() or Stderr.write returned :done }
+  claim before print_table(ship, _, _) {
+    ship.overlapping.is_empty() or Stderr.write returned :done
+  }
 
   file = match options.command {
     :check(file) | :table(file, _) | :at(file, _) | :draft(file, _) => file
@@ -184,6 +191,8 @@ fn run_to_exit(work: fn() fails Stop | io.Error) -> u8 {
 }
 
 fn main() -> u8 {
+  claim if result == 0 { run never failed }
+
   options = cli.read<Options>("hull", prints_help: false) catch e {
     if e.reason is not :help { return cli.report(e) }
     return run_to_exit(() => io.write_stdout(e.help.map(line => "{line}\n").join("")))

@@ -65,4 +65,34 @@ errors_to_full_disk() {
   "$@" 2> /dev/full
 }
 
-expect_exit 3 errors_to_full_disk "$PROGRAM" at wedge.obj 1 --kg 9
+# The pipe's only reader is closed before the command starts.
+mkfifo pipe
+errors_to_closed_pipe() {
+  "$@" 3<> pipe 2> pipe 3<&-
+}
+
+errors_closed() {
+  "$@" 2>&-
+}
+
+# This has a small wedge inside the first.
+{
+  cat wedge.obj
+  printf 'v 1 1 1\nv 7 1 1\nv 1 7 1\nv 1 1 7\nf 5 7 6\nf 5 6 8\nf 6 7 8\nf 7 5 8\n'
+} > nested.obj
+
+for losing in errors_to_full_disk errors_to_closed_pipe errors_closed; do
+  for command in 'table -' 'at - 1' 'draft - 1'; do
+    expect_exit 3 $losing "$PROGRAM" $command --kg 999 < wedge.obj
+    expect_exit 0 $losing "$PROGRAM" $command --kg -1 < wedge.obj
+    expect_exit 1 $losing "$PROGRAM" $command < open.obj
+    expect_exit 3 $losing "$PROGRAM" $command < nested.obj
+    [ ! -s out ] || { echo "$command: a row followed a lost overlap warning"; exit 1; }
+  done
+
+  expect_exit 0 $losing "$PROGRAM" check nested.obj
+  expect_exit 1 $losing "$PROGRAM" draft wedge.obj 99
+  expect_exit 3 $losing "$PROGRAM" draft nested.obj 99
+  expect_exit 2 $losing "$PROGRAM" check missing
+  expect_exit 2 $losing "$PROGRAM" check wedge.obj --kg 1
+done
