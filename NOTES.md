@@ -16,6 +16,7 @@
 10. Reordering the triangles or shifting the hull changes no digit of the waterplane or stability
     columns, except that the center of flotation moves with the hull.
 11. A hull gets the same rows, warnings and exit code, whichever unit its file is in.
+12. A run that exits with 0 has written every warning that it owes.
 
 ## Other rules
 - A hull may span up to 2,147 m along each axis, and may lie anywhere that 64 bits of micrometers

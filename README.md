@@ -40,7 +40,9 @@ point. `--density` is the water's, 1.025 t/m³ by default, and `--places` sets t
 by default and up to 100.
 
 The exit code is 1 if the mesh is refused or the hull sinks, 2 for a wrong option or a file that
-can't be read, and 3 if output was lost, as to a full disk or a closed pipe.
+can't be read, and 3 if output was lost, as to a full disk or a closed pipe. A warning that can't be
+written also stops the run there with 3, so no row follows a lost overlap warning. Other failures
+keep their codes even if their messages are lost.
 
 ## Meshes in millimeters and meters
 `--units` says what the mesh's coordinates are in: `um` (the default), `mm` or `m`. It works with
@@ -154,26 +156,24 @@ that compare two answers.
 - Reordering the triangles or shifting the hull changes no digit of a volume, if both meshes are
   accepted. In a row with volume, it doesn't change the waterplane or stability either, except that
   the center of flotation moves with the hull.
-- With `--kg`, a run that writes all of its rows sends the stability warning if and only if one of
-  them has volume and isn't stable, by the exact values. It's sent once, after the last row.
+- With `--kg`, a run that exits with 0 has written the stability warning if and only if one of its
+  rows has volume and isn't stable, by the exact values. It's sent once, after the last row.
 - A hull that passes the stability rule resists every small tilt, in any mix of roll and pitch.
 - Neither the exact volume nor the printed one falls as the draft rises.
 - The draft found for a load carries it, and no lesser whole number of micrometers does. A hull is
   said to sink only if no draft carries the load.
 - Once the mesh is divided into parts, the search for overlaps finds just those whose boxes share
   volume, leaving out sheets such as sails. Each box holds all of its part's triangles. If any are
-  found, a message is sent to standard error before any row.
+  found, no row is printed until a message has been written to standard error.
 - The 256-bit arithmetic is exact, and every product in it fits, including the widest numerator, on
   any hull within the 2,147 m limit.
 
 **Where the proofs stop:** They're about runs that finish. They take it from geometry that the
 columns of a closed, consistently faced mesh add up to its inside, and its wet shadows to its
 waterplane. They don't say which meshes are accepted, so they'd hold even if a sound one were
-refused or an open one let through. And they leave two ways to miss a warning (see REVIEWS.md):
+refused or an open one let through. And they leave a way to miss a warning (see REVIEWS.md):
 - Dividing the mesh into parts is only tested. Solids that touch along a closed ring of edges can be
   taken for one part, and any space that they share then counts twice with no warning.
-- A warning is proved to be sent, but not to arrive. If standard error can't be written, the warning
-  is lost and the exit code doesn't show it.
 
 **Checked at run time:** The running totals over a mesh's triangles never wrap. One that didn't fit
 would stop the program. A mesh is measured only after its edges have been checked, and its
@@ -195,7 +195,7 @@ shows that any mesh whose volume would fall is refused.
 - That the stability warning names the first such row, its wording, and the columns' headings and
   widths.
 - That it doesn't matter which corner a triangle starts at, and that a center moves with its hull.
-- The exit codes, including 3 when standard output goes to a full disk or a closed pipe.
+- The exit codes, including 3 when a row or a warning goes to a full disk or a closed pipe.
 
 The tests also compare generated hulls, from a few micrometers to 2 km across, with a plain model in
 exact fractions. test/large.py and test/stability.py compare meshes of half a million triangles with

@@ -1,5 +1,5 @@
 // The command line. It exits with 1 if the mesh is refused or the hull sinks, 2 for a wrong option
-// or a file that can't be read, and 3 if output was lost.
+// or a file that can't be read, and 3 if output or a warning was lost.
 import cli
 import io
 import ./drafts { Draft, Step }
@@ -70,10 +70,17 @@ fn read_hull(file: cli.FileOrDash, unit: Unit) -> Hull {
   Hull(surface) catch rejection { fail refusal(report.rejection_text(rejection, unit)) }
 }
 
+// Silence means that all is well, so a warning that's lost has to fail the run.
+fn warn(message: Str) {
+  if Stderr.write("hull: {message}\n") is :failed(reason) {
+    fail io.Error { path: "standard error", reason }
+  }
+}
+
 fn warn_unstable(draft: Draft) {
   claim if succeeds { Stderr.write returned :done }
 
-  io.print_error("hull: {report.stability_warning(draft)}")
+  warn(report.stability_warning(draft))
 }
 
 // Whether `unstable` names a row so far that isn't stable, or is none because there's no such row.
@@ -156,7 +163,7 @@ fn run(options: Options) {
 
   ship = read_hull(file, options.units)
   if options.command is not :check(_) and not ship.overlapping.is_empty() {
-    io.print_error("hull: {report.overlap_warning(ship.overlapping.size)}")
+    warn(report.overlap_warning(ship.overlapping.size))
   }
 
   scale = Gauge(ship.origin, options.density, options.places, options.columns(ship))
