@@ -1157,3 +1157,20 @@ test "a fold's heights are in the file's units" with scenarios {
       )
   })
 }
+
+fn in_meters(faces: [Face]) -> List<Face> { shapes.scaled(faces, 1_000_000) }
+
+fn stray_sliver() -> List<Face> {
+  in_meters(shapes.two_sided([[point(0, 0, -1), point(1, 0, -1), point(2, 0, -1)]]))
+}
+
+test "a sliver below the keel doesn't make the skiff look stable" with scenarios {
+  row = printed("""
+     draft_m  volume_m3  displacement_t  center_x_m  center_y_m      kb_m  waterplane_m2  flotation_x_m  flotation_y_m         tpc_t         kmt_m         kml_m         gmt_m         gml_m        mct_tm
+    0.363433   1.170738        1.200006    2.073309    0.000000  0.253888       6.276411       2.064650       0.000000      0.064333      1.295663      7.523235     -0.204337      6.023235      0.012047
+    """)
+  with_barge(() => {
+    expect run_command("draft - 1.2 --kg 1.5", input: to_obj(skiff_faces() + stray_sliver()))
+      == CommandResult { ..row, stderr: unstable_at(0.363433) }
+  })
+}

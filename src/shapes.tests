@@ -56,6 +56,8 @@ pub fn flipped(face: Face) -> Face { [face[0], face[2], face[1]] }
 
 pub fn inside_out(faces: [Face]) -> List<Face> { faces.map(face => flipped(face)) }
 
+pub fn two_sided(faces: [Face]) -> List<Face> { faces + inside_out(faces) }
+
 // This faces outward if a, b and c run counterclockwise when seen from d.
 pub fn tetrahedron(a: Point, b: Point, c: Point, d: Point) -> List<Face> {
   [[a, c, b], [a, b, d], [b, c, d], [c, a, d]]
@@ -108,6 +110,10 @@ pub fn with_sliver(face: Face) -> List<Face> {
 
 pub fn moved(faces: [Face], x: Int, y: Int, z: Int) -> List<Face> {
   faces.map(face => map_corners(face, p => point(p.x + x, p.y + y, p.z + z)))
+}
+
+pub fn scaled(faces: [Face], factor: Int) -> List<Face> {
+  faces.map(face => map_corners(face, p => point(factor * p.x, factor * p.y, factor * p.z)))
 }
 
 // Returns a lumpy hull with its keel at z = 0, and about four times `size` across. Each of its
