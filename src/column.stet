@@ -157,6 +157,16 @@ pub spec fn Place.most(self, other: Place) -> Place {
   Place { x: max(@x, other.x), y: max(@y, other.y), z: max(@z, other.z) }
 }
 
+// A face has area if it casts a shadow along some axis.
+pub spec fn Face.has_area(self) -> Bool {
+  opaque
+
+  (u, v) = (@b.minus(@a), @c.minus(@a))
+  determinant(u, v, Place { x: 1, y: 0, z: 0 }) != 0
+    or determinant(u, v, Place { x: 0, y: 1, z: 0 }) != 0
+    or determinant(u, v, Place { x: 0, y: 0, z: 1 }) != 0
+}
+
 // The corners of the face's bounding box.
 pub spec fn Face.low(self) -> Place { @a.least(@b).least(@c) }
 pub spec fn Face.high(self) -> Place { @a.most(@b).most(@c) }

@@ -74,7 +74,7 @@ proof fn box_grows(low: Place, high: Place, faces: [Face], face: Face) {
   claim is_bounding_box(low.least(face.low()), high.most(face.high()), faces + [face])
 }
 
-// The triangles that aren't collapsed, in the file's own coordinates.
+// The triangles that have area, in the file's own coordinates. Rows are proved from these alone.
 pub spec fn Mesh.faces(self) -> [Face] { faces_of(@points, @triangles) }
 
 pub spec fn faces_of(points: [Point], triangles: [Triangle]) -> [Face] {
@@ -82,8 +82,8 @@ pub spec fn faces_of(points: [Point], triangles: [Triangle]) -> [Face] {
 
   last = triangles.last() else return []
   earlier = faces_of(points, triangles[..triangles.size - 1])
-  [a, b, c] = last
-  if a != b and b != c and c != a { earlier + [face_at(points, last)] } else { earlier }
+  face = face_at(points, last)
+  if face.has_area() { earlier + [face] } else { earlier }
 }
 
 pub spec fn face_at(points: [Point], triangle: Triangle) -> Face {
