@@ -32,7 +32,8 @@
   part's areas only cancel. With no volume, the KMs, GMs and `mct_tm` are `-`, and the row isn't
   judged for stability. An area or a volume that only rounds to 0 still counts.
 - All parts make one waterplane. Area counts twice where they overlap, and not at all for a sail.
-- The default `--length` is the whole mesh's span along x, including any sail.
+- A sheet, such as a sail or a centerboard, counts toward the lowest point, the top and the default
+  `--length`.
 - `check` refuses `--waterplane`, `--kg` and `--length` as wrong options, since it judges no stability.
 - The stability warning names the row's own draft, even above the hull's top. It isn't given if the
   rows couldn't all be written.
@@ -41,6 +42,8 @@
 - A mesh that encloses no volume is refused.
 - Corners in the same place are one point, whatever their numbers in the file.
 - A triangle with two corners in one place is ignored, as is a vertex that no triangle uses.
+- A sliver, which is a triangle with its three corners in line, sets neither the lowest point, the
+  top nor the default `--length`. Its edges are checked, and it counts toward the limit on span.
 - An edge may have more than two triangles, if as many run each way and they lead into and out of
   the hull by turns. Where slivers with their corners in line join several edges, that's checked on
   each stretch between two of their points, and a faulty stretch is named as an edge.

@@ -37,7 +37,8 @@ MESH is an OBJ or STL file with z up, or `-` for standard input. It's in microme
 says otherwise. Drafts are in meters above the mesh's lowest point, and loads are in tonnes. The
 center's x and y are in meters from the mesh's own origin, and `kb_m` is its height above the lowest
 point. `--density` is the water's, 1.025 t/m³ by default, and `--places` sets the decimal places, 6
-by default and up to 100.
+by default and up to 100. A sliver, whose corners are in line, has no area and changes no row, even
+if it's below the keel. A sheet with area, such as a centerboard, does set the lowest point.
 
 The exit code is 1 if the mesh is refused or the hull sinks, 2 for a wrong option or a file that
 can't be read, and 3 if output was lost, as to a full disk or a closed pipe. A warning that can't be
@@ -150,6 +151,7 @@ that compare two answers.
 **Proved,** for every mesh that's accepted, once it has been read:
 - Each triangle adds its exact share of the volume, the waterplane and their moments. No triangle is
   lost or counted twice.
+- The lowest point, the top and the span along x are those of the triangles that have area.
 - A sum's bounds enclose its exact value at every precision.
 - Each number in a row is the exact one at that row's draft, rounded once, and the row's text spells
   those numbers in order. A draft above the hull's top is measured at the top, with no waterplane.

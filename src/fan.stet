@@ -57,10 +57,6 @@ fn Fan.stacks(self, surface: Mesh) -> List<List<Blade>> {
   stacks
 }
 
-pub fn is_in_line(corners: [Vertex; 3]) -> Bool {
-  direction(corners[0], corners[1], corners[2]) == Direction { u: 0, v: 0 }
-}
-
 type Direction { u: Int, v: Int }
 
 // Returns the triangle's normal, without an axis along which the edge runs. That flattens the

@@ -105,7 +105,7 @@ fn facets_of(surface: Mesh) -> List<Facet> {
     invariant adds_up_to(facets, seen, surface.origin)
     invariant shadows_add_up_to(facets, seen, surface.origin)
 
-    if mesh.is_collapsed(triangle) { continue }
+    if not surface.has_area(triangle) { continue }
     next = Facet(surface.corners(triangle))
     proof one_more_adds_up(
       facets,

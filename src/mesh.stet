@@ -43,7 +43,12 @@ pub type Mesh {
   pub readonly origin: Point,              // This is the low corner of the bounding box.
   pub readonly span: Vertex,               // This is its high corner.
 }
-  claim is_bounding_box(@origin.place(), @far_corner(), @faces())
+  // The box is that of the triangles with area, so a sliver may lie outside it.
+  claim if @faces().size == 0 {
+    @span == Vertex { x: 0, y: 0, z: 0 }
+  } else {
+    is_bounding_box(@origin.place(), @far_corner(), @faces())
+  }
 
 pub spec fn Mesh.far_corner(self) -> Place {
   Place { x: @origin.x + @span.x, y: @origin.y + @span.y, z: @origin.z + @span.z }
@@ -109,7 +114,20 @@ pub fn is_collapsed(triangle: Triangle) -> Bool {
   triangle[0] == triangle[1] or triangle[1] == triangle[2] or triangle[2] == triangle[0]
 }
 
-// `index` has to be a corner of a triangle that isn't collapsed.
+pub fn Mesh.has_area(self, triangle: Triangle) -> Bool { has_area(@points, triangle) }
+
+// Unless it's collapsed, the triangle has to be within the limit on span.
+fn has_area(points: [Point], triangle: Triangle) -> Bool {
+  claim result == face_at(points, triangle).has_area()
+
+  if is_collapsed(triangle) { return false }
+  (a, b, c) = (points[triangle[0]], points[triangle[1]], points[triangle[2]])
+  (b.x - a.x) * (c.y - a.y) != (b.y - a.y) * (c.x - a.x)
+    or (b.y - a.y) * (c.z - a.z) != (b.z - a.z) * (c.y - a.y)
+    or (b.z - a.z) * (c.x - a.x) != (b.x - a.x) * (c.z - a.z)
+}
+
+// The point at `index` has to lie on a triangle with area.
 pub fn Mesh.vertex(self, index: u32) -> Vertex { relative(@points[index], @origin) }
 
 pub fn Mesh.corners(self, triangle: Triangle) -> [Vertex; 3] {
@@ -139,27 +157,51 @@ pub fn Builder.add_triangle(edit self, triangle: Triangle) { @triangles.push(tri
 
 pub fn Builder.finish(take self) -> Mesh {
   points = @indexes.keys()
-  first = @triangles.find_where(triangle => not is_collapsed(triangle)) else fail ShapeError.empty
-  start = points[@triangles[first][0]]
-  var low = start, high = start
-  for done, triangle in @triangles {
-    spec seen = faces_of(points, @triangles[..done])
+  longest = longest_span(points, @triangles) else fail ShapeError.empty
+  if longest > max_span { fail ShapeError.too_large }
+  (low, high) = bounding_box(points, @triangles) else (points[0], points[0])
+  Mesh { points, triangles: take @triangles, origin: low, span: relative(high, low) }
+}
 
-    invariant if done <= first { seen.size == 0 and low == start and high == start }
-    invariant if done > first {
-      seen.size > 0 and is_bounding_box(low.place(), high.place(), seen)
-    }
-
-    if is_collapsed(triangle) { continue }
-    proof box_grows(low.place(), high.place(), seen, face_at(points, triangle))
-    for index in triangle {
-      point = points[index]
-      low = Point { x: min(low.x, point.x), y: min(low.y, point.y), z: min(low.z, point.z) }
-      high = Point { x: max(high.x, point.x), y: max(high.y, point.y), z: max(high.z, point.z) }
-    }
+// Slivers count here. This is none if every triangle is collapsed.
+fn longest_span(points: [Point], triangles: [Triangle]) -> i128? {
+  first = try triangles.first_where(triangle => not is_collapsed(triangle))
+  var low = copy points[first[0]], high = copy low
+  for triangle in triangles {
+    if not is_collapsed(triangle) { grow_box(edit low, edit high, points, triangle) }
   }
 
-  longest = max(i128(high.x) - low.x, max(i128(high.y) - low.y, i128(high.z) - low.z))
-  if longest > max_span { fail ShapeError.too_large }
-  Mesh { points, triangles: take @triangles, origin: low, span: relative(high, low) }
+  max(i128(high.x) - low.x, max(i128(high.y) - low.y, i128(high.z) - low.z))
+}
+
+// This is none if no triangle has area.
+fn bounding_box(points: [Point], triangles: [Triangle]) -> (Point, Point)? {
+  claim (result is none) == (faces_of(points, triangles).size == 0)
+  claim if result is some((low, high)) {
+    is_bounding_box(low.place(), high.place(), faces_of(points, triangles))
+  }
+
+  var box: (Point, Point)? = none
+  for done, triangle in triangles {
+    spec seen = faces_of(points, triangles[..done])
+
+    invariant (box is none) == (seen.size == 0)
+    invariant if box is some((low, high)) { is_bounding_box(low.place(), high.place(), seen) }
+
+    if not has_area(points, triangle) { continue }
+    var (low, high) = box else (points[triangle[0]], points[triangle[0]])
+    proof box_grows(low.place(), high.place(), seen, face_at(points, triangle))
+    grow_box(edit low, edit high, points, triangle)
+    box = (low, high)
+  }
+
+  box
+}
+
+fn grow_box(edit low: Point, edit high: Point, points: [Point], triangle: Triangle) {
+  for index in triangle {
+    point = points[index]
+    low = Point { x: min(low.x, point.x), y: min(low.y, point.y), z: min(low.z, point.z) }
+    high = Point { x: max(high.x, point.x), y: max(high.y, point.y), z: max(high.z, point.z) }
+  }
 }

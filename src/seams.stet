@@ -7,11 +7,11 @@ import ./mesh { Mesh, Triangle }
 import ./shells { Shells }
 
 pub fn is_sliver(surface: Mesh, triangle: Triangle) -> Bool {
-  not mesh.is_collapsed(triangle) and fan.is_in_line(surface.corners(triangle))
+  not mesh.is_collapsed(triangle) and not surface.has_area(triangle)
 }
 
 // Takes every edge that has a sliver. Visits each stretch between two neighboring points of a seam,
-// with all the triangles along it that aren't slivers.
+// with all the triangles along it that aren't slivers, if there are any.
 pub fn each_stretch(surface: Mesh, edges: [Fan], visit: fn(Fan)) {
   var seams = Shells(edges.size), first_edges = Map<Int, Int>(), unstitched = List<Fan>()
   for index, edge in edges {
@@ -48,7 +48,7 @@ fn walk(surface: Mesh, edges: [Fan], visit: fn(Fan)) {
     if by_start.get(from) is some(starting) { passing.extend(starting) }
     passing.retain(edge => edge.to != from and not edge.blades.is_empty())
     blades = passing.flat_map(edge => edge.blades).sorted_by(blade => blade.triangle)
-    visit(Fan { from, to, blades })
+    if not blades.is_empty() { visit(Fan { from, to, blades }) }
   }
 }
 

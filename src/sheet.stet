@@ -6,7 +6,7 @@ import ./mesh { Mesh, Vertex }
 
 type Vector = [Int; 3]
 
-// Takes the indexes of a part's triangles. A sliver has to be alone.
+// Takes the indexes of a part's triangles, which all have area.
 pub fn is_sheet(surface: Mesh, triangles: [u32]) -> Bool {
   faces = triangles.map(index => surface.corners(surface.triangles[index]))
   is_flat(faces) or cancels(faces)

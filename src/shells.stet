@@ -34,7 +34,7 @@ pub fn Shells.root(edit self, triangle: Int) -> u32 {
 pub fn Shells.measure(edit self, surface: Mesh) -> List<Shell> {
   var members = Map<u32, List<u32>>()
   for index, triangle in surface.triangles {
-    if not mesh.is_collapsed(triangle) { members.get_or_insert(@root(index), []).push(u32(index)) }
+    if surface.has_area(triangle) { members.get_or_insert(@root(index), []).push(u32(index)) }
   }
 
   members.map((_, triangles) => Shell(surface, triangles))

@@ -19,6 +19,7 @@ pub proof fn volume_stays(a: Hull, from_a: Mesh, b: Hull, from_b: Mesh, shift: P
   claim a.span == b.span and a.solid(w).volume == b.solid(w).volume
 
   box_moves(from_a, from_b, shift)
+  if w == 0 { return }
   columns_stay(from_b.faces(), from_a.faces(), shift, from_b.origin.place(), w)
   a.volume_never_falls(0, w)
   b.volume_never_falls(0, w)
@@ -28,8 +29,10 @@ pub proof fn volume_stays(a: Hull, from_a: Mesh, b: Hull, from_b: Mesh, shift: P
 
 proof fn box_moves(original: Mesh, moved: Mesh, shift: Place) {
   require is_moved(moved.faces(), original.faces(), shift)
-  claim moved.origin.place().minus(shift) == original.origin.place() and moved.span == original.span
+  claim moved.span == original.span
+  claim if original.span.z > 0 { moved.origin.place().minus(shift) == original.origin.place() }
 
+  if original.faces().size == 0 { return }
   (low, high) = (moved.origin.place(), moved.far_corner())
   back = moved.faces().map(face => face.seen_from(shift))
   box_shifts(moved.faces(), low, high, shift)
