@@ -241,8 +241,29 @@ def check_crowds():
         assert len(run("check", f"{name}.obj", time_limit=TIME_LIMIT / 4)) == overlapping
 
 
+def check_cost(name, boxes, overlapping):
+    """Returns processor seconds, which a busy machine changes less than the clock's."""
+    save(f"{name}.obj", *wedges(boxes))
+    before = os.times()
+    assert len(run("check", f"{name}.obj")) == overlapping
+    after = os.times()
+    os.remove(f"{name}.obj")
+    return after.children_user + after.children_system - before.children_user - before.children_system
+
+
+def kind_by_kind(row, kinds):
+    return [box for kind in range(kinds) for box in row[kind::kinds]]
+
+
+def check_rows():
+    row = [((20 * i, 0, 0), (10, 900, 900)) for i in range(TRIANGLES // 5)]
+    usual = check_cost("row", row, 0)
+    assert check_cost("kinds", kind_by_kind(row, 16), 0) < 3 * usual + 0.5
+
+
 if __name__ == "__main__":
     check_ship()
     check_tube()
     check_sails()
     check_crowds()
+    check_rows()
