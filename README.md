@@ -132,8 +132,9 @@ The waterplane is summed in the same way, from the shadows of the triangles' wet
 (src/section.stet), and its bounds are carried through each formula (src/stability.stet).
 
 On four cores, a 300 m hull of two million triangles takes about 1 s and 470 MB for the usual table.
-Comparing the boxes of 100,000 parts (src/overlap.stet) adds 0.1 to 0.2 s, or up to 1 s if they're
-long and interwoven. With `--waterplane` or `--kg`, that hull's table takes about 2.5 s and 850 MB.
+Comparing the boxes of 100,000 parts (src/overlap.stet) adds 0.1 to 0.2 s in any order, or up to 1 s
+if they're long and interwoven. With `--waterplane` or `--kg`, that hull's table takes about 2.5 s
+and 850 MB.
 A tie or an exactly neutral row needs the exact sums, which can take 10 s where the waterline cuts
 40,000 triangles that all have different heights.
 

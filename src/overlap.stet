@@ -3,6 +3,7 @@
 // The search cuts space in two until few boxes are left. Boxes that run right through a cell would
 // be in both halves, so they're searched apart, and never cut along that axis again. That keeps it
 // quick among crossing rods and stacked plates, where a sweep or a tree of nested boxes is slow.
+import sorted
 import ./extent { Extent }
 import ./mesh { Axis, Offset, Vertex }
 import ./shells { Shell }
@@ -80,7 +81,7 @@ fn Search.divide(edit self, seekers: [Int], targets: [Int], cell: Extent, axis: 
 
   (long_seekers, short_seekers) = @by_length(seekers, cell, axis)
   (long_targets, short_targets) = @by_length(targets, cell, axis)
-  middle = median_end(@sample(short_seekers) + @sample(short_targets), cell, axis)
+  middle = @median_end(short_seekers + short_targets, cell, axis)
   [lower, upper] = cell.cut(axis, middle)
   @look(seekers, long_targets, cell)
   spec first = self
@@ -133,15 +134,22 @@ fn Search.best_axis(self, seekers: [Int], targets: [Int], cell: Extent) -> Axis?
 
 const sample_size = 16
 
-// Samples only choose the cuts, so a poor one costs time and changes no answer.
+// Samples only choose the axes, so a poor one costs time and changes no answer.
 fn Search.sample(self, indexes: [Int]) -> List<Extent> {
   List.filled_by(sample_size, i => @boxes[indexes[i * indexes.size / sample_size]])
 }
 
-// Each of the boxes has to have an end inside the cell.
-fn median_end(boxes: [Extent], cell: Extent, axis: Axis) -> Offset {
-  var ends = boxes.map(box => box.low.along(axis)) + boxes.map(box => box.high.along(axis))
-  ends.retain(end => cell.low.along(axis) < end < cell.high.along(axis))
-  ends.sort()
-  ends[ends.size / 2]
+// Each of the boxes has to have an end inside the cell. The median of a sample won't do, since some
+// order of the parts would put it near one side every time.
+fn Search.median_end(self, indexes: [Int], cell: Extent, axis: Axis) -> Offset {
+  var ends = List<Offset>()
+  for i in indexes {
+    for end in [@boxes[i].low.along(axis), @boxes[i].high.along(axis)] {
+      if cell.low.along(axis) < end < cell.high.along(axis) { ends.push(end) }
+    }
+  }
+
+  middle = ends.size / 2
+  sorted.select_nth(edit ends, middle, (a, b) => a < b)
+  ends[middle]
 }
