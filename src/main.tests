@@ -995,15 +995,13 @@ test "the units are never guessed" with scenarios {
   })
 }
 
-fn skiff_faces() -> List<Face> {
-  surface = obj_mesh(skiff)
-  surface.triangles.map(([a, b, c]) => [surface.points[a], surface.points[b], surface.points[c]])
-}
+fn skiff_faces() -> List<Face> { obj_faces(skiff) }
 
-fn obj_mesh(text: [u8]) -> Mesh {
+fn obj_faces(text: [u8]) -> List<Face> {
   var parser = obj.Parser(:um)
   for line in text.split('\n') { parser.read_line(line) }
-  parser.finish()
+  surface = parser.finish()
+  surface.triangles.map(([a, b, c]) => [surface.points[a], surface.points[b], surface.points[c]])
 }
 
 test "loads, --kg and --length keep their units" with scenarios {
@@ -1233,5 +1231,42 @@ test "a sliver's edges are still checked, and it counts toward the span" with sc
       == refused("the mesh encloses no volume")
     expect run_command("check -", input: to_obj(barge() + distant))
       == refused("the mesh spans more than 2147.483647 m")
+  })
+}
+
+// Takes OBJ statements in meters, each of which ends with a semicolon or its line.
+fn faces_from(text: Str) -> List<Face> { in_meters(obj_faces(text.replace(";", "\n"))) }
+
+// The hull has a hollow deck. A cover rests on its rim, and has a post that goes down into it.
+fn covered_hull() -> List<Face> {
+  faces_from("""
+    v 0 0 3;v 12 0 3;v 0 12 3;v 3 3 0;v 3 3 2;v 3 3 4;v 2 2 3;v 5 2 3;v 2 5 3;v 3 3 1
+    f 2 1 4;f 3 2 4;f 1 3 4;f 1 2 5;f 2 3 5;f 3 1 5
+    f 1 2 6;f 2 3 6;f 3 1 6;f 2 1 7;f 2 7 8;f 3 2 8;f 3 8 9;f 1 3 9;f 1 9 7
+    f 8 7 10;f 9 8 10;f 7 9 10
+    """)
+}
+
+test "a ring of shared edges doesn't hide an overlap" (seed: u64, is_inward: Bool) with scenarios {
+  row = printed("""
+     draft_m  volume_m3  displacement_t  center_x_m  center_y_m      kb_m
+    2.000000  21.708333       22.251042    3.491363    3.491363  1.504319
+    """)
+  with_barge(() => {
+    expect run_command("at - 2", input: shuffled_obj(covered_hull(), seed, is_inward))
+      == CommandResult { ..row, stderr: warning(2) }
+    expect run_command("check - --units m", input: to_obj(covered_hull(), :m)) == printed("""
+      the mesh is closed, but 2 parts may overlap:
+        part with triangle 1: 48.000000 m3, from (0, 0, 0) to (12, 12, 3)
+        part with triangle 7: 27.000000 m3, from (0, 0, 1) to (12, 12, 4)
+      """)
+  })
+}
+
+test "14 cubes that only touch along edges are a sound hull" with scenarios {
+  cubes = List.filled_by(14, i => shapes.cube(2 * i / 9, 2 * i / 3 % 3, 2 * i % 3, 1))
+  with_barge(() => {
+    expect run_command("check - --units m", input: to_obj(cubes.flatten()))
+      == printed("the mesh is a sound hull")
   })
 }
