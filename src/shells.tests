@@ -310,3 +310,132 @@ test "reordering and shifting change no part, even where solids and sheets touch
 fn sound(facing: Facing) -> Facing {
   if facing is :two_sided { facing } else { :outward }
 }
+
+// A box on a grid of 3 by 3 by 2 cells, which is too low to seal a cavity.
+data Brick { low: List<Int>, high: List<Int> }
+
+const grid_cells = [3, 3, 2]
+
+// The lines are uneven, so that `slivered` never stitches an edge to shorter ones.
+fn grid_point(lines: [Int]) -> Point {
+  places = [0, 12, 36, 84]
+  point(places[lines[0]], places[lines[1]], places[lines[2]])
+}
+
+// Returns the corners of one side, counterclockwise from outside.
+fn Brick.side(self, axis: Int, is_high: Bool) -> List<Point> {
+  corners = [(0, 0), (1, 0), (1, 1), (0, 1)].map(((u, v)) => {
+    grid_point(
+      List.filled_by(3, i => [@low[i], @high[i]][[Int(is_high), u, v][(i + 3 - axis) % 3]])
+    )
+  })
+
+  if is_high { corners } else { corners.reversed() }
+}
+
+fn Brick.sides(self) -> List<List<Point>> { List.filled_by(6, i => @side(i / 2, i % 2 == 1)) }
+
+fn Brick.overlaps(self, other: Brick) -> Bool {
+  [0, 1, 2].all(i => @low[i] < other.high[i] and other.low[i] < @high[i])
+}
+
+fn halved(quad: [Point], diagonal: Int) -> List<Face> {
+  [diagonal, diagonal + 2].map(i => [quad[i], quad[(i + 1) % 4], quad[(i + 2) % 4]])
+}
+
+// Most bricks fill one cell. None overlaps another.
+fn stacked_bricks(edit rng: random.Rng) -> List<Brick> {
+  var bricks = List<Brick>()
+  for _ in 0..1 + rng.below(24) {
+    low = grid_cells.map(count => rng.below(count))
+    high = List.filled_by(3, i => min(low[i] + 1 + rng.below(6) / 5, grid_cells[i]))
+    brick = Brick { low, high }
+    if not bricks.any(other => other.overlaps(brick)) { bricks.push(brick) }
+  }
+
+  bricks
+}
+
+// A convex solid, with the corners of each of its flat sides.
+data Body { faces: List<Face>, outlines: List<Set<Point>> }
+
+fn Brick.body(self, edit rng: random.Rng) -> Body {
+  Body {
+    faces: @sides().flat_map(side => halved(side, rng.below(2))),
+    outlines: @sides().map(side => Set.of(side)),
+  }
+}
+
+// These touch along many edges, and may seal cavities that way, but never meet face to face.
+fn touching_tetrahedra(edit rng: random.Rng) -> List<Body> {
+  var bodies = List<Body>()
+  for _ in 0..60 {
+    piece = Part { is_aft: false, is_high: false, walk: rng.below(6), facing: :outward }
+    faces = shapes.scaled(shapes.moved(piece.faces(), rng.below(2), rng.below(2), rng.below(2)), 12)
+    body = Body { faces, outlines: faces.map(face => Set.of(face)) }
+    if not bodies.any(other => other.meets(body)) { bodies.push(body) }
+  }
+
+  bodies
+}
+
+fn Body.meets(self, other: Body) -> Bool { @outlines.any(outline => other.outlines.has(outline)) }
+
+// Bodies are one part just when whole sides that they share link them.
+fn merged(bodies: [Body]) -> List<Body> {
+  var parts = List<Body>()
+  for body in bodies {
+    linked = parts.filter(other => other.meets(body)) + [body]
+    parts.retain(other => not other.meets(body))
+    parts.push(Body {
+      faces: linked.flat_map(other => other.faces),
+      outlines: linked.flat_map(other => other.outlines),
+    })
+  }
+
+  parts
+}
+
+// Returns the faces skewed and shuffled, and for half of the seeds facing inward.
+fn scrambled(faces: [Face], seed: u64) -> List<Face> {
+  var rng = random.new(seed)
+  var changed = faces.map(face => shapes.map_corners(face, p => skewed(p, seed, 1 << 19)))
+  rng.shuffle(edit changed)
+  if seed % 2 == 0 { changed } else { shapes.inside_out(changed) }
+}
+
+// The volumes and boxes of those that aren't sheets, in the file's own coordinates.
+fn solids(surface: Mesh, parts: [Shell]) -> List<Text> {
+  parts
+    .filter(shell => not shell.is_sheet)
+    .map(shell => {
+      (low, high) = (surface.origin.plus(shell.extent.low), surface.origin.plus(shell.extent.high))
+      "{shell.volume.abs()} from {low.text(:um)} to {high.text(:um)}"
+    })
+    .sorted()
+}
+
+fn expected_solids(bodies: [Body], seed: u64) -> List<Text> {
+  merged(bodies)
+    .flat_map(body => {
+      alone = shapes.to_mesh(scrambled(body.faces, seed))
+      solids(alone, [Shell(alone, List.filled_by(body.faces.size, index => u32(index)))])
+    })
+    .sorted()
+}
+
+fn expect_parts(bodies: [Body], sheets: [Face], seed: u64) {
+  faces = bodies.flat_map(body => body.faces)
+  for cut in [faces, recut(faces, seed), slivered(faces, seed)] {
+    surface = shapes.to_mesh(scrambled(cut + sheets, seed))
+    found = edges.inspect(surface)
+    expect found.faults.is_empty()
+    expect solids(surface, found.parts) == expected_solids(bodies, seed)
+  }
+}
+
+test "solids are one part just when they share a face, whatever edges they share" (seed: u64) {
+  var rng = random.new(seed)
+  expect_parts(stacked_bricks(edit rng).map(brick => brick.body(edit rng)), [], seed)
+  expect_parts(touching_tetrahedra(edit rng), [], seed)
+}
