@@ -49,9 +49,9 @@
   each stretch between two of their points, and a faulty stretch is named as an edge.
 - A faulty edge is named by its ends, and by its triangles' numbers, from 1 in the file's order. An
   inside-out part whose edges are all sound is named by one of them.
-- A part is a surface that's closed by itself. Pieces that need others to close them at an edge are
-  one part, and are judged by their total volume. Triangles that lie back to back at an edge close
-  each other there, and join no part. Nor does a sliver, so it never gives a part its number.
+- A part is a surface that's closed by itself. Solids that meet face to face and share that face's
+  outline are one part, and are judged by their total volume. Any others are separate, however many
+  edges they share. A sliver is in no part, so it never gives a part its number.
 - Parts that overlap are neither merged nor refused, unless they share a faulty edge. Their volumes
   are added.
 - Two parts may overlap if their boxes share some volume, whether or not the parts do. A part's box

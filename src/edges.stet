@@ -87,11 +87,15 @@ fn Survey.add_fault(edit self, kind: FaultKind, around: Fan) {
 fn Survey.add_fan(edit self, around: Fan) {
   if not around.alternates(@surface) { @add_fault(:overlap, around) }
   rest = @pair_off_sheets(around.blades)
-  if rest.size > 2 { @junctions.push(Fan { ..around, blades: rest }) } else { @join(rest) }
+  if rest.size > 2 {
+    @junctions.push(Fan { ..around, blades: rest })
+  } else {
+    join(edit @parts, rest)
+  }
 }
 
-fn Survey.join(edit self, blades: [Blade]) {
-  for blade in blades { @parts.join(blades[0].triangle, blade.triangle) }
+fn join(edit parts: Shells, blades: [Blade]) {
+  for blade in blades { parts.join(blades[0].triangle, blade.triangle) }
 }
 
 // A triangle and its reverse are a closed sheet, which mustn't make one part of those that it
@@ -115,10 +119,43 @@ fn Survey.pair_off_sheets(edit self, blades: [Blade]) -> List<Blade> {
 }
 
 fn Survey.join_loose_ends(edit self) {
+  if @junctions.is_empty() { return }
+
   // All of these are found before any is joined, so that the order of the edges can't matter.
-  for ends in @junctions.map(around => loose_ends(edit @parts, around)) {
-    for group in ends.closed_groups(@surface) { @join(group) }
+  loose = @junctions.map(around => loose_ends(edit @parts, around))
+  is_inward = shells.faces_inward(@surface)
+  for ends in @close_back_to_back(loose) {
+    if ends.wedges(@surface, is_inward) is some(wedges) {
+      for wedge in wedges { join(edit @parts, wedge) }
+    } else {
+      join(edit @parts, ends.blades)
+    }
   }
+}
+
+// Joins the pieces that close each other by lying back to back around their whole outline, as a
+// sheet's sides do, or the faces where two solids meet. Returns the loose ends that are left.
+fn Survey.close_back_to_back(edit self, loose: [Fan]) -> List<Fan> {
+  var trial = copy @parts, open = Set<u32>()
+  for ends in loose {
+    for stack in ends.stacks(@surface) {
+      if fan.balance(stack) == 0 { join(edit trial, stack) }
+    }
+  }
+
+  for ends in loose {
+    for blade in loose_ends(edit trial, ends).blades { open.add(trial.root(blade.triangle)) }
+  }
+
+  loose.map(ends => {
+    var blades = List<Blade>()
+    for blade in ends.blades {
+      root = trial.root(blade.triangle)
+      if open.has(root) { blades.push(blade) } else { @parts.join(root, blade.triangle) }
+    }
+
+    Fan { ..ends, blades }
+  })
 }
 
 // Keeps the blades whose surface isn't closed at this edge without the others. One that is closed

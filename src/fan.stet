@@ -24,7 +24,7 @@ pub fn Fan.reversed(self) -> Fan {
 pub fn Fan.alternates(self, surface: Mesh) -> Bool {
   var depth = 0, least = 0, most = 0
   for stack in @stacks(surface) {
-    depth += stack.sum(blade => blade.sign())
+    depth += balance(stack)
     least = min(least, depth)
     most = max(most, depth)
   }
@@ -32,19 +32,45 @@ pub fn Fan.alternates(self, surface: Mesh) -> Bool {
   most - least <= 1
 }
 
-// Groups the blades that close each other. Those that lie back to back need no others, and would
-// make one part of any solids that they run between.
-pub fn Fan.closed_groups(self, surface: Mesh) -> List<List<Blade>> {
-  var groups = List<List<Blade>>(), rest = List<Blade>()
-  for stack in @stacks(surface) {
-    if stack.sum(blade => blade.sign()) == 0 { groups.push(stack) } else { rest.extend(stack) }
+pub fn balance(blades: [Blade]) -> Int { blades.sum(blade => blade.sign()) }
+
+// Pairs the blades that have one solid between them. Pairing them across a gap would make one part
+// of solids that only touch. So of two that lie back to back, each goes with its own side if that's
+// solid, and they close each other if it isn't. With three in a stack, there's no telling.
+pub fn Fan.wedges(self, surface: Mesh, is_inward: Bool) -> List<[Blade; 2]>? {
+  stacks = @stacks(surface, is_inward)
+  if stacks.any(stack => stack.size > 2) { return none }
+
+  var wedges = List<[Blade; 2]>(), entered = List<Blade>(), left = List<Blade>()
+  levels = depths(stacks)
+  deepest = levels.max()
+  for i, stack in stacks {
+    is_inside = levels[i] == deepest
+    for blade in stack.sorted_by(blade => blade.is_forward == is_inside) {
+      if blade.is_forward {
+        entered.push(blade)
+      } else if entered.pop() is some(entry) {
+        wedges.push([entry, blade])
+      } else {
+        left.push(blade)
+      }
+    }
   }
 
-  groups + [rest]
+  // These solids reach past the place where the turn began.
+  for i, entry in entered.reversed() { wedges.push([entry, left[i]]) }
+  wedges
 }
 
-// Groups the blades that lie on one another, in order around the edge. None may be a sliver.
-fn Fan.stacks(self, surface: Mesh) -> List<List<Blade>> {
+// How many more solids the space before each stack is in, than the space before the first.
+fn depths(stacks: [List<Blade>]) -> List<Int> {
+  var depth = 0
+  stacks.map(stack => replace(edit depth, depth + balance(stack)))
+}
+
+// Groups the blades that lie on one another, in order around the edge. They go the way in which a
+// forward blade leads into a solid. None may be a sliver.
+pub fn Fan.stacks(self, surface: Mesh, is_inward: Bool = false) -> List<List<Blade>> {
   (from, to) = (surface.vertex(@from), surface.vertex(@to))
   var around = @blades.map(blade => (direction(from, to, surface.vertex(blade.corner)), blade))
   around.sort_with((a, b) => a.0.precedes(b.0))
@@ -54,18 +80,21 @@ fn Fan.stacks(self, surface: Mesh) -> List<List<Blade>> {
     stacks[stacks.size - 1].push(blade)
   }
 
+  if is_inward { stacks.reverse() }
   stacks
 }
 
 type Direction { u: Int, v: Int }
 
 // Returns the triangle's normal, without an axis along which the edge runs. That flattens the
-// normals of all the edge's triangles onto a plane, and keeps their order around the edge.
+// normals of all the edge's triangles onto a plane, and keeps their order, clockwise as seen from
+// `to`.
 fn direction(from: Vertex, to: Vertex, corner: Vertex) -> Direction {
   edge = [Int(to.x - from.x), to.y - from.y, to.z - from.z]
   reach = [Int(corner.x - from.x), corner.y - from.y, corner.z - from.z]
   along = edge.find_where(length => length != 0) else panic("an edge joins two different points")
-  (next, last) = ((along + 1) % 3, (along + 2) % 3)
+  step = if edge[along] > 0 { 2 } else { 1 }
+  (next, last) = ((along + step) % 3, (along + 2 * step) % 3)
   Direction {
     u: edge[last] * reach[along] - edge[along] * reach[last],
     v: edge[along] * reach[next] - edge[next] * reach[along],

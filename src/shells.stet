@@ -70,6 +70,16 @@ spec fn holds(box: Extent, surface: Mesh, index: u32) -> Bool {
   }
 }
 
+// The mesh has to be closed.
+pub fn faces_inward(surface: Mesh) -> Bool {
+  var volume: i128 = 0
+  for triangle in surface.triangles {
+    if surface.has_area(triangle) { volume += Facet(surface.corners(triangle)).column(0) }
+  }
+
+  volume < 0
+}
+
 // Returns the shells that face the other way from the mesh as a whole.
 pub fn find_inside_out(parts: [Shell]) -> List<Shell> {
   wrong_sign = if parts.sum(shell => shell.volume) < 0 { 1 } else { -1 }

@@ -244,6 +244,18 @@ test "so is one whose solids cut those faces into different triangles" {
   expect scrambled_faults(hollow.flatten(), 0, 1).map(fault => fault.kind) == [:inside_out]
 }
 
+test "so is one under a lid that shares only the outer edges of its cup's rim" {
+  outer = [point(0, 0, 3), point(12, 0, 3), point(0, 12, 3)]
+  inner = [point(2, 2, 3), point(5, 2, 3), point(2, 5, 3)]
+  var faces = shapes.tetrahedron(outer[0], outer[1], outer[2], point(3, 3, 4))
+  for i in 0..3 {
+    (a, b, c, d) = (outer[i], outer[(i + 1) % 3], inner[(i + 1) % 3], inner[i])
+    faces.extend([[b, a, point(3, 3, 0)], [a, b, c], [a, c, d], [d, c, point(3, 3, 1)]])
+  }
+
+  expect scrambled_faults(faces, 0, 1).map(fault => fault.kind) == [:inside_out]
+}
+
 // Each part's volume, box and whether it's a sheet, in an order that isn't the file's.
 fn summary(parts: [Shell]) -> List<Text> {
   parts.map(shell => "{shell.volume} {shell.extent} {shell.is_sheet}").sorted()
