@@ -79,13 +79,14 @@ fn Survey.add_fault(edit self, kind: FaultKind, around: Fan) {
     kind,
     from: @surface.points[around.from],
     to: @surface.points[around.to],
-    triangle_numbers: around.blades.map(blade => blade.triangle + 1),
+    triangle_numbers: around.blades.map(blade => Int(blade.triangle) + 1),
   })
 }
 
 // As many of the blades have to run each way.
-fn Survey.add_fan(edit self, around: Fan) {
-  if not around.alternates(@surface) { @add_fault(:overlap, around) }
+fn Survey.add_fan(edit self, listed: Fan) {
+  around = listed.sorted(@surface)
+  if not around.alternates() { @add_fault(:overlap, listed) }
   rest = @pair_off_sheets(around.blades)
   if rest.size > 2 {
     @junctions.push(Fan { ..around, blades: rest })
@@ -102,30 +103,38 @@ fn join(edit parts: Shells, blades: [Blade]) {
 // touches. This joins each such pair, and returns the blades that are left. An edge's blades are in
 // the order of their triangles, so all three edges choose the same pairs.
 fn Survey.pair_off_sheets(edit self, blades: [Blade]) -> List<Blade> {
-  var unpaired = Map<Triangle, List<Blade>>()
-  for blade in blades {
-    var corners = copy @surface.triangles[blade.triangle]
-    corners.sort()
-    edit copies = unpaired.get_or_insert(corners, [])
-    if copies.last() is some(twin) and twin.is_forward != blade.is_forward {
+  var unpaired = List<Blade>()
+  for blade in blades.sorted_by(blade => (blade.stack, @sorted_corners(blade))) {
+    if unpaired.last() is some(twin)
+        and twin.is_forward != blade.is_forward
+        and @sorted_corners(twin) == @sorted_corners(blade) {
       @parts.join(twin.triangle, blade.triangle)
-      _ = copies.pop()
+      _ = unpaired.pop()
     } else {
-      copies.push(blade)
+      unpaired.push(blade)
     }
   }
 
-  unpaired.values().flatten()
+  unpaired
+}
+
+fn Survey.sorted_corners(self, blade: Blade) -> (u32, u32, u32) {
+  [a, b, c] = @surface.triangles[blade.triangle]
+  (low, high) = (min(a, b), max(a, b))
+  (min(low, c), c.clamp(low, high), max(high, c))
 }
 
 fn Survey.join_loose_ends(edit self) {
-  if @junctions.is_empty() { return }
+  // This has a forward blade lead into a solid, whichever way the mesh faces.
+  if not @junctions.is_empty() and shells.faces_inward(@surface) {
+    for edit around in @junctions { around.blades.reverse() }
+  }
 
   // All of these are found before any is joined, so that the order of the edges can't matter.
-  loose = @junctions.map(around => loose_ends(edit @parts, around))
-  is_inward = shells.faces_inward(@surface)
-  for ends in @close_back_to_back(loose) {
-    if ends.wedges(@surface, is_inward) is some(wedges) {
+  var loose = @junctions.map(around => loose_ends(edit @parts, around))
+  @close_back_to_back(edit loose)
+  for ends in loose {
+    if ends.wedges() is some(wedges) {
       for wedge in wedges { join(edit @parts, wedge) }
     } else {
       join(edit @parts, ends.blades)
@@ -134,11 +143,11 @@ fn Survey.join_loose_ends(edit self) {
 }
 
 // Joins the pieces that close each other by lying back to back around their whole outline, as a
-// sheet's sides do, or the faces where two solids meet. Returns the loose ends that are left.
-fn Survey.close_back_to_back(edit self, loose: [Fan]) -> List<Fan> {
+// sheet's sides do, or the faces where two solids meet. Takes them out of `loose`.
+fn Survey.close_back_to_back(edit self, edit loose: [Fan]) {
   var trial = copy @parts, open = Set<u32>()
   for ends in loose {
-    for stack in ends.stacks(@surface) {
+    for stack in ends.stacks() {
       if fan.balance(stack) == 0 { join(edit trial, stack) }
     }
   }
@@ -147,15 +156,14 @@ fn Survey.close_back_to_back(edit self, loose: [Fan]) -> List<Fan> {
     for blade in loose_ends(edit trial, ends).blades { open.add(trial.root(blade.triangle)) }
   }
 
-  loose.map(ends => {
-    var blades = List<Blade>()
-    for blade in ends.blades {
+  for edit ends in loose {
+    ends.blades.retain(blade => {
       root = trial.root(blade.triangle)
-      if open.has(root) { blades.push(blade) } else { @parts.join(root, blade.triangle) }
-    }
-
-    Fan { ..ends, blades }
-  })
+      is_open = open.has(root)
+      if not is_open { @parts.join(root, blade.triangle) }
+      is_open
+    })
+  }
 }
 
 // Keeps the blades whose surface isn't closed at this edge without the others. One that is closed
@@ -199,7 +207,7 @@ fn Edge.fan(self, surface: Mesh) -> Fan {
     triangle = triangle_index(side)
     corner = surface.triangles[triangle].first_where(index => index != @low and index != @high)
       else panic("a collapsed triangle has no sides")
-    Blade { triangle, corner, is_forward: is_forward(side) }
+    Blade { triangle: u32(triangle), corner, is_forward: is_forward(side) }
   })
 
   Fan { from: @low, to: @high, blades }

@@ -8,12 +8,19 @@ import ./mesh { Mesh, Vertex }
 pub data Fan { from: u32, to: u32, blades: List<Blade> }
 
 // A triangle, its third corner, and whether it runs forward along the edge.
-pub data Blade { triangle: Int, corner: u32, is_forward: Bool }
+pub data Blade {
+  triangle: u32,
+  corner: u32,
+  is_forward: Bool,
+  stack: u32 = 0,  // In a sorted fan, blades that lie on one another have the same number.
+}
 
 // These add up to 0 over the blades of a closed surface.
 pub fn Blade.sign(self) -> Int {
   if @is_forward { 1 } else { -1 }
 }
+
+pub fn balance(blades: [Blade]) -> Int { blades.sum(blade => blade.sign()) }
 
 // Returns the same triangles, around the edge from `to` to `from`.
 pub fn Fan.reversed(self) -> Fan {
@@ -21,31 +28,51 @@ pub fn Fan.reversed(self) -> Fan {
   Fan { from: @to, to: @from, blades }
 }
 
-pub fn Fan.alternates(self, surface: Mesh) -> Bool {
+// Puts the blades in order around the edge, so that a forward one leads into a solid that faces
+// outward. None may be a sliver. The functions below need a sorted fan.
+pub fn Fan.sorted(self, surface: Mesh) -> Fan {
+  (from, to) = (surface.vertex(@from), surface.vertex(@to))
+  var around = @blades.map(blade => (direction(from, to, surface.vertex(blade.corner)), blade))
+  around.sort_with((a, b) => a.0.precedes(b.0))
+  for i in 1..around.size {
+    is_apart = around[i - 1].0.precedes(around[i].0)
+    around[i].1.stack = around[i - 1].1.stack + u32(Int(is_apart))
+  }
+
+  Fan { from: @from, to: @to, blades: around.map(((_, blade)) => blade) }
+}
+
+// Groups the blades that lie on one another.
+pub fn Fan.stacks(self) -> List<[Blade]> { @blades.chunks_by(blade => blade.stack) }
+
+pub fn Fan.alternates(self) -> Bool {
+  (least, most) = depth_range(@stacks())
+  most - least <= 1
+}
+
+// A space's depth is how many more solids it's in than the space before the first stack.
+fn depth_range(stacks: [[Blade]]) -> (Int, Int) {
   var depth = 0, least = 0, most = 0
-  for stack in @stacks(surface) {
+  for stack in stacks {
     depth += balance(stack)
     least = min(least, depth)
     most = max(most, depth)
   }
 
-  most - least <= 1
+  (least, most)
 }
-
-pub fn balance(blades: [Blade]) -> Int { blades.sum(blade => blade.sign()) }
 
 // Pairs the blades that have one solid between them. Pairing them across a gap would make one part
 // of solids that only touch. So of two that lie back to back, each goes with its own side if that's
 // solid, and they close each other if it isn't. With three in a stack, there's no telling.
-pub fn Fan.wedges(self, surface: Mesh, is_inward: Bool) -> List<[Blade; 2]>? {
-  stacks = @stacks(surface, is_inward)
+pub fn Fan.wedges(self) -> List<[Blade; 2]>? {
+  stacks = @stacks()
   if stacks.any(stack => stack.size > 2) { return none }
 
   var wedges = List<[Blade; 2]>(), entered = List<Blade>(), left = List<Blade>()
-  levels = depths(stacks)
-  deepest = levels.max()
-  for i, stack in stacks {
-    is_inside = levels[i] == deepest
+  (_, deepest) = depth_range(stacks)
+  for stack in stacks {
+    is_inside = entered.size - left.size == deepest
     for blade in stack.sorted_by(blade => blade.is_forward == is_inside) {
       if blade.is_forward {
         entered.push(blade)
@@ -60,28 +87,6 @@ pub fn Fan.wedges(self, surface: Mesh, is_inward: Bool) -> List<[Blade; 2]>? {
   // These solids reach past the place where the turn began.
   for i, entry in entered.reversed() { wedges.push([entry, left[i]]) }
   wedges
-}
-
-// How many more solids the space before each stack is in, than the space before the first.
-fn depths(stacks: [List<Blade>]) -> List<Int> {
-  var depth = 0
-  stacks.map(stack => replace(edit depth, depth + balance(stack)))
-}
-
-// Groups the blades that lie on one another, in order around the edge. They go the way in which a
-// forward blade leads into a solid. None may be a sliver.
-pub fn Fan.stacks(self, surface: Mesh, is_inward: Bool = false) -> List<List<Blade>> {
-  (from, to) = (surface.vertex(@from), surface.vertex(@to))
-  var around = @blades.map(blade => (direction(from, to, surface.vertex(blade.corner)), blade))
-  around.sort_with((a, b) => a.0.precedes(b.0))
-  var stacks = List<List<Blade>>()
-  for i, (heading, blade) in around {
-    if i == 0 or around[i - 1].0.precedes(heading) { stacks.push([]) }
-    stacks[stacks.size - 1].push(blade)
-  }
-
-  if is_inward { stacks.reverse() }
-  stacks
 }
 
 type Direction { u: Int, v: Int }
