@@ -1,5 +1,6 @@
 import random
 import ./edges { Fault }
+import ./hull { Hull }
 import ./mesh { Point }
 import ./overlap
 import ./shapes { Face, point }
@@ -328,9 +329,9 @@ data Brick { low: List<Int>, high: List<Int> }
 
 const grid_cells = [3, 3, 2]
 
-// The lines are uneven, so that `slivered` never stitches an edge to shorter ones.
+// No two spans have a quarter point in common, or `slivered` could give two bricks a shared face.
 fn grid_point(lines: [Int]) -> Point {
-  places = [0, 12, 36, 84]
+  places = [0, 12, 72, 204]
   point(places[lines[0]], places[lines[1]], places[lines[2]])
 }
 
@@ -347,9 +348,11 @@ fn Brick.side(self, axis: Int, is_high: Bool) -> List<Point> {
 
 fn Brick.sides(self) -> List<List<Point>> { List.filled_by(6, i => @side(i / 2, i % 2 == 1)) }
 
-fn Brick.overlaps(self, other: Brick) -> Bool {
-  [0, 1, 2].all(i => @low[i] < other.high[i] and other.low[i] < @high[i])
+fn Brick.overlaps_along(self, other: Brick, axis: Int) -> Bool {
+  @low[axis] < other.high[axis] and other.low[axis] < @high[axis]
 }
+
+fn Brick.overlaps(self, other: Brick) -> Bool { [0, 1, 2].all(i => @overlaps_along(other, i)) }
 
 fn halved(quad: [Point], diagonal: Int) -> List<Face> {
   [diagonal, diagonal + 2].map(i => [quad[i], quad[(i + 1) % 4], quad[(i + 2) % 4]])
@@ -440,9 +443,8 @@ fn expect_parts(bodies: [Body], sheets: [Face], seed: u64) {
   faces = bodies.flat_map(body => body.faces)
   for cut in [faces, recut(faces, seed), slivered(faces, seed)] {
     surface = shapes.to_mesh(scrambled(cut + sheets, seed))
-    found = edges.inspect(surface)
-    expect found.faults.is_empty()
-    expect solids(surface, found.parts) == expected_solids(bodies, seed)
+    expect Hull(surface) succeeds
+    expect solids(surface, edges.inspect(surface).parts) == expected_solids(bodies, seed)
   }
 }
 
@@ -450,4 +452,74 @@ test "solids are one part just when they share a face, whatever edges they share
   var rng = random.new(seed)
   expect_parts(stacked_bricks(edit rng).map(brick => brick.body(edit rng)), [], seed)
   expect_parts(touching_tetrahedra(edit rng), [], seed)
+}
+
+// A sheet is a brick with no thickness along `axis`.
+data Sheet { place: Brick, axis: Int, front: List<Face>, back: List<Face> }
+
+fn drawn_sheet(edit rng: random.Rng) -> Sheet {
+  axis = rng.below(3)
+  low = List.filled_by(3, i => rng.below(grid_cells[i] + Int(i == axis)))
+  high =
+    List.filled_by(3, i => if i == axis { low[i] } else { rng.between(low[i] + 1, grid_cells[i]) })
+  place = Brick { low, high }
+  Sheet {
+    place,
+    axis,
+    front: drawn_side(place, axis, edit rng),
+    back: drawn_side(place, axis, edit rng),
+  }
+}
+
+// Cuts each of the grid's cells in two, or else joins the sheet's rim to one point in it.
+fn drawn_side(place: Brick, axis: Int, edit rng: random.Rng) -> List<Face> {
+  (u, v) = ((axis + 1) % 3, (axis + 2) % 3)
+  var tiles = List<Face>(), cell = copy place
+  for i in place.low[u]..place.high[u] {
+    for j in place.low[v]..place.high[v] {
+      (cell.low[u], cell.high[u], cell.low[v], cell.high[v]) = (i, i + 1, j, j + 1)
+      tiles.extend(halved(cell.side(axis, true), rng.below(2)))
+    }
+  }
+
+  if rng.below(2) == 0 { return tiles }
+
+  start = grid_point(place.low)
+  steps = List.filled_by(3, i => if i == axis { 0 } else { rng.between(1, 11) })
+  hub = point(start.x + steps[0], start.y + steps[1], start.z + steps[2])
+  runs = tiles.flat_map(tile => List.filled_by(3, i => (tile[i], tile[(i + 1) % 3])))
+  runs.filter(((from, to)) => not runs.has((to, from))).map(((from, to)) => [from, to, hub])
+}
+
+fn Sheet.faces(self) -> List<Face> { @front + shapes.inside_out(@back) }
+
+fn Sheet.lies_on(self, brick: Brick) -> Bool {
+  [brick.low[@axis], brick.high[@axis]].has(@place.low[@axis])
+    and [0, 1, 2].all(i => i == @axis or @place.overlaps_along(brick, i))
+}
+
+test "sheets change no part, if their sides match or they lie on no face" (seed: u64) {
+  var rng = random.new(seed), sheets = List<Face>()
+  var places = stacked_bricks(edit rng)
+  bodies = places.map(brick => brick.body(edit rng))
+  for _ in 0..rng.below(12) {
+    drawn = drawn_sheet(edit rng)
+    is_on_face = places.any(place => drawn.lies_on(place))
+    sheets.extend(if is_on_face { shapes.two_sided(drawn.front) } else { drawn.faces() })
+    places.push(drawn.place)
+  }
+
+  expect_parts(bodies, sheets, seed)
+}
+
+test "a sheet of any kind changes no part of a mesh that's accepted" (seed: u64) {
+  var rng = random.new(seed)
+  bodies = stacked_bricks(edit rng).map(brick => brick.body(edit rng))
+  expected = expected_solids(bodies, seed)
+  for _ in 0..8 {
+    sheets = List.filled_by(1 + rng.below(2), _ => drawn_sheet(edit rng).faces()).flatten()
+    surface = shapes.to_mesh(scrambled(bodies.flat_map(body => body.faces) + sheets, seed))
+    _ = Hull(surface) catch _ { continue }
+    expect solids(surface, edges.inspect(surface).parts) == expected
+  }
 }
