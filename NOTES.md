@@ -8,7 +8,8 @@
 5. The draft found for a load carries that load, and a micrometer less doesn't.
 6. A coordinate is never rounded, since that could weld an open edge shut. One that isn't a whole
    number of micrometers is refused, in any unit and format, even binary STL.
-7. Space that two parts share is never counted twice without a warning.
+7. Space that two parts share is never counted twice without a warning. No edge or sheet that solids
+   touch can hide their overlap, in any order of triangles, facing inward or outward.
 8. Reordering the triangles or shifting the hull never changes which parts may overlap, or their
    volumes.
 9. With `--kg`, there's a warning if and only if some row with volume isn't stable. That's judged by
@@ -52,6 +53,10 @@
 - A part is a surface that's closed by itself. Solids that meet face to face and share that face's
   outline are one part, and are judged by their total volume. Any others are separate, however many
   edges they share. A sliver is in no part, so it never gives a part its number.
+- A sheet joins no solids, and is in no solid's box. If it has the very same triangle as the face
+  that it lies on, their order decides which is the solid's, and so may change the part's number.
+- A sheet that can't be told from a solid's face (see README.md) is refused only if nothing else is
+  wrong with the mesh. One triangle there is named, which may be the sheet's or the solid's.
 - Parts that overlap are neither merged nor refused, unless they share a faulty edge. Their volumes
   are added.
 - Two parts may overlap if their boxes share some volume, whether or not the parts do. A part's box

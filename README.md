@@ -114,14 +114,28 @@ changes. For a barge with a tank in it, `check` prints:
       part with triangle 1: 80.000000 m3, from (0, 0, 0) to (10000000, 4000000, 2000000)
       part with triangle 13: 0.500000 m3, from (1000000, 1000000, 500000) to (2000000, 2000000, 1000000)
 
-Boxes that only touch don't count, and nor does a part that encloses no volume, such as a two-sided
-sail. The limits are:
+Boxes that only touch don't count, and solids that touch only along edges are separate parts. A
+sheet, such as a two-sided sail or deck, encloses no volume, joins no solids and enlarges no box.
+The limits are:
 - Only boxes are compared, so parts that are listed may share no space.
 - A single part that passes through itself gets no warning. Space that it encloses twice counts
   twice, and space where its sides cross over is subtracted. Solids that meet face to face and share
   that face's outline are a single part.
 - A cavity may go unnoticed, if the solids that seal it only meet along edges or share no outlines.
   It then isn't counted as displaced. Other cavities are refused.
+
+**A sheet whose two sides have different triangles is refused if it can't be told from a face that
+it lies on.** The rule is that three faces may not coincide where two of them could be taken for
+solids that meet face to face. The exit code is 1, and a triangle there is named. Give the sheet's
+two sides the same triangles, or move it off the face. A sheet is accepted if its sides match, or if
+it shares no edge with the face.
+
+The rule's limit is that a file doesn't say which triangles were meant as a sheet:
+- It also refuses such a sheet where it does no harm, as on a single solid, and solids whose faces
+  lie three deep in the same way, as a doubled one does in the middle of others.
+- If such a sheet runs through a part, and lies on a face of one of its solids, the file may also
+  read as solids that only touch. They're then taken for separate parts. That can add a warning, but
+  hides no overlap.
 
 ## How it works
 Each triangle adds the signed column between its wet part and the waterline (src/facet.stet). Whole
@@ -174,9 +188,8 @@ that compare two answers.
 **Where the proofs stop:** They're about runs that finish. They take it from geometry that the
 columns of a closed, consistently faced mesh add up to its inside, and its wet shadows to its
 waterplane. They don't say which meshes are accepted, so they'd hold even if a sound one were
-refused or an open one let through. And they leave a way to miss a warning (see REVIEWS.md):
-- Dividing the mesh into parts is only tested. Solids that touch along a closed ring of edges can be
-  taken for one part, and any space that they share then counts twice with no warning.
+refused or an open one let through. Dividing the mesh into parts is only tested, and the overlap
+warning rests on it.
 
 **Checked at run time:** The running totals over a mesh's triangles never wrap. One that didn't fit
 would stop the program. A mesh is measured only after its edges have been checked, and its
@@ -191,6 +204,8 @@ shows that any mesh whose volume would fall is refused.
 - Which triangles make a part, whether it's a sheet, its volume, that its box is the smallest, and
   that reordering and shifting change none of those. So is the text of the warning and of `check`'s
   list. The tests compare it with the cubes that generated solids cover on a grid.
+- That no shared edge or sheet joins solids, and which sheets are refused. The tests compare the
+  parts of generated heaps with the faces that their solids share, and then add sheets.
 - Reading files, and that no coordinate is rounded. That includes `--units`: that a hull gets the
   same answers in each unit, and that messages name points in the file's units.
 - That each command uses the options that it was given, that `draft` prints the draft that it found,

@@ -1,8 +1,10 @@
 // Checks that a mesh is closed and consistently faced, which the volume formulas depend on.
 import sorted/numbers
 import ./fan { Blade, Fan }
+import ./joints
 import ./mesh { Mesh, Point, Triangle }
 import ./seams
+import ./sheet
 import ./shells { Shell, Shells }
 import ./units { Unit }
 
@@ -23,21 +25,26 @@ pub fn Fault.text(self, unit: Unit) -> Text {
 }
 
 // The parts are only known once every edge is sound.
-pub data Findings { faults: List<Fault>, parts: List<Shell> = [] }
+pub data Findings {
+  faults: List<Fault>,
+  parts: List<Shell> = [],
+  unsettled: u32? = none,  // At this triangle, a sheet can't be told from the face that it lies on.
+}
 
 // Finds every faulty edge, in the order that the file gives their points, and then any faulty
 // stretches of seams. If those are all sound but the mesh's parts face different ways, names one
 // edge of each part that's wrong.
 pub fn inspect(surface: Mesh) -> Findings {
   var survey = Survey { surface, parts: Shells(surface.triangles.size) }, stitched = List<Fan>()
-  is_sliver = surface.triangles.map(triangle => seams.is_sliver(surface, triangle))
+  headings = surface.triangles.map(triangle => rough_heading(surface, triangle))
   each_edge(surface, edge => {
     forward = edge.sides.count(side => is_forward(side))
     if imbalance(forward, edge.sides.size - forward) is some(kind) {
       survey.add_fault(kind, edge.fan(surface))
-    } else if edge.sides.any(side => is_sliver[triangle_index(side)]) {
+    } else if edge.sides.any(side => headings[triangle_index(side)] == 0) {
       stitched.push(edge.fan(surface))
-    } else if edge.sides is [one, other] {
+    } else if edge.sides is [one, other]
+        and headings[triangle_index(one)] != -headings[triangle_index(other)] {
       survey.parts.join(triangle_index(one), triangle_index(other))
     } else {
       survey.add_fan(edge.fan(surface))
@@ -63,7 +70,15 @@ pub fn inspect(surface: Mesh) -> Findings {
     }
   })
 
-  Findings { faults, parts }
+  Findings { faults, parts, unsettled: survey.find_unsettled(parts) }
+}
+
+// Packs the signs of a triangle's normal. That's 0 for a sliver, and opposite for triangles that
+// lie back to back.
+fn rough_heading(surface: Mesh, triangle: Triangle) -> i8 {
+  if not surface.has_area(triangle) { return 0 }
+  [x, y, z] = sheet.normal(surface.corners(triangle))
+  i8(9 * x.sign() + 3 * y.sign() + z.sign())
 }
 
 // What the edges have shown so far.
@@ -71,7 +86,8 @@ type Survey {
   surface: read Mesh,
   parts: Shells,
   faults: List<Fault> = [],
-  junctions: List<Fan> = [],  // At these, it isn't known yet which blades belong to one part.
+  junctions: List<Fan> = [],  // These are sorted. Solids may touch or be joined at them.
+  piled: List<u32> = [],      // These triangles lie three deep, and no two close each other.
 }
 
 fn Survey.add_fault(edit self, kind: FaultKind, around: Fan) {
@@ -88,11 +104,8 @@ fn Survey.add_fan(edit self, listed: Fan) {
   around = listed.sorted(@surface)
   if not around.alternates() { @add_fault(:overlap, listed) }
   rest = @pair_off_sheets(around.blades)
-  if rest.size > 2 {
-    @junctions.push(Fan { ..around, blades: rest })
-  } else {
-    join(edit @parts, rest)
-  }
+  if rest.size == 2 { join(edit @parts, rest) }
+  if rest.size > 2 or (rest.size == 2 and around.is_stacked()) { @junctions.push(around) }
 }
 
 fn join(edit parts: Shells, blades: [Blade]) {
@@ -132,12 +145,14 @@ fn Survey.join_loose_ends(edit self) {
 
   // All of these are found before any is joined, so that the order of the edges can't matter.
   var loose = @junctions.map(around => loose_ends(edit @parts, around))
+  loose.retain(ends => not ends.blades.is_empty())
   @close_back_to_back(edit loose)
   for ends in loose {
-    if ends.wedges() is some(wedges) {
-      for wedge in wedges { join(edit @parts, wedge) }
-    } else {
+    if ends.stacks().first_where(stack => stack.size > 2) is some(pile) {
+      @piled.extend(pile.map(blade => blade.triangle))
       join(edit @parts, ends.blades)
+    } else {
+      for wedge in ends.wedges() { join(edit @parts, wedge) }
     }
   }
 }
@@ -145,15 +160,26 @@ fn Survey.join_loose_ends(edit self) {
 // Joins the pieces that close each other by lying back to back around their whole outline, as a
 // sheet's sides do, or the faces where two solids meet. Takes them out of `loose`.
 fn Survey.close_back_to_back(edit self, edit loose: [Fan]) {
-  var trial = copy @parts, open = Set<u32>()
+  var trial = copy @parts, unpaired = List<Blade>(), open = Set<u32>()
   for ends in loose {
     for stack in ends.stacks() {
-      if fan.balance(stack) == 0 { join(edit trial, stack) }
+      if fan.balance(stack) == 0 { join(edit trial, stack) } else { unpaired.extend(stack) }
     }
   }
 
   for ends in loose {
     for blade in loose_ends(edit trial, ends).blades { open.add(trial.root(blade.triangle)) }
+  }
+
+  // One side of a sheet may have an edge that the other lacks. Anything else that has closed with
+  // unpaired blades is a loop of solids that lean on each other.
+  doubtful =
+    Set.of(unpaired.map(blade => trial.root(blade.triangle)).filter(root => not open.has(root)))
+  if not doubtful.is_empty() {
+    for shell in trial.measure(@surface) {
+      root = u32(shell.first_triangle)
+      if doubtful.has(root) and not shell.is_sheet { open.add(root) }
+    }
   }
 
   for edit ends in loose {
@@ -164,6 +190,15 @@ fn Survey.close_back_to_back(edit self, edit loose: [Fan]) {
       is_open
     })
   }
+}
+
+// Returns the first triangle at which three faces coincide in a solid part.
+fn Survey.find_unsettled(edit self, measured: [Shell]) -> u32? {
+  if @junctions.is_empty() { return none }
+
+  owners = @parts.owners(measured)
+  in_solids = @piled.filter(triangle => owners[triangle] is not none)
+  (in_solids + joints.find_covered(@surface, @junctions, owners)).min()
 }
 
 // Keeps the blades whose surface isn't closed at this edge without the others. One that is closed

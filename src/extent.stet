@@ -61,7 +61,7 @@ pub fn Extent.cut(self, axis: Axis, middle: Offset) -> [Extent; 2] {
   ]
 }
 
-fn moved_to(corner: Vertex, axis: Axis, position: Offset) -> Vertex {
+pub fn moved_to(corner: Vertex, axis: Axis, position: Offset) -> Vertex {
   match axis {
     :x => Vertex { ..corner, x: position }
     :y => Vertex { ..corner, y: position }

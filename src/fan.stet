@@ -1,4 +1,4 @@
-// The triangles around an edge that has more than two.
+// The triangles around an edge that has more than two, or two that may lie back to back.
 //
 // Going around such an edge should lead into the hull and out again by turns. If it leads in twice,
 // a part was doubled, or is inside out, and some volume would be counted wrongly.
@@ -22,9 +22,9 @@ pub fn Blade.sign(self) -> Int {
 
 pub fn balance(blades: [Blade]) -> Int { blades.sum(blade => blade.sign()) }
 
-// Returns the same triangles, around the edge from `to` to `from`.
+// Returns the same triangles, around the edge from `to` to `from`. A sorted fan stays sorted.
 pub fn Fan.reversed(self) -> Fan {
-  blades = @blades.map(blade => Blade { ..blade, is_forward: not blade.is_forward })
+  blades = @blades.reversed().map(blade => Blade { ..blade, is_forward: not blade.is_forward })
   Fan { from: @to, to: @from, blades }
 }
 
@@ -45,6 +45,8 @@ pub fn Fan.sorted(self, surface: Mesh) -> Fan {
 // Groups the blades that lie on one another.
 pub fn Fan.stacks(self) -> List<[Blade]> { @blades.chunks_by(blade => blade.stack) }
 
+pub fn Fan.is_stacked(self) -> Bool { @stacks().size < @blades.size }
+
 pub fn Fan.alternates(self) -> Bool {
   (least, most) = depth_range(@stacks())
   most - least <= 1
@@ -64,11 +66,9 @@ fn depth_range(stacks: [[Blade]]) -> (Int, Int) {
 
 // Pairs the blades that have one solid between them. Pairing them across a gap would make one part
 // of solids that only touch. So of two that lie back to back, each goes with its own side if that's
-// solid, and they close each other if it isn't. With three in a stack, there's no telling.
-pub fn Fan.wedges(self) -> List<[Blade; 2]>? {
+// solid, and they close each other if it isn't. No stack may have more than two.
+pub fn Fan.wedges(self) -> List<[Blade; 2]> {
   stacks = @stacks()
-  if stacks.any(stack => stack.size > 2) { return none }
-
   var wedges = List<[Blade; 2]>(), entered = List<Blade>(), left = List<Blade>()
   (_, deepest) = depth_range(stacks)
   for stack in stacks {

@@ -33,6 +33,7 @@ pub spec fn Hull.integral(self, integrand: Integrand, waterline: Int) -> Int {
 
 pub type Rejection =
   | faulty_edges(List<Fault>)
+  | sheet_on_face(triangle_number: Int)  // The file doesn't settle whose triangles are whose there.
   | no_volume
   | folded(bottom: Int, top: Int)  // The volume would fall somewhere between these values of z.
 
@@ -75,7 +76,7 @@ pub fn Hull.new(surface: Mesh) -> Hull {
     if overlap.find(findings.parts) returns listed { result.overlapping == listed }
   }
 
-  Findings { faults, parts } = edges.inspect(surface)
+  Findings { faults, parts, unsettled } = edges.inspect(surface)
   if not faults.is_empty() { fail Rejection.faulty_edges(faults) }
 
   var facets = facets_of(surface), volume: i128 = 0
@@ -89,6 +90,8 @@ pub fn Hull.new(surface: Mesh) -> Hull {
   if waterplane.find_fall(facets, surface.span.z) is some(slab) {
     fail Rejection.folded(surface.origin.z + slab.bottom, surface.origin.z + slab.top)
   }
+
+  if unsettled is some(triangle) { fail Rejection.sheet_on_face(Int(triangle) + 1) }
 
   Hull { facets, origin: surface.origin, span: surface.span, overlapping: overlap.find(parts) }
 }

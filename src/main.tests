@@ -1309,7 +1309,7 @@ test "a deck whose sides have different triangles is refused, and joins no solid
   with_barge(() => {
     for command in ["check -", "table -", "at - 2", "draft - 1"] {
       expect run_command(command, input: to_obj(solids + deck_underside() + deck_top()))
-        == stuck_sheet(3)
+        == stuck_sheet(4)
     }
   })
 }

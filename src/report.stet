@@ -16,6 +16,8 @@ pub fn rejection_text(rejection: Rejection, unit: Unit) -> Text {
       listed = faults.map(fault => "\n  {fault.text(unit)}").join("")
       "the mesh has {faults.size.with_noun("faulty edge", "faulty edges")}:{listed}"
     }
+    :sheet_on_face(number) => "a sheet lies on a solid's face at triangle {number}, and can't be "
+      + "told from it: give the sheet's two sides the same triangles, or move it off the face"
     :no_volume => "the mesh encloses no volume"
     :folded(bottom, top) => "the mesh passes through itself, and is inside out "
       + "between z = {unit.spell(bottom)} and z = {unit.spell(top)}"

@@ -3,12 +3,8 @@
 // A sliver has no direction around an edge. It only stitches one long edge to two short ones, so
 // the triangles that really meet along a seam belong to several edges. This finds them.
 import ./fan { Blade, Fan }
-import ./mesh { Mesh, Triangle }
+import ./mesh { Mesh }
 import ./shells { Shells }
-
-pub fn is_sliver(surface: Mesh, triangle: Triangle) -> Bool {
-  not mesh.is_collapsed(triangle) and not surface.has_area(triangle)
-}
 
 // Takes every edge that has a sliver. Visits each stretch between two neighboring points of a seam,
 // with all the triangles along it that aren't slivers, if there are any.
@@ -17,7 +13,7 @@ pub fn each_stretch(surface: Mesh, edges: [Fan], visit: fn(Fan)) {
   for index, edge in edges {
     var blades = List<Blade>()
     for blade in edge.blades {
-      if is_sliver(surface, surface.triangles[blade.triangle]) {
+      if not surface.has_area(surface.triangles[blade.triangle]) {
         seams.join(index, first_edges.get_or_insert(blade.triangle, index))
       } else {
         blades.push(blade)

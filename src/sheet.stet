@@ -4,7 +4,8 @@
 // shares space with the hull.
 import ./mesh { Mesh, Vertex }
 
-type Vector = [Int; 3]
+pub type Vector = [Int; 3]
+pub type Corners = [Vertex; 3]
 
 // Takes the indexes of a part's triangles, which all have area.
 pub fn is_sheet(surface: Mesh, triangles: [u32]) -> Bool {
@@ -13,25 +14,36 @@ pub fn is_sheet(surface: Mesh, triangles: [u32]) -> Bool {
 }
 
 // Most sheets are flat, which is much quicker to test.
-fn is_flat(faces: [[Vertex; 3]]) -> Bool {
-  [x, y, z] = normal(faces[0])
-  faces.all(corners => corners.all(corner => {
-    reach = between(faces[0][0], corner)
-    i128(x) * reach[0] + i128(y) * reach[1] + i128(z) * reach[2] == 0
-  }))
+fn is_flat(faces: [Corners]) -> Bool {
+  faces.all(corners => corners.all(corner => side(faces[0], corner) == 0))
 }
+
+// This is 1 in front of the face, -1 behind it and 0 in its plane.
+pub fn side(face: Corners, point: Vertex) -> Int {
+  Int(dot(normal(face), between(face[0], point)).sign())
+}
+
+pub type Plane = (Vector, i128)
+
+// This is the same for all triangles in a plane, whichever way they face.
+pub fn plane(face: Corners) -> Plane {
+  heading = simplest(normal(face))
+  (heading, dot(heading, [face[0].x, face[0].y, face[0].z]))
+}
+
+fn dot(u: Vector, v: Vector) -> i128 { i128(u[0]) * v[0] + i128(u[1]) * v[1] + i128(u[2]) * v[2] }
 
 // The triangles in a plane cancel if their edges do, and the edges along a line cancel if as many
 // start at each point as end there.
-fn cancels(faces: [[Vertex; 3]]) -> Bool {
+fn cancels(faces: [Corners]) -> Bool {
   var balances = Map<(Vector, Vector, Vertex), Int>()
   for corners in faces {
-    plane = simplest(normal(corners))
+    heading = simplest(normal(corners))
     for i, from in corners {
       to = corners[(i + 1) % 3]
       line = simplest(between(from, to))
-      balances.get_or_insert((plane, line, from), 0) += 1
-      balances.get_or_insert((plane, line, to), 0) -= 1
+      balances.get_or_insert((heading, line, from), 0) += 1
+      balances.get_or_insert((heading, line, to), 0) -= 1
     }
   }
 
@@ -42,7 +54,7 @@ fn between(from: Vertex, to: Vertex) -> Vector {
   [Int(to.x - from.x), to.y - from.y, to.z - from.z]
 }
 
-fn normal(corners: [Vertex; 3]) -> Vector {
+pub fn normal(corners: Corners) -> Vector {
   (u, v) = (between(corners[0], corners[1]), between(corners[0], corners[2]))
   [u[1] * v[2] - u[2] * v[1], u[2] * v[0] - u[0] * v[2], u[0] * v[1] - u[1] * v[0]]
 }

@@ -40,6 +40,17 @@ pub fn Shells.measure(edit self, surface: Mesh) -> List<Shell> {
   members.map((_, triangles) => Shell(surface, triangles))
 }
 
+// Returns each triangle's root, or none if it's in no solid. `measured` is from `measure`.
+pub fn Shells.owners(edit self, measured: [Shell]) -> List<u32?> {
+  var owners: List<u32?> = List.filled(@parents.size, none)
+  for shell in measured {
+    if not shell.is_sheet { owners[shell.first_triangle] = u32(shell.first_triangle) }
+  }
+
+  for index in 0..owners.size { owners[index] = owners[@root(index)] }
+  owners
+}
+
 pub data Shell {
   first_triangle: Int,  // This is an index into the mesh's triangles.
   volume: i128,         // This is times 6, and is negative if the shell faces inward.

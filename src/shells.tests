@@ -499,27 +499,94 @@ fn Sheet.lies_on(self, brick: Brick) -> Bool {
 }
 
 test "sheets change no part, if their sides match or they lie on no face" (seed: u64) {
-  var rng = random.new(seed), sheets = List<Face>()
-  var places = stacked_bricks(edit rng)
-  bodies = places.map(brick => brick.body(edit rng))
+  var rng = random.new(seed), sheets = List<Face>(), earlier = List<Brick>()
+  bricks = stacked_bricks(edit rng)
+  bodies = bricks.map(one => one.body(edit rng))
   for _ in 0..rng.below(12) {
     drawn = drawn_sheet(edit rng)
-    is_on_face = places.any(place => drawn.lies_on(place))
-    sheets.extend(if is_on_face { shapes.two_sided(drawn.front) } else { drawn.faces() })
-    places.push(drawn.place)
+
+    // Where sheets meet, an edge that's on just one side of each is faulty (see edges.tests).
+    must_match = bricks.any(one => drawn.lies_on(one))
+      or earlier.any(place => drawn.lies_on(place) or drawn.place.overlaps(place))
+    sheets.extend(if must_match { shapes.two_sided(drawn.front) } else { drawn.faces() })
+    earlier.push(drawn.place)
   }
 
   expect_parts(bodies, sheets, seed)
 }
 
-test "a sheet of any kind changes no part of a mesh that's accepted" (seed: u64) {
+// Returns each solid part's volume and box.
+fn sizes(surface: Mesh) -> List<(i128, Point, Point)> {
+  edges.inspect(surface).parts.filter(shell => not shell.is_sheet).map(shell => {
+    (
+      shell.volume.abs(),
+      surface.origin.plus(shell.extent.low),
+      surface.origin.plus(shell.extent.high),
+    )
+  })
+}
+
+fn is_within(a: Point, b: Point) -> Bool { a.x <= b.x and a.y <= b.y and a.z <= b.z }
+
+fn expect_no_sheet_joins(seed: u64) {
   var rng = random.new(seed)
   bodies = stacked_bricks(edit rng).map(brick => brick.body(edit rng))
-  expected = expected_solids(bodies, seed)
+  faces = bodies.flat_map(body => body.faces)
+  expected = sizes(shapes.to_mesh(scrambled(faces, seed)))
   for _ in 0..8 {
     sheets = List.filled_by(1 + rng.below(2), _ => drawn_sheet(edit rng).faces()).flatten()
-    surface = shapes.to_mesh(scrambled(bodies.flat_map(body => body.faces) + sheets, seed))
+    surface = shapes.to_mesh(scrambled(faces + sheets, seed))
     _ = Hull(surface) catch _ { continue }
-    expect solids(surface, edges.inspect(surface).parts) == expected
+    found = sizes(surface)
+    gone = expected.filter(whole => not found.has(whole))
+    added = found.filter(piece => not expected.has(piece))
+
+    // A sheet may part bricks that share a face, since the file can be just the same as one in
+    // which they don't. Nothing else may change.
+    expect (gone.is_empty() and added.is_empty())
+      or (added.size > gone.size and found.size <= bodies.size)
+    expect added.all(((volume, low, high)) => {
+      gone.any(whole => volume < whole.0 and is_within(whole.1, low) and is_within(high, whole.2))
+    })
   }
+}
+
+test "no sheet joins solids or enlarges a box, in a mesh that's accepted" (seed: u64) {
+  expect_no_sheet_joins(seed)
+}
+
+test "so it is with sheets that run between bricks" {
+  seeds: [u64; 3] = [29, 4231429432489119829, 18446744073707454463]
+  for seed in seeds { expect_no_sheet_joins(seed) }
+}
+
+fn brick(low: [Int; 3], high: [Int; 3]) -> Brick {
+  Brick { low: copy low[..], high: copy high[..] }
+}
+
+test "solids that lean on each other in a loop aren't one part" {
+  bricks = [
+    brick([0, 1, 1], [2, 2, 2]),
+    brick([2, 1, 1], [3, 2, 2]),
+    brick([1, 0, 1], [2, 1, 2]),
+    brick([2, 0, 1], [3, 1, 2]),
+    brick([1, 1, 0], [2, 2, 1]),
+    brick([2, 1, 0], [3, 2, 1]),
+  ]
+
+  seed = u64(each(0..8))
+  var rng = random.new(seed)
+  var bodies = bricks.map(one => one.body(edit rng))
+
+  // The last is made longer than the one above it.
+  bodies[5] = Body {
+    faces: bodies[5].faces.map(face => shapes.map_corners(face, p => if p.x == 204 {
+      point(216, p.y, p.z)
+    } else {
+      p
+    })),
+    outlines: copy bodies[5].outlines[..1],
+  }
+
+  expect_parts(bodies, [], seed)
 }

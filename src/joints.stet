@@ -1,0 +1,101 @@
+// Finds the sheets that have been mistaken for solids.
+//
+// Two faces that lie back to back and share their outline are taken for a joint, which makes one
+// part of what's on either side. But one of them may be the side of a sheet. The sheet's other side
+// is then left in that part, as a third face that lies on the joint.
+import ./fan { Blade, Fan }
+import ./mesh { Mesh }
+import ./sheet { Corners, Plane }
+import ./specks { Speck }
+
+// Returns triangles of the joints that have a third face on them. `owners` has each triangle's
+// part, unless that's a sheet. At each junction, a forward blade has to lead into a solid.
+pub fn find_covered(surface: Mesh, junctions: [Fan], owners: [u32?]) -> List<u32> {
+  // A sheet's sides lie on each other at its rim, so only a part with such an edge can hold one.
+  var suspects = Set<u32>(), with_free_rim = Set<u32>()
+  for around in junctions {
+    for stack in around.stacks() {
+      if stack.size > 1 {
+        suspects.extend(stack.filter_map(blade => owners[blade.triangle]))
+      }
+    }
+
+    if around.blades is [blade, _] and owners[blade.triangle] is some(owner) {
+      with_free_rim.add(owner)
+    }
+  }
+
+  if suspects.is_empty() { return [] }
+
+  var joints = Map<u32, List<Speck>>(), faces = Map<u32, List<Corners>>()
+  for junction in junctions {
+    for around in [copy junction, junction.reversed()] {
+      each_joint(around, owners, (owner, blade, is_inside) => {
+        // A pair outside a part is a sheet of its own, unless a third face has misled this edge.
+        if suspects.has(owner) and (is_inside or with_free_rim.has(owner)) {
+          corners = surface.corners([around.from, around.to, blade.corner])
+          joints.get_or_insert(owner, []).push(Speck { triangle: blade.triangle, corners })
+        }
+      })
+    }
+  }
+
+  for index, triangle in surface.triangles {
+    if owners[index] is some(owner) and joints.has(owner) {
+      faces.get_or_insert(owner, []).push(surface.corners(triangle))
+    }
+  }
+
+  joints
+    .map((owner, places) => covered(places, faces[owner]))
+    .flatten()
+    .map(speck => speck.triangle)
+}
+
+// Visits a blade of each stack that closes itself, with the part that comes before it around the
+// edge, and whether it's inside that part.
+fn each_joint(around: Fan, owners: [u32?], visit: fn(u32, Blade, Bool)) {
+  stacks = around.stacks()
+  var last: Blade? = none
+
+  // The first lap only finds the blade that the second begins after.
+  for lap in 0..2 {
+    for stack in stacks {
+      if lap == 1
+          and last is some(before)
+          and owners[before.triangle] is some(owner)
+          and fan.balance(stack) == 0
+          and stack.all(blade => owners[blade.triangle] != owner) {
+        visit(owner, stack[0], before.is_forward)
+      }
+
+      solid = stack.filter(blade => owners[blade.triangle] is not none)
+      if solid.max_by(blade => blade.sign()) is some(blade) { last = blade }
+    }
+  }
+}
+
+// Takes one part's joints and faces.
+fn covered(joints: [Speck], faces: [Corners]) -> List<Speck> {
+  by_plane = joints.group_by(speck => sheet.plane(speck.corners))
+  var in_plane = Map<Plane, List<Corners>>()
+  for face in faces {
+    plane = sheet.plane(face)
+    if by_plane.has(plane) { in_plane.get_or_insert(plane, []).push(face) }
+  }
+
+  found = in_plane.map((plane, flush) => specks.select(by_plane[plane], flush, is_crossed))
+  by_axis = found.flatten().group_by(speck => speck.axis())
+  by_axis.map((_, group) => specks.select(group, faces, needs_sheet)).flatten()
+}
+
+fn is_crossed(speck: Speck, faces: [Corners]) -> Bool {
+  faces.any(face => speck.crossing(face) != 0)
+}
+
+// A part that passes through itself can have a face on a true joint. It's then on both sides of
+// that, and twice on one. Only a sheet explains any other third face.
+fn needs_sheet(speck: Speck, faces: [Corners]) -> Bool {
+  (one, other) = speck.depths(faces)
+  min(one, other) == 0 or max(one, other) == 1
+}
