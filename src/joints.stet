@@ -31,7 +31,8 @@ pub fn find_covered(surface: Mesh, junctions: [Fan], owners: [u32?]) -> List<u32
   for junction in junctions {
     for around in [copy junction, junction.reversed()] {
       each_joint(around, owners, (owner, blade, is_inside) => {
-        // A pair outside a part is a sheet of its own, unless a third face has misled this edge.
+        // Any other pair looks like a sheet of its own. A third face that lacks this edge can make
+        // a joint look so too, but a part that's only made of solids has no free rim.
         if suspects.has(owner) and (is_inside or with_free_rim.has(owner)) {
           corners = surface.corners([around.from, around.to, blade.corner])
           joints.get_or_insert(owner, []).push(Speck { triangle: blade.triangle, corners })
@@ -52,8 +53,8 @@ pub fn find_covered(surface: Mesh, junctions: [Fan], owners: [u32?]) -> List<u32
     .map(speck => speck.triangle)
 }
 
-// Visits a blade of each stack that closes itself, with the part that comes before it around the
-// edge, and whether it's inside that part.
+// Visits one blade of each back-to-back pair, with the part that comes before it around the edge,
+// and whether the pair has just that part's inside on both sides.
 fn each_joint(around: Fan, owners: [u32?], visit: fn(u32, Blade, Bool)) {
   stacks = around.stacks()
   var last: Blade? = none
@@ -61,12 +62,11 @@ fn each_joint(around: Fan, owners: [u32?], visit: fn(u32, Blade, Bool)) {
   // The first lap only finds the blade that the second begins after.
   for lap in 0..2 {
     for stack in stacks {
-      if lap == 1
-          and last is some(before)
-          and owners[before.triangle] is some(owner)
-          and fan.balance(stack) == 0
-          and stack.all(blade => owners[blade.triangle] != owner) {
-        visit(owner, stack[0], before.is_forward)
+      if lap == 1 and last is some(before) and owners[before.triangle] is some(owner) {
+        others = stack.filter(blade => owners[blade.triangle] != owner)
+        if not others.is_empty() and fan.balance(others) == 0 and fan.balance(stack) == 0 {
+          visit(owner, others[0], before.is_forward and others.size == stack.size)
+        }
       }
 
       solid = stack.filter(blade => owners[blade.triangle] is not none)
