@@ -32,6 +32,10 @@ pub spec fn meet(a: Extent, b: Extent, c: Extent) -> Bool {
 
 pub fn Extent.at(corner: Vertex) -> Extent { Extent { low: corner, high: corner } }
 
+pub fn Extent.around(corners: [Vertex; 3]) -> Extent {
+  Extent.at(corners[0]).joined(Extent.at(corners[1])).joined(Extent.at(corners[2]))
+}
+
 pub fn Extent.length(self, axis: Axis) -> Int { @high.along(axis) - @low.along(axis) }
 
 // Returns the smallest box that holds both.

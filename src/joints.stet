@@ -3,8 +3,9 @@
 // Two faces that lie back to back and share their outline are taken for a joint, which makes one
 // part of what's on either side. But one of them may be the side of a sheet. The sheet's other side
 // is then left in that part, as a third face that lies on the joint.
+import ./extent { Extent }
 import ./fan { Blade, Fan }
-import ./mesh { Mesh }
+import ./mesh { Axis, Mesh }
 import ./sheet { Corners, Plane }
 import ./specks { Speck }
 
@@ -79,7 +80,11 @@ fn each_joint(around: Fan, owners: [u32?], visit: fn(u32, Blade, Bool)) {
 fn covered(joints: [Speck], faces: [Corners]) -> List<Speck> {
   by_plane = joints.group_by(speck => sheet.plane(speck.corners))
   var in_plane = Map<Plane, List<Corners>>()
+  reach = specks.box_of(joints)
   for face in faces {
+    // Finding a plane is slow, and a large hull may have just one small joint.
+    common = Extent.around(face).common(reach)
+    if Axis.all.any(axis => common.length(axis) < 0) { continue }
     plane = sheet.plane(face)
     if by_plane.has(plane) { in_plane.get_or_insert(plane, []).push(face) }
   }

@@ -45,6 +45,13 @@ pub fn Speck.depths(self, faces: [Corners]) -> (Int, Int) {
 // Which way three points turn when they're seen along `axis`, as -1, 0 or 1.
 fn turn(points: Corners, axis: Axis) -> Int { sheet.normal(points)[Int(axis)].sign() }
 
+// There has to be a speck.
+pub fn box_of(specks: [Speck]) -> Extent {
+  var box = Extent.at(specks[0].corners[0])
+  for speck in specks { box = box.joined(Extent.at(speck.corners[0])) }
+  box
+}
+
 // It's quickest to try this many specks or faces against each of the others.
 const few = 16
 
@@ -55,10 +62,7 @@ pub fn select(
   faces: [Corners],
   test: fn(Speck, [Corners]) -> Bool,
 ) -> List<Speck> {
-  var box = Extent.at(specks[0].corners[0])
-  for speck in specks { box = box.joined(Extent.at(speck.corners[0])) }
-
-  axis = specks[0].axis()
+  (box, axis) = (box_of(specks), specks[0].axis())
   near = faces.filter(face => touches(face, box, axis))
   [one, other] = across(axis)
   widest = if box.length(one) > box.length(other) { one } else { other }
@@ -79,8 +83,7 @@ table across(axis: Axis) -> [Axis; 2] {
 
 // Whether the face touches the box, when they're seen along `axis`.
 fn touches(face: Corners, box: Extent, axis: Axis) -> Bool {
-  [a, b, c] = face
-  common = Extent.at(a).joined(Extent.at(b)).joined(Extent.at(c)).common(box)
+  common = Extent.around(face).common(box)
   [one, other] = across(axis)
   if common.length(one) < 0 or common.length(other) < 0 { return false }
 
@@ -92,6 +95,7 @@ fn touches(face: Corners, box: Extent, axis: Axis) -> Bool {
     extent.moved_to(box.high, one, box.low.along(one)),
   ]
 
+  [a, b, c] = face
   outside = -turn(face, axis)
   [(a, b), (b, c), (c, a)].all(((from, to)) => {
     outline.any(corner => turn([from, to, corner], axis) != outside)

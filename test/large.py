@@ -242,6 +242,33 @@ def check_crowds():
         assert len(run("check", f"{name}.obj", time_limit=TIME_LIMIT / 4)) == overlapping
 
 
+def blocks(boxes):
+    """A solid that fills each box. Its last two triangles are its top."""
+    points, faces = [], []
+    for (x, y, z), (long, wide, high) in boxes:
+        start = len(points)
+        points += [(x + i, y + j, z + k) for k in (0, high) for j in (0, wide) for i in (0, long)]
+        for side in ("0231", "0154", "2673", "0462", "1375", "4576"):
+            a, b, c, d = (start + int(corner) for corner in side)
+            faces += [(a, b, c), (a, c, d)]
+    return points, faces
+
+
+def check_joints():
+    """A studded floor is one part, with thousands of joints and faces in the same plane."""
+    side = math.isqrt(TRIANGLES // 18)
+    cells = [(x, y, z) for x in range(side) for y in range(side) for z in range(1 + (x + y) % 2)]
+    points, faces = blocks((cell, (1, 1, 1)) for cell in cells)
+    (a, b, c), (_, _, d) = faces[-2:]
+    save("matted.obj", points, faces + [(a, b, d), (a, d, b)])
+    assert run("check", "matted.obj", time_limit=TIME_LIMIT / 4) == []
+
+    tip = len(points)
+    flap = [(a, c, b), (a, d, c), (b, c, tip), (a, b, tip), (a, tip, d), (d, tip, c)]
+    save("flapped.obj", points + [(side + 1, side - 1, 1)], faces + flap)
+    assert "a sheet lies on" in run("check", "flapped.obj", code=1, time_limit=TIME_LIMIT / 4)
+
+
 def check_cost(name, boxes, overlapping):
     """Returns processor seconds, which a busy machine changes less than the clock's."""
     save(f"{name}.obj", *wedges(boxes))
@@ -249,7 +276,7 @@ def check_cost(name, boxes, overlapping):
     assert len(run("check", f"{name}.obj")) == overlapping
     after = os.times()
     os.remove(f"{name}.obj")
-    return after.children_user + after.children_system - before.children_user - before.children_system
+    return sum(after[2:4]) - sum(before[2:4])
 
 
 def orders(row):
@@ -292,4 +319,5 @@ if __name__ == "__main__":
     check_tube()
     check_sails()
     check_crowds()
+    check_joints()
     check_rows()
