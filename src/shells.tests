@@ -590,3 +590,38 @@ test "solids that lean on each other in a loop aren't one part" {
 
   expect_parts(bodies, [], seed)
 }
+
+// An L-shaped solid whose inner corner is on the z axis. Spurs touch the other three edges of one
+// face at that corner, so that it's ringed by shared edges.
+fn spurred_elbow(size: Int) -> List<Face> {
+  var faces = [(-size, 0), (-size, -size), (0, -size)].flat_map(((x, y)) => {
+    shapes.cuboid(point(x, y, 0), point(x + size, y + size, 4))
+  })
+
+  ring = [point(0, 0, 0), point(size, 0, 0), point(size, 0, 4), point(0, 0, 4)]
+  for i, (near, far) in [
+    (point(2, 1, -1), point(2, 1, -2)),
+    (point(size + 1, 1, 2), point(size + 2, 1, 2)),
+    (point(2, 1, 5), point(2, 1, 6)),
+  ] {
+    faces.extend(shapes.tetrahedron(ring[i + 1], ring[i], near, far))
+  }
+
+  faces
+}
+
+test "solids stay apart though they overlap all around an edge of both" (seed: u64) {
+  turned = spurred_elbow(9).map(face => shapes.map_corners(face, p => point(-p.x, -p.y, p.z)))
+  found = [spurred_elbow(5), turned, spurred_elbow(5) + turned].map(faces => {
+    surface = shapes.to_mesh(scrambled(faces, seed))
+    expect Hull(surface) succeeds
+    solids(surface, edges.inspect(surface).parts)
+  })
+
+  expect found[2] == (found[0] + found[1]).sorted() and found[2].size == 8
+}
+
+test "a hollow that's open along one edge isn't a cavity" {
+  blocks = List.filled_by(27, i => shapes.cube(i % 3, i / 3 % 3, i / 9, 1))
+  expect scrambled_faults((blocks[..9] + blocks[10..13] + blocks[14..]).flatten(), 0, 1).is_empty()
+}
