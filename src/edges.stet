@@ -146,7 +146,8 @@ fn Survey.join_loose_ends(edit self) {
   // All of these are found before any is joined, so that the order of the edges can't matter.
   var loose = @junctions.map(around => loose_ends(edit @parts, around))
   loose.retain(ends => not ends.blades.is_empty())
-  @close_back_to_back(edit loose)
+  if loose.any(ends => ends.is_stacked()) { @close_back_to_back(edit loose) }
+  @close_plain_edges(edit loose)
   for ends in loose {
     if ends.stacks().first_where(stack => stack.size > 2) is some(pile) {
       @piled.extend(pile.map(blade => blade.triangle))
@@ -160,16 +161,14 @@ fn Survey.join_loose_ends(edit self) {
 // Joins the pieces that close each other by lying back to back around their whole outline, as a
 // sheet's sides do, or the faces where two solids meet. Takes them out of `loose`.
 fn Survey.close_back_to_back(edit self, edit loose: [Fan]) {
-  var trial = copy @parts, unpaired = List<Blade>(), open = Set<u32>()
+  var trial = copy @parts, unpaired = List<Blade>()
   for ends in loose {
     for stack in ends.stacks() {
       if fan.balance(stack) == 0 { join(edit trial, stack) } else { unpaired.extend(stack) }
     }
   }
 
-  for ends in loose {
-    for blade in loose_ends(edit trial, ends).blades { open.add(trial.root(blade.triangle)) }
-  }
+  var open = open_pieces(edit trial, loose)
 
   // One side of a sheet may have an edge that the other lacks. Anything else that has closed with
   // unpaired blades is a loop of solids that lean on each other.
@@ -190,6 +189,39 @@ fn Survey.close_back_to_back(edit self, edit loose: [Fan]) {
       is_open
     })
   }
+}
+
+// Joins the loose ends that have only each other, and drops the edges that no piece then needs.
+// Going by its wedges, an edge would join solids that overlap all the way around it.
+fn Survey.close_plain_edges(edit self, edit loose: List<Fan>) {
+  for ends in loose {
+    if ends.blades.size == 2 { join(edit @parts, ends.blades) }
+  }
+
+  loose.retain(ends => ends.blades.size > 2)
+  var open = open_pieces(edit @parts, loose)
+  if loose.all(ends => has_piece(edit @parts, ends, open)) { return }
+
+  // A hollow that's open along an edge is closed too, but it belongs to the solid around it.
+  for hollow in shells.find_inside_out(@parts.measure(@surface)) {
+    open.add(u32(hollow.first_triangle))
+  }
+
+  loose.retain(ends => has_piece(edit @parts, ends, open))
+}
+
+// Returns the roots of the pieces that still have loose ends.
+fn open_pieces(edit parts: Shells, loose: [Fan]) -> Set<u32> {
+  var roots = Set<u32>()
+  for ends in loose {
+    for blade in loose_ends(edit parts, ends).blades { roots.add(parts.root(blade.triangle)) }
+  }
+
+  roots
+}
+
+fn has_piece(edit parts: Shells, around: Fan, roots: Set<u32>) -> Bool {
+  around.blades.any(blade => roots.has(parts.root(blade.triangle)))
 }
 
 // Returns the first triangle at which three faces coincide in a solid part.
