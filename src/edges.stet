@@ -8,6 +8,8 @@ import ./sheet
 import ./shells { Shell, Shells }
 import ./units { Unit }
 
+part junctions
+
 pub table FaultKind | label: Str {
   open              | "open edge"
   facing            | "inconsistent facing at edge"
@@ -135,113 +137,6 @@ fn Survey.sorted_corners(self, blade: Blade) -> (u32, u32, u32) {
   [a, b, c] = @surface.triangles[blade.triangle]
   (low, high) = (min(a, b), max(a, b))
   (min(low, c), c.clamp(low, high), max(high, c))
-}
-
-fn Survey.join_loose_ends(edit self) {
-  // This has a forward blade lead into a solid, whichever way the mesh faces.
-  if not @junctions.is_empty() and shells.faces_inward(@surface) {
-    for edit around in @junctions { around.blades.reverse() }
-  }
-
-  // All of these are found before any is joined, so that the order of the edges can't matter.
-  var loose = @junctions.map(around => loose_ends(edit @parts, around))
-  loose.retain(ends => not ends.blades.is_empty())
-  if loose.any(ends => ends.is_stacked()) { @close_back_to_back(edit loose) }
-  @close_plain_edges(edit loose)
-  for ends in loose {
-    if ends.stacks().first_where(stack => stack.size > 2) is some(pile) {
-      @piled.extend(pile.map(blade => blade.triangle))
-      join(edit @parts, ends.blades)
-    } else {
-      for wedge in ends.wedges() { join(edit @parts, wedge) }
-    }
-  }
-}
-
-// Joins the pieces that close each other by lying back to back around their whole outline, as a
-// sheet's sides do, or the faces where two solids meet. Takes them out of `loose`.
-fn Survey.close_back_to_back(edit self, edit loose: [Fan]) {
-  var trial = copy @parts, unpaired = List<Blade>()
-  for ends in loose {
-    for stack in ends.stacks() {
-      if fan.balance(stack) == 0 { join(edit trial, stack) } else { unpaired.extend(stack) }
-    }
-  }
-
-  var open = open_pieces(edit trial, loose)
-
-  // One side of a sheet may have an edge that the other lacks. Anything else that has closed with
-  // unpaired blades is a loop of solids that lean on each other.
-  doubtful =
-    Set.of(unpaired.map(blade => trial.root(blade.triangle)).filter(root => not open.has(root)))
-  if not doubtful.is_empty() {
-    for shell in trial.measure(@surface) {
-      root = u32(shell.first_triangle)
-      if doubtful.has(root) and not shell.is_sheet { open.add(root) }
-    }
-  }
-
-  for edit ends in loose {
-    ends.blades.retain(blade => {
-      root = trial.root(blade.triangle)
-      is_open = open.has(root)
-      if not is_open { @parts.join(root, blade.triangle) }
-      is_open
-    })
-  }
-}
-
-// Joins the loose ends that have only each other, and drops the edges that no piece then needs.
-// Going by its wedges, an edge would join solids that overlap all the way around it.
-fn Survey.close_plain_edges(edit self, edit loose: List<Fan>) {
-  for ends in loose {
-    if ends.blades.size == 2 { join(edit @parts, ends.blades) }
-  }
-
-  loose.retain(ends => ends.blades.size > 2)
-  var open = open_pieces(edit @parts, loose)
-  if loose.all(ends => has_piece(edit @parts, ends, open)) { return }
-
-  // A hollow that's open along an edge is closed too, but it belongs to the solid around it.
-  for hollow in shells.find_inside_out(@parts.measure(@surface)) {
-    open.add(u32(hollow.first_triangle))
-  }
-
-  loose.retain(ends => has_piece(edit @parts, ends, open))
-}
-
-// Returns the roots of the pieces that still have loose ends.
-fn open_pieces(edit parts: Shells, loose: [Fan]) -> Set<u32> {
-  var roots = Set<u32>()
-  for ends in loose {
-    for blade in loose_ends(edit parts, ends).blades { roots.add(parts.root(blade.triangle)) }
-  }
-
-  roots
-}
-
-fn has_piece(edit parts: Shells, around: Fan, roots: Set<u32>) -> Bool {
-  around.blades.any(blade => roots.has(parts.root(blade.triangle)))
-}
-
-// Returns the first triangle at which three faces coincide in a solid part.
-fn Survey.find_unsettled(edit self, measured: [Shell]) -> u32? {
-  if @junctions.is_empty() { return none }
-
-  owners = @parts.owners(measured)
-  in_solids = @piled.filter(triangle => owners[triangle] is not none)
-  (in_solids + joints.find_covered(@surface, @junctions, owners)).min()
-}
-
-// Keeps the blades whose surface isn't closed at this edge without the others. One that is closed
-// only touches them, and may be a part of its own.
-fn loose_ends(edit parts: Shells, around: Fan) -> Fan {
-  var balances = Map<u32, Int>()
-  for blade in around.blades {
-    balances.get_or_insert(parts.root(blade.triangle), 0) += blade.sign()
-  }
-
-  Fan { ..around, blades: around.blades.filter(blade => balances[parts.root(blade.triangle)] != 0) }
 }
 
 // Judges an edge by how many triangles run along it each way. Usually that's one each, but there
