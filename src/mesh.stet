@@ -69,16 +69,6 @@ pub spec fn is_bounding_box(low: Place, high: Place, faces: [Face]) -> Bool {
 
 spec fn is_within(a: Place, b: Place) -> Bool { a.x <= b.x and a.y <= b.y and a.z <= b.z }
 
-proof fn box_grows(low: Place, high: Place, faces: [Face], face: Face) {
-  require if faces.size == 0 {
-    low == face.a and high == face.a
-  } else {
-    is_bounding_box(low, high, faces)
-  }
-
-  claim is_bounding_box(low.least(face.low()), high.most(face.high()), faces + [face])
-}
-
 // The triangles that have area, in the file's own coordinates. Rows are proved from these alone.
 pub spec fn Mesh.faces(self) -> [Face] { faces_of(@points, @triangles) }
 
@@ -190,7 +180,6 @@ fn bounding_box(points: [Point], triangles: [Triangle]) -> (Point, Point)? {
 
     if not has_area(points, triangle) { continue }
     var (low, high) = box else (points[triangle[0]], points[triangle[0]])
-    proof box_grows(low.place(), high.place(), seen, face_at(points, triangle))
     grow_box(edit low, edit high, points, triangle)
     box = (low, high)
   }
