@@ -1,5 +1,11 @@
 # Notes
 
+## Open questions about the spec
+- **Is one gap in rule 7 acceptable?** Two solids that overlap all the way around an edge of both,
+  as two L shapes can at their inner corners, look there just like one part that touches itself.
+  They're told apart if their other edges close them. If those don't, they're taken for one part,
+  with no warning. Refusing every such edge would also refuse sound meshes that are accepted today.
+
 ## Rules that must always hold
 1. Every digit that's printed is right: it's the exact answer, rounded once.
 2. Reordering the triangles or shifting the hull sideways never changes a volume's digits.

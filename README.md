@@ -121,9 +121,8 @@ The limits are:
 - A single part that passes through itself gets no warning. Space that it encloses twice counts
   twice, and space where its sides cross over is subtracted. Solids that meet face to face and share
   that face's outline are a single part.
-- Two solids that overlap all the way around an edge of both look, at that edge, like others that
-  only touch. If each is also cut in two by a ring of edges that are no easier to sort out, they can
-  be taken for one part.
+- Two solids that overlap all the way around an edge of both look, at that edge, like one part that
+  touches itself. They're told apart only if their other edges settle it (see NOTES.md).
 - A cavity may go unnoticed, if the solids that seal it only meet along edges or share no outlines.
   It then isn't counted as displaced. Other cavities are refused.
 
