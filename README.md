@@ -1,11 +1,17 @@
 # hull
 
-`hull` computes a triangle hull's volume and center of buoyancy below any level waterline, and finds
-the draft for a load. It works in wide integers and exact fractions, so each number that it prints
-is the exact answer, rounded once. Moving the hull or reordering its triangles changes no volume.
-It can also give the waterplane and initial stability.
+`hull` is a command for naval architects. It reads a hull as a closed mesh of triangles, prints its
+volume and center of buoyancy below any level waterline, and finds the draft for a load. It can also
+give the waterplane and initial stability.
 
-Build it with `stet build -o tmp/hull`.
+It works in wide integers and exact fractions, so each number that it prints is the exact answer,
+rounded once. Moving the hull or reordering its triangles changes no volume. A mesh with an open
+edge or inconsistent facing is refused. Some other mistakes in a mesh go unnoticed, so read
+[the limits](#limits) before you rely on a table.
+
+## Getting started
+Build the program with `stet build -o tmp/hull`. Then print the table for a 6 m skiff, with a row
+for every 0.25 m of draft:
 
     $ tmp/hull table examples/skiff.obj --step 0.25
      draft_m  volume_m3  displacement_t  center_x_m  center_y_m      kb_m
@@ -16,9 +22,13 @@ Build it with `stet build -o tmp/hull`.
     1.000000   5.591650        5.731441    2.316741    0.000000  0.582588
     1.100000   5.626667        5.767333    2.334308    0.000000  0.585341
 
+This finds where the skiff floats when it weighs 1.2 tonnes in all:
+
     $ tmp/hull draft examples/skiff.obj 1.2
      draft_m  volume_m3  displacement_t  center_x_m  center_y_m      kb_m
     0.363433   1.170738        1.200006    2.073309    0.000000  0.253888
+
+Without its last triangle, the skiff has a hole, and the edges around it are named:
 
     $ sed '$d' examples/skiff.obj | tmp/hull check -
     hull: the mesh has 3 faulty edges:
@@ -26,6 +36,7 @@ Build it with `stet build -o tmp/hull`.
       open edge (3500000, 0, 0) to (6000000, 0, 1100000), in triangle 14
       open edge (3500000, -800000, 250000) to (6000000, 0, 1100000), in triangle 17
 
+## Commands
 | Command | What it prints |
 |-|-|
 | `table MESH [--from M] [--to M] [--step M]` | A row for each draft, by default from the keel to the top in up to 20 round steps |
@@ -36,9 +47,10 @@ Build it with `stet build -o tmp/hull`.
 MESH is an OBJ or STL file with z up, or `-` for standard input. It's in micrometers unless `--units`
 says otherwise. Drafts are in meters above the mesh's lowest point, and loads are in tonnes. The
 center's x and y are in meters from the mesh's own origin, and `kb_m` is its height above the lowest
-point. `--density` is the water's, 1.025 t/m³ by default, and `--places` sets the decimal places, 6
-by default and up to 100. A sliver, whose corners are in line, has no area and changes no row, even
-if it's below the keel. A sheet with area, such as a centerboard, does set the lowest point.
+point. A draft above the hull's top gives the whole hull.
+
+`--density` sets the water's density, which is 1.025 t/m³ by default. `--places` sets the number of
+decimal places, which is 6 by default.
 
 The exit code is 1 if the mesh is refused or the hull sinks, 2 for a wrong option or a file that
 can't be read, and 3 if output was lost, as to a full disk or a closed pipe. A warning that can't be
@@ -53,23 +65,9 @@ every command and format, and is never guessed from the file. Here is the same s
      draft_m  volume_m3  displacement_t  center_x_m  center_y_m      kb_m
     0.363433   1.170738        1.200006    2.073309    0.000000  0.253888
 
-    $ sed '$d' examples/skiff_m.obj | tmp/hull check - --units m
-    hull: the mesh has 3 faulty edges:
-      open edge (3.5, 0, 0) to (3.5, -0.8, 0.25), in triangle 13
-      open edge (3.5, 0, 0) to (6, 0, 1.1), in triangle 14
-      open edge (3.5, -0.8, 0.25) to (6, 0, 1.1), in triangle 17
-
-It applies to the mesh alone, and to the points that a message names. Drafts, loads, the other
-options, every column and the 2,147 m limit on a hull's span keep their units.
-
-A coordinate may be written as `-0.85`, `3.500000` or `8.5e-01`. **It's never rounded, so it has to
-come to a whole number of micrometers,** or the mesh is refused. Have your exporter write at most six
-decimal places in meters, or three in millimeters.
-
-**So most binary STL files in meters are refused.** Their floats can't hold 0.85, and store
-0.85000002384... in its place. The only floats that are whole micrometers are multiples of 1/64 m or
-of 1/8 mm, which include whole millimeters in a file that's in millimeters. Export any other mesh as
-OBJ or text STL.
+The option applies only to the mesh, and to the points that a message names. Drafts, loads, the
+other options and every column keep their units. A coordinate may have any number of digits and an
+exponent, as in `-0.85`, `3.500000` or `8.5e-01`.
 
 ## The waterplane and initial stability
 `table`, `at` and `draft` print the rest of a hydrostatic table if you ask for it:
@@ -93,51 +91,97 @@ OBJ or text STL.
 | `--kg M` | `gmt_m`, `gml_m` | Each KM less KG |
 | | `mct_tm` | The moment to change trim by a centimeter, displacement × GMl / (100 × length) |
 
-The hull's length runs along x. It, Il and Ixy are the integrals of y², x² and xy over the
-waterplane, measured from its center. `--kg` is the center of gravity's height above the lowest
+The hull's length runs along x. The moments It, Il and Ixy are the integrals of y², x² and xy over
+the waterplane, measured from its center. `--kg` is the center of gravity's height above the lowest
 point, may be negative, and implies `--waterplane`. `--length M` needs `--kg`, and is the hull's
-span along x by default. A barge has no waterplane at draft 0, all of it at its deck's height, and
-none above that.
+span along x by default. There's no waterplane at draft 0 or above the hull's top, but a barge has
+all of it at its deck's height.
 
 With `--kg`, a row that has volume is stable if GMt > 0 and GMt × GMl > (Ixy / volume)², by the
 exact values. The first row that isn't is named on standard error after the last row, and the exit
-code is still 0. **This is stability at small angles only, with the center of gravity straight above
-or below the center of buoyancy.**
+code is still 0.
 
-## Parts that may overlap
-A mesh may have several parts, such as a hull, a keel and a tank. Their volumes and waterplanes are
-added, so any space that they share counts twice. If two parts' bounding boxes share some volume,
-`table`, `at` and `draft` warn of it on standard error, and `check` lists the parts. No exit code
-changes. For a barge with a tank in it, `check` prints:
+## Parts, sheets and slivers
+A mesh may have several **parts**, such as a hull, a keel and a tank. A part is a surface that's
+closed by itself. Solids that meet face to face and share that face's outline are one part. Any
+others are separate, however many edges they share.
 
+The parts' volumes and waterplanes are added, so any space that they share counts twice. Each part
+has a box, which is the smallest that holds it and has its edges along the axes. If two boxes share
+some volume, and don't just touch, `table`, `at` and `draft` warn of it on standard error, and
+`check` lists the parts. That doesn't change the exit code.
+
+    $ tmp/hull check examples/barge_with_tank_m.obj --units m
     the mesh is closed, but 2 parts may overlap:
-      part with triangle 1: 80.000000 m3, from (0, 0, 0) to (10000000, 4000000, 2000000)
-      part with triangle 13: 0.500000 m3, from (1000000, 1000000, 500000) to (2000000, 2000000, 1000000)
+      part with triangle 1: 80.000000 m3, from (0, 0, 0) to (10, 4, 2)
+      part with triangle 13: 0.500000 m3, from (1, 1, 0.5) to (2, 2, 1)
 
-Boxes that only touch don't count, and solids that touch only along edges are separate parts. A
-sheet, such as a two-sided sail or deck, encloses no volume, joins no solids and enlarges no box.
-The limits are:
-- Only boxes are compared, so parts that are listed may share no space.
-- A single part that passes through itself gets no warning. Space that it encloses twice counts
-  twice, and space where its sides cross over is subtracted. Solids that meet face to face and share
-  that face's outline are a single part.
-- Two solids that overlap all the way around an edge of both look, at that edge, like one part that
-  touches itself. They're told apart only if their other edges settle it (see NOTES.md).
+A **sheet** has two sides and no thickness, like a sail, a deck or a centerboard. It encloses no
+volume, joins no solids, enlarges no box and is never said to overlap. It does count toward the
+lowest point, the top and the default `--length`.
+
+A **sliver** is a triangle whose three corners are in line. It has no area and changes no row, even
+if it's below the keel.
+
+## Limits
+
+### Sizes and numbers
+- A hull may span up to 2,147 m along each axis, counting its slivers. It may lie anywhere that 64
+  bits of micrometers reach, whatever its file's unit.
+- **A coordinate is never rounded, so it has to come to a whole number of micrometers,** or the mesh
+  is refused. Have your exporter write at most six decimal places in meters, or three in millimeters.
+- **Most binary STL files in meters are refused for that reason.** Their floats are taken at their
+  exact values, and store 0.85 as 0.85000002384... The only floats that are whole micrometers are
+  multiples of 1/64 m or of 1/8 mm, which include whole millimeters in a file that's in millimeters.
+  In micrometers, they can't hold every whole number beyond 16.7 m. Export any other mesh as OBJ or
+  text STL.
+- Drafts, loads, densities, `--kg` and `--length` may have up to six decimal places. More are
+  refused, and not rounded. `--places` may be up to 100.
+
+### What can be miscounted with no warning
+- A solid that's exported two-sided is taken for sheets. Beside another solid, it counts as nothing.
+- An OBJ file that's cut short after a later solid's vertices loses that solid.
+- A single part may pass through itself. Space that it encloses twice counts twice, and space where
+  its sides cross over is subtracted.
+- Two solids that overlap all the way around an edge of both, as two L shapes can at their inner
+  corners, look there like one part that touches itself. They're told apart if their other edges
+  close them. Otherwise they're taken for one part, and the space that they share counts twice.
 - A cavity may go unnoticed, if the solids that seal it only meet along edges or share no outlines.
   It then isn't counted as displaced. Other cavities are refused.
 
+### What a message doesn't tell you
+- **The stability warning is about small angles only, with the center of gravity straight above or
+  below the center of buoyancy.**
+- The overlap warning only compares boxes, so parts that are listed may share no space.
+- When a hull sinks, the message rounds its capacity to the nearest, so that can exceed the load.
+  "About 0.000000 t" usually means that `--units` was forgotten.
+
+### Sheets that lie on a face
 **A sheet whose two sides have different triangles is refused if it can't be told from a face that
 it lies on.** The rule is that three faces may not coincide where two of them could be taken for
 solids that meet face to face. The exit code is 1, and a triangle there is named. Give the sheet's
 two sides the same triangles, or move it off the face. A sheet is accepted if its sides match, or if
 it shares no edge with the face.
 
-The rule's limit is that a file doesn't say which triangles were meant as a sheet:
-- It also refuses such a sheet where it does no harm, as on a single solid, and solids whose faces
-  lie three deep in the same way, as a doubled one does in the middle of others.
+A file doesn't say which triangles were meant as a sheet, and that has two effects:
+- The rule also refuses such a sheet where it does no harm, as on a single solid, and solids whose
+  faces lie three deep in the same way, as a doubled one does in the middle of others.
 - If such a sheet runs through a part, and lies on a face of one of its solids, the file may also
   read as solids that only touch. They're then taken for separate parts. That can add a warning, but
   hides no overlap.
+
+### Time and memory
+On four cores, a 300 m hull of two million triangles takes about 1 s and 470 MB for the usual table,
+or about 2.5 s and 850 MB with `--waterplane` or `--kg`. Comparing the boxes of 100,000 parts adds
+0.1 to 0.2 s in any order, or up to 1 s if they're long and interwoven. These cases are much slower:
+- A tie or an exactly neutral row needs the exact sums. They can take 10 s where the waterline cuts
+  40,000 triangles that all have different heights.
+- A flat, slanted sheet whose two sides have different triangles is slow at heights where there's no
+  hull. One of 4,000 long triangles takes 15 s, and the time grows with the square of their number.
+- A crowd of tall, thin parts that taper, each at its own heights, is also slow where there's no
+  hull. A crowd of 100,000 can take 50 s.
+- Thin, slanted solids with long triangles are slow too. A tilted disc of 80,000 triangles takes
+  about 10 s.
 
 ## How it works
 Each triangle adds the signed column between its wet part and the waterline (src/facet.stet). Whole
@@ -146,18 +190,6 @@ bounded first by their count, then to 64 and 512 binary places, and only then fo
 (src/sum.stet). A number is printed as soon as both bounds round to the same digits.
 The waterplane is summed in the same way, from the shadows of the triangles' wet parts
 (src/section.stet), and its bounds are carried through each formula (src/stability.stet).
-
-On four cores, a 300 m hull of two million triangles takes about 1 s and 470 MB for the usual table.
-Comparing the boxes of 100,000 parts (src/overlap.stet) adds 0.1 to 0.2 s in any order, or up to 1 s
-if they're long and interwoven. With `--waterplane` or `--kg`, that hull's table takes about 2.5 s
-and 850 MB.
-A tie or an exactly neutral row needs the exact sums, which can take 10 s where the waterline cuts
-40,000 triangles that all have different heights.
-
-Two shapes are slow, at heights where there's no hull. One is a flat, slanted sheet with no
-thickness, whose two sides have different triangles. 4,000 long triangles of that take 15 s, and the
-time grows with their square. The other is a crowd of tall, thin parts that taper, each at its own
-heights. 100,000 of those can take 50 s.
 
 ## What's proved, and what's tested
 The "exact" volume here is the sum of the columns between each triangle's wet part and the waterline
