@@ -1,11 +1,7 @@
 import ./mesh { Vertex }
-import ./model { Exact, fraction, whole }
+import ./model
 import ./shapes { Face, point }
-
-fn exact(sum: Sum, scale: Int) -> Exact {
-  value = sum.bounds(:exact).low
-  fraction(value.numerator, value.denominator.mul_int(scale))
-}
+import ./sum { exact }
 
 // The band is narrowed to the lowest and highest of the levels, and the water is at the other.
 fn expect_model(corners: [Vertex], levels: [Offset; 3]) {

@@ -48,8 +48,8 @@ test "every digit is the model's" (
 
 test "a center that's exactly halfway between two digits rounds up" {
   // The center is at (-1.5, 1.5, 0.5) micrometers, and the slanted sides give it in sevenths.
-  faces = shapes.cuboid(point(0, 0, 0), point(2, 3, 7)).map(face => {
-    shapes.map_corners(face, p => point(p.x - 3 + p.z, p.y, p.z))
+  faces = shapes.map_points(shapes.cuboid(point(0, 0, 0), point(2, 3, 7)), p => {
+    point(p.x - 3 + p.z, p.y, p.z)
   })
 
   center = reading_of(faces, 1, 6).center else panic("the hull is in the water")

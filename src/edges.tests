@@ -44,17 +44,17 @@ test "a mesh that was exported twice is faulty at every edge" {
 }
 
 // Shears the faces, so that no edge runs along an axis, and stretches them to nearly the limit.
-fn skewed(faces: [Face]) -> List<Face> {
-  faces.map(face => shapes.map_corners(face, p => {
+fn sheared(faces: [Face]) -> List<Face> {
+  shapes.map_points(faces, p => {
     point((3 * p.x + p.y) << 26, (3 * p.y - p.z) << 26, (3 * p.z + p.x) << 26)
-  }))
+  })
 }
 
 test "parts that share an edge have to face the same way" {
   first = cube(0, 0, 0, 2)
   second = each(cube(2, 2, 0, 2), cube(0, 2, 2, 2), cube(2, 0, -2, 2), cube(2, 0, 0, 2))
-  expect faults_of(skewed(first + second)).is_empty()
-  for faces in [first + shapes.inside_out(second), skewed(first + shapes.inside_out(second))] {
+  expect faults_of(sheared(first + second)).is_empty()
+  for faces in [first + shapes.inside_out(second), sheared(first + shapes.inside_out(second))] {
     faults = faults_of(faces)
     expect not faults.is_empty() and faults.all(fault => fault.kind == :overlap)
   }
@@ -62,7 +62,7 @@ test "parts that share an edge have to face the same way" {
 
 test "a fin with no thickness is sound" {
   fin: Face = [point(0, 0, 0), point(2, 0, 0), point(1, each(-1..=1), -3)]
-  expect faults_of(cube(0, 0, 0, 2) + [fin, flipped(fin)]).is_empty()
+  expect faults_of(cube(0, 0, 0, 2) + shapes.two_sided([fin])).is_empty()
 }
 
 type Corner = Int where 0 <= it < 5
@@ -89,7 +89,7 @@ test "the unbalanced edges of any triangles are those that a plain count finds" 
 
 test "an inside-out part is named though a fin joins it to the hull" {
   fin: Face = [point(0, 0, 0), point(9, 0, 0), point(0, -2, 0)]
-  faces = cube(0, 0, 0, 9) + shapes.inside_out(cube(-2, -2, -2, 2)) + [fin, flipped(fin)]
+  faces = cube(0, 0, 0, 9) + shapes.inside_out(cube(-2, -2, -2, 2)) + shapes.two_sided([fin])
   expect faults_of(faces).map(fault => (fault.kind, fault.triangle_numbers))
     == [(:inside_out, [13])]
 }

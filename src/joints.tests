@@ -1,12 +1,9 @@
-import random
 import ./hull { Hull, Rejection }
 import ./mesh { Point }
 import ./shapes { Face, cube, cuboid, inside_out, point, two_sided }
 
-fn mixed(faces: [Face], seed: u64) -> Mesh {
-  var rng = random.new(seed), changed = if seed % 2 == 0 { copy faces } else { inside_out(faces) }
-  rng.shuffle(edit changed)
-  shapes.to_mesh(changed)
+fn hull_in_any_order(faces: [Face], seed: u64) -> Hull {
+  Hull(shapes.to_mesh(shapes.shuffled(faces, seed, is_inward: seed % 2 == 1)))
 }
 
 // Returns the tops of the 4 µm cubes that would stand at these places.
@@ -16,9 +13,7 @@ fn tiles(places: [(Int, Int)]) -> List<Face> {
 
 // A sheet whose underside is tiled, and whose top joins its rim to one point.
 fn deck(places: [(Int, Int)], hub: Point) -> List<Face> {
-  runs = tiles(places).flat_map(tile => List.filled_by(3, i => (tile[i], tile[(i + 1) % 3])))
-  rim = runs.filter(((from, to)) => not runs.has((to, from)))
-  inside_out(tiles(places)) + rim.map(((from, to)) => [from, to, hub])
+  inside_out(tiles(places)) + shapes.fanned_from(hub, tiles(places))
 }
 
 fn wide_deck() -> List<Face> {
@@ -26,7 +21,7 @@ fn wide_deck() -> List<Face> {
 }
 
 test "a deck is refused though it overhangs on every side" (seed: u64) {
-  expect Hull(mixed(cube(0, 0, 0, 4) + wide_deck(), seed)) fails Rejection.sheet_on_face(_)
+  expect hull_in_any_order(cube(0, 0, 0, 4) + wide_deck(), seed) fails Rejection.sheet_on_face(_)
 }
 
 test "so are two that lie on the same face" (seed: u64) {
@@ -35,26 +30,31 @@ test "so are two that lie on the same face" (seed: u64) {
     deck([(0, 0), (4, 0)], point(1, 2, 4)),
     deck([(-4, -4), (0, -4), (4, -4), (-4, 0), (0, 0), (4, 0)], point(1, 2, 4)),
   ] {
-    expect Hull(mixed(cube(0, 0, 0, 4) + first + second, seed)) fails Rejection.sheet_on_face(_)
+    expect hull_in_any_order(cube(0, 0, 0, 4) + first + second, seed) fails Rejection.sheet_on_face(
+      _
+    )
   }
 }
 
 test "so is one that just covers two solids, which touch along an edge" (seed: u64) {
   [a, b, c, d] = [point(0, 0, 4), point(4, 0, 4), point(4, 4, 4), point(0, 4, 4)]
   floats = shapes.tetrahedron(a, c, b, point(4, 0, 0)) + shapes.tetrahedron(a, d, c, point(0, 4, 0))
-  expect Hull(mixed(floats + deck([(0, 0)], point(1, 2, 4)), seed)) fails Rejection.sheet_on_face(_)
-  expect Hull(mixed(floats + two_sided(tiles([(0, 0)])), seed)).overlapping.size == 2
+  expect hull_in_any_order(
+    floats + deck([(0, 0)], point(1, 2, 4)),
+    seed,
+  ) fails Rejection.sheet_on_face(_)
+  expect hull_in_any_order(floats + two_sided(tiles([(0, 0)])), seed).overlapping.size == 2
 }
 
 test "a deck that shares no edge with the face under it is accepted" (seed: u64) {
-  expect Hull(mixed(cube(0, 0, 1, 3) + wide_deck(), seed)).overlapping.is_empty()
+  expect hull_in_any_order(cube(0, 0, 1, 3) + wide_deck(), seed).overlapping.is_empty()
 }
 
 test "so is a part that leans on itself, even with a sheet in between" (seed: u64) {
   wall =
     cube(0, 0, 0, 4) + cube(4, 0, 0, 4) + cube(0, 0, 4, 4) + cuboid(point(4, 0, 4), point(12, 4, 8))
   for sheet in [[], two_sided(tiles([(0, 0), (4, 0), (8, 0)]))] {
-    expect Hull(mixed(wall + sheet, seed)).overlapping.is_empty()
+    expect hull_in_any_order(wall + sheet, seed).overlapping.is_empty()
   }
 }
 
@@ -63,6 +63,6 @@ test "so is a ring whose end is pushed into its start, and lies on a joint there
     ((x, y)) => cube(x, y, 0, 4)
   ) + cuboid(point(0, 1, 0), point(4, 8, 4))
   for mat in [[], two_sided(tiles([(8, 8)]))] {
-    expect Hull(mixed(ring + mat, seed)).overlapping.is_empty()
+    expect hull_in_any_order(ring + mat, seed).overlapping.is_empty()
   }
 }

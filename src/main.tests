@@ -5,7 +5,7 @@ import server/scenarios { CommandResult, run_command, start_command, write_file 
 import ./mesh { Point }
 import ./model { Exact, whole }
 import ./obj
-import ./shapes { Face, point, to_obj }
+import ./shapes { Face, edges_of, point, shuffled, to_obj }
 
 // This is 10 m long, 4 m wide and 2 m deep.
 fn barge() -> List<Face> {
@@ -176,18 +176,12 @@ test "doubled and inside-out parts are named, and no command measures them" with
   })
 }
 
-fn folded_box() -> List<Face> {
-  shapes.cube(0, 0, 0, 100).map(face => {
-    shapes.map_corners(face, p => if p == point(0, 0, 100) { point(1, 1, -20) } else { p })
-  })
-}
-
 test "a sheet and a folded hull are refused, each with its reason" with scenarios {
   sheet = barge()[0]
   with_barge(() => {
-    expect run_command("check -", input: to_obj([sheet, shapes.flipped(sheet)]))
+    expect run_command("check -", input: to_obj(shapes.two_sided([sheet])))
       == refused("the mesh encloses no volume")
-    expect run_command("check -", input: to_obj(folded_box()))
+    expect run_command("check -", input: to_obj(shapes.dented_cube(-20)))
       == refused("the mesh passes through itself, and is inside out between z = -20 and z = 0")
   })
 }
@@ -439,7 +433,7 @@ test "a keel that only touches, a second hull and a sail overlap nothing" with s
     point(4_000_000, 3_000_000, 8_000_000),
   ]
 
-  extra = each(keel(0) + shapes.moved(pontoon(), 0, 6_000_000, 0), [sail, shapes.flipped(sail)])
+  extra = each(keel(0) + shapes.moved(pontoon(), 0, 6_000_000, 0), shapes.two_sided([sail]))
   with_barge(() => {
     expect run_command("check -", input: to_obj(pontoon() + extra))
       == printed("the mesh is a sound hull")
@@ -473,8 +467,10 @@ test "parts that overlap still get their row, and a warning comes before a sinki
 test "a mesh that's refused gets no warning" with scenarios {
   command = each("check -", "table -", "at - 1", "draft - 1")
   with_barge(() => {
-    expect run_command(command, input: to_obj(folded_box() + shapes.cube(50, 50, 50, 10)))
-      == refused("the mesh passes through itself, and is inside out between z = -20 and z = 0")
+    expect run_command(
+      command,
+      input: to_obj(shapes.dented_cube(-20) + shapes.cube(50, 50, 50, 10)),
+    ) == refused("the mesh passes through itself, and is inside out between z = -20 and z = 0")
   })
 }
 
@@ -505,7 +501,7 @@ fn Piece.faces(self, shift: [i32; 3]) -> List<Face> {
   unit_faces: List<Face> = match @shape {
     :block => shapes.cube(0, 0, 0, 1)
     :wedge => shapes.tetrahedron(point(0, 0, 0), slope[0], slope[1], slope[2])
-    :sail => [slope, shapes.flipped(slope)]
+    :sail => shapes.two_sided([slope])
     :sleeve => shapes.sleeve(1)
   }
 
@@ -707,27 +703,22 @@ table Scale | size: Int {
 // Its lowest point is at z = 0.
 fn Craft.faces(self) -> List<Face> {
   size = @scale.size
-  var faces = shapes.lumpy_hull(@seed, size)
-    .map(face => shapes.map_corners(face, p => point(p.x + p.y, p.y, p.z)))
+  var faces = shapes.map_points(shapes.lumpy_hull(@seed, size), p => point(p.x + p.y, p.y, p.z))
   if @float_at is some(y) {
     // A box that has an edge in common with the hull, and overlaps it there, would be refused.
     float = shapes.cube(0, y * size, size, size)
-    if not edges_of(faces).has_any(edges_of(float)) { faces += float }
+    if not Set.of(edges_of(faces)).has_any(Set.of(edges_of(float))) { faces += float }
   }
 
   if not @has_sail { return faces }
 
   sail: Face = [point(0, 1, 0), point(size, 4 * size, 3 * size + 1), point(-size, 2, 6 * size)]
-  shapes.moved(faces, 0, 0, size) + [sail, shapes.flipped(sail)]
-}
-
-fn edges_of(faces: [Face]) -> Set<(Point, Point)> {
-  Set.of(faces.flat_map(face => List.filled_by(3, i => (face[i], face[(i + 1) % 3]))))
+  shapes.moved(faces, 0, 0, size) + shapes.two_sided([sail])
 }
 
 test "a box that overlaps the hull at an edge of both gets no waterplane" with scenarios {
   bare = Craft { seed: 65535, scale: :tiny, float_at: none, has_sail: false }
-  text = shuffled_obj(bare.faces() + shapes.cube(0, 0, 3, 3), bare.seed, false)
+  text = to_obj(shuffled(bare.faces() + shapes.cube(0, 0, 3, 3), bare.seed, false))
   with_barge(() => {
     expect run_command("table - --waterplane", input: text) == refused("""
       the mesh has 1 faulty edge:
@@ -759,12 +750,6 @@ fn expect_model_waterplane(line: Str, faces: [Face], keel: Int, density: Density
 
 type Shift = Int where -(1 << 62) <= it <= 1 << 62
 
-fn shuffled_obj(faces: [Face], seed: u64, is_inward: Bool) -> Text {
-  var rng = random.new(seed), mixed = if is_inward { shapes.inside_out(faces) } else { copy faces }
-  rng.shuffle(edit mixed)
-  to_obj(mixed)
-}
-
 test "the waterplane's digits are the model's, in any order and place, facing in or out" (
   craft: Craft,
   shift: [Shift; 3],
@@ -773,7 +758,7 @@ test "the waterplane's digits are the model's, in any order and place, facing in
   places: Places,
 ) with scenarios {
   faces = shapes.moved(craft.faces(), shift[0], shift[1], shift[2])
-  text = shuffled_obj(faces, craft.seed, is_inward)
+  text = to_obj(shuffled(faces, craft.seed, is_inward))
   density: Density = Density.units(1000 * Int(grams_per_liter) + 1)
   step = Meters.units(craft.scale.size)
   with_barge(() => {
@@ -797,7 +782,7 @@ test "the GMs and the moment to trim are the model's, for any loading" (
   places: Places,
 ) with scenarios {
   faces = craft.faces()
-  text = shuffled_obj(shapes.moved(faces, shift[0], shift[1], shift[2]), craft.seed, is_inward)
+  text = to_obj(shuffled(shapes.moved(faces, shift[0], shift[1], shift[2]), craft.seed, is_inward))
   xs = faces.flat_map(face => face.map(corner => corner.x)).sorted()
   span = whole(length?.units else (xs[xs.size - 1] - xs[0]))
   step = Meters.units(craft.scale.size)
@@ -858,8 +843,8 @@ test "a long table warns once, though it's stable at both ends" with scenarios {
 
 // This is 10 m long, and its length runs 4 along x for each 3 along y.
 fn slanted_barge(width: Int) -> List<Face> {
-  shapes.cuboid(point(0, 0, 0), point(10_000_000, width, 2_000_000)).map(face => {
-    shapes.map_corners(face, p => point((4 * p.x - 3 * p.y) / 5, (3 * p.x + 4 * p.y) / 5, p.z))
+  shapes.map_points(shapes.cuboid(point(0, 0, 0), point(10_000_000, width, 2_000_000)), p => {
+    point((4 * p.x - 3 * p.y) / 5, (3 * p.x + 4 * p.y) / 5, p.z)
   })
 }
 
@@ -889,9 +874,12 @@ test "a hull that's neutral about a slanted axis isn't stable, and a micrometer 
 
 test "a neutral hull is told from fractions that only add up exactly" with scenarios {
   // Leaning the deep barge leaves its KMs as they were, and its sides then give them in sevenths.
-  faces = shapes.cuboid(point(0, 0, 0), point(12_000_000, 6_000_000, 7_000_000)).map(face => {
-    shapes.map_corners(face, p => if p.z == 0 { p } else { point(p.x + 5, p.y + 3, p.z) })
-  })
+  faces = shapes.map_points(
+    shapes.cuboid(point(0, 0, 0), point(12_000_000, 6_000_000, 7_000_000)),
+    p => {
+      if p.z == 0 { p } else { point(p.x + 5, p.y + 3, p.z) }
+    },
+  )
 
   with_barge(() => {
     expect run_command("at - 1 --kg 3.5", input: to_obj(faces)).stderr == unstable_at(1)
@@ -937,7 +925,7 @@ test "the warning is the model's, on either side of the closest call" (
   places: Places,
 ) with scenarios {
   faces = craft.faces()
-  text = shuffled_obj(shapes.moved(faces, shift[0], shift[1], shift[2]), craft.seed, is_inward)
+  text = to_obj(shuffled(shapes.moved(faces, shift[0], shift[1], shift[2]), craft.seed, is_inward))
   step = Meters.units(craft.scale.size)
   rows = List
     .filled_by(5, index => step * index)
@@ -957,8 +945,8 @@ test "the warning is the model's, on either side of the closest call" (
 
 test "a waterplane whose halves only cancel has no center, and leaves the KMs at KB"
     with scenarios {
-  bow_tie = shapes.cube(0, 0, 3_000_000, 1_000_000).map(face => {
-    shapes.map_corners(face, p => if p.x == 0 { p } else { point(p.x, 1_000_000 - p.y, p.z) })
+  bow_tie = shapes.map_points(shapes.cube(0, 0, 3_000_000, 1_000_000), p => {
+    if p.x == 0 { p } else { point(p.x, 1_000_000 - p.y, p.z) }
   })
 
   with_barge(() => {
@@ -1148,7 +1136,7 @@ test "a fold's heights are in the file's units" with scenarios {
   with_barge(() => {
     expect run_command(
       "check - --units mm",
-      input: to_obj(shapes.moved(folded_box(), 0, 0, 5), :mm),
+      input: to_obj(shapes.moved(shapes.dented_cube(-20), 0, 0, 5), :mm),
     )
       == refused(
         "the mesh passes through itself, and is inside out between z = -0.015 and z = 0.005"
@@ -1253,7 +1241,7 @@ test "a ring of shared edges doesn't hide an overlap" (seed: u64, is_inward: Boo
     2.000000  21.708333       22.251042    3.491363    3.491363  1.504319
     """)
   with_barge(() => {
-    expect run_command("at - 2", input: shuffled_obj(covered_hull(), seed, is_inward))
+    expect run_command("at - 2", input: to_obj(shuffled(covered_hull(), seed, is_inward)))
       == CommandResult { ..row, stderr: warning(2) }
     expect run_command("check - --units m", input: to_obj(covered_hull(), :m)) == printed("""
       the mesh is closed, but 2 parts may overlap:

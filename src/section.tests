@@ -1,22 +1,18 @@
 import ./hull { Hull }
 import ./mesh { max_span }
-import ./model { Exact, whole }
+import ./model { whole }
 import ./shapes { Face, point }
-
-fn exactly(sum: Sum) -> Exact {
-  value = sum.bounds(:exact).low
-  model.fraction(value.numerator, value.denominator.mul_int(24))
-}
+import ./sum { exact }
 
 fn expect_model(found: Section, faces: [Face], draft: Int) {
   origin = shapes.to_mesh(faces).origin
   plane = model.waterplane_at(shapes.moved(faces, -origin.x, -origin.y, -origin.z), draft)
   center = plane.center else [whole(0), whole(0)]
   (x, y) = (plane.area.mul(center[0]), plane.area.mul(center[1]))
-  expect [exactly(found.area), exactly(found.x), exactly(found.y)] == [plane.area, x, y]
-  expect exactly(found.xx) == plane.il.add(x.mul(center[0]))
-  expect exactly(found.yy) == plane.it.add(y.mul(center[1]))
-  expect exactly(found.xy) == plane.ixy.add(x.mul(center[1]))
+  expect [exact(found.area, 24), exact(found.x, 24), exact(found.y, 24)] == [plane.area, x, y]
+  expect exact(found.xx, 24) == plane.il.add(x.mul(center[0]))
+  expect exact(found.yy, 24) == plane.it.add(y.mul(center[1]))
+  expect exact(found.xy, 24) == plane.ixy.add(x.mul(center[1]))
 }
 
 test "a section is the model's, from any range that holds its waterline" (
@@ -47,6 +43,6 @@ test "a level face is dry until the water is over it" {
   ship = Hull(shapes.to_mesh(shapes.cube(0, 0, 0, 2) + shapes.cube(5, 0, 2, 3)))
   for draft, area in [0, 4, 4, 9, 9, 9] {
     slicer = ship.slicer().narrowed(i32(draft), 5)
-    expect exactly(slicer.section(i32(draft)).area) == whole(area)
+    expect exact(slicer.section(i32(draft)).area, 24) == whole(area)
   }
 }

@@ -11,6 +11,15 @@ pub fn map_corners<T>(face: Face, f: fn(Point) -> T) -> [T; 3] {
   [f(face[0]), f(face[1]), f(face[2])]
 }
 
+pub fn map_points(faces: [Face], f: fn(Point) -> Point) -> List<Face> {
+  faces.map(face => map_corners(face, f))
+}
+
+// Returns each face's edges, in the direction that it runs along them.
+pub fn edges_of(faces: [Face]) -> List<(Point, Point)> {
+  faces.flat_map(face => List.filled_by(3, i => (face[i], face[(i + 1) % 3])))
+}
+
 pub fn to_vertices(face: Face) -> [Vertex; 3] {
   map_corners(face, p => Vertex { x: i32(p.x), y: i32(p.y), z: i32(p.z) })
 }
@@ -58,6 +67,19 @@ pub fn inside_out(faces: [Face]) -> List<Face> { faces.map(face => flipped(face)
 
 pub fn two_sided(faces: [Face]) -> List<Face> { faces + inside_out(faces) }
 
+// Returns the same surface in another order, and inside out if `is_inward`.
+pub fn shuffled(faces: [Face], seed: u64, is_inward: Bool = false) -> List<Face> {
+  var rng = random.new(seed), changed = if is_inward { inside_out(faces) } else { copy faces }
+  rng.shuffle(edit changed)
+  changed
+}
+
+// Covers the same outline as `tiles`, by joining each edge of their rim to `hub`.
+pub fn fanned_from(hub: Point, tiles: [Face]) -> List<Face> {
+  runs = edges_of(tiles)
+  runs.filter(((from, to)) => not runs.has((to, from))).map(((from, to)) => [from, to, hub])
+}
+
 // This faces outward if a, b and c run counterclockwise when seen from d.
 pub fn tetrahedron(a: Point, b: Point, c: Point, d: Point) -> List<Face> {
   [[a, c, b], [a, b, d], [b, c, d], [c, a, d]]
@@ -84,7 +106,7 @@ pub fn cube(x: Int, y: Int, z: Int, size: Int) -> List<Face> {
 
 // This is the same cube as `cube(0, 0, 0, size)`, but four of its sides have the other diagonal.
 pub fn mirrored_cube(size: Int) -> List<Face> {
-  inside_out(cube(0, 0, 0, size).map(face => map_corners(face, p => point(size - p.x, p.y, p.z))))
+  inside_out(map_points(cube(0, 0, 0, size), p => point(size - p.x, p.y, p.z)))
 }
 
 // A square tube along x with no thickness, whose inside and outside have different triangles.
@@ -96,8 +118,13 @@ pub fn sleeve(size: Int) -> List<Face> {
 
 // A cube whose sides cross over halfway up. Its upper half is inside out, so its total volume is 0.
 pub fn twisted_cube(size: Int) -> List<Face> {
-  cube(0, 0, 0, size)
-    .map(face => map_corners(face, p => if p.z == 0 { p } else { point(p.x, size - p.y, p.z) }))
+  map_points(cube(0, 0, 0, size), p => if p.z == 0 { p } else { point(p.x, size - p.y, p.z) })
+}
+
+// A 100 µm cube whose first corner on deck has been moved to the height `z`. Below 0, that folds
+// the deck through the bottom.
+pub fn dented_cube(z: Int) -> List<Face> {
+  map_points(cube(0, 0, 0, 100), p => if p == point(0, 0, 100) { point(1, 1, z) } else { p })
 }
 
 // Halves a triangle's first edge, and closes the gap with a sliver, as a mesh repair tool might.
@@ -109,11 +136,11 @@ pub fn with_sliver(face: Face) -> List<Face> {
 }
 
 pub fn moved(faces: [Face], x: Int, y: Int, z: Int) -> List<Face> {
-  faces.map(face => map_corners(face, p => point(p.x + x, p.y + y, p.z + z)))
+  map_points(faces, p => point(p.x + x, p.y + y, p.z + z))
 }
 
 pub fn scaled(faces: [Face], factor: Int) -> List<Face> {
-  faces.map(face => map_corners(face, p => point(factor * p.x, factor * p.y, factor * p.z)))
+  map_points(faces, p => point(factor * p.x, factor * p.y, factor * p.z))
 }
 
 // Returns a lumpy hull with its keel at z = 0, and about four times `size` across. Each of its

@@ -40,7 +40,7 @@ fn Part.faces(self) -> List<Face> {
     :outward => outward
     :inward => shapes.inside_out(outward)
     :doubled => outward + outward
-    :two_sided => outward + shapes.inside_out(outward)
+    :two_sided => shapes.two_sided(outward)
   }
 }
 
@@ -70,15 +70,18 @@ fn skewed(p: Point, seed: u64, size: Int) -> Point {
   )
 }
 
-fn scrambled_faults(faces: [Face], seed: u64, size: Int) -> List<Fault> {
-  var rng = random.new(seed)
-  var changed = faces.map(face => shapes.map_corners(face, p => skewed(p, seed, size)))
-  rng.shuffle(edit changed)
-  edges.inspect(shapes.to_mesh(changed)).faults
+fn skewed_faces(faces: [Face], seed: u64, size: Int) -> List<Face> {
+  shapes.map_points(faces, p => skewed(p, seed, size))
 }
 
+fn scrambled(faces: [Face], seed: u64, size: Int, is_inward: Bool = false) -> Mesh {
+  shapes.to_mesh(shapes.shuffled(skewed_faces(faces, seed, size), seed, is_inward))
+}
+
+fn faults_of(surface: Mesh) -> List<Fault> { edges.inspect(surface).faults }
+
 fn expect_faults_by_weight(parts: [Part], seed: u64, size: Int) {
-  faults = scrambled_faults(parts.flat_map(piece => piece.faces()), seed, size)
+  faults = faults_of(scrambled(parts.flat_map(piece => piece.faces()), seed, size))
   var expected = Set<(Point, Point)>()
   for piece in parts {
     corners = piece.cell().corners()
@@ -177,7 +180,7 @@ fn expect_sound_if_alike(facings: [Facing], seed: u64) {
     slivered(faces, seed),
     slivered(recut(faces, seed), seed),
   ] {
-    expect scrambled_faults(cut, seed, 1 << 21).is_empty() == is_sound
+    expect faults_of(scrambled(cut, seed, 1 << 21)).is_empty() == is_sound
   }
 }
 
@@ -197,13 +200,10 @@ test "blocks are sound just when all count once and face one way, however they'r
 
 test "slivers don't change whether any parts are sound" (parts: Parts, seed: u64) {
   for chosen in [copy parts, parts.map(piece => Part { ..piece, facing: :outward })] {
-    faces = chosen.flat_map(piece => piece.faces()).map(face => {
-      shapes.map_corners(face, p => point(4 * p.x, 4 * p.y, 4 * p.z))
-    })
-
-    faults = scrambled_faults(slivered(faces, seed), seed, 1 << 24)
-    if scrambled_faults(faces, seed, 1).is_empty() {
-      large = faces.map(face => shapes.map_corners(face, p => skewed(p, seed, 1 << 24)))
+    faces = shapes.scaled(chosen.flat_map(piece => piece.faces()), 4)
+    faults = faults_of(scrambled(slivered(faces, seed), seed, 1 << 24))
+    if faults_of(scrambled(faces, seed, 1)).is_empty() {
+      large = skewed_faces(faces, seed, 1 << 24)
       expect faults.all(fault => is_doubled_cut(fault, large))
     } else {
       expect not faults.is_empty()
@@ -234,15 +234,15 @@ test "a cavity is refused if it's sealed by solids that meet face to face" {
     .flat_map(piece => piece.faces())
   blocks = List.filled_by(27, i => shapes.moved(block, i % 3, i / 3 % 3, i / 9))
   hollow = blocks[..13] + blocks[14..]
-  expect scrambled_faults(blocks.flatten(), 0, 1).is_empty()
-  expect scrambled_faults(hollow.flatten(), 0, 1).map(fault => fault.kind) == [:inside_out]
+  expect faults_of(scrambled(blocks.flatten(), 0, 1)).is_empty()
+  expect faults_of(scrambled(hollow.flatten(), 0, 1)).map(fault => fault.kind) == [:inside_out]
 }
 
 test "so is one whose solids cut those faces into different triangles" {
   blocks = List.filled_by(27, i => shapes.cube(i % 3, i / 3 % 3, i / 9, 1))
   hollow = blocks[..13] + blocks[14..]
-  expect scrambled_faults(blocks.flatten(), 0, 1).is_empty()
-  expect scrambled_faults(hollow.flatten(), 0, 1).map(fault => fault.kind) == [:inside_out]
+  expect faults_of(scrambled(blocks.flatten(), 0, 1)).is_empty()
+  expect faults_of(scrambled(hollow.flatten(), 0, 1)).map(fault => fault.kind) == [:inside_out]
 }
 
 test "so is one under a lid that shares only the outer edges of its cup's rim" {
@@ -254,13 +254,24 @@ test "so is one under a lid that shares only the outer edges of its cup's rim" {
     faces.extend([[b, a, point(3, 3, 0)], [a, b, c], [a, c, d], [d, c, point(3, 3, 1)]])
   }
 
-  expect scrambled_faults(faces, 0, 1).map(fault => fault.kind) == [:inside_out]
+  expect faults_of(scrambled(faces, 0, 1)).map(fault => fault.kind) == [:inside_out]
 }
 
-// Each part's volume, box and whether it's a sheet, in an order that isn't the file's.
-fn summary(parts: [Shell]) -> List<Text> {
-  parts.map(shell => "{shell.volume} {shell.extent} {shell.is_sheet}").sorted()
+// What's known of a part, apart from its triangles' numbers.
+data Summary { volume: i128, low: Point, high: Point, is_sheet: Bool }
+
+// Measures the boxes from `origin`.
+fn summaries(parts: [Shell], origin: Point) -> List<Summary> {
+  in_order(parts.map(part => Summary {
+    volume: part.volume,
+    low: origin.plus(part.extent.low),
+    high: origin.plus(part.extent.high),
+    is_sheet: part.is_sheet,
+  }))
 }
+
+// This order doesn't depend on the file's.
+fn in_order(parts: [Summary]) -> List<Summary> { parts.sorted_by(part => "{part}") }
 
 fn parts_of(faces: [Face]) -> List<Shell> { edges.inspect(shapes.to_mesh(faces)).parts }
 
@@ -274,10 +285,7 @@ fn expect_sheet_and_twist(seed: u64) {
   for (faces, is_sheet) in [(shapes.sleeve(12), true), (shapes.twisted_cube(12), false)] {
     cut = slivered(recut(faces, seed), seed)
     for size in [1, 1 << 23] {
-      found = edges.inspect(
-        shapes.to_mesh(cut.map(face => shapes.map_corners(face, p => skewed(p, seed, size))))
-      )
-
+      found = edges.inspect(shapes.to_mesh(skewed_faces(cut, seed, size)))
       if not is_sheet and shares_edge_at_twist(cut) {
         expect not found.faults.is_empty() and found.faults.all(fault => fault.kind == :overlap)
       } else {
@@ -303,19 +311,21 @@ test "reordering and shifting change no part, even where solids and sheets touch
   seed: u64,
   shift: [i32; 3],
 ) {
-  tetrahedra = cells
-    .flat_map(piece => Part { ..piece, facing: sound(piece.facing) }.faces())
-    .map(face => shapes.map_corners(face, p => point(12 * p.x, 12 * p.y, 12 * p.z)))
+  tetrahedra = shapes.scaled(
+    cells.flat_map(piece => Part { ..piece, facing: sound(piece.facing) }.faces()),
+    12,
+  )
   blocks = List.filled_by(facings.size, i => block_faces(sound(facings[i]), i)).flatten()
+  zero = point(0, 0, 0)
   var rng = random.new(seed)
   for whole in [tetrahedra, blocks] {
     for cut in [whole, recut(whole, seed), slivered(whole, seed)] {
-      faces = cut.map(face => shapes.map_corners(face, p => skewed(p, seed, 1)))
+      faces = skewed_faces(cut, seed, 1)
       var moved = shapes.moved(faces, shift[0], shift[1], shift[2])
       rng.shuffle(edit moved)
       (before, after) = (parts_of(faces), parts_of(moved))
-      expect summary(after) == summary(before)
-      expect summary(overlap.find(after)) == summary(overlap.find(before))
+      expect summaries(after, zero) == summaries(before, zero)
+      expect summaries(overlap.find(after), zero) == summaries(overlap.find(before), zero)
     }
   }
 }
@@ -411,40 +421,27 @@ fn merged(bodies: [Body]) -> List<Body> {
   parts
 }
 
-// Returns the faces skewed and shuffled, and for half of the seeds facing inward.
-fn scrambled(faces: [Face], seed: u64) -> List<Face> {
-  var rng = random.new(seed)
-  var changed = faces.map(face => shapes.map_corners(face, p => skewed(p, seed, 1 << 19)))
-  rng.shuffle(edit changed)
-  if seed % 2 == 0 { changed } else { shapes.inside_out(changed) }
+// This skews the grid of bricks to nearly the limit on a hull's span.
+const grid_skew = 1 << 19
+
+// The parts that aren't sheets, in the file's own coordinates.
+fn solids_of(surface: Mesh) -> List<Summary> {
+  summaries(edges.inspect(surface).parts, surface.origin).filter(part => not part.is_sheet)
 }
 
-// The volumes and boxes of those that aren't sheets, in the file's own coordinates.
-fn solids(surface: Mesh, parts: [Shell]) -> List<Text> {
-  parts
-    .filter(shell => not shell.is_sheet)
-    .map(shell => {
-      (low, high) = (surface.origin.plus(shell.extent.low), surface.origin.plus(shell.extent.high))
-      "{shell.volume.abs()} from {low.text(:um)} to {high.text(:um)}"
-    })
-    .sorted()
-}
-
-fn expected_solids(bodies: [Body], seed: u64) -> List<Text> {
-  merged(bodies)
-    .flat_map(body => {
-      alone = shapes.to_mesh(scrambled(body.faces, seed))
-      solids(alone, [Shell(alone, List.filled_by(body.faces.size, index => u32(index)))])
-    })
-    .sorted()
+fn expected_solids(bodies: [Body], seed: u64) -> List<Summary> {
+  in_order(merged(bodies).flat_map(body => {
+    alone = scrambled(body.faces, seed, grid_skew, is_inward: seed % 2 == 1)
+    summaries([Shell(alone, List.filled_by(body.faces.size, index => u32(index)))], alone.origin)
+  }))
 }
 
 fn expect_parts(bodies: [Body], sheets: [Face], seed: u64) {
   faces = bodies.flat_map(body => body.faces)
   for cut in [faces, recut(faces, seed), slivered(faces, seed)] {
-    surface = shapes.to_mesh(scrambled(cut + sheets, seed))
+    surface = scrambled(cut + sheets, seed, grid_skew, is_inward: seed % 2 == 1)
     expect Hull(surface) succeeds
-    expect solids(surface, edges.inspect(surface).parts) == expected_solids(bodies, seed)
+    expect solids_of(surface) == expected_solids(bodies, seed)
   }
 }
 
@@ -487,8 +484,7 @@ fn drawn_side(place: Brick, axis: Int, edit rng: random.Rng) -> List<Face> {
   start = grid_point(place.low)
   steps = List.filled_by(3, i => if i == axis { 0 } else { rng.between(1, 11) })
   hub = point(start.x + steps[0], start.y + steps[1], start.z + steps[2])
-  runs = tiles.flat_map(tile => List.filled_by(3, i => (tile[i], tile[(i + 1) % 3])))
-  runs.filter(((from, to)) => not runs.has((to, from))).map(((from, to)) => [from, to, hub])
+  shapes.fanned_from(hub, tiles)
 }
 
 fn Sheet.faces(self) -> List<Face> { @front + shapes.inside_out(@back) }
@@ -515,29 +511,22 @@ test "sheets change no part, if their sides match or they lie on no face" (seed:
   expect_parts(bodies, sheets, seed)
 }
 
-// Returns each solid part's volume and box.
-fn sizes(surface: Mesh) -> List<(i128, Point, Point)> {
-  edges.inspect(surface).parts.filter(shell => not shell.is_sheet).map(shell => {
-    (
-      shell.volume.abs(),
-      surface.origin.plus(shell.extent.low),
-      surface.origin.plus(shell.extent.high),
-    )
-  })
-}
-
 fn is_within(a: Point, b: Point) -> Bool { a.x <= b.x and a.y <= b.y and a.z <= b.z }
+
+fn Summary.fits_in(self, whole: Summary) -> Bool {
+  @volume.abs() < whole.volume.abs() and is_within(whole.low, @low) and is_within(@high, whole.high)
+}
 
 fn expect_no_sheet_joins(seed: u64) {
   var rng = random.new(seed)
   bodies = stacked_bricks(edit rng).map(brick => brick.body(edit rng))
   faces = bodies.flat_map(body => body.faces)
-  expected = sizes(shapes.to_mesh(scrambled(faces, seed)))
+  expected = solids_of(scrambled(faces, seed, grid_skew, is_inward: seed % 2 == 1))
   for _ in 0..8 {
     sheets = List.filled_by(1 + rng.below(2), _ => drawn_sheet(edit rng).faces()).flatten()
-    surface = shapes.to_mesh(scrambled(faces + sheets, seed))
+    surface = scrambled(faces + sheets, seed, grid_skew, is_inward: seed % 2 == 1)
     _ = Hull(surface) catch _ { continue }
-    found = sizes(surface)
+    found = solids_of(surface)
     gone = expected.filter(whole => not found.has(whole))
     added = found.filter(piece => not expected.has(piece))
 
@@ -545,9 +534,7 @@ fn expect_no_sheet_joins(seed: u64) {
     // which they don't. Nothing else may change.
     expect (gone.is_empty() and added.is_empty())
       or (added.size > gone.size and found.size <= bodies.size)
-    expect added.all(((volume, low, high)) => {
-      gone.any(whole => volume < whole.0 and is_within(whole.1, low) and is_within(high, whole.2))
-    })
+    expect added.all(piece => gone.any(whole => piece.fits_in(whole)))
   }
 }
 
@@ -580,11 +567,11 @@ test "solids that lean on each other in a loop aren't one part" {
 
   // The last is made longer than the one above it.
   bodies[5] = Body {
-    faces: bodies[5].faces.map(face => shapes.map_corners(face, p => if p.x == 204 {
+    faces: shapes.map_points(bodies[5].faces, p => if p.x == 204 {
       point(216, p.y, p.z)
     } else {
       p
-    })),
+    }),
     outlines: copy bodies[5].outlines[..1],
   }
 
@@ -613,15 +600,16 @@ fn spurred_elbow(size: Int) -> List<Face> {
 test "solids stay apart though they overlap all around an edge of both" (seed: u64) {
   turned = spurred_elbow(9).map(face => shapes.map_corners(face, p => point(-p.x, -p.y, p.z)))
   found = [spurred_elbow(5), turned, spurred_elbow(5) + turned].map(faces => {
-    surface = shapes.to_mesh(scrambled(faces, seed))
+    surface = scrambled(faces, seed, grid_skew, is_inward: seed % 2 == 1)
     expect Hull(surface) succeeds
-    solids(surface, edges.inspect(surface).parts)
+    solids_of(surface)
   })
 
-  expect found[2] == (found[0] + found[1]).sorted() and found[2].size == 8
+  expect found[2] == in_order(found[0] + found[1]) and found[2].size == 8
 }
 
 test "a hollow that's open along one edge isn't a cavity" {
   blocks = List.filled_by(27, i => shapes.cube(i % 3, i / 3 % 3, i / 9, 1))
-  expect scrambled_faults((blocks[..9] + blocks[10..13] + blocks[14..]).flatten(), 0, 1).is_empty()
+  expect faults_of(scrambled((blocks[..9] + blocks[10..13] + blocks[14..]).flatten(), 0, 1))
+    .is_empty()
 }

@@ -1,7 +1,15 @@
+import ./model { Exact }
+
+// Returns the sum over `divisor`, in the form that the model's answers have.
+pub fn exact(sum: Sum, divisor: Int) -> Exact {
+  value = sum.bounds(:exact).low
+  model.fraction(value.numerator, value.denominator.mul_int(divisor))
+}
+
 data Term { numerator: Int, factor: Int, divisor: Divisor, is_squared: Bool }
 
 test "the bounds enclose the exact sum, and are tight" (terms: List<Term>) {
-  var sum = Sum(), exact = Ratio(7)
+  var sum = Sum(), expected = Ratio(7)
   sum.add_whole(Wide(7))
   for term in terms {
     numerator = Wide(term.numerator).times(term.factor)
@@ -13,7 +21,7 @@ test "the bounds enclose the exact sum, and are tight" (terms: List<Term>) {
       sum.add(numerator, term.divisor)
     }
 
-    exact = exact.plus(value)
+    expected = expected.plus(value)
   }
 
   widths = [
@@ -23,7 +31,7 @@ test "the bounds enclose the exact sum, and are tight" (terms: List<Term>) {
   ]
   for (precision, width) in widths {
     found = sum.bounds(precision)
-    expect found.low.compare(exact) <= 0 and found.high.compare(exact) >= 0
+    expect found.low.compare(expected) <= 0 and found.high.compare(expected) >= 0
     expect found.high.compare(found.low.plus(width)) <= 0
   }
 }

@@ -54,7 +54,7 @@ test "an area that dips below zero between two corners is found, and one that to
 
 test "a slanted fin with no thickness is sound, though its area is only ever rounded" {
   fin: Face = [point(0, 0, 0), point(11, 3, 7), point(2, 13, 23)]
-  expect negative_slab([fin, shapes.flipped(fin)], 23) is none
+  expect negative_slab(shapes.two_sided([fin]), 23) is none
 }
 
 test "facets with the same heights all count, though their shadows are too large to add" {
