@@ -27,7 +27,7 @@ test "any tetrahedron's moments are exactly the model's" (
 
 type Small = Offset where it <= 4
 
-test "so are they when corners and waterlines are often level" (
+test "moments are the model's when corners and waterlines are often level" (
   corners: [(Small, Small, Small); 4],
   levels: [Small; 3],
 ) {

@@ -34,7 +34,7 @@ fn model_reading(faces: [Face], keel: Int, draft: Int, places: Places) -> Readin
   Reading { volume, displacement, center }
 }
 
-test "every digit is the model's" (
+test "every digit of a volume, a displacement and a center is the model's" (
   seed: u64,
   scale: Scale,
   depth: u32,

@@ -94,13 +94,13 @@ test "an inside-out part is named though a fin joins it to the hull" {
     == [(:inside_out, [13])]
 }
 
-test "so is one that's joined by a fin whose two sides have different triangles" {
+test "an inside-out part is named though its fin's two sides have different triangles" {
   [a, b, c, d] = [point(0, 0, 0), point(9, 0, 0), point(2, 0, -3), point(0, 0, -3)]
   fin: List<Face> = [[a, b, c], [a, c, d], [b, a, d], [b, d, c]]
   expect_judged_apart(cube(0, 0, 0, 9) + fin, cube(0, 0, -5, 2))
 }
 
-test "so is one that meets the hull along a sliver" {
+test "an inside-out part is named though it meets the hull along a sliver" {
   var faces = shapes.cuboid(point(0, 0, 0), point(2, 9, 9))
   [from, far, to] = faces.remove(0)
   middle = point(1, 0, 0)

@@ -24,7 +24,7 @@ test "a deck is refused though it overhangs on every side" (seed: u64) {
   expect hull_in_any_order(cube(0, 0, 0, 4) + wide_deck(), seed) fails Rejection.sheet_on_face(_)
 }
 
-test "so are two that lie on the same face" (seed: u64) {
+test "two decks that lie on the same face are refused" (seed: u64) {
   second = deck([(0, 0), (0, 4)], point(1, 5, 4))
   for first in [
     deck([(0, 0), (4, 0)], point(1, 2, 4)),
@@ -36,7 +36,7 @@ test "so are two that lie on the same face" (seed: u64) {
   }
 }
 
-test "so is one that just covers two solids, which touch along an edge" (seed: u64) {
+test "a deck is refused though it just covers two solids that touch along an edge" (seed: u64) {
   [a, b, c, d] = [point(0, 0, 4), point(4, 0, 4), point(4, 4, 4), point(0, 4, 4)]
   floats = shapes.tetrahedron(a, c, b, point(4, 0, 0)) + shapes.tetrahedron(a, d, c, point(0, 4, 0))
   expect hull_in_any_order(
@@ -50,7 +50,7 @@ test "a deck that shares no edge with the face under it is accepted" (seed: u64)
   expect hull_in_any_order(cube(0, 0, 1, 3) + wide_deck(), seed).overlapping.is_empty()
 }
 
-test "so is a part that leans on itself, even with a sheet in between" (seed: u64) {
+test "a part that leans on itself is accepted, even with a sheet in between" (seed: u64) {
   wall =
     cube(0, 0, 0, 4) + cube(4, 0, 0, 4) + cube(0, 0, 4, 4) + cuboid(point(4, 0, 4), point(12, 4, 8))
   for sheet in [[], two_sided(tiles([(0, 0), (4, 0), (8, 0)]))] {
@@ -58,7 +58,7 @@ test "so is a part that leans on itself, even with a sheet in between" (seed: u6
   }
 }
 
-test "so is a ring whose end is pushed into its start, and lies on a joint there" (seed: u64) {
+test "a ring is accepted though its end is pushed into its start, and lies on a joint" (seed: u64) {
   ring = [(0, 0), (4, 0), (8, 0), (8, 4), (8, 8), (4, 8), (0, 8)].flat_map(
     ((x, y)) => cube(x, y, 0, 4)
   ) + cuboid(point(0, 1, 0), point(4, 8, 4))

@@ -917,7 +917,7 @@ fn tipping_kg(afloat: model.Afloat) -> Int {
   unstable
 }
 
-test "the warning is the model's, on either side of the closest call" (
+test "the stability warning is the model's, on either side of the closest call" (
   craft: Craft,
   shift: [Shift; 3],
   is_inward: Bool,
@@ -1077,7 +1077,7 @@ test "the limit on a hull's span is the same length in any unit" with scenarios 
   })
 }
 
-test "any other unit is a wrong option" with scenarios {
+test "a unit other than um, mm or m is a wrong option" with scenarios {
   command = each("check barge.obj", "table barge.obj", "at barge.obj 1", "draft barge.obj 1")
   with_barge(() => {
     for option in ["--units ft", "--units cm", "--units M", "--units 1", "--units=", "--units"] {

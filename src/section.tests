@@ -26,7 +26,7 @@ test "a section is the model's, from any range that holds its waterline" (
   expect_model(ship.slicer().narrowed(levels[0], levels[2]).section(levels[1]), faces, levels[1])
 }
 
-test "the widest numbers fit" {
+test "the largest tetrahedron's sections fit the integers" {
   faces = shapes.tetrahedron(
     point(max_span, max_span, 0),
     point(max_span, 0, max_span - 2),

@@ -238,14 +238,14 @@ test "a cavity is refused if it's sealed by solids that meet face to face" {
   expect faults_of(scrambled(hollow.flatten(), 0, 1)).map(fault => fault.kind) == [:inside_out]
 }
 
-test "so is one whose solids cut those faces into different triangles" {
+test "a cavity is refused though the solids that seal it cut their shared faces differently" {
   blocks = List.filled_by(27, i => shapes.cube(i % 3, i / 3 % 3, i / 9, 1))
   hollow = blocks[..13] + blocks[14..]
   expect faults_of(scrambled(blocks.flatten(), 0, 1)).is_empty()
   expect faults_of(scrambled(hollow.flatten(), 0, 1)).map(fault => fault.kind) == [:inside_out]
 }
 
-test "so is one under a lid that shares only the outer edges of its cup's rim" {
+test "a cavity is refused under a lid that shares only the outer edges of its cup's rim" {
   outer = [point(0, 0, 3), point(12, 0, 3), point(0, 12, 3)]
   inner = [point(2, 2, 3), point(5, 2, 3), point(2, 5, 3)]
   var faces = shapes.tetrahedron(outer[0], outer[1], outer[2], point(3, 3, 4))
@@ -279,7 +279,9 @@ test "a sleeve is a sheet and a twisted cube isn't, however they're cut" (seed: 
   expect_sheet_and_twist(seed)
 }
 
-test "so it is with a cut right along the twist" { expect_sheet_and_twist(25769803780) }
+test "a twisted cube that's cut right along its twist has faulty edges there" {
+  expect_sheet_and_twist(25769803780)
+}
 
 fn expect_sheet_and_twist(seed: u64) {
   for (faces, is_sheet) in [(shapes.sleeve(12), true), (shapes.twisted_cube(12), false)] {
@@ -542,7 +544,7 @@ test "no sheet joins solids or enlarges a box, in a mesh that's accepted" (seed:
   expect_no_sheet_joins(seed)
 }
 
-test "so it is with sheets that run between bricks" {
+test "sheets that run between bricks join no solids and enlarge no box" {
   seeds: [u64; 3] = [29, 4231429432489119829, 18446744073707454463]
   for seed in seeds { expect_no_sheet_joins(seed) }
 }

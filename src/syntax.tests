@@ -54,7 +54,7 @@ test "a number that's too large is refused" {
   ) fails :out_of_range
 }
 
-test "other words aren't numbers" {
+test "a word that isn't a decimal number is refused as a coordinate" {
   expect read_coordinate(
     each("", "-", ".", "e3", "1e", "1.2.0", "--1", "nan", "inf", "0x10", "1,0"),
     each(Unit.all),
