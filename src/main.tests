@@ -12,6 +12,9 @@ fn barge() -> List<Face> {
   shapes.cuboid(point(0, -2_000_000, 0), point(10_000_000, 2_000_000, 2_000_000))
 }
 
+fn with_program(scene: fn()) { scenarios.run(main, autostart: false, scene) }
+
+// The machine also has the barge, as barge.obj.
 fn with_barge(scene: fn()) {
   scenarios.run(main, autostart: false, files: [("barge.obj", to_obj(barge()))], scene)
 }
@@ -42,13 +45,13 @@ test "faulty edges are named" with scenarios {
       open edge (0, 0, 5) to (0, 5, 5), in triangle 10
       open edge (5, 5, 5) to (0, 5, 5), in triangle 8
     """
-  with_barge(() => {
+  with_program(() => {
     expect run_command("check -", input: to_obj(faces)) == refused(message)
   })
 }
 
 test "a file that isn't a mesh is refused" with scenarios {
-  with_barge(() => {
+  with_program(() => {
     expect run_command("check -", input: "") == refused("the mesh has no triangles")
     expect run_command("check -", input: "v 0 0 0\r\nv 0.5 0 0\r\n")
       == refused("line 2: a coordinate isn't a whole number of micrometers")
@@ -146,7 +149,7 @@ test "each command prints the model's digits, for any options" (
   faces = shapes.moved(shapes.lumpy_hull(seed, 2_000_000), shift[0], shift[1], shift[2])
   text = to_obj(if is_inward { shapes.inside_out(faces) } else { faces })
   density: Density = Density.units(1000 * Int(grams_per_liter) + 1)
-  with_barge(() => {
+  with_program(() => {
     for command in ["table - --step 1.700001", "at - 1.234567", "draft - {density}"] {
       result = run_command("{command} --density {density} --places {places}", input: text)
       lines = result.stdout.lines()
@@ -159,7 +162,7 @@ test "each command prints the model's digits, for any options" (
 test "doubled and inside-out parts are named, and no command measures them" with scenarios {
   command = each("check -", "table -", "at - 1", "draft - 1")
   bulb = shapes.tetrahedron(point(0, 0, -9), point(4, 0, -9), point(0, 4, -9), point(0, 0, -5))
-  with_barge(() => {
+  with_program(() => {
     expect run_command(command, input: to_obj(barge() + shapes.inside_out(bulb))) == refused("""
       the mesh has 1 faulty edge:
         inside-out part with edge (0, 0, -9) to (4, 0, -9), in triangle 13
@@ -178,7 +181,7 @@ test "doubled and inside-out parts are named, and no command measures them" with
 
 test "a sheet and a folded hull are refused, each with its reason" with scenarios {
   sheet = barge()[0]
-  with_barge(() => {
+  with_program(() => {
     expect run_command("check -", input: to_obj(shapes.two_sided([sheet])))
       == refused("the mesh encloses no volume")
     expect run_command("check -", input: to_obj(shapes.dented_cube(-20)))
@@ -197,7 +200,7 @@ test "a collapsed triangle or a byte-order mark changes no row" with scenarios {
 
 test "no command measures an open mesh" with scenarios {
   command = each("table -", "at - 1", "draft - 1")
-  with_barge(() => {
+  with_program(() => {
     expect run_command(command, input: to_obj(barge()[1..]))
       is CommandResult { exit_code: 1, stdout: "", .. }
   })
@@ -205,7 +208,7 @@ test "no command measures an open mesh" with scenarios {
 
 test "each command exits with 3 if nobody is reading its output" with scenarios {
   command = each("check -", "table -", "at - 1", "draft - 1")
-  with_barge(() => {
+  with_program(() => {
     process = start_command(command)
     process.close_output()
     process.type_text(to_obj(barge()))
@@ -240,7 +243,7 @@ test "a second hull is measured though its lines end with CR alone" with scenari
     shapes.to_text_stl(twin_barge()).replace("\n", "\r") + shapes.to_text_stl(barge()),
   )
 
-  with_barge(() => {
+  with_program(() => {
     expect run_command("at - 1", input: text)
       == run_command("at - 1", input: to_obj(barge() + twin_barge()))
   })
@@ -249,7 +252,7 @@ test "a second hull is measured though its lines end with CR alone" with scenari
 test "a second hull with each facet on one line is refused, and not left out" with scenarios {
   text = shapes.to_text_stl(barge())
     + shapes.to_text_stl(twin_barge()).replace("\n   ", "").replace("\n  endfacet", " endfacet")
-  with_barge(() => {
+  with_program(() => {
     expect run_command("at - 1", input: text)
       == refused("line 88: each statement needs a line of its own")
   })
@@ -259,7 +262,7 @@ test "a second hull on the line of a normal is refused, and not left out" with s
   text = to_obj(barge())
     + "vn 0 0 1 v 0 6000000 0 v 2000000 6000000 0 v 0 8000000 0 v 0 6000000 2000000 "
     + "f -4 -2 -3 f -4 -3 -1 f -4 -1 -2 f -3 -2 -1\n"
-  with_barge(() => {
+  with_program(() => {
     expect run_command("at - 2", input: text)
       == refused("line 49: each statement needs a line of its own")
   })
@@ -290,7 +293,7 @@ test "however its lines end, a file is read in full, or refused for running them
     [shapes.to_text_stl(barge()), shapes.to_text_stl(twin_barge())],
   ]
 
-  with_barge(() => {
+  with_program(() => {
     for file in files {
       result = run_command("at - 1", input: laid_out(file[0], first) + laid_out(file[1], second))
       if result is CommandResult { exit_code: 1, stdout: "", .. } {
@@ -317,7 +320,7 @@ test "a damaged STL file is refused" with scenarios {
       "line 8: a face doesn't have exactly three corners",
     ),
   ]
-  with_barge(() => {
+  with_program(() => {
     for (contents, message) in cases {
       write_file("hull", contents)
       expect run_command("check hull") == refused(message)
@@ -328,7 +331,7 @@ test "a damaged STL file is refused" with scenarios {
 // Changes one byte of a sound file, or cuts the file there.
 test "damaged input is measured or refused, and never panics" (position: u16, new_byte: u8?)
     with scenarios {
-  with_barge(() => {
+  with_program(() => {
     for original in barge_files() {
       var contents = copy original
       index = Int(position) % contents.size
@@ -344,7 +347,7 @@ test "damaged input is measured or refused, and never panics" (position: u16, ne
 const skiff: [u8] = embed "../examples/skiff.obj"
 
 test "the README's skiff floats at its draft" with scenarios {
-  with_barge(() => {
+  with_program(() => {
     write_file("skiff.obj", skiff)
     expect run_command("draft skiff.obj 1.2") == printed("""
        draft_m  volume_m3  displacement_t  center_x_m  center_y_m      kb_m
@@ -360,7 +363,7 @@ fn warning(part_count: Int) -> Text {
 
 test "a tank inside the skiff is warned of" with scenarios {
   tank = shapes.cuboid(point(2_000_000, -300_000, 150_000), point(3_000_000, 300_000, 450_000))
-  with_barge(() => {
+  with_program(() => {
     write_file("skiff.obj", concat([skiff, to_obj(tank)]))
     result = run_command("draft skiff.obj 1.2")
     expect result.exit_code == 0 and result.stdout.lines()[1].starts_with("0.344673")
@@ -382,7 +385,7 @@ fn keel(top: Int) -> List<Face> {
 
 test "check lists a tank, and a keel that's pushed in by a hair" with scenarios {
   tank = shapes.cuboid(point(1_000_000, 1_000_000, 500_000), point(2_000_000, 2_000_000, 1_000_000))
-  with_barge(() => {
+  with_program(() => {
     expect run_command("check -", input: to_obj(pontoon() + tank)) == printed("""
       the mesh is closed, but 2 parts may overlap:
         part with triangle 1: 80.000000 m3, from (0, 0, 0) to (10000000, 4000000, 2000000)
@@ -399,7 +402,7 @@ test "check lists a tank, and a keel that's pushed in by a hair" with scenarios 
 test "check lists only the parts that may overlap, with positive volumes" with scenarios {
   rudder = shapes.cuboid(point(9_000_000, -250_000, -500_000), point(9_250_000, 250_000, 500_000))
   faces = shapes.inside_out(shapes.cube(-5_000_000, 0, 0, 1_000_000) + barge() + rudder)
-  with_barge(() => {
+  with_program(() => {
     expect run_command("check - --places 2", input: to_obj(faces)) == printed("""
       the mesh is closed, but 2 parts may overlap:
         part with triangle 13: 80.00 m3, from (0, -2000000, 0) to (10000000, 2000000, 2000000)
@@ -417,7 +420,7 @@ test "parts may overlap if only their boxes do" with scenarios {
   )
 
   block = shapes.cube(2_000_000, 2_000_000, 2_000_000, 2_000_000)
-  with_barge(() => {
+  with_program(() => {
     expect run_command("check -", input: to_obj(wedge + block)) == printed("""
       the mesh is closed, but 2 parts may overlap:
         part with triangle 1: 4.500000 m3, from (0, 0, 0) to (3000000, 3000000, 3000000)
@@ -434,7 +437,7 @@ test "a keel that only touches, a second hull and a sail overlap nothing" with s
   ]
 
   extra = each(keel(0) + shapes.moved(pontoon(), 0, 6_000_000, 0), shapes.two_sided([sail]))
-  with_barge(() => {
+  with_program(() => {
     expect run_command("check -", input: to_obj(pontoon() + extra))
       == printed("the mesh is a sound hull")
   })
@@ -449,7 +452,7 @@ test "parts that overlap still get their row, and a warning comes before a sinki
      draft_m  volume_m3  displacement_t  center_x_m  center_y_m      kb_m
     3.000000  82.000000       84.050000    4.914634    1.987805  1.975610
     """)
-  with_barge(() => {
+  with_program(() => {
     write_file("hull.obj", to_obj(pontoon() + post()))
     for command in ["at hull.obj 3", "table hull.obj --from 3", "draft hull.obj 84.05"] {
       expect run_command(command) == CommandResult { ..row, stderr: warning(2) }
@@ -466,7 +469,7 @@ test "parts that overlap still get their row, and a warning comes before a sinki
 
 test "a mesh that's refused gets no warning" with scenarios {
   command = each("check -", "table -", "at - 1", "draft - 1")
-  with_barge(() => {
+  with_program(() => {
     expect run_command(
       command,
       input: to_obj(shapes.dented_cube(-20) + shapes.cube(50, 50, 50, 10)),
@@ -558,7 +561,7 @@ test "every command tells of just the parts whose boxes share space, in any orde
   }
 
   text = to_obj(owned.map(((_, face)) => if is_inward { shapes.flipped(face) } else { face }))
-  with_barge(() => {
+  with_program(() => {
     expect run_command("check - --places 0", input: text)
       == if lines.is_empty() {
         printed("the mesh is a sound hull")
@@ -576,7 +579,7 @@ test "every command tells of just the parts whose boxes share space, in any orde
 
 test "a twisted part whose halves cancel still encloses space, and is warned of" with scenarios {
   twisted = shapes.moved(shapes.twisted_cube(1_000_000), 1_000_000, 1_000_000, 500_000)
-  with_barge(() => {
+  with_program(() => {
     expect run_command("check -", input: to_obj(pontoon() + twisted)) == printed("""
       the mesh is closed, but 2 parts may overlap:
         part with triangle 1: 80.000000 m3, from (0, 0, 0) to (10000000, 4000000, 2000000)
@@ -591,7 +594,7 @@ test "solids that share a face are one part, with one box and one volume" with s
   faces = shapes.cube(0, 0, 0, 2_000_000)
     + shapes.cube(2_000_000, 0, 0, 2_000_000)
     + shapes.cube(1_500_000, 500_000, 500_000, 1_000_000)
-  with_barge(() => {
+  with_program(() => {
     expect run_command("check - --places 0", input: to_obj(faces)) == printed("""
       the mesh is closed, but 2 parts may overlap:
         part with triangle 1: 16 m3, from (0, 0, 0) to (4000000, 2000000, 2000000)
@@ -608,7 +611,7 @@ test "a barge has no waterplane at draft 0, all of it at its deck, and none abov
     2.000000  80.000000       82.000000    5.000000    2.000000  1.000000      40.000000       5.000000       2.000000      0.410000      1.666667      5.166667
     3.000000  80.000000       82.000000    5.000000    2.000000  1.000000       0.000000              -              -      0.000000      1.000000      1.000000
     """)
-  with_barge(() => {
+  with_program(() => {
     expect run_command("table - --step 1 --to 3 --waterplane", input: to_obj(pontoon())) == table
   })
 }
@@ -620,7 +623,7 @@ test "area counts twice where parts overlap, with the same warning" with scenari
     2.000000    42.0000         43.0500      4.8333      1.9762  1.4762        41.0000         4.9146         1.9878      0.4203      2.7538      9.6992
     3.000000    82.0000         84.0500      4.9146      1.9878  1.9756        40.0000         5.0000         2.0000      0.4100      2.6260      6.0407
     """)
-  with_barge(() => {
+  with_program(() => {
     write_file("hull.obj", to_obj(pontoon() + post()))
     expect run_command("table hull.obj --from 1 --step 1 --places 4 --waterplane")
       == CommandResult { ..table, stderr: warning(2) }
@@ -632,7 +635,7 @@ test "the README's skiff has its stability at the draft that's found" with scena
      draft_m  volume_m3  displacement_t  center_x_m  center_y_m      kb_m  waterplane_m2  flotation_x_m  flotation_y_m         tpc_t         kmt_m         kml_m         gmt_m         gml_m        mct_tm
     0.363433   1.170738        1.200006    2.073309    0.000000  0.253888       6.276411       2.064650       0.000000      0.064333      1.295663      7.523235      0.695663      6.923235      0.015105
     """)
-  with_barge(() => {
+  with_program(() => {
     write_file("skiff.obj", skiff)
     expect run_command("draft skiff.obj 1.2 --kg 0.6 --length 5.5") == row
   })
@@ -648,7 +651,7 @@ test "a catamaran has one waterplane, and may have ballast below its keels" with
      draft_m        volume_m3   displacement_t          center_x_m       center_y_m            kb_m       waterplane_m2       flotation_x_m       flotation_y_m               tpc_t               kmt_m               kml_m               gmt_m               gml_m              mct_tm
     0.500000  12.000000000000  12.000000000000   -994.000000000000  10.000000000000  0.250000000000     24.000000000000   -994.000000000000     10.000000000000      0.240000000000     12.916666666667     24.250000000000     13.166666666667     24.500000000000      0.245000000000
     """)
-  with_barge(() => {
+  with_program(() => {
     expect run_command("at - 0.5 --density 1 --places 12 --kg -0.25", input: text) == row
   })
 }
@@ -665,7 +668,7 @@ test "the largest hull's numbers are printed whole, and push their row along" wi
         draft_m                        volume_m3                   displacement_t                 center_x_m                 center_y_m                       kb_m               waterplane_m2               flotation_x_m               flotation_y_m                       tpc_t                       kmt_m                       kml_m                       gmt_m                       gml_m                      mct_tm
     2000.000001  1333333335.33333334445255372888  1366666668.71666667806386757210  1147.48364487018547918812  1147.48364766415322047773  1500.00000075000000000000  2000000.00200000001567883059    814.15031082691397225082    814.15031455220429397030  20500.00002050000016070801   1833.33333347389785482185   1833.33333533654301741632    333.33333347389785482185    333.33333533654301741632  2121345.88132027250950522573
     """)
-  with_barge(() => {
+  with_program(() => {
     expect run_command("at - 2000.000001 --places 20 --kg 1500", input: to_obj(faces)) == row
   })
 }
@@ -719,7 +722,7 @@ fn Craft.faces(self) -> List<Face> {
 test "a box that overlaps the hull at an edge of both gets no waterplane" with scenarios {
   bare = Craft { seed: 65535, scale: :tiny, float_at: none, has_sail: false }
   text = to_obj(shuffled(bare.faces() + shapes.cube(0, 0, 3, 3), bare.seed, false))
-  with_barge(() => {
+  with_program(() => {
     expect run_command("table - --waterplane", input: text) == refused("""
       the mesh has 1 faulty edge:
         doubled or inside-out part at edge (3, 0, 3) to (3, 3, 3), in triangles 5, 11, 22, 28
@@ -761,7 +764,7 @@ test "the waterplane's digits are the model's, in any order and place, facing in
   text = to_obj(shuffled(faces, craft.seed, is_inward))
   density: Density = Density.units(1000 * Int(grams_per_liter) + 1)
   step = Meters.units(craft.scale.size)
-  with_barge(() => {
+  with_program(() => {
     options = "--step {step} --to {step * 7} --density {density} --places {places}"
     result = run_command("table - {options} --waterplane", input: text)
     lines = result.stdout.lines()
@@ -788,7 +791,7 @@ test "the GMs and the moment to trim are the model's, for any loading" (
   step = Meters.units(craft.scale.size)
   options = "--step {step} --to {step * 7} --density {density} --places {places} --kg {kg}"
     + if length is some(meters) { " --length {meters}" } else { "" }
-  with_barge(() => {
+  with_program(() => {
     lines = run_command("table - {options}", input: text).stdout.lines()
     expect lines.size == 9
     for index, line in lines[1..] {
@@ -823,7 +826,7 @@ test "the first row that isn't stable is named, though it's only neutral" with s
     1.500000    108.000         110.700       6.000       3.000  0.750         72.000          6.000          3.000      0.738      2.750      8.750     -0.750      5.250      0.484
     2.000000    144.000         147.600       6.000       3.000  1.000         72.000          6.000          3.000      0.738      2.500      7.000     -1.000      3.500      0.431
     """)
-  with_barge(() => {
+  with_program(() => {
     expect run_command("table - --step 0.5 --to 2 --places 3 --kg 3.5", input: to_obj(deep_barge()))
       == CommandResult {
         ..table,
@@ -833,7 +836,7 @@ test "the first row that isn't stable is named, though it's only neutral" with s
 }
 
 test "a long table warns once, though it's stable at both ends" with scenarios {
-  with_barge(() => {
+  with_program(() => {
     // KMt is 2.5 m at drafts of 2 m and 3 m, which are in the second and third batches of rows.
     result =
       run_command("table - --from 0.9 --to 3.1 --step 0.001 --kg 2.5", input: to_obj(deep_barge()))
@@ -853,7 +856,7 @@ test "a hull that would roll about a slanted axis is warned of" with scenarios {
      draft_m  volume_m3  displacement_t  center_x_m  center_y_m      kb_m  waterplane_m2  flotation_x_m  flotation_y_m         tpc_t         kmt_m         kml_m         gmt_m         gml_m        mct_tm
     1.000000  20.000000       20.500000    3.400000    3.800000  0.500000      20.000000       3.400000       3.800000      0.205000      3.713333      5.953333      2.713333      4.953333      0.110373
     """)
-  with_barge(() => {
+  with_program(() => {
     expect run_command("at - 1 --kg 1", input: to_obj(slanted_barge(2_000_000)))
       == CommandResult { ..row, stderr: unstable_at(1) }
   })
@@ -865,7 +868,7 @@ test "a hull that's neutral about a slanted axis isn't stable, and a micrometer 
   command = each("at - 1.5", "draft - 46.125", "table - --from 1.5 --to 1.5")
   places = each(0, 100)
   text = to_obj(slanted_barge(3_000_000))
-  with_barge(() => {
+  with_program(() => {
     expect run_command("{command} --places {places} --kg 1.25", input: text).stderr
       == unstable_at(1.5)
     expect run_command("{command} --places {places} --kg 1.249999", input: text).stderr == ""
@@ -881,7 +884,7 @@ test "a neutral hull is told from fractions that only add up exactly" with scena
     },
   )
 
-  with_barge(() => {
+  with_program(() => {
     expect run_command("at - 1 --kg 3.5", input: to_obj(faces)).stderr == unstable_at(1)
     expect run_command("at - 1 --kg 3.499999", input: to_obj(faces)).stderr == ""
   })
@@ -931,7 +934,7 @@ test "the stability warning is the model's, on either side of the closest call" 
     .filled_by(5, index => step * index)
     .filter_map(draft => (draft, try model.afloat(faces, 0, draft.units)))
   limit = tipping_kg(rows[Int(chosen) % rows.size].1)
-  with_barge(() => {
+  with_program(() => {
     for kg in [limit - 1, limit] {
       options = "--step {step} --to {step * 4} --places {places} --kg {Meters.units(kg)}"
       result = run_command("table - {options}", input: text)
@@ -949,7 +952,7 @@ test "a waterplane whose halves only cancel has no center, and leaves the KMs at
     if p.x == 0 { p } else { point(p.x, 1_000_000 - p.y, p.z) }
   })
 
-  with_barge(() => {
+  with_program(() => {
     result = run_command("at - 3.5 --waterplane --places 3", input: to_obj(barge() + bow_tie))
     expect result.stdout.lines()[1].words().list()[5..]
       == ["1.000", "0.000", "-", "-", "0.000", "1.000", "1.000"]
@@ -959,7 +962,7 @@ test "a waterplane whose halves only cancel has no center, and leaves the KMs at
 const metric_skiff: [u8] = embed "../examples/skiff_m.obj"
 
 test "the skiff in meters has the skiff's table" with scenarios {
-  with_barge(() => {
+  with_program(() => {
     write_file("skiff_m.obj", metric_skiff)
     expect run_command("table skiff_m.obj --units m --step 0.25") == printed("""
        draft_m  volume_m3  displacement_t  center_x_m  center_y_m      kb_m
@@ -974,7 +977,7 @@ test "the skiff in meters has the skiff's table" with scenarios {
 }
 
 test "the units are never guessed" with scenarios {
-  with_barge(() => {
+  with_program(() => {
     expect run_command("check -", input: metric_skiff.utf8_lossy())
       == refused("line 3: a coordinate isn't a whole number of micrometers")
     expect run_command("draft - 1.2", input: to_obj(barge(), :mm)) == refused(
@@ -998,7 +1001,7 @@ test "loads, --kg and --length keep their units" with scenarios {
      draft_m  volume_m3  displacement_t  center_x_m  center_y_m      kb_m  waterplane_m2  flotation_x_m  flotation_y_m         tpc_t         kmt_m         kml_m         gmt_m         gml_m        mct_tm
     0.363433   1.170738        1.200006    0.822809    0.000125  0.253888       6.276411       0.814150       0.000125      0.064333      1.295663      7.523235      0.695663      6.923235      0.015105
     """)
-  with_barge(() => {
+  with_program(() => {
     expect run_command("draft - 1.2 --kg 0.6 --length 5.5 --units mm", input: text) == row
   })
 }
@@ -1009,7 +1012,7 @@ test "a hull in whole meters is exactly neutral" with scenarios {
      draft_m  volume_m3  displacement_t  center_x_m  center_y_m      kb_m  waterplane_m2  flotation_x_m  flotation_y_m         tpc_t         kmt_m         kml_m         gmt_m         gml_m        mct_tm
     1.000000  72.000000       73.800000    6.000000    3.000000  0.500000      72.000000       6.000000       3.000000      0.738000      3.500000     12.500000      0.000000      9.000000      0.553500
     """)
-  with_barge(() => {
+  with_program(() => {
     expect run_command("at - 1 --kg 3.5 --units m", input: text)
       == CommandResult { ..row, stderr: unstable_at(1) }
   })
@@ -1020,7 +1023,7 @@ test "each command reads each format in each unit" with scenarios {
 
   // A float holds a 64th of a meter exactly in all three.
   faces = shapes.moved(pontoon() + post(), -15_625, 31_250, -46_875)
-  with_barge(() => {
+  with_program(() => {
     for command in ["table hull --from 0.5 --to 2 --step 0.7", "at hull 2 --kg 9", "draft hull 9"] {
       write_file("hull", to_obj(faces))
       expected = run_command(command)
@@ -1041,7 +1044,7 @@ test "a hull gets the same rows, warnings and exit code in any unit" (
 ) with scenarios {
   faces = shapes.moved(craft.faces(), shift[0], shift[1], shift[2])
   step = Meters.units(craft.scale.size)
-  with_barge(() => {
+  with_program(() => {
     for command in ["table - --step {step} --kg {kg}", "draft - 20"] {
       expected = run_command("{command} --places {places}", input: to_obj(faces))
       for unit in Unit.all {
@@ -1055,7 +1058,7 @@ test "a hull gets the same rows, warnings and exit code in any unit" (
 }
 
 test "a binary STL's floats aren't rounded to micrometers" with scenarios {
-  with_barge(() => {
+  with_program(() => {
     write_file("skiff.obj", skiff)
     write_file("mm.stl", shapes.to_binary_stl(skiff_faces(), :mm))
     write_file("m.stl", shapes.to_binary_stl(skiff_faces(), :m))
@@ -1069,7 +1072,7 @@ test "the limit on a hull's span is the same length in any unit" with scenarios 
   unit = each(Unit.all)
   longest = to_obj(shapes.cuboid(point(0, 0, 0), point(2_147_483_647, 1, 1)), unit)
   too_long = to_obj(shapes.cuboid(point(0, 0, 0), point(2_147_483_648, 1, 1)), unit)
-  with_barge(() => {
+  with_program(() => {
     expect run_command("check - --units {unit.name}", input: longest)
       == printed("the mesh is a sound hull")
     expect run_command("check - --units {unit.name}", input: too_long)
@@ -1091,7 +1094,7 @@ test "a unit other than um, mm or m is a wrong option" with scenarios {
 test "faulty edges are named in the file's units, whatever --places is" with scenarios {
   command = each("check -", "table - --places 0", "at - 1 --places 20", "draft - 1")
   open = skiff_faces()[..17]
-  with_barge(() => {
+  with_program(() => {
     expect run_command("{command} --units m", input: to_obj(open, :m)) == refused("""
       the mesh has 3 faulty edges:
         open edge (3.5, 0, 0) to (3.5, -0.8, 0.25), in triangle 13
@@ -1109,7 +1112,7 @@ test "faulty edges are named in the file's units, whatever --places is" with sce
 
 test "a part's box is in the file's units, and its volume in m3" with scenarios {
   tank = shapes.cuboid(point(1_000_500, -250, 500_001), point(2_000_500, 999_750, 1_000_001))
-  with_barge(() => {
+  with_program(() => {
     for contents in [to_obj(barge() + tank, :mm), shapes.to_text_stl(barge() + tank, :mm)] {
       expect run_command("check - --units mm --places 2", input: contents) == printed("""
         the mesh is closed, but 2 parts may overlap:
@@ -1122,7 +1125,7 @@ test "a part's box is in the file's units, and its volume in m3" with scenarios 
 
 test "each format names a point alike" with scenarios {
   faces = shapes.moved(pontoon() + post(), -15_625, 31_250, -46_875)
-  with_barge(() => {
+  with_program(() => {
     write_file("hull", each(in_each_format(faces, :m)))
     expect run_command("check hull --units m --places 0") == printed("""
       the mesh is closed, but 2 parts may overlap:
@@ -1133,7 +1136,7 @@ test "each format names a point alike" with scenarios {
 }
 
 test "a fold's heights are in the file's units" with scenarios {
-  with_barge(() => {
+  with_program(() => {
     expect run_command(
       "check - --units mm",
       input: to_obj(shapes.moved(shapes.dented_cube(-20), 0, 0, 5), :mm),
@@ -1155,7 +1158,7 @@ test "a sliver below the keel doesn't make the skiff look stable" with scenarios
      draft_m  volume_m3  displacement_t  center_x_m  center_y_m      kb_m  waterplane_m2  flotation_x_m  flotation_y_m         tpc_t         kmt_m         kml_m         gmt_m         gml_m        mct_tm
     0.363433   1.170738        1.200006    2.073309    0.000000  0.253888       6.276411       2.064650       0.000000      0.064333      1.295663      7.523235     -0.204337      6.023235      0.012047
     """)
-  with_barge(() => {
+  with_program(() => {
     expect run_command("draft - 1.2 --kg 1.5", input: to_obj(skiff_faces() + stray_sliver()))
       == CommandResult { ..row, stderr: unstable_at(0.363433) }
   })
@@ -1168,7 +1171,7 @@ test "a centerboard with no thickness still sets the lowest point" with scenario
      draft_m  volume_m3  displacement_t  center_x_m  center_y_m      kb_m  waterplane_m2  flotation_x_m  flotation_y_m         tpc_t         kmt_m         kml_m         gmt_m         gml_m        mct_tm
     0.863433   1.170738        1.200006    2.073309    0.000000  0.753888       6.276411       2.064650       0.000000      0.064333      1.795663      8.023235      0.295663      6.523235      0.013047
     """)
-  with_barge(() => {
+  with_program(() => {
     expect run_command("draft - 1.2 --kg 1.5", input: text) == row
   })
 }
@@ -1188,7 +1191,7 @@ test "stray slivers change nothing that any command prints" (
 ) with scenarios {
   hull = Craft { ..craft, scale: :boat }.faces()
   strays = slivers.map(sliver => [sliver.corner(0), sliver.corner(1), sliver.corner(3)])
-  with_barge(() => {
+  with_program(() => {
     for command in ["check -", "table - --kg {kg}", "at - 1 --kg {kg}", "draft - 1"] {
       expect run_command(command, input: to_obj(hull + shapes.two_sided(strays)))
         == run_command(command, input: to_obj(hull))
@@ -1198,7 +1201,7 @@ test "stray slivers change nothing that any command prints" (
 
 test "a sliver sets neither the top nor the length, though it comes first" with scenarios {
   sliver = in_meters(shapes.two_sided([[point(-6, 0, -1), point(0, 0, 0), point(36, 0, 6)]]))
-  with_barge(() => {
+  with_program(() => {
     expect run_command("table - --step 1 --kg 3.5", input: to_obj(sliver + deep_barge()))
       == run_command("table - --step 1 --kg 3.5", input: to_obj(deep_barge()))
   })
@@ -1206,7 +1209,7 @@ test "a sliver sets neither the top nor the length, though it comes first" with 
 
 test "a sliver's edges are still checked, and it counts toward the span" with scenarios {
   distant = shapes.moved(stray_sliver(), 0, 0, each(-2_144_483_648, 2_148_483_648))
-  with_barge(() => {
+  with_program(() => {
     expect run_command("check - --units m", input: to_obj(skiff_faces() + stray_sliver()[..1], :m))
       == refused("""
         the mesh has 3 faulty edges:
@@ -1240,7 +1243,7 @@ test "a ring of shared edges doesn't hide an overlap" (seed: u64, is_inward: Boo
      draft_m  volume_m3  displacement_t  center_x_m  center_y_m      kb_m
     2.000000  21.708333       22.251042    3.491363    3.491363  1.504319
     """)
-  with_barge(() => {
+  with_program(() => {
     expect run_command("at - 2", input: to_obj(shuffled(covered_hull(), seed, is_inward)))
       == CommandResult { ..row, stderr: warning(2) }
     expect run_command("check - --units m", input: to_obj(covered_hull(), :m)) == printed("""
@@ -1253,7 +1256,7 @@ test "a ring of shared edges doesn't hide an overlap" (seed: u64, is_inward: Boo
 
 test "14 cubes that only touch along edges are a sound hull" with scenarios {
   cubes = List.filled_by(14, i => shapes.cube(2 * i / 9, 2 * i / 3 % 3, 2 * i % 3, 1))
-  with_barge(() => {
+  with_program(() => {
     expect run_command("check - --units m", input: to_obj(cubes.flatten()))
       == printed("the mesh is a sound hull")
   })
@@ -1294,7 +1297,7 @@ fn stuck_sheet(triangle_number: Int) -> CommandResult {
 test "a deck whose sides have different triangles is refused, and joins no solids" with scenarios {
   float = in_meters(shapes.cube(1, 5, 0, 1))
   solids = each(barge_and_sponson(), barge_and_sponson()[..12] + float)
-  with_barge(() => {
+  with_program(() => {
     for command in ["check -", "table -", "at - 2", "draft - 1"] {
       expect run_command(command, input: to_obj(solids + deck_underside() + deck_top()))
         == stuck_sheet(4)
@@ -1305,7 +1308,7 @@ test "a deck whose sides have different triangles is refused, and joins no solid
 test "a deck whose sides have the same triangles changes nothing" with scenarios {
   deck = shapes.two_sided(each(deck_underside(), deck_top()))
   floated = barge_and_sponson()[..12] + in_meters(shapes.cube(1, 5, 0, 1))
-  with_barge(() => {
+  with_program(() => {
     write_file("hull.obj", to_obj(barge_and_sponson() + deck, :m))
     expect run_command("at hull.obj 2 --units m").stderr == warning(2)
     expect run_command("check hull.obj --units m") == printed("""
