@@ -1,6 +1,6 @@
 import ./mesh { Vertex }
-import ./model
-import ./shapes { Face, point }
+import ./support/model
+import ./support/shapes { Face, point }
 import ./sum { exact }
 
 // The band is narrowed to the lowest and highest of the levels, and the water is at the other.

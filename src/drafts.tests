@@ -1,7 +1,7 @@
 import random
 import ./gauge { Center }
-import ./model { digits, whole }
-import ./shapes { Face, lumpy_hull, moved, point, to_mesh }
+import ./support/model { digits, whole }
+import ./support/shapes { Face, lumpy_hull, moved, point, to_mesh }
 
 // Tiny hulls have many ties, and the largest nearly fill the integers.
 table Scale | size: Int {

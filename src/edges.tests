@@ -1,4 +1,4 @@
-import ./shapes { Face, cube, flipped, point, to_mesh }
+import ./support/shapes { Face, cube, flipped, point, to_mesh }
 
 fn faults_of(faces: [Face]) -> List<Fault> { inspect(to_mesh(faces)).faults }
 

@@ -1,4 +1,4 @@
-import ./shapes { Face, cube, dented_cube, inside_out, point, to_mesh }
+import ./support/shapes { Face, cube, dented_cube, inside_out, point, to_mesh }
 
 test "a hull that faces inward throughout is turned outward" {
   faces = cube(0, 0, 0, 4) + cube(9, 0, 1, 2)

@@ -1,6 +1,6 @@
 import ./hull { Hull, Rejection }
 import ./mesh { Point }
-import ./shapes { Face, cube, cuboid, inside_out, point, two_sided }
+import ./support/shapes { Face, cube, cuboid, inside_out, point, two_sided }
 
 fn hull_in_any_order(faces: [Face], seed: u64) -> Hull {
   Hull(shapes.to_mesh(shapes.shuffled(faces, seed, is_inward: seed % 2 == 1)))

@@ -3,9 +3,9 @@ import big
 import random
 import server/scenarios { CommandResult, run_command, start_command, write_file }
 import ./mesh { Point }
-import ./model { Exact, whole }
+import ./support/model { Exact, whole }
 import ./obj
-import ./shapes { Face, edges_of, point, shuffled, to_obj }
+import ./support/shapes { Face, edges_of, point, shuffled, to_obj }
 
 // This is 10 m long, 4 m wide and 2 m deep.
 fn barge() -> List<Face> {

@@ -1,7 +1,7 @@
 import ./hull { Hull }
 import ./mesh { max_span }
-import ./model { whole }
-import ./shapes { Face, point }
+import ./support/model { whole }
+import ./support/shapes { Face, point }
 import ./sum { exact }
 
 fn expect_model(found: Section, faces: [Face], draft: Int) {

@@ -3,7 +3,7 @@ import ./edges { Fault }
 import ./hull { Hull }
 import ./mesh { Point }
 import ./overlap
-import ./shapes { Face, point }
+import ./support/shapes { Face, point }
 
 // One of the six tetrahedra that fill a unit cube. Its corners are a walk from the cube's low
 // corner to its high one, so neighbors share whole faces and edges.

@@ -1,4 +1,4 @@
-import ./model { Exact }
+import ./support/model { Exact }
 
 // Returns the sum over `divisor`, in the form that the model's answers have.
 pub fn exact(sum: Sum, divisor: Int) -> Exact {

@@ -1,6 +1,6 @@
 import ./mesh { Vertex }
-import ./model { Exact, whole }
-import ./shapes { Face, point }
+import ./support/model { Exact, whole }
+import ./support/shapes { Face, point }
 
 fn negative_slab(faces: [Face], height: Offset) -> Slab? {
   facets = faces.map(face => Facet(shapes.to_vertices(face)))

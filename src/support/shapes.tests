@@ -1,7 +1,7 @@
 // Meshes for the tests, as plain lists of faces.
 import random
-import ./mesh { Builder, Mesh, Point, Vertex }
-import ./units { Unit }
+import ../mesh { Builder, Mesh, Point, Vertex }
+import ../units { Unit }
 
 pub type Face = [Point; 3]
 
