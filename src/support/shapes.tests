@@ -207,3 +207,11 @@ pub fn to_binary_stl(faces: [Face], unit: Unit = :um) -> List<u8> {
 
   bytes
 }
+
+pub fn in_each_format(faces: [Face], unit: Unit) -> List<List<u8>> {
+  [
+    to_obj(faces, unit).into_bytes(),
+    to_text_stl(faces, unit).into_bytes(),
+    to_binary_stl(faces, unit),
+  ]
+}
