@@ -4,7 +4,7 @@ import server/scenarios { CommandResult, run_command, start_command, write_file 
 import ./support/boats { barge, skiff }
 import ./support/model { whole }
 import ./support/output { expect_cell, printed, refused }
-import ./support/shapes { Face, to_obj }
+import ./support/shapes { Face, point, to_obj }
 
 pub fn with_program(scene: fn()) { scenarios.run(main, autostart: false, scene) }
 
@@ -29,6 +29,17 @@ test "one draft is measured" with scenarios {
     expect run_command("at barge.obj 99 --places 1 --density 0.9995") == printed("""
         draft_m  volume_m3  displacement_t  center_x_m  center_y_m  kb_m
       99.000000       80.0            80.0         5.0         0.0   1.0
+      """)
+  })
+}
+
+test "a center that's halfway between two digits is printed as the higher, even below zero"
+    with scenarios {
+  text = to_obj(shapes.cuboid(point(-3, -1, 0), point(0, 0, 1)))
+  with_program(() => {
+    expect run_command("at - 1 --places 0 --units m", input: text) == printed("""
+       draft_m  volume_m3  displacement_t  center_x_m  center_y_m  kb_m
+      1.000000          3               3          -1           0     1
       """)
   })
 }
@@ -67,6 +78,24 @@ test "the draft is found for a load" with scenarios {
       "the hull sinks under that load: it displaces about 82.000000 t when it's fully under"
     )
     expect run_command("draft barge.obj -1").exit_code == 2
+  })
+}
+
+test "a load that just submerges the lower of two floats gets that float's depth" with scenarios {
+  text = to_obj(shapes.cube(0, 0, 0, 1) + shapes.cube(0, 0, 5, 1))
+  with_program(() => {
+    expect run_command("draft - 1.025 --units m", input: text) == printed("""
+       draft_m  volume_m3  displacement_t  center_x_m  center_y_m      kb_m
+      1.000000   1.000000        1.025000    0.500000    0.500000  0.500000
+      """)
+  })
+}
+
+test "a hull sinks under a gram more than it displaces" with scenarios {
+  with_program(() => {
+    expect run_command("draft - 82.000001 --units m", input: to_obj(barge(), :m)) == refused(
+      "the hull sinks under that load: it displaces about 82.000000 t when it's fully under"
+    )
   })
 }
 

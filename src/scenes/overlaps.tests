@@ -176,6 +176,27 @@ test "a ring of shared edges doesn't hide an overlap" (seed: u64, is_inward: Boo
   })
 }
 
+test "L shapes that overlap all around their inner corner are told apart by their other edges"
+    with scenarios {
+  faces = faces_from("""
+    v 0 0 0;v 0 5 0;v 0 5 4;v 0 0 4;v -5 5 0;v -5 5 4;v -5 -5 0;v -5 -5 4;v 5 -5 0;v 5 -5 4
+    v 5 0 0;v 5 0 4;v 0 -9 0;v 0 -9 4;v 9 -9 0;v 9 -9 4;v 9 9 0;v 9 9 4;v -9 9 0;v -9 9 4;v -9 0 0
+    v -9 0 4
+    f 1 2 3;f 1 3 4;f 2 5 6;f 2 6 3;f 5 7 8;f 5 8 6;f 7 9 10;f 7 10 8;f 9 11 12;f 9 12 10;f 11 1 4
+    f 11 4 12;f 1 5 2;f 4 3 6;f 1 7 5;f 4 6 8;f 1 9 7;f 4 8 10;f 1 11 9;f 4 10 12;f 1 13 14
+    f 1 14 4;f 13 15 16;f 13 16 14;f 15 17 18;f 15 18 16;f 17 19 20;f 17 20 18;f 19 21 22
+    f 19 22 20;f 21 1 4;f 21 4 22;f 1 15 13;f 4 14 16;f 1 17 15;f 4 16 18;f 1 19 17;f 4 18 20
+    f 1 21 19;f 4 20 22
+    """)
+  with_program(() => {
+    expect run_command("check - --places 0 --units m", input: to_obj(faces, :m)) == printed("""
+      the mesh is closed, but 2 parts may overlap:
+        part with triangle 1: 300 m3, from (-5, -5, 0) to (5, 5, 4)
+        part with triangle 21: 972 m3, from (-9, -9, 0) to (9, 9, 4)
+      """)
+  })
+}
+
 // A shape that fills a box on a coarse grid, so that boxes often touch, nest or just miss.
 data Piece { shape: Shape, low: [GridLine; 3], size: [GridSize; 3] }
 type GridLine = Int where 0 <= it < 5

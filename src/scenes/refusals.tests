@@ -1,7 +1,7 @@
 // Meshes that can be read, but aren't sound hulls.
 import server/scenarios { CommandResult, run_command }
 import ../main { with_program }
-import ../support/boats { Craft, barge }
+import ../support/boats { Craft, barge, faces_from }
 import ../support/output { refused }
 import ../support/shapes { point, shuffled, to_obj }
 
@@ -20,6 +20,23 @@ test "faulty edges are named" with scenarios {
     """
   with_program(() => {
     expect run_command("check -", input: to_obj(faces)) == refused(message)
+  })
+}
+
+test "a table is refused for one flipped triangle, which is named with its neighbor"
+    with scenarios {
+  faces = faces_from("""
+    v 0 0 0;v 10 0 2;v 10 0 0;v 0 0 2;v 10 4 0;v 10 4 2;v 0 4 0;v 0 4 2
+    f 1 2 3;f 1 2 4;f 3 5 6;f 3 6 2;f 5 7 8;f 5 8 6;f 7 1 4;f 7 4 8;f 1 5 3;f 4 2 6;f 1 7 5
+    f 4 6 8
+    """)
+  with_program(() => {
+    expect run_command("table - --units m", input: to_obj(faces, :m)) == refused("""
+      the mesh has 3 faulty edges:
+        inconsistent facing at edge (0, 0, 0) to (10, 0, 2), in triangles 1, 2
+        inconsistent facing at edge (0, 0, 0) to (10, 0, 0), in triangles 1, 9
+        inconsistent facing at edge (10, 0, 2) to (10, 0, 0), in triangles 1, 4
+      """)
   })
 }
 

@@ -1,7 +1,7 @@
 // Surfaces that have two sides and no thickness.
 import server/scenarios { CommandResult, run_command, write_file }
 import ../main { with_program }
-import ../support/boats { faces_from, in_meters, skiff_faces, stray_sliver }
+import ../support/boats { faces_from, in_meters, pontoon, skiff_faces, stray_sliver }
 import ../support/output { overlap_warning, printed, refused }
 import ../support/shapes { Face, point, to_obj }
 
@@ -14,6 +14,16 @@ test "a centerboard with no thickness still sets the lowest point" with scenario
     """)
   with_program(() => {
     expect run_command("draft - 1.2 --kg 1.5", input: text) == row
+  })
+}
+
+test "a solid that's exported two-sided counts as nothing, with no warning" with scenarios {
+  text = to_obj(pontoon() + in_meters(shapes.two_sided(shapes.cube(0, 6, 0, 1))), :m)
+  with_program(() => {
+    expect run_command("at - 1 --units m", input: text) == printed("""
+       draft_m  volume_m3  displacement_t  center_x_m  center_y_m      kb_m
+      1.000000  40.000000       41.000000    5.000000    2.000000  0.500000
+      """)
   })
 }
 
@@ -57,6 +67,20 @@ test "a deck whose sides have different triangles is refused, and joins no solid
       expect run_command(command, input: to_obj(solids + deck_underside() + deck_top()))
         == stuck_sheet(4)
     }
+  })
+}
+
+test "a deck with different sides is refused though the barge's ends have other diagonals"
+    with scenarios {
+  faces = faces_from("""
+    v 0 0 0;v 0 4 0;v 9 4 0;v 9 0 0;v 0 0 2;v 9 0 2;v 9 4 2;v 0 4 2;v 0 6 2;v 9 6 2;v 9 8 2
+    v 0 8 2;v 3 2 0
+    f 1 2 3;f 1 3 4;f 5 6 7;f 5 7 8;f 1 4 6;f 1 6 5;f 2 8 7;f 2 7 3;f 1 5 8;f 1 8 2;f 4 3 7
+    f 4 7 6;f 9 10 11;f 9 11 12;f 10 9 13;f 11 10 13;f 12 11 13;f 9 12 13;f 7 6 5;f 8 7 5;f 10 7 8
+    f 9 10 8;f 11 10 9;f 12 11 9;f 5 6 8;f 6 9 8;f 6 7 9;f 7 12 9;f 7 10 12;f 10 11 12
+    """)
+  with_program(() => {
+    expect run_command("at - 2 --units m", input: to_obj(faces, :m)) == stuck_sheet(4)
   })
 }
 

@@ -96,6 +96,14 @@ test "a hull gets the same rows, warnings and exit code in any unit" (
   })
 }
 
+test "a coordinate in meters with a seventh decimal place isn't rounded" with scenarios {
+  text = to_obj(barge(), :m).replace("10.000000", "10.0000001")
+  with_program(() => {
+    expect run_command("check - --units m", input: text)
+      == refused("line 2: a coordinate isn't a whole number of micrometers")
+  })
+}
+
 test "a binary STL's floats aren't rounded to micrometers" with scenarios {
   with_program(() => {
     write_file("skiff.obj", skiff)
