@@ -5,7 +5,8 @@ import random
 import sys
 
 sys.dont_write_bytecode = True
-from large import TRIANGLES, run, save, turned, wedges
+from meshes import save, turned, wedges
+from program import TRIANGLES, run
 
 
 def check_cost(name, boxes, overlapping):
@@ -53,5 +54,4 @@ def check_rows():
             assert cost < 3 * usual + 0.5, f"{name}, {order}: {cost:.2f} s against {usual:.2f} s"
 
 
-if __name__ == "__main__":
-    check_rows()
+check_rows()

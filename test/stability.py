@@ -1,58 +1,12 @@
 #!/usr/bin/env python3
-"""Checks $PROGRAM's waterplane and stability on large.py's meshes, and takes the same argument."""
-import itertools
+"""Checks $PROGRAM's waterplane and stability on large meshes."""
 import random
 import sys
-from fractions import Fraction
 
 sys.dont_write_bytecode = True
-from large import TRIANGLES, exact_row, expect_digits, micrometers, run, save
-from large import leaning_tube, sailboat, ship
-
-
-def vee(triangles):
-    """A 100 m prism with a right-angled keel, whose KMt is 4/3 of any draft up to 4 m.
-
-    Its flat sides are split unevenly, so that exact sums have many different denominators.
-    """
-    rng = random.Random(1)
-    count = triangles // 10
-    points, faces = [], []
-    for i in range(count + 1):
-        x = 100_000_000 * i // count
-        a, b = (rng.randrange(1, 2_000_000) for _ in range(2))
-        c, d = (rng.randrange(4_000_000, 6_000_000) for _ in range(2))
-        points += [(x, 0, 0), (x, a, a), (x, c, c), (x, -d, d), (x, -b, b)]
-    for i, k in itertools.product(range(count), range(5)):
-        a, b = 5 * i + k, 5 * i + (k + 1) % 5
-        faces += [(a, b, b + 5), (a, b + 5, a + 5)]
-    for face in ((0, 4, 1), (1, 4, 3), (1, 3, 2)):
-        faces += [face, tuple(5 * count + corner for corner in reversed(face))]
-    return points, faces
-
-
-def exact_stability(points, faces, draft, kg):
-    """Returns the nine columns that --kg adds, by Green's theorem around the waterline."""
-    level = min(z for _, _, z in points) + draft
-    area = x = y = xx = yy = 0
-    for face in faces:
-        corners = [points[index] for index in face]
-        ends = {
-            q[2] < level: [s + (t - s) * Fraction(level - p[2], q[2] - p[2]) for s, t in zip(p, q)]
-            for p, q in zip(corners, corners[1:] + corners[:1])
-            if (p[2] < level) != (q[2] < level)
-        }
-        if ends:
-            (a, b, _), (c, d, _) = ends[True], ends[False]
-            piece = (a * d - b * c) / 2
-            area, x, y = area + piece, x + piece * (a + c) / 3, y + piece * (b + d) / 3
-            xx += piece * (a * a + a * c + c * c) / 6
-            yy += piece * (b * b + b * d + d * d) / 6
-    volume, _, _, kb = exact_row(points, faces, draft)
-    kmt, kml = (kb + inertia / 10**24 / volume for inertia in (yy - y**2 / area, xx - x**2 / area))
-    density, length = Fraction("1.025"), Fraction(max(points)[0] - min(points)[0], 10**6)
-    plane = [area / 10**12, x / area / 10**6, y / area / 10**6, area * density / 10**14]
-    return plane + [kmt, kml, kmt - kg, kml - kg, volume * density * (kml - kg) / (100 * length)]
+from meshes import leaning_tube, sailboat, save, ship, vee
+from model import exact_stability, expect_digits, micrometers
+from program import TRIANGLES, run
 
 
 def check_ship():
