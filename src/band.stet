@@ -4,7 +4,7 @@
 // a range halves the work that's left, and a single waterline costs only the facets that it cuts.
 import ./column { Solid }
 import ./facet { Facet, Moments, Sunk }
-import ./mesh { Offset }
+import ./geometry { Offset }
 import ./sum { Sum }
 import ./wide { Wide }
 

@@ -1,7 +1,7 @@
-import ./mesh { Vertex }
+import ./geometry { Vertex }
+import ./sum { exact }
 import ./support/model
 import ./support/shapes { Face, point }
-import ./sum { exact }
 
 // The band is narrowed to the lowest and highest of the levels, and the water is at the other.
 fn expect_model(corners: [Vertex], levels: [Offset; 3]) {
@@ -10,7 +10,7 @@ fn expect_model(corners: [Vertex], levels: [Offset; 3]) {
   facets = faces.map(face => Facet(shapes.to_vertices(face)))
 
   [bottom, waterline, top] = levels.sorted() else panic("there are three levels")
-  range = Band(facets, mesh.max_span).narrowed(bottom, top)
+  range = Band(facets, geometry.max_span).narrowed(bottom, top)
   moments = range.moments(waterline)
   expected = model.solid_below(faces, waterline)
   expect exact(range.volume(waterline), 6) == expected.volume
@@ -35,7 +35,7 @@ test "moments are the model's when corners and waterlines are often level" (
 }
 
 test "the largest tetrahedra fit the integers" {
-  far: Offset = mesh.max_span
+  far: Offset = geometry.max_span
   ends: [Offset; 2] = [0, far]
   all = List.filled_by(8, i => Vertex { x: ends[i % 2], y: ends[i / 2 % 2], z: ends[i / 4] })
   waterline = each(1, far / 2, far - 1, far)

@@ -4,10 +4,11 @@ import ./band { Band }
 import ./bounds { Ratio }
 import ./column { Place }
 import ./gauge { Density, Gauge, Meters, Reading, Tonnes, rounding_keeps_order }
+import ./geometry { Offset }
 import ./grains { one }
 import ./hull { Hull }
 import ./hydrostatics { Afloat }
-import ./mesh { Mesh, Offset }
+import ./mesh { Mesh }
 import ./proofs/moving
 import ./section { Section, Slicer }
 import ./stability { Stability }

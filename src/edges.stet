@@ -1,10 +1,10 @@
 // Checks that a mesh is closed and consistently faced, which the volume formulas depend on.
 import sorted/numbers
 import ./fan { Blade, Fan }
+import ./geometry
 import ./joints
 import ./mesh { Mesh, Point, Triangle }
 import ./seams
-import ./sheet
 import ./shells { Shell, Shells }
 import ./units { Unit }
 
@@ -79,7 +79,7 @@ pub fn inspect(surface: Mesh) -> Findings {
 // lie back to back.
 fn rough_heading(surface: Mesh, triangle: Triangle) -> i8 {
   if not surface.has_area(triangle) { return 0 }
-  [x, y, z] = sheet.normal(surface.corners(triangle))
+  [x, y, z] = geometry.normal(surface.corners(triangle))
   i8(9 * x.sign() + 3 * y.sign() + z.sign())
 }
 

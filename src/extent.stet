@@ -1,6 +1,6 @@
 // Boxes whose edges run along the axes.
 import ./column { Place }
-import ./mesh { Axis, Offset, Vertex, max_span }
+import ./geometry { Axis, Corners, Offset, Vertex, max_span }
 
 // A box is empty if its ends are the wrong way around on any axis.
 pub data Extent { low: Vertex, high: Vertex }
@@ -32,7 +32,7 @@ pub spec fn meet(a: Extent, b: Extent, c: Extent) -> Bool {
 
 pub fn Extent.at(corner: Vertex) -> Extent { Extent { low: corner, high: corner } }
 
-pub fn Extent.around(corners: [Vertex; 3]) -> Extent {
+pub fn Extent.around(corners: Corners) -> Extent {
   Extent.at(corners[0]).joined(Extent.at(corners[1])).joined(Extent.at(corners[2]))
 }
 

@@ -7,8 +7,8 @@
 //
 // Volumes are kept times 6 and moments times 24, which makes them integers for a whole triangle.
 import ./column { Face, Solid }
+import ./geometry { Corners, Offset, Vertex }
 import ./grains { one, one_over }
-import ./mesh { Offset, Vertex }
 import ./plan
 import ./proofs/prism { shadow_of, tip_moment, unit_prism, unit_tip }
 import ./proofs/wet { unit_column }
@@ -40,12 +40,12 @@ pub spec fn Facet.whole(self, waterline: Int) -> Solid {
   unit_prism(@low.place(), @middle.place(), @high.place(), waterline).times(@shadow).times(one())
 }
 
-pub spec fn face_of(corners: [Vertex; 3]) -> Face {
+pub spec fn face_of(corners: Corners) -> Face {
   Face { a: corners[0].place(), b: corners[1].place(), c: corners[2].place() }
 }
 
 // The corners run counterclockwise when seen from the water.
-pub fn Facet.new(corners: [Vertex; 3]) -> Facet {
+pub fn Facet.new(corners: Corners) -> Facet {
   // A triangle adds the exact volume and moments of the column over its wet part.
   claim every waterline: Offset {
     result.solid(waterline).in_cubic_grains() == face_of(corners).wet_column(waterline)

@@ -2,7 +2,8 @@
 //
 // Going around such an edge should lead into the hull and out again by turns. If it leads in twice,
 // a part was doubled, or is inside out, and some volume would be counted wrongly.
-import ./mesh { Mesh, Vertex }
+import ./geometry { Vertex }
+import ./mesh { Mesh }
 
 // `from` and `to` are the indexes of the edge's points.
 pub data Fan { from: u32, to: u32, blades: List<Blade> }
@@ -95,15 +96,10 @@ type Direction { u: Int, v: Int }
 // normals of all the edge's triangles onto a plane, and keeps their order, clockwise as seen from
 // `to`.
 fn direction(from: Vertex, to: Vertex, corner: Vertex) -> Direction {
-  edge = [Int(to.x - from.x), to.y - from.y, to.z - from.z]
-  reach = [Int(corner.x - from.x), corner.y - from.y, corner.z - from.z]
+  (edge, normal) = (geometry.between(from, to), geometry.normal([from, to, corner]))
   along = edge.find_where(length => length != 0) else panic("an edge joins two different points")
-  step = if edge[along] > 0 { 2 } else { 1 }
-  (next, last) = ((along + step) % 3, (along + 2 * step) % 3)
-  Direction {
-    u: edge[last] * reach[along] - edge[along] * reach[last],
-    v: edge[along] * reach[next] - edge[next] * reach[along],
-  }
+  (next, last) = (normal[(along + 1) % 3], normal[(along + 2) % 3])
+  if edge[along] < 0 { Direction { u: next, v: last } } else { Direction { u: -last, v: -next } }
 }
 
 // Compares angles, which run counterclockwise from the u axis.

@@ -3,7 +3,8 @@ import ./band { Band }
 import ./column { Solid, wet_columns }
 import ./edges { Fault, Findings }
 import ./facet { Facet }
-import ./mesh { Mesh, Offset, Point, Vertex }
+import ./geometry { Offset, Vertex }
+import ./mesh { Mesh, Point }
 import ./overlap
 import ./plan { in_quartic_grains, wet_shadows }
 import ./section { Integrand, Slicer }

@@ -5,8 +5,8 @@
 // is then left in that part, as a third face that lies on the joint.
 import ./extent { Extent }
 import ./fan { Blade, Fan }
-import ./mesh { Axis, Mesh }
-import ./sheet { Corners, Plane }
+import ./geometry { Axis, Corners, Plane }
+import ./mesh { Mesh }
 import ./specks { Speck }
 
 // Returns triangles of the joints that have a third face on them. `owners` has each triangle's
@@ -78,14 +78,14 @@ fn each_joint(around: Fan, owners: [u32?], visit: fn(u32, Blade, Bool)) {
 
 // Takes one part's joints and faces.
 fn covered(joints: [Speck], faces: [Corners]) -> List<Speck> {
-  by_plane = joints.group_by(speck => sheet.plane(speck.corners))
+  by_plane = joints.group_by(speck => geometry.plane(speck.corners))
   var in_plane = Map<Plane, List<Corners>>()
   reach = specks.box_of(joints)
   for face in faces {
     // Finding a plane is slow, and a large hull may have just one small joint.
     common = Extent.around(face).common(reach)
     if Axis.all.any(axis => common.length(axis) < 0) { continue }
-    plane = sheet.plane(face)
+    plane = geometry.plane(face)
     if by_plane.has(plane) { in_plane.get_or_insert(plane, []).push(face) }
   }
 

@@ -1,5 +1,6 @@
 // A triangle mesh as a file gives it, before anything has checked that it's closed.
 import ./column { Face, Place }
+import ./geometry { Corners, Vector, Vertex, max_span }
 import ./units { Unit }
 
 // A position in the file's own coordinates, but in micrometers whatever its unit. z is up.
@@ -13,26 +14,7 @@ pub fn Point.text(self, unit: Unit) -> Text {
 
 pub spec fn Point.place(self) -> Place { Place { x: @x, y: @y, z: @z } }
 
-// With 31 bits for a length, every product that the program forms fits in a Wide.
-pub const max_span = (1 << 31) - 1
-
-pub type Offset = i32 where 0 <= it
-
-// A position relative to the low corner of the mesh's bounding box. All arithmetic uses these, so
-// it's the same wherever the hull lies.
-pub data Vertex { x: Offset, y: Offset, z: Offset }
-
-pub spec fn Vertex.place(self) -> Place { Place { x: @x, y: @y, z: @z } }
-
-pub type Axis = x | y | z
-
-pub fn Vertex.along(self, axis: Axis) -> Offset {
-  match axis {
-    :x => @x
-    :y => @y
-    :z => @z
-  }
-}
+fn Point.minus(self, other: Point) -> Vector { [@x - other.x, @y - other.y, @z - other.z] }
 
 // Three indexes into a mesh's points.
 pub type Triangle = [u32; 3]
@@ -112,15 +94,14 @@ fn has_area(points: [Point], triangle: Triangle) -> Bool {
 
   if is_collapsed(triangle) { return false }
   (a, b, c) = (points[triangle[0]], points[triangle[1]], points[triangle[2]])
-  (b.x - a.x) * (c.y - a.y) != (b.y - a.y) * (c.x - a.x)
-    or (b.y - a.y) * (c.z - a.z) != (b.z - a.z) * (c.y - a.y)
-    or (b.z - a.z) * (c.x - a.x) != (b.x - a.x) * (c.z - a.z)
+  [x, y, z] = geometry.cross(b.minus(a), c.minus(a))
+  x != 0 or y != 0 or z != 0
 }
 
 // The point at `index` has to lie on a triangle with area.
 pub fn Mesh.vertex(self, index: u32) -> Vertex { relative(@points[index], @origin) }
 
-pub fn Mesh.corners(self, triangle: Triangle) -> [Vertex; 3] {
+pub fn Mesh.corners(self, triangle: Triangle) -> Corners {
   [@vertex(triangle[0]), @vertex(triangle[1]), @vertex(triangle[2])]
 }
 

@@ -1,4 +1,5 @@
-import ./mesh { Point, Vertex }
+import ./geometry { Vertex }
+import ./mesh { Point }
 
 fn parse(text: Str) -> Mesh {
   var parser = Parser(:um)
@@ -36,7 +37,7 @@ test "a bad line is refused" {
 
 test "a mesh has to have a triangle, and to fit the integers" {
   expect parse(three + each("", "f 1 1 2")) fails mesh.ShapeError.empty
-  expect parse("{three}v 2147483652 0 10\nf 1 2 4").span.x == mesh.max_span
+  expect parse("{three}v 2147483652 0 10\nf 1 2 4").span.x == geometry.max_span
   far = each("2147483653 0 10", "5 2147483647 10", "5 0 -9223372036854775808")
   expect parse("{three}v {far}\nf 1 2 4") fails mesh.ShapeError.too_large
 }

@@ -5,7 +5,7 @@
 // quick among crossing rods and stacked plates, where a sweep or a tree of nested boxes is slow.
 import sorted
 import ./extent { Extent }
-import ./mesh { Axis, Offset, Vertex }
+import ./geometry { Axis, Offset, Vertex }
 import ./shells { Shell }
 
 part proofs/overlap

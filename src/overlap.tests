@@ -1,6 +1,6 @@
 import random
 import ./extent { Extent }
-import ./mesh { Offset, Vertex }
+import ./geometry { Offset, Vertex }
 
 // Returns boxes up to `size` long on each axis, some of which are flat. They start below `room`.
 fn scattered(seed: u64, count: Int, size: [Length; 3], room: Int) -> List<Shell> {

@@ -4,8 +4,8 @@
 // shadows when those that face up are taken from those that face down.
 import ./column { Place }
 import ./facet { Facet, Tip, mean_product }
+import ./geometry { Corners, Offset, Vertex, max_span }
 import ./grains { one, one_over }
-import ./mesh { Offset, Vertex, max_span }
 import ./plan
 import ./proofs/prism
 import ./proofs/shadows

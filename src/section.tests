@@ -1,8 +1,8 @@
+import ./geometry { max_span }
 import ./hull { Hull }
-import ./mesh { max_span }
+import ./sum { exact }
 import ./support/model { whole }
 import ./support/shapes { Face, point }
-import ./sum { exact }
 
 fn expect_model(found: Section, faces: [Face], draft: Int) {
   origin = shapes.to_mesh(faces).origin

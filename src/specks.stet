@@ -1,7 +1,6 @@
 // Finds which faces cover a given place, when they're seen along an axis.
 import ./extent { Extent }
-import ./mesh { Axis, Vertex }
-import ./sheet { Corners }
+import ./geometry { Axis, Corners, Vertex }
 
 // A place on a triangle that's too small for any edge to cross, so that there are no ties. It's in
 // the first of `corners`, and right beside the edge to the second.
@@ -9,7 +8,7 @@ pub data Speck { triangle: u32, corners: Corners }
 
 // Returns an axis that passes through the speck's plane.
 pub fn Speck.axis(self) -> Axis {
-  [x, y, _] = sheet.normal(@corners)
+  [x, y, _] = geometry.normal(@corners)
   if x != 0 { :x } else if y != 0 { :y } else { :z }
 }
 
@@ -34,7 +33,7 @@ pub fn Speck.depths(self, faces: [Corners]) -> (Int, Int) {
   var behind = 0, ahead = 0
   for face in faces {
     crossing = @crossing(face)
-    way = crossing * @side(corner => sheet.side(face, corner))
+    way = crossing * @side(corner => geometry.side(face, corner))
     if way > 0 { behind += crossing }
     if way < 0 { ahead += crossing }
   }
@@ -43,7 +42,7 @@ pub fn Speck.depths(self, faces: [Corners]) -> (Int, Int) {
 }
 
 // Which way three points turn when they're seen along `axis`, as -1, 0 or 1.
-fn turn(points: Corners, axis: Axis) -> Int { sheet.normal(points)[Int(axis)].sign() }
+fn turn(points: Corners, axis: Axis) -> Int { geometry.normal(points)[Int(axis)].sign() }
 
 // There has to be a speck.
 pub fn box_of(specks: [Speck]) -> Extent {

@@ -6,8 +6,8 @@
 import ./band { Band, total }
 import ./bounds { Ratio }
 import ./facet { Facet, Shadow, Tip }
+import ./geometry { Offset }
 import ./grains { one, one_over }
-import ./mesh { Offset }
 import ./proofs/curve { blend, is_safe_curve }
 import ./proofs/wetness { Heights }
 import ./sum { Sum }

@@ -1,4 +1,4 @@
-import ./mesh { Vertex }
+import ./geometry { Vertex }
 import ./support/model { Exact, whole }
 import ./support/shapes { Face, point }
 
@@ -58,7 +58,7 @@ test "a slanted fin with no thickness is sound, though its area is only ever rou
 }
 
 test "facets with the same heights all count, though their shadows are too large to add" {
-  far = mesh.max_span
+  far = geometry.max_span
   floor: Face = [point(0, 0, 0), point(0, far, 0), point(far, 0, 1)]
   floors = List.filled(3, floor)
   expect negative_slab(floors + shapes.inside_out(floors), 1) is none

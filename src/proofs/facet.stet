@@ -2,7 +2,7 @@
 part of facet
 
 proof fn sorting_keeps_column(
-  corners: [Vertex; 3],
+  corners: Corners,
   low: Vertex,
   middle: Vertex,
   high: Vertex,

@@ -1,12 +1,7 @@
 // A Facet's integrals are those that plan.stet defines.
 part of section
 
-pub proof fn sorting_keeps_shadow(
-  corners: [Vertex; 3],
-  sorted: Facet,
-  k: Integrand,
-  waterline: Int,
-) {
+pub proof fn sorting_keeps_shadow(corners: Corners, sorted: Facet, k: Integrand, waterline: Int) {
   spec a = corners[0]
   spec b = corners[1]
   spec c = corners[2]

@@ -2,12 +2,12 @@
 //
 // Each is the triangle's shadow times something that only depends on the integrand's two factors.
 // So most of this is about corners whose x and y have been replaced by those factors.
+import ./prism { cancel, is_apex, shadow_of }
 import ../column { Face, Place, cut, in_grains, is_rise, part_way }
 import ../grains { one, one_over }
 import ../plan { all_wet, in_quartic_grains, one_wet, triangle, two_wet, wet_shadow }
 import ../section { Factor, Integrand }
 import ../wide
-import ./prism { cancel, is_apex, shadow_of }
 
 pub spec fn factor_at(factor: Factor, p: Place, unit: Int) -> Int {
   match factor {

@@ -1,8 +1,8 @@
 // A face's wet column is its shadow times something that doesn't depend on the corners' order.
 // That's what lets a Facet sort its corners by height.
+import ./prism { is_apex, shadow_of, unit_prism, unit_tip }
 import ../column { Face, Place, Solid, all_wet, one_wet, two_wet }
 import ../grains { one, one_over }
-import ./prism { is_apex, shadow_of, unit_prism, unit_tip }
 
 // The wet column for each unit of shadow, in grains.
 pub spec fn unit_column(a: Place, b: Place, c: Place, level: Int) -> Solid {

@@ -1,6 +1,6 @@
 // The hulls that the tests of several subjects share.
-import ../obj
 import ./shapes { Face, edges_of, point }
+import ../obj
 
 // This is 10 m long, 4 m wide and 2 m deep.
 pub fn barge() -> List<Face> {

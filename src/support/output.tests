@@ -1,8 +1,8 @@
 // What the tests expect the program to print.
 import big
 import server/scenarios { CommandResult }
-import ../gauge { Meters }
 import ./model { Exact }
+import ../gauge { Meters }
 
 pub fn printed(text: Str) -> CommandResult { CommandResult { stdout: "{text}\n" } }
 

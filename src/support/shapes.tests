@@ -1,6 +1,7 @@
 // Meshes for the tests, as plain lists of faces.
 import random
-import ../mesh { Builder, Mesh, Point, Vertex }
+import ../geometry { Vertex }
+import ../mesh { Builder, Mesh, Point }
 import ../units { Unit }
 
 pub type Face = [Point; 3]
