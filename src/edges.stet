@@ -3,7 +3,7 @@ import sorted/numbers
 import ./fan { Blade, Fan }
 import ./geometry
 import ./joints
-import ./mesh { Mesh, Point, Triangle }
+import ./mesh { Mesh, Point }
 import ./seams
 import ./shells { Shell, Shells }
 import ./units { Unit }
@@ -38,12 +38,12 @@ pub data Findings {
 // edge of each part that's wrong.
 pub fn inspect(surface: Mesh) -> Findings {
   var survey = Survey { surface, parts: Shells(surface.triangles.size) }, stitched = List<Fan>()
-  headings = surface.triangles.map(triangle => rough_heading(surface, triangle))
+  headings = rough_headings(surface)
   each_edge(surface, edge => {
     forward = edge.sides.count(side => is_forward(side))
     if imbalance(forward, edge.sides.size - forward) is some(kind) {
       survey.add_fault(kind, edge.fan(surface))
-    } else if edge.sides.any(side => headings[triangle_index(side)] == 0) {
+    } else if edge.sides.any(side => surface.is_sliver(triangle_index(side))) {
       stitched.push(edge.fan(surface))
     } else if edge.sides is [one, other]
         and headings[triangle_index(one)] != -headings[triangle_index(other)] {
@@ -75,12 +75,15 @@ pub fn inspect(surface: Mesh) -> Findings {
   Findings { faults, parts, unsettled: survey.find_unsettled(parts) }
 }
 
-// Packs the signs of a triangle's normal. That's 0 for a sliver, and opposite for triangles that
-// lie back to back.
-fn rough_heading(surface: Mesh, triangle: Triangle) -> i8 {
-  if not surface.has_area(triangle) { return 0 }
-  [x, y, z] = geometry.normal(surface.corners(triangle))
-  i8(9 * x.sign() + 3 * y.sign() + z.sign())
+// Packs the signs of each proper triangle's normal. Two that lie back to back get opposite numbers.
+fn rough_headings(surface: Mesh) -> List<i8> {
+  var headings = List.filled(surface.triangles.size, i8(0))
+  surface.each_proper(index => {
+    [x, y, z] = geometry.normal(surface.corners_at(index))
+    headings[index] = i8(9 * x.sign() + 3 * y.sign() + z.sign())
+  })
+
+  headings
 }
 
 // What the edges have shown so far.
@@ -205,7 +208,7 @@ fn each_edge(surface: Mesh, visit: fn(Edge)) {
 // Passes each side to `visit`, after its edge's lower point.
 fn each_side(surface: Mesh, visit: fn(u32, Side)) {
   for index, triangle in surface.triangles {
-    if mesh.is_collapsed(triangle) { continue }
+    if surface.kinds[index] is :collapsed { continue }
     for corner in 0..3 {
       from = triangle[corner]
       to = triangle[(corner + 1) % 3]

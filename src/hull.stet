@@ -109,7 +109,7 @@ fn facets_of(surface: Mesh) -> List<Facet> {
     invariant adds_up_to(facets, seen, surface.origin)
     invariant shadows_add_up_to(facets, seen, surface.origin)
 
-    if not surface.has_area(triangle) { continue }
+    if surface.kinds[done] is not :proper { continue }
     next = Facet(surface.corners(triangle))
     proof one_more_adds_up(
       facets,

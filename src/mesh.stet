@@ -19,18 +19,35 @@ fn Point.minus(self, other: Point) -> Vector { [@x - other.x, @y - other.y, @z -
 // Three indexes into a mesh's points.
 pub type Triangle = [u32; 3]
 
+// Only proper triangles are measured, or belong to a part.
+pub type Kind =
+  | proper  // It has area.
+  | sliver  // Its corners are in line. It has no area, but its edges may close a gap.
+  // Two corners coincide. It only stays so that the others keep their numbers.
+  | collapsed
+
 pub type Mesh {
   pub readonly points: List<Point>,        // No two are equal.
   pub readonly triangles: List<Triangle>,  // These are in the file's order.
+  pub readonly kinds: List<Kind>,          // There's one for each triangle.
   pub readonly origin: Point,              // This is the low corner of the bounding box.
   pub readonly span: Vertex,               // This is its high corner.
 }
+  claim are_kinds_of(@kinds, @points, @triangles)
+
   // The box is that of the triangles with area, so a sliver may lie outside it.
   claim if @faces().size == 0 {
     @span == Vertex { x: 0, y: 0, z: 0 }
   } else {
     is_bounding_box(@origin.place(), @far_corner(), @faces())
   }
+
+// Whether the triangles that are marked as proper are just those that have area.
+spec fn are_kinds_of(kinds: [Kind], points: [Point], triangles: [Triangle]) -> Bool {
+  kinds.size == triangles.size and every index, triangle in triangles {
+    (kinds[index] is :proper) == face_at(points, triangle).has_area()
+  }
+}
 
 pub spec fn Mesh.far_corner(self) -> Place {
   Place { x: @origin.x + @span.x, y: @origin.y + @span.y, z: @origin.z + @span.z }
@@ -80,30 +97,24 @@ pub table ShapeError | message: Str {
   too_large          | "the mesh spans more than 2147.483647 m"
 }
 
-// A triangle with two corners in one place has no area, and its edges cancel. It's no part of the
-// hull, and only stays in the list so that the others keep their numbers.
-pub fn is_collapsed(triangle: Triangle) -> Bool {
-  triangle[0] == triangle[1] or triangle[1] == triangle[2] or triangle[2] == triangle[0]
-}
-
-pub fn Mesh.has_area(self, triangle: Triangle) -> Bool { has_area(@points, triangle) }
-
-// Unless it's collapsed, the triangle has to be within the limit on span.
-fn has_area(points: [Point], triangle: Triangle) -> Bool {
-  claim result == face_at(points, triangle).has_area()
-
-  if is_collapsed(triangle) { return false }
-  (a, b, c) = (points[triangle[0]], points[triangle[1]], points[triangle[2]])
-  [x, y, z] = geometry.cross(b.minus(a), c.minus(a))
-  x != 0 or y != 0 or z != 0
-}
-
-// The point at `index` has to lie on a triangle with area.
+// The point at `index` has to lie on a proper triangle.
 pub fn Mesh.vertex(self, index: u32) -> Vertex { relative(@points[index], @origin) }
 
 pub fn Mesh.corners(self, triangle: Triangle) -> Corners {
   [@vertex(triangle[0]), @vertex(triangle[1]), @vertex(triangle[2])]
 }
+
+// The triangle at `index` has to be proper.
+pub fn Mesh.corners_at(self, index: Int) -> Corners { @corners(@triangles[index]) }
+
+// Visits the index of each proper triangle.
+pub fn Mesh.each_proper(self, visit: fn(Int)) {
+  for index, kind in @kinds {
+    if kind is :proper { visit(index) }
+  }
+}
+
+pub fn Mesh.is_sliver(self, index: Int) -> Bool { @kinds[index] is :sliver }
 
 fn relative(point: Point, origin: Point) -> Vertex {
   Vertex { x: i32(point.x - origin.x), y: i32(point.y - origin.y), z: i32(point.z - origin.z) }
@@ -130,8 +141,22 @@ pub fn Builder.finish(take self) -> Mesh {
   points = @indexes.keys()
   longest = longest_span(points, @triangles) else fail ShapeError.empty
   if longest > max_span { fail ShapeError.too_large }
-  (low, high) = bounding_box(points, @triangles) else (points[0], points[0])
-  Mesh { points, triangles: take @triangles, origin: low, span: relative(high, low) }
+  kinds = @triangles.map(triangle => kind_of(points, triangle))
+  (low, high) = bounding_box(points, @triangles, kinds) else (points[0], points[0])
+  Mesh { points, triangles: take @triangles, kinds, origin: low, span: relative(high, low) }
+}
+
+// Unless it's collapsed, the triangle has to be within the limit on span.
+fn kind_of(points: [Point], triangle: Triangle) -> Kind {
+  claim (result is :proper) == face_at(points, triangle).has_area()
+
+  if is_collapsed(triangle) { return :collapsed }
+  (a, b, c) = (points[triangle[0]], points[triangle[1]], points[triangle[2]])
+  if geometry.cross(b.minus(a), c.minus(a)) is [0, 0, 0] { :sliver } else { :proper }
+}
+
+fn is_collapsed(triangle: Triangle) -> Bool {
+  triangle[0] == triangle[1] or triangle[1] == triangle[2] or triangle[2] == triangle[0]
 }
 
 // Slivers count here. This is none if every triangle is collapsed.
@@ -146,7 +171,8 @@ fn longest_span(points: [Point], triangles: [Triangle]) -> i128? {
 }
 
 // This is none if no triangle has area.
-fn bounding_box(points: [Point], triangles: [Triangle]) -> (Point, Point)? {
+fn bounding_box(points: [Point], triangles: [Triangle], kinds: [Kind]) -> (Point, Point)? {
+  proved require are_kinds_of(kinds, points, triangles)
   claim (result is none) == (faces_of(points, triangles).size == 0)
   claim if result is some((low, high)) {
     is_bounding_box(low.place(), high.place(), faces_of(points, triangles))
@@ -159,7 +185,7 @@ fn bounding_box(points: [Point], triangles: [Triangle]) -> (Point, Point)? {
     invariant (box is none) == (seen.size == 0)
     invariant if box is some((low, high)) { is_bounding_box(low.place(), high.place(), seen) }
 
-    if not has_area(points, triangle) { continue }
+    if kinds[done] is not :proper { continue }
     var (low, high) = box else (points[triangle[0]], points[triangle[0]])
     grow_box(edit low, edit high, points, triangle)
     box = (low, high)

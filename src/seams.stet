@@ -13,7 +13,7 @@ pub fn each_stretch(surface: Mesh, edges: [Fan], visit: fn(Fan)) {
   for index, edge in edges {
     var blades = List<Blade>()
     for blade in edge.blades {
-      if not surface.has_area(surface.triangles[blade.triangle]) {
+      if surface.is_sliver(blade.triangle) {
         seams.join(index, first_edges.get_or_insert(blade.triangle, index))
       } else {
         blades.push(blade)

@@ -7,7 +7,7 @@ import ./mesh { Mesh }
 
 // Takes the indexes of a part's triangles, which all have area.
 pub fn is_sheet(surface: Mesh, triangles: [u32]) -> Bool {
-  faces = triangles.map(index => surface.corners(surface.triangles[index]))
+  faces = triangles.map(index => surface.corners_at(index))
   is_flat(faces) or cancels(faces)
 }
 

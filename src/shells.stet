@@ -33,10 +33,7 @@ pub fn Shells.root(edit self, triangle: Int) -> u32 {
 // Returns the shells in the order of their first triangles.
 pub fn Shells.measure(edit self, surface: Mesh) -> List<Shell> {
   var members = Map<u32, List<u32>>()
-  for index, triangle in surface.triangles {
-    if surface.has_area(triangle) { members.get_or_insert(@root(index), []).push(u32(index)) }
-  }
-
+  surface.each_proper(index => members.get_or_insert(@root(index), []).push(u32(index)))
   members.map((_, triangles) => Shell(surface, triangles))
 }
 
@@ -64,7 +61,7 @@ fn Shell.new(surface: Mesh, triangles: [u32]) -> Shell {
 
   var volume: i128 = 0, box = Extent.at(surface.vertex(surface.triangles[triangles[0]][0]))
   for index in triangles {
-    corners = surface.corners(surface.triangles[index])
+    corners = surface.corners_at(index)
     volume += Facet(corners).column(0)
     for corner in corners { box = box.joined(Extent.at(corner)) }
   }
@@ -84,10 +81,7 @@ spec fn holds(box: Extent, surface: Mesh, index: u32) -> Bool {
 // The mesh has to be closed.
 pub fn faces_inward(surface: Mesh) -> Bool {
   var volume: i128 = 0
-  for triangle in surface.triangles {
-    if surface.has_area(triangle) { volume += Facet(surface.corners(triangle)).column(0) }
-  }
-
+  surface.each_proper(index => { volume += Facet(surface.corners_at(index)).column(0) })
   volume < 0
 }
 
