@@ -4,8 +4,9 @@ import ./fan { Blade, Fan }
 import ./geometry
 import ./joints
 import ./mesh { Mesh, Point }
+import ./parts { Part, faces_inward, find_inside_out }
+import ./pieces { Pieces }
 import ./seams
-import ./shells { Shell, Shells }
 import ./units { Unit }
 
 part junctions
@@ -29,7 +30,7 @@ pub fn Fault.text(self, unit: Unit) -> Text {
 // The parts are only known once every edge is sound.
 pub data Findings {
   faults: List<Fault>,
-  parts: List<Shell> = [],
+  parts: List<Part> = [],
   unsettled: u32? = none,  // At this triangle, a sheet can't be told from the face that it lies on.
 }
 
@@ -37,7 +38,7 @@ pub data Findings {
 // stretches of seams. If those are all sound but the mesh's parts face different ways, names one
 // edge of each part that's wrong.
 pub fn inspect(surface: Mesh) -> Findings {
-  var survey = Survey { surface, parts: Shells(surface.triangles.size) }, stitched = List<Fan>()
+  var survey = Survey { surface, pieces: Pieces(surface) }, stitched = List<Fan>()
   headings = rough_headings(surface)
   each_edge(surface, edge => {
     forward = edge.sides.count(side => is_forward(side))
@@ -47,7 +48,7 @@ pub fn inspect(surface: Mesh) -> Findings {
       stitched.push(edge.fan(surface))
     } else if edge.sides is [one, other]
         and headings[triangle_index(one)] != -headings[triangle_index(other)] {
-      survey.parts.join(triangle_index(one), triangle_index(other))
+      survey.pieces.join(triangle_index(one), triangle_index(other))
     } else {
       survey.add_fan(edge.fan(surface))
     }
@@ -61,14 +62,14 @@ pub fn inspect(surface: Mesh) -> Findings {
   if not survey.faults.is_empty() { return Findings { faults: take survey.faults } }
 
   survey.join_loose_ends()
-  parts = survey.parts.measure(surface)
-  faults = shells.find_inside_out(parts).map(shell => {
-    [from, to, _] = surface.triangles[shell.first_triangle]
+  parts = survey.pieces.measure()
+  faults = find_inside_out(parts).map(part => {
+    [from, to, _] = surface.triangles[part.first_triangle]
     Fault {
       kind: :inside_out,
       from: surface.points[from],
       to: surface.points[to],
-      triangle_numbers: [shell.first_triangle + 1],
+      triangle_numbers: [Int(part.first_triangle) + 1],
     }
   })
 
@@ -89,7 +90,7 @@ fn rough_headings(surface: Mesh) -> List<i8> {
 // What the edges have shown so far.
 type Survey {
   surface: read Mesh,
-  parts: Shells,
+  pieces: Pieces,
   faults: List<Fault> = [],
   junctions: List<Fan> = [],  // These are sorted. Solids may touch or be joined at them.
   piled: List<u32> = [],      // These triangles lie three deep, and no two close each other.
@@ -109,12 +110,8 @@ fn Survey.add_fan(edit self, listed: Fan) {
   around = listed.sorted(@surface)
   if not around.alternates() { @add_fault(:overlap, listed) }
   rest = @pair_off_sheets(around.blades)
-  if rest.size == 2 { join(edit @parts, rest) }
+  if rest.size == 2 { @pieces.join_all(rest) }
   if rest.size > 2 or (rest.size == 2 and around.is_stacked()) { @junctions.push(around) }
-}
-
-fn join(edit parts: Shells, blades: [Blade]) {
-  for blade in blades { parts.join(blades[0].triangle, blade.triangle) }
 }
 
 // A triangle and its reverse are a closed sheet, which mustn't make one part of those that it
@@ -126,7 +123,7 @@ fn Survey.pair_off_sheets(edit self, blades: [Blade]) -> List<Blade> {
     if unpaired.last() is some(twin)
         and twin.is_forward != blade.is_forward
         and @sorted_corners(twin) == @sorted_corners(blade) {
-      @parts.join(twin.triangle, blade.triangle)
+      @pieces.join(twin.triangle, blade.triangle)
       _ = unpaired.pop()
     } else {
       unpaired.push(blade)

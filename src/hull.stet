@@ -6,9 +6,9 @@ import ./facet { Facet }
 import ./geometry { Offset, Vertex }
 import ./mesh { Mesh, Point }
 import ./overlap
+import ./parts { Part }
 import ./plan { in_quartic_grains, wet_shadows }
 import ./section { Integrand, Slicer }
-import ./shells { Shell }
 import ./waterplane
 
 part proofs/hull
@@ -17,7 +17,7 @@ pub type Hull {
   facets: List<Facet>,  // These face outward. Upright ones add nothing, and are left out.
   pub readonly origin: Point,
   pub readonly span: Vertex,
-  pub readonly overlapping: List<Shell>,  // Any space that these parts share counts twice.
+  pub readonly overlapping: List<Part>,  // Any space that these parts share counts twice.
 }
   // The volume never falls as the waterline rises.
   claim every w in 0..@span.z {

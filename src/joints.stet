@@ -9,20 +9,20 @@ import ./geometry { Axis, Corners, Plane }
 import ./mesh { Mesh }
 import ./specks { Speck }
 
-// Returns triangles of the joints that have a third face on them. `owners` has each triangle's
+// Returns triangles of the joints that have a third face on them. `part_of` has each triangle's
 // part, unless that's a sheet. At each junction, a forward blade has to lead into a solid.
-pub fn find_covered(surface: Mesh, junctions: [Fan], owners: [u32?]) -> List<u32> {
+pub fn find_covered(surface: Mesh, junctions: [Fan], part_of: [u32?]) -> List<u32> {
   // A sheet's sides lie on each other at its rim, so only a part with such an edge can hold one.
   var suspects = Set<u32>(), with_free_rim = Set<u32>()
   for around in junctions {
     for stack in around.stacks() {
       if stack.size > 1 {
-        suspects.extend(stack.filter_map(blade => owners[blade.triangle]))
+        suspects.extend(stack.filter_map(blade => part_of[blade.triangle]))
       }
     }
 
-    if around.blades is [blade, _] and owners[blade.triangle] is some(owner) {
-      with_free_rim.add(owner)
+    if around.blades is [blade, _] and part_of[blade.triangle] is some(part) {
+      with_free_rim.add(part)
     }
   }
 
@@ -31,46 +31,43 @@ pub fn find_covered(surface: Mesh, junctions: [Fan], owners: [u32?]) -> List<u32
   var joints = Map<u32, List<Speck>>(), faces = Map<u32, List<Corners>>()
   for junction in junctions {
     for around in [copy junction, junction.reversed()] {
-      each_joint(around, owners, (owner, blade, is_inside) => {
+      each_joint(around, part_of, (part, blade, is_inside) => {
         // Any other pair looks like a sheet of its own. A third face that lacks this edge can make
         // a joint look so too, but a part that's only made of solids has no free rim.
-        if suspects.has(owner) and (is_inside or with_free_rim.has(owner)) {
+        if suspects.has(part) and (is_inside or with_free_rim.has(part)) {
           corners = surface.corners([around.from, around.to, blade.corner])
-          joints.get_or_insert(owner, []).push(Speck { triangle: blade.triangle, corners })
+          joints.get_or_insert(part, []).push(Speck { triangle: blade.triangle, corners })
         }
       })
     }
   }
 
   for index, triangle in surface.triangles {
-    if owners[index] is some(owner) and joints.has(owner) {
-      faces.get_or_insert(owner, []).push(surface.corners(triangle))
+    if part_of[index] is some(part) and joints.has(part) {
+      faces.get_or_insert(part, []).push(surface.corners(triangle))
     }
   }
 
-  joints
-    .map((owner, places) => covered(places, faces[owner]))
-    .flatten()
-    .map(speck => speck.triangle)
+  joints.map((part, places) => covered(places, faces[part])).flatten().map(speck => speck.triangle)
 }
 
 // Visits one blade of each back-to-back pair, with the part that comes before it around the edge,
 // and whether the pair has just that part's inside on both sides.
-fn each_joint(around: Fan, owners: [u32?], visit: fn(u32, Blade, Bool)) {
+fn each_joint(around: Fan, part_of: [u32?], visit: fn(u32, Blade, Bool)) {
   stacks = around.stacks()
   var last: Blade? = none
 
   // The first lap only finds the blade that the second begins after.
   for lap in 0..2 {
     for stack in stacks {
-      if lap == 1 and last is some(before) and owners[before.triangle] is some(owner) {
-        others = stack.filter(blade => owners[blade.triangle] != owner)
+      if lap == 1 and last is some(before) and part_of[before.triangle] is some(part) {
+        others = stack.filter(blade => part_of[blade.triangle] != part)
         if not others.is_empty() and fan.balance(others) == 0 and fan.balance(stack) == 0 {
-          visit(owner, others[0], before.is_forward and others.size == stack.size)
+          visit(part, others[0], before.is_forward and others.size == stack.size)
         }
       }
 
-      solid = stack.filter(blade => owners[blade.triangle] is not none)
+      solid = stack.filter(blade => part_of[blade.triangle] is not none)
       if solid.max_by(blade => blade.sign()) is some(blade) { last = blade }
     }
   }

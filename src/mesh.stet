@@ -21,10 +21,9 @@ pub type Triangle = [u32; 3]
 
 // Only proper triangles are measured, or belong to a part.
 pub type Kind =
-  | proper  // It has area.
-  | sliver  // Its corners are in line. It has no area, but its edges may close a gap.
-  // Two corners coincide. It only stays so that the others keep their numbers.
-  | collapsed
+  | proper     // It has area.
+  | sliver     // Its corners are in line. It has no area, but its edges may close a gap.
+  | collapsed  // Two corners coincide. It's kept so that the others keep their numbers.
 
 pub type Mesh {
   pub readonly points: List<Point>,        // No two are equal.

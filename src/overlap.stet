@@ -6,25 +6,25 @@
 import sorted
 import ./extent { Extent }
 import ./geometry { Axis, Offset, Vertex }
-import ./shells { Shell }
+import ./parts { Part }
 
 part proofs/overlap
 
 // The rule, for the part at `index`.
-pub spec fn may_overlap(parts: [Shell], index: Int) -> Bool {
+pub spec fn may_overlap(parts: [Part], index: Int) -> Bool {
   parts.get(index) is some(one) and not one.is_sheet and any j, other in parts {
     j != index and not other.is_sheet and extent.meet(one.extent, other.extent, extent.everywhere)
   }
 }
 
-pub fn find(parts: [Shell]) -> List<Shell> {
+pub fn find(parts: [Part]) -> List<Part> {
   // Each part that may overlap is listed once, in order, and no other is.
   claim result == range_list(0, parts.size).filter(i => may_overlap(parts, i)).map(i => parts[i])
 
   everyone = List.filled_by(parts.size, index => index)
   solids = everyone.filter(i => not parts[i].is_sheet)
   var search = Search {
-    boxes: parts.map(shell => shell.extent),
+    boxes: parts.map(part => part.extent),
     is_found: List.filled(parts.size, false),
   }
 
@@ -45,7 +45,7 @@ pub fn find(parts: [Shell]) -> List<Shell> {
 }
 
 // If even one cubic micrometer is in the boxes of two solid parts, it's told of.
-pub proof fn shared_space_is_found(parts: [Shell], i: Int, j: Int, cube: Vertex) {
+pub proof fn shared_space_is_found(parts: [Part], i: Int, j: Int, cube: Vertex) {
   require 0 <= i < parts.size, 0 <= j < parts.size, i != j
   require not parts[i].is_sheet, parts[i].extent.holds_cube(cube)
   require not parts[j].is_sheet, parts[j].extent.holds_cube(cube)

@@ -3,12 +3,12 @@ import ./extent { Extent }
 import ./geometry { Offset, Vertex }
 
 // Returns boxes up to `size` long on each axis, some of which are flat. They start below `room`.
-fn scattered(seed: u64, count: Int, size: [Length; 3], room: Int) -> List<Shell> {
+fn scattered(seed: u64, count: Int, size: [Length; 3], room: Int) -> List<Part> {
   var rng = random.new(seed)
   List.filled_by(count, index => {
     low = List.filled_by(3, _ => rng.below(room))
     high = List.filled_by(3, axis => low[axis] + rng.below(size[axis] + 1))
-    Shell { first_triangle: index, volume: 1, extent: Extent { low: at(low), high: at(high) } }
+    Part { first_triangle: u32(index), volume: 1, extent: Extent { low: at(low), high: at(high) } }
   })
 }
 

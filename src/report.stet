@@ -3,7 +3,7 @@ import big { Integer }
 import ./drafts { Draft, Row }
 import ./gauge { Columns, Gauge }
 import ./hull { Hull, Rejection }
-import ./shells { Shell }
+import ./parts { Part }
 import ./stability { Stability }
 import ./units { Unit }
 
@@ -27,15 +27,15 @@ pub fn rejection_text(rejection: Rejection, unit: Unit) -> Text {
 // What `check` says of a mesh that's accepted.
 pub fn verdict_text(ship: Hull, scale: Gauge, unit: Unit) -> Text {
   if ship.overlapping.is_empty() { return "the mesh is a sound hull\n" }
-  listed = ship.overlapping.map(shell => "  {part_text(shell, scale, unit)}\n").join("")
+  listed = ship.overlapping.map(part => "  {part_text(part, scale, unit)}\n").join("")
   "the mesh is closed, but {ship.overlapping.size} parts may overlap:\n{listed}"
 }
 
-fn part_text(shell: Shell, scale: Gauge, unit: Unit) -> Text {
-  volume = fixed_point(scale.read_volume(shell.volume.abs()), scale.places)
-  low = scale.origin.plus(shell.extent.low).text(unit)
-  high = scale.origin.plus(shell.extent.high).text(unit)
-  "part with triangle {shell.first_triangle + 1}: {volume} m3, from {low} to {high}"
+fn part_text(part: Part, scale: Gauge, unit: Unit) -> Text {
+  volume = fixed_point(scale.read_volume(part.volume.abs()), scale.places)
+  low = scale.origin.plus(part.extent.low).text(unit)
+  high = scale.origin.plus(part.extent.high).text(unit)
+  "part with triangle {part.first_triangle + 1}: {volume} m3, from {low} to {high}"
 }
 
 pub fn overlap_warning(part_count: Size) -> Text {

@@ -2,19 +2,19 @@
 //
 // A sliver has no direction around an edge. It only stitches one long edge to two short ones, so
 // the triangles that really meet along a seam belong to several edges. This finds them.
+import graph { UnionFind }
 import ./fan { Blade, Fan }
 import ./mesh { Mesh }
-import ./shells { Shells }
 
 // Takes every edge that has a sliver. Visits each stretch between two neighboring points of a seam,
 // with all the triangles along it that aren't slivers, if there are any.
 pub fn each_stretch(surface: Mesh, edges: [Fan], visit: fn(Fan)) {
-  var seams = Shells(edges.size), first_edges = Map<Int, Int>(), unstitched = List<Fan>()
+  var seams = UnionFind(), first_edges = Map<Int, Int>(), unstitched = List<Fan>()
   for index, edge in edges {
     var blades = List<Blade>()
     for blade in edge.blades {
       if surface.is_sliver(blade.triangle) {
-        seams.join(index, first_edges.get_or_insert(blade.triangle, index))
+        _ = seams.union(index, first_edges.get_or_insert(blade.triangle, index))
       } else {
         blades.push(blade)
       }
@@ -23,8 +23,8 @@ pub fn each_stretch(surface: Mesh, edges: [Fan], visit: fn(Fan)) {
     unstitched.push(Fan { from: edge.from, to: edge.to, blades })
   }
 
-  var by_seam = Map<u32, List<Fan>>()
-  for index, edge in take unstitched { by_seam.get_or_insert(seams.root(index), []).push(edge) }
+  var by_seam = Map<Int, List<Fan>>()
+  for index, edge in take unstitched { by_seam.get_or_insert(seams.find(index), []).push(edge) }
   for _, seam in by_seam { walk(surface, seam, visit) }
 }
 

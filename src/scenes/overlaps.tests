@@ -241,7 +241,7 @@ fn Piece.cubes(self) -> Set<[Int; 3]> {
   }))
 }
 
-// Pieces with an edge in common could be one part, or be refused. shells.tests has those.
+// Pieces with an edge in common could be one part, or be refused. parts.tests has those.
 fn with_no_edge_in_common(pieces: [Piece]) -> List<Piece> {
   var kept = List<Piece>()
   for piece in pieces {

@@ -20,23 +20,24 @@ fn Cell.corners(self) -> List<Point> {
   corners
 }
 
-// Parts are drawn from four cubes, so that they often touch or coincide.
-data Part { is_aft: Bool, is_high: Bool, walk: Walk, facing: Facing }
+// A cell with a surface around it. These are drawn from four cubes, so that they often touch or
+// coincide.
+data Tetrahedron { is_aft: Bool, is_high: Bool, walk: Walk, skin: Skin }
 
 // A part's weight is how many times its volume counts.
-table Facing | weight: Int {
-  outward    | 1
-  inward     | -1
-  doubled    | 2
-  two_sided  | 0
+table Skin  | weight: Int {
+  outward   | 1
+  inward    | -1
+  doubled   | 2
+  two_sided | 0
 }
 
-fn Part.cell(self) -> Cell { Cell { cube: [Int(@is_aft), 0, Int(@is_high)], walk: @walk } }
+fn Tetrahedron.cell(self) -> Cell { Cell { cube: [Int(@is_aft), 0, Int(@is_high)], walk: @walk } }
 
-fn Part.faces(self) -> List<Face> {
+fn Tetrahedron.faces(self) -> List<Face> {
   [a, b, c, d] = @cell().corners() else panic("a tetrahedron has four corners")
   outward = if @walk < 3 { shapes.tetrahedron(a, b, c, d) } else { shapes.tetrahedron(a, c, b, d) }
-  match @facing {
+  match @skin {
     :outward => outward
     :inward => shapes.inside_out(outward)
     :doubled => outward + outward
@@ -44,12 +45,12 @@ fn Part.faces(self) -> List<Face> {
   }
 }
 
-fn weight(parts: [Part], cell: Cell) -> Int {
-  parts.sum(piece => if piece.cell() == cell { piece.facing.weight } else { 0 })
+fn weight(parts: [Tetrahedron], cell: Cell) -> Int {
+  parts.sum(piece => if piece.cell() == cell { piece.skin.weight } else { 0 })
 }
 
 // An edge is faulty if two of the cells around it differ in weight by more than one.
-fn is_faulty(parts: [Part], from: Point, to: Point) -> Bool {
+fn is_faulty(parts: [Tetrahedron], from: Point, to: Point) -> Bool {
   near = List.filled_by(48, i => {
     Cell { cube: [from.x - i % 2, from.y - i / 2 % 2, from.z - i / 4 % 2], walk: i / 8 }
   })
@@ -80,7 +81,7 @@ fn scrambled(faces: [Face], seed: u64, size: Int, is_inward: Bool = false) -> Me
 
 fn faults_of(surface: Mesh) -> List<Fault> { edges.inspect(surface).faults }
 
-fn expect_faults_by_weight(parts: [Part], seed: u64, size: Int) {
+fn expect_faults_by_weight(parts: [Tetrahedron], seed: u64, size: Int) {
   faults = faults_of(scrambled(parts.flat_map(piece => piece.faces()), seed, size))
   var expected = Set<(Point, Point)>()
   for piece in parts {
@@ -101,7 +102,7 @@ fn expect_faults_by_weight(parts: [Part], seed: u64, size: Int) {
   }
 
   // The edges are sound, so the parts at fault are those that face the other way from the whole.
-  wrong_weight = if parts.sum(piece => piece.facing.weight) < 0 { 1 } else { -1 }
+  wrong_weight = if parts.sum(piece => piece.skin.weight) < 0 { 1 } else { -1 }
   wrong = parts
     .filter(piece => weight(parts, piece.cell()) == wrong_weight)
     .map(piece => piece.cell().corners().map(p => skewed(p, seed, size)))
@@ -111,18 +112,25 @@ fn expect_faults_by_weight(parts: [Part], seed: u64, size: Int) {
   })
 }
 
-type Parts = List<Part> where 1 <= it.size <= 6
+type Cluster = List<Tetrahedron> where 1 <= it.size <= 6
 
-test "the faults of any parts are those that their weights show" (parts: Parts, seed: u64) {
+test "the faults of any parts are those that their weights show" (parts: Cluster, seed: u64) {
   for size in [1, 1 << 26] {
     expect_faults_by_weight(parts, seed, size)
-    expect_faults_by_weight(parts.map(piece => Part { ..piece, facing: :outward }), seed, size)
+    expect_faults_by_weight(parts.map(piece => Tetrahedron { ..piece, skin: :outward }), seed, size)
   }
 }
 
-test "a sheet between two parts doesn't hide that one is inside out" (parts: [Part; 3], seed: u64) {
-  facings = [Facing.outward, :two_sided, :inward]
-  expect_faults_by_weight(List.filled_by(3, i => Part { ..parts[i], facing: facings[i] }), seed, 1)
+test "a sheet between two parts doesn't hide that one is inside out" (
+  parts: [Tetrahedron; 3],
+  seed: u64,
+) {
+  skins = [Skin.outward, :two_sided, :inward]
+  expect_faults_by_weight(
+    List.filled_by(3, i => Tetrahedron { ..parts[i], skin: skins[i] }),
+    seed,
+    1,
+  )
 }
 
 // Cuts some of the triangles into three, which changes no surface. Their corners have to be
@@ -157,9 +165,9 @@ fn slivered(faces: [Face], seed: u64) -> List<Face> {
 }
 
 // Blocks stand in rows of four, which meet along an edge.
-fn block_faces(facing: Facing, index: Int) -> List<Face> {
+fn block_faces(skin: Skin, index: Int) -> List<Face> {
   plain = shapes.cube(0, 0, 0, 12)
-  faces = match facing {
+  faces = match skin {
     :outward => plain
     :inward => shapes.inside_out(plain)
     :doubled => plain + shapes.mirrored_cube(12)
@@ -169,11 +177,11 @@ fn block_faces(facing: Facing, index: Int) -> List<Face> {
   shapes.moved(faces, 12 * (index % 4), 12 * (index / 4), 12 * (index / 4))
 }
 
-type Facings = List<Facing> where 1 <= it.size <= 6
+type Skins = List<Skin> where 1 <= it.size <= 6
 
-fn expect_sound_if_alike(facings: [Facing], seed: u64) {
-  faces = List.filled_by(facings.size, i => block_faces(facings[i], i)).flatten()
-  is_sound = not facings.has(:doubled) and not (facings.has(:outward) and facings.has(:inward))
+fn expect_sound_if_alike(skins: [Skin], seed: u64) {
+  faces = List.filled_by(skins.size, i => block_faces(skins[i], i)).flatten()
+  is_sound = not skins.has(:doubled) and not (skins.has(:outward) and skins.has(:inward))
   for cut in [
     faces,
     recut(faces, seed),
@@ -185,21 +193,20 @@ fn expect_sound_if_alike(facings: [Facing], seed: u64) {
 }
 
 test "blocks are sound just when all count once and face one way, however they're cut" (
-  facings: Facings,
+  skins: Skins,
   seed: u64,
 ) {
-  expect_sound_if_alike(facings, seed)
-  for kept in [Facing.outward, :inward] {
+  expect_sound_if_alike(skins, seed)
+  for kept in [Skin.outward, :inward] {
     expect_sound_if_alike(
-      [Facing.outward, :two_sided]
-        + facings.map(facing => if facing is :two_sided { facing } else { kept }),
+      [Skin.outward, :two_sided] + skins.map(skin => if skin is :two_sided { skin } else { kept }),
       seed,
     )
   }
 }
 
-test "slivers don't change whether any parts are sound" (parts: Parts, seed: u64) {
-  for chosen in [copy parts, parts.map(piece => Part { ..piece, facing: :outward })] {
+test "slivers don't change whether any parts are sound" (parts: Cluster, seed: u64) {
+  for chosen in [copy parts, parts.map(piece => Tetrahedron { ..piece, skin: :outward })] {
     faces = shapes.scaled(chosen.flat_map(piece => piece.faces()), 4)
     faults = faults_of(scrambled(slivered(faces, seed), seed, 1 << 24))
     if faults_of(scrambled(faces, seed, 1)).is_empty() {
@@ -230,7 +237,7 @@ fn quarter_points(a: Point, b: Point) -> List<Point> {
 
 test "a cavity is refused if it's sealed by solids that meet face to face" {
   block = List
-    .filled_by(6, walk => Part { is_aft: false, is_high: false, walk, facing: :outward })
+    .filled_by(6, walk => Tetrahedron { is_aft: false, is_high: false, walk, skin: :outward })
     .flat_map(piece => piece.faces())
   blocks = List.filled_by(27, i => shapes.moved(block, i % 3, i / 3 % 3, i / 9))
   hollow = blocks[..13] + blocks[14..]
@@ -261,7 +268,7 @@ test "a cavity is refused under a lid that shares only the outer edges of its cu
 data Summary { volume: i128, low: Point, high: Point, is_sheet: Bool }
 
 // Measures the boxes from `origin`.
-fn summaries(parts: [Shell], origin: Point) -> List<Summary> {
+fn summaries(parts: [Part], origin: Point) -> List<Summary> {
   in_order(parts.map(part => Summary {
     volume: part.volume,
     low: origin.plus(part.extent.low),
@@ -273,7 +280,7 @@ fn summaries(parts: [Shell], origin: Point) -> List<Summary> {
 // This order doesn't depend on the file's.
 fn in_order(parts: [Summary]) -> List<Summary> { parts.sorted_by(part => "{part}") }
 
-fn parts_of(faces: [Face]) -> List<Shell> { edges.inspect(shapes.to_mesh(faces)).parts }
+fn parts_of(faces: [Face]) -> List<Part> { edges.inspect(shapes.to_mesh(faces)).parts }
 
 test "a sleeve is a sheet and a twisted cube isn't, however they're cut" (seed: u64) {
   expect_sheet_and_twist(seed)
@@ -291,8 +298,8 @@ fn expect_sheet_and_twist(seed: u64) {
       if not is_sheet and shares_edge_at_twist(cut) {
         expect not found.faults.is_empty() and found.faults.all(fault => fault.kind == :overlap)
       } else {
-        expect not found.parts.is_empty() and found.parts.all(shell => shell.volume == 0)
-        expect found.parts.count(shell => not shell.is_sheet) == Int(not is_sheet)
+        expect not found.parts.is_empty() and found.parts.all(part => part.volume == 0)
+        expect found.parts.count(part => not part.is_sheet) == Int(not is_sheet)
       }
     }
   }
@@ -308,16 +315,16 @@ fn shares_edge_at_twist(faces: [Face]) -> Bool {
 }
 
 test "reordering and shifting change no part, even where solids and sheets touch" (
-  cells: Parts,
-  facings: Facings,
+  cells: Cluster,
+  skins: Skins,
   seed: u64,
   shift: [i32; 3],
 ) {
   tetrahedra = shapes.scaled(
-    cells.flat_map(piece => Part { ..piece, facing: sound(piece.facing) }.faces()),
+    cells.flat_map(piece => Tetrahedron { ..piece, skin: sound(piece.skin) }.faces()),
     12,
   )
-  blocks = List.filled_by(facings.size, i => block_faces(sound(facings[i]), i)).flatten()
+  blocks = List.filled_by(skins.size, i => block_faces(sound(skins[i]), i)).flatten()
   zero = point(0, 0, 0)
   var rng = random.new(seed)
   for whole in [tetrahedra, blocks] {
@@ -332,8 +339,8 @@ test "reordering and shifting change no part, even where solids and sheets touch
   }
 }
 
-fn sound(facing: Facing) -> Facing {
-  if facing is :two_sided { facing } else { :outward }
+fn sound(skin: Skin) -> Skin {
+  if skin is :two_sided { skin } else { :outward }
 }
 
 // A box on a grid of 3 by 3 by 2 cells, which is too low to seal a cavity.
@@ -397,7 +404,7 @@ fn Brick.body(self, edit rng: random.Rng) -> Body {
 fn touching_tetrahedra(edit rng: random.Rng) -> List<Body> {
   var bodies = List<Body>()
   for _ in 0..60 {
-    piece = Part { is_aft: false, is_high: false, walk: rng.below(6), facing: :outward }
+    piece = Tetrahedron { is_aft: false, is_high: false, walk: rng.below(6), skin: :outward }
     faces = shapes.scaled(shapes.moved(piece.faces(), rng.below(2), rng.below(2), rng.below(2)), 12)
     body = Body { faces, outlines: faces.map(face => Set.of(face)) }
     if not bodies.any(other => other.meets(body)) { bodies.push(body) }
@@ -434,7 +441,7 @@ fn solids_of(surface: Mesh) -> List<Summary> {
 fn expected_solids(bodies: [Body], seed: u64) -> List<Summary> {
   in_order(merged(bodies).flat_map(body => {
     alone = scrambled(body.faces, seed, grid_skew, is_inward: seed % 2 == 1)
-    summaries([Shell(alone, List.filled_by(body.faces.size, index => u32(index)))], alone.origin)
+    summaries([Part(alone, List.filled_by(body.faces.size, index => u32(index)))], alone.origin)
   }))
 }
 
