@@ -2,14 +2,9 @@
 import sorted/numbers
 import ./fan { Blade, Fan }
 import ./geometry
-import ./joints
 import ./mesh { Mesh, Point }
-import ./parts { Part, faces_inward, find_inside_out }
-import ./pieces { Pieces }
 import ./seams
 import ./units { Unit }
-
-part junctions
 
 pub table FaultKind | label: Str {
   open              | "open edge"
@@ -21,59 +16,61 @@ pub table FaultKind | label: Str {
 // Triangles are numbered from 1, in the file's order.
 pub data Fault { kind: FaultKind, from: Point, to: Point, triangle_numbers: List<Int> }
 
+fn Fault.at(around: Fan, kind: FaultKind, surface: Mesh) -> Fault {
+  Fault {
+    kind,
+    from: surface.points[around.from],
+    to: surface.points[around.to],
+    triangle_numbers: around.blades.map(blade => Int(blade.triangle) + 1),
+  }
+}
+
 pub fn Fault.text(self, unit: Unit) -> Text {
   noun = if @triangle_numbers.size == 1 { "triangle" } else { "triangles" }
   listed = @triangle_numbers.map(number => "{number}").join(", ")
   "{@kind.label} {@from.text(unit)} to {@to.text(unit)}, in {noun} {listed}"
 }
 
-// The parts are only known once every edge is sound.
-pub data Findings {
-  faults: List<Fault>,
-  parts: List<Part> = [],
-  unsettled: u32? = none,  // At this triangle, a sheet can't be told from the face that it lies on.
-}
+// The proper triangles along a sound edge.
+pub type Meeting =
+  | pair(Size, Size)  // Nearly every edge has just two, which are quickly seen not to coincide.
+  | fan(Fan)          // This is sorted.
 
-// Finds every faulty edge, in the order that the file gives their points, and then any faulty
-// stretches of seams. If those are all sound but the mesh's parts face different ways, names one
-// edge of each part that's wrong.
-pub fn inspect(surface: Mesh) -> Findings {
-  var survey = Survey { surface, pieces: Pieces(surface) }, stitched = List<Fan>()
+// Returns every faulty edge, in the order that the file gives their points, and then any faulty
+// stretches of seams. Finding the edges is slow, so the sound ones go to `visit` on the way.
+pub fn check(surface: Mesh, visit: fn(take Meeting)) -> List<Fault> {
+  var faults = List<Fault>(), stitched = List<Fan>()
   headings = rough_headings(surface)
   each_edge(surface, edge => {
     forward = edge.sides.count(side => is_forward(side))
     if imbalance(forward, edge.sides.size - forward) is some(kind) {
-      survey.add_fault(kind, edge.fan(surface))
+      faults.push(Fault.at(edge.fan(surface), kind, surface))
     } else if edge.sides.any(side => surface.is_sliver(triangle_index(side))) {
       stitched.push(edge.fan(surface))
     } else if edge.sides is [one, other]
         and headings[triangle_index(one)] != -headings[triangle_index(other)] {
-      survey.pieces.join(triangle_index(one), triangle_index(other))
+      visit(:pair(triangle_index(one), triangle_index(other)))
     } else {
-      survey.add_fan(edge.fan(surface))
+      check_fan(surface, edge.fan(surface), edit faults, visit)
     }
   })
 
   // A seam's triangles only balance if each of its edges does.
-  if survey.faults.all(fault => fault.kind is :overlap) {
-    seams.each_stretch(surface, stitched, around => survey.add_fan(around))
+  if faults.all(fault => fault.kind is :overlap) {
+    seams.each_stretch(surface, stitched, around => check_fan(surface, around, edit faults, visit))
   }
 
-  if not survey.faults.is_empty() { return Findings { faults: take survey.faults } }
+  faults
+}
 
-  survey.join_loose_ends()
-  parts = survey.pieces.measure()
-  faults = find_inside_out(parts).map(part => {
-    [from, to, _] = surface.triangles[part.first_triangle]
-    Fault {
-      kind: :inside_out,
-      from: surface.points[from],
-      to: surface.points[to],
-      triangle_numbers: [Int(part.first_triangle) + 1],
-    }
-  })
-
-  Findings { faults, parts, unsettled: survey.find_unsettled(parts) }
+// As many of the blades have to run each way.
+fn check_fan(surface: Mesh, listed: Fan, edit faults: List<Fault>, visit: fn(take Meeting)) {
+  around = listed.sorted(surface)
+  if around.alternates() {
+    visit(:fan(around))
+  } else {
+    faults.push(Fault.at(listed, :overlap, surface))
+  }
 }
 
 // Packs the signs of each proper triangle's normal. Two that lie back to back get opposite numbers.
@@ -85,58 +82,6 @@ fn rough_headings(surface: Mesh) -> List<i8> {
   })
 
   headings
-}
-
-// What the edges have shown so far.
-type Survey {
-  surface: read Mesh,
-  pieces: Pieces,
-  faults: List<Fault> = [],
-  junctions: List<Fan> = [],  // These are sorted. Solids may touch or be joined at them.
-  piled: List<u32> = [],      // These triangles lie three deep, and no two close each other.
-}
-
-fn Survey.add_fault(edit self, kind: FaultKind, around: Fan) {
-  @faults.push(Fault {
-    kind,
-    from: @surface.points[around.from],
-    to: @surface.points[around.to],
-    triangle_numbers: around.blades.map(blade => Int(blade.triangle) + 1),
-  })
-}
-
-// As many of the blades have to run each way.
-fn Survey.add_fan(edit self, listed: Fan) {
-  around = listed.sorted(@surface)
-  if not around.alternates() { @add_fault(:overlap, listed) }
-  rest = @pair_off_sheets(around.blades)
-  if rest.size == 2 { @pieces.join_all(rest) }
-  if rest.size > 2 or (rest.size == 2 and around.is_stacked()) { @junctions.push(around) }
-}
-
-// A triangle and its reverse are a closed sheet, which mustn't make one part of those that it
-// touches. This joins each such pair, and returns the blades that are left. An edge's blades are in
-// the order of their triangles, so all three edges choose the same pairs.
-fn Survey.pair_off_sheets(edit self, blades: [Blade]) -> List<Blade> {
-  var unpaired = List<Blade>()
-  for blade in blades.sorted_by(blade => (blade.stack, @sorted_corners(blade))) {
-    if unpaired.last() is some(twin)
-        and twin.is_forward != blade.is_forward
-        and @sorted_corners(twin) == @sorted_corners(blade) {
-      @pieces.join(twin.triangle, blade.triangle)
-      _ = unpaired.pop()
-    } else {
-      unpaired.push(blade)
-    }
-  }
-
-  unpaired
-}
-
-fn Survey.sorted_corners(self, blade: Blade) -> (u32, u32, u32) {
-  [a, b, c] = @surface.triangles[blade.triangle]
-  (low, high) = (min(a, b), max(a, b))
-  (min(low, c), c.clamp(low, high), max(high, c))
 }
 
 // Judges an edge by how many triangles run along it each way. Usually that's one each, but there

@@ -1,6 +1,7 @@
+import ./division
 import ./support/shapes { Face, cube, flipped, point, to_mesh }
 
-fn faults_of(faces: [Face]) -> List<Fault> { inspect(to_mesh(faces)).faults }
+fn faults_of(faces: [Face]) -> List<Fault> { division.faults_of(to_mesh(faces)) }
 
 test "closed solids have no faults, even where they touch" {
   neighbor = each(cube(5, 0, 0, 2), cube(2, 2, 2, 2), cube(2, 2, 0, 2), cube(2, 0, 0, 2))

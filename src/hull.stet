@@ -1,7 +1,8 @@
 // A mesh that has passed every check. Only a Hull can be measured.
 import ./band { Band }
 import ./column { Solid, wet_columns }
-import ./edges { Fault, Findings }
+import ./division { Division }
+import ./edges { Fault }
 import ./facet { Facet }
 import ./geometry { Offset, Vertex }
 import ./mesh { Mesh, Point }
@@ -73,20 +74,23 @@ spec fn faces_alike(facets: [Facet], surface: Mesh, sign: Int) -> Bool {
 pub fn Hull.new(surface: Mesh) -> Hull {
   claim if succeeds { result.is_made_of(surface) }
   claim if succeeds { result.has_sections_of(surface) }
-  claim if succeeds and edges.inspect(surface) returns findings {
-    if overlap.find(findings.parts) returns listed { result.overlapping == listed }
+  claim if succeeds and Division(surface) returns divided {
+    if overlap.find(divided.parts) returns listed { result.overlapping == listed }
   }
 
-  Findings { faults, parts, unsettled } = edges.inspect(surface)
-  if not faults.is_empty() { fail Rejection.faulty_edges(faults) }
+  Division { parts, facing, unsettled } = Division(surface) catch unsound {
+    fail Rejection.faulty_edges(unsound.faults)
+  }
 
-  var facets = facets_of(surface), volume: i128 = 0
-  for each in facets { volume += each.column(0) }
-  if volume == 0 { fail Rejection.no_volume }
+  if parts.all(part => part.volume == 0) { fail Rejection.no_volume }
 
-  // Some programs list corners clockwise. That's still a consistent facing.
-  if volume < 0 { turn_over(edit facets) }
-  prove if volume < 0 { faces_alike(facets, surface, -1) } else { faces_alike(facets, surface, 1) }
+  var facets = facets_of(surface)
+  if facing is :inward { turn_over(edit facets) }
+  prove if facing is :inward {
+    faces_alike(facets, surface, -1)
+  } else {
+    faces_alike(facets, surface, 1)
+  }
 
   if waterplane.find_fall(facets, surface.span.z) is some(slab) {
     fail Rejection.folded(surface.origin.z + slab.bottom, surface.origin.z + slab.top)

@@ -6,15 +6,16 @@
 import ./extent { Extent }
 import ./fan { Blade, Fan }
 import ./geometry { Axis, Corners, Plane }
+import ./junctions { Junctions }
 import ./mesh { Mesh }
 import ./specks { Speck }
 
 // Returns triangles of the joints that have a third face on them. `part_of` has each triangle's
-// part, unless that's a sheet. At each junction, a forward blade has to lead into a solid.
-pub fn find_covered(surface: Mesh, junctions: [Fan], part_of: [u32?]) -> List<u32> {
+// part, unless that's a sheet.
+pub fn find_covered(surface: Mesh, junctions: Junctions, part_of: [u32?]) -> List<u32> {
   // A sheet's sides lie on each other at its rim, so only a part with such an edge can hold one.
   var suspects = Set<u32>(), with_free_rim = Set<u32>()
-  for around in junctions {
+  for around in junctions.fans {
     for stack in around.stacks() {
       if stack.size > 1 {
         suspects.extend(stack.filter_map(blade => part_of[blade.triangle]))
@@ -29,7 +30,7 @@ pub fn find_covered(surface: Mesh, junctions: [Fan], part_of: [u32?]) -> List<u3
   if suspects.is_empty() { return [] }
 
   var joints = Map<u32, List<Speck>>(), faces = Map<u32, List<Corners>>()
-  for junction in junctions {
+  for junction in junctions.fans {
     for around in [copy junction, junction.reversed()] {
       each_joint(around, part_of, (part, blade, is_inside) => {
         // Any other pair looks like a sheet of its own. A third face that lacks this edge can make

@@ -37,15 +37,20 @@ spec fn holds(box: Extent, surface: Mesh, index: u32) -> Bool {
   }
 }
 
-// The mesh has to be closed.
-pub fn faces_inward(surface: Mesh) -> Bool {
+// Some programs list corners clockwise, so that a whole mesh faces inward. That's still consistent.
+pub type Facing = outward | inward
+
+// The mesh has to be closed. One with no volume counts as facing outward.
+pub fn Facing.of(surface: Mesh) -> Facing {
   var volume: i128 = 0
   surface.each_proper(index => { volume += Facet(surface.corners_at(index)).column(0) })
-  volume < 0
+  if volume < 0 { :inward } else { :outward }
 }
 
-// Returns the parts that face the other way from the mesh as a whole.
-pub fn find_inside_out(parts: [Part]) -> List<Part> {
-  wrong_sign = if parts.sum(part => part.volume) < 0 { 1 } else { -1 }
-  parts.filter(part => part.volume.sign() == wrong_sign)
+// Whether the part faces the other way from the mesh as a whole.
+pub fn Part.is_inside_out(self, whole: Facing) -> Bool {
+  match whole {
+    :outward => @volume < 0
+    :inward => @volume > 0
+  }
 }

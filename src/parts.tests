@@ -1,4 +1,5 @@
 import random
+import ./division { Division, faults_of }
 import ./edges { Fault }
 import ./hull { Hull }
 import ./mesh { Point }
@@ -78,8 +79,6 @@ fn skewed_faces(faces: [Face], seed: u64, size: Int) -> List<Face> {
 fn scrambled(faces: [Face], seed: u64, size: Int, is_inward: Bool = false) -> Mesh {
   shapes.to_mesh(shapes.shuffled(skewed_faces(faces, seed, size), seed, is_inward))
 }
-
-fn faults_of(surface: Mesh) -> List<Fault> { edges.inspect(surface).faults }
 
 fn expect_faults_by_weight(parts: [Tetrahedron], seed: u64, size: Int) {
   faults = faults_of(scrambled(parts.flat_map(piece => piece.faces()), seed, size))
@@ -280,7 +279,16 @@ fn summaries(parts: [Part], origin: Point) -> List<Summary> {
 // This order doesn't depend on the file's.
 fn in_order(parts: [Summary]) -> List<Summary> { parts.sorted_by(part => "{part}") }
 
-fn parts_of(faces: [Face]) -> List<Part> { edges.inspect(shapes.to_mesh(faces)).parts }
+// A mesh has no parts if an edge is faulty.
+fn parts_of(faces: [Face]) -> List<Part> {
+  surface = shapes.to_mesh(faces)
+  divided = Division(surface) catch unsound {
+    expect unsound.faults.all(fault => fault.kind == :overlap)
+    return []
+  }
+
+  divided.parts
+}
 
 test "a sleeve is a sheet and a twisted cube isn't, however they're cut" (seed: u64) {
   expect_sheet_and_twist(seed)
@@ -294,12 +302,14 @@ fn expect_sheet_and_twist(seed: u64) {
   for (faces, is_sheet) in [(shapes.sleeve(12), true), (shapes.twisted_cube(12), false)] {
     cut = slivered(recut(faces, seed), seed)
     for size in [1, 1 << 23] {
-      found = edges.inspect(shapes.to_mesh(skewed_faces(cut, seed, size)))
+      surface = shapes.to_mesh(skewed_faces(cut, seed, size))
       if not is_sheet and shares_edge_at_twist(cut) {
-        expect not found.faults.is_empty() and found.faults.all(fault => fault.kind == :overlap)
+        faults = faults_of(surface)
+        expect not faults.is_empty() and faults.all(fault => fault.kind == :overlap)
       } else {
-        expect not found.parts.is_empty() and found.parts.all(part => part.volume == 0)
-        expect found.parts.count(part => not part.is_sheet) == Int(not is_sheet)
+        parts = Division(surface).parts
+        expect not parts.is_empty() and parts.all(part => part.volume == 0)
+        expect parts.count(part => not part.is_sheet) == Int(not is_sheet)
       }
     }
   }
@@ -435,7 +445,7 @@ const grid_skew = 1 << 19
 
 // The parts that aren't sheets, in the file's own coordinates.
 fn solids_of(surface: Mesh) -> List<Summary> {
-  summaries(edges.inspect(surface).parts, surface.origin).filter(part => not part.is_sheet)
+  summaries(Division(surface).parts, surface.origin).filter(part => not part.is_sheet)
 }
 
 fn expected_solids(bodies: [Body], seed: u64) -> List<Summary> {
