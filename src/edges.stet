@@ -1,7 +1,6 @@
 // Checks that a mesh is closed and consistently faced, which the volume formulas depend on.
 import sorted/numbers
 import ./fan { Blade, Fan }
-import ./geometry
 import ./mesh { Mesh, Point }
 import ./seams
 import ./units { Unit }
@@ -77,7 +76,7 @@ fn check_fan(surface: Mesh, listed: Fan, edit faults: List<Fault>, visit: fn(tak
 fn rough_headings(surface: Mesh) -> List<i8> {
   var headings = List.filled(surface.triangles.size, i8(0))
   surface.each_proper(index => {
-    [x, y, z] = geometry.normal(surface.corners_at(index))
+    [x, y, z] = surface.normal_at(index)
     headings[index] = i8(9 * x.sign() + 3 * y.sign() + z.sign())
   })
 

@@ -30,7 +30,8 @@ pub fn between(from: Vertex, to: Vertex) -> Vector {
 
 fn dot(u: Vector, v: Vector) -> i128 { i128(u[0]) * v[0] + i128(u[1]) * v[1] + i128(u[2]) * v[2] }
 
-pub fn cross(u: Vector, v: Vector) -> Vector {
+// Without `inline`, each product is tested for overflow, even where the caller knows that it fits.
+pub inline fn cross(u: Vector, v: Vector) -> Vector {
   [u[1] * v[2] - u[2] * v[1], u[2] * v[0] - u[0] * v[2], u[0] * v[1] - u[1] * v[0]]
 }
 

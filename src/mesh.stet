@@ -106,6 +106,8 @@ pub fn Mesh.corners(self, triangle: Triangle) -> Corners {
 // The triangle at `index` has to be proper.
 pub fn Mesh.corners_at(self, index: Int) -> Corners { @corners(@triangles[index]) }
 
+pub fn Mesh.normal_at(self, index: Int) -> Vector { normal_of(@points, @triangles[index]) }
+
 // Visits the index of each proper triangle.
 pub fn Mesh.each_proper(self, visit: fn(Int)) {
   for index, kind in @kinds {
@@ -140,8 +142,8 @@ pub fn Builder.finish(take self) -> Mesh {
   points = @indexes.keys()
   longest = longest_span(points, @triangles) else fail ShapeError.empty
   if longest > max_span { fail ShapeError.too_large }
-  kinds = @triangles.map(triangle => kind_of(points, triangle))
-  (low, high) = bounding_box(points, @triangles, kinds) else (points[0], points[0])
+  (kinds, box) = kinds_and_box(points, @triangles)
+  (low, high) = box else (points[0], points[0])
   Mesh { points, triangles: take @triangles, kinds, origin: low, span: relative(high, low) }
 }
 
@@ -150,8 +152,12 @@ fn kind_of(points: [Point], triangle: Triangle) -> Kind {
   claim (result is :proper) == face_at(points, triangle).has_area()
 
   if is_collapsed(triangle) { return :collapsed }
+  if normal_of(points, triangle) is [0, 0, 0] { :sliver } else { :proper }
+}
+
+fn normal_of(points: [Point], triangle: Triangle) -> Vector {
   (a, b, c) = (points[triangle[0]], points[triangle[1]], points[triangle[2]])
-  if geometry.cross(b.minus(a), c.minus(a)) is [0, 0, 0] { :sliver } else { :proper }
+  geometry.cross(b.minus(a), c.minus(a))
 }
 
 fn is_collapsed(triangle: Triangle) -> Bool {
@@ -169,28 +175,31 @@ fn longest_span(points: [Point], triangles: [Triangle]) -> i128? {
   max(i128(high.x) - low.x, max(i128(high.y) - low.y, i128(high.z) - low.z))
 }
 
-// This is none if no triangle has area.
-fn bounding_box(points: [Point], triangles: [Triangle], kinds: [Kind]) -> (Point, Point)? {
-  proved require are_kinds_of(kinds, points, triangles)
-  claim (result is none) == (faces_of(points, triangles).size == 0)
-  claim if result is some((low, high)) {
+// The box is none if no triangle is proper. Fetching the points is slow, so one pass finds both.
+fn kinds_and_box(points: [Point], triangles: [Triangle]) -> (List<Kind>, (Point, Point)?) {
+  claim are_kinds_of(result.0, points, triangles)
+  claim (result.1 is none) == (faces_of(points, triangles).size == 0)
+  claim if result.1 is some((low, high)) {
     is_bounding_box(low.place(), high.place(), faces_of(points, triangles))
   }
 
-  var box: (Point, Point)? = none
+  var kinds = List<Kind>(), box: (Point, Point)? = none
   for done, triangle in triangles {
     spec seen = faces_of(points, triangles[..done])
 
+    invariant are_kinds_of(kinds, points, triangles[..done])
     invariant (box is none) == (seen.size == 0)
     invariant if box is some((low, high)) { is_bounding_box(low.place(), high.place(), seen) }
 
-    if kinds[done] is not :proper { continue }
+    kind = kind_of(points, triangle)
+    kinds.push(kind)
+    if kind is not :proper { continue }
     var (low, high) = box else (points[triangle[0]], points[triangle[0]])
     grow_box(edit low, edit high, points, triangle)
     box = (low, high)
   }
 
-  box
+  (kinds, box)
 }
 
 fn grow_box(edit low: Point, edit high: Point, points: [Point], triangle: Triangle) {

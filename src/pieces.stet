@@ -9,8 +9,8 @@ pub type Pieces { surface: read Mesh, sets: UnionFind }
 
 pub fn Pieces.new(surface: Mesh) -> Pieces { Pieces { surface, sets: UnionFind() } }
 
-// Makes one piece of those that have these two triangles.
-pub fn Pieces.join(edit self, one: Size, other: Size) { _ = @sets.union(one, other) }
+// Makes one piece of those that have these two triangles. This runs at nearly every edge.
+pub inline fn Pieces.join(edit self, one: Size, other: Size) { _ = @sets.union(one, other) }
 
 pub fn Pieces.join_all(edit self, blades: [Blade]) {
   for blade in blades { @join(blades[0].triangle, blade.triangle) }
