@@ -10,26 +10,23 @@ import ./junctions { Junctions }
 import ./mesh { Mesh }
 import ./specks { Speck }
 
-// Returns triangles of the joints that have a third face on them. `part_of` has each triangle's
-// part, unless that's a sheet.
+// Returns triangles of the joints that have a third face on them. `part_of` has the root of each
+// triangle's part, unless that's a sheet.
 pub fn find_covered(surface: Mesh, junctions: Junctions, part_of: [u32?]) -> List<u32> {
-  // A sheet's sides lie on each other at its rim, so only a part with such an edge can hold one.
-  var suspects = Set<u32>(), with_free_rim = Set<u32>()
-  for around in junctions.fans {
-    for stack in around.stacks() {
-      if stack.size > 1 {
-        suspects.extend(stack.filter_map(blade => part_of[blade.triangle]))
-      }
-    }
+  joints = joints_by_part(surface, junctions, part_of)
+  if joints.is_empty() { return [] }
 
-    if around.blades is [blade, _] and part_of[blade.triangle] is some(part) {
-      with_free_rim.add(part)
-    }
-  }
+  faces = faces_by_part(surface, part_of, part => joints.has(part))
+  joints.map((part, places) => covered(places, faces[part])).flatten().map(speck => speck.triangle)
+}
 
-  if suspects.is_empty() { return [] }
+// Returns specks on the joints of each part that could hold a sheet.
+fn joints_by_part(surface: Mesh, junctions: Junctions, part_of: [u32?]) -> Map<u32, List<Speck>> {
+  var joints = Map<u32, List<Speck>>()
+  suspects = parts_with_stacks(junctions, part_of)
+  if suspects.is_empty() { return joints }
 
-  var joints = Map<u32, List<Speck>>(), faces = Map<u32, List<Corners>>()
+  with_free_rim = parts_with_free_rims(junctions, part_of)
   for junction in junctions.fans {
     for around in [copy junction, junction.reversed()] {
       each_joint(around, part_of, (part, blade, is_inside) => {
@@ -43,13 +40,46 @@ pub fn find_covered(surface: Mesh, junctions: Junctions, part_of: [u32?]) -> Lis
     }
   }
 
-  for index, triangle in surface.triangles {
-    if part_of[index] is some(part) and joints.has(part) {
-      faces.get_or_insert(part, []).push(surface.corners(triangle))
+  joints
+}
+
+// A sheet's sides lie on each other at its rim, so only a part with such an edge can hold one.
+fn parts_with_stacks(junctions: Junctions, part_of: [u32?]) -> Set<u32> {
+  var parts = Set<u32>()
+  for around in junctions.fans {
+    for stack in around.stacks() {
+      if stack.size > 1 {
+        parts.extend(stack.filter_map(blade => part_of[blade.triangle]))
+      }
     }
   }
 
-  joints.map((part, places) => covered(places, faces[part])).flatten().map(speck => speck.triangle)
+  parts
+}
+
+// A junction with just two blades is a rim that touches nothing else.
+fn parts_with_free_rims(junctions: Junctions, part_of: [u32?]) -> Set<u32> {
+  var parts = Set<u32>()
+  for around in junctions.fans {
+    if around.blades is [blade, _] and part_of[blade.triangle] is some(part) { parts.add(part) }
+  }
+
+  parts
+}
+
+fn faces_by_part(
+  surface: Mesh,
+  part_of: [u32?],
+  is_wanted: fn(u32) -> Bool,
+) -> Map<u32, List<Corners>> {
+  var faces = Map<u32, List<Corners>>()
+  for index, root in part_of {
+    if root is some(part) and is_wanted(part) {
+      faces.get_or_insert(part, []).push(surface.corners_at(index))
+    }
+  }
+
+  faces
 }
 
 // Visits one blade of each back-to-back pair, with the part that comes before it around the edge,
@@ -74,7 +104,7 @@ fn each_joint(around: Fan, part_of: [u32?], visit: fn(u32, Blade, Bool)) {
   }
 }
 
-// Takes one part's joints and faces.
+// Takes one part's joints and faces, and returns the joints that a sheet lies on.
 fn covered(joints: [Speck], faces: [Corners]) -> List<Speck> {
   by_plane = joints.group_by(speck => geometry.plane(speck.corners))
   var in_plane = Map<Plane, List<Corners>>()
