@@ -3,7 +3,9 @@ import parallel
 import ./band { Band }
 import ./bounds { Ratio }
 import ./column { Place }
-import ./gauge { Density, Gauge, Meters, Reading, Tonnes, rounding_keeps_order }
+import ./gauge {
+  Columns, Density, Gauge, Meters, Reading, Tonnes, rounding_keeps_order, volume_to_carry,
+}
 import ./geometry { Offset }
 import ./grains { one }
 import ./hull { Hull }
@@ -35,11 +37,11 @@ pub fn Row.is_unstable(self) -> Bool {
 fn waterline(ship: Hull, draft: Draft) -> Offset { i32(min(draft.units, Int(ship.height()))) }
 
 // Whether each number in the row is the hull's exact one at that draft, rounded once.
-pub spec fn Row.is_right(self, ship: Hull, scale: Gauge) -> Bool {
-  scale.is_right(@reading, ship.solid(min(@draft.units, Int(ship.span.z))))
-    and (@stability is none) == (scale.columns is :basic)
-    and if @stability is some(added) { added.is_right(scale, afloat(ship, @draft)) }
-    and @is_unstable() == tips_over(ship, scale, @draft)
+pub spec fn Row.is_right(self, ship: Hull, gauge: Gauge) -> Bool {
+  gauge.is_right(@reading, ship.solid(min(@draft.units, Int(ship.span.z))))
+    and (@stability is none) == (gauge.columns is :basic)
+    and if @stability is some(added) { added.is_right(gauge, afloat(ship, @draft)) }
+    and @is_unstable() == tips_over(ship, gauge, @draft)
 }
 
 // The hull's exact sums at a draft. Above its top, it has no section.
@@ -50,7 +52,7 @@ pub spec fn afloat(ship: Hull, draft: Draft) -> Afloat {
   if level > ship.span.z { return Afloat { solid: ship.solid(ship.span.z) } }
   Afloat {
     solid: ship.solid(level),
-    unit: ship.integral(:area, level),
+    area: ship.integral(:area, level),
     x: ship.integral(:x, level),
     y: ship.integral(:y, level),
     xx: ship.integral(:xx, level),
@@ -60,47 +62,47 @@ pub spec fn afloat(ship: Hull, draft: Draft) -> Afloat {
 }
 
 // Whether there's a loading, and the hull has volume at this draft but isn't stable there.
-pub spec fn tips_over(ship: Hull, scale: Gauge, draft: Draft) -> Bool {
+pub spec fn tips_over(ship: Hull, gauge: Gauge, draft: Draft) -> Bool {
   opaque
 
   exact = afloat(ship, draft)
-  scale.columns is :loaded(loading)
+  gauge.columns is :loaded(loading)
     and exact.volume().is_positive()
     and not exact.is_stable(loading.kg)
 }
 
-pub fn measure(ship: Hull, scale: Gauge, draft: Draft) -> Row {
+pub fn measure(ship: Hull, gauge: Gauge, draft: Draft) -> Row {
   // With another origin, a row would be right for its gauge, but its center wouldn't be the hull's.
-  proved require scale.origin == ship.origin
-  claim result.draft == draft and result.is_right(ship, scale)
+  proved require gauge.origin == ship.origin
+  claim result.draft == draft and result.is_right(ship, gauge)
 
-  row_at(ship, scale, ship.band(), slicer_for(ship, scale), draft)
+  row_at(ship, gauge, ship.band(), slicer_for(ship, gauge), draft)
 }
 
 // The basic columns need no slicer, and don't pay for one.
-fn slicer_for(ship: Hull, scale: Gauge) -> Slicer? {
-  claim is_slicer_for(result, ship, scale)
+fn slicer_for(ship: Hull, gauge: Gauge) -> Slicer? {
+  claim is_slicer_for(result, ship, gauge)
 
-  if scale.columns is :basic { none } else { ship.slicer() }
+  if gauge.columns is :basic { none } else { ship.slicer() }
 }
 
-spec fn is_slicer_for(slicer: Slicer?, ship: Hull, scale: Gauge) -> Bool {
-  (slicer is none) == (scale.columns is :basic)
+spec fn is_slicer_for(slicer: Slicer?, ship: Hull, gauge: Gauge) -> Bool {
+  (slicer is none) == (gauge.columns is :basic)
     and if slicer is some(facets) { ship.has_slicer(facets) }
 }
 
-fn row_at(ship: Hull, scale: Gauge, range: Band, slicer: Slicer?, draft: Draft) -> Row {
-  proved require ship.has_band(range), is_slicer_for(slicer, ship, scale)
-  claim result.draft == draft and result.is_right(ship, scale)
+fn row_at(ship: Hull, gauge: Gauge, range: Band, slicer: Slicer?, draft: Draft) -> Row {
+  proved require ship.has_band(range), is_slicer_for(slicer, ship, gauge)
+  claim result.draft == draft and result.is_right(ship, gauge)
 
   level = waterline(ship, draft)
   moments = range.moments(level)
-  reading = scale.read(moments)
+  reading = gauge.read(moments)
   some(facets) = slicer else return Row { draft, reading, stability: none }
 
   // A deck is still the waterplane at its own height, but not above that.
   cut = if draft.units > ship.height() { Section {} } else { facets.section(level) }
-  Row { draft, reading, stability: Frozen.of(Stability(scale, moments, cut)) }
+  Row { draft, reading, stability: Frozen.of(Stability(gauge, moments, cut)) }
 }
 
 pub type Step = Meters where it > 0, "has to be more than 0"
@@ -130,24 +132,24 @@ pub fn round_step(length: Draft) -> Step {
 // Gives a series' rows in batches, from the shallowest draft to the deepest.
 pub type Sweep {
   pub readonly ship: read Hull,
-  pub readonly scale: read Gauge,
+  pub readonly gauge: read Gauge,
   series: Series,
   whole: Band,
   slicer: Slicer?,
 }
-  claim @ship.has_band(@whole) and is_slicer_for(@slicer, @ship, @scale)
+  claim @ship.has_band(@whole) and is_slicer_for(@slicer, @ship, @gauge)
 
-pub fn Sweep.new(ship: Hull, scale: Gauge, series: Series) -> Sweep {
-  proved require scale.origin == ship.origin
+pub fn Sweep.new(ship: Hull, gauge: Gauge, series: Series) -> Sweep {
+  proved require gauge.origin == ship.origin
 
-  Sweep { ship, scale, series, whole: ship.band(), slicer: slicer_for(ship, scale) }
+  Sweep { ship, gauge, series, whole: ship.band(), slicer: slicer_for(ship, gauge) }
 }
 
 pub fn Sweep.batch_count(self) -> Int { @series.last_index() / batch_size + 1 }
 
 // Without `inline`, the prover can't follow this call from a claim about what's printed.
 pub inline fn Sweep.batch(self, index: Int) -> List<Row> {
-  claim every row in result { row.is_right(@ship, @scale) }
+  claim every row in result { row.is_right(@ship, @gauge) }
 
   first = index * batch_size
   @rows(@whole, @slicer, first, first + min(@series.last_index() - first, batch_size - 1))
@@ -159,11 +161,11 @@ fn Sweep.waterline(self, index: Int) -> Offset { waterline(@ship, @series.draft(
 const batch_size = 1024
 
 fn Sweep.rows(self, outer: Band, slicer: Slicer?, first: Int, last: Int) -> List<Row> {
-  proved require @ship.has_band(outer), is_slicer_for(slicer, @ship, @scale)
-  claim every row in result { row.is_right(@ship, @scale) }
+  proved require @ship.has_band(outer), is_slicer_for(slicer, @ship, @gauge)
+  claim every row in result { row.is_right(@ship, @gauge) }
 
   if first == last {
-    return [row_at(@ship, @scale, outer, slicer, @series.draft(first))]
+    return [row_at(@ship, @gauge, outer, slicer, @series.draft(first))]
   }
 
   inner = outer.narrowed(@waterline(first), @waterline(last))
@@ -199,7 +201,7 @@ pub fn for_load(ship: Hull, load: Tonnes, density: Density) -> Draft? {
 
   if load == 0 { return Meters.units(0) }
 
-  needed = gauge.volume_to_carry(load, density)
+  needed = volume_to_carry(load, density)
   var range = ship.band()
   if not displaces(range, range.top, needed) { return none }
 

@@ -91,8 +91,8 @@ test "a micrometer more never gives less volume" (
   expect lower.compare(reading_of(faces, draft + 1, places).volume) <= 0
 }
 
-fn each_batch(ship: Hull, scale: Gauge, series: Series, visit: fn([Row])) {
-  sweep = Sweep(ship, scale, series)
+fn each_batch(ship: Hull, gauge: Gauge, series: Series, visit: fn([Row])) {
+  sweep = Sweep(ship, gauge, series)
   for index in 0..sweep.batch_count() { visit(sweep.batch(index)) }
 }
 
@@ -107,15 +107,15 @@ test "a table's rows are those of its drafts, one by one" (
   unit = scale.size.ceil_div(64)
   (first, last, step) = (start * unit, (Int(start) + length) * unit, (Int(stride) + 8) * unit - 7)
   series = Series { first: Meters.units(first), last: Meters.units(last), step: Meters.units(step) }
-  sea = Gauge(ship.origin, 1.025, 24)
+  gauge = Gauge(ship.origin, 1.025, 24)
   var rows = List<Row>(), expected = List<Row>(), draft = first
-  each_batch(ship, sea, series, batch => rows.extend(batch))
+  each_batch(ship, gauge, series, batch => rows.extend(batch))
   while draft < last {
-    expected.push(measure(ship, sea, Meters.units(draft)))
+    expected.push(measure(ship, gauge, Meters.units(draft)))
     draft += step
   }
 
-  expect rows == expected + [measure(ship, sea, series.last)]
+  expect rows == expected + [measure(ship, gauge, series.last)]
 }
 
 test "the usual step is a round one" {
@@ -159,11 +159,11 @@ test "where several drafts carry a load exactly, the least is found" {
 
 test "a table of several batches has every row, in order" {
   ship = Hull(to_mesh(lumpy_hull(1, 2000)))
-  sea = Gauge(ship.origin, 1.025, 18)
+  gauge = Gauge(ship.origin, 1.025, 18)
   var count = 0
-  each_batch(ship, sea, Series { first: 0, last: 0.0025, step: 0.000001 }, batch => {
+  each_batch(ship, gauge, Series { first: 0, last: 0.0025, step: 0.000001 }, batch => {
     for row in batch {
-      expect row == measure(ship, sea, Meters.units(count))
+      expect row == measure(ship, gauge, Meters.units(count))
       count += 1
     }
   })

@@ -5,11 +5,11 @@ import ./mesh { Mesh, Point }
 import ./seams
 import ./units { Unit }
 
-pub table FaultKind | label: Str {
-  open              | "open edge"
-  facing            | "inconsistent facing at edge"
-  overlap           | "doubled or inside-out part at edge"
-  inside_out        | "inside-out part with edge"
+pub table FaultKind     | label: Str {
+  open                  | "open edge"
+  facing                | "inconsistent facing at edge"
+  doubled_or_inside_out | "doubled or inside-out part at edge"
+  inside_out            | "inside-out part with edge"
 }
 
 // Triangles are numbered from 1, in the file's order.
@@ -55,7 +55,7 @@ pub fn check(surface: Mesh, visit: fn(take Meeting)) -> List<Fault> {
   })
 
   // A seam's triangles only balance if each of its edges does.
-  if faults.all(fault => fault.kind is :overlap) {
+  if faults.all(fault => fault.kind is :doubled_or_inside_out) {
     seams.each_stretch(surface, stitched, around => check_fan(surface, around, edit faults, visit))
   }
 
@@ -68,7 +68,7 @@ fn check_fan(surface: Mesh, listed: Fan, edit faults: List<Fault>, visit: fn(tak
   if around.alternates() {
     visit(:fan(around))
   } else {
-    faults.push(Fault.at(listed, :overlap, surface))
+    faults.push(Fault.at(listed, :doubled_or_inside_out, surface))
   }
 }
 

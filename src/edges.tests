@@ -41,7 +41,7 @@ test "of two mirrored parts, the one that faces inward is named" {
 
 test "a mesh that was exported twice is faulty at every edge" {
   faults = faults_of(cube(0, 0, 0, 2) + cube(0, 0, 0, 2))
-  expect faults.size == 18 and faults.all(fault => fault.kind == :overlap)
+  expect faults.size == 18 and faults.all(fault => fault.kind == :doubled_or_inside_out)
 }
 
 // Shears the faces, so that no edge runs along an axis, and stretches them to nearly the limit.
@@ -57,7 +57,7 @@ test "parts that share an edge have to face the same way" {
   expect faults_of(sheared(first + second)).is_empty()
   for faces in [first + shapes.inside_out(second), sheared(first + shapes.inside_out(second))] {
     faults = faults_of(faces)
-    expect not faults.is_empty() and faults.all(fault => fault.kind == :overlap)
+    expect not faults.is_empty() and faults.all(fault => fault.kind == :doubled_or_inside_out)
   }
 }
 
@@ -110,7 +110,7 @@ test "an inside-out part is named though it meets the hull along a sliver" {
   expect faults_of(faces + bulb).is_empty()
   expect faults_of(shapes.inside_out(faces + bulb)).is_empty()
   expect faults_of(faces + shapes.inside_out(bulb)).map(fault => (fault.kind, fault.from, fault.to))
-    == [(:overlap, from, middle), (:overlap, middle, to)]
+    == [(:doubled_or_inside_out, from, middle), (:doubled_or_inside_out, middle, to)]
 }
 
 fn expect_judged_apart(body: [Face], bulb: [Face]) {
@@ -136,14 +136,16 @@ test "an inside-out part is named though each edge that it shares has a sliver" 
   expect faults_of(mended + bulb).is_empty()
   faults = faults_of(mended + shapes.inside_out(bulb))
   expect faults.size == 6
-  expect faults.all(fault => fault.kind == :overlap and fault.from.x == 0 and fault.to.x == 0)
+  expect faults.all(
+    fault => fault.kind == :doubled_or_inside_out and fault.from.x == 0 and fault.to.x == 0
+  )
 }
 
 test "a doubled face is refused, even if a reverse face with other triangles cancels one copy" {
   [a, b, c, d] = [point(0, 0, 2), point(2, 0, 2), point(2, 2, 2), point(0, 2, 2)]
   mat: List<Face> = [[a, b, c], [a, c, d], [b, a, d], [b, d, c]]
   expect faults_of(cube(0, 0, 0, 2) + mat).map(fault => (fault.kind, fault.triangle_numbers))
-    == [(:overlap, [11, 12, 13, 14])]
+    == [(:doubled_or_inside_out, [11, 12, 13, 14])]
 }
 
 test "sheets that cross at an edge that's on just one side of each are refused there" {
@@ -151,5 +153,5 @@ test "sheets that cross at an edge that's on just one side of each are refused t
   level: List<Face> = [[a, b, c], [a, c, d], [b, a, d], [b, d, c]]
   upright = level.map(face => shapes.map_corners(face, p => point(p.x, 0, p.y)))
   expect faults_of(level + upright).map(fault => (fault.kind, fault.from, fault.to))
-    == [(:overlap, a, c)]
+    == [(:doubled_or_inside_out, a, c)]
 }

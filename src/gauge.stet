@@ -35,23 +35,23 @@ pub data Reading {
 // These are in meters. x and y are the mesh's own coordinates.
 pub data Center { x: Integer, y: Integer, above_keel: Integer }
 
-// The scales convert a sum of volumes, or a length in micrometers, to units of the last place.
+// The factors convert a sum of volumes, or a length in micrometers, to units of the last place.
 pub type Gauge {
   pub readonly places: Size,
   pub readonly origin: Point,
   pub readonly density: Density,
   pub readonly columns: Columns,
-  volume_scale: Ratio,
-  displacement_scale: Ratio,
-  length_scale: Ratio,
+  volume_factor: Ratio,
+  displacement_factor: Ratio,
+  length_factor: Ratio,
 }
-  claim has_terms(@volume_scale, big.power(10, @places), 6_000_000_000_000_000_000)
+  claim has_terms(@volume_factor, big.power(10, @places), 6_000_000_000_000_000_000)
   claim has_terms(
-    @displacement_scale,
+    @displacement_factor,
     big.power(10, @places) * @density.units,
     6_000_000_000_000_000_000 * 1_000_000,
   )
-  claim has_terms(@length_scale, big.power(10, @places), 1_000_000)
+  claim has_terms(@length_factor, big.power(10, @places), 1_000_000)
 
 spec fn has_terms(ratio: Ratio, numerator: Int, denominator: Int) -> Bool {
   ratio.numerator.value() == numerator and ratio.denominator.value() == denominator
@@ -112,15 +112,15 @@ pub fn Gauge.new(
   claim result.columns == columns
 
   unit = Ratio { numerator: Integer.from_int(10).pow(places), denominator: Integer.from_int(1) }
-  volume_scale = unit.times(Ratio(1, sum_per_cubic_meter))
+  volume_factor = unit.times(Ratio(1, sum_per_cubic_meter))
   Gauge {
     places,
     origin,
     density,
     columns,
-    volume_scale,
-    displacement_scale: volume_scale.times(Ratio(density.units, million)),
-    length_scale: unit.times(Ratio(1, million)),
+    volume_factor,
+    displacement_factor: volume_factor.times(Ratio(density.units, million)),
+    length_factor: unit.times(Ratio(1, million)),
   }
 }
 
@@ -136,7 +136,7 @@ pub fn Gauge.read_volume(self, volume: i128) -> Integer {
 
   exact = Bounds { low: Ratio(volume), high: Ratio(volume) }
   proof bulk_is_certain(self, exact, volume * one())
-  exact.times(@volume_scale).rounded() else panic("equal bounds leave no digit uncertain")
+  exact.times(@volume_factor).rounded() else panic("equal bounds leave no digit uncertain")
 }
 
 // Returns none if any digit is uncertain at this precision.
@@ -146,8 +146,8 @@ fn Gauge.try_to_read(self, moments: Moments, precision: Precision) -> Reading? {
 
   bulk = moments.volume.bounds(precision)
   proof bounds.sign_is_certain(bulk, moments.volume.value(), one())
-  volume = try bulk.times(@volume_scale).rounded()
-  displacement = try bulk.times(@displacement_scale).rounded()
+  volume = try bulk.times(@volume_factor).rounded()
+  displacement = try bulk.times(@displacement_factor).rounded()
   proof bulk_is_certain(self, bulk, moments.volume.value())
   if bulk.high.sign() == 0 { return Reading { volume, displacement, center: none } }
 
@@ -173,5 +173,5 @@ fn Gauge.coordinate(self, moment: Bounds, volume: Bounds, origin: Int) -> Intege
     result is not none
   }
 
-  (try moment.over(volume)).times(Ratio(1, 4)).plus(Ratio(origin)).times(@length_scale).rounded()
+  (try moment.over(volume)).times(Ratio(1, 4)).plus(Ratio(origin)).times(@length_factor).rounded()
 }

@@ -10,7 +10,7 @@ import ./overlap
 import ./parts { Part }
 import ./plan { in_quartic_grains, wet_shadows }
 import ./section { Integrand, Slicer }
-import ./waterplane
+import ./folds
 
 part proofs/hull
 
@@ -92,7 +92,7 @@ pub fn Hull.new(surface: Mesh) -> Hull {
     faces_alike(facets, surface, 1)
   }
 
-  if waterplane.find_fall(facets, surface.span.z) is some(slab) {
+  if folds.find_fall(facets, surface.span.z) is some(slab) {
     fail Rejection.folded(surface.origin.z + slab.bottom, surface.origin.z + slab.top)
   }
 

@@ -10,7 +10,7 @@ import ./rational { Rational }
 // The exact sums at one waterline, in grains: the solid below it, and the section's six integrals.
 pub spec data Afloat {
   solid: Solid,
-  unit: Int = 0,
+  area: Int = 0,
   x: Int = 0,
   y: Int = 0,
   xx: Int = 0,
@@ -32,25 +32,25 @@ spec fn millionths(count: Int) -> Rational { Rational { n: count, d: 1_000_000 }
 
 pub spec fn Afloat.volume(self) -> Rational { in_units(@solid.volume, 6_000_000_000_000_000_000) }
 
-pub spec fn Afloat.area(self) -> Rational { in_units(@unit, 24_000_000_000_000) }
+pub spec fn Afloat.waterplane_area(self) -> Rational { in_units(@area, 24_000_000_000_000) }
 
 pub spec fn Afloat.flotation_x(self, origin: Point) -> Rational {
-  in_m3(@x).over(@area()).plus(millionths(origin.x))
+  in_m3(@x).over(@waterplane_area()).plus(millionths(origin.x))
 }
 
 pub spec fn Afloat.flotation_y(self, origin: Point) -> Rational {
-  in_m3(@y).over(@area()).plus(millionths(origin.y))
+  in_m3(@y).over(@waterplane_area()).plus(millionths(origin.y))
 }
 
 pub spec fn Afloat.tpc(self, density: Density) -> Rational {
-  @area().times(millionths(density.units)).over(Rational { n: 100 })
+  @waterplane_area().times(millionths(density.units)).over(Rational { n: 100 })
 }
 
 // The integral of u * v, with both measured from the center of flotation. By the parallel axis
 // theorem, it follows from the integrals of u * v, u and v.
 spec fn Afloat.inertia(self, uv: Int, u: Int, v: Int) -> Rational {
-  if not @area().is_positive() { return Rational { n: 0 } }
-  in_m4(uv).minus(in_m3(u).times(in_m3(v)).over(@area()))
+  if not @waterplane_area().is_positive() { return Rational { n: 0 } }
+  in_m4(uv).minus(in_m3(u).times(in_m3(v)).over(@waterplane_area()))
 }
 
 pub spec fn Afloat.i_t(self) -> Rational { @inertia(@yy, @y, @y) }

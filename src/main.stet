@@ -84,54 +84,54 @@ fn warn_unstable(draft: Draft) {
 }
 
 // Whether `unstable` names a row so far that isn't stable, or is none because there's no such row.
-spec fn sums_up_rows(unstable: Draft?, ship: Hull, scale: Gauge) -> Bool {
+spec fn sums_up_rows(unstable: Draft?, ship: Hull, gauge: Gauge) -> Bool {
   if unstable is some(draft) {
-    drafts.tips_over(ship, scale, draft)
+    drafts.tips_over(ship, gauge, draft)
       and any report.Layout.row(_, row) returned _ { row.draft == draft }
   } else {
-    every report.Layout.row(_, row) returned _ { not drafts.tips_over(ship, scale, row.draft) }
+    every report.Layout.row(_, row) returned _ { not drafts.tips_over(ship, gauge, row.draft) }
   }
 }
 
-fn print_row(ship: Hull, scale: Gauge, draft: Draft) {
-  proved require scale.origin == ship.origin
+fn print_row(ship: Hull, gauge: Gauge, draft: Draft) {
+  proved require gauge.origin == ship.origin
   claim before report.Layout.row(layout, row) {
-    row.draft == draft and row.is_right(ship, scale) and layout.is_for(scale)
+    row.draft == draft and row.is_right(ship, gauge) and layout.is_for(gauge)
   }
 
   // There's a warning if and only if some row isn't stable, and it comes last.
-  claim before warn_unstable(named) { sums_up_rows(named, ship, scale) }
-  claim if succeeds { warn_unstable called or sums_up_rows(none, ship, scale) }
+  claim before warn_unstable(named) { sums_up_rows(named, ship, gauge) }
+  claim if succeeds { warn_unstable called or sums_up_rows(none, ship, gauge) }
   claim warn_unstable.calls.size <= 1
   claim before io.write_stdout(_) { warn_unstable never called }
 
-  row = drafts.measure(ship, scale, draft)
-  layout = report.Layout(ship, scale, row)
+  row = drafts.measure(ship, gauge, draft)
+  layout = report.Layout(ship, gauge, row)
   io.write_stdout(layout.heading() + layout.row(row))
   if row.is_unstable() { warn_unstable(draft) }
 }
 
-fn print_table(ship: Hull, scale: Gauge, range: Range) {
-  proved require scale.origin == ship.origin
-  claim before report.Layout.row(layout, row) { row.is_right(ship, scale) and layout.is_for(scale) }
+fn print_table(ship: Hull, gauge: Gauge, range: Range) {
+  proved require gauge.origin == ship.origin
+  claim before report.Layout.row(layout, row) { row.is_right(ship, gauge) and layout.is_for(gauge) }
 
   // There's a warning if and only if some row isn't stable, and it comes last.
-  claim before warn_unstable(named) { sums_up_rows(named, ship, scale) }
-  claim if succeeds { warn_unstable called or sums_up_rows(none, ship, scale) }
+  claim before warn_unstable(named) { sums_up_rows(named, ship, gauge) }
+  claim if succeeds { warn_unstable called or sums_up_rows(none, ship, gauge) }
   claim warn_unstable.calls.size <= 1
   claim before io.write_stdout(_) { warn_unstable never called }
 
   last = range.to else max(range.from, Meters.units(ship.height()))
   step = range.step else drafts.round_step(last - range.from)
   series = drafts.Series { first: range.from, last, step }
-  layout = report.Layout(ship, scale, drafts.measure(ship, scale, last))
+  layout = report.Layout(ship, gauge, drafts.measure(ship, gauge, last))
 
   // With `io.with_stdout`, a closed pipe would end the program before it could exit with 3.
   io.write_stdout(layout.heading())
   var first_unstable: Draft? = none
-  sweep = drafts.Sweep(ship, scale, series)
+  sweep = drafts.Sweep(ship, gauge, series)
   for index in 0..sweep.batch_count() {
-    invariant sums_up_rows(first_unstable, ship, scale)
+    invariant sums_up_rows(first_unstable, ship, gauge)
 
     var text = ""
     for row in sweep.batch(index) {
@@ -166,18 +166,18 @@ fn run(options: Options) {
     warn(report.overlap_warning(ship.overlapping.size))
   }
 
-  scale = Gauge(ship.origin, options.density, options.places, options.columns(ship))
+  gauge = Gauge(ship.origin, options.density, options.places, options.columns(ship))
   match options.command {
-    :check(_) => io.write_stdout(report.verdict_text(ship, scale, options.units))
-    :table(_, range) => print_table(ship, scale, range)
-    :at(_, draft) => print_row(ship, scale, draft)
+    :check(_) => io.write_stdout(report.verdict_text(ship, gauge, options.units))
+    :table(_, range) => print_table(ship, gauge, range)
+    :at(_, draft) => print_row(ship, gauge, draft)
     :draft(_, load) => {
       draft = drafts.for_load(ship, load, options.density) else {
-        submerged = drafts.measure(ship, scale, Meters.units(ship.height()))
+        submerged = drafts.measure(ship, gauge, Meters.units(ship.height()))
         fail refusal(report.sinking_text(submerged, options.places))
       }
 
-      print_row(ship, scale, draft)
+      print_row(ship, gauge, draft)
     }
   }
 }

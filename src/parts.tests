@@ -94,7 +94,8 @@ fn expect_faults_by_weight(parts: [Tetrahedron], seed: u64, size: Int) {
   }
 
   if not expected.is_empty() {
-    expect 2 * faults.size == expected.size and faults.all(fault => fault.kind == :overlap)
+    expect 2 * faults.size == expected.size
+      and faults.all(fault => fault.kind == :doubled_or_inside_out)
     expect Set.of(faults.flat_map(fault => [(fault.from, fault.to), (fault.to, fault.from)]))
       == expected
     return
@@ -220,7 +221,7 @@ test "slivers don't change whether any parts are sound" (parts: Cluster, seed: u
 // Where three faces coincide, two that face one way may be cut alike, and the other not. The new
 // edge then has only the doubled triangles, and is refused.
 fn is_doubled_cut(fault: Fault, faces: [Face]) -> Bool {
-  fault.kind == :overlap
+  fault.kind == :doubled_or_inside_out
     and faces.any(face => faces.count(other => other.all(p => face.has(p))) >= 3)
     and not faces.any(face => [0, 1, 2].any(i => {
       stops = quarter_points(face[i], face[(i + 1) % 3])
@@ -283,7 +284,7 @@ fn in_order(parts: [Summary]) -> List<Summary> { parts.sorted_by(part => "{part}
 fn parts_of(faces: [Face]) -> List<Part> {
   surface = shapes.to_mesh(faces)
   divided = Division(surface) catch unsound {
-    expect unsound.faults.all(fault => fault.kind == :overlap)
+    expect unsound.faults.all(fault => fault.kind == :doubled_or_inside_out)
     return []
   }
 
@@ -305,7 +306,7 @@ fn expect_sheet_and_twist(seed: u64) {
       surface = shapes.to_mesh(skewed_faces(cut, seed, size))
       if not is_sheet and shares_edge_at_twist(cut) {
         faults = faults_of(surface)
-        expect not faults.is_empty() and faults.all(fault => fault.kind == :overlap)
+        expect not faults.is_empty() and faults.all(fault => fault.kind == :doubled_or_inside_out)
       } else {
         parts = Division(surface).parts
         expect not parts.is_empty() and parts.all(part => part.volume == 0)

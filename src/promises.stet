@@ -10,39 +10,39 @@ pub proof fn moving_changes_no_volume(
   draft: Draft,
   density: Density,
   places: Size,
-  columns: gauge.Columns,
+  columns: Columns,
 ) {
   require moving.is_moved(moved.faces(), original.faces(), shift)
   claim if Hull(original) returns a
       and Hull(moved) returns b
-      and Gauge(a.origin, density, places, columns) returns scale_a
-      and Gauge(b.origin, density, places, columns) returns scale_b
-      and measure(a, scale_a, draft) returns row_a
-      and measure(b, scale_b, draft) returns row_b {
+      and Gauge(a.origin, density, places, columns) returns gauge_a
+      and Gauge(b.origin, density, places, columns) returns gauge_b
+      and measure(a, gauge_a, draft) returns row_a
+      and measure(b, gauge_b, draft) returns row_b {
     row_a.reading.volume.value() == row_b.reading.volume.value()
   }
 
   if Hull(original) returns a
       and Hull(moved) returns b
-      and Gauge(a.origin, density, places, columns) returns scale_a
-      and Gauge(b.origin, density, places, columns) returns scale_b
-      and measure(a, scale_a, draft) returns row_a
-      and measure(b, scale_b, draft) returns row_b {
+      and Gauge(a.origin, density, places, columns) returns gauge_a
+      and Gauge(b.origin, density, places, columns) returns gauge_b
+      and measure(a, gauge_a, draft) returns row_a
+      and measure(b, gauge_b, draft) returns row_b {
     level = min(draft.units, Int(a.height()))
     moving.volume_stays(a, original, b, moved, shift, level)
     rounding_keeps_order(
-      scale_a,
+      gauge_a,
       row_a.reading,
       a.solid(level),
-      scale_b,
+      gauge_b,
       row_b.reading,
       b.solid(level),
     )
     rounding_keeps_order(
-      scale_b,
+      gauge_b,
       row_b.reading,
       b.solid(level),
-      scale_a,
+      gauge_a,
       row_a.reading,
       a.solid(level),
     )
@@ -67,17 +67,17 @@ pub proof fn moving_changes_no_stability(original: Mesh, moved: Mesh, shift: Pla
 }
 
 // The volume that's printed never falls as the waterline rises.
-pub proof fn volume_never_falls(ship: Hull, scale: Gauge, shallow: Row, deep: Row) {
-  require shallow.is_right(ship, scale), deep.is_right(ship, scale), shallow.draft <= deep.draft
+pub proof fn volume_never_falls(ship: Hull, gauge: Gauge, shallow: Row, deep: Row) {
+  require shallow.is_right(ship, gauge), deep.is_right(ship, gauge), shallow.draft <= deep.draft
   claim shallow.reading.volume.value() <= deep.reading.volume.value()
 
   (low, high) = (waterline(ship, shallow.draft), waterline(ship, deep.draft))
   ship.volume_never_falls(low, high)
   rounding_keeps_order(
-    scale,
+    gauge,
     shallow.reading,
     ship.solid(low),
-    scale,
+    gauge,
     deep.reading,
     ship.solid(high),
   )

@@ -25,16 +25,16 @@ pub fn rejection_text(rejection: Rejection, unit: Unit) -> Text {
 }
 
 // What `check` says of a mesh that's accepted.
-pub fn verdict_text(ship: Hull, scale: Gauge, unit: Unit) -> Text {
+pub fn verdict_text(ship: Hull, gauge: Gauge, unit: Unit) -> Text {
   if ship.overlapping.is_empty() { return "the mesh is a sound hull\n" }
-  listed = ship.overlapping.map(part => "  {part_text(part, scale, unit)}\n").join("")
+  listed = ship.overlapping.map(part => "  {part_text(part, gauge, unit)}\n").join("")
   "the mesh is closed, but {ship.overlapping.size} parts may overlap:\n{listed}"
 }
 
-fn part_text(part: Part, scale: Gauge, unit: Unit) -> Text {
-  volume = fixed_point(scale.read_volume(part.volume.abs()), scale.places)
-  low = scale.origin.plus(part.extent.low).text(unit)
-  high = scale.origin.plus(part.extent.high).text(unit)
+fn part_text(part: Part, gauge: Gauge, unit: Unit) -> Text {
+  volume = fixed_point(gauge.read_volume(part.volume.abs()), gauge.places)
+  low = gauge.origin.plus(part.extent.low).text(unit)
+  high = gauge.origin.plus(part.extent.high).text(unit)
   "part with triangle {part.first_triangle + 1}: {volume} m3, from {low} to {high}"
 }
 
@@ -71,8 +71,8 @@ pub type Layout { pub readonly places: Size, columns: Columns, widths: List<Int>
 
 // No row has a longer draft, volume or displacement than the deepest, and centers lie in the
 // hull's bounding box.
-pub fn Layout.new(ship: Hull, scale: Gauge, deepest: Row) -> Layout {
-  places = scale.places
+pub fn Layout.new(ship: Hull, gauge: Gauge, deepest: Row) -> Layout {
+  places = gauge.places
   sizes = [
     deepest.draft.text().size,
     fixed_point(deepest.reading.volume, places).size,
@@ -85,12 +85,12 @@ pub fn Layout.new(ship: Hull, scale: Gauge, deepest: Row) -> Layout {
   widths = List.filled_by(headings.size, i => max(headings[i].size, sizes[i]))
 
   // The deepest row sets no limit on the added columns, so a long number pushes its row along.
-  added = added_headings(scale.columns).map(heading => max(heading.size, places + 6))
-  Layout { places, columns: scale.columns, widths: widths + added }
+  added = added_headings(gauge.columns).map(heading => max(heading.size, places + 6))
+  Layout { places, columns: gauge.columns, widths: widths + added }
 }
 
-pub spec fn Layout.is_for(self, scale: Gauge) -> Bool {
-  @places == scale.places and @columns == scale.columns
+pub spec fn Layout.is_for(self, gauge: Gauge) -> Bool {
+  @places == gauge.places and @columns == gauge.columns
 }
 
 // The ends are rounded outward to whole meters.

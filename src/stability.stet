@@ -39,32 +39,32 @@ pub data Margins {
 }
 
 // Whether each number is the exact one, rounded once, and the verdict is that of the exact values.
-pub spec fn Stability.is_right(self, scale: Gauge, exact: Afloat) -> Bool {
+pub spec fn Stability.is_right(self, gauge: Gauge, exact: Afloat) -> Bool {
   opaque
 
-  @plane.is_right(scale, exact)
+  @plane.is_right(gauge, exact)
     and (@metacenters is not none) == exact.volume().is_positive()
-    and if @metacenters is some(metacenters) { metacenters.is_right(scale, exact) }
+    and if @metacenters is some(metacenters) { metacenters.is_right(gauge, exact) }
 }
 
-spec fn Plane.is_right(self, scale: Gauge, exact: Afloat) -> Bool {
-  exact.area().has_digits(@area, scale.places)
-    and exact.tpc(scale.density).has_digits(@tpc, scale.places)
-    and (@flotation is not none) == exact.area().is_positive()
+spec fn Plane.is_right(self, gauge: Gauge, exact: Afloat) -> Bool {
+  exact.waterplane_area().has_digits(@area, gauge.places)
+    and exact.tpc(gauge.density).has_digits(@tpc, gauge.places)
+    and (@flotation is not none) == exact.waterplane_area().is_positive()
     and if @flotation is some(center) {
-      exact.flotation_x(scale.origin).has_digits(center.x, scale.places)
-        and exact.flotation_y(scale.origin).has_digits(center.y, scale.places)
+      exact.flotation_x(gauge.origin).has_digits(center.x, gauge.places)
+        and exact.flotation_y(gauge.origin).has_digits(center.y, gauge.places)
     }
 }
 
-spec fn Metacenters.is_right(self, scale: Gauge, exact: Afloat) -> Bool {
-  exact.kmt().has_digits(@kmt, scale.places)
-    and exact.kml().has_digits(@kml, scale.places)
-    and if scale.columns is :loaded(loading) {
+spec fn Metacenters.is_right(self, gauge: Gauge, exact: Afloat) -> Bool {
+  exact.kmt().has_digits(@kmt, gauge.places)
+    and exact.kml().has_digits(@kml, gauge.places)
+    and if gauge.columns is :loaded(loading) {
       @margins is some(margins)
-        and exact.gmt(loading.kg).has_digits(margins.gmt, scale.places)
-        and exact.gml(loading.kg).has_digits(margins.gml, scale.places)
-        and exact.mct(loading, scale.density).has_digits(margins.mct, scale.places)
+        and exact.gmt(loading.kg).has_digits(margins.gmt, gauge.places)
+        and exact.gml(loading.kg).has_digits(margins.gml, gauge.places)
+        and exact.mct(loading, gauge.density).has_digits(margins.mct, gauge.places)
         and margins.is_stable == exact.is_stable(loading.kg)
     } else {
       @margins is none
@@ -74,7 +74,7 @@ spec fn Metacenters.is_right(self, scale: Gauge, exact: Afloat) -> Bool {
 pub spec fn afloat(solid: Moments, cut: Section) -> Afloat {
   Afloat {
     solid: solid.solid(),
-    unit: cut.integral(:area),
+    area: cut.integral(:area),
     x: cut.integral(:x),
     y: cut.integral(:y),
     xx: cut.integral(:xx),
@@ -83,73 +83,73 @@ pub spec fn afloat(solid: Moments, cut: Section) -> Afloat {
   }
 }
 
-pub fn Stability.new(scale: Gauge, solid: Moments, cut: Section) -> Stability {
-  claim result.is_right(scale, afloat(solid, cut))
+pub fn Stability.new(gauge: Gauge, solid: Moments, cut: Section) -> Stability {
+  claim result.is_right(gauge, afloat(solid, cut))
 
   // These are settled apart, so that a tie in one doesn't call for the other's exact sums.
-  plane = sum.settle(precision => try_plane(scale, cut, precision))
+  plane = sum.settle(precision => try_plane(gauge, cut, precision))
   has_volume = sum.settle(precision => volume_of(solid, precision).is_positive())
   if not has_volume { return Stability { plane, metacenters: none } }
 
-  metacenters = sum.settle(precision => try_metacenters(scale, solid, cut, precision))
+  metacenters = sum.settle(precision => try_metacenters(gauge, solid, cut, precision))
   Stability { plane, metacenters }
 }
 
 // This and the functions below return none if anything is uncertain at this precision.
-fn try_plane(scale: Gauge, cut: Section, precision: Precision) -> Plane? {
+fn try_plane(gauge: Gauge, cut: Section, precision: Precision) -> Plane? {
   claim if result is some(found) {
-    every solid: Moments { found.is_right(scale, afloat(solid, cut)) }
+    every solid: Moments { found.is_right(gauge, afloat(solid, cut)) }
   }
 
   area = area_of(cut, precision)
-  tpc = try area.times(millionths(scale.density.units)).over(Estimate(Ratio(100)))
+  tpc = try area.times(millionths(gauge.density.units)).over(Estimate(Ratio(100)))
   var plane = Plane {
-    area: try area.rounded(scale.places),
-    tpc: try tpc.rounded(scale.places),
+    area: try area.rounded(gauge.places),
+    tpc: try tpc.rounded(gauge.places),
     flotation: none,
   }
 
   if try area.is_positive() {
-    x = (try in_m3(cut.x, precision).over(area)).plus(millionths(scale.origin.x))
-    y = (try in_m3(cut.y, precision).over(area)).plus(millionths(scale.origin.y))
-    plane.flotation = Flotation { x: try x.rounded(scale.places), y: try y.rounded(scale.places) }
+    x = (try in_m3(cut.x, precision).over(area)).plus(millionths(gauge.origin.x))
+    y = (try in_m3(cut.y, precision).over(area)).plus(millionths(gauge.origin.y))
+    plane.flotation = Flotation { x: try x.rounded(gauge.places), y: try y.rounded(gauge.places) }
   }
 
   plane
 }
 
 fn try_metacenters(
-  scale: Gauge,
+  gauge: Gauge,
   solid: Moments,
   cut: Section,
   precision: Precision,
 ) -> Metacenters? {
-  claim if result is some(found) { found.is_right(scale, afloat(solid, cut)) }
+  claim if result is some(found) { found.is_right(gauge, afloat(solid, cut)) }
 
   upright = try try_upright(solid, cut, precision)
   var metacenters = Metacenters {
-    kmt: try upright.kmt.rounded(scale.places),
-    kml: try upright.kml.rounded(scale.places),
+    kmt: try upright.kmt.rounded(gauge.places),
+    kml: try upright.kml.rounded(gauge.places),
     margins: none,
   }
 
-  if scale.columns is :loaded(loading) {
-    metacenters.margins = try try_margins(scale, upright, loading)
+  if gauge.columns is :loaded(loading) {
+    metacenters.margins = try try_margins(gauge, upright, loading)
   }
 
   metacenters
 }
 
-fn try_margins(scale: Gauge, upright: Upright, loading: Loading) -> Margins? {
+fn try_margins(gauge: Gauge, upright: Upright, loading: Loading) -> Margins? {
   kg = millionths(loading.kg.units)
   (gmt, gml) = (upright.kmt.minus(kg), upright.kml.minus(kg))
-  displacement = upright.volume.times(millionths(scale.density.units))
+  displacement = upright.volume.times(millionths(gauge.density.units))
   mct = try displacement.times(gml)
     .over(Estimate(Ratio(100)).times(millionths(loading.length.units)))
   Margins {
-    gmt: try gmt.rounded(scale.places),
-    gml: try gml.rounded(scale.places),
-    mct: try mct.rounded(scale.places),
+    gmt: try gmt.rounded(gauge.places),
+    gml: try gml.rounded(gauge.places),
+    mct: try mct.rounded(gauge.places),
     is_stable: try try_is_stable(gmt, gml, upright.coupling),
   }
 }

@@ -1,19 +1,19 @@
 // Digits that are taken from bounds on the sums are those of the exact sums.
 part of gauge
 
-proof fn bulk_is_certain(scale: Gauge, bulk: Bounds, v: Int) {
+proof fn bulk_is_certain(gauge: Gauge, bulk: Bounds, v: Int) {
   require bulk.encloses(v, one())
-  claim if bulk.times(scale.volume_scale).rounded() is some(digits) { scale.is_volume(digits, v) }
-  claim if bulk.times(scale.displacement_scale).rounded() is some(digits) {
-    scale.is_displacement(digits, v)
+  claim if bulk.times(gauge.volume_factor).rounded() is some(digits) { gauge.is_volume(digits, v) }
+  claim if bulk.times(gauge.displacement_factor).rounded() is some(digits) {
+    gauge.is_displacement(digits, v)
   }
 
-  bounds.scaled_digits_are_certain(bulk, scale.volume_scale, v, one())
-  bounds.scaled_digits_are_certain(bulk, scale.displacement_scale, v, one())
+  bounds.scaled_digits_are_certain(bulk, gauge.volume_factor, v, one())
+  bounds.scaled_digits_are_certain(bulk, gauge.displacement_factor, v, one())
 }
 
 proof fn center_is_certain(
-  scale: Gauge,
+  gauge: Gauge,
   moment: Bounds,
   volume: Bounds,
   origin: Int,
@@ -21,8 +21,8 @@ proof fn center_is_certain(
   v: Int,
 ) {
   require moment.encloses(m, one()), volume.encloses(v, one())
-  claim if scale.coordinate(moment, volume, origin) is some(digits) {
-    v > 0 and scale.is_center(digits, m, v, origin)
+  claim if gauge.coordinate(moment, volume, origin) is some(digits) {
+    v > 0 and gauge.is_center(digits, m, v, origin)
   }
 
   bounds.quotient_is_enclosed(moment, volume, m, one(), v, one())
@@ -33,10 +33,10 @@ proof fn center_is_certain(
     prove offset.encloses(m, 4 * v)
     bounds.sum_is_enclosed(offset, Ratio(origin), m, 4 * v)
     center = offset.plus(Ratio(origin))
-    bounds.scaled_digits_are_certain(center, scale.length_scale, m + 4 * v * origin, 4 * v)
-    prove scale.coordinate(moment, volume, origin) == center.times(scale.length_scale).rounded()
-    prove if center.times(scale.length_scale).rounded() is some(digits) {
-      scale.is_center(digits, m, v, origin)
+    bounds.scaled_digits_are_certain(center, gauge.length_factor, m + 4 * v * origin, 4 * v)
+    prove gauge.coordinate(moment, volume, origin) == center.times(gauge.length_factor).rounded()
+    prove if center.times(gauge.length_factor).rounded() is some(digits) {
+      gauge.is_center(digits, m, v, origin)
     }
   }
 }

@@ -1,5 +1,5 @@
 // Where the waterplane's area isn't negative, the next micrometer takes no volume away.
-part of waterplane
+part of folds
 
 spec fn heights(facet: Facet) -> Heights {
   Heights { low: facet.low.z, middle: facet.middle.z, high: facet.high.z }

@@ -1,6 +1,6 @@
-// Checks that a hull's volume never falls as the waterline rises.
+// Looks for folds, where a hull's volume would fall as the waterline rises.
 //
-// Sound edges don't ensure that, since a surface that passes through itself can turn inside out on
+// Sound edges don't prevent one, since a surface that passes through itself can turn inside out on
 // the way. Volume grows at the rate of the waterplane's area, so this looks at every height for a
 // negative area. Areas here are doubled, as shadows are.
 import ./band { Band, total }
@@ -13,7 +13,7 @@ import ./proofs/wetness { Heights }
 import ./sum { Sum }
 import ./wide { Wide }
 
-part proofs/waterplane
+part proofs/folds
 
 // Two heights above the keel, with no corner of the hull between them.
 pub data Slab { bottom: Offset, top: Offset }
