@@ -198,7 +198,7 @@ test "L shapes that overlap all around their inner corner are told apart by thei
 }
 
 // A shape that fills a box on a coarse grid, so that boxes often touch, nest or just miss.
-data Piece { shape: Shape, low: [GridLine; 3], size: [GridSize; 3] }
+data GridPart { shape: Shape, low: [GridLine; 3], size: [GridSize; 3] }
 type GridLine = Int where 0 <= it < 5
 type GridSize = Int where 1 <= it <= 3
 
@@ -211,7 +211,7 @@ table Shape | sixths: Int {
 }
 
 // The grid's lines are a meter apart, and its zero is at `shift`.
-fn Piece.place(self, unit: Point, shift: [i32; 3]) -> Point {
+fn GridPart.place(self, unit: Point, shift: [i32; 3]) -> Point {
   point(
     shift[0] + 1_000_000 * (@low[0] + unit.x * @size[0]),
     shift[1] + 1_000_000 * (@low[1] + unit.y * @size[1]),
@@ -219,7 +219,7 @@ fn Piece.place(self, unit: Point, shift: [i32; 3]) -> Point {
   )
 }
 
-fn Piece.faces(self, shift: [i32; 3]) -> List<Face> {
+fn GridPart.faces(self, shift: [i32; 3]) -> List<Face> {
   slope: Face = [point(1, 0, 0), point(0, 1, 0), point(0, 0, 1)]
   unit_faces: List<Face> = match @shape {
     :block => shapes.cube(0, 0, 0, 1)
@@ -231,56 +231,62 @@ fn Piece.faces(self, shift: [i32; 3]) -> List<Face> {
   unit_faces.map(face => shapes.map_corners(face, unit => @place(unit, shift)))
 }
 
-fn Piece.corners(self) -> Set<Point> { Set.of(@faces([0, 0, 0]).flat_map(face => copy face[..])) }
+fn GridPart.corners(self) -> Set<Point> {
+  Set.of(@faces([0, 0, 0]).flat_map(face => copy face[..]))
+}
 
-// The grid's cubes that are in the box of a piece that encloses anything.
-fn Piece.cubes(self) -> Set<[Int; 3]> {
+// The grid's cubes that are in the box of a part that encloses anything.
+fn GridPart.cubes(self) -> Set<[Int; 3]> {
   [long, wide, high] = @size
   Set.of(List.filled_by(if @shape.sixths == 0 { 0 } else { long * wide * high }, i => {
     [@low[0] + i % long, @low[1] + i / long % wide, @low[2] + i / long / wide]
   }))
 }
 
-// Pieces with an edge in common could be one part, or be refused. parts.tests has those.
-fn with_no_edge_in_common(pieces: [Piece]) -> List<Piece> {
-  var kept = List<Piece>()
-  for piece in pieces {
-    if kept.all(other => other.corners().intersection(piece.corners()).size < 2) {
-      kept.push(piece)
-    }
+// Shapes with an edge in common could be one part, or be refused. junctions.tests has those.
+fn with_no_edge_in_common(parts: [GridPart]) -> List<GridPart> {
+  var kept = List<GridPart>()
+  for part in parts {
+    if kept.all(other => other.corners().intersection(part.corners()).size < 2) { kept.push(part) }
   }
 
   kept
 }
 
-type Pieces = List<Piece> where 1 <= it.size <= 12
+type GridParts = List<GridPart> where 1 <= it.size <= 12
 
 fn named(corner: Point) -> Text { "({corner.x}, {corner.y}, {corner.z})" }
 
 test "every command tells of just the parts whose boxes share space, in any order and place" (
-  drawn: Pieces,
+  drawn: GridParts,
   seed: u64,
   shift: [i32; 3],
   is_inward: Bool,
 ) with scenarios {
-  pieces = with_no_edge_in_common([Piece { ..drawn[0], shape: :block }] + drawn[1..])
-  var rng = random.new(seed), owned = List<(Int, Face)>(), lines = List<Text>(), seen = Set<Int>()
-  for owner, piece in pieces { owned.extend(piece.faces(shift).map(face => (owner, face))) }
-  rng.shuffle(edit owned)
-  for index, (owner, _) in owned {
-    piece = pieces[owner]
-    if not seen.has(owner) and pieces.count(other => other.cubes().has_any(piece.cubes())) > 1 {
-      volume = (piece.cubes().size * piece.shape.sixths + 3) / 6
-      (low, high) = (piece.place(point(0, 0, 0), shift), piece.place(point(1, 1, 1), shift))
+  parts = with_no_edge_in_common([GridPart { ..drawn[0], shape: :block }] + drawn[1..])
+  var rng = random.new(seed)
+  var numbered = List<(Int, Face)>()
+  var lines = List<Text>()
+  var seen = Set<Int>()
+  for number, part in parts {
+    numbered.extend(part.faces(shift).map(face => (number, face)))
+  }
+
+  rng.shuffle(edit numbered)
+  for index, (number, _) in numbered {
+    part = parts[number]
+    if not seen.has(number) and parts.count(other => other.cubes().has_any(part.cubes())) > 1 {
+      volume = (part.cubes().size * part.shape.sixths + 3) / 6
+      (low, high) = (part.place(point(0, 0, 0), shift), part.place(point(1, 1, 1), shift))
       lines.push(
         "\n  part with triangle {index + 1}: {volume} m3, from {named(low)} to {named(high)}"
       )
     }
 
-    seen.add(owner)
+    seen.add(number)
   }
 
-  text = to_obj(owned.map(((_, face)) => if is_inward { shapes.flipped(face) } else { face }))
+  text = to_obj(numbered.map(((_, face)) => if is_inward { shapes.flipped(face) } else { face }))
   with_program(() => {
     expect run_command("check - --places 0", input: text)
       == if lines.is_empty() {
