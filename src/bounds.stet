@@ -92,33 +92,22 @@ pub spec fn Bounds.encloses(self, n: Int, d: Int) -> Bool {
   d > 0 and @low.is_at_most(n, d) and @high.is_at_least(n, d)
 }
 
-pub fn Bounds.plus(self, offset: Ratio) -> Bounds {
-  Bounds { low: @low.plus(offset), high: @high.plus(offset) }
-}
-
-pub fn Bounds.times(self, factor: Ratio) -> Bounds {
-  require factor.sign() > 0
-
-  Bounds { low: @low.times(factor), high: @high.times(factor) }
-}
-
-pub fn Bounds.sum(self, other: Bounds) -> Bounds {
+pub fn Bounds.plus(self, other: Bounds) -> Bounds {
   Bounds { low: @low.plus(other.low), high: @high.plus(other.high) }
 }
 
-// This is `times`, for a factor of either sign.
-pub fn Bounds.scaled(self, factor: Ratio) -> Bounds {
+pub fn Bounds.times_ratio(self, factor: Ratio) -> Bounds {
   (low, high) = (@low.times(factor), @high.times(factor))
   if factor.sign() < 0 { Bounds { low: high, high: low } } else { Bounds { low, high } }
 }
 
-pub fn Bounds.product(self, other: Bounds) -> Bounds {
-  first = @scaled(other.low)
+pub fn Bounds.times(self, other: Bounds) -> Bounds {
+  first = @times_ratio(other.low)
 
   // Exact values can be very long, so this saves comparing them.
   if other.low == other.high { return first }
 
-  second = @scaled(other.high)
+  second = @times_ratio(other.high)
   Bounds {
     low: if first.low.compare(second.low) <= 0 { first.low } else { second.low },
     high: if first.high.compare(second.high) >= 0 { first.high } else { second.high },
@@ -153,21 +142,6 @@ pub proof fn digits_are_certain(bounds: Bounds, n: Int, d: Int) {
   claim if bounds.rounded() is some(integer) { rounds_to(n, d, integer.value()) }
 }
 
-// So are they after it's scaled.
-pub proof fn scaled_digits_are_certain(bounds: Bounds, factor: Ratio, n: Int, d: Int) {
-  require bounds.encloses(n, d), factor.numerator.value() > 0
-  claim if bounds.times(factor).rounded() is some(integer) {
-    rounds_to(n * factor.numerator.value(), d * factor.denominator.value(), integer.value())
-  }
-
-  product_is_enclosed(bounds, factor, n, d)
-  digits_are_certain(
-    bounds.times(factor),
-    n * factor.numerator.value(),
-    d * factor.denominator.value(),
-  )
-}
-
 // So is the answer to a comparison.
 pub proof fn comparison_is_certain(bounds: Bounds, target: Ratio, n: Int, d: Int) {
   require bounds.encloses(n, d)
@@ -178,37 +152,6 @@ pub proof fn comparison_is_certain(bounds: Bounds, target: Ratio, n: Int, d: Int
 pub proof fn exact_value_is_settled(value: Ratio, target: Ratio) {
   claim Bounds { low: value, high: value }.rounded() is not none
   claim Bounds { low: value, high: value }.is_at_least(target) is not none
-}
-
-pub proof fn sum_is_enclosed(bounds: Bounds, offset: Ratio, n: Int, d: Int) {
-  require bounds.encloses(n, d)
-  claim bounds.plus(offset).encloses(
-    n * offset.denominator.value() + offset.numerator.value() * d,
-    d * offset.denominator.value(),
-  )
-}
-
-pub proof fn product_is_enclosed(bounds: Bounds, factor: Ratio, n: Int, d: Int) {
-  require bounds.encloses(n, d), factor.numerator.value() > 0
-  claim bounds.times(factor).encloses(n * factor.numerator.value(), d * factor.denominator.value())
-
-  both = factor.numerator.value() * factor.denominator.value()
-
-  // Each side of each comparison grows by this much.
-  mul_monotonic(bounds.low.numerator.value() * d, n * bounds.low.denominator.value(), both)
-  mul_monotonic(n * bounds.high.denominator.value(), bounds.high.numerator.value() * d, both)
-}
-
-pub proof fn sign_is_certain(bounds: Bounds, n: Int, d: Int) {
-  require bounds.encloses(n, d)
-  claim if bounds.low.sign() > 0 { n > 0 }
-  claim if bounds.high.sign() <= 0 { n <= 0 }
-  claim if bounds.high.sign() < 0 { n < 0 }
-}
-
-pub proof fn common_factor_cancels(bounds: Bounds, n: Int, d: Int, factor: Int) {
-  require factor > 0, bounds.encloses(n * factor, factor * d)
-  claim d > 0 and bounds.encloses(n, d)
 }
 
 pub proof fn quotient_is_enclosed(top: Bounds, bottom: Bounds, n: Int, d: Int, m: Int, e: Int) {

@@ -20,13 +20,14 @@ test "a result's bounds hold every value that it could have" (a: Rough, b: Rough
       expect left.plus(right).has(x.plus(y))
       expect left.minus(right).has(x.plus(y.times(Ratio(-1))))
       expect left.times(right).has(x.times(y))
+      expect left.times_ratio(y).has(x.times(y))
     }
   }
 }
 
 test "exact numbers give an exact result" (a: i8, b: i8, c: i8) {
   result = Estimate(Ratio(a)).times(Estimate(Ratio(b))).minus(Estimate(Ratio(c)))
-  expect result.rounded(2) == Integer.from_int(100 * (Int(a) * b - c))
+  expect result.times_ratio(Ratio(100)).rounded() == Integer.from_int(100 * (Int(a) * b - c))
   expect result.is_positive() == (Int(a) * b > c)
 }
 

@@ -1,10 +1,12 @@
 // Turns a waterline's sums into the digits that are printed.
 import big { Integer }
-import ./bounds { Bounds, Ratio, rounds_to }
+import ./bounds { Ratio, rounds_to }
 import ./column { Solid }
+import ./estimate { Estimate }
 import ./facet { Moments }
 import ./grains { one }
 import ./mesh { Point }
+import ./rational { Rational }
 import ./sum { Precision }
 
 part proofs/gauge
@@ -35,23 +37,26 @@ pub data Reading {
 // These are in meters. x and y are the mesh's own coordinates.
 pub data Center { x: Integer, y: Integer, above_keel: Integer }
 
-// The factors convert a sum of volumes, or a length in micrometers, to units of the last place.
+// Each factor converts a number to units of the last place. The last three are multiples of the
+// first, which are worked out once because every row needs them.
 pub type Gauge {
   pub readonly places: Size,
   pub readonly origin: Point,
   pub readonly density: Density,
   pub readonly columns: Columns,
-  volume_factor: Ratio,
-  displacement_factor: Ratio,
-  length_factor: Ratio,
+  digits_factor: Ratio,        // This is for a number that's in its column's own unit.
+  volume_factor: Ratio,        // This is for a sum of volumes.
+  displacement_factor: Ratio,  // So is this.
+  center_factor: Ratio,        // This is for quarters of a micrometer.
 }
+  claim has_terms(@digits_factor, big.power(10, @places), 1)
   claim has_terms(@volume_factor, big.power(10, @places), 6_000_000_000_000_000_000)
   claim has_terms(
     @displacement_factor,
     big.power(10, @places) * @density.units,
     6_000_000_000_000_000_000 * 1_000_000,
   )
-  claim has_terms(@length_factor, big.power(10, @places), 1_000_000)
+  claim has_terms(@center_factor, big.power(10, @places), 4_000_000)
 
 spec fn has_terms(ratio: Ratio, numerator: Int, denominator: Int) -> Bool {
   ratio.numerator.value() == numerator and ratio.denominator.value() == denominator
@@ -90,10 +95,10 @@ spec fn Gauge.is_center(self, digits: Integer, moment: Int, volume: Int, origin:
   )
 }
 
-const million = 1_000_000
+pub const million: i128 = 1_000_000
 
 // A sum of volumes is six times a number of cubic micrometers.
-const sum_per_cubic_meter = 6 * million * million * million
+pub const sum_per_cubic_meter = 6 * million * million * million
 
 // Returns the sum of volumes that displaces `load`.
 pub fn volume_to_carry(load: Tonnes, density: Density) -> Ratio {
@@ -111,17 +116,29 @@ pub fn Gauge.new(
   claim result.origin == origin and result.density == density and result.places == places
   claim result.columns == columns
 
-  unit = Ratio { numerator: Integer.from_int(10).pow(places), denominator: Integer.from_int(1) }
-  volume_factor = unit.times(Ratio(1, sum_per_cubic_meter))
+  digits_factor = Ratio {
+    numerator: Integer.from_int(10).pow(places),
+    denominator: Integer.from_int(1),
+  }
+
+  volume_factor = digits_factor.times(Ratio(1, sum_per_cubic_meter))
   Gauge {
     places,
     origin,
     density,
     columns,
+    digits_factor,
     volume_factor,
     displacement_factor: volume_factor.times(Ratio(density.units, million)),
-    length_factor: unit.times(Ratio(1, million)),
+    center_factor: digits_factor.times(Ratio(1, 4 * million)),
   }
+}
+
+// Returns a count of units of the last decimal place, or none if that isn't certain.
+pub fn Gauge.digits(self, number: Estimate) -> Integer? {
+  claim if result is some(digits) { number.exact.has_digits(digits, @places) }
+
+  number.times_ratio(@digits_factor).rounded()
 }
 
 pub fn Gauge.read(self, moments: Moments) -> Reading {
@@ -134,9 +151,10 @@ pub fn Gauge.read(self, moments: Moments) -> Reading {
 pub fn Gauge.read_volume(self, volume: i128) -> Integer {
   claim @is_volume(result, volume * one())
 
-  exact = Bounds { low: Ratio(volume), high: Ratio(volume) }
-  proof bulk_is_certain(self, exact, volume * one())
-  exact.times(@volume_factor).rounded() else panic("equal bounds leave no digit uncertain")
+  digits = Estimate(Ratio(volume)).times_ratio(@volume_factor).rounded()
+    else panic("equal bounds leave no digit uncertain")
+  proof grains_cancel(volume * big.power(10, @places), 6_000_000_000_000_000_000, digits.value())
+  digits
 }
 
 // Returns none if any digit is uncertain at this precision.
@@ -144,34 +162,30 @@ fn Gauge.try_to_read(self, moments: Moments, precision: Precision) -> Reading? {
   claim if result is some(reading) { @is_right(reading, moments.solid()) }
   claim if precision is :exact and moments.volume.value() >= 0 { result is not none }
 
-  bulk = moments.volume.bounds(precision)
-  proof bounds.sign_is_certain(bulk, moments.volume.value(), one())
-  volume = try bulk.times(@volume_factor).rounded()
-  displacement = try bulk.times(@displacement_factor).rounded()
-  proof bulk_is_certain(self, bulk, moments.volume.value())
-  if bulk.high.sign() == 0 { return Reading { volume, displacement, center: none } }
+  bulk = Estimate.of(moments.volume, precision)
+  volume = try bulk.times_ratio(@volume_factor).rounded()
+  displacement = try bulk.times_ratio(@displacement_factor).rounded()
+  proof bulk_is_right(self, bulk.exact, volume, displacement)
+  if not (try bulk.is_positive()) { return Reading { volume, displacement, center: none } }
 
   center = Center {
-    x: try @coordinate(moments.x.bounds(precision), bulk, @origin.x),
-    y: try @coordinate(moments.y.bounds(precision), bulk, @origin.y),
-    above_keel: try @coordinate(moments.z.bounds(precision), bulk, 0),
-  }
-
-  proof {
-    exact = moments.solid()
-    center_is_certain(self, moments.x.bounds(precision), bulk, @origin.x, exact.x, exact.volume)
-    center_is_certain(self, moments.y.bounds(precision), bulk, @origin.y, exact.y, exact.volume)
-    center_is_certain(self, moments.z.bounds(precision), bulk, 0, exact.z, exact.volume)
+    x: try @coordinate(Estimate.of(moments.x, precision), bulk, @origin.x),
+    y: try @coordinate(Estimate.of(moments.y, precision), bulk, @origin.y),
+    above_keel: try @coordinate(Estimate.of(moments.z, precision), bulk, 0),
   }
 
   Reading { volume, displacement, center }
 }
 
 // A moment is kept times 24 and a volume times 6, so their quotient is four times the center.
-fn Gauge.coordinate(self, moment: Bounds, volume: Bounds, origin: Int) -> Integer? {
-  claim if moment.low == moment.high and volume.low == volume.high and volume.low.sign() > 0 {
-    result is not none
-  }
+fn Gauge.coordinate(self, moment: Estimate, volume: Estimate, origin: Int) -> Integer? {
+  proved require moment.exact.d == one(), volume.exact.d == one()
+  claim if result is some(digits) { @is_center(digits, moment.exact.n, volume.exact.n, origin) }
+  claim if moment.is_tight() and volume.is_tight() and volume.exact.n > 0 { result is not none }
 
-  (try moment.over(volume)).times(Ratio(1, 4)).plus(Ratio(origin)).times(@length_factor).rounded()
+  quarters = (try moment.over(volume)).plus(Estimate(Ratio(4 * i128(origin))))
+  center = quarters.times_ratio(@center_factor)
+  digits = try center.rounded()
+  proof center_is_right(self, center.exact, moment.exact, volume.exact, origin, digits)
+  digits
 }

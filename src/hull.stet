@@ -4,13 +4,13 @@ import ./column { Solid, wet_columns }
 import ./division { Division }
 import ./edges { Fault }
 import ./facet { Facet }
+import ./folds
 import ./geometry { Offset, Vertex }
 import ./mesh { Mesh, Point }
 import ./overlap
 import ./parts { Part }
 import ./plan { in_quartic_grains, wet_shadows }
 import ./section { Integrand, Slicer }
-import ./folds
 
 part proofs/hull
 

@@ -3,7 +3,7 @@ import big { Integer }
 import ./bounds { Ratio }
 import ./estimate { Estimate }
 import ./facet { Moments }
-import ./gauge { Gauge, Loading }
+import ./gauge { Gauge, Loading, million, sum_per_cubic_meter }
 import ./hydrostatics { Afloat, in_units, is_stiff }
 import ./rational { Rational }
 import ./section { Section }
@@ -103,16 +103,12 @@ fn try_plane(gauge: Gauge, cut: Section, precision: Precision) -> Plane? {
 
   area = area_of(cut, precision)
   tpc = try area.times(millionths(gauge.density.units)).over(Estimate(Ratio(100)))
-  var plane = Plane {
-    area: try area.rounded(gauge.places),
-    tpc: try tpc.rounded(gauge.places),
-    flotation: none,
-  }
+  var plane = Plane { area: try gauge.digits(area), tpc: try gauge.digits(tpc), flotation: none }
 
   if try area.is_positive() {
     x = (try in_m3(cut.x, precision).over(area)).plus(millionths(gauge.origin.x))
     y = (try in_m3(cut.y, precision).over(area)).plus(millionths(gauge.origin.y))
-    plane.flotation = Flotation { x: try x.rounded(gauge.places), y: try y.rounded(gauge.places) }
+    plane.flotation = Flotation { x: try gauge.digits(x), y: try gauge.digits(y) }
   }
 
   plane
@@ -128,8 +124,8 @@ fn try_metacenters(
 
   upright = try try_upright(solid, cut, precision)
   var metacenters = Metacenters {
-    kmt: try upright.kmt.rounded(gauge.places),
-    kml: try upright.kml.rounded(gauge.places),
+    kmt: try gauge.digits(upright.kmt),
+    kml: try gauge.digits(upright.kml),
     margins: none,
   }
 
@@ -147,9 +143,9 @@ fn try_margins(gauge: Gauge, upright: Upright, loading: Loading) -> Margins? {
   mct = try displacement.times(gml)
     .over(Estimate(Ratio(100)).times(millionths(loading.length.units)))
   Margins {
-    gmt: try gmt.rounded(gauge.places),
-    gml: try gml.rounded(gauge.places),
-    mct: try mct.rounded(gauge.places),
+    gmt: try gauge.digits(gmt),
+    gml: try gauge.digits(gml),
+    mct: try gauge.digits(mct),
     is_stable: try try_is_stable(gmt, gml, upright.coupling),
   }
 }
@@ -207,8 +203,6 @@ fn try_inertia(cut: Section, precision: Precision) -> Inertia? {
   }
 }
 
-const million: i128 = 1_000_000
-
 fn millionths(count: Int) -> Estimate {
   claim result.exact == Rational { n: count, d: 1_000_000 }
 
@@ -217,7 +211,7 @@ fn millionths(count: Int) -> Estimate {
 
 // These convert the sums to meters, from 6 or 24 times as many micrometers.
 fn volume_of(solid: Moments, precision: Precision) -> Estimate {
-  divided(solid.volume, 6 * million * million * million, precision)
+  divided(solid.volume, sum_per_cubic_meter, precision)
 }
 
 fn area_of(cut: Section, precision: Precision) -> Estimate {
@@ -235,5 +229,5 @@ fn in_m4(moment: Sum, precision: Precision) -> Estimate {
 fn divided(total: Sum, divisor: i128, precision: Precision) -> Estimate {
   claim result.exact == in_units(total.value(), divisor)
 
-  Estimate.of(total, precision).times(Estimate(Ratio(1, divisor)))
+  Estimate.of(total, precision).times_ratio(Ratio(1, divisor))
 }

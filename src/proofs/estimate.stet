@@ -14,7 +14,7 @@ proof fn ends_enclose(range: Bounds, a: Rational) {
 
 proof fn sum_is_held(left: Bounds, right: Bounds, a: Rational, b: Rational) {
   require left.encloses(a.n, a.d), right.encloses(b.n, b.d)
-  claim left.sum(right).encloses(a.plus(b).n, a.plus(b).d)
+  claim left.plus(right).encloses(a.plus(b).n, a.plus(b).d)
 
   ends_enclose(left, a)
   sums_keep_order(value_of(left.low), a, value_of(right.low), b)
@@ -45,8 +45,8 @@ proof fn order_carries_on(a: Rational, b: Rational, c: Rational) {
 
 proof fn multiple_is_held(range: Bounds, factor: Ratio, a: Rational) {
   require range.encloses(a.n, a.d)
-  claim is_at_most(value_of(range.scaled(factor).low), a.times(value_of(factor)))
-  claim is_at_most(a.times(value_of(factor)), value_of(range.scaled(factor).high))
+  claim is_at_most(value_of(range.times_ratio(factor).low), a.times(value_of(factor)))
+  claim is_at_most(a.times(value_of(factor)), value_of(range.times_ratio(factor).high))
 
   products_keep_order(value_of(range.low), a, value_of(factor))
   products_keep_order(a, value_of(range.high), value_of(factor))
@@ -59,9 +59,9 @@ proof fn comparing_orders(a: Ratio, b: Ratio) {
 
 proof fn product_is_held(left: Bounds, right: Bounds, a: Rational, b: Rational) {
   require left.encloses(a.n, a.d), right.encloses(b.n, b.d)
-  claim left.product(right).encloses(a.times(b).n, a.times(b).d)
+  claim left.times(right).encloses(a.times(b).n, a.times(b).d)
 
-  (first, second, exact) = (left.scaled(right.low), left.scaled(right.high), a.times(b))
+  (first, second, exact) = (left.times_ratio(right.low), left.times_ratio(right.high), a.times(b))
   (at_first, at_second) = (a.times(value_of(right.low)), a.times(value_of(right.high)))
 
   // The product lies between a's multiples by the two ends, and each of those has its own bounds.
@@ -82,5 +82,5 @@ proof fn product_is_held(left: Bounds, right: Bounds, a: Rational, b: Rational) 
   order_carries_on(value_of(second.low), value_of(first.low), exact)
   order_carries_on(exact, value_of(first.high), value_of(second.high))
   order_carries_on(exact, value_of(second.high), value_of(first.high))
-  ends_enclose(left.product(right), exact)
+  ends_enclose(left.times(right), exact)
 }

@@ -1,44 +1,38 @@
-// Digits that are taken from bounds on the sums are those of the exact sums.
+// The fractions that a gauge rounds are the ones that `is_right` defines, and a larger volume never
+// rounds to less.
 part of gauge
 
-proof fn bulk_is_certain(gauge: Gauge, bulk: Bounds, v: Int) {
-  require bulk.encloses(v, one())
-  claim if bulk.times(gauge.volume_factor).rounded() is some(digits) { gauge.is_volume(digits, v) }
-  claim if bulk.times(gauge.displacement_factor).rounded() is some(digits) {
-    gauge.is_displacement(digits, v)
-  }
-
-  bounds.scaled_digits_are_certain(bulk, gauge.volume_factor, v, one())
-  bounds.scaled_digits_are_certain(bulk, gauge.displacement_factor, v, one())
+proof fn grains_cancel(n: Int, d: Int, nearest: Int) {
+  claim rounds_to(n * one(), d * one(), nearest) == rounds_to(n, d, nearest)
 }
 
-proof fn center_is_certain(
-  gauge: Gauge,
-  moment: Bounds,
-  volume: Bounds,
-  origin: Int,
-  m: Int,
-  v: Int,
-) {
-  require moment.encloses(m, one()), volume.encloses(v, one())
-  claim if gauge.coordinate(moment, volume, origin) is some(digits) {
-    v > 0 and gauge.is_center(digits, m, v, origin)
-  }
+proof fn bulk_is_right(gauge: Gauge, bulk: Rational, volume: Integer, displacement: Integer) {
+  spec space = bulk.times(estimate.value_of(gauge.volume_factor))
+  spec weight = bulk.times(estimate.value_of(gauge.displacement_factor))
 
-  bounds.quotient_is_enclosed(moment, volume, m, one(), v, one())
-  if moment.over(volume) is some(quotient) {
-    bounds.common_factor_cancels(quotient, m, v, one())
-    bounds.product_is_enclosed(quotient, Ratio(1, 4), m, v)
-    offset = quotient.times(Ratio(1, 4))
-    prove offset.encloses(m, 4 * v)
-    bounds.sum_is_enclosed(offset, Ratio(origin), m, 4 * v)
-    center = offset.plus(Ratio(origin))
-    bounds.scaled_digits_are_certain(center, gauge.length_factor, m + 4 * v * origin, 4 * v)
-    prove gauge.coordinate(moment, volume, origin) == center.times(gauge.length_factor).rounded()
-    prove if center.times(gauge.length_factor).rounded() is some(digits) {
-      gauge.is_center(digits, m, v, origin)
-    }
-  }
+  require bulk.d == one()
+  require rounds_to(space.n, space.d, volume.value())
+  require rounds_to(weight.n, weight.d, displacement.value())
+
+  claim gauge.is_volume(volume, bulk.n) and gauge.is_displacement(displacement, bulk.n)
+}
+
+proof fn center_is_right(
+  gauge: Gauge,
+  center: Rational,
+  moment: Rational,
+  volume: Rational,
+  origin: Int,
+  digits: Integer,
+) {
+  spec factor = Rational { n: big.power(10, gauge.places), d: 4_000_000 }
+
+  require moment.d == one(), volume.d == one(), rounds_to(center.n, center.d, digits.value())
+  require center == moment.over(volume).plus(Rational { n: 4 * origin }).times(factor)
+
+  claim gauge.is_center(digits, moment.n, volume.n, origin)
+
+  grains_cancel((moment.n + 4 * volume.n * origin) * factor.n, volume.n * factor.d, digits.value())
 }
 
 pub proof fn rounding_keeps_order(
