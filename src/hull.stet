@@ -39,25 +39,19 @@ pub type Rejection =
   | no_volume
   | folded(bottom: Int, top: Int)  // The volume would fall somewhere between these values of z.
 
-// Whether the hull's volume and moments are those of the mesh's columns, or of their opposites, as
-// they are if the mesh faces inward.
+// Whether the hull has the mesh's box and sums, or the opposite sums if the mesh faces inward.
 pub spec fn Hull.is_made_of(self, surface: Mesh) -> Bool {
-  @origin == surface.origin and @span == surface.span and every w: Offset {
-    columns = wet_columns(surface.faces(), surface.origin.place(), w)
-    @solid(w).in_cubic_grains() == columns or @solid(w).times(-1).in_cubic_grains() == columns
-  }
+  @origin == surface.origin
+    and @span == surface.span
+    and (@has_sums_of(surface, 1) or @has_sums_of(surface, -1))
 }
 
-// Whether its sections are those of the mesh's shadows, facing the same way as its volume does.
-pub spec fn Hull.has_sections_of(self, surface: Mesh) -> Bool {
-  @faces_like(surface, 1) or @faces_like(surface, -1)
+pub spec fn Hull.has_sums_of(self, surface: Mesh, sign: Int) -> Bool {
+  sums_match(@facets, surface, sign)
 }
 
-pub spec fn Hull.faces_like(self, surface: Mesh, sign: Int) -> Bool {
-  faces_alike(@facets, surface, sign)
-}
-
-spec fn faces_alike(facets: [Facet], surface: Mesh, sign: Int) -> Bool {
+// Whether the facets' solids and sections, times `sign`, are the mesh's columns and shadows.
+spec fn sums_match(facets: [Facet], surface: Mesh, sign: Int) -> Bool {
   opaque
 
   (faces, origin) = (surface.faces(), surface.origin.place())
@@ -73,7 +67,6 @@ spec fn faces_alike(facets: [Facet], surface: Mesh, sign: Int) -> Bool {
 
 pub fn Hull.new(surface: Mesh) -> Hull {
   claim if succeeds { result.is_made_of(surface) }
-  claim if succeeds { result.has_sections_of(surface) }
   claim if succeeds and Division(surface) returns divided {
     if overlap.find(divided.parts) returns listed { result.overlapping == listed }
   }
@@ -87,9 +80,9 @@ pub fn Hull.new(surface: Mesh) -> Hull {
   var facets = facets_of(surface)
   if facing is :inward { turn_over(edit facets) }
   prove if facing is :inward {
-    faces_alike(facets, surface, -1)
+    sums_match(facets, surface, -1)
   } else {
-    faces_alike(facets, surface, 1)
+    sums_match(facets, surface, 1)
   }
 
   if folds.find_fall(facets, surface.span.z) is some(slab) {

@@ -29,7 +29,7 @@ pub proof fn moving_changes_no_volume(
       and measure(a, gauge_a, draft) returns row_a
       and measure(b, gauge_b, draft) returns row_b {
     level = min(draft.units, Int(a.height()))
-    moving.volume_stays(a, original, b, moved, shift, level)
+    moving.sums_stay(a, original, b, moved, shift, level)
     rounding_keeps_order(
       gauge_a,
       row_a.reading,

@@ -11,20 +11,32 @@ pub spec fn is_moved(moved: [Face], original: [Face], shift: Place) -> Bool {
   is_permutation(moved.map(face => face.seen_from(shift)), original)
 }
 
-pub proof fn volume_stays(a: Hull, from_a: Mesh, b: Hull, from_b: Mesh, shift: Place, w: Int) {
-  require a.is_made_of(from_a),
-    b.is_made_of(from_b),
-    is_moved(from_b.faces(), from_a.faces(), shift)
-  require 0 <= w <= a.span.z
+// With no volume, nothing shows that the two hulls were turned alike, so only the volume is known.
+pub proof fn sums_stay(a: Hull, from_a: Mesh, b: Hull, from_b: Mesh, shift: Place, w: Int) {
+  require a.is_made_of(from_a), b.is_made_of(from_b)
+  require is_moved(from_b.faces(), from_a.faces(), shift), 0 <= w <= a.span.z
   claim a.span == b.span and a.solid(w).volume == b.solid(w).volume
+  claim if a.solid(w).volume > 0 {
+    b.origin.place().minus(shift) == a.origin.place()
+      and a.solid(w) == b.solid(w)
+      and every k: Integrand { a.integral(k, w) == b.integral(k, w) }
+  }
 
   box_moves(from_a, from_b, shift)
   if w == 0 { return }
+
+  sign_a = if a.has_sums_of(from_a, 1) { 1 } else { -1 }
+  sign_b = if b.has_sums_of(from_b, 1) { 1 } else { -1 }
   columns_stay(from_b.faces(), from_a.faces(), shift, from_b.origin.place(), w)
   a.volume_never_falls(0, w)
   b.volume_never_falls(0, w)
-  columns = wet_columns(from_a.faces(), from_a.origin.place(), w)
-  sign_is_settled(a.solid(w), b.solid(w), columns)
+  facings_agree(a.solid(w), sign_a, b.solid(w), sign_b)
+  if a.solid(w).volume == 0 { return }
+
+  prove every k: Integrand { a.integral(k, w) == b.integral(k, w) } by {
+    shadows_stay(from_b.faces(), from_a.faces(), shift, from_b.origin.place(), k, w)
+    quartic_grains_cancel(a.integral(k, w), b.integral(k, w), sign_a)
+  }
 }
 
 proof fn box_moves(original: Mesh, moved: Mesh, shift: Place) {
@@ -77,34 +89,6 @@ proof fn columns_stay(moved: [Face], original: [Face], shift: Place, origin: Pla
   permutation_map(back, original, face => face.seen_from(origin.minus(shift)).wet_column(w))
 }
 
-// A hull's sums are its columns or their opposites, and its volume isn't negative.
-proof fn sign_is_settled(a: Solid, b: Solid, columns: Solid) {
-  require a.volume >= 0, b.volume >= 0
-  require a.in_cubic_grains() == columns or a.times(-1).in_cubic_grains() == columns
-  require b.in_cubic_grains() == columns or b.times(-1).in_cubic_grains() == columns
-  claim a.volume == b.volume
-}
-
-pub proof fn sums_stay(a: Hull, from_a: Mesh, b: Hull, from_b: Mesh, shift: Place, w: Int) {
-  require a.has_sections_of(from_a),
-    b.has_sections_of(from_b),
-    is_moved(from_b.faces(), from_a.faces(), shift)
-  require 0 <= w <= a.span.z, a.solid(w).volume > 0, a.span == from_a.span, b.span == from_b.span
-  claim a.span == b.span and from_b.origin.place().minus(shift) == from_a.origin.place()
-  claim a.solid(w) == b.solid(w) and every k: Integrand { a.integral(k, w) == b.integral(k, w) }
-
-  (sign_a, sign_b) =
-    (if a.faces_like(from_a, 1) { 1 } else { -1 }, if b.faces_like(from_b, 1) { 1 } else { -1 })
-  box_moves(from_a, from_b, shift)
-  columns_stay(from_b.faces(), from_a.faces(), shift, from_b.origin.place(), w)
-  b.volume_never_falls(0, w)
-  facings_agree(a.solid(w), sign_a, b.solid(w), sign_b)
-  prove every k: Integrand { a.integral(k, w) == b.integral(k, w) } by {
-    shadows_stay(from_b.faces(), from_a.faces(), shift, from_b.origin.place(), k, w)
-    grains_cancel(a.integral(k, w), b.integral(k, w), sign_a)
-  }
-}
-
 proof fn shadows_stay(
   moved: [Face],
   original: [Face],
@@ -122,13 +106,22 @@ proof fn shadows_stay(
   permutation_map(back, original, face => wet_shadow(face.seen_from(origin.minus(shift)), k, w))
 }
 
+// A hull's sums are its mesh's or their opposites, and its volume isn't negative.
 proof fn facings_agree(a: Solid, sign_a: Int, b: Solid, sign_b: Int) {
-  require a.volume > 0, b.volume >= 0, sign_a == 1 or sign_a == -1, sign_b == 1 or sign_b == -1
+  require a.volume >= 0, b.volume >= 0, sign_a == 1 or sign_a == -1, sign_b == 1 or sign_b == -1
   require a.times(sign_a).in_cubic_grains() == b.times(sign_b).in_cubic_grains()
-  claim sign_a == sign_b and a == b
+  claim a.volume == b.volume
+  claim if a.volume > 0 { sign_a == sign_b and a == b }
+
+  if sign_a == sign_b { cubic_grains_cancel(a.times(sign_a), b.times(sign_b)) }
 }
 
-proof fn grains_cancel(a: Int, b: Int, sign: Int) {
+proof fn cubic_grains_cancel(a: Solid, b: Solid) {
+  require a.in_cubic_grains() == b.in_cubic_grains()
+  claim a == b
+}
+
+proof fn quartic_grains_cancel(a: Int, b: Int, sign: Int) {
   require sign == 1 or sign == -1, in_quartic_grains(a * sign) == in_quartic_grains(b * sign)
   claim a == b
 }
