@@ -151,7 +151,7 @@ test "a doubled face is refused, even if a reverse face with other triangles can
 test "sheets that cross at an edge that's on just one side of each are refused there" {
   [a, b, c, d] = [point(0, 0, 0), point(1, 1, 0), point(2, 0, 0), point(1, -1, 0)]
   level: List<Face> = [[a, b, c], [a, c, d], [b, a, d], [b, d, c]]
-  upright = level.map(face => shapes.map_corners(face, p => point(p.x, 0, p.y)))
+  upright = shapes.map_points(level, p => point(p.x, 0, p.y))
   expect faults_of(level + upright).map(fault => (fault.kind, fault.from, fault.to))
     == [(:doubled_or_inside_out, a, c)]
 }

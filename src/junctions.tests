@@ -87,7 +87,7 @@ fn spurred_elbow(size: Int) -> List<Face> {
 }
 
 test "solids stay apart though they overlap all around an edge of both" (seed: u64) {
-  turned = spurred_elbow(9).map(face => shapes.map_corners(face, p => point(-p.x, -p.y, p.z)))
+  turned = shapes.map_points(spurred_elbow(9), p => point(-p.x, -p.y, p.z))
   found = [spurred_elbow(5), turned, spurred_elbow(5) + turned].map(faces => {
     surface = scrambled(faces, seed, grid_skew, is_inward: seed % 2 == 1)
     expect Hull(surface) succeeds

@@ -228,7 +228,7 @@ fn GridPart.faces(self, shift: [i32; 3]) -> List<Face> {
     :sleeve => shapes.sleeve(1)
   }
 
-  unit_faces.map(face => shapes.map_corners(face, unit => @place(unit, shift)))
+  shapes.map_points(unit_faces, unit => @place(unit, shift))
 }
 
 fn GridPart.corners(self) -> Set<Point> {

@@ -8,9 +8,7 @@ pub type Face = [Point; 3]
 
 pub fn point(x: Int, y: Int, z: Int) -> Point { Point { x, y, z } }
 
-pub fn map_corners<T>(face: Face, f: fn(Point) -> T) -> [T; 3] {
-  [f(face[0]), f(face[1]), f(face[2])]
-}
+fn map_corners<T>(face: Face, f: fn(Point) -> T) -> [T; 3] { [f(face[0]), f(face[1]), f(face[2])] }
 
 pub fn map_points(faces: [Face], f: fn(Point) -> Point) -> List<Face> {
   faces.map(face => map_corners(face, f))
