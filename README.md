@@ -183,21 +183,13 @@ or about 2.5 s and 850 MB with `--waterplane` or `--kg`. Comparing the boxes of 
 - Thin, slanted solids with long triangles are slow too. A tilted disc of 80,000 triangles takes
   about 10 s.
 
-## How it works
-Each triangle adds the signed column between its wet part and the waterline (src/facet.stet). Whole
-triangles give integers, which are summed in up to 256 bits. Cut ones give fractions, whose sum is
-bounded first by their count, then to 64 and 512 binary places, and only then found exactly
-(src/sum.stet). A number is printed as soon as both bounds round to the same digits.
-The waterplane is summed in the same way, from the shadows of the triangles' wet parts
-(src/section.stet), and its bounds are carried through each formula (src/stability.stet).
-
 ## What's proved, and what's tested
 The "exact" volume here is the sum of the columns between each triangle's wet part and the waterline
 (src/column.stet). The exact waterplane is the sum of those parts' shadows (src/plan.stet), and
 src/hydrostatics.stet defines the numbers that follow from the two. src/promises.stet has the rules
 that compare two answers.
 
-**Proved,** for every mesh that's accepted, once it has been read:
+**These are proved** for every mesh that's accepted, once it has been read:
 - Each triangle adds its exact share of the volume, the waterplane and their moments. No triangle is
   lost or counted twice.
 - The lowest point, the top and the span along x are those of the triangles that have area.
@@ -230,25 +222,43 @@ would stop the program. A mesh is measured only after its edges have been checke
 waterplane's area at every height. The proof that volume never falls rests on that second check: it
 shows that any mesh whose volume would fall is refused.
 
-**Only tested:**
-- That open edges, inconsistent facing, and doubled or inside-out parts are refused and named, and
-  that sound meshes are accepted, in any order. The tests compare generated triangles with a plain
-  count of their edges, and generated clusters of solids, sheets and slivers with how often each
-  space is enclosed.
-- Which triangles make a part, whether it's a sheet, its volume, that its box is the smallest, and
-  that reordering and shifting change none of those. So is the text of the warning and of `check`'s
-  list. The tests compare it with the cubes that generated solids cover on a grid.
-- That no shared edge or sheet joins solids, and which sheets are refused. The tests compare the
-  parts of generated heaps with the faces that their solids share, and then add sheets.
-- Reading files, and that no coordinate is rounded. That includes `--units`: that a hull gets the
-  same answers in each unit, and that messages name points in the file's units.
-- That each command uses the options that it was given, that `draft` prints the draft that it found,
-  and that a table prints each of its drafts once, in order.
-- That the stability warning names the first such row, its wording, and the columns' headings and
-  widths.
-- That it doesn't matter which corner a triangle starts at, and that a center moves with its hull.
-- The exit codes, including 3 when a row or a warning goes to a full disk or a closed pipe.
+**These are only tested:**
+- Open edges, inconsistent facing, and doubled or inside-out parts are refused and named, and sound
+  meshes are accepted, in any order. The tests compare generated triangles with a plain count of
+  their edges, and generated clusters of solids, sheets and slivers with how often each space is
+  enclosed.
+- Each part has the right triangles and volume and the smallest box, and is taken for a sheet only
+  if it is one. Reordering and shifting change none of that. The tests compare the overlap warning
+  and `check`'s list with the cubes that generated solids cover on a grid.
+- No shared edge or sheet joins solids, and sheets are refused as the limits say. The tests compare
+  the parts of generated heaps with the faces that their solids share, and then add sheets.
+- Files are read correctly, and no coordinate is rounded. A hull gets the same answers in each unit,
+  and messages name points in the file's units.
+- Each command uses the options that it was given, `draft` prints the draft that it found, and a
+  table prints each of its drafts once, in order.
+- The stability warning names the first row that isn't stable. The messages have the right wording,
+  and the columns have the right headings and widths.
+- It doesn't matter which corner a triangle starts at, and a center moves with its hull.
+- Each run has the right exit code, including 3 when a row or a warning goes to a full disk or a
+  closed pipe.
 
 The tests also compare generated hulls, from a few micrometers to 2 km across, with a plain model in
 exact fractions. test/large.py and test/stability.py compare meshes of half a million triangles with
 another in Python.
+
+## How it works
+A mesh is measured only once it has become a `Hull` (src/hull.stet). That checks its edges and
+divides it into parts (src/division.stet), makes sure that its volume never falls (src/folds.stet),
+and compares the parts' boxes (src/overlap.stet).
+
+Each triangle adds the signed column between its wet part and the waterline (src/facet.stet). Whole
+triangles give integers, which are summed in up to 256 bits. Cut ones give fractions, whose sum is
+bounded first by their count, then to 64 and 512 binary places, and only then found exactly
+(src/sum.stet). A number is printed as soon as both bounds round to the same digits
+(src/estimate.stet). The waterplane is summed in the same way, from the shadows of the triangles' wet
+parts (src/section.stet), and its bounds are carried through each formula (src/stability.stet).
+
+A module's tests are beside it. src/main.tests and src/scenes run the whole program, with a file for
+each subject, and src/support has the shapes and the slow model that tests share. The scripts in
+test run the built program. To check everything, run `stet prove --thorough` and then
+`stet test --thorough --scripts`.
