@@ -104,7 +104,7 @@ fn facets_of(surface: Mesh) -> List<Facet> {
 
     // The facets so far stand for the faces so far, though upright ones are left out.
     invariant adds_up_to(facets, seen, surface.origin)
-    invariant shadows_add_up_to(facets, seen, surface.origin)
+    invariant shadows_add_up_to(facets, seen, surface.origin)  // So do their shadows.
 
     if surface.kinds[done] is not :proper { continue }
     next = Facet(surface.corners(triangle))

@@ -30,7 +30,6 @@ pub proof fn lower_bounds_suffice(
   (a, b, c) = (start.numerator.value(), control.numerator.value(), end.numerator.value())
   (p, q, r) = (start.denominator.value(), control.denominator.value(), end.denominator.value())
   if m < 0 {
-    product_grows(-m * q, -m * q, -b * d, -b * d)
     fractions_chain(m * m, b * b, q * q, a * c, p * r, s * e, d * d)
   }
 }
@@ -79,6 +78,8 @@ pub proof fn step_is_not_negative(
   // This is Simpson's rule, which takes the curve at w, w + 1/2 and w + 1.
   prove 2 * gain * ((top - bottom) * (top - bottom))
     == height(s, m, e, x, y) + height(s, m, e, 2 * x - 1, 2 * y + 1) + height(s, m, e, x - 1, y + 1)
+
+  // The curve isn't negative at any of the three.
   is_not_negative(s, m, e, x, y)
   is_not_negative(s, m, e, 2 * x - 1, 2 * y + 1)
   is_not_negative(s, m, e, x - 1, y + 1)

@@ -35,8 +35,6 @@ proof fn products_keep_order(a: Rational, b: Rational, c: Rational) {
   }
 
   claim a.times(c) == c.times(a) and b.times(c) == c.times(b)
-
-  if c.n < 0 { mul_monotonic(a.n * b.d, b.n * a.d, -c.n * c.d) }
 }
 
 proof fn order_carries_on(a: Rational, b: Rational, c: Rational) {

@@ -146,8 +146,6 @@ proof fn shares_by_rises(a: Place, b: Place, c: Place, level: Int) {
   (s, t) = (part_way(a, b, level), part_way(a, c, level))
   tip_algebra(level - a.z, b.z - a.z, c.z - a.z, s, t, a.x, b.x - a.x, c.x - a.x)
   tip_algebra(level - a.z, b.z - a.z, c.z - a.z, s, t, a.y, b.y - a.y, c.y - a.y)
-  (fine, coarse) = (shared_tip(a, b, c, level, s, t), unit_tip(a, b, c, level))
-  prove fine.z == coarse.z * (one() * one() * one())
 }
 
 proof fn tip_algebra(d: Int, p: Int, q: Int, s: Int, t: Int, x: Int, e: Int, f: Int) {
@@ -186,7 +184,7 @@ pub proof fn two_wet_formula(a: Place, b: Place, c: Place, level: Int) {
 
   // The triangle is split at one cut, and its dry corner's half is split again at the other.
   cut_is_on_edge(c, b, level)
-  cut_is_on_edge(c, a, level)
+  cut_is_on_edge(c, a, level)  // This is the second cut.
   prism_splits(p, q, r, m, part_way(c, b, level), top)
   prism_splits(m, r, p, n, one() - part_way(c, a, level), top)
   prism_turns(p, m, n, top)
