@@ -181,7 +181,7 @@ or about 2.5 s and 850 MB with `--waterplane` or `--kg`. Comparing the boxes of 
 - A crowd of tall, thin parts that taper, each at its own heights, is also slow where there's no
   hull. A crowd of 100,000 can take 50 s.
 - Thin, slanted solids with long triangles are slow too. A tilted disc of 80,000 triangles takes
-  about 10 s.
+  about 10 to 20 s.
 
 ## What's proved, and what's tested
 The "exact" volume here is the sum of the columns between each triangle's wet part and the waterline
